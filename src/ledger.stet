@@ -7,6 +7,15 @@ pub type Entry =
   | sent(Move)
   | done(move: Positive)
   | skipped(move: Positive)  // It was never begun, and never will be.
+  | stopped(Cause)
+  | halted(Machine)  // It has confirmed the stop, and no earlier move will change anything now.
+  | located(carton: Positive, place: Place, witness: Witness)
+  | restarted
+
+// Why the cell stopped.
+pub type Cause = startup | emergency
+
+pub type Witness = operator | sensor(Machine)
 
 pub table Refusal | message: Str {
   old_carton      | "that carton number has been used"
@@ -15,6 +24,12 @@ pub table Refusal | message: Str {
   not_ready       | "there's nothing ready for that move"
   no_room         | "there's no room there"
   no_such_move    | "no such move is waiting for an answer"
+  cell_stopped    | "the cell is stopped"
+  cell_running    | "the cell is running"
+  not_halted      | "not every machine has confirmed the stop"
+  no_such_carton  | "that carton isn't in the cell"
+  out_of_sight    | "a sensor only counts for the two ends of its own machine's unconfirmed move"
+  uncertain       | "some cartons have an uncertain location"
 }
 
 // While a carton has a `move`, `place` is where that move began.
@@ -27,19 +42,33 @@ pub fn Carton.occupies(self, place: Place) -> Bool {
 
 pub fn Carton.rests_at(self, place: Place) -> Bool { @place == place and @move is none }
 
+pub fn Carton.is_uncertain(self) -> Bool { @move is not none }
+
 fn Carton.is_in_move(self, number: Int) -> Bool { @move is some(move) and move.number == number }
 
 pub type Ledger {
   pub readonly layout: Layout,
+  pub readonly stop: Cause? = :startup,     // none while the cell is running
+  pub readonly halted: List<Machine> = [],  // those that have confirmed this stop
   pub readonly cartons: List<Carton> = [],  // those in the cell, oldest first
   pub readonly last_carton: Int = 0,
   pub readonly last_move: Int = 0,
   pub readonly unanswered: Map<Int, Job> = Map(),  // by move number
   pub readonly arrived: Int = 0,
   pub readonly wrapped: Int = 0,
+  pub readonly written_off: Int = 0,
 }
 
 pub fn Ledger.new(layout: Layout) -> Ledger { Ledger { layout } }
+
+pub fn Ledger.is_running(self) -> Bool { @stop is none }
+
+pub fn Ledger.has_all_halted(self) -> Bool {
+  @halted.has(:conveyor) and @halted.has(:robot) and @halted.has(:wrapper)
+}
+
+// Returns the cartons that would be uncertain if the cell stopped now, or are because it has.
+pub fn Ledger.uncertain(self) -> List<Carton> { @cartons.filter(carton => carton.is_uncertain()) }
 
 pub fn Ledger.has_room(self, place: Place) -> Bool {
   @cartons.count(carton => carton.occupies(place)) < @layout.capacity(place)
@@ -64,6 +93,16 @@ pub fn Ledger.apply(edit self, entry: Entry) {
     :sent(move) => @send(move)
     :done(number) => @finish(number)
     :skipped(number) => @skip(number)
+    :stopped(cause) => {
+      @stop = cause
+      @halted = []
+    }
+    :halted(machine) => {
+      if @is_running() { fail Refusal.cell_running }
+      @halted.push_unique(machine)
+    }
+    :located(carton, place, witness) => @locate(carton, place, witness)
+    :restarted => @restart()
   }
 }
 
@@ -78,6 +117,7 @@ fn Ledger.admit(edit self, number: Positive) {
 
 fn Ledger.send(edit self, move: Move) {
   job = move.job
+  if not @is_running() { fail Refusal.cell_stopped }
   if move.number - 1 != @last_move { fail Refusal.wrong_number }
   if @open_move(job.machine()) is not none { fail Refusal.machine_busy }
 
@@ -127,4 +167,39 @@ fn Ledger.skip(edit self, number: Positive) {
   })
 
   @unanswered.swap_remove(number)
+}
+
+fn Ledger.locate(edit self, number: Positive, place: Place, witness: Witness) {
+  if @is_running() { fail Refusal.cell_running }
+  at = @cartons.find_where(carton => carton.number == number) else fail Refusal.no_such_carton
+
+  // What is seen while a machine may still be moving is out of date at once.
+  match witness {
+    :operator => if not @has_all_halted() { fail Refusal.not_halted }
+    :sensor(machine) => {
+      if not @cartons[at].can_be_sensed(machine, place) { fail Refusal.out_of_sight }
+      if not @halted.has(machine) { fail Refusal.not_halted }
+    }
+  }
+
+  if place.is_outside() {
+    _ = @cartons.remove(at)
+    if place is :out { @wrapped += 1 } else { @written_off += 1 }
+  } else {
+    if not @cartons[at].occupies(place) and not @has_room(place) { fail Refusal.no_room }
+    @cartons[at] = Carton { number, place }
+  }
+}
+
+fn Carton.can_be_sensed(self, machine: Machine, place: Place) -> Bool {
+  @move is some(move)
+    and move.job.machine() == machine
+    and (place == move.job.source() or place == move.job.target())
+}
+
+fn Ledger.restart(edit self) {
+  if @is_running() { fail Refusal.cell_running }
+  if @cartons.any(carton => carton.is_uncertain()) { fail Refusal.uncertain }
+  if not @has_all_halted() { fail Refusal.not_halted }
+  @stop = none
 }

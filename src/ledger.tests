@@ -1,6 +1,15 @@
 const small = Layout { pick_size: 2, bays: 2, load_size: 2 }
 
-fn running() -> Ledger { Ledger.new(small) }
+fn running() -> Ledger {
+  var ledger = Ledger.new(small)
+  ledger.halt_all()
+  ledger.apply(:restarted)
+  ledger
+}
+
+fn Ledger.halt_all(edit self) {
+  for machine in Machine.all { @apply(:halted(machine)) }
+}
 
 // Sends the job as the next move, and returns that move's number.
 fn Ledger.begin(edit self, job: Job) -> Positive {
@@ -86,4 +95,74 @@ test "the gate holds one carton, and carton numbers only rise" {
 
   ledger.perform(:deliver(7))
   expect ledger.apply(:arrived(each(6, 7))) fails :old_carton
+}
+
+// Cartons 1 and 2 are being wrapped by move 6, carton 3 stacked by move 7, and carton 4 delivered
+// by move 8, when the emergency stop is hit.
+fn stopped_with_three_moves() -> Ledger {
+  var ledger = running()
+  for carton in 1..=2 { ledger.bring_to_bay(carton, 1) }
+  ledger.bring_to_pick(3)
+  ledger.apply(:arrived(4))
+  for job in [Job.wrap(1), :stack(3, 2), :deliver(4)] { _ = ledger.begin(job) }
+  ledger.apply(:stopped(:emergency))
+  ledger
+}
+
+fn Ledger.uncertain_numbers(self) -> List<Int> { @uncertain().map(carton => Int(carton.number)) }
+
+test "after a stop no move is sent, and late confirmations still count" {
+  var ledger = stopped_with_three_moves()
+  expect ledger.uncertain_numbers() == [1, 2, 3, 4]
+
+  ledger.apply(:done(8))
+  ledger.apply(:skipped(7))
+  expect ledger.uncertain_numbers() == [1, 2]
+  expect ledger.begin(:stack(4, 2)) fails :cell_stopped
+}
+
+test "the cell restarts only once every carton is located or written off" {
+  var ledger = stopped_with_three_moves()
+  ledger.halt_all()
+  findings: List<Entry> = [
+    :located(1, :out, :sensor(:wrapper)),
+    :located(2, :written_off, :operator),
+    :located(3, :bay(2), :sensor(:robot)),
+    :located(4, :gate, :operator),
+  ]
+  for finding in findings {
+    expect ledger.apply(:restarted) fails :uncertain
+    ledger.apply(finding)
+  }
+
+  ledger.apply(:restarted)
+  expect ledger.wrapped == 1 and ledger.written_off == 1 and ledger.cartons.size == 2
+  ledger.perform(:deliver(4))
+}
+
+test "nothing is located, and nothing restarts, while a machine may still be moving" {
+  var ledger = stopped_with_three_moves()
+  ledger.apply(:halted(:conveyor))
+  expect ledger.apply(:located(3, :pick, each(Witness.operator, :sensor(:robot)))) fails :not_halted
+  ledger.apply(:located(4, :pick, :sensor(:conveyor)))
+
+  for number in 6..=7 { ledger.apply(:done(number)) }
+  expect ledger.apply(:restarted) fails :not_halted
+}
+
+test "a sensor only speaks for its own machine's move" {
+  var ledger = stopped_with_three_moves()
+  ledger.halt_all()
+  expect ledger.apply(:located(3, :pick, :sensor(:conveyor))) fails :out_of_sight
+  expect ledger.apply(
+    :located(3, each(Place.bay(1), :written_off), :sensor(:robot))
+  ) fails :out_of_sight
+}
+
+test "the operator may put a carton anywhere that has room" {
+  var ledger = stopped_with_three_moves()
+  ledger.halt_all()
+  expect ledger.apply(:located(4, each(Place.bay(1), :bay(3)), :operator)) fails :no_room
+  expect ledger.apply(:located(5, :pick, :operator)) fails :no_such_carton
+  ledger.apply(:located(4, :bay(2), :operator))
 }
