@@ -13,7 +13,10 @@ pub type Entry =
   | restarted
 
 // Why the cell stopped.
-pub type Cause = startup | emergency
+pub type Cause =
+  | startup
+  | emergency
+  | dispute  // A machine confirmed a move whose carton had been found unmoved.
 
 pub type Witness = operator | sensor(Machine)
 
@@ -32,8 +35,13 @@ pub table Refusal | message: Str {
   uncertain       | "some cartons have an uncertain location"
 }
 
-// While a carton has a `move`, `place` is where that move began.
-pub data Carton { number: Positive, place: Place, move: Move? = none }
+pub data Carton {
+  number: Positive,
+  place: Place,               // where it was last known to be
+  move: Move? = none,         // the unconfirmed move that may have taken it from there
+  missed_move: Int? = none,   // a move that it was found not to have made
+  is_disputed: Bool = false,  // whether that move has been confirmed after all
+}
 
 // A carton on the move takes up room at both ends, since it may turn out to be at either.
 pub fn Carton.occupies(self, place: Place) -> Bool {
@@ -42,7 +50,7 @@ pub fn Carton.occupies(self, place: Place) -> Bool {
 
 pub fn Carton.rests_at(self, place: Place) -> Bool { @place == place and @move is none }
 
-pub fn Carton.is_uncertain(self) -> Bool { @move is not none }
+pub fn Carton.is_uncertain(self) -> Bool { @move is not none or @is_disputed }
 
 fn Carton.is_in_move(self, number: Int) -> Bool { @move is some(move) and move.number == number }
 
@@ -93,10 +101,7 @@ pub fn Ledger.apply(edit self, entry: Entry) {
     :sent(move) => @send(move)
     :done(number) => @finish(number)
     :skipped(number) => @skip(number)
-    :stopped(cause) => {
-      @stop = cause
-      @halted = []
-    }
+    :stopped(cause) => @halt(cause)
     :halted(machine) => {
       if @is_running() { fail Refusal.cell_running }
       @halted.push_unique(machine)
@@ -149,11 +154,16 @@ fn Ledger.finish(edit self, number: Positive) {
   @wrapped += @cartons.size - staying.size
   @cartons = staying
   @unanswered.swap_remove(number)
+
+  // Going on could move a carton twice, if the machine is right and the witness was wrong.
+  if @is_running() and @cartons.any(carton => carton.is_disputed) { @halt(:dispute) }
 }
 
 fn Carton.after_done(self, number: Int) -> Carton {
   if @move is some(move) and move.number == number {
     Carton { number: @number, place: move.job.target() }
+  } else if @missed_move == number {
+    Carton { ..self, is_disputed: true }
   } else {
     self
   }
@@ -167,6 +177,11 @@ fn Ledger.skip(edit self, number: Positive) {
   })
 
   @unanswered.swap_remove(number)
+}
+
+fn Ledger.halt(edit self, cause: Cause) {
+  @stop = cause
+  @halted = []
 }
 
 fn Ledger.locate(edit self, number: Positive, place: Place, witness: Witness) {
@@ -187,8 +202,14 @@ fn Ledger.locate(edit self, number: Positive, place: Place, witness: Witness) {
     if place is :out { @wrapped += 1 } else { @written_off += 1 }
   } else {
     if not @cartons[at].occupies(place) and not @has_room(place) { fail Refusal.no_room }
-    @cartons[at] = Carton { number, place }
+    @cartons[at] = @cartons[at].found_at(place)
   }
+}
+
+fn Carton.found_at(self, place: Place) -> Carton {
+  if place != @place { return Carton { number: @number, place } }
+  missed_move = if @move is some(move) { Int(move.number) } else { @missed_move }
+  Carton { number: @number, place, missed_move }
 }
 
 fn Carton.can_be_sensed(self, machine: Machine, place: Place) -> Bool {

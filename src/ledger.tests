@@ -166,3 +166,39 @@ test "the operator may put a carton anywhere that has room" {
   expect ledger.apply(:located(5, :pick, :operator)) fails :no_such_carton
   ledger.apply(:located(4, :bay(2), :operator))
 }
+
+// The same cell, once every carton has been found where its move began, except carton 4.
+fn all_located() -> Ledger {
+  var ledger = stopped_with_three_moves()
+  ledger.halt_all()
+  for (carton, place) in [(1, Place.bay(1)), (2, :bay(1)), (3, :pick), (4, :pick)] {
+    ledger.apply(:located(carton, place, :operator))
+  }
+
+  ledger
+}
+
+test "a late confirmation that agrees with the operator moves nothing again" {
+  var ledger = all_located()
+  ledger.apply(:restarted)
+  before = copy ledger.cartons
+  ledger.apply(:done(8))
+  expect ledger.cartons == before and ledger.is_running()
+}
+
+test "a late confirmation that contradicts the operator makes its cartons uncertain again" {
+  var ledger = all_located()
+  ledger.apply(:done(6))
+  expect ledger.uncertain_numbers() == [1, 2]
+  expect ledger.apply(:restarted) fails :uncertain
+
+  for carton in 1..=2 { ledger.apply(:located(carton, :out, :operator)) }
+  ledger.apply(:restarted)
+}
+
+test "a contradiction stops a cell that has already restarted" {
+  var ledger = all_located()
+  ledger.apply(:restarted)
+  ledger.apply(:done(7))
+  expect ledger.stop == :dispute and ledger.uncertain_numbers() == [3]
+}
