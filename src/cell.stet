@@ -1,12 +1,16 @@
 // The parts of a palletizing cell, and the jobs that move cartons through it:
 //
 //     gate --conveyor--> pick --robot--> bay 1, bay 2, ... --wrapper--> out
+import json { Json }
+
 pub type Positive = Int where it >= 1
 
 pub type Machine = conveyor | robot | wrapper
 
 // Where a carton can be. Each bay holds one pallet. The last two are outside the cell.
 pub type Place = gate | pick | bay(Positive) | out | written_off
+
+pub Place is Json
 
 Place is Shown {
   fn text(self) -> Text {
@@ -39,6 +43,18 @@ pub type Job =
   | deliver(carton: Positive)
   | stack(carton: Positive, bay: Positive)
   | wrap(bay: Positive)
+
+pub Job is Json
+
+Job is Shown {
+  fn text(self) -> Text {
+    match self {
+      :deliver(carton) => "deliver carton {carton}"
+      :stack(carton, bay) => "stack carton {carton} in bay {bay}"
+      :wrap(bay) => "wrap bay {bay}"
+    }
+  }
+}
 
 pub fn Job.machine(self) -> Machine {
   match self {

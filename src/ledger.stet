@@ -1,8 +1,10 @@
 // What the log says about the cell. A Ledger changes only by applying a log entry, and refuses one
 // that would break a rule. So the running worker and a replay of its log always agree.
+import json { Json }
 import ./cell { Job, Layout, Machine, Move, Place, Positive }
 
 pub type Entry =
+  | opened(Layout)  // The worker has started, with these sizes.
   | arrived(carton: Positive)
   | sent(Move)
   | done(move: Positive)
@@ -11,6 +13,8 @@ pub type Entry =
   | halted(Machine)  // It has confirmed the stop, and no earlier move will change anything now.
   | located(carton: Positive, place: Place, witness: Witness)
   | restarted
+
+pub Entry is Json
 
 // Why the cell stopped.
 pub type Cause =
@@ -21,6 +25,7 @@ pub type Cause =
 pub type Witness = operator | sensor(Machine)
 
 pub table Refusal | message: Str {
+  too_small       | "the cartons that are in the cell don't fit those sizes"
   old_carton      | "that carton number has been used"
   wrong_number    | "the move's number isn't the next one"
   machine_busy    | "the machine has a move under way"
@@ -44,8 +49,15 @@ pub data Carton {
 }
 
 // A carton on the move takes up room at both ends, since it may turn out to be at either.
-pub fn Carton.occupies(self, place: Place) -> Bool {
-  @place == place or (@move is some(move) and move.job.target() == place and not place.is_outside())
+pub fn Carton.occupies(self, place: Place) -> Bool { place == @place or place == @destination() }
+
+// Returns the place in the cell that the carton is going to, or else the one that it's at.
+fn Carton.destination(self) -> Place {
+  if @move is some(move) and not move.job.target().is_outside() {
+    move.job.target()
+  } else {
+    @place
+  }
 }
 
 pub fn Carton.rests_at(self, place: Place) -> Bool { @place == place and @move is none }
@@ -97,6 +109,7 @@ pub fn Ledger.open_move(self, machine: Machine) -> Move? {
 
 pub fn Ledger.apply(edit self, entry: Entry) {
   match entry {
+    :opened(layout) => @open(layout)
     :arrived(carton) => @admit(carton)
     :sent(move) => @send(move)
     :done(number) => @finish(number)
@@ -109,6 +122,19 @@ pub fn Ledger.apply(edit self, entry: Entry) {
     :located(carton, place, witness) => @locate(carton, place, witness)
     :restarted => @restart()
   }
+}
+
+fn Ledger.open(edit self, layout: Layout) {
+  for carton in @cartons {
+    for place in [carton.place, carton.destination()] {
+      if @cartons.count(each => each.occupies(place)) > layout.capacity(place) {
+        fail Refusal.too_small
+      }
+    }
+  }
+
+  @layout = layout
+  @halt(:startup)
 }
 
 fn Ledger.admit(edit self, number: Positive) {

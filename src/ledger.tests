@@ -202,3 +202,16 @@ test "a contradiction stops a cell that has already restarted" {
   ledger.apply(:done(7))
   expect ledger.stop == :dispute and ledger.uncertain_numbers() == [3]
 }
+
+test "the sizes can change between runs, if every carton still fits" {
+  var ledger = stopped_with_three_moves()
+  too_small = each(
+    Layout { ..small, pick_size: 1 },
+    Layout { ..small, bays: 1 },
+    Layout { ..small, load_size: 1 },
+  )
+  expect ledger.apply(:opened(too_small)) fails :too_small
+
+  ledger.apply(:opened(Layout { ..small, load_size: 3 }))
+  expect ledger.layout.load_size == 3 and ledger.stop == :startup
+}

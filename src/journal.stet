@@ -1,0 +1,92 @@
+// The log of moves on disk. After a header, each line is a batch of entries: a CRC-32 in hex, a
+// space and JSON. A line is synced before the next is begun, so a crash can tear only the last.
+import crc
+import io
+import json { Json }
+import streams
+import system
+import ./cell { Layout }
+import ./ledger { Entry, Ledger, Refusal }
+
+const header = "palletizer log 1\n"
+
+data Batch { at: Moment, entries: List<Entry> }
+
+Batch is Json { is_saved = true }
+
+pub type Unusable = in_use | not_a_log | damaged(line: Int) | impossible(line: Int, Refusal)
+
+Unusable is Shown {
+  fn text(self) -> Text {
+    match self {
+      :in_use => "another worker is using it"
+      :not_a_log => "it isn't a palletizer's log"
+      :damaged(line) => "line {line} is damaged"
+      :impossible(line, refusal) => "line {line} can't have happened: {refusal.message}"
+    }
+  }
+}
+
+// An open log, which keeps other workers out until it's dropped.
+pub unique type Journal { file: io.Appender }
+
+// Opens the log, or creates it, and returns it with the ledger that its entries add up to. `layout`
+// is only for a log that has none yet.
+pub fn open(path: Path, layout: Layout) -> (Journal, Ledger) {
+  if not io.exists(path) {
+    io.save_new(path, header) catch io.Error { reason: :exists, .. } { fail Unusable.in_use }
+  }
+
+  var file = io.open_appender(path, wait: 0s) catch io.Error { reason: :busy, .. } {
+    fail Unusable.in_use
+  }
+
+  var ledger = Ledger.new(layout)
+  end = replay(file.file, edit ledger)
+  file.cut_to(end)
+  file.sync()  // The last run may have been killed before it synced its last line.
+  (Journal { file }, ledger)
+}
+
+// Applies each whole batch, and returns where the last of them ends.
+fn replay(file: io.File, edit ledger: Ledger) -> Size {
+  var lines = streams.LineReader.new(system.no_limit), first_bad_line: Int? = none
+  if not file.next_line(edit lines) or lines.line_with_ending() != header.bytes {
+    fail Unusable.not_a_log
+  }
+
+  var end = lines.at
+  while file.next_line(edit lines) {
+    body = checked_body(lines.line_with_ending()) else {
+      first_bad_line = first_bad_line else lines.number
+      continue
+    }
+
+    // A good line shows that the bad one before it had been synced, and so wasn't torn by a crash.
+    if first_bad_line is some(line) { fail Unusable.damaged(line) }
+    batch = json.decode<Batch>(body) catch _ { fail Unusable.damaged(lines.number) }
+    for entry in batch.entries {
+      ledger.apply(entry) catch refusal { fail Unusable.impossible(lines.number, refusal) }
+    }
+
+    end = lines.at
+  }
+
+  end
+}
+
+fn checksum(body: [u8]) -> Text { Int(crc.crc32(0, body)).hex(8) }
+
+// Returns the JSON of a line that's whole and matches its checksum.
+fn checked_body(line: [u8]) -> [u8]? {
+  (sum, rest) = (try line.strip_suffix("\n")).cut(' ')
+  body = try rest
+  if sum == checksum(body).bytes { body } else { none }
+}
+
+// Adds the entries, all or none. Once this returns, they survive a power cut.
+pub fn Journal.append(edit self, at: Moment, take entries: List<Entry>) {
+  body = json.encode(Batch { at, entries })
+  @file.add("{checksum(body)} {body}\n")
+  @file.sync()
+}

@@ -1,0 +1,74 @@
+import system { FakeDisk }
+import ./cell { Move }
+
+with Fs, Disk, FileInfo, FileControl = FakeDisk.new()
+
+const layout = Layout { pick_size: 2, bays: 2, load_size: 2 }
+
+const start: List<Entry> = [
+  :opened(layout),
+  :halted(:conveyor),
+  :halted(:robot),
+  :halted(:wrapper),
+  :restarted,
+]
+
+const delivery: List<Entry> = [:arrived(7), :sent(Move { number: 1, job: :deliver(7) })]
+
+fn append(batches: [List<Entry>]) {
+  var opened = open("log", layout)
+  for batch in batches { opened.0.append(Moment.epoch(), batch) }
+}
+
+fn reopened() -> Ledger { open("log", layout).1 }
+
+test "a move that was logged is still uncertain after a power cut" {
+  append([start, delivery])
+  Disk.restart(each(0..9))
+  expect reopened().uncertain().map(carton => carton.number) == [7]
+}
+
+test "a line is a checksum and JSON" {
+  append([start, delivery])
+  expect io.read_text("log").lines()[2]
+    == `ec578ff6 {"at":"1970-01-01T00:00:00.000Z","entries":[{"arrived":7},{"sent":{"number":1,"job":{"deliver":7}}}]}`
+}
+
+test "a last line that's cut off anywhere is dropped, and the log goes on" {
+  append([start])
+  whole_size = Fs.files["log"].size
+  append([delivery])
+  full_size = Fs.files["log"].size
+  torn_size = each(whole_size..full_size)
+  Fs.files["log"].truncate(torn_size)
+  expect reopened().cartons.is_empty()
+
+  append([delivery])
+  expect reopened().last_move == 1
+}
+
+test "damage before the last line is reported, and the log is left alone" (position: u8, flip: u8) {
+  append([start, delivery, [:done(1)]])
+  damaged_at = header.size + Int(position) % 100
+  Fs.files["log"][damaged_at] ^= max(flip, 1)
+  before = copy Fs.files["log"]
+  expect reopened() fails Unusable.damaged(2)
+  expect Fs.files["log"] == before
+}
+
+test "a log that breaks the rules is refused" {
+  append([start, [:done(1)]])
+  expect reopened() fails Unusable.impossible(3, :no_such_move)
+}
+
+test "some other file is never taken for a torn log" {
+  text = each("", "palletizer log 1", "shopping list\nmilk\n")
+  io.save("log", text)
+  expect reopened() fails Unusable.not_a_log
+  expect io.read_text("log") == text
+}
+
+test "two workers can't share a log" {
+  _first = open("log", layout)
+  expect reopened() fails Unusable.in_use
+}
