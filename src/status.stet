@@ -1,0 +1,54 @@
+// Describes the cell to its operator.
+import ./cell { Machine }
+import ./ledger { Carton, Cause, Ledger }
+
+// Says whether the cell is running, and if it isn't, what the restart is waiting for.
+pub fn headline(ledger: Ledger) -> Text {
+  cause = ledger.stop else return "running"
+  moving = Machine.all.filter(machine => not ledger.halted.has(machine))
+  uncertain = ledger.uncertain()
+  need = if not moving.is_empty() {
+    "waiting for {moving.map(machine => machine.name).join(", ")} to halt"
+  } else if not uncertain.is_empty() {
+    "uncertain cartons: {numbers(uncertain)}"
+  } else {
+    "ready to start"
+  }
+
+  "stopped ({describe_cause(cause)}); {need}"
+}
+
+// Returns the headline, the totals and a line for each group of cartons that have the same story.
+pub fn report(ledger: Ledger) -> List<Text> {
+  var lines: List<Text> = [headline(ledger), "  {totals(ledger)}"]
+  for story, cartons in ledger.cartons.group_by(carton => whereabouts(carton)) {
+    lines.push("  {story}: {numbers(cartons)}")
+  }
+
+  lines
+}
+
+pub fn totals(ledger: Ledger) -> Text {
+  gone = "{ledger.wrapped} wrapped, {ledger.written_off} written off"
+  "{ledger.arrived} arrived: {ledger.cartons.size} in the cell, {gone}"
+}
+
+fn whereabouts(carton: Carton) -> Text {
+  if carton.move is some(move) {
+    "between {carton.place} and {move.job.target()} (move {move.number})"
+  } else if carton.is_disputed {
+    "found at {carton.place}, but confirmed as moved"
+  } else {
+    "at {carton.place}"
+  }
+}
+
+fn numbers(cartons: [Carton]) -> Text { cartons.map(carton => "{carton.number}").join(" ") }
+
+fn describe_cause(cause: Cause) -> Text {
+  match cause {
+    :startup => "just started"
+    :emergency => "emergency stop"
+    :dispute => "a late confirmation contradicts a finding"
+  }
+}
