@@ -1,12 +1,13 @@
 // The lines that go between the worker, the machines and the operator. README.md explains them.
 import ./cell { Move, Place, Positive }
 
-// From the worker to a machine.
-pub type Command = move(Move) | ask(move: Positive) | stop(last_move: Int)
+// From the worker to a machine. Only a move sets anything in motion, so it has a type of its own.
+pub fn move_line(move: Move) -> Text { "move {move.number} {move.job}\n" }
 
-pub fn Command.line(self) -> Text {
+pub type Control = ask(move: Positive) | stop(last_move: Int)
+
+pub fn Control.line(self) -> Text {
   match self {
-    :move(move) => "move {move.number} {move.job}\n"
     :ask(number) => "ask {number}\n"
     :stop(number) => "stop {number}\n"
   }

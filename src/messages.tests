@@ -1,10 +1,9 @@
 test "each command is one line" {
-  expect Command.move(Move { number: 7, job: :deliver(5) }).line() == "move 7 deliver carton 5\n"
-  expect Command.move(Move { number: 8, job: :stack(5, 2) }).line()
-    == "move 8 stack carton 5 in bay 2\n"
-  expect Command.move(Move { number: 9, job: :wrap(2) }).line() == "move 9 wrap bay 2\n"
-  expect Command.ask(9).line() == "ask 9\n"
-  expect Command.stop(0).line() == "stop 0\n"
+  expect move_line(Move { number: 7, job: :deliver(5) }) == "move 7 deliver carton 5\n"
+  expect move_line(Move { number: 8, job: :stack(5, 2) }) == "move 8 stack carton 5 in bay 2\n"
+  expect move_line(Move { number: 9, job: :wrap(2) }) == "move 9 wrap bay 2\n"
+  expect Control.ask(9).line() == "ask 9\n"
+  expect Control.stop(0).line() == "stop 0\n"
 }
 
 test "the machines' reports" {

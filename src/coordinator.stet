@@ -1,0 +1,206 @@
+// Decides what the worker does about each event. It uses no ports: the worker passes it every event
+// that has arrived, and then calls `advance` and carries out the result.
+import ./cell { Layout, Machine, Move, Positive }
+import ./ledger { Entry, Ledger }
+import ./messages { Control, Order, Report }
+import ./planner
+import ./status
+
+pub type Event =
+  | connected(Machine)
+  | disconnected(Machine)
+  | report(Machine, Report)
+  | order(Order)
+  | notice(Text)  // something for the operator to know
+  | saved         // The latest batch is on the disk.
+
+pub data Actions {
+  controls: List<(Machine, Control)> = [],
+  moves: List<Move> = [],
+  batch: List<Entry> = [],  // to be added to the log, and answered by `:saved`
+  notices: List<Text> = [],
+}
+
+type Link { is_connected: Bool = false }
+
+pub type Coordinator {
+  pub readonly ledger: Ledger,
+  links: [Link; 3] = [Link {}; 3],
+  waiting_carton: Positive? = none,  // announced by the conveyor, and not yet in the ledger
+
+  // A stop names this move, and not the ledger's last, whose number a crash could still free.
+  last_released: Int,
+
+  // Moves and notices are held back until the log has everything that led to them.
+  unsaved: List<Entry> = [],
+  is_saving: Bool = false,
+  held_moves: List<Move> = [],
+  held_notices: List<Text> = [],
+
+  controls: List<(Machine, Control)> = [],  // These don't wait for the log.
+  shown_headline: Text = "",
+}
+
+// Carries on from a replayed log, with the cell stopped. Fails if its cartons don't fit the layout.
+pub fn Coordinator.new(take ledger: Ledger, layout: Layout) -> Coordinator {
+  ledger.apply(:opened(layout))
+  Coordinator { last_released: ledger.last_move, ledger, unsaved: [:opened(layout)] }
+}
+
+pub fn Coordinator.handle(edit self, event: Event) {
+  match event {
+    :connected(machine) => {
+      @links[Int(machine)].is_connected = true
+      @tell("{machine} is connected")
+      @prompt(machine)
+    }
+    :disconnected(machine) => {
+      @links[Int(machine)].is_connected = false
+      @tell("{machine} is disconnected")
+      @withdraw(machine)
+      if machine is :conveyor { @waiting_carton = none }
+    }
+    :report(machine, report) => @hear(machine, report)
+    :order(order) => @obey(order)
+    :notice(text) => @tell(text)
+    :saved => @is_saving = false
+  }
+}
+
+pub fn Coordinator.advance(edit self) -> Actions {
+  var actions = Actions {}
+  if @unsaved.is_empty() and not @is_saving {
+    actions.moves = @release_moves()
+    actions.notices = @release_notices()
+  }
+
+  if @ledger.is_running() { @plan() }
+
+  if not @is_saving {
+    actions.batch = replace(edit @unsaved, [])
+    @is_saving = not actions.batch.is_empty()
+  }
+
+  actions.controls = replace(edit @controls, [])
+  actions
+}
+
+fn Coordinator.release_moves(edit self) -> List<Move> {
+  if @held_moves.last() is some(move) { @last_released = move.number }
+  replace(edit @held_moves, [])
+}
+
+fn Coordinator.release_notices(edit self) -> List<Text> {
+  headline = status.headline(@ledger)
+  if headline != @shown_headline { @tell(headline) }
+  @shown_headline = headline
+  replace(edit @held_notices, [])
+}
+
+fn Coordinator.tell(edit self, take notice: Text) { @held_notices.push(notice) }
+
+// Applies the entry and has it logged, or fails with the ledger's refusal.
+fn Coordinator.record(edit self, entry: Entry) {
+  was_running = @ledger.is_running()
+  @ledger.apply(entry)
+  @unsaved.push(entry)
+
+  if entry is :stopped(_) or (was_running and not @ledger.is_running()) {
+    for machine in Machine.all {
+      @withdraw(machine)
+      @prompt(machine)
+    }
+  }
+}
+
+// This is for an entry that only a bug could have the ledger refuse.
+fn Coordinator.record_own(edit self, entry: Entry) {
+  @record(entry) catch refusal { panic("the ledger refused {entry}: {refusal.message}") }
+}
+
+fn Coordinator.plan(edit self) {
+  if @waiting_carton is some(carton) and @ledger.has_room(:gate) {
+    @record_own(:arrived(carton))
+    @waiting_carton = none
+  }
+
+  for machine in Machine.all {
+    if not @links[Int(machine)].is_connected { continue }
+    job = planner.next_job(@ledger, machine) else continue
+    move = Move { number: @ledger.last_move + 1, job }
+    @record_own(:sent(move))
+    @held_moves.push(move)
+  }
+}
+
+// Cancels this machine's move if it hasn't gone out yet, which leaves its cartons where they are.
+fn Coordinator.withdraw(edit self, machine: Machine) {
+  at = @held_moves.find_where(move => move.job.machine() == machine) else return
+  entry = Entry.skipped(@held_moves.remove(at).number)
+  @ledger.apply(entry) catch _ { panic("nothing answers a move before it has gone out") }
+  @unsaved.push(entry)
+}
+
+// Whether this move has gone out to this machine, which hasn't yet said what came of it.
+fn Coordinator.awaits(self, machine: Machine, number: Int) -> Bool {
+  number <= @last_released
+    and @ledger.unanswered.get(number) is some(job)
+    and job.machine() == machine
+}
+
+// Asks the machine for everything that the worker is waiting to hear from it.
+fn Coordinator.prompt(edit self, machine: Machine) {
+  if not @links[Int(machine)].is_connected { return }
+  if @ledger.open_move(machine) is some(move) and @awaits(machine, move.number) {
+    @controls.push((machine, :ask(move.number)))
+  }
+
+  if not @ledger.is_running() { @controls.push((machine, :stop(@last_released))) }
+}
+
+fn Coordinator.hear(edit self, machine: Machine, report: Report) {
+  match report {
+    :waiting(carton) => if machine is :conveyor { @hear_of_carton(carton) }
+    :done(number) => if @awaits(machine, number) { @record_own(:done(number)) }
+    :skipped(number) => if @awaits(machine, number) { @record_own(:skipped(number)) }
+    :stopped(number) => @hear_stopped(machine, number)
+    :estop => @record_own(:stopped(:emergency))
+    :busy(_) | :failed(_) | :found(_, _) => {}
+  }
+}
+
+fn Coordinator.hear_of_carton(edit self, carton: Positive) {
+  if carton > @ledger.last_carton {
+    @waiting_carton = carton
+  } else if not @ledger.cartons.any(each => each.number == carton and each.place is :gate) {
+    @tell("conveyor announces carton {carton}, but that number has been used")
+  }
+}
+
+fn Coordinator.hear_stopped(edit self, machine: Machine, number: Int) {
+  if number > @last_released {
+    // It would ignore the next moves, and the log may have lost cartons too.
+    @tell("{machine} has heard of move {number}, which this log never sent")
+  } else if number == @last_released
+      and not @ledger.is_running()
+      and not @ledger.halted.has(machine) {
+    @record_own(:halted(machine))
+  }
+}
+
+fn Coordinator.obey(edit self, order: Order) {
+  match order {
+    :estop => @record_own(:stopped(:emergency))
+    :start => @start()
+    :status => @held_notices += status.report(@ledger)
+    :quit | :locate(_, _) => {}
+  }
+}
+
+fn Coordinator.start(edit self) {
+  if Machine.all.first_where(machine => not @links[Int(machine)].is_connected) is some(machine) {
+    return @tell("can't start: {machine} isn't connected")
+  }
+
+  @record(:restarted) catch refusal { @tell("can't start: {refusal.message}") }
+}

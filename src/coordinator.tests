@@ -1,0 +1,143 @@
+const layout = Layout { pick_size: 2, bays: 2, load_size: 2 }
+
+// A coordinator with a quick disk. `lines` has what it has sent and shown since the last look.
+type Bench { cell: Coordinator, log: List<Entry> = [], lines: List<Text> = [] }
+
+fn Bench.new() -> Bench { Bench { cell: Coordinator.new(Ledger.new(layout), layout) } }
+
+// Advances once, and returns whether that began a save.
+fn Bench.advance(edit self) -> Bool {
+  actions = @cell.advance()
+  for (machine, control) in actions.controls { @lines.push("{machine} < {control.line().trim()}") }
+  for move in actions.moves {
+    @lines.push("{move.job.machine()} < {messages.move_line(move).trim()}")
+  }
+
+  @lines += actions.notices
+  @log += actions.batch
+  not actions.batch.is_empty()
+}
+
+// Takes a line such as "robot > done 3", "robot connects" or an operator's order.
+fn Bench.put(edit self, line: Str) {
+  (name, rest) = line.cut(' ')
+  machine = Machine.from_name(name)
+    else return @cell.handle(:order(messages.parse_order(line) else panic("not an order: {line}")))
+
+  @cell.handle(match rest else "" {
+    "connects" => :connected(machine)
+    "disconnects" => :disconnected(machine)
+    text => :report(machine, messages.parse_report(text[2..]) else panic("not a report: {line}"))
+  })
+}
+
+// Takes the lines all at once, and returns everything that follows from them.
+fn Bench.play(edit self, lines: [Str]) -> List<Text> {
+  for line in lines { @put(line) }
+  while @advance() { @cell.handle(:saved) }
+  replace(edit @lines, [])
+}
+
+fn Bench.confirm_stop(edit self, number: Int) -> List<Text> {
+  for machine in Machine.all { @put("{machine} > stopped {number}") }
+  @play([])
+}
+
+fn running() -> Bench {
+  var bench = Bench.new()
+  _ = bench.play(["conveyor connects", "robot connects", "wrapper connects"])
+  _ = bench.confirm_stop(0)
+  expect bench.play(["start"]) == ["running"]
+  bench
+}
+
+// Returns a cell in which move 6 is stacking carton 3, move 7 is wrapping cartons 1 and 2, and
+// move 8 is delivering carton 4.
+fn all_moving() -> Bench {
+  var bench = running()
+  _ = bench.play(["conveyor > waiting carton 1"])
+  _ = bench.play(["conveyor > done 1", "conveyor > waiting carton 2"])
+  _ = bench.play(["conveyor > done 2", "robot > done 3", "conveyor > waiting carton 3"])
+  expect bench.play(["conveyor > done 4", "robot > done 5"])
+    == ["robot < move 6 stack carton 3 in bay 2", "wrapper < move 7 wrap bay 1"]
+  expect bench.play(["conveyor > waiting carton 4"]) == ["conveyor < move 8 deliver carton 4"]
+  bench
+}
+
+test "the cell starts only when every machine is connected and has halted" {
+  var bench = Bench.new()
+  _ = bench.play(["conveyor connects", "wrapper connects"])
+  expect bench.play(["start"]) == ["can't start: robot isn't connected"]
+  expect bench.play(["robot connects", "start"]) == [
+    "robot < stop 0",
+    "robot is connected",
+    "can't start: not every machine has confirmed the stop",
+  ]
+  expect bench.confirm_stop(0) == ["stopped (just started); ready to start"]
+}
+
+test "an emergency stop goes to every machine, and late confirmations lead to no new move" {
+  var bench = all_moving()
+  expect bench.play([each("estop", "wrapper > estop")]) == [
+    "conveyor < ask 8",
+    "conveyor < stop 8",
+    "robot < ask 6",
+    "robot < stop 8",
+    "wrapper < ask 7",
+    "wrapper < stop 8",
+    "stopped (emergency stop); waiting for conveyor, robot, wrapper to halt",
+  ]
+  expect bench.play(["conveyor > done 8", "robot > done 6"]) == []
+  expect bench.log.last_items(2) == [:done(8), :done(6)]
+  expect bench.confirm_stop(8) == ["stopped (emergency stop); uncertain cartons: 1 2"]
+  expect bench.play(["start"]) == ["can't start: some cartons have an uncertain location"]
+}
+
+test "a move that's still being logged at an emergency stop never goes out" {
+  var bench = running()
+  bench.put("conveyor > waiting carton 1")
+  expect bench.advance() and bench.lines == []
+
+  bench.put("estop")
+  _ = bench.advance()
+  expect bench.lines == ["conveyor < stop 0", "robot < stop 0", "wrapper < stop 0"]
+
+  bench.cell.handle(:saved)
+  expect not bench.play([]).any(line => line.contains("< move"))
+  expect bench.confirm_stop(0) == ["stopped (emergency stop); ready to start"]
+  expect bench.play(["start"]) == ["conveyor < move 2 deliver carton 1", "running"]
+}
+
+test "a confirmation that's repeated, or comes from the wrong machine, changes nothing" {
+  var bench = all_moving()
+  logged = bench.log.size
+  expect bench.play(["robot > done 5", "robot > done 7", "robot > skipped 8", "robot > done 9"])
+    == []
+  expect bench.log.size == logged
+}
+
+test "an answer to an earlier stop doesn't count for this one" {
+  var bench = all_moving()
+  _ = bench.play(["estop"])
+  expect bench.confirm_stop(0) == []
+}
+
+test "a machine that knows of later moves than the log does keeps the cell stopped" {
+  var bench = Bench.new()
+  _ = bench.play(["robot connects"])
+  expect bench.play(["robot > stopped 40"])
+    == ["robot has heard of move 40, which this log never sent"]
+}
+
+test "a machine that reconnects is asked about its move, and isn't sent it again" {
+  var bench = all_moving()
+  expect bench.play(["robot disconnects", "robot connects"])
+    == ["robot < ask 6", "robot is disconnected", "robot is connected"]
+}
+
+test "a carton that's announced twice is delivered once" {
+  var bench = all_moving()
+  expect bench.play(["conveyor > waiting carton 4"]) == []
+  expect bench.play(["conveyor > done 8", "conveyor > waiting carton 4"])
+    == ["conveyor announces carton 4, but that number has been used"]
+}
