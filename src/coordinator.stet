@@ -14,18 +14,29 @@ pub type Event =
   | notice(Text)  // something for the operator to know
   | saved         // The latest batch is on the disk.
 
+// How long a machine may be silent, and how often a move is followed up before the cell stops.
+pub data Patience { timeout: Duration, retries: Size }
+
 pub data Actions {
+  hang_ups: List<Machine> = [],
   controls: List<(Machine, Control)> = [],
   moves: List<Move> = [],
   batch: List<Entry> = [],  // to be added to the log, and answered by `:saved`
   notices: List<Text> = [],
 }
 
-type Link { is_connected: Bool = false }
+type Link {
+  is_connected: Bool = false,
+  quiet_since: MonotonicTime,
+  silences: Int = 0,  // timeouts since the machine last answered
+  skips: Int = 0,     // moves in a row that it never began
+}
 
 pub type Coordinator {
   pub readonly ledger: Ledger,
-  links: [Link; 3] = [Link {}; 3],
+  patience: Patience,
+  now: MonotonicTime,
+  links: [Link; 3],
   waiting_carton: Positive? = none,  // announced by the conveyor, and not yet in the ledger
 
   // A stop names this move, and not the ledger's last, whose number a crash could still free.
@@ -42,12 +53,25 @@ pub type Coordinator {
 }
 
 // Carries on from a replayed log, with the cell stopped. Fails if its cartons don't fit the layout.
-pub fn Coordinator.new(take ledger: Ledger, layout: Layout) -> Coordinator {
+pub fn Coordinator.new(
+  take ledger: Ledger,
+  layout: Layout,
+  patience: Patience,
+  now: MonotonicTime,
+) -> Coordinator {
   ledger.apply(:opened(layout))
-  Coordinator { last_released: ledger.last_move, ledger, unsaved: [:opened(layout)] }
+  Coordinator {
+    last_released: ledger.last_move,
+    ledger,
+    patience,
+    now,
+    links: [Link { quiet_since: now }; 3],
+    unsaved: [:opened(layout)],
+  }
 }
 
-pub fn Coordinator.handle(edit self, event: Event) {
+pub fn Coordinator.handle(edit self, event: Event, now: MonotonicTime) {
+  @now = now
   match event {
     :connected(machine) => {
       @links[Int(machine)].is_connected = true
@@ -67,8 +91,9 @@ pub fn Coordinator.handle(edit self, event: Event) {
   }
 }
 
-pub fn Coordinator.advance(edit self) -> Actions {
-  var actions = Actions {}
+pub fn Coordinator.advance(edit self, now: MonotonicTime) -> Actions {
+  @now = now
+  var actions = Actions { hang_ups: @follow_up_silences() }
   if @unsaved.is_empty() and not @is_saving {
     actions.moves = @release_moves()
     actions.notices = @release_notices()
@@ -85,8 +110,56 @@ pub fn Coordinator.advance(edit self) -> Actions {
   actions
 }
 
+// Returns when `advance` has to be called again, if no event comes first.
+pub fn Coordinator.next_deadline(self) -> MonotonicTime {
+  Machine.all.filter_map(machine => @deadline_of(machine)).min() else MonotonicTime.distant_future()
+}
+
+fn Coordinator.deadline_of(self, machine: Machine) -> MonotonicTime? {
+  owes_answer = if @ledger.is_running() {
+    @awaited_move(machine) is not none
+  } else {
+    not @ledger.halted.has(machine)
+  }
+
+  if owes_answer { @links[Int(machine)].quiet_since + @patience.timeout } else { none }
+}
+
+fn Coordinator.reset_silence(edit self, machine: Machine) {
+  @links[Int(machine)].quiet_since = @now
+  @links[Int(machine)].silences = 0
+}
+
+// A silent machine may have made its move, so it's only ever asked. If it ignores that too, its
+// connection may be dead. Returns the machines to hang up on, which are asked again on
+// reconnecting.
+fn Coordinator.follow_up_silences(edit self) -> List<Machine> {
+  var hang_ups = List<Machine>()
+  for machine in Machine.all {
+    deadline = @deadline_of(machine) else continue
+    if @now < deadline { continue }
+
+    @links[Int(machine)].quiet_since = @now
+    @links[Int(machine)].silences += 1
+    silences = @links[Int(machine)].silences
+    if @ledger.is_running() and silences > @patience.retries {
+      @record_own(:stopped(:silence(machine)))
+    } else if silences == 1 {
+      @prompt(machine)
+    } else {
+      hang_ups.push(machine)
+    }
+  }
+
+  hang_ups
+}
+
 fn Coordinator.release_moves(edit self) -> List<Move> {
-  if @held_moves.last() is some(move) { @last_released = move.number }
+  for move in copy @held_moves {
+    @last_released = move.number
+    @reset_silence(move.job.machine())
+  }
+
   replace(edit @held_moves, [])
 }
 
@@ -108,6 +181,8 @@ fn Coordinator.record(edit self, entry: Entry) {
   if entry is :stopped(_) or (was_running and not @ledger.is_running()) {
     for machine in Machine.all {
       @withdraw(machine)
+      @reset_silence(machine)
+      @links[Int(machine)].skips = 0
       @prompt(machine)
     }
   }
@@ -148,24 +223,33 @@ fn Coordinator.awaits(self, machine: Machine, number: Int) -> Bool {
     and job.machine() == machine
 }
 
+fn Coordinator.awaited_move(self, machine: Machine) -> Positive? {
+  move = try @ledger.open_move(machine)
+  if @awaits(machine, move.number) { move.number } else { none }
+}
+
 // Asks the machine for everything that the worker is waiting to hear from it.
 fn Coordinator.prompt(edit self, machine: Machine) {
   if not @links[Int(machine)].is_connected { return }
-  if @ledger.open_move(machine) is some(move) and @awaits(machine, move.number) {
-    @controls.push((machine, :ask(move.number)))
-  }
-
+  if @awaited_move(machine) is some(number) { @controls.push((machine, :ask(number))) }
   if not @ledger.is_running() { @controls.push((machine, :stop(@last_released))) }
 }
 
 fn Coordinator.hear(edit self, machine: Machine, report: Report) {
   match report {
     :waiting(carton) => if machine is :conveyor { @hear_of_carton(carton) }
-    :done(number) => if @awaits(machine, number) { @record_own(:done(number)) }
-    :skipped(number) => if @awaits(machine, number) { @record_own(:skipped(number)) }
+    :done(number) => if @awaits(machine, number) {
+      @links[Int(machine)].skips = 0
+      @record_own(:done(number))
+    }
+    :busy(number) => if @awaited_move(machine) == number { @reset_silence(machine) }
+    :skipped(number) => if @awaits(machine, number) { @hear_skipped(machine, number) }
+    :failed(number) => if @awaited_move(machine) == number and @ledger.is_running() {
+      @record_own(:stopped(:fault(machine)))
+    }
     :stopped(number) => @hear_stopped(machine, number)
     :estop => @record_own(:stopped(:emergency))
-    :busy(_) | :failed(_) | :found(_, _) => {}
+    :found(_, _) => {}
   }
 }
 
@@ -175,6 +259,17 @@ fn Coordinator.hear_of_carton(edit self, carton: Positive) {
   } else if not @ledger.cartons.any(each => each.number == carton and each.place is :gate) {
     @tell("conveyor announces carton {carton}, but that number has been used")
   }
+}
+
+// The cartons haven't moved and never will by that move, so the planner is free to retry the job.
+fn Coordinator.hear_skipped(edit self, machine: Machine, number: Positive) {
+  was_current = @ledger.is_running() and @awaited_move(machine) == number
+  @record_own(:skipped(number))
+  if not was_current { return }
+
+  @tell("{machine} never began move {number}")
+  @links[Int(machine)].skips += 1
+  if @links[Int(machine)].skips > @patience.retries { @record_own(:stopped(:skipping(machine))) }
 }
 
 fn Coordinator.hear_stopped(edit self, machine: Machine, number: Int) {

@@ -1,13 +1,20 @@
 const layout = Layout { pick_size: 2, bays: 2, load_size: 2 }
 
 // A coordinator with a quick disk. `lines` has what it has sent and shown since the last look.
-type Bench { cell: Coordinator, log: List<Entry> = [], lines: List<Text> = [] }
+type Bench { cell: Coordinator, now: MonotonicTime, log: List<Entry> = [], lines: List<Text> = [] }
 
-fn Bench.new() -> Bench { Bench { cell: Coordinator.new(Ledger.new(layout), layout) } }
+fn Bench.new() -> Bench {
+  now = Clock.monotonic()
+  patience = Patience { timeout: 10s, retries: 2 }
+  Bench { cell: Coordinator.new(Ledger.new(layout), layout, patience, now), now }
+}
+
+fn Bench.handle(edit self, event: Event) { @cell.handle(event, @now) }
 
 // Advances once, and returns whether that began a save.
 fn Bench.advance(edit self) -> Bool {
-  actions = @cell.advance()
+  actions = @cell.advance(@now)
+  for machine in actions.hang_ups { @lines.push("hang up on {machine}") }
   for (machine, control) in actions.controls { @lines.push("{machine} < {control.line().trim()}") }
   for move in actions.moves {
     @lines.push("{move.job.machine()} < {messages.move_line(move).trim()}")
@@ -22,9 +29,9 @@ fn Bench.advance(edit self) -> Bool {
 fn Bench.put(edit self, line: Str) {
   (name, rest) = line.cut(' ')
   machine = Machine.from_name(name)
-    else return @cell.handle(:order(messages.parse_order(line) else panic("not an order: {line}")))
+    else return @handle(:order(messages.parse_order(line) else panic("not an order: {line}")))
 
-  @cell.handle(match rest else "" {
+  @handle(match rest else "" {
     "connects" => :connected(machine)
     "disconnects" => :disconnected(machine)
     text => :report(machine, messages.parse_report(text[2..]) else panic("not a report: {line}"))
@@ -34,8 +41,13 @@ fn Bench.put(edit self, line: Str) {
 // Takes the lines all at once, and returns everything that follows from them.
 fn Bench.play(edit self, lines: [Str]) -> List<Text> {
   for line in lines { @put(line) }
-  while @advance() { @cell.handle(:saved) }
+  while @advance() { @handle(:saved) }
   replace(edit @lines, [])
+}
+
+fn Bench.wait(edit self, time: Duration) -> List<Text> {
+  @now += time
+  @play([])
 }
 
 fn Bench.confirm_stop(edit self, number: Int) -> List<Text> {
@@ -102,7 +114,7 @@ test "a move that's still being logged at an emergency stop never goes out" {
   _ = bench.advance()
   expect bench.lines == ["conveyor < stop 0", "robot < stop 0", "wrapper < stop 0"]
 
-  bench.cell.handle(:saved)
+  bench.handle(:saved)
   expect not bench.play([]).any(line => line.contains("< move"))
   expect bench.confirm_stop(0) == ["stopped (emergency stop); ready to start"]
   expect bench.play(["start"]) == ["conveyor < move 2 deliver carton 1", "running"]
@@ -140,4 +152,63 @@ test "a carton that's announced twice is delivered once" {
   expect bench.play(["conveyor > waiting carton 4"]) == []
   expect bench.play(["conveyor > done 8", "conveyor > waiting carton 4"])
     == ["conveyor announces carton 4, but that number has been used"]
+}
+
+// Returns a cell in which move 1 has just gone out.
+fn delivering() -> Bench {
+  var bench = running()
+  expect bench.play(["conveyor > waiting carton 1"]) == ["conveyor < move 1 deliver carton 1"]
+  bench
+}
+
+test "silence leads to a question, a new connection and a stop, but never to a retry" {
+  var bench = delivering()
+  expect bench.cell.next_deadline() == bench.now + 10s
+  expect bench.wait(9999ms) == []
+  expect bench.wait(1ms) == ["conveyor < ask 1"]
+  expect bench.wait(10s) == ["hang up on conveyor"]
+  expect bench.wait(10s) == [
+    "conveyor < ask 1",
+    "conveyor < stop 1",
+    "robot < stop 1",
+    "wrapper < stop 1",
+    "stopped (conveyor doesn't answer); waiting for conveyor, robot, wrapper to halt",
+  ]
+}
+
+test "a machine that says it's busy is given more time" {
+  var bench = delivering()
+  for _ in 0..5 {
+    expect bench.wait(10s) == ["conveyor < ask 1"]
+    expect bench.play(["conveyor > busy 1"]) == []
+  }
+}
+
+test "an idle machine may be silent" { expect running().wait(24h) == [] }
+
+test "a move that was never begun is retried under a new number, but not for ever" {
+  var bench = delivering()
+  for number in 1..=2 {
+    expect bench.play(["conveyor > skipped {number}"])
+      == ["conveyor < move {number + 1} deliver carton 1", "conveyor never began move {number}"]
+  }
+
+  _ = bench.play(["conveyor > skipped 3"])
+  expect bench.confirm_stop(3) == ["stopped (conveyor keeps skipping its move); ready to start"]
+}
+
+test "a move that failed stops the cell, and isn't retried" {
+  var bench = delivering()
+  _ = bench.play(["conveyor > failed 1"])
+  expect bench.confirm_stop(1) == ["stopped (conveyor failed a move); uncertain cartons: 1"]
+}
+
+test "a stop is repeated until it's confirmed" {
+  var bench = running()
+  _ = bench.play(["estop", "conveyor > stopped 0", "wrapper > stopped 0"])
+  expect bench.wait(10s) == ["robot < stop 0"]
+  for _ in 0..5 {
+    expect bench.wait(10s) == ["hang up on robot"]
+    expect bench.play(["robot disconnects", "robot connects"])[0] == "robot < stop 0"
+  }
 }

@@ -20,6 +20,9 @@ pub Entry is Json
 pub type Cause =
   | startup
   | emergency
+  | silence(Machine)
+  | skipping(Machine)
+  | fault(Machine)
   | dispute  // A machine confirmed a move whose carton had been found unmoved.
 
 pub type Witness = operator | sensor(Machine)

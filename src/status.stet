@@ -49,6 +49,9 @@ fn describe_cause(cause: Cause) -> Text {
   match cause {
     :startup => "just started"
     :emergency => "emergency stop"
+    :silence(machine) => "{machine} doesn't answer"
+    :skipping(machine) => "{machine} keeps skipping its move"
+    :fault(machine) => "{machine} failed a move"
     :dispute => "a late confirmation contradicts a finding"
   }
 }
