@@ -1,8 +1,8 @@
 // Decides what the worker does about each event. It uses no ports: the worker passes it every event
 // that has arrived, and then calls `advance` and carries out the result.
-import ./cell { Layout, Machine, Move, Positive }
-import ./ledger { Entry, Ledger }
-import ./messages { Control, Order, Report }
+import ./cell { Layout, Machine, Move, Place, Positive }
+import ./ledger { Entry, Ledger, Witness }
+import ./messages { Control, Order, Report, Subject }
 import ./planner
 import ./status
 
@@ -249,7 +249,7 @@ fn Coordinator.hear(edit self, machine: Machine, report: Report) {
     }
     :stopped(number) => @hear_stopped(machine, number)
     :estop => @record_own(:stopped(:emergency))
-    :found(_, _) => {}
+    :found(carton, place) => @hear_sensor(machine, carton, place)
   }
 }
 
@@ -283,12 +283,22 @@ fn Coordinator.hear_stopped(edit self, machine: Machine, number: Int) {
   }
 }
 
+fn Coordinator.hear_sensor(edit self, machine: Machine, number: Positive, place: Place) {
+  is_known = match @ledger.cartons.first_where(carton => carton.number == number) {
+    some(carton) => carton.place == place and not carton.is_uncertain()
+    none => place is :out
+  }
+
+  if not is_known { @locate(number, place, :sensor(machine)) }
+}
+
 fn Coordinator.obey(edit self, order: Order) {
   match order {
     :estop => @record_own(:stopped(:emergency))
     :start => @start()
     :status => @held_notices += status.report(@ledger)
-    :quit | :locate(_, _) => {}
+    :locate(subject, place) => @locate_subject(subject, place)
+    :quit => {}
   }
 }
 
@@ -298,4 +308,24 @@ fn Coordinator.start(edit self) {
   }
 
   @record(:restarted) catch refusal { @tell("can't start: {refusal.message}") }
+}
+
+fn Coordinator.locate_subject(edit self, subject: Subject, place: Place) {
+  match subject {
+    :carton(number) => @locate(number, place, :operator)
+    :load(bay) => {
+      load = @ledger.uncertain().filter(carton => carton.place == :bay(bay))
+      if load.is_empty() { @tell("bay {bay} has no uncertain cartons") }
+      for carton in load { @locate(carton.number, place, :operator) }
+    }
+  }
+}
+
+fn Coordinator.locate(edit self, carton: Positive, place: Place, witness: Witness) {
+  finding = status.finding(carton, place, witness)
+  @record(:located(carton, place, witness)) catch refusal {
+    return @tell("refused: {finding}: {refusal.message}")
+  }
+
+  @tell(finding)
 }

@@ -212,3 +212,54 @@ test "a stop is repeated until it's confirmed" {
     expect bench.play(["robot disconnects", "robot connects"])[0] == "robot < stop 0"
   }
 }
+
+fn all_uncertain() -> Bench {
+  var bench = all_moving()
+  _ = bench.play(["estop"])
+  expect bench.confirm_stop(8) == ["stopped (emergency stop); uncertain cartons: 1 2 3 4"]
+  bench
+}
+
+test "sensors and the operator account for every carton, and the work goes on from there" {
+  var bench = all_uncertain()
+  expect bench.play(["robot > found carton 3 at pick", "writeoff carton 4"]) == [
+    "robot's sensor found carton 3 at pick",
+    "operator wrote off carton 4",
+    "stopped (emergency stop); uncertain cartons: 1 2",
+  ]
+  expect bench.play(["found load 1 at out"]) == [
+    "operator found carton 1 at out",
+    "operator found carton 2 at out",
+    "stopped (emergency stop); ready to start",
+  ]
+  expect bench.play(["start"]) == ["robot < move 9 stack carton 3 in bay 1", "running"]
+}
+
+test "a load that has lost a carton is topped up before it's wrapped" {
+  var bench = all_uncertain()
+  _ = bench.play(["writeoff carton 2", "found load 1 at bay 1", "writeoff carton 4"])
+  expect bench.play(["found carton 3 at pick", "start"]).filter(line => line.contains("<"))
+    == ["robot < move 9 stack carton 3 in bay 1"]
+  expect bench.play(["robot > done 9"]) == ["wrapper < move 10 wrap bay 1"]
+}
+
+test "a finding that can't be accepted is reported, unless it's only old news" {
+  var bench = all_moving()
+  expect bench.play(["writeoff carton 3"])
+    == ["refused: operator wrote off carton 3: the cell is running"]
+
+  _ = bench.play(["estop", "robot > done 6"])
+  expect bench.play(["conveyor > found carton 4 at pick"]) == [
+    "refused: conveyor's sensor found carton 4 at pick: not every machine has confirmed the stop",
+  ]
+  expect bench.play(["robot > found carton 3 at bay 2"]) == []
+  expect bench.play(["writeoff load 2"]) == ["bay 2 has no uncertain cartons"]
+}
+
+test "a confirmation that contradicts a finding stops every machine" {
+  var bench = all_uncertain()
+  _ = bench.play(["found carton 3 at pick", "writeoff load 1", "writeoff carton 4", "start"])
+  expect bench.play(["robot > done 6"]).count(line => line.ends_with("< stop 9")) == 3
+  expect bench.confirm_stop(9)
+    == ["stopped (a late confirmation contradicts a finding); uncertain cartons: 3"]
+}

@@ -1,6 +1,6 @@
 // Describes the cell to its operator.
-import ./cell { Machine }
-import ./ledger { Carton, Cause, Ledger }
+import ./cell { Machine, Place }
+import ./ledger { Carton, Cause, Ledger, Witness }
 
 // Says whether the cell is running, and if it isn't, what the restart is waiting for.
 pub fn headline(ledger: Ledger) -> Text {
@@ -31,6 +31,19 @@ pub fn report(ledger: Ledger) -> List<Text> {
 pub fn totals(ledger: Ledger) -> Text {
   gone = "{ledger.wrapped} wrapped, {ledger.written_off} written off"
   "{ledger.arrived} arrived: {ledger.cartons.size} in the cell, {gone}"
+}
+
+pub fn finding(carton: Int, place: Place, witness: Witness) -> Text {
+  who = match witness {
+    :operator => "operator"
+    :sensor(machine) => "{machine}'s sensor"
+  }
+
+  if place is :written_off {
+    "{who} wrote off carton {carton}"
+  } else {
+    "{who} found carton {carton} at {place}"
+  }
 }
 
 fn whereabouts(carton: Carton) -> Text {
