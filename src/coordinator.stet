@@ -13,9 +13,17 @@ pub type Event =
   | order(Order)
   | notice(Text)  // something for the operator to know
   | saved         // The latest batch is on the disk.
+  | log_failed
+  | interrupted  // by a signal
 
-// How long a machine may be silent, and how often a move is followed up before the cell stops.
-pub data Patience { timeout: Duration, retries: Size }
+pub data Patience {
+  timeout: Duration,  // how long a machine may be silent
+  retries: Size,      // how often a move is followed up before the cell stops
+  grace: Duration,    // how long a shutdown waits for the moves under way
+}
+
+// A shutdown lets the moves under way finish, and then has the machines halt. Each has a deadline.
+type Phase = working | draining(until: MonotonicTime) | halting(until: MonotonicTime) | finished
 
 pub data Actions {
   hang_ups: List<Machine> = [],
@@ -36,6 +44,8 @@ pub type Coordinator {
   pub readonly ledger: Ledger,
   patience: Patience,
   now: MonotonicTime,
+  phase: Phase = :working,
+  pub readonly has_lost_log: Bool = false,
   links: [Link; 3],
   waiting_carton: Positive? = none,  // announced by the conveyor, and not yet in the ledger
 
@@ -88,18 +98,25 @@ pub fn Coordinator.handle(edit self, event: Event, now: MonotonicTime) {
     :order(order) => @obey(order)
     :notice(text) => @tell(text)
     :saved => @is_saving = false
+    :log_failed => {
+      @has_lost_log = true
+      @record_own(:stopped(:log_failure))
+      @shut_down()
+    }
+    :interrupted => if @phase is :working { @shut_down() } else { @obey(:estop) }
   }
 }
 
 pub fn Coordinator.advance(edit self, now: MonotonicTime) -> Actions {
   @now = now
   var actions = Actions { hang_ups: @follow_up_silences() }
-  if @unsaved.is_empty() and not @is_saving {
+  @continue_shutdown()
+  if @is_all_saved() {
     actions.moves = @release_moves()
     actions.notices = @release_notices()
   }
 
-  if @ledger.is_running() { @plan() }
+  if @ledger.is_running() and @phase is :working { @plan() }
 
   if not @is_saving {
     actions.batch = replace(edit @unsaved, [])
@@ -110,9 +127,45 @@ pub fn Coordinator.advance(edit self, now: MonotonicTime) -> Actions {
   actions
 }
 
+pub fn Coordinator.is_finished(self) -> Bool {
+  @phase is :finished and (@is_all_saved() or @has_lost_log)
+}
+
+fn Coordinator.is_all_saved(self) -> Bool { @unsaved.is_empty() and not @is_saving }
+
+fn Coordinator.shut_down(edit self) {
+  if @phase is not :working { return }
+  @phase = :draining(@now + @patience.grace)
+  @tell("shutting down")
+  for machine in Machine.all { @withdraw(machine) }
+}
+
+fn Coordinator.continue_shutdown(edit self) {
+  if @phase is :draining(until) {
+    if @ledger.is_running() {
+      if @now < until and not @ledger.uncertain().is_empty() { return }
+      @record_own(:stopped(:shutdown))
+    }
+
+    @phase = :halting(@now + @patience.timeout)
+  }
+
+  if @phase is :halting(until)
+      and (@now >= until or Machine.all.all(machine => @is_at_rest(machine))) {
+    @phase = :finished
+  }
+}
+
+fn Coordinator.is_at_rest(self, machine: Machine) -> Bool {
+  @ledger.halted.has(machine)
+    or (not @links[Int(machine)].is_connected and @ledger.open_move(machine) is none)
+}
+
 // Returns when `advance` has to be called again, if no event comes first.
 pub fn Coordinator.next_deadline(self) -> MonotonicTime {
-  Machine.all.filter_map(machine => @deadline_of(machine)).min() else MonotonicTime.distant_future()
+  var deadlines = Machine.all.filter_map(machine => @deadline_of(machine))
+  if @phase is :draining(until) | :halting(until) { deadlines.push(until) }
+  deadlines.min() else MonotonicTime.distant_future()
 }
 
 fn Coordinator.deadline_of(self, machine: Machine) -> MonotonicTime? {
@@ -298,11 +351,12 @@ fn Coordinator.obey(edit self, order: Order) {
     :start => @start()
     :status => @held_notices += status.report(@ledger)
     :locate(subject, place) => @locate_subject(subject, place)
-    :quit => {}
+    :quit => @shut_down()
   }
 }
 
 fn Coordinator.start(edit self) {
+  if @phase is not :working { return @tell("can't start: the worker is shutting down") }
   if Machine.all.first_where(machine => not @links[Int(machine)].is_connected) is some(machine) {
     return @tell("can't start: {machine} isn't connected")
   }

@@ -5,7 +5,7 @@ type Bench { cell: Coordinator, now: MonotonicTime, log: List<Entry> = [], lines
 
 fn Bench.new() -> Bench {
   now = Clock.monotonic()
-  patience = Patience { timeout: 10s, retries: 2 }
+  patience = Patience { timeout: 10s, retries: 2, grace: 15s }
   Bench { cell: Coordinator.new(Ledger.new(layout), layout, patience, now), now }
 }
 
@@ -262,4 +262,47 @@ test "a confirmation that contradicts a finding stops every machine" {
   expect bench.play(["robot > done 6"]).count(line => line.ends_with("< stop 9")) == 3
   expect bench.confirm_stop(9)
     == ["stopped (a late confirmation contradicts a finding); uncertain cartons: 3"]
+}
+
+test "a shutdown lets the moves under way finish, begins no others, and halts the machines" {
+  var bench = all_moving()
+  expect bench.play(["quit", "conveyor > done 8", "robot > done 6"]) == ["shutting down"]
+  expect bench.play(["wrapper > done 7"]).first_items(3)
+    == ["conveyor < stop 8", "robot < stop 8", "wrapper < stop 8"]
+  expect not bench.cell.is_finished()
+
+  _ = bench.confirm_stop(8)
+  expect bench.cell.is_finished() and bench.cell.ledger.uncertain().is_empty()
+  expect bench.play(["start"]) == ["can't start: the worker is shutting down"]
+}
+
+test "a shutdown doesn't wait for ever" {
+  var bench = delivering()
+  _ = bench.play(["quit"])
+  _ = bench.wait(10s)
+  _ = bench.play(["conveyor > busy 1"])
+  expect bench.cell.next_deadline() == bench.now + 5s
+  expect bench.wait(5s).has("conveyor < stop 1") and not bench.cell.is_finished()
+
+  _ = bench.wait(10s)
+  expect bench.cell.is_finished() and bench.cell.ledger.uncertain().size == 1
+}
+
+test "a second signal is an emergency stop" {
+  var bench = delivering()
+  bench.handle(:interrupted)
+  expect bench.play([]) == ["shutting down"]
+
+  bench.handle(:interrupted)
+  expect bench.play([]).has("conveyor < stop 1")
+}
+
+test "if the log fails, the machines are halted and the unlogged move never goes out" {
+  var bench = running()
+  bench.put("conveyor > waiting carton 1")
+  expect bench.advance()
+
+  bench.handle(:log_failed)
+  expect bench.play([]) == ["conveyor < stop 0", "robot < stop 0", "wrapper < stop 0"]
+  expect bench.confirm_stop(0) == [] and bench.cell.is_finished()
 }

@@ -19,6 +19,8 @@ pub Entry is Json
 // Why the cell stopped.
 pub type Cause =
   | startup
+  | shutdown
+  | log_failure
   | emergency
   | silence(Machine)
   | skipping(Machine)

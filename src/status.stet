@@ -61,6 +61,8 @@ fn numbers(cartons: [Carton]) -> Text { cartons.map(carton => "{carton.number}")
 fn describe_cause(cause: Cause) -> Text {
   match cause {
     :startup => "just started"
+    :shutdown => "shut down"
+    :log_failure => "the log can't be written"
     :emergency => "emergency stop"
     :silence(machine) => "{machine} doesn't answer"
     :skipping(machine) => "{machine} keeps skipping its move"
