@@ -56,7 +56,7 @@ fn whereabouts(carton: Carton) -> Text {
   }
 }
 
-fn numbers(cartons: [Carton]) -> Text { cartons.map(carton => "{carton.number}").join(" ") }
+pub fn numbers(cartons: [Carton]) -> Text { cartons.map(carton => "{carton.number}").join(" ") }
 
 fn describe_cause(cause: Cause) -> Text {
   match cause {

@@ -1,0 +1,53 @@
+// The operator's console: orders on standard input, and notices on standard output. Nobody can
+// order an emergency stop without it, so the worker shuts down if either end is closed.
+import io
+import queue
+import tasks
+import ./inbox
+import ./messages
+
+pub shared port Screen = queue.Queue<Text> { handle }
+
+pub const backlog = 10_000
+
+fn screen(take request: queue.Request<Text>) -> queue.Response<Text> { Screen.handle(request) }
+
+pub fn read_orders() {
+  io.each_stdin_line(line => {
+    text = line.utf8_lossy()
+    if messages.parse_order(text) is some(order) {
+      inbox.post_event(:order(order))
+    } else if not text.is_blank() {
+      inbox.post_event(:notice(messages.orders_help))
+    }
+  }) catch e {
+    inbox.post_event(:notice("the console can't be read: {e}"))
+  }
+
+  inbox.post_event(:order(:quit))
+}
+
+// Hands notices to `print_notices` without ever waiting, since a screen that nobody is reading
+// mustn't hold up an emergency stop. Those that don't fit are counted.
+pub type Notifier { dropped: Int = 0 }
+
+pub fn Notifier.new() -> Notifier { Notifier {} }
+
+pub fn Notifier.show(edit self, notices: [Text]) {
+  if notices.is_empty() { return }
+  gap = if @dropped > 0 { "({@dropped} lines weren't shown)\n" } else { "" }
+  is_queued = queue.try_put(screen, "{gap}{notices.join("\n")}\n")
+  @dropped = if is_queued { 0 } else { @dropped + notices.size }
+}
+
+// Gives `print_notices` a moment to finish, which cancels this wait.
+pub fn finish() {
+  queue.close(screen)
+  _ = tasks.sleep(2s)
+}
+
+pub fn print_notices() {
+  while queue.pop(screen) is :ok(text) {
+    io.write_stdout(text) catch _ { inbox.post_event(:order(:quit)) }
+  }
+}

@@ -1,0 +1,30 @@
+// The queue by which every other task reaches the one that owns the coordinator.
+import net
+import queue
+import tasks
+import ./cell { Machine }
+import ./coordinator { Event }
+
+pub type News = event(Event) | link_up(Machine, net.ConnId)
+
+pub shared port Inbox = queue.Queue<News> { handle }
+
+// When it's full, the tasks that read wait their turn, so a flood can't use up memory.
+pub const capacity = 256
+
+fn handle(take request: queue.Request<News>) -> queue.Response<News> { Inbox.handle(request) }
+
+// News is dropped only if the worker is ending.
+pub fn post(take news: News) { _ = queue.put(handle, news) }
+
+pub fn post_event(take event: Event) { post(:event(event)) }
+
+// Returns all the news that there is, which is nothing if the deadline comes first.
+pub fn receive(deadline: MonotonicTime) -> List<News> {
+  time_left = max(deadline - Clock.monotonic(), 0s)
+  _ = tasks.limit_waits(time_left, () => queue.wait_for_item(handle))
+  _ = tasks.yield_now()  // An emergency stop that's ready to be read belongs in this round.
+  queue.drain(handle)
+}
+
+pub fn close() { queue.close(handle) }

@@ -1,0 +1,64 @@
+// The TCP connection to each machine.
+import json
+import net
+import settings
+import streams
+import tasks
+import ./cell { Machine }
+import ./inbox
+import ./messages
+
+const reconnect_delay = 250ms
+const max_line_bytes = 1024
+
+// Keeps connecting to the machine and passing on its reports, until the task is canceled.
+pub fn follow(machine: Machine, address: settings.Peer) {
+  var last_problem = ""
+  loop {
+    read_reports(machine, address) catch e {
+      problem = "{machine}: {e}"
+      if problem != last_problem { inbox.post_event(:notice(problem)) }
+      last_problem = problem
+    }
+
+    if tasks.sleep(reconnect_delay) is not :woke { return }
+  }
+}
+
+// Reads until the connection ends, and fails only if it can't be made.
+fn read_reports(machine: Machine, address: settings.Peer) {
+  connection = net.connect(address.host, address.port)
+  inbox.post(:link_up(machine, connection.id()))
+
+  var lines = streams.LineReader.new_fail_fast(max_line_bytes)
+  while (connection.next_line(edit lines) catch _ { false }) {
+    line = lines.line().utf8_lossy()
+    if messages.parse_report(line) is some(report) {
+      inbox.post_event(:report(machine, report))
+    } else if not line.is_blank() {
+      inbox.post_event(:notice("{machine} sent a line that isn't a report: {json.quote(line)}"))
+    }
+  }
+
+  inbox.post_event(:disconnected(machine))
+}
+
+// The sending ends of the connections.
+pub type Links { connections: Map<Machine, net.ConnId> = Map() }
+
+pub fn Links.new() -> Links { Links {} }
+
+pub fn Links.attach(edit self, machine: Machine, connection: net.ConnId) {
+  @connections[machine] = connection
+}
+
+// Sends the line now or never, so no move can wait in a queue here and go out after a stop. A
+// machine that doesn't take it is hung up on, and so is asked what it heard when it reconnects.
+pub fn Links.send(edit self, machine: Machine, line: Str) {
+  connection = @connections.get(machine) else return
+  if Net.write_some(connection, line) != :sent(line.size) { @hang_up(machine) }
+}
+
+pub fn Links.hang_up(edit self, machine: Machine) {
+  if @connections.swap_remove(machine) is some(connection) { net.reset(connection) }
+}

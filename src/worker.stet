@@ -1,0 +1,113 @@
+// The worker's tasks. One owns the coordinator and never waits for anything but its inbox. The
+// others wait for the machines, the operator, the disk and signals, so none of those can delay a
+// stop.
+import io
+import queue
+import settings
+import sockets
+import tasks
+import ./console { Notifier, Screen }
+import ./coordinator { Actions, Coordinator }
+import ./inbox { Inbox, News }
+import ./journal { Journal }
+import ./ledger { Entry, Ledger }
+import ./links { Links }
+import ./messages
+
+pub data Addresses { conveyor: settings.Peer, robot: settings.Peer, wrapper: settings.Peer }
+
+// The coordinator has only one batch on its way to the disk at a time.
+shared port Batches = queue.Queue<List<Entry>> { handle }
+
+fn batches(take request: queue.Request<List<Entry>>) -> queue.Response<List<Entry>> {
+  Batches.handle(request)
+}
+
+// Runs the cell until it has shut down, and returns its ledger. Fails if the log couldn't be
+// written, once the machines have been told to halt.
+pub fn run(
+  edit log: Journal,
+  cell: Coordinator,
+  addresses: Addresses,
+  signals: sockets.SignalQueue,
+) -> Ledger {
+  with Inbox = queue.Queue<News>.new(inbox.capacity),
+      Batches = queue.Queue<List<Entry>>.new(1),
+      Screen = queue.Queue<Text>.new(console.backlog) {
+    (failure, ledger) = tasks.all(
+      () => write_batches(edit log),
+      () => tasks.cancel_when(
+        () => coordinate_and_finish(cell, addresses, signals),
+        console.print_notices,
+      ),
+    )
+    if failure is some(e) { fail e }
+    ledger
+  }
+}
+
+fn coordinate_and_finish(
+  cell: Coordinator,
+  addresses: Addresses,
+  signals: sockets.SignalQueue,
+) -> Ledger {
+  ledger = tasks.cancel_when(() => coordinate(cell), () => listen(addresses, signals))
+  inbox.close()
+  queue.close(batches)
+  console.finish()
+  ledger
+}
+
+fn listen(addresses: Addresses, signals: sockets.SignalQueue) {
+  _ = tasks.all(
+    () => links.follow(:conveyor, addresses.conveyor),
+    () => links.follow(:robot, addresses.robot),
+    () => links.follow(:wrapper, addresses.wrapper),
+    console.read_orders,
+    () => while signals.next() is not none { inbox.post_event(:interrupted) },
+  )
+}
+
+fn write_batches(edit log: Journal) -> io.Error? {
+  while queue.pop(batches) is :ok(batch) {
+    log.append(Clock.now(), batch) catch e {
+      inbox.post_event(:log_failed)
+      return e
+    }
+
+    inbox.post_event(:saved)
+  }
+
+  none
+}
+
+fn coordinate(take cell: Coordinator) -> Ledger {
+  var machines = Links.new(), notifier = Notifier.new()
+  loop {
+    // Nothing waits between the last event and the sending, so no stop can arrive in between.
+    actions = cell.advance(Clock.monotonic())
+    send(edit machines, actions)
+    notifier.show(actions.notices)
+    if not actions.batch.is_empty() and not queue.try_put(batches, actions.batch) {
+      panic("the last batch was saved, so there's room for this one")
+    }
+
+    if cell.is_finished() { return cell.ledger }
+
+    for news in inbox.receive(cell.next_deadline()) {
+      match news {
+        :event(event) => cell.handle(event, Clock.monotonic())
+        :link_up(machine, connection) => {
+          machines.attach(machine, connection)
+          cell.handle(:connected(machine), Clock.monotonic())
+        }
+      }
+    }
+  }
+}
+
+fn send(edit machines: Links, actions: Actions) {
+  for (machine, control) in actions.controls { machines.send(machine, control.line()) }
+  for move in actions.moves { machines.send(move.job.machine(), messages.move_line(move)) }
+  for machine in actions.hang_ups { machines.hang_up(machine) }
+}
