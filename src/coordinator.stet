@@ -86,6 +86,7 @@ pub fn Coordinator.handle(edit self, event: Event, now: MonotonicTime) {
     :connected(machine) => {
       @links[Int(machine)].is_connected = true
       @tell("{machine} is connected")
+      @note_life(machine)
       @prompt(machine)
     }
     :disconnected(machine) => {
@@ -94,7 +95,10 @@ pub fn Coordinator.handle(edit self, event: Event, now: MonotonicTime) {
       @withdraw(machine)
       if machine is :conveyor { @waiting_carton = none }
     }
-    :report(machine, report) => @hear(machine, report)
+    :report(machine, report) => {
+      @hear(machine, report)
+      @note_life(machine)
+    }
     :order(order) => @obey(order)
     :notice(text) => @tell(text)
     :saved => @is_saving = false
@@ -169,13 +173,25 @@ pub fn Coordinator.next_deadline(self) -> MonotonicTime {
 }
 
 fn Coordinator.deadline_of(self, machine: Machine) -> MonotonicTime? {
-  owes_answer = if @ledger.is_running() {
+  link = @links[Int(machine)]
+  if link.is_connected or @owes_answer(machine) {
+    link.quiet_since + @patience.timeout
+  } else {
+    none
+  }
+}
+
+fn Coordinator.owes_answer(self, machine: Machine) -> Bool {
+  if @ledger.is_running() {
     @awaited_move(machine) is not none
   } else {
     not @ledger.halted.has(machine)
   }
+}
 
-  if owes_answer { @links[Int(machine)].quiet_since + @patience.timeout } else { none }
+// Any sign of life will do from an idle machine, but one that owes an answer has to give it.
+fn Coordinator.note_life(edit self, machine: Machine) {
+  if not @owes_answer(machine) { @reset_silence(machine) }
 }
 
 fn Coordinator.reset_silence(edit self, machine: Machine) {
@@ -195,10 +211,10 @@ fn Coordinator.follow_up_silences(edit self) -> List<Machine> {
     @links[Int(machine)].quiet_since = @now
     @links[Int(machine)].silences += 1
     silences = @links[Int(machine)].silences
-    if @ledger.is_running() and silences > @patience.retries {
+    if @ledger.is_running() and @owes_answer(machine) and silences > @patience.retries {
       @record_own(:stopped(:silence(machine)))
     } else if silences == 1 {
-      @prompt(machine)
+      if @owes_answer(machine) { @prompt(machine) } else { @controls.push((machine, :ping)) }
     } else {
       hang_ups.push(machine)
     }
@@ -303,6 +319,7 @@ fn Coordinator.hear(edit self, machine: Machine, report: Report) {
     :stopped(number) => @hear_stopped(machine, number)
     :estop => @record_own(:stopped(:emergency))
     :found(carton, place) => @hear_sensor(machine, carton, place)
+    :pong => {}
   }
 }
 

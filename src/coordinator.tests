@@ -45,9 +45,15 @@ fn Bench.play(edit self, lines: [Str]) -> List<Text> {
   replace(edit @lines, [])
 }
 
+// Lets time pass, in which the idle machines answer their pings. Returns all else that happens.
 fn Bench.wait(edit self, time: Duration) -> List<Text> {
   @now += time
-  @play([])
+  lines = @play([])
+  for line in lines {
+    if line.strip_suffix(" < ping") is some(machine) { @put("{machine} > pong") }
+  }
+
+  lines.filter(line => not line.ends_with(" < ping"))
 }
 
 fn Bench.confirm_stop(edit self, number: Int) -> List<Text> {
@@ -184,7 +190,22 @@ test "a machine that says it's busy is given more time" {
   }
 }
 
-test "an idle machine may be silent" { expect running().wait(24h) == [] }
+test "an idle machine is left alone while it answers pings, and hung up on if it doesn't" {
+  var bench = running()
+  for _ in 0..10 { expect bench.wait(10s) == [] }
+
+  bench.now += 10s
+  expect bench.play([]) == ["conveyor < ping", "robot < ping", "wrapper < ping"]
+  _ = bench.play(["robot > pong", "wrapper > pong"])
+  expect bench.wait(10s) == ["hang up on conveyor"]
+}
+
+test "a pong is no answer about a move" {
+  var bench = delivering()
+  _ = bench.wait(5s)
+  _ = bench.play(["conveyor > pong"])
+  expect bench.wait(5s) == ["conveyor < ask 1"]
+}
 
 test "a move that was never begun is retried under a new number, but not for ever" {
   var bench = delivering()

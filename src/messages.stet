@@ -4,12 +4,13 @@ import ./cell { Move, Place, Positive }
 // From the worker to a machine. Only a move sets anything in motion, so it has a type of its own.
 pub fn move_line(move: Move) -> Text { "move {move.number} {move.job}\n" }
 
-pub type Control = ask(move: Positive) | stop(last_move: Int)
+pub type Control = ask(move: Positive) | stop(last_move: Int) | ping
 
 pub fn Control.line(self) -> Text {
   match self {
     :ask(number) => "ask {number}\n"
     :stop(number) => "stop {number}\n"
+    :ping => "ping\n"
   }
 }
 
@@ -23,6 +24,7 @@ pub type Report =
   | stopped(last_move: Int)
   | found(carton: Positive, place: Place)
   | estop
+  | pong
 
 pub fn parse_report(line: Str) -> Report? {
   words = line.words().list()
@@ -36,6 +38,7 @@ pub fn parse_report(line: Str) -> Report? {
     ["found", "carton", carton, "at", ..] =>
       :found(try parse_positive(carton), try parse_place(words[4..]))
     ["estop"] => :estop
+    ["pong"] => :pong
     else => none
   }
 }

@@ -4,6 +4,7 @@ test "each command is one line" {
   expect move_line(Move { number: 9, job: :wrap(2) }) == "move 9 wrap bay 2\n"
   expect Control.ask(9).line() == "ask 9\n"
   expect Control.stop(0).line() == "stop 0\n"
+  expect Control.ping.line() == "ping\n"
 }
 
 test "the machines' reports" {
@@ -14,6 +15,7 @@ test "the machines' reports" {
   expect parse_report("failed 7") == :failed(7)
   expect parse_report("stopped 0") == :stopped(0)
   expect parse_report("found carton 5 at bay 2") == :found(5, :bay(2))
+  expect parse_report("pong") == :pong
   expect parse_report("estop") == :estop
 }
 

@@ -39,12 +39,15 @@ pub fn Plant.feed(edit self, total: Int) -> List<Text> {
   @cartons_at("gate").map(carton => "waiting carton {carton}")
 }
 
+pub fn Plant.moves_count(self) -> Int { @moves_heard.size }
+
 pub fn Plant.is_moving(self, machine: Machine) -> Bool { @devices[Int(machine)].task is not none }
 
 // Takes a line from the worker, and returns the replies. A stop leaves the cartons that were being
 // moved at the source, at the target or on the floor, as `luck` decides.
 pub fn Plant.receive(edit self, machine: Machine, line: Str, luck: Int) -> List<Text> {
   words = line.words().list()
+  if words is ["ping"] { return ["pong"] }
   number = words[1].to_int() else panic("no number: {line}")
   edit device = @devices[Int(machine)]
   is_new = number > device.highest
