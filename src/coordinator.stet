@@ -307,10 +307,7 @@ fn Coordinator.prompt(edit self, machine: Machine) {
 fn Coordinator.hear(edit self, machine: Machine, report: Report) {
   match report {
     :waiting(carton) => if machine is :conveyor { @hear_of_carton(carton) }
-    :done(number) => if @awaits(machine, number) {
-      @links[Int(machine)].skips = 0
-      @record_own(:done(number))
-    }
+    :done(number) => if @awaits(machine, number) { @hear_done(machine, number) }
     :busy(number) => if @awaited_move(machine) == number { @reset_silence(machine) }
     :skipped(number) => if @awaits(machine, number) { @hear_skipped(machine, number) }
     :failed(number) => if @awaited_move(machine) == number and @ledger.is_running() {
@@ -331,8 +328,22 @@ fn Coordinator.hear_of_carton(edit self, carton: Positive) {
   }
 }
 
+fn Coordinator.hear_done(edit self, machine: Machine, number: Positive) {
+  @point_out_if_overtaken(machine, number, "done")
+  @links[Int(machine)].skips = 0
+  @record_own(:done(number))
+}
+
+// The ledger can't doubt a carton that has left the cell, so the operator has to judge.
+fn Coordinator.point_out_if_overtaken(edit self, machine: Machine, number: Positive, outcome: Str) {
+  if @awaited_move(machine) == number { return }
+  job = @ledger.unanswered[number]
+  @tell("{machine} reports move {number} ({job}) as {outcome}, after it was accounted for")
+}
+
 // The cartons haven't moved and never will by that move, so the planner is free to retry the job.
 fn Coordinator.hear_skipped(edit self, machine: Machine, number: Positive) {
+  @point_out_if_overtaken(machine, number, "skipped")
   was_current = @ledger.is_running() and @awaited_move(machine) == number
   @record_own(:skipped(number))
   if not was_current { return }

@@ -327,3 +327,11 @@ test "if the log fails, the machines are halted and the unlogged move never goes
   expect bench.play([]) == ["conveyor < stop 0", "robot < stop 0", "wrapper < stop 0"]
   expect bench.confirm_stop(0) == [] and bench.cell.is_finished()
 }
+
+test "a confirmation for a carton that was written off is logged and pointed out" {
+  var bench = all_uncertain()
+  _ = bench.play(["writeoff carton 3"])
+  expect bench.play(["robot > done 6"])
+    == ["robot reports move 6 (stack carton 3 in bay 2) as done, after it was accounted for"]
+  expect bench.log.last() == :done(6)
+}
