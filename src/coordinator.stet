@@ -314,7 +314,8 @@ fn Coordinator.hear(edit self, machine: Machine, report: Report) {
       @record_own(:stopped(:fault(machine)))
     }
     :stopped(number) => @hear_stopped(machine, number)
-    :estop => @record_own(:stopped(:emergency))
+    // A machine may repeat this for as long as its button is down.
+    :estop => if @ledger.stop != :emergency { @record_own(:stopped(:emergency)) }
     :found(carton, place) => @hear_sensor(machine, carton, place)
     :pong => {}
   }

@@ -335,3 +335,12 @@ test "a confirmation for a carton that was written off is logged and pointed out
     == ["robot reports move 6 (stack carton 3 in bay 2) as done, after it was accounted for"]
   expect bench.log.last() == :done(6)
 }
+
+test "a button that stays down is logged once, and stops the cell again after a restart" {
+  var bench = running()
+  _ = bench.play(["robot > estop"])
+  expect bench.play(["robot > estop"]) == []
+
+  _ = bench.confirm_stop(0)
+  expect bench.play(["start", "robot > estop"]).has("conveyor < stop 0")
+}
