@@ -61,6 +61,8 @@ pub type Coordinator {
   controls: List<(Machine, Control)> = [],  // These don't wait for the log.
   shown_headline: Text = "",
 }
+  // No move survives a stop, to go out after the restart.
+  claim @ledger.stop is none or @held_moves.is_empty()
 
 // Carries on from a replayed log, with the cell stopped. Fails if its cartons don't fit the layout.
 pub fn Coordinator.new(
@@ -69,6 +71,8 @@ pub fn Coordinator.new(
   patience: Patience,
   now: MonotonicTime,
 ) -> Coordinator {
+  claim if succeeds { result.ledger.stop is not none }
+
   ledger.apply(:opened(layout))
   Coordinator {
     last_released: ledger.last_move,
@@ -81,6 +85,23 @@ pub fn Coordinator.new(
 }
 
 pub fn Coordinator.handle(edit self, event: Event, now: MonotonicTime) {
+  // An emergency stop always stops the cell, whoever hits it.
+  claim if event is :order(:estop) | :report(_, :estop) { @ledger.stop is not none }
+
+  // Only the operator restarts it, and never while a carton is uncertain.
+  claim if old @ledger.stop is not none and @ledger.stop is none {
+    event is :order(:start)
+      and every carton in old @ledger.cartons { carton.move is none and not carton.is_disputed }
+  }
+
+  // The confirmation of a move that went out is logged, even while the cell is stopped.
+  claim if event is :report(machine, :done(number))
+      and number <= old @last_released
+      and (old @ledger.unanswered).get(number) is some(job)
+      and job.machine() == machine {
+    @unsaved.has(:done(number))
+  }
+
   @now = now
   match event {
     :connected(machine) => {
@@ -112,6 +133,11 @@ pub fn Coordinator.handle(edit self, event: Event, now: MonotonicTime) {
 }
 
 pub fn Coordinator.advance(edit self, now: MonotonicTime) -> Actions {
+  // A stopped cell stays stopped and sends no move, and no move goes out ahead of the log.
+  claim if old @ledger.stop is not none { @ledger.stop is not none }
+  claim if @ledger.stop is not none { result.moves.is_empty() }
+  claim if old @is_saving or not (old @unsaved).is_empty() { result.moves.is_empty() }
+
   @now = now
   var actions = Actions { hang_ups: @follow_up_silences() }
   @continue_shutdown()
@@ -248,8 +274,8 @@ fn Coordinator.record(edit self, entry: Entry) {
   @unsaved.push(entry)
 
   if entry is :stopped(_) or (was_running and not @ledger.is_running()) {
+    for move in replace(edit @held_moves, []) { @cancel(move) }
     for machine in Machine.all {
-      @withdraw(machine)
       @reset_silence(machine)
       @links[Int(machine)].skips = 0
       @prompt(machine)
@@ -263,6 +289,8 @@ fn Coordinator.record_own(edit self, entry: Entry) {
 }
 
 fn Coordinator.plan(edit self) {
+  claim if old @ledger.stop is none { @ledger.stop is none }
+
   if @waiting_carton is some(carton) and @ledger.has_room(:gate) {
     @record_own(:arrived(carton))
     @waiting_carton = none
@@ -277,10 +305,15 @@ fn Coordinator.plan(edit self) {
   }
 }
 
-// Cancels this machine's move if it hasn't gone out yet, which leaves its cartons where they are.
+// Cancels this machine's move if it hasn't gone out yet.
 fn Coordinator.withdraw(edit self, machine: Machine) {
   at = @held_moves.find_where(move => move.job.machine() == machine) else return
-  entry = Entry.skipped(@held_moves.remove(at).number)
+  move = @held_moves.remove(at)
+  @cancel(move)
+}
+
+fn Coordinator.cancel(edit self, move: Move) {
+  entry = Entry.skipped(move.number)
   @ledger.apply(entry) catch _ { panic("nothing answers a move before it has gone out") }
   @unsaved.push(entry)
 }

@@ -83,6 +83,49 @@ pub type Ledger {
   pub readonly wrapped: Int = 0,
   pub readonly written_off: Int = 0,
 }
+  // No place holds more than it can, however the moves under way end.
+  claim every place: Place {
+    @cartons.count(carton => carton.occupies(place)) <= @layout.capacity(place)
+  }
+
+  // Every carton that arrived is counted, and none is in the cell twice.
+  claim @arrived == @cartons.size + @wrapped + @written_off
+  claim every carton in @cartons { carton.number <= @last_carton }
+  claim every i in 0..@cartons.size {
+    every j in 0..i { @cartons[j].number < @cartons[i].number }
+  }
+
+// The rule about room, in the spec's words and without the code's helpers.
+pub proof fn no_spot_overflows(ledger: Ledger, bay: Positive) {
+  claim ledger.cartons.count(carton => {
+    carton.place is :pick or (carton.move is some(move) and move.job is :deliver(_))
+  }) <= ledger.layout.pick_size
+
+  claim ledger.cartons.count(carton => {
+    carton.place == :bay(bay)
+      or (carton.move is some(move) and move.job is :stack(_, to) and to == bay)
+  }) <= if bay <= ledger.layout.bays { ledger.layout.load_size } else { 0 }
+
+  prove ledger.cartons.count(carton => carton.occupies(:pick)) <= ledger.layout.capacity(:pick)
+  prove ledger.cartons.count(carton => carton.occupies(:bay(bay)))
+    <= ledger.layout.capacity(:bay(bay))
+}
+
+// Whether the job would pick up this carton.
+spec fn carries(job: Job, carton: Carton) -> Bool {
+  match job {
+    :deliver(number) | :stack(number, _) => carton.number == number
+    :wrap(bay) => carton.place == :bay(bay)
+  }
+}
+
+spec fn settles(entry: Entry, carton: Int, move: Int) -> Bool {
+  match entry {
+    :done(number) | :skipped(number) => number == move
+    :located(number, _, _) => number == carton
+    else => false
+  }
+}
 
 pub fn Ledger.new(layout: Layout) -> Ledger { Ledger { layout } }
 
@@ -113,6 +156,60 @@ pub fn Ledger.open_move(self, machine: Machine) -> Move? {
 }
 
 pub fn Ledger.apply(edit self, entry: Entry) {
+  claim if fails { identical(self, old self) }
+
+  // Nothing is sent while the cell is stopped, and no move number is used twice.
+  claim if succeeds and entry is :sent(move) {
+    old @stop is none
+      and @stop is none
+      and move.number > old @last_move
+      and @last_move == move.number
+  }
+
+  claim @last_move >= old @last_move
+
+  // A carton is only ever sent from where it's known to be, and then counts as on the move.
+  claim if succeeds and entry is :sent(move) {
+    @cartons.size == old @cartons.size and every at, carton in old @cartons {
+      if carries(move.job, carton) {
+        carton.move is none and carton.place == move.job.source() and @cartons[at].move == move
+      }
+    }
+  }
+
+  claim if succeeds and entry is :sent(move) {
+    (old @cartons).any(carton => carries(move.job, carton))
+  }
+
+  // Once a move is confirmed, its cartons are at its target, which for a wrapped load is outside.
+  claim if succeeds and entry is :done(number) {
+    every carton in old @cartons {
+      if carton.move is some(move) and move.number == number {
+        every now in @cartons {
+          if now.number == carton.number { now.place == move.job.target() and now.move is none }
+        }
+      }
+    }
+  }
+
+  // A stop always takes effect, and so does the confirmation of a move that has had no answer.
+  claim if entry is :stopped(_) { succeeds and @stop is not none }
+  claim if entry is :done(number) and (old @unanswered).has(number) { succeeds }
+
+  // Only a restart ends a stop, and only once the machines have halted and nothing is uncertain.
+  claim if old @stop is not none and @stop is none {
+    entry is :restarted
+      and (every machine: Machine { (old @halted).has(machine) })
+      and every carton in old @cartons { carton.move is none and not carton.is_disputed }
+  }
+
+  // A carton stays on the move until that move is answered, or the carton is located.
+  claim every carton in old @cartons {
+    if carton.move is some(move) and not settles(entry, carton.number, move.number) {
+      any now in @cartons { now.number == carton.number and now.move == move }
+    }
+  }
+
   match entry {
     :opened(layout) => @open(layout)
     :arrived(carton) => @admit(carton)
