@@ -61,7 +61,8 @@ test "a carton goes through the cell, and the worker shuts down" with scenarios 
     expect say("wrapper", "done 3\n") == "stop 3\n"
     confirm_stop(3)
     expect process.wait_for_exit(1s) == 0
-    expect process.stdout().contains("running\nshutting down\nstopped (shut down)")
+    expect process.stdout().ends_with("stopped (shut down); nothing is uncertain\n")
+    expect process.stdout().contains("running\nshutting down\n")
   })
 }
 

@@ -11,6 +11,8 @@ pub fn headline(ledger: Ledger) -> Text {
     "waiting for {moving.map(machine => machine.name).join(", ")} to halt"
   } else if not uncertain.is_empty() {
     "uncertain cartons: {numbers(uncertain)}"
+  } else if cause is :shutdown {
+    "nothing is uncertain"
   } else {
     "ready to start"
   }
