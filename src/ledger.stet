@@ -192,6 +192,13 @@ pub fn Ledger.apply(edit self, entry: Entry) {
     }
   }
 
+  // A move waits for its answer for as long as it takes, whatever else happens.
+  claim if succeeds and entry is :sent(move) { @unanswered.get(move.number) == move.job }
+  claim every number, _ in old @unanswered {
+    @unanswered.has(number)
+      or (entry is :done(answered) | :skipped(answered) and answered == number)
+  }
+
   // A stop always takes effect, and so does the confirmation of a move that has had no answer.
   claim if entry is :stopped(_) { succeeds and @stop is not none }
   claim if entry is :done(number) and (old @unanswered).has(number) { succeeds }
