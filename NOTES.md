@@ -17,3 +17,23 @@ SPEC.md is a brief. These are the readings that the owner should confirm.
 4. A confirmation is recorded however late it comes.
 5. The cell doesn't restart while any carton's location is uncertain.
 6. No carton is forgotten: each is in the cell, wrapped or written off, even after a power cut.
+
+## Other rules
+- A stop takes effect when the worker reads it. A move that was already on the wire is followed by the stop.
+- Silence, a failed move or a failed log stops the whole cell, as an emergency stop does. A machine
+  that's disconnected while idle doesn't: its work waits.
+- A machine that keeps answering `busy` is waited for without limit, except in a shutdown.
+- A machine that skips more than `--retries` moves in a row stops the cell.
+- A sensor counts only for the cartons of its own machine's unconfirmed move, at either end of that
+  move. The operator may locate or write off any carton in the cell, once all three machines have halted.
+- A carton can't be located at a spot that has no room for it, and a write-off can't be undone.
+- If a move is confirmed after its carton was found unmoved, that carton is uncertain again and the cell
+  stops. If the carton was found elsewhere or written off, the finding stands and the operator is told.
+- A `start` that's refused isn't remembered.
+- The robot finishes one load before it begins another. A part load is never wrapped, and is topped up,
+  even in a later run.
+- The sizes may change between runs, if the cartons in the cell still fit.
+- A machine that has heard of a later move than the log has keeps the cell from starting. So to begin a
+  new log, empty the cell and reset the machines.
+- Notices are shown only once the log has what they report. If nobody reads them, the cell goes on, and
+  those beyond a long backlog are dropped and counted.
