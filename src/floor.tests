@@ -103,8 +103,8 @@ fn running_worker() -> HostProcess {
 fn finish_shift(worker: HostProcess) {
   expect becomes_true(2m, () => {
     left = total_cartons - Floor.cartons_at("out").size - Floor.cartons_at("floor").size
-    stacked = Floor.cartons_at("bay 1").size + Floor.cartons_at("bay 2").size
-    attend(worker) and left == stacked and left < plant.load_size
+    loads = [Floor.cartons_at("bay 1").size, Floor.cartons_at("bay 2").size]
+    attend(worker) and left == loads.sum() and loads.all(load => load < plant.load_size)
   })
 
   wait(1s)
@@ -178,5 +178,18 @@ test "a carton isn't left waiting when the idle conveyor's connection goes silen
     worker = running_worker()
     simulate(replay: "stalled(port_7001_reply, 1)", () => wait(15s))
     finish_shift(worker)
+  })
+}
+
+test "write-offs may leave a part load in each bay" with scenarios {
+  on_the_floor(() => {
+    worker = running_worker()
+    faults = "slow(port_7002_request, 5), cut_short(port_7003_request, 3), outage(port_7003, 1)"
+    simulate(replay: faults, () => wait(6s))
+
+    power_loss()
+    expect worker.wait_for_exit(1s) is not none
+    finish_shift(running_worker())
+    expect Floor.cartons_at("bay 1") == [5] and Floor.cartons_at("bay 2") == [4]
   })
 }

@@ -183,7 +183,7 @@ fn Shift.is_over(self) -> Bool {
   ledger = @cell.ledger
   ledger.is_running()
     and ledger.arrived == total_cartons
-    and ledger.cartons.size < plant.load_size
+    and ["bay 1", "bay 2"].all(bay => @plant.cartons_at(bay).size < plant.load_size)
     and ledger.cartons.all(carton => carton.place is :bay(_) and not carton.is_uncertain())
 }
 
