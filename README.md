@@ -55,7 +55,7 @@ number. `failed` stops the cell. While it's stopped, the cartons of each unconfi
 
 ## The log
 After a header, each line is a CRC-32 and a batch of entries in JSON (`Entry`, in src/ledger.stet). The
-worker replays it at startup. It drops a last line that's torn, and refuses a log with any other damage.
+worker replays it at startup. It drops a damaged end, as a crash can leave, and refuses damage further up.
 The log is never trimmed: two million cartons took 840 MB, and 4 s to replay.
 
 ## What's proved
