@@ -9,6 +9,8 @@ SPEC.md is a brief. These are the readings that the owner should confirm.
 - **May a carton be located while its machine could still be moving?** Here, no: a report counts only
   after the machine has confirmed the stop. So a machine that stays offline holds up the restart.
 - **Who restarts the cell?** Here, only the operator, even after an orderly shutdown.
+- **Does a confirmed wrap settle a doubt about a carton in that load?** Here, yes: the carton counts as
+  wrapped. The cell has still stopped, and the operator has been told of the confirmation that raised it.
 
 ## Rules that must always hold
 1. Nothing is sent to a handoff spot that is full, or that a move under way may fill.
@@ -28,7 +30,11 @@ SPEC.md is a brief. These are the readings that the owner should confirm.
   move. The operator may locate or write off any carton in the cell, once all three machines have halted.
 - A carton can't be located at a spot that has no room for it, and a write-off can't be undone.
 - If a move is confirmed after its carton was found unmoved, that carton is uncertain again and the cell
-  stops. If the carton was found elsewhere or written off, the finding stands and the operator is told.
+  stops, even if the move has been retried since. It stays uncertain until it's located, written off or
+  confirmed as wrapped. If by then the carton was found elsewhere or has left the cell, the account
+  stands and the operator is told.
+- A log is replayed under today's rules. So one in which an earlier version ran on past such a
+  confirmation is refused, and a new log has to be begun.
 - A `start` that's refused isn't remembered.
 - The robot finishes one load before it begins another. A part load is never wrapped, and is topped up,
   even in a later run.

@@ -47,10 +47,10 @@ pub table Refusal | message: Str {
 
 pub data Carton {
   number: Positive,
-  place: Place,               // where it was last known to be
-  move: Move? = none,         // the unconfirmed move that may have taken it from there
-  missed_move: Int? = none,   // a move that it was found not to have made
-  is_disputed: Bool = false,  // whether that move has been confirmed after all
+  place: Place,                  // where it was last known to be
+  move: Move? = none,            // the unconfirmed move that may have taken it from there
+  missed_moves: List<Int> = [],  // those that it was found not to have made
+  is_disputed: Bool = false,     // whether one of those has been confirmed after all
 }
 
 // A carton on the move takes up room at both ends, since it may turn out to be at either.
@@ -283,9 +283,8 @@ fn Ledger.send(edit self, move: Move) {
 fn Ledger.finish(edit self, number: Positive) {
   if not @unanswered.has(number) { fail Refusal.no_such_move }
 
-  staying = @cartons
-    .map(carton => carton.after_done(number))
-    .filter(carton => not carton.place.is_outside())
+  var staying = @cartons.map(carton => carton.after_done(number))
+  staying.retain(carton => not carton.place.is_outside())
   @wrapped += @cartons.size - staying.size
   @cartons = staying
   @unanswered.swap_remove(number)
@@ -294,10 +293,11 @@ fn Ledger.finish(edit self, number: Positive) {
   if @is_running() and @cartons.any(carton => carton.is_disputed) { @halt(:dispute) }
 }
 
+// Confirming a retry settles no doubt about an earlier move, since the machine may have made both.
 fn Carton.after_done(self, number: Int) -> Carton {
   if @move is some(move) and move.number == number {
-    Carton { number: @number, place: move.job.target() }
-  } else if @missed_move == number {
+    Carton { ..self, place: move.job.target(), move: none }
+  } else if @missed_moves.has(number) {
     Carton { ..self, is_disputed: true }
   } else {
     self
@@ -343,8 +343,9 @@ fn Ledger.locate(edit self, number: Positive, place: Place, witness: Witness) {
 
 fn Carton.found_at(self, place: Place) -> Carton {
   if place != @place { return Carton { number: @number, place } }
-  missed_move = if @move is some(move) { Int(move.number) } else { @missed_move }
-  Carton { number: @number, place, missed_move }
+  var missed_moves = copy @missed_moves
+  if @move is some(move) { missed_moves.push(move.number) }
+  Carton { number: @number, place, missed_moves }
 }
 
 fn Carton.can_be_sensed(self, machine: Machine, place: Place) -> Bool {

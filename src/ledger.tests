@@ -203,6 +203,41 @@ test "a contradiction stops a cell that has already restarted" {
   expect ledger.stop == :dispute and ledger.uncertain_numbers() == [3]
 }
 
+test "a carton that's found unmoved a second time is still doubted at a late confirmation" {
+  var ledger = all_located()
+  ledger.apply(:located(3, :pick, :operator))
+  ledger.apply(:done(7))
+  expect ledger.uncertain_numbers() == [3]
+}
+
+// The same cell once it has restarted, and move 9 is trying again to stack carton 3.
+fn retrying() -> Ledger {
+  var ledger = all_located()
+  ledger.apply(:restarted)
+  _ = ledger.begin(:stack(3, 2))
+  ledger
+}
+
+test "a carton that has missed two moves is doubted if either is confirmed" {
+  var ledger = retrying()
+  ledger.apply(:stopped(:emergency))
+  ledger.halt_all()
+  ledger.apply(:located(3, :pick, :operator))
+  ledger.apply(:done(each(7, 9)))
+  expect ledger.uncertain_numbers() == [3]
+}
+
+test "if a move and its retry are both confirmed, in either order, the carton is doubted" {
+  var ledger = retrying()
+  for number in each([7, 9], [9, 7]) { ledger.apply(:done(number)) }
+  expect ledger.stop == :dispute and ledger.uncertain_numbers() == [3]
+
+  ledger.halt_all()
+  expect ledger.apply(:restarted) fails :uncertain
+  ledger.apply(:located(3, :bay(2), :operator))
+  ledger.apply(:restarted)
+}
+
 test "the sizes can change between runs, if every carton still fits" {
   var ledger = stopped_with_three_moves()
   too_small = each(
