@@ -127,6 +127,34 @@ spec fn settles(entry: Entry, carton: Int, move: Int) -> Bool {
   }
 }
 
+spec fn locates(entry: Entry, carton: Carton) -> Bool {
+  entry is :located(number, _, _) and number == carton.number
+}
+
+spec fn is_found_elsewhere(entry: Entry, carton: Carton) -> Bool {
+  entry is :located(number, place, _) and number == carton.number and place != carton.place
+}
+
+// Whether the entry confirms that this carton's load was wrapped.
+spec fn wraps(entry: Entry, carton: Carton) -> Bool {
+  entry is :done(number)
+    and carton.move is some(move)
+    and move.number == number
+    and move.job is :wrap(_)
+}
+
+// Who may say that this carton is at this place, in the words of NOTES.md.
+spec fn may_witness(witness: Witness, carton: Carton, place: Place, halted: [Machine]) -> Bool {
+  match witness {
+    :operator => halted.has(:conveyor) and halted.has(:robot) and halted.has(:wrapper)
+    :sensor(machine) => halted.has(machine) and carton.move is some(move) and match move.job {
+      :deliver(_) => machine is :conveyor and place is :gate | :pick
+      :stack(_, bay) => machine is :robot and (place is :pick or place == :bay(bay))
+      :wrap(bay) => machine is :wrapper and (place == :bay(bay) or place is :out)
+    }
+  }
+}
+
 pub fn Ledger.new(layout: Layout) -> Ledger { Ledger { layout } }
 
 pub fn Ledger.is_running(self) -> Bool { @stop is none }
@@ -214,6 +242,79 @@ pub fn Ledger.apply(edit self, entry: Entry) {
   claim every carton in old @cartons {
     if carton.move is some(move) and not settles(entry, carton.number, move.number) {
       any now in @cartons { now.number == carton.number and now.move == move }
+    }
+  }
+
+  // A finding needs a stopped cell. It's accepted from the operator once every machine has halted,
+  // and from a halted machine's sensor at either end of that machine's unconfirmed move.
+  claim if succeeds and entry is :located(number, place, witness) {
+    old @stop is not none and any carton in old @cartons {
+      carton.number == number and may_witness(witness, carton, place, old @halted)
+    }
+  }
+
+  // Such a finding is refused only for lack of room.
+  claim if entry is :located(number, place, witness) and old @stop is not none {
+    every carton in old @cartons {
+      if carton.number == number and may_witness(witness, carton, place, old @halted) {
+        succeeds
+          or (fails Refusal.no_room and place != carton.place and place is not :out | :written_off)
+      }
+    }
+  }
+
+  // It puts the carton there beyond doubt, or takes it out of the cell.
+  claim if succeeds and entry is :located(number, place, _) {
+    if place is :out | :written_off {
+      every now in @cartons { now.number != number }
+    } else {
+      any now in @cartons {
+        now.number == number and now.place == place and now.move is none and not now.is_disputed
+      }
+    }
+  }
+
+  // A machine counts as halted only once it has confirmed the latest stop.
+  claim every machine in @halted {
+    (old @halted).has(machine) or (entry == :halted(machine) and old @stop is not none)
+  }
+
+  claim if succeeds
+      and (entry is :stopped(_) | :opened(_) or (old @stop is none and @stop is not none)) {
+    @halted.is_empty()
+  }
+
+  // A carton that's found unmoved remembers the move that it missed, until it's found elsewhere.
+  claim if succeeds and entry is :located(number, place, _) {
+    every carton in old @cartons {
+      if carton.number == number and carton.place == place and carton.move is some(move) {
+        any now in @cartons { now.number == number and now.missed_moves.has(move.number) }
+      }
+    }
+  }
+
+  claim every carton in old @cartons {
+    every now in @cartons {
+      if now.number == carton.number and not is_found_elsewhere(entry, carton) {
+        every missed in carton.missed_moves { now.missed_moves.has(missed) }
+      }
+    }
+  }
+
+  // If that move is then confirmed, the carton is in doubt and the cell is stopped.
+  claim if succeeds and entry is :done(number) {
+    every carton in old @cartons {
+      if carton.missed_moves.has(number) and carton.move?.number != number {
+        @stop is not none
+          and any now in @cartons { now.number == carton.number and now.is_disputed }
+      }
+    }
+  }
+
+  // It stays in doubt until it's located or its load is wrapped.
+  claim every carton in old @cartons {
+    if carton.is_disputed and not locates(entry, carton) and not wraps(entry, carton) {
+      any now in @cartons { now.number == carton.number and now.is_disputed }
     }
   }
 
