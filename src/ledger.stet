@@ -135,6 +135,20 @@ spec fn is_found_elsewhere(entry: Entry, carton: Carton) -> Bool {
   entry is :located(number, place, _) and number == carton.number and place != carton.place
 }
 
+spec fn confirms(entry: Entry, carton: Carton) -> Bool {
+  entry is :done(number) and carton.move is some(move) and move.number == number
+}
+
+spec fn concerns(entry: Entry, carton: Carton) -> Bool {
+  match entry {
+    :sent(move) => carries(move.job, carton)
+    :done(number) => confirms(entry, carton) or carton.missed_moves.has(number)
+    :skipped(number) => carton.move is some(move) and move.number == number
+    :located(number, _, _) => number == carton.number
+    :opened(_) | :arrived(_) | :stopped(_) | :halted(_) | :restarted => false
+  }
+}
+
 // Whether the entry confirms that this carton's load was wrapped.
 spec fn wraps(entry: Entry, carton: Carton) -> Bool {
   entry is :done(number)
@@ -244,6 +258,57 @@ pub fn Ledger.apply(edit self, entry: Entry) {
       any now in @cartons { now.number == carton.number and now.move == move }
     }
   }
+
+  // An entry that isn't about a carton leaves it just as it was.
+  claim every carton in old @cartons {
+    if not concerns(entry, carton) {
+      any now in @cartons { identical(now, carton) }
+    }
+  }
+
+  // A carton leaves the cell only if its wrap is confirmed or it's located outside, and changes its
+  // place only if its move is confirmed or it's located. So one that's at rest stays where it is.
+  claim every carton in old @cartons {
+    if fails or not (wraps(entry, carton) or locates(entry, carton)) {
+      any now in @cartons {
+        now.number == carton.number and (now.place == carton.place or confirms(entry, carton))
+      }
+    }
+  }
+
+  // A carton enters the cell only by arriving at the gate, under a number that's never been used.
+  claim if succeeds and entry is :arrived(number) {
+    number > old @last_carton
+      and @arrived == old @arrived + 1
+      and @cartons.last() is some(last)
+      and last.number == number
+      and last.rests_at(:gate)
+  } else {
+    @arrived == old @arrived
+  }
+
+  claim @last_carton >= old @last_carton
+
+  // Each carton that leaves is counted as what it is.
+  claim if succeeds {
+    @wrapped
+      == old @wrapped
+        + (old @cartons).count(carton => wraps(entry, carton))
+        + if entry is :located(_, :out, _) { 1 } else { 0 }
+  }
+
+  claim if succeeds {
+    @written_off == old @written_off + if entry is :located(_, :written_off, _) { 1 } else { 0 }
+  }
+
+  // Only a full load is wrapped.
+  claim if succeeds and entry is :sent(move) and move.job is :wrap(bay) {
+    (old @cartons).count(carton => carton.place == :bay(bay) and carton.move is none)
+      == @layout.load_size
+  }
+
+  // The sizes are those that the worker was last started with.
+  claim @layout == if succeeds and entry is :opened(layout) { layout } else { old @layout }
 
   // A finding needs a stopped cell. It's accepted from the operator once every machine has halted,
   // and from a halted machine's sensor at either end of that machine's unconfirmed move.
