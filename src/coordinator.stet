@@ -60,7 +60,12 @@ pub type Coordinator {
 
   controls: List<(Machine, Control)> = [],  // These don't wait for the log.
   shown_headline: Text = "",
+
+  logged: ProofOnly<List<Entry>>,  // the log that was replayed, and then each batch so far
 }
+  // Every entry that the ledger has accepted is in a batch or waiting for one, once and in order.
+  claim @ledger.history == @logged + @unsaved
+
   // No move survives a stop, to go out after the restart.
   claim @ledger.stop is none or @held_moves.is_empty()
 
@@ -72,7 +77,11 @@ pub fn Coordinator.new(
   now: MonotonicTime,
 ) -> Coordinator {
   claim if succeeds { result.ledger.stop is not none }
+  claim if succeeds {
+    result.logged == old ledger.history and result.ledger.layout == layout
+  }
 
+  logged = copy ledger.history
   ledger.apply(:opened(layout))
   Coordinator {
     last_released: ledger.last_move,
@@ -81,6 +90,7 @@ pub fn Coordinator.new(
     now,
     links: [Link { quiet_since: now }; 3],
     unsaved: [:opened(layout)],
+    logged,
   }
 }
 
@@ -101,6 +111,10 @@ pub fn Coordinator.handle(edit self, event: Event, now: MonotonicTime) {
       and job.machine() == machine {
     @unsaved.has(:done(number))
   }
+
+  // No event drops an entry from the queue, and only `:saved` ends the wait for the disk.
+  claim @logged == old @logged and (old @unsaved).is_prefix_of(@unsaved)
+  claim @is_saving == (old @is_saving and event is not :saved)
 
   @now = now
   match event {
@@ -138,6 +152,12 @@ pub fn Coordinator.advance(edit self, now: MonotonicTime) -> Actions {
   claim if @ledger.stop is not none { result.moves.is_empty() }
   claim if old @is_saving or not (old @unsaved).is_empty() { result.moves.is_empty() }
 
+  // A batch takes the whole queue, as soon as the one before it has been saved.
+  claim @logged == old @logged + result.batch
+  claim (old @ledger.history).is_prefix_of(@ledger.history)
+  claim if old @is_saving { result.batch.is_empty() } else { @unsaved.is_empty() }
+  claim @is_saving == (old @is_saving or not result.batch.is_empty())
+
   @now = now
   var actions = Actions { hang_ups: @follow_up_silences() }
   @continue_shutdown()
@@ -150,6 +170,7 @@ pub fn Coordinator.advance(edit self, now: MonotonicTime) -> Actions {
 
   if not @is_saving {
     actions.batch = replace(edit @unsaved, [])
+    @logged = proof_only(@logged + actions.batch)
     @is_saving = not actions.batch.is_empty()
   }
 
@@ -158,6 +179,9 @@ pub fn Coordinator.advance(edit self, now: MonotonicTime) -> Actions {
 }
 
 pub fn Coordinator.is_finished(self) -> Bool {
+  // The worker doesn't leave with an entry unsaved, unless the log has failed.
+  claim if result and not @has_lost_log { @logged == @ledger.history and not @is_saving }
+
   @phase is :finished and (@is_all_saved() or @has_lost_log)
 }
 

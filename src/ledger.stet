@@ -82,6 +82,8 @@ pub type Ledger {
   pub readonly arrived: Int = 0,
   pub readonly wrapped: Int = 0,
   pub readonly written_off: Int = 0,
+  // every entry that it has accepted
+  pub readonly history: ProofOnly<List<Entry>> = proof_only([]),
 }
   // No place holds more than it can, however the moves under way end.
   claim every place: Place {
@@ -198,7 +200,7 @@ pub fn Ledger.open_move(self, machine: Machine) -> Move? {
 }
 
 pub fn Ledger.apply(edit self, entry: Entry) {
-  claim if fails { identical(self, old self) }
+  claim if fails { identical(self, old self) } else { @history == old @history + [entry] }
 
   // Nothing is sent while the cell is stopped, and no move number is used twice.
   claim if succeeds and entry is :sent(move) {
@@ -397,6 +399,8 @@ pub fn Ledger.apply(edit self, entry: Entry) {
     :located(carton, place, witness) => @locate(carton, place, witness)
     :restarted => @restart()
   }
+
+  @history = proof_only(@history + [entry])
 }
 
 fn Ledger.open(edit self, layout: Layout) {
