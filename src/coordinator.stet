@@ -69,6 +69,27 @@ pub type Coordinator {
   // No move survives a stop, to go out after the restart.
   claim @ledger.stop is none or @held_moves.is_empty()
 
+  // Nor does one survive the start of a shutdown, or its machine's disconnection.
+  claim @phase is :working or @held_moves.is_empty()
+  claim every move in @held_moves { @links[Int(move.job.machine())].is_connected }
+
+  // The held moves are open in the ledger and haven't gone out. Each machine has at most one.
+  claim @last_released <= @ledger.last_move
+  claim every move in @held_moves { is_open(@ledger, move) and move.number > @last_released }
+  claim every j in 0..@held_moves.size {
+    every i in 0..j {
+      @held_moves[i].number < @held_moves[j].number
+        and @held_moves[i].job.machine() != @held_moves[j].job.machine()
+    }
+  }
+
+// Whether the ledger accepted this move, has had no answer to it, and still has cartons in it.
+spec fn is_open(ledger: Ledger, move: Move) -> Bool {
+  ledger.history.has(:sent(move))
+    and ledger.unanswered.get(move.number) == move.job
+    and any carton in ledger.cartons { carton.move == move }
+}
+
 // Carries on from a replayed log, with the cell stopped. Fails if its cartons don't fit the layout.
 pub fn Coordinator.new(
   take ledger: Ledger,
@@ -112,6 +133,8 @@ pub fn Coordinator.handle(edit self, event: Event, now: MonotonicTime) {
     @unsaved.has(:done(number))
   }
 
+  claim @last_released == old @last_released
+
   // No event drops an entry from the queue, and only `:saved` ends the wait for the disk.
   claim @logged == old @logged and (old @unsaved).is_prefix_of(@unsaved)
   claim @is_saving == (old @is_saving and event is not :saved)
@@ -125,9 +148,9 @@ pub fn Coordinator.handle(edit self, event: Event, now: MonotonicTime) {
       @prompt(machine)
     }
     :disconnected(machine) => {
+      @withdraw(machine)
       @links[Int(machine)].is_connected = false
       @tell("{machine} is disconnected")
-      @withdraw(machine)
       if machine is :conveyor { @waiting_carton = none }
     }
     :report(machine, report) => {
@@ -152,6 +175,21 @@ pub fn Coordinator.advance(edit self, now: MonotonicTime) -> Actions {
   claim if @ledger.stop is not none { result.moves.is_empty() }
   claim if old @is_saving or not (old @unsaved).is_empty() { result.moves.is_empty() }
 
+  // Each move that's given out is open in the ledger, and was in a batch that has been saved.
+  claim every move in result.moves { is_open(@ledger, move) and (old @logged).has(:sent(move)) }
+
+  // Its number is above every one that went out before, so no move is given out twice.
+  claim @last_released >= old @last_released
+  claim every move in result.moves { old @last_released < move.number <= @last_released }
+  claim every j in 0..result.moves.size {
+    every i in 0..j { result.moves[i].number < result.moves[j].number }
+  }
+
+  // It's for a machine that's connected, in a worker that isn't shutting down.
+  claim every move in result.moves {
+    old @phase is :working and (old @links)[Int(move.job.machine())].is_connected
+  }
+
   // A batch takes the whole queue, as soon as the one before it has been saved.
   claim @logged == old @logged + result.batch
   claim (old @ledger.history).is_prefix_of(@ledger.history)
@@ -166,7 +204,9 @@ pub fn Coordinator.advance(edit self, now: MonotonicTime) -> Actions {
     actions.notices = @release_notices()
   }
 
+  prove every move in actions.moves { is_open(@ledger, move) }
   if @ledger.is_running() and @phase is :working { @plan() }
+  prove every move in actions.moves { is_open(@ledger, move) }
 
   if not @is_saving {
     actions.batch = replace(edit @unsaved, [])
@@ -189,9 +229,9 @@ fn Coordinator.is_all_saved(self) -> Bool { @unsaved.is_empty() and not @is_savi
 
 fn Coordinator.shut_down(edit self) {
   if @phase is not :working { return }
+  for move in replace(edit @held_moves, []) { @cancel(move) }
   @phase = :draining(@now + @patience.grace)
   @tell("shutting down")
-  for machine in Machine.all { @withdraw(machine) }
 }
 
 fn Coordinator.continue_shutdown(edit self) {
@@ -274,12 +314,10 @@ fn Coordinator.follow_up_silences(edit self) -> List<Machine> {
 }
 
 fn Coordinator.release_moves(edit self) -> List<Move> {
-  for move in copy @held_moves {
-    @last_released = move.number
-    @reset_silence(move.job.machine())
-  }
-
-  replace(edit @held_moves, [])
+  moves = replace(edit @held_moves, [])
+  if moves.last() is some(move) { @last_released = move.number }
+  for move in moves { @reset_silence(move.job.machine()) }
+  moves
 }
 
 fn Coordinator.release_notices(edit self) -> List<Text> {
@@ -291,8 +329,14 @@ fn Coordinator.release_notices(edit self) -> List<Text> {
 
 fn Coordinator.tell(edit self, take notice: Text) { @held_notices.push(notice) }
 
+spec fn answers_no_held_move(entry: Entry, last_released: Int) -> Bool {
+  if entry is :done(number) | :skipped(number) { number <= last_released } else { true }
+}
+
 // Applies the entry and has it logged, or fails with the ledger's refusal.
 fn Coordinator.record(edit self, entry: Entry) {
+  proved require answers_no_held_move(entry, @last_released)
+
   was_running = @ledger.is_running()
   @ledger.apply(entry)
   @unsaved.push(entry)
@@ -309,11 +353,17 @@ fn Coordinator.record(edit self, entry: Entry) {
 
 // This is for an entry that only a bug could have the ledger refuse.
 fn Coordinator.record_own(edit self, entry: Entry) {
+  proved require answers_no_held_move(entry, @last_released)
+
   @record(entry) catch refusal { panic("the ledger refused {entry}: {refusal.message}") }
 }
 
 fn Coordinator.plan(edit self) {
+  proved require @phase is :working
   claim if old @ledger.stop is none { @ledger.stop is none }
+  claim every move: Move {
+    if is_open(old @ledger, move) { is_open(@ledger, move) }
+  }
 
   if @waiting_carton is some(carton) and @ledger.has_room(:gate) {
     @record_own(:arrived(carton))
@@ -337,6 +387,8 @@ fn Coordinator.withdraw(edit self, machine: Machine) {
 }
 
 fn Coordinator.cancel(edit self, move: Move) {
+  proved require every held in @held_moves { held.number != move.number }
+
   entry = Entry.skipped(move.number)
   @ledger.apply(entry) catch _ { panic("nothing answers a move before it has gone out") }
   @unsaved.push(entry)
@@ -387,6 +439,8 @@ fn Coordinator.hear_of_carton(edit self, carton: Positive) {
 }
 
 fn Coordinator.hear_done(edit self, machine: Machine, number: Positive) {
+  proved require number <= @last_released
+
   @point_out_if_overtaken(machine, number, "done")
   @links[Int(machine)].skips = 0
   @record_own(:done(number))
@@ -401,6 +455,8 @@ fn Coordinator.point_out_if_overtaken(edit self, machine: Machine, number: Posit
 
 // The cartons haven't moved and never will by that move, so the planner is free to retry the job.
 fn Coordinator.hear_skipped(edit self, machine: Machine, number: Positive) {
+  proved require number <= @last_released
+
   @point_out_if_overtaken(machine, number, "skipped")
   was_current = @ledger.is_running() and @awaited_move(machine) == number
   @record_own(:skipped(number))

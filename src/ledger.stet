@@ -90,6 +90,8 @@ pub type Ledger {
     @cartons.count(carton => carton.occupies(place)) <= @layout.capacity(place)
   }
 
+  claim every number, _ in @unanswered { number <= @last_move }
+
   // Every carton that arrived is counted, and none is in the cell twice.
   claim @arrived == @cartons.size + @wrapped + @written_off
   claim every carton in @cartons { carton.number <= @last_carton }
@@ -225,6 +227,13 @@ pub fn Ledger.apply(edit self, entry: Entry) {
     (old @cartons).any(carton => carries(move.job, carton))
   }
 
+  // A machine has one move at a time.
+  claim if succeeds and entry is :sent(move) {
+    every carton in old @cartons {
+      if carton.move is some(other) { other.job.machine() != move.job.machine() }
+    }
+  }
+
   // Once a move is confirmed, its cartons are at its target, which for a wrapped load is outside.
   claim if succeeds and entry is :done(number) {
     every carton in old @cartons {
@@ -238,8 +247,8 @@ pub fn Ledger.apply(edit self, entry: Entry) {
 
   // A move waits for its answer for as long as it takes, whatever else happens.
   claim if succeeds and entry is :sent(move) { @unanswered.get(move.number) == move.job }
-  claim every number, _ in old @unanswered {
-    @unanswered.has(number)
+  claim every number, job in old @unanswered {
+    @unanswered.get(number) == job
       or (entry is :done(answered) | :skipped(answered) and answered == number)
   }
 
