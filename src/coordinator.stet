@@ -90,6 +90,40 @@ spec fn is_open(ledger: Ledger, move: Move) -> Bool {
     and any carton in ledger.cartons { carton.move == move }
 }
 
+// Whether this event is reason enough for this entry. A retry's safety rests on the case of
+// `skipped`: either the move's own machine has said so, or the move never went out.
+spec fn has_grounds(entry: Entry, event: Event, cell: Coordinator) -> Bool {
+  match entry {
+    :skipped(number) =>
+      number > cell.last_released or is_own_report(event, :skipped(number), number, cell.ledger)
+    :done(number) =>
+      number <= cell.last_released and is_own_report(event, :done(number), number, cell.ledger)
+    :halted(machine) => event == :report(machine, :stopped(cell.last_released))
+    :located(carton, place, :sensor(machine)) => event == :report(machine, :found(carton, place))
+    :located(carton, place, :operator) =>
+      event is :order(:locate(subject, at)) and at == place and names(subject, carton, cell.ledger)
+    :restarted => event is :order(:start)
+    :stopped(_) => true
+    :opened(_) | :arrived(_) | :sent(_) => false
+  }
+}
+
+// Whether the event is this report, from the machine that the move was for.
+spec fn is_own_report(event: Event, report: Report, move: Int, ledger: Ledger) -> Bool {
+  ledger.unanswered.get(move) is some(job) and event == :report(job.machine(), report)
+}
+
+spec fn names(subject: Subject, number: Int, ledger: Ledger) -> Bool {
+  match subject {
+    :carton(named) => named == number
+    :load(bay) => any carton in ledger.cartons {
+      carton.number == number
+        and carton.place == :bay(bay)
+        and (carton.move is not none or carton.is_disputed)
+    }
+  }
+}
+
 // Carries on from a replayed log, with the cell stopped. Fails if its cartons don't fit the layout.
 pub fn Coordinator.new(
   take ledger: Ledger,
@@ -119,6 +153,9 @@ pub fn Coordinator.handle(edit self, event: Event, now: MonotonicTime) {
   // An emergency stop always stops the cell, whoever hits it.
   claim if event is :order(:estop) | :report(_, :estop) { @ledger.stop is not none }
 
+  // So does a failed log, which also shuts the worker down.
+  claim if event is :log_failed { @ledger.stop is not none and @phase is not :working }
+
   // Only the operator restarts it, and never while a carton is uncertain.
   claim if old @ledger.stop is not none and @ledger.stop is none {
     event is :order(:start)
@@ -133,6 +170,13 @@ pub fn Coordinator.handle(edit self, event: Event, now: MonotonicTime) {
     @unsaved.has(:done(number))
   }
 
+  // Only the conveyor announces a carton.
+  claim if @waiting_carton is some(carton) {
+    old @waiting_carton == carton or event == :report(:conveyor, :waiting(carton))
+  }
+
+  // The ledger is told nothing but what this event gives grounds for.
+  claim before Ledger.apply(_, entry) { has_grounds(entry, event, old self) }
   claim @last_released == old @last_released
 
   // No event drops an entry from the queue, and only `:saved` ends the wait for the disk.
@@ -188,6 +232,16 @@ pub fn Coordinator.advance(edit self, now: MonotonicTime) -> Actions {
   // It's for a machine that's connected, in a worker that isn't shutting down.
   claim every move in result.moves {
     old @phase is :working and (old @links)[Int(move.job.machine())].is_connected
+  }
+
+  // Time alone settles nothing: it may stop the cell, but only cancels a move that never went out.
+  claim before Ledger.apply(_, entry) {
+    match entry {
+      :skipped(number) => number > old @last_released
+      :arrived(carton) => old @waiting_carton == carton
+      :sent(_) | :stopped(_) => true
+      else => false
+    }
   }
 
   // A batch takes the whole queue, as soon as the one before it has been saved.
