@@ -21,9 +21,13 @@ pub fn post_event(take event: Event) { post(:event(event)) }
 
 // Returns all the news that there is, which is nothing if the deadline comes first.
 pub fn receive(deadline: MonotonicTime) -> List<News> {
+  // The other tasks get a turn before each round. It takes a `sleep`: `yield_now` would pass the
+  // tests, but in a real run it does nothing until this task has been busy for a millisecond.
+  claim tasks.Tasks.sleep(kind: :microseconds) called
+
   time_left = max(deadline - Clock.monotonic(), 0s)
   _ = tasks.limit_waits(time_left, () => queue.wait_for_item(handle))
-  _ = tasks.yield_now()  // An emergency stop that's ready to be read belongs in this round.
+  _ = tasks.sleep(0s)  // An emergency stop that's ready to be read belongs in this round.
   queue.drain(handle)
 }
 
