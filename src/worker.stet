@@ -8,7 +8,7 @@ import sockets
 import tasks
 import ./console { Notifier, Screen }
 import ./coordinator { Actions, Coordinator }
-import ./inbox { Inbox, News }
+import ./inbox { Inbox, News, Overflow }
 import ./journal { Journal }
 import ./ledger { Entry, Ledger }
 import ./links { Links }
@@ -32,6 +32,7 @@ pub fn run(
   signals: sockets.SignalQueue,
 ) -> Ledger {
   with Inbox = queue.Queue<News>.new(inbox.capacity),
+      Overflow = queue.Queue<News>.new(1),
       Batches = queue.Queue<List<Entry>>.new(1),
       Screen = queue.Queue<Text>.new(console.backlog) {
     (failure, ledger) = tasks.all(
