@@ -55,6 +55,15 @@ pub fn Links.attach(edit self, machine: Machine, connection: net.ConnId) {
 // Sends the line now or never, so no move can wait in a queue here and go out after a stop. A
 // machine that doesn't take it is hung up on, and so is asked what it heard when it reconnects.
 pub fn Links.send(edit self, machine: Machine, line: Str) {
+  // The line is written once, if the machine is attached.
+  claim Net.write_some.calls.size == if (old @connections).has(machine) { 1 } else { 0 }
+  claim before Net.write_some(_, bytes) { bytes == line.bytes }
+
+  // Nothing can follow a part of a line, and so turn it into some other message.
+  claim every Net.write_some(_, _) returned outcome {
+    outcome == :sent(line.size) or not @connections.has(machine)
+  }
+
   connection = @connections.get(machine) else return
   if Net.write_some(connection, line) != :sent(line.size) { @hang_up(machine) }
 }

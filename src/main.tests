@@ -1,6 +1,7 @@
 // These tests run the real main on a simulated machine, and play the machines line by line.
 import server/scenarios {
-  HostProcess, listen_at, power_loss, run_command, set_disk_fault, start_command, wait, write,
+  HostProcess, close, listen_at, power_loss, run_command, set_disk_fault, start_command, wait,
+  write,
 }
 
 const machines = "--conveyor 127.0.0.1:7001 --robot 127.0.0.1:7002 --wrapper 127.0.0.1:7003"
@@ -125,6 +126,17 @@ test "a connection that has gone silent is replaced" with scenarios {
     wait(21s)
     expect say("new conveyor", "") == "ask 1\n"
     expect say("new conveyor", "skipped 1\n") == "move 2 deliver carton 1\n"
+  })
+}
+
+test "a report that's cut off before its newline is ignored" with scenarios {
+  with_cell(() => {
+    _ = running_worker()
+    expect say("conveyor", each("done 1", "skipped 1")) == ""  // It may have been about move 12.
+    close("conveyor")
+    listen_at("conveyor", 7001)
+    expect say("conveyor", "") == "ask 1\n"
+    expect say("robot", "") == ""
   })
 }
 
