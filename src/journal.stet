@@ -33,6 +33,10 @@ pub unique type Journal { file: io.Appender }
 // Opens the log, or creates it, and returns it with the ledger that its entries add up to. `layout`
 // is only for a log that has none yet.
 pub fn open(path: Path, layout: Layout) -> (Journal, Ledger) {
+  // All that was replayed is synced before the worker can act on it.
+  claim if succeeds { io.Appender.sync returned _ }
+  claim before io.Appender.sync(_) { replay returned _ and io.Appender.cut_to returned _ }
+
   if not io.exists(path) {
     io.save_new(path, header) catch io.Error { reason: :exists, .. } { fail Unusable.in_use }
   }
@@ -86,6 +90,10 @@ fn checked_body(line: [u8]) -> [u8]? {
 
 // Adds the entries, all or none. Once this returns, they survive a power cut.
 pub fn Journal.append(edit self, at: Moment, take entries: List<Entry>) {
+  claim if succeeds {
+    @file.size > old @file.size and @file.synced_size == @file.size
+  }
+
   body = json.encode(Batch { at, entries })
   @file.add("{checksum(body)} {body}\n")
   @file.sync()

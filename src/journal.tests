@@ -28,6 +28,17 @@ test "a move that was logged is still uncertain after a power cut" {
   expect reopened().uncertain().map(carton => carton.number) == [7]
 }
 
+test "a line that a killed worker never synced survives a power cut once it has been replayed" {
+  append([start])
+  body = json.encode(Batch { at: Moment.epoch(), entries: delivery })
+  file = io.open_to_write("log")
+  file.add("{checksum(body)} {body}\n")
+  expect reopened().last_move == 1  // The next stop will name this move to the machines.
+
+  Disk.restart(each(0..9))
+  expect reopened().last_move == 1
+}
+
 test "a line is a checksum and JSON" {
   append([start, delivery])
   expect io.read_text("log").lines()[2]
@@ -54,6 +65,13 @@ test "damage before the last line is reported, and the log is left alone" (posit
   before = copy Fs.files["log"]
   expect reopened() fails Unusable.damaged(2)
   expect Fs.files["log"] == before
+}
+
+test "a whole line that isn't a batch is never taken for a torn one" {
+  append([start])
+  body = `{"at":"1970-01-01T00:00:00.000Z","entries":["from_a_later_version"]}`
+  io.append_lines("log", "{checksum(body)} {body}\n")
+  expect reopened() fails Unusable.damaged(3)
 }
 
 test "a log that breaks the rules is refused" {
