@@ -13,6 +13,15 @@ const max_line_bytes = 1024
 
 // Keeps connecting to the machine and passing on its reports, until the task is canceled.
 pub fn follow(machine: Machine, address: settings.Peer) {
+  // A connection only speaks for its own machine: never for another, the operator or the disk.
+  claim before inbox.post_event(event) {
+    match event {
+      :report(from, _) | :disconnected(from) => from == machine
+      :notice(_) => true
+      else => false
+    }
+  }
+
   var last_problem = ""
   loop {
     read_reports(machine, address) catch e {

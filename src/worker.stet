@@ -70,6 +70,15 @@ fn listen(addresses: Addresses, signals: sockets.SignalQueue) {
 }
 
 fn write_batches(edit log: Journal) -> io.Error? {
+  // A batch is reported as saved only once it has been appended, and nothing follows a failure.
+  claim before inbox.post_event(event) {
+    if event is :saved {
+      last Journal.append returned _ and inbox.post_event.calls.size < Journal.append.calls.size
+    }
+  }
+
+  claim before Journal.append(_, _, _) { Journal.append never failed }
+
   while queue.pop(batches) is :ok(batch) {
     log.append(Clock.now(), batch) catch e {
       inbox.post_event(:log_failed)
@@ -83,6 +92,16 @@ fn write_batches(edit log: Journal) -> io.Error? {
 }
 
 fn coordinate(take cell: Coordinator) -> Ledger {
+  // Only what the coordinator has just decided is sent, with no event handled in between.
+  claim before send(_, actions) {
+    last Coordinator.advance returned latest
+      and identical(latest, actions)
+      and send.calls.size < Coordinator.advance.calls.size
+  }
+
+  claim before Coordinator.handle(_, _, _) { send.calls.size == Coordinator.advance.calls.size }
+  claim never uses Links.send except [send]
+
   var machines = Links.new(), notifier = Notifier.new()
   loop {
     // Nothing waits between the last event and the sending, so no stop can arrive in between.
@@ -108,6 +127,15 @@ fn coordinate(take cell: Coordinator) -> Ledger {
 }
 
 fn send(edit machines: Links, actions: Actions) {
+  // Each line is a control or a move from these actions, and goes to its own machine.
+  claim Links.send.calls.size == actions.controls.size + actions.moves.size
+  claim before Links.send(_, machine, line) {
+    (any pair in actions.controls { pair.0 == machine and line == pair.1.line() })
+      or any move in actions.moves {
+        move.job.machine() == machine and line == messages.move_line(move)
+      }
+  }
+
   for (machine, control) in actions.controls { machines.send(machine, control.line()) }
   for move in actions.moves { machines.send(move.job.machine(), messages.move_line(move)) }
   for machine in actions.hang_ups { machines.hang_up(machine) }
