@@ -335,6 +335,14 @@ test "a shutdown doesn't wait for ever" {
   expect bench.cell.is_finished() and bench.cell.ledger.uncertain().size == 1
 }
 
+test "a second quit doesn't put the shutdown off" {
+  var bench = delivering()
+  _ = bench.play(["quit"])
+  _ = bench.wait(9s)
+  expect bench.play(["quit", "conveyor > busy 1"]) == []
+  expect bench.wait(6s).has("conveyor < stop 1")
+}
+
 test "a second signal is an emergency stop" {
   var bench = delivering()
   bench.handle(:interrupted)

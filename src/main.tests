@@ -108,6 +108,40 @@ test "a carton that's left uncertain is reported, and the next run asks about it
   })
 }
 
+test "a move and its retry that are both confirmed leave a doubt, even after a power cut"
+    with scenarios {
+  with_cell(() => {
+    first = running_worker()
+    first.type_text("estop\n")
+    confirm_stop(1)
+    first.type_text("found carton 1 at gate\nstart\n")
+    expect say("conveyor", "") == "move 2 deliver carton 1\n"
+    _ = say("conveyor", "done 1\ndone 2\n")
+    expect say("robot", "") == "stop 2\n"
+
+    power_loss()
+    listen()
+    second = start_command(arguments)
+    confirm_stop(2)
+    second.type_text("status\nstart\n")
+    expect say("robot", "") == ""
+    expect second.stdout().contains("  found at pick, but confirmed as moved: 1\n")
+    expect second.stdout().ends_with("can't start: some cartons have an uncertain location\n")
+  })
+}
+
+test "sizes that the cartons in the cell don't fit are refused" with scenarios {
+  with_cell(() => {
+    _ = running_worker()
+    expect say("conveyor", "done 1\nwaiting carton 2\n") == "move 2 deliver carton 2\n"
+    power_loss()
+
+    second = run_command(arguments.replace("--pick-size 2", "--pick-size 1"))
+    expect second.exit_code == 2
+    expect second.stderr == "palletizer: the cartons that are in the cell don't fit those sizes\n"
+  })
+}
+
 test "a line that makes no sense is shown, and the cell goes on" with scenarios {
   with_cell(() => {
     process = running_worker()
