@@ -136,6 +136,10 @@ pub fn Coordinator.new(
     result.logged == old ledger.history and result.ledger.layout == layout
   }
 
+  // No carton is forgotten, and each move in the log counts as having gone out.
+  claim if succeeds { identical(result.ledger.cartons, old ledger.cartons) }
+  claim if succeeds { result.last_released == old ledger.last_move }
+
   logged = copy ledger.history
   ledger.apply(:opened(layout))
   Coordinator {
@@ -429,6 +433,7 @@ fn Coordinator.plan(edit self) {
     job = planner.next_job(@ledger, machine) else continue
     move = Move { number: @ledger.last_move + 1, job }
     @record_own(:sent(move))
+    prove is_open(@ledger, move)
     @held_moves.push(move)
   }
 }

@@ -82,7 +82,8 @@ pub type Ledger {
   pub readonly arrived: Int = 0,
   pub readonly wrapped: Int = 0,
   pub readonly written_off: Int = 0,
-  // every entry that it has accepted
+
+  // Every entry that it has accepted, in order.
   pub readonly history: ProofOnly<List<Entry>> = proof_only([]),
 }
   // No place holds more than it can, however the moves under way end.
@@ -90,6 +91,7 @@ pub type Ledger {
     @cartons.count(carton => carton.occupies(place)) <= @layout.capacity(place)
   }
 
+  // A new move's number can't be that of one that's waiting for its answer.
   claim every number, _ in @unanswered { number <= @last_move }
 
   // Every carton that arrived is counted, and none is in the cell twice.
@@ -202,6 +204,7 @@ pub fn Ledger.open_move(self, machine: Machine) -> Move? {
 }
 
 pub fn Ledger.apply(edit self, entry: Entry) {
+  // An entry is either refused, with no effect, or accepted and remembered.
   claim if fails { identical(self, old self) } else { @history == old @history + [entry] }
 
   // Nothing is sent while the cell is stopped, and no move number is used twice.
@@ -225,6 +228,7 @@ pub fn Ledger.apply(edit self, entry: Entry) {
 
   claim if succeeds and entry is :sent(move) {
     (old @cartons).any(carton => carries(move.job, carton))
+      and any now in @cartons { now.move == move }
   }
 
   // A machine has one move at a time.
