@@ -175,6 +175,12 @@ spec fn may_witness(witness: Witness, carton: Carton, place: Place, halted: [Mac
   }
 }
 
+spec fn is_full_of_others(ledger: Ledger, place: Place, carton: Int) -> Bool {
+  place is not :out | :written_off
+    and ledger.cartons.count(other => other.number != carton and other.occupies(place))
+      >= ledger.layout.capacity(place)
+}
+
 pub fn Ledger.new(layout: Layout) -> Ledger { Ledger { layout } }
 
 pub fn Ledger.is_running(self) -> Bool { @stop is none }
@@ -337,8 +343,7 @@ pub fn Ledger.apply(edit self, entry: Entry) {
   claim if entry is :located(number, place, witness) and old @stop is not none {
     every carton in old @cartons {
       if carton.number == number and may_witness(witness, carton, place, old @halted) {
-        succeeds
-          or (fails Refusal.no_room and place != carton.place and place is not :out | :written_off)
+        succeeds or (fails Refusal.no_room and is_full_of_others(old self, place, number))
       }
     }
   }
