@@ -61,21 +61,52 @@ The log is never trimmed: two million cartons took 840 MB, and 4 s to replay.
 ## What's proved
 Of the ledger, which is the worker's account of the cell, for any entries at all:
 - No spot is over its size, counting the cartons that may be arriving and those that may not have left.
-- A move is accepted only for cartons that are at rest at its source, and under a new number. They stay
-  in that move until it's answered or they're located, and once it's confirmed they're at its target.
-- No carton is listed twice, and those that arrived equal those in the cell, wrapped and written off.
+- A move is accepted only under a new number, for a machine that has no other, and for cartons that are
+  at rest at its source. They stay in that move until it's answered or they're located, and once it's
+  confirmed they're at its target. Only a full load is wrapped.
+- A carton at rest stays where it is until it's moved or located, and none is listed twice. Those that
+  arrived equal those in the cell, wrapped and written off, and each that leaves is counted as what it is.
+- A finding is accepted only in a stopped cell: from the operator once every machine has halted, or from
+  a halted machine's sensor at either end of its own unconfirmed move. It puts that carton there, and
+  changes no other. The ledger refuses such a finding only if other cartons leave no room there.
+- If a carton is found unmoved and that move is then confirmed, the cell stops and the carton is
+  uncertain until it's located, written off or confirmed as wrapped. That leaves out a carton that was
+  found elsewhere, or left the cell, before the confirmation came.
 
 Of the coordinator, which decides what to send, for any events in any order:
-- An emergency stop always stops the cell. A stopped cell gives out no move, and keeps none for later.
-- The first answer to a move that went out, if it's `done`, is queued for the log, however late it is.
+- An emergency stop or a failed log always stops the cell. No move is given out while it's stopped or
+  shutting down, or to a machine that's disconnected, and none is kept for later.
 - Only the operator's `start` ends a stop, and never while a carton is uncertain.
-- No move is given out while an entry is waiting to be saved.
+- Each move that's given out is one that the ledger accepted and still has open, and was in a batch that
+  has been saved. Its number is above all that went out before and all in the replayed log, so it's given
+  out only once.
+- A move is recorded as skipped only if its own machine said so or it never went out, so silence alone
+  never leads to a retry. A confirmation, a halt or a finding is recorded only on the word of the machine
+  or the operator that it's credited to.
+- The first answer to a move that went out, if it's `done`, is queued for the log, however late it is.
+- Every entry that the ledger accepts is queued, and the next batch takes the whole queue. So each gets
+  into a batch once and in order, as long as the disk answers. The coordinator doesn't finish with one
+  unsaved, unless the log has failed.
+
+Of the tasks around them:
+- Each line that's sent is from the coordinator's latest decision, with no event handled in between, and
+  is addressed to its own machine. Nothing follows a line that was only partly written.
+- A machine's reports are credited to that machine alone.
+- The log is synced after it's replayed. The task that writes it reports a batch as saved only after a
+  write and a sync, and writes nothing after a failure.
 
 Checked as it runs: the ledger has to accept each move that the planner proposes, and each replayed entry.
 
-Only tested: that the work gets done, that the moves on the wire are the ones in the ledger, when a
-finding is accepted, and the timeouts, retries, shutdown, messages, log file and tasks. So is the
-ledger's match with the real cartons, which needs machines that keep to the messages above and an
-operator who reports truly. src/shift.tests plays whole shifts against a model of the physical cell,
-with lost and late messages, jams, reboots and crashes. src/floor.tests runs the real `main` against
-that model with disk faults and power cuts, and test/ runs the built program.
+Only tested:
+- That the work gets done, and that an allowed `start` or finding gets through the coordinator. One that
+  gave out no move would meet the claims above.
+- That each batch gets from the coordinator to the file and reads back the same, even after a power cut.
+- That a stop which has been read gets to the coordinator before the next move goes out.
+- The wording and parsing of messages, which connection a line goes down, the timeouts, the limit on
+  retries, the stop at a failed move, and the rest of a shutdown.
+- The ledger's match with the real cartons, which needs machines that keep to the messages above and an
+  operator who reports truly.
+
+src/shift.tests plays whole shifts against a model of the physical cell, with lost and late messages,
+jams, reboots and crashes. src/floor.tests runs the real `main` against that model with disk faults and
+power cuts, and test/ runs the built program.
