@@ -25,3 +25,12 @@ test "a stop that finds the inbox full ends this round, and what follows it wait
   expect round.size == capacity + 1 and round.first() == :saved and round.last() == stop
   expect next_round() == [stop, :order(:start)]
 }
+
+test "a stop that follows another order isn't held up by a machine's flood" {
+  for _ in 0..256 { post_event(:report(:wrapper, :pong)) }
+  (_, round) = tasks.all(
+    () => for event in [Event.order(:status), :order(:estop)] { post_event(event) },
+    next_round,
+  )
+  expect round.has(:order(:estop))
+}
