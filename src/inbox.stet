@@ -25,6 +25,9 @@ pub fn post(take news: News) { _ = queue.put(handle, news) }
 // An emergency stop waits for room only behind another, since a round with none could release a
 // move.
 pub fn post_event(take event: Event) {
+  // Posting never waits, since there may be an emergency stop behind this event.
+  claim tasks.Tasks.wait never called and tasks.Tasks.sleep never called
+
   if event is :order(:estop) | :report(_, :estop) {
     if queue.try_put(handle, :event(event)) or queue.try_put(overflow, :event(event)) { return }
   }

@@ -34,3 +34,26 @@ test "a stop that follows another order isn't held up by a machine's flood" {
   )
   expect round.has(:order(:estop))
 }
+
+type Burst = Int where 0 <= it <= 600
+
+test "all that the tasks have read is in the next round, in each task's own order" (
+  bursts: [Burst; 3],
+) {
+  said = Machine.all.map(machine => {
+    reports = List.filled_by(bursts[Int(machine)], at => Event.report(machine, :busy(at + 1)))
+    reports + [Event.report(machine, :estop)]
+  })
+
+  (_, round) = tasks.all(
+    () => tasks.map(said, events => for event in events { post_event(event) }),
+    () => {
+      _ = tasks.sleep(1s)
+      next_round()
+    },
+  )
+  for machine in Machine.all {
+    expect round.filter(event => event is :report(from, _) and from == machine)
+      == said[Int(machine)]
+  }
+}
