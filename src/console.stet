@@ -2,6 +2,8 @@
 // order an emergency stop without it, so the worker shuts down if either end is closed.
 import io
 import queue
+import streams
+import system
 import tasks
 import ./inbox
 import ./messages
@@ -10,21 +12,30 @@ pub shared port Screen = queue.Queue<Text> { handle }
 
 pub const backlog = 10_000
 
+const byte_order_mark = "\u{feff}"
+
 fn screen(take request: queue.Request<Text>) -> queue.Response<Text> { Screen.handle(request) }
 
 pub fn read_orders() {
-  io.each_stdin_line(line => {
-    text = line.utf8_lossy()
+  post_orders() catch e { inbox.post_event(:notice("the console can't be read: {e}")) }
+  inbox.post_event(:order(:quit))
+}
+
+fn post_orders() {
+  var lines = streams.LineReader.new(system.no_limit)
+  while lines.next(next_chunk) {
+    text = lines.line().utf8_lossy().trim_prefix(byte_order_mark)
     if messages.parse_order(text) is some(order) {
       inbox.post_event(:order(order))
     } else if not text.is_blank() {
       inbox.post_event(:notice(messages.orders_help))
     }
-  }) catch e {
-    inbox.post_event(:notice("the console can't be read: {e}"))
   }
+}
 
-  inbox.post_event(:order(:quit))
+fn next_chunk() -> List<u8>? {
+  inbox.give_way()
+  io.read_stdin_chunk()
 }
 
 // Hands notices to `print_notices` without ever waiting, since a screen that nobody is reading

@@ -1,4 +1,4 @@
-with Inbox = queue.Queue<News>.new(capacity), Overflow = queue.Queue<News>.new(1)
+with Inbox = new()
 
 fn next_round() -> List<Event> {
   receive(Clock.monotonic() + 1m)
@@ -16,14 +16,14 @@ test "a stop that's ready to be posted joins the round that would release a move
   expect round == [:saved, :order(:estop)]
 }
 
-test "a stop that finds the inbox full ends this round, and what follows it waits for the next" {
+test "a stop behind a long backlog is in this round, and so is what follows it" {
   stop = each(Event.order(:estop), :report(:robot, :estop))
   post_event(:saved)
-  for _ in 1..capacity { post_event(:report(:robot, :pong)) }
+  for _ in 1..256 { post_event(:report(:robot, :pong)) }
   (_, round) =
     tasks.all(() => for event in [stop, stop, :order(:start)] { post_event(event) }, next_round)
-  expect round.size == capacity + 1 and round.first() == :saved and round.last() == stop
-  expect next_round() == [stop, :order(:start)]
+  expect round.size == 259 and round.first() == :saved
+  expect round.last_items(3) == [stop, stop, :order(:start)]
 }
 
 test "a stop that follows another order isn't held up by a machine's flood" {

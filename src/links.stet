@@ -40,7 +40,7 @@ fn read_reports(machine: Machine, address: settings.Peer) {
   inbox.post(:link_up(machine, connection.id()))
 
   var lines = streams.LineReader.new_fail_fast(max_line_bytes)
-  while (connection.next_line(edit lines) catch _ { false }) {
+  while (lines.next(() => next_chunk(connection)) catch _ { false }) {
     line = lines.line().utf8_lossy()
     if messages.parse_report(line) is some(report) {
       inbox.post_event(:report(machine, report))
@@ -50,6 +50,14 @@ fn read_reports(machine: Machine, address: settings.Peer) {
   }
 
   inbox.post_event(:disconnected(machine))
+}
+
+type Closed {}
+
+// Fails at the connection's end, so that a line without its newline is never taken for a whole one.
+fn next_chunk(connection: net.Conn) -> List<u8> {
+  inbox.give_way()
+  connection.next() else fail Closed {}
 }
 
 // The sending ends of the connections.

@@ -8,7 +8,7 @@ import sockets
 import tasks
 import ./console { Notifier, Screen }
 import ./coordinator { Actions, Coordinator }
-import ./inbox { Inbox, News, Overflow }
+import ./inbox { Inbox }
 import ./journal { Journal }
 import ./ledger { Entry, Ledger }
 import ./links { Links }
@@ -31,8 +31,7 @@ pub fn run(
   addresses: Addresses,
   signals: sockets.SignalQueue,
 ) -> Ledger {
-  with Inbox = queue.Queue<News>.new(inbox.capacity),
-      Overflow = queue.Queue<News>.new(1),
+  with Inbox = inbox.new(),
       Batches = queue.Queue<List<Entry>>.new(1),
       Screen = queue.Queue<Text>.new(console.backlog) {
     (failure, ledger) = tasks.all(
