@@ -90,3 +90,11 @@ test "two workers can't share a log" {
   _first = open("log", layout)
   expect reopened() fails Unusable.in_use
 }
+
+test "a log whose lines have all been altered is refused, and isn't emptied" {
+  append([start, delivery, [:done(1)]])
+  altered = io.read_text("log").replace("1970-", "1971-")
+  io.save("log", altered)
+  expect reopened() fails Unusable.damaged(2)
+  expect io.read_text("log") == altered
+}

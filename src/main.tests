@@ -191,3 +191,15 @@ test "a second worker is kept away from the log and the machines" with scenarios
     expect second.stderr == "palletizer: can't use the log: another worker is using it\n"
   })
 }
+
+test "the operator is told if the log's last line is dropped" with scenarios {
+  with_cell(() => {
+    expect run_command(arguments).stderr == ""
+    whole = scenarios.read_file("moves") else panic("no log")
+    scenarios.write_file("moves", "{whole}01234567 \{")
+    second = run_command(arguments)
+    expect second.exit_code == 0
+    expect second.stderr
+      == "palletizer: dropped the log's last line, which was damaged (10 bytes)\n"
+  })
+}
