@@ -98,3 +98,25 @@ test "a log whose lines have all been altered is refused, and isn't emptied" {
   expect reopened() fails Unusable.damaged(2)
   expect io.read_text("log") == altered
 }
+
+// A crash can tear only the last line. Any other was synced, and the cell may have acted on it.
+test "whichever lines are damaged, opening the log loses none but the last" (positions: [u8?; 4]) {
+  append([start, delivery, [:done(1)], [:stopped(:emergency)]])
+  sizes = io.read_text("log").lines().map(line => line.size)
+  var end = header.size, last_start = 0
+  for at, position in positions {
+    size = sizes[at + 1]
+    if position is some(offset) { Fs.files["log"][end + Int(offset) % size] = 0 }
+    last_start = end
+    end += size + 1
+  }
+
+  before = copy Fs.files["log"]
+  if positions[..3].find_where(position => position is not none) is some(first) {
+    expect reopened() fails Unusable.damaged(first + 2)
+    expect Fs.files["log"] == before
+  } else {
+    expect reopened().cartons[0].rests_at(:pick)
+    expect Fs.files["log"] == before[..if positions[3] is none { end } else { last_start }]
+  }
+}
