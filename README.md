@@ -55,8 +55,8 @@ number. `failed` stops the cell. While it's stopped, the cartons of each unconfi
 
 ## The log
 After a header, each line is a CRC-32 and a batch of entries in JSON (`Entry`, in src/ledger.stet). The
-worker replays it at startup. It drops a damaged end, as a crash can leave, and refuses damage further up.
-The log is never trimmed: two million cartons took 840 MB, and 4 s to replay.
+worker replays it at startup. It drops a damaged last line, as a crash can leave, and says so. It refuses
+a log with any other damage, and leaves it as it is. The log is never trimmed: two million cartons took 840 MB, and 4 s to replay.
 
 ## What's proved
 Of the ledger, which is the worker's account of the cell, for any entries at all:

@@ -28,7 +28,10 @@ Unusable is Shown {
 }
 
 // An open log, which keeps other workers out until it's dropped.
-pub unique type Journal { file: io.Appender }
+pub unique type Journal {
+  file: io.Appender,
+  pub readonly dropped_bytes: Int,  // the size of the damaged last line that was cut off, if any
+}
 
 // Opens the log, or creates it, and returns it with the ledger that its entries add up to. `layout`
 // is only for a log that has none yet.
@@ -47,27 +50,28 @@ pub fn open(path: Path, layout: Layout) -> (Journal, Ledger) {
 
   var ledger = Ledger.new(layout)
   end = replay(file.file, edit ledger)
+  dropped_bytes = file.size - end
   file.cut_to(end)
   file.sync()  // The last run may have been killed before it synced its last line.
-  (Journal { file }, ledger)
+  (Journal { file, dropped_bytes }, ledger)
 }
 
 // Applies each whole batch, and returns where the last of them ends.
 fn replay(file: io.File, edit ledger: Ledger) -> Size {
-  var lines = streams.LineReader.new(system.no_limit), first_bad_line: Int? = none
+  var lines = streams.LineReader.new(system.no_limit), bad_line: Int? = none
   if not file.next_line(edit lines) or lines.line_with_ending() != header.bytes {
     fail Unusable.not_a_log
   }
 
   var end = lines.at
   while file.next_line(edit lines) {
+    // Any line shows that the one before it had been synced, and so wasn't torn by a crash.
+    if bad_line is some(line) { fail Unusable.damaged(line) }
     body = checked_body(lines.line_with_ending()) else {
-      first_bad_line = first_bad_line else lines.number
+      bad_line = lines.number
       continue
     }
 
-    // A good line shows that the bad one before it had been synced, and so wasn't torn by a crash.
-    if first_bad_line is some(line) { fail Unusable.damaged(line) }
     batch = json.decode<Batch>(body) catch _ { fail Unusable.damaged(lines.number) }
     for entry in batch.entries {
       ledger.apply(entry) catch refusal { fail Unusable.impossible(lines.number, refusal) }

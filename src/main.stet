@@ -50,6 +50,11 @@ fn run(options: Options, signals: sockets.SignalQueue) -> u8 {
     return report(log_failed, "can't use the log: {e}")
   }
 
+  dropped = opened.0.dropped_bytes
+  if dropped > 0 {
+    io.print_error("palletizer: dropped the log's last line, which was damaged ({dropped} bytes)")
+  }
+
   cell = Coordinator.new(opened.1, layout, patience, Clock.monotonic()) catch refusal {
     return report(wrong_options, refusal.message)
   }
