@@ -378,3 +378,11 @@ test "a button that stays down is logged once, and stops the cell again after a 
   _ = bench.confirm_stop(0)
   expect bench.play(["start", "robot > estop"]).has("conveyor < stop 0")
 }
+
+test "a button that's pressed during an emergency stop is logged and shown" {
+  var bench = running()
+  _ = bench.play(["estop"])
+  _ = bench.confirm_stop(0)
+  expect bench.play(["robot > estop"]).has("robot reports another emergency stop")
+  expect bench.log.last() == :stopped(:emergency)
+}
