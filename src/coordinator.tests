@@ -386,3 +386,23 @@ test "a button that's pressed during an emergency stop is logged and shown" {
   expect bench.play(["robot > estop"]).has("robot reports another emergency stop")
   expect bench.log.last() == :stopped(:emergency)
 }
+
+// An emergency stop from this machine, or else from the console, after some seconds of quiet.
+data Press { machine: Machine?, after_quiet: Quiet, then_restart: Bool }
+
+type Quiet = Int where 10 <= it <= 100
+
+test "whatever came before it, an emergency stop is logged and has to be confirmed anew" (
+  presses: List<Press>,
+) {
+  var bench = running()
+  for press in presses {
+    bench.now += 1s * press.after_quiet
+    logged = bench.log.size
+    bench.put(if press.machine is some(machine) { "{machine} > estop" } else { "estop" })
+    _ = bench.play(["start"])
+    expect bench.log[logged..] == [:stopped(:emergency)]
+    _ = bench.confirm_stop(0)
+    if press.then_restart { expect bench.play(["start"]) == ["running"] }
+  }
+}
