@@ -22,6 +22,8 @@ SPEC.md is a brief. These are the readings that the owner should confirm.
 
 ## Other rules
 - A stop takes effect when the worker reads it. A move that was already on the wire is followed by the stop.
+- An emergency stop during another is logged, and every machine has to confirm it anew. But a machine's
+  `estop` that comes within `--timeout` of its last is then taken for the same press.
 - Silence, a failed move or a failed log stops the whole cell, as an emergency stop does. A machine
   that's disconnected while idle doesn't: its work waits.
 - A machine that keeps answering `busy` is waited for without limit, except in a shutdown.

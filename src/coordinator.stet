@@ -38,6 +38,7 @@ type Link {
   quiet_since: MonotonicTime,
   silences: Int = 0,  // timeouts since the machine last answered
   skips: Int = 0,     // moves in a row that it never began
+  last_estop: MonotonicTime? = none,
 }
 
 pub type Coordinator {
@@ -482,11 +483,22 @@ fn Coordinator.hear(edit self, machine: Machine, report: Report) {
       @record_own(:stopped(:fault(machine)))
     }
     :stopped(number) => @hear_stopped(machine, number)
-    // A machine may repeat this for as long as its button is down.
-    :estop => if @ledger.stop != :emergency { @record_own(:stopped(:emergency)) }
+    :estop => @hear_estop(machine)
     :found(carton, place) => @hear_sensor(machine, carton, place)
     :pong => {}
   }
+}
+
+// A machine may repeat this for as long as its button is down, which is all one press.
+fn Coordinator.hear_estop(edit self, machine: Machine) {
+  is_repeat = @links[Int(machine)].last_estop is some(last) and @now < last + @patience.timeout
+  @links[Int(machine)].last_estop = @now
+  if @ledger.stop == :emergency {
+    if is_repeat { return }
+    @tell("{machine} reports another emergency stop")
+  }
+
+  @record_own(:stopped(:emergency))
 }
 
 fn Coordinator.hear_of_carton(edit self, carton: Positive) {

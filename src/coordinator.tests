@@ -406,3 +406,13 @@ test "whatever came before it, an emergency stop is logged and has to be confirm
     if press.then_restart { expect bench.play(["start"]) == ["running"] }
   }
 }
+
+test "a button that's held for a long time is still one press" {
+  var bench = running()
+  _ = bench.play(["robot > estop"])
+  _ = bench.confirm_stop(0)
+  for _ in 0..5 {
+    expect bench.wait(9999ms) == []
+    expect bench.play(["robot > estop"]) == []
+  }
+}
