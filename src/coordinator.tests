@@ -416,3 +416,11 @@ test "a button that's held for a long time is still one press" {
     expect bench.play(["robot > estop"]) == []
   }
 }
+
+test "a machine that comes back knowing of later moves keeps the cell stopped too" {
+  var bench = running()
+  _ = bench.play(["estop"])
+  _ = bench.confirm_stop(0)
+  _ = bench.play(["robot disconnects", "robot connects", "robot > stopped 40"])
+  expect bench.play(["start"]) == ["can't start: not every machine has confirmed the stop"]
+}
