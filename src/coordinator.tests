@@ -424,3 +424,32 @@ test "a machine that comes back knowing of later moves keeps the cell stopped to
   _ = bench.play(["robot disconnects", "robot connects", "robot > stopped 40"])
   expect bench.play(["start"]) == ["can't start: not every machine has confirmed the stop"]
 }
+
+type Turn = leave | come_back | confirm | tell_of_later_move
+
+test "a start is accepted just when each machine's last word on its connection is the log's" (
+  turns: List<(Machine, Turn)>,
+) {
+  var bench = running()
+  _ = bench.play(["estop"])
+  _ = bench.confirm_stop(0)
+
+  var is_connected = [true; 3], agrees = [true; 3]
+  for (machine, turn) in turns {
+    at = Int(machine)
+    if (turn is :come_back) == is_connected[at] { continue }
+    _ = bench.play([
+      match turn {
+        :leave => "{machine} disconnects"
+        :come_back => "{machine} connects"
+        :confirm => "{machine} > stopped 0"
+        :tell_of_later_move => "{machine} > stopped 1"
+      },
+    ])
+    is_connected[at] = turn is not :leave
+    agrees[at] = turn is :confirm
+  }
+
+  _ = bench.play(["start"])
+  expect bench.cell.ledger.is_running() == (agrees == [true; 3])
+}
