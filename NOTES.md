@@ -37,6 +37,7 @@ SPEC.md is a brief. These are the readings that the owner should confirm.
   stands and the operator is told.
 - A log is replayed under today's rules. So one in which an earlier version ran on past such a
   confirmation is refused, and a new log has to be begun.
+- A machine that reconnects during a stop has to confirm it again before the cell can start.
 - A `start` that's refused isn't remembered.
 - The robot finishes one load before it begins another. A part load is never wrapped, and is topped up,
   even in a later run.

@@ -1,7 +1,7 @@
 // Decides what the worker does about each event. It uses no ports: the worker passes it every event
 // that has arrived, and then calls `advance` and carries out the result.
 import ./cell { Layout, Machine, Move, Place, Positive }
-import ./ledger { Entry, Ledger, Witness }
+import ./ledger { Entry, Ledger, Refusal, Witness }
 import ./messages { Control, Order, Report, Subject }
 import ./planner
 import ./status
@@ -39,6 +39,10 @@ type Link {
   silences: Int = 0,  // timeouts since the machine last answered
   skips: Int = 0,     // moves in a row that it never began
   last_estop: MonotonicTime? = none,
+
+  // Whether it has confirmed a stop on this connection, with the log's move number. While it was
+  // away, it may have been swapped or driven by hand.
+  matches_log: Bool = false,
 }
 
 pub type Coordinator {
@@ -192,6 +196,7 @@ pub fn Coordinator.handle(edit self, event: Event, now: MonotonicTime) {
   match event {
     :connected(machine) => {
       @links[Int(machine)].is_connected = true
+      @links[Int(machine)].matches_log = false
       @tell("{machine} is connected")
       @note_life(machine)
       @prompt(machine)
@@ -334,8 +339,13 @@ fn Coordinator.owes_answer(self, machine: Machine) -> Bool {
   if @ledger.is_running() {
     @awaited_move(machine) is not none
   } else {
-    not @ledger.halted.has(machine)
+    not @ledger.halted.has(machine) or @must_confirm_again(machine)
   }
+}
+
+fn Coordinator.must_confirm_again(self, machine: Machine) -> Bool {
+  link = @links[Int(machine)]
+  @ledger.halted.has(machine) and link.is_connected and not link.matches_log
 }
 
 // Any sign of life will do from an idle machine, but one that owes an answer has to give it.
@@ -542,10 +552,10 @@ fn Coordinator.hear_stopped(edit self, machine: Machine, number: Int) {
   if number > @last_released {
     // It would ignore the next moves, and the log may have lost cartons too.
     @tell("{machine} has heard of move {number}, which this log never sent")
-  } else if number == @last_released
-      and not @ledger.is_running()
-      and not @ledger.halted.has(machine) {
-    @record_own(:halted(machine))
+    @links[Int(machine)].matches_log = false
+  } else if number == @last_released and not @ledger.is_running() {
+    @links[Int(machine)].matches_log = true
+    if not @ledger.halted.has(machine) { @record_own(:halted(machine)) }
   }
 }
 
@@ -572,6 +582,10 @@ fn Coordinator.start(edit self) {
   if @phase is not :working { return @tell("can't start: the worker is shutting down") }
   if Machine.all.first_where(machine => not @links[Int(machine)].is_connected) is some(machine) {
     return @tell("can't start: {machine} isn't connected")
+  }
+
+  if not @ledger.is_running() and Machine.all.any(machine => @must_confirm_again(machine)) {
+    return @tell("can't start: {Refusal.not_halted.message}")
   }
 
   @record(:restarted) catch refusal { @tell("can't start: {refusal.message}") }

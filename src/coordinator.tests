@@ -453,3 +453,12 @@ test "a start is accepted just when each machine's last word on its connection i
   _ = bench.play(["start"])
   expect bench.cell.ledger.is_running() == (agrees == [true; 3])
 }
+
+test "a machine that has come back is asked until it confirms the stop again" {
+  var bench = running()
+  _ = bench.play(["estop"])
+  _ = bench.confirm_stop(0)
+  expect bench.play(["robot disconnects", "robot connects"])[0] == "robot < stop 0"
+  expect bench.wait(10s) == ["robot < stop 0"]
+  expect bench.play(["robot > stopped 0", "start"]) == ["running"]
+}
