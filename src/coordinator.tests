@@ -462,3 +462,12 @@ test "a machine that has come back is asked until it confirms the stop again" {
   expect bench.wait(10s) == ["robot < stop 0"]
   expect bench.play(["robot > stopped 0", "start"]) == ["running"]
 }
+
+test "a carton that reaches the gate of a stopped cell is shown, and can be written off" {
+  var bench = running()
+  _ = bench.play(["estop"])
+  _ = bench.confirm_stop(0)
+  _ = bench.play(["conveyor > waiting carton 1"])
+  expect bench.play(["status"]).has("  at gate: 1")
+  expect bench.play(["writeoff carton 1", "start"]) == ["operator wrote off carton 1", "running"]
+}
