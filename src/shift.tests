@@ -24,6 +24,7 @@ type Shift {
   wires: [Wire; 3] = [Wire {}, Wire {}, Wire {}],
   log: List<Entry> = [],
   saving: List<Entry> = [],
+  announced: Int = 0,      // the highest carton that the worker has heard of on this connection
   is_frozen: Bool = true,  // from an emergency stop until the operator next types start
 }
 
@@ -38,7 +39,11 @@ fn Shift.new() -> Shift {
   Shift { cell: Coordinator.new(replay([]), layout, patience, now), now }
 }
 
-fn Shift.handle(edit self, event: Event) { @cell.handle(event, @now) }
+fn Shift.handle(edit self, event: Event) {
+  if event is :report(:conveyor, :waiting(carton)) { @announced = max(@announced, carton) }
+  if event is :disconnected(:conveyor) { @announced = 0 }
+  @cell.handle(event, @now)
+}
 
 fn Shift.order(edit self, line: Str) {
   @handle(:order(messages.parse_order(line) else panic("not an order: {line}")))
@@ -46,6 +51,11 @@ fn Shift.order(edit self, line: Str) {
 
 fn Shift.advance(edit self) {
   actions = @cell.advance(@now)
+
+  // A carton that has been announced is in the account, unless another may still be at the gate.
+  ledger = @cell.ledger
+  expect @announced <= ledger.last_carton or ledger.cartons.any(carton => carton.place is :gate)
+
   for (machine, control) in actions.controls { @send(machine, control.line()) }
   for move in actions.moves {
     expect not @is_frozen and @log.has(:sent(move))
