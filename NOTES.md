@@ -30,6 +30,8 @@ SPEC.md is a brief. These are the readings that the owner should confirm.
 - A machine that skips more than `--retries` moves in a row stops the cell.
 - A sensor counts only for the cartons of its own machine's unconfirmed move, at either end of that
   move. The operator may locate or write off any carton in the cell, once all three machines have halted.
+- An announced carton joins the account, even in a stopped cell, as soon as no other may be at the gate.
+  If one should still be resting there, the operator is told.
 - A carton can't be located at a spot that has no room for it, and a write-off can't be undone.
 - If a move is confirmed after its carton was found unmoved, that carton is uncertain again and the cell
   stops, even if the move has been retried since. It stays uncertain until it's located, written off or

@@ -269,6 +269,7 @@ pub fn Coordinator.advance(edit self, now: MonotonicTime) -> Actions {
   }
 
   prove every move in actions.moves { is_open(@ledger, move) }
+  @admit_waiting_carton()
   if @ledger.is_running() and @phase is :working { @plan() }
   prove every move in actions.moves { is_open(@ledger, move) }
 
@@ -427,16 +428,19 @@ fn Coordinator.record_own(edit self, entry: Entry) {
   @record(entry) catch refusal { panic("the ledger refused {entry}: {refusal.message}") }
 }
 
+// Even a stopped cell counts the carton, so that the operator can see it and write it off.
+fn Coordinator.admit_waiting_carton(edit self) {
+  if @waiting_carton is some(carton) and @ledger.has_room(:gate) {
+    @record_own(:arrived(carton))
+    @waiting_carton = none
+  }
+}
+
 fn Coordinator.plan(edit self) {
   proved require @phase is :working
   claim if old @ledger.stop is none { @ledger.stop is none }
   claim every move: Move {
     if is_open(old @ledger, move) { is_open(@ledger, move) }
-  }
-
-  if @waiting_carton is some(carton) and @ledger.has_room(:gate) {
-    @record_own(:arrived(carton))
-    @waiting_carton = none
   }
 
   for machine in Machine.all {
@@ -513,6 +517,11 @@ fn Coordinator.hear_estop(edit self, machine: Machine) {
 
 fn Coordinator.hear_of_carton(edit self, carton: Positive) {
   if carton > @ledger.last_carton {
+    if @waiting_carton != carton
+        and @ledger.cartons.first_where(each => each.rests_at(:gate)) is some(other) {
+      @tell("conveyor announces carton {carton}, but carton {other.number} should be at the gate")
+    }
+
     @waiting_carton = carton
   } else if not @ledger.cartons.any(each => each.number == carton and each.place is :gate) {
     @tell("conveyor announces carton {carton}, but that number has been used")

@@ -471,3 +471,10 @@ test "a carton that reaches the gate of a stopped cell is shown, and can be writ
   expect bench.play(["status"]).has("  at gate: 1")
   expect bench.play(["writeoff carton 1", "start"]) == ["operator wrote off carton 1", "running"]
 }
+
+test "a carton that's taken from the gate without a word is pointed out when the next one comes" {
+  var bench = Bench.new()
+  _ = bench.play(["conveyor connects", "conveyor > waiting carton 1"])
+  expect bench.play(["conveyor > waiting carton 2", "conveyor > waiting carton 2"])
+    == ["conveyor announces carton 2, but carton 1 should be at the gate"]
+}
