@@ -66,3 +66,14 @@ for attempt in range(6):
         flood(wrapper, b"pong\n")
         robot.sendall(b"pong\nestop\n")
         expect_line(conveyor, b"stop 0\n")
+
+# Complaints that nobody reads don't pile up without limit.
+with running_cell("unread") as (worker, (conveyor, robot, wrapper)):
+    for _ in range(600):
+        wrapper.sendall((b"x" * 1000 + b"\n") * 1000)
+    wrapper.sendall(b"estop\n")
+    expect_line(conveyor, b"stop 0\n")
+    if os.path.exists(status := f"/proc/{worker.pid}/status"):
+        with open(status) as lines:
+            peak_kb = next(int(line.split()[1]) for line in lines if line.startswith("VmHWM"))
+        assert peak_kb < 300_000, f"{peak_kb} kB"
