@@ -12,3 +12,14 @@ test "notices that don't fit are counted, and the gap is shown once" {
   notifier.show(["f"])
   expect queue.drain(screen) == ["f\n"]
 }
+
+test "however the notices are grouped, the backlog holds only as many as its limit" (
+  rounds: List<u8>,
+) with Screen = queue.Queue<Text>.new(100) {
+  var notifier = Notifier.new()
+  for size in rounds { notifier.show(List.filled(size, "a")) }
+
+  total = rounds.sum(size => Int(size))
+  expect queue.drain(screen).join("") == "a\n".repeat(min(total, 100))
+  expect notifier.dropped == max(total - 100, 0)
+}
