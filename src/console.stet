@@ -10,8 +10,9 @@ import ./messages
 
 pub shared port Screen = queue.Queue<Text> { handle }
 
-pub const backlog = 10_000
+pub const backlog = 50_000  // notices
 
+const lines_per_write = 1000
 const byte_order_mark = "\u{feff}"
 
 fn screen(take request: queue.Request<Text>) -> queue.Response<Text> { Screen.handle(request) }
@@ -45,10 +46,10 @@ pub type Notifier { dropped: Int = 0 }
 pub fn Notifier.new() -> Notifier { Notifier {} }
 
 pub fn Notifier.show(edit self, notices: [Text]) {
-  if notices.is_empty() { return }
-  gap = if @dropped > 0 { "({@dropped} lines weren't shown)\n" } else { "" }
-  is_queued = queue.try_put(screen, "{gap}{notices.join("\n")}\n")
-  @dropped = if is_queued { 0 } else { @dropped + notices.size }
+  for notice in notices {
+    gap = if @dropped > 0 { "({@dropped} lines weren't shown)\n" } else { "" }
+    @dropped = if queue.try_put(screen, "{gap}{notice}\n") { 0 } else { @dropped + 1 }
+  }
 }
 
 // Gives `print_notices` a moment to finish, which cancels this wait.
@@ -58,7 +59,7 @@ pub fn finish() {
 }
 
 pub fn print_notices() {
-  while queue.pop(screen) is :ok(text) {
-    io.write_stdout(text) catch _ { inbox.post_event(:order(:quit)) }
+  while queue.pop_many(screen, lines_per_write) is :ok(lines) {
+    io.write_stdout(lines.join("")) catch _ { inbox.post_event(:order(:quit)) }
   }
 }
