@@ -18,6 +18,14 @@ grep -q 'shutting down' out
 expect_exit 0 moves
 test "$(grep -c opened moves)" = 2
 
+# A log that's named by a link is created where the link leads.
+mkdir data
+ln -s data/moves link
+expect_exit 0 link
+expect_exit 0 link
+test -L link
+test "$(grep -c opened data/moves)" = 2
+
 echo milk > shopping
 expect_exit 1 shopping
 test "$(cat shopping)" = milk
