@@ -40,9 +40,8 @@ pub fn open(path: Path, layout: Layout) -> (Journal, Ledger) {
   claim if succeeds { io.Appender.sync returned _ }
   claim before io.Appender.sync(_) { replay returned _ and io.Appender.cut_to returned _ }
 
-  if not io.exists(path) {
-    io.save_new(path, header) catch io.Error { reason: :exists, .. } { fail Unusable.in_use }
-  }
+  // Both calls follow a link, and `update` keeps a log that another worker has just created.
+  if io.stat(path) is none { io.update(path, had => copy (had else header.bytes)) }
 
   var file = io.open_appender(path, wait: 0s) catch io.Error { reason: :busy, .. } {
     fail Unusable.in_use
