@@ -165,6 +165,16 @@ pub fn Coordinator.handle(edit self, event: Event, now: MonotonicTime) {
   // So does a failed log, which also shuts the worker down.
   claim if event is :log_failed { @ledger.stop is not none and @phase is not :working }
 
+  // The event that stops a running cell has every connected machine told to halt.
+  claim if old @ledger.stop is none and @ledger.stop is not none {
+    every machine: Machine {
+      if @links[Int(machine)].is_connected { @controls.has((machine, :stop(@last_released))) }
+    }
+  }
+
+  // No later event takes that back.
+  claim (old @controls).is_prefix_of(@controls)
+
   // Only the operator restarts it, and never while a carton is uncertain.
   claim if old @ledger.stop is not none and @ledger.stop is none {
     event is :order(:start)
@@ -253,6 +263,9 @@ pub fn Coordinator.advance(edit self, now: MonotonicTime) -> Actions {
       else => false
     }
   }
+
+  // An order to halt is given out at once, whatever the disk is doing.
+  claim (old @controls).is_prefix_of(result.controls)
 
   // A batch takes the whole queue, as soon as the one before it has been saved.
   claim @logged == old @logged + result.batch
