@@ -4,8 +4,16 @@
 SPEC.md is a brief. These are the readings that the owner should confirm.
 - **Is the emergency stop also wired to the machines' power?** This program assumes so. It stops
   giving orders and tells each machine to halt, but a message over TCP is no safety circuit.
+- **May the cell start while a machine's button is still down?** Here it can, since no message says that
+  a button was released. Only a machine that keeps repeating `estop` stops it again.
+- **Should a report that contradicts the account keep the cell from starting?** Here, only a late `done`
+  does. A sensor that sees a settled carton elsewhere, or a `skipped` for a carton that was found moved,
+  is only shown. If the machine is right, a carton can then be sent to a full spot.
+- **Should closing the terminal be an emergency stop?** Here it usually is, as it sends two signals.
+- **Should a disk that hangs stop the cell?** Here, no move goes out and `estop` still reaches the
+  machines, but the screen shows nothing and the worker doesn't exit until the disk answers.
 - **When is a retry safe?** Here, only once the machine has said that it never began the move and
-  never will. Silence alone never leads to a retry.
+  never will, even if it said `busy` or `failed` before. Silence alone never leads to a retry.
 - **May a carton be located while its machine could still be moving?** Here, no: a report counts only
   after the machine has confirmed the stop. So a machine that stays offline holds up the restart.
 - **Who restarts the cell?** Here, only the operator, even after an orderly shutdown.

@@ -30,14 +30,15 @@ operator's orders on standard input. Try `start`, and a few seconds later `estop
 | `quit` | Shuts down, as SIGINT, SIGTERM, SIGHUP and a closed console do |
 
 A shutdown begins no new move, gives those under way `--grace` to finish, and halts the machines. A
-signal during a shutdown is an emergency stop. The exit code is 0 if no carton is uncertain, 3 if some
-are, 1 if the log can't be used or written, and 2 for wrong options.
+signal during a shutdown is an emergency stop, so closing the terminal's window usually is one too.
+The exit code is 0 if no carton is uncertain, 3 if some are, 1 if the log can't be used or written,
+and 2 for wrong options.
 
 ## The machines' messages
 Each machine listens on TCP, and the worker connects and reconnects. A message is a line of up to
-1,024 bytes, and one without its newline must be ignored. Move numbers only rise. A machine remembers
-the highest that it has heard **in any message**, and ignores a `move` that isn't above that. So once
-it has been asked about a move or told to stop, a delayed copy can't set it going.
+1,024 bytes with its newline, and one without the newline must be ignored. Move numbers only rise. A
+machine remembers the highest that it has heard **in any message**, and ignores a `move` that isn't
+above that. So once it has been asked about a move or told to stop, a delayed copy can't set it going.
 
 | The worker sends | The machine answers |
 |-|-|
@@ -47,7 +48,8 @@ it has been asked about a move or told to stop, a delayed copy can't set it goin
 | `ping` | `pong` |
 
 The conveyor says `waiting carton 5` when a carton reaches the gate, and numbers them in rising order.
-Any machine may say `estop`. Each is said again on a new connection if it still holds.
+Any machine may say `estop`. Each is said again on a new connection if it still holds. No message says
+that a button has been released, so **the operator has to check that none is down before `start`.**
 
 After `--timeout` of silence the worker asks about the move. If that's ignored it reconnects and asks
 again, and after `--retries` tries it stops the cell. Only `skipped` leads to a retry, under a new
@@ -56,7 +58,8 @@ number. `failed` stops the cell. While it's stopped, the cartons of each unconfi
 ## The log
 After a header, each line is a CRC-32 and a batch of entries in JSON (`Entry`, in src/ledger.stet). The
 worker replays it at startup. It drops a damaged last line, as a crash can leave, and says so. It refuses
-a log with any other damage, and leaves it as it is. The log is never trimmed: two million cartons took 840 MB, and 4 s to replay.
+a log with any other damage, and leaves it as it is. The log is never trimmed: two million cartons took
+840 MB, and 4 s to replay.
 
 ## What's proved
 Of the ledger, which is the worker's account of the cell, for any entries at all:
@@ -76,6 +79,8 @@ Of the ledger, which is the worker's account of the cell, for any entries at all
 Of the coordinator, which decides what to send, for any events in any order:
 - An emergency stop or a failed log always stops the cell. No move is given out while it's stopped or
   shutting down, or to a machine that's disconnected, and none is kept for later.
+- When an emergency stop or any other message stops a running cell, a `stop` is given out for every
+  connected machine, without waiting for the disk.
 - Only the operator's `start` ends a stop, and never while a carton is uncertain.
 - Each move that's given out is one that the ledger accepted and still has open, and was in a batch that
   has been saved. Its number is above all that went out before and all in the replayed log, so it's given
@@ -91,7 +96,7 @@ Of the coordinator, which decides what to send, for any events in any order:
 Of the tasks around them:
 - Each line that's sent is from the coordinator's latest decision, with no event handled in between, and
   is addressed to its own machine. Nothing follows a line that was only partly written.
-- A machine's reports are credited to that machine alone.
+- A machine's reports are credited to that machine alone. Passing on a report or an order never waits.
 - The log is synced after it's replayed. The task that writes it reports a batch as saved only after a
   write and a sync, and writes nothing after a failure.
 
@@ -101,7 +106,11 @@ Only tested:
 - That the work gets done, and that an allowed `start` or finding gets through the coordinator. One that
   gave out no move would meet the claims above.
 - That each batch gets from the coordinator to the file and reads back the same, even after a power cut.
-- That a stop which has been read gets to the coordinator before the next move goes out.
+- That a stop which has been read gets to the coordinator before the next move goes out, and that the
+  `stop` for each machine gets onto the wire.
+- That the machines are told to halt after a timeout, in a shutdown, and at a second emergency stop.
+- That each carton that's announced gets into the ledger, and that a machine which has heard of later
+  moves than the log keeps the cell from starting.
 - The wording and parsing of messages, which connection a line goes down, the timeouts, the limit on
   retries, the stop at a failed move, and the rest of a shutdown.
 - The ledger's match with the real cartons, which needs machines that keep to the messages above and an
@@ -109,4 +118,4 @@ Only tested:
 
 src/shift.tests plays whole shifts against a model of the physical cell, with lost and late messages,
 jams, reboots and crashes. src/floor.tests runs the real `main` against that model with disk faults and
-power cuts, and test/ runs the built program.
+power cuts, and test/ runs the built program, with a machine that floods it too.
