@@ -512,7 +512,7 @@ fn Coordinator.hear(edit self, machine: Machine, report: Report) {
     :stopped(number) => @hear_stopped(machine, number)
     :estop => @hear_estop(machine)
     :found(carton, place) => @hear_sensor(machine, carton, place)
-    :pong => {}
+    :released | :pong => {}
   }
 }
 

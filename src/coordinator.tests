@@ -1,11 +1,11 @@
 const layout = Layout { pick_size: 2, bays: 2, load_size: 2 }
+const patience = Patience { timeout: 10s, retries: 2, grace: 15s }
 
 // A coordinator with a quick disk. `lines` has what it has sent and shown since the last look.
 type Bench { cell: Coordinator, now: MonotonicTime, log: List<Entry> = [], lines: List<Text> = [] }
 
 fn Bench.new() -> Bench {
   now = Clock.monotonic()
-  patience = Patience { timeout: 10s, retries: 2, grace: 15s }
   Bench { cell: Coordinator.new(Ledger.new(layout), layout, patience, now), now }
 }
 
@@ -59,6 +59,15 @@ fn Bench.wait(edit self, time: Duration) -> List<Text> {
 fn Bench.confirm_stop(edit self, number: Int) -> List<Text> {
   for machine in Machine.all { @put("{machine} > stopped {number}") }
   @play([])
+}
+
+// Kills the worker and runs it again, and has every machine connect and confirm the stop.
+fn Bench.crash(edit self) -> List<Text> {
+  var ledger = Ledger.new(layout)
+  for entry in @log { ledger.apply(entry) }
+  @cell = Coordinator.new(ledger, layout, patience, @now)
+  @play(["conveyor connects", "robot connects", "wrapper connects"])
+    + @confirm_stop(@cell.ledger.last_move)
 }
 
 fn running() -> Bench {
@@ -477,4 +486,39 @@ test "a carton that's taken from the gate without a word is pointed out when the
   _ = bench.play(["conveyor connects", "conveyor > waiting carton 1"])
   expect bench.play(["conveyor > waiting carton 2", "conveyor > waiting carton 2"])
     == ["conveyor announces carton 2, but carton 1 should be at the gate"]
+}
+
+type ButtonStep = press | release | reconnect | crash | type_estop | pause
+
+test "a start is accepted just when each machine has released its button since it last pressed it" (
+  steps: List<(Machine, ButtonStep)>,
+) {
+  var bench = running(), is_down = [false; 3]
+  for (machine, step) in steps {
+    was_running = bench.cell.ledger.is_running()
+    if step is :press | :release { is_down[Int(machine)] = step is :press }
+    var shown = match step {
+      :press => bench.play(["{machine} > estop"])
+      :release => bench.play(["{machine} > released"])
+      :reconnect => bench.play(["{machine} disconnects", "{machine} connects"])
+      :crash => bench.crash()
+      :type_estop => bench.play(["estop"])
+      :pause => bench.wait(10s)
+    }
+
+    shown += bench.confirm_stop(0)
+    expect bench.cell.ledger.is_running()
+      == (was_running and step is not :press | :crash | :type_estop)
+
+    answers = [bench.play(["status"]).join("\n"), bench.play(["start"]).join("\n")]
+    expect bench.cell.ledger.is_running() == not is_down.has(true)
+    for answer in answers {
+      expect Machine.all.all(each => answer.contains(each.name) == is_down[Int(each)])
+    }
+
+    shown.extend(answers)
+    if is_down.has(true) {
+      expect not shown.any(line => line.contains("ready to start"))
+    }
+  }
 }

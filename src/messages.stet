@@ -24,6 +24,7 @@ pub type Report =
   | stopped(last_move: Int)
   | found(carton: Positive, place: Place)
   | estop
+  | released  // Its emergency stop button is up.
   | pong
 
 pub fn parse_report(line: Str) -> Report? {
@@ -38,6 +39,7 @@ pub fn parse_report(line: Str) -> Report? {
     ["found", "carton", carton, "at", ..] =>
       :found(try parse_positive(carton), try parse_place(words[4..]))
     ["estop"] => :estop
+    ["released"] => :released
     ["pong"] => :pong
     else => none
   }

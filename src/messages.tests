@@ -17,6 +17,7 @@ test "the machines' reports" {
   expect parse_report("found carton 5 at bay 2") == :found(5, :bay(2))
   expect parse_report("pong") == :pong
   expect parse_report("estop") == :estop
+  expect parse_report("released") == :released
 }
 
 test "a report with a wrong number or word is refused" {
