@@ -4,8 +4,6 @@
 SPEC.md is a brief. These are the readings that the owner should confirm.
 - **Is the emergency stop also wired to the machines' power?** This program assumes so. It stops
   giving orders and tells each machine to halt, but a message over TCP is no safety circuit.
-- **May the cell start while a machine's button is still down?** Here it can, since no message says that
-  a button was released. Only a machine that keeps repeating `estop` stops it again.
 - **Should a report that contradicts the account keep the cell from starting?** Here, only a late `done`
   does. A sensor that sees a settled carton elsewhere, or a `skipped` for a carton that was found moved,
   is only shown. If the machine is right, a carton can then be sent to a full spot.
@@ -27,11 +25,15 @@ SPEC.md is a brief. These are the readings that the owner should confirm.
 4. A confirmation is recorded however late it comes.
 5. The cell doesn't restart while any carton's location is uncertain.
 6. No carton is forgotten: each is in the cell, wrapped or written off, even after a power cut.
+7. No move goes out while a machine's button is known to be down.
 
 ## Other rules
 - A stop takes effect when the worker reads it. A move that was already on the wire is followed by the stop.
 - An emergency stop during another is logged, and every machine has to confirm it anew. But a machine's
-  `estop` that comes within `--timeout` of its last is then taken for the same press.
+  `estop` that comes within `--timeout` of its last is then taken for the same press, unless it said
+  `released` in between.
+- While buttons are down, `status` and a refused `start` name their machines, nothing says "ready to
+  start", and findings are allowed. `released` starts nothing, and is ignored if the button wasn't down.
 - Silence, a failed move or a failed log stops the whole cell, as an emergency stop does. A machine
   that's disconnected while idle doesn't: its work waits.
 - A machine that keeps answering `busy` is waited for without limit, except in a shutdown.

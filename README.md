@@ -21,7 +21,7 @@ operator's orders on standard input. Try `start`, and a few seconds later `estop
 
 | Order | What it does |
 |-|-|
-| `start` | Runs the cell, if every machine is connected and has halted, and no carton is uncertain |
+| `start` | Runs the cell, if every machine is connected and has halted, no button is down and no carton is uncertain |
 | `estop` | The emergency stop |
 | `status` | Shows where each carton is |
 | `found carton 6 at pick` | Locates a carton in a stopped cell, at `gate`, `pick`, `bay N` or `out` |
@@ -48,8 +48,9 @@ above that. So once it has been asked about a move or told to stop, a delayed co
 | `ping` | `pong` |
 
 The conveyor says `waiting carton 5` when a carton reaches the gate, and numbers them in rising order.
-Any machine may say `estop`. Each is said again on a new connection if it still holds. No message says
-that a button has been released, so **the operator has to check that none is down before `start`.**
+A machine says `estop` when its button goes down, and `released` when it comes up. Each of the three is
+said again on a new connection if it still holds. After a machine's `estop`, `start` is refused until
+that machine says `released`, even across a reconnection or a crash. A typed `estop` needs no release.
 
 After `--timeout` of silence the worker asks about the move. If that's ignored it reconnects and asks
 again, and after `--retries` tries it stops the cell. Only `skipped` leads to a retry, under a new

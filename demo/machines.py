@@ -52,6 +52,7 @@ class Machine:
 
     async def serve(self, reader, writer):
         self.writer = writer
+        self.say("released")
         self.announce()
         try:
             while (line := await reader.readline()).endswith(b"\n"):

@@ -108,6 +108,8 @@ spec fn has_grounds(entry: Entry, event: Event, cell: Coordinator) -> Bool {
     :located(carton, place, :operator) =>
       event is :order(:locate(subject, at)) and at == place and names(subject, carton, cell.ledger)
     :restarted => event is :order(:start)
+    :pressed(machine) => event == :report(machine, :estop)
+    :released(machine) => event == :report(machine, :released)
     :stopped(_) => true
     :opened(_) | :arrived(_) | :sent(_) => false
   }
@@ -164,6 +166,13 @@ pub fn Coordinator.handle(edit self, event: Event, now: MonotonicTime) {
 
   // So does a failed log, which also shuts the worker down.
   claim if event is :log_failed { @ledger.stop is not none and @phase is not :working }
+
+  // A machine's button is down from its `estop` until its own `released`.
+  claim every machine: Machine {
+    @ledger.buttons_down.has(machine)
+      == (event == :report(machine, :estop)
+        or ((old @ledger.buttons_down).has(machine) and event != :report(machine, :released)))
+  }
 
   // The event that stops a running cell has every connected machine told to halt.
   claim if old @ledger.stop is none and @ledger.stop is not none {
@@ -511,21 +520,24 @@ fn Coordinator.hear(edit self, machine: Machine, report: Report) {
     }
     :stopped(number) => @hear_stopped(machine, number)
     :estop => @hear_estop(machine)
+    :released => if @ledger.buttons_down.has(machine) { @record_own(:released(machine)) }
     :found(carton, place) => @hear_sensor(machine, carton, place)
-    :released | :pong => {}
+    :pong => {}
   }
 }
 
 // A machine may repeat this for as long as its button is down, which is all one press.
 fn Coordinator.hear_estop(edit self, machine: Machine) {
-  is_repeat = @links[Int(machine)].last_estop is some(last) and @now < last + @patience.timeout
+  is_down = @ledger.buttons_down.has(machine)
+  is_recent = @links[Int(machine)].last_estop is some(last) and @now < last + @patience.timeout
   @links[Int(machine)].last_estop = @now
   if @ledger.stop == :emergency {
-    if is_repeat { return }
+    if is_down and is_recent { return }
     @tell("{machine} reports another emergency stop")
   }
 
   @record_own(:stopped(:emergency))
+  if not is_down { @record_own(:pressed(machine)) }
 }
 
 fn Coordinator.hear_of_carton(edit self, carton: Positive) {
@@ -602,6 +614,7 @@ fn Coordinator.obey(edit self, order: Order) {
 
 fn Coordinator.start(edit self) {
   if @phase is not :working { return @tell("can't start: the worker is shutting down") }
+  if status.buttons_down(@ledger) is some(buttons) { return @tell("can't start: {buttons}") }
   if Machine.all.first_where(machine => not @links[Int(machine)].is_connected) is some(machine) {
     return @tell("can't start: {machine} isn't connected")
   }

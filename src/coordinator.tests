@@ -105,18 +105,20 @@ test "the cell starts only when every machine is connected and has halted" {
 
 test "an emergency stop goes to every machine, and late confirmations lead to no new move" {
   var bench = all_moving()
-  expect bench.play([each("estop", "wrapper > estop")]) == [
+  (stop, buttons) = each(("estop", ""), ("wrapper > estop", "buttons down: wrapper; "))
+  expect bench.play([stop]) == [
     "conveyor < ask 8",
     "conveyor < stop 8",
     "robot < ask 6",
     "robot < stop 8",
     "wrapper < ask 7",
     "wrapper < stop 8",
-    "stopped (emergency stop); waiting for conveyor, robot, wrapper to halt",
+    "stopped (emergency stop); {buttons}waiting for conveyor, robot, wrapper to halt",
   ]
   expect bench.play(["conveyor > done 8", "robot > done 6"]) == []
   expect bench.log.last_items(2) == [:done(8), :done(6)]
-  expect bench.confirm_stop(8) == ["stopped (emergency stop); uncertain cartons: 1 2"]
+  expect bench.confirm_stop(8) == ["stopped (emergency stop); {buttons}uncertain cartons: 1 2"]
+  _ = bench.play(["wrapper > released"])
   expect bench.play(["start"]) == ["can't start: some cartons have an uncertain location"]
 }
 
@@ -379,13 +381,41 @@ test "a confirmation for a carton that was written off is logged and pointed out
   expect bench.log.last() == :done(6)
 }
 
-test "a button that stays down is logged once, and stops the cell again after a restart" {
+test "a button that stays down is logged once, and keeps the cell from starting" {
   var bench = running()
   _ = bench.play(["robot > estop"])
   expect bench.play(["robot > estop"]) == []
 
   _ = bench.confirm_stop(0)
-  expect bench.play(["start", "robot > estop"]).has("conveyor < stop 0")
+  expect bench.play(["start", "robot > estop"]) == ["can't start: buttons down: robot"]
+  expect bench.play(["robot disconnects", "start"]).last() == "can't start: buttons down: robot"
+}
+
+test "a press that follows a release is a new one, however soon it comes" {
+  var bench = running()
+  _ = bench.play(["robot > estop"])
+  _ = bench.confirm_stop(0)
+  expect bench.play(["robot > released"]) == ["stopped (emergency stop); ready to start"]
+  if each(false, true) { expect bench.play(["start"]) == ["running"] }
+
+  expect bench.play(["robot > estop"]).has("conveyor < stop 0")
+  expect bench.log.last_items(2) == [:stopped(:emergency), :pressed(:robot)]
+}
+
+test "a release is ignored if the button wasn't down" {
+  var bench = running()
+  logged = bench.log.size
+  expect bench.play(["robot > released"]) == [] and bench.log.size == logged
+}
+
+test "cartons can be located while a button is down" {
+  var bench = delivering()
+  expect bench.play(["robot > estop", "conveyor > stopped 1", "robot > stopped 1"]).last()
+    == "stopped (emergency stop); buttons down: robot; waiting for wrapper to halt"
+  expect bench.confirm_stop(1)
+    == ["stopped (emergency stop); buttons down: robot; uncertain cartons: 1"]
+  expect bench.play(["found carton 1 at pick"])
+    == ["operator found carton 1 at pick", "stopped (emergency stop); buttons down: robot"]
 }
 
 test "a button that's pressed during an emergency stop is logged and shown" {
@@ -393,7 +423,7 @@ test "a button that's pressed during an emergency stop is logged and shown" {
   _ = bench.play(["estop"])
   _ = bench.confirm_stop(0)
   expect bench.play(["robot > estop"]).has("robot reports another emergency stop")
-  expect bench.log.last() == :stopped(:emergency)
+  expect bench.log.last_items(2) == [:stopped(:emergency), :pressed(:robot)]
 }
 
 // An emergency stop from this machine, or else from the console, after some seconds of quiet.
@@ -410,7 +440,13 @@ test "whatever came before it, an emergency stop is logged and has to be confirm
     logged = bench.log.size
     bench.put(if press.machine is some(machine) { "{machine} > estop" } else { "estop" })
     _ = bench.play(["start"])
-    expect bench.log[logged..] == [:stopped(:emergency)]
+    if press.machine is some(machine) {
+      _ = bench.play(["{machine} > released", "start"])
+      expect bench.log[logged..] == [:stopped(:emergency), :pressed(machine), :released(machine)]
+    } else {
+      expect bench.log[logged..] == [:stopped(:emergency)]
+    }
+
     _ = bench.confirm_stop(0)
     if press.then_restart { expect bench.play(["start"]) == ["running"] }
   }
@@ -424,6 +460,16 @@ test "a button that's held for a long time is still one press" {
     expect bench.wait(9999ms) == []
     expect bench.play(["robot > estop"]) == []
   }
+}
+
+test "a button that's reported again after a long quiet has to be confirmed anew" {
+  var bench = running()
+  _ = bench.play(["robot > estop"])
+  _ = bench.confirm_stop(0)
+  _ = bench.wait(10s)
+  expect bench.play(["robot > estop"]).has("robot reports another emergency stop")
+  expect bench.play(["robot > released", "start"])[0]
+    == "can't start: not every machine has confirmed the stop"
 }
 
 test "a machine that comes back knowing of later moves keeps the cell stopped too" {

@@ -13,6 +13,8 @@ pub type Entry =
   | halted(Machine)  // It has confirmed the stop, and no earlier move will change anything now.
   | located(carton: Positive, place: Place, witness: Witness)
   | restarted
+  | pressed(Machine)  // Its emergency stop button is down.
+  | released(Machine)
 
 pub Entry is Json
 
@@ -43,6 +45,7 @@ pub table Refusal | message: Str {
   no_such_carton  | "that carton isn't in the cell"
   out_of_sight    | "a sensor only counts for the two ends of its own machine's unconfirmed move"
   uncertain       | "some cartons have an uncertain location"
+  button_down     | "a machine's button is down"
 }
 
 pub data Carton {
@@ -76,6 +79,7 @@ pub type Ledger {
   pub readonly stop: Cause? = :startup,     // none while the cell is running
   pub readonly halted: List<Machine> = [],  // those that have confirmed this stop
   pub readonly cartons: List<Carton> = [],  // those in the cell, oldest first
+  pub readonly buttons_down: Set<Machine> = Set(),
   pub readonly last_carton: Int = 0,
   pub readonly last_move: Int = 0,
   pub readonly unanswered: Map<Int, Job> = Map(),  // by move number
@@ -90,6 +94,9 @@ pub type Ledger {
   claim every place: Place {
     @cartons.count(carton => carton.occupies(place)) <= @layout.capacity(place)
   }
+
+  // The cell never runs while a button is down.
+  claim if @stop is none { @buttons_down.is_empty() }
 
   // A new move's number can't be that of one that's waiting for its answer.
   claim every number, _ in @unanswered { number <= @last_move }
@@ -152,6 +159,7 @@ spec fn concerns(entry: Entry, carton: Carton) -> Bool {
     :skipped(number) => carton.move is some(move) and move.number == number
     :located(number, _, _) => number == carton.number
     :opened(_) | :arrived(_) | :stopped(_) | :halted(_) | :restarted => false
+    :pressed(_) | :released(_) => false
   }
 }
 
@@ -403,6 +411,13 @@ pub fn Ledger.apply(edit self, entry: Entry) {
     }
   }
 
+  // A button is down from its press until its own release, whatever comes between.
+  claim every machine: Machine {
+    @buttons_down.has(machine)
+      == ((succeeds and entry == :pressed(machine))
+        or ((old @buttons_down).has(machine) and entry != :released(machine)))
+  }
+
   match entry {
     :opened(layout) => @open(layout)
     :arrived(carton) => @admit(carton)
@@ -416,6 +431,11 @@ pub fn Ledger.apply(edit self, entry: Entry) {
     }
     :located(carton, place, witness) => @locate(carton, place, witness)
     :restarted => @restart()
+    :pressed(machine) => {
+      if @is_running() { fail Refusal.cell_running }
+      @buttons_down.add(machine)
+    }
+    :released(machine) => @buttons_down.swap_remove(machine)
   }
 
   @history = proof_only(@history + [entry])
@@ -544,6 +564,7 @@ fn Carton.can_be_sensed(self, machine: Machine, place: Place) -> Bool {
 
 fn Ledger.restart(edit self) {
   if @is_running() { fail Refusal.cell_running }
+  if not @buttons_down.is_empty() { fail Refusal.button_down }
   if @cartons.any(carton => carton.is_uncertain()) { fail Refusal.uncertain }
   if not @has_all_halted() { fail Refusal.not_halted }
   @stop = none

@@ -7,18 +7,27 @@ pub fn headline(ledger: Ledger) -> Text {
   cause = ledger.stop else return "running"
   moving = Machine.all.filter(machine => not ledger.halted.has(machine))
   uncertain = ledger.uncertain()
-  need = if not moving.is_empty() {
-    "waiting for {moving.map(machine => machine.name).join(", ")} to halt"
+  var needs = List<Text>()
+  if buttons_down(ledger) is some(buttons) { needs.push(buttons) }
+  if not moving.is_empty() {
+    needs.push("waiting for {names(moving)} to halt")
   } else if not uncertain.is_empty() {
-    "uncertain cartons: {numbers(uncertain)}"
+    needs.push("uncertain cartons: {numbers(uncertain)}")
   } else if cause is :shutdown {
-    "nothing is uncertain"
-  } else {
-    "ready to start"
+    needs.push("nothing is uncertain")
   }
 
-  "stopped ({describe_cause(cause)}); {need}"
+  if needs.is_empty() { needs.push("ready to start") }
+  "stopped ({describe_cause(cause)}); {needs.join("; ")}"
 }
+
+// Names the machines whose buttons are down, if there are any.
+pub fn buttons_down(ledger: Ledger) -> Text? {
+  machines = Machine.all.filter(machine => ledger.buttons_down.has(machine))
+  if machines.is_empty() { none } else { "buttons down: {names(machines)}" }
+}
+
+fn names(machines: [Machine]) -> Text { machines.map(machine => machine.name).join(", ") }
 
 // Returns the headline, the totals and a line for each group of cartons that have the same story.
 pub fn report(ledger: Ledger) -> List<Text> {

@@ -50,6 +50,7 @@ fn worker_after_crash(last_move: Int) -> HostProcess {
 test "the cell doesn't start until every button is released, even after a crash" with scenarios {
   with_cell(() => {
     first = running_worker()
+    shown_before = first.stdout().size
     for machine in ["robot", "wrapper"] { _ = say(machine, "estop\n") }
     _ = say("conveyor", "waiting carton 1\n")
     confirm_stop(0)
@@ -58,7 +59,7 @@ test "the cell doesn't start until every button is released, even after a crash"
 
     second = worker_after_crash(0)
     expect order(second, "start") == "can't start: buttons down: wrapper\n"
-    expect not (first.stdout() + second.stdout()).contains("ready to start")
+    expect not (first.stdout()[shown_before..] + second.stdout()).contains("ready to start")
 
     expect say("wrapper", "released\n") == "" and all_say("") == ["", "", ""]
     expect order(second, "start") == "running\n"
