@@ -66,3 +66,88 @@ test "the cell doesn't start until every button is released, even after a crash"
     expect all_say("") == ["move 1 deliver carton 1\n", "", ""]
   })
 }
+
+const uncertain = "can't start: some cartons have an uncertain location\n"
+
+// Has the conveyor deliver the carton, which the robot is then told to stack in bay 1.
+fn deliver(carton: Int) {
+  move = 2 * carton - 1
+  expect say("conveyor", "waiting carton {carton}\n") == "move {move} deliver carton {carton}\n"
+  _ = say("conveyor", "done {move}\n")
+  expect say("robot", "") == "move {move + 1} stack carton {carton} in bay 1\n"
+}
+
+// Returns a worker whose move 2 is stacking carton 1.
+fn stacking(options: Str = usual_options) -> HostProcess {
+  worker = running_worker(options)
+  deliver(1)
+  worker
+}
+
+test "a sensor that contradicts a confirmation stops the cell, even across a crash" with scenarios {
+  with_cell(() => {
+    first = stacking()
+    expect say("robot", "done 2\nfound carton 1 at pick\n") == "stop 2\n"
+    expect all_say("stopped 2\n") == ["stop 2\n", "", "stop 2\n"]
+    expect first.stdout().ends_with("uncertain cartons: 1\n")
+    _ = say("conveyor", "waiting carton 2\n")
+    expect order(first, "start") == uncertain
+
+    second = worker_after_crash(2)
+    expect order(second, "start") == uncertain
+    expect order(second, "status").contains("  at bay 1, but robot has it at pick: 1\n")
+    _ = order(second, "found carton 1 at pick\nstart")
+    expect all_say("") == ["", "move 3 stack carton 1 in bay 1\n", ""]
+  })
+}
+
+test "a sensor can contradict the operator, but not a move that's under way" with scenarios {
+  with_cell(() => {
+    worker = stacking()
+    for (machine, place) in [("conveyor", "pick"), ("robot", "bay 1"), ("wrapper", "gate")] {
+      expect say(machine, "found carton 1 at {place}\n") == ""
+    }
+
+    shown = order(worker, "status")
+    expect shown.starts_with("running\n") and shown.contains("between pick and bay 1 (move 2): 1")
+
+    _ = order(worker, "estop")
+    confirm_stop(2)
+    expect order(worker, "found carton 1 at pick").ends_with("ready to start\n")
+    _ = say("robot", "found carton 1 at bay 1\n")
+    expect worker.stdout().ends_with("uncertain cartons: 1\n")
+    expect order(worker, "start") == uncertain
+  })
+}
+
+test "a move that's skipped after its carton was found moved stops the cell" with scenarios {
+  with_cell(() => {
+    worker = stacking()
+    _ = order(worker, "estop")
+    confirm_stop(2)
+    expect order(worker, "found carton 1 at bay 1\nstart").ends_with("running\n")
+    expect say("robot", "skipped 2\n") == "stop 2\n"
+    confirm_stop(2)
+    expect worker.stdout().ends_with("uncertain cartons: 1\n")
+    expect order(worker_after_crash(2), "start") == uncertain
+  })
+}
+
+test "a carton that a sensor saw elsewhere stays uncertain when its load is wrapped"
+    with scenarios {
+  with_cell(() => {
+    worker = stacking("--load-size 2")
+    _ = say("robot", "done 2\n")
+    deliver(2)
+    _ = say("robot", "done 4\n")
+    expect say("wrapper", "") == "move 5 wrap bay 1\n"
+
+    _ = say("robot", "found carton 2 at pick\n")
+    _ = say("wrapper", "done 5\n")
+    confirm_stop(5)
+    expect order(worker, "status").contains("2 arrived: 1 in the cell, 1 wrapped, 0 written off")
+    expect order(worker, "start") == uncertain
+    expect order(worker, "found carton 2 at out\nstatus").contains("0 in the cell, 2 wrapped")
+    expect order(worker, "start") == "running\n"
+  })
+}
