@@ -1,12 +1,15 @@
+import random
+import ./story { Story }
+
 const layout = Layout { pick_size: 2, bays: 2, load_size: 2 }
 const patience = Patience { timeout: 10s, retries: 2, grace: 15s }
 
 // A coordinator with a quick disk. `lines` has what it has sent and shown since the last look.
 type Bench { cell: Coordinator, now: MonotonicTime, log: List<Entry> = [], lines: List<Text> = [] }
 
-fn Bench.new() -> Bench {
+fn Bench.new(sizes: Layout = layout) -> Bench {
   now = Clock.monotonic()
-  Bench { cell: Coordinator.new(Ledger.new(layout), layout, patience, now), now }
+  Bench { cell: Coordinator.new(Ledger.new(sizes), sizes, patience, now), now }
 }
 
 fn Bench.handle(edit self, event: Event) { @cell.handle(event, @now) }
@@ -65,13 +68,13 @@ fn Bench.confirm_stop(edit self, number: Int) -> List<Text> {
 fn Bench.crash(edit self) -> List<Text> {
   var ledger = Ledger.new(layout)
   for entry in @log { ledger.apply(entry) }
-  @cell = Coordinator.new(ledger, layout, patience, @now)
+  @cell = Coordinator.new(ledger, @cell.ledger.layout, patience, @now)
   @play(["conveyor connects", "robot connects", "wrapper connects"])
     + @confirm_stop(@cell.ledger.last_move)
 }
 
-fn running() -> Bench {
-  var bench = Bench.new()
+fn running(sizes: Layout = layout) -> Bench {
+  var bench = Bench.new(sizes)
   _ = bench.play(["conveyor connects", "robot connects", "wrapper connects"])
   _ = bench.confirm_stop(0)
   expect bench.play(["start"]) == ["running"]
@@ -565,6 +568,61 @@ test "a start is accepted just when each machine has released its button since i
     shown.extend(answers)
     if is_down.has(true) {
       expect not shown.any(line => line.contains("ready to start"))
+    }
+  }
+}
+
+// Has someone say something of carton 1, true or not, to both the coordinator and the model.
+fn Bench.say_anything(edit self, edit model: Story, edit rng: random.Rng) {
+  place = story.places[rng.below(story.places.size)]
+  number = max(model.attempts.size - rng.below(2) * rng.below(4), 1)  // Most are about the latest.
+  mover = model.attempts[number - 1].machine
+  match rng.below(12) {
+    0 => {
+      machine = Machine.all[rng.below(3)]
+      @put("{machine} > found carton 1 at {place}")
+      model.sense(machine, place)
+    }
+    1..=3 => {
+      @put("found carton 1 at {place}")
+      model.find(place)
+    }
+    4..=7 => {
+      @put("start")
+      model.start()
+    }
+    8 | 9 => {
+      if rng.below(2) == 0 { @put("estop") } else { _ = @crash() }
+      model.is_running = false
+    }
+    10 => {
+      @put("{mover} > done {number}")
+      model.hear_done(number)
+    }
+    else => {
+      @put("{mover} > skipped {number}")
+      model.hear_skipped(number)
+    }
+  }
+}
+
+test "whoever says what of a carton, it's doubted and moved just as the rules say" (seed: u64) {
+  var rng = random.new(seed)
+  for _ in 0..20 {
+    var bench = running(Layout { ..layout, load_size: 1 })
+    var model = Story { retries: patience.retries }
+    bench.put("conveyor > waiting carton 1")
+    for _ in 0..40 {
+      model.send_next_move()
+      _ = bench.play([])
+      _ = bench.confirm_stop(model.attempts.size)
+
+      ledger = bench.cell.ledger
+      expect ledger.is_running() == model.is_running
+      expect ledger.last_move == model.attempts.size
+      expect ledger.uncertain().is_empty() != model.is_uncertain()
+      expect "{ledger.cartons.first()?.place else :out}" == model.place
+      bench.say_anything(edit model, edit rng)
     }
   }
 }
