@@ -4,9 +4,6 @@
 SPEC.md is a brief. These are the readings that the owner should confirm.
 - **Is the emergency stop also wired to the machines' power?** This program assumes so. It stops
   giving orders and tells each machine to halt, but a message over TCP is no safety circuit.
-- **Should a report that contradicts the account keep the cell from starting?** Here, only a late `done`
-  does. A sensor that sees a settled carton elsewhere, or a `skipped` for a carton that was found moved,
-  is only shown. If the machine is right, a carton can then be sent to a full spot.
 - **Should closing the terminal be an emergency stop?** Here it usually is, as it sends two signals.
 - **Should a disk that hangs stop the cell?** Here, no move goes out and `estop` still reaches the
   machines, but the screen shows nothing and the worker doesn't exit until the disk answers.
@@ -26,6 +23,7 @@ SPEC.md is a brief. These are the readings that the owner should confirm.
 5. The cell doesn't restart while any carton's location is uncertain.
 6. No carton is forgotten: each is in the cell, wrapped or written off, even after a power cut.
 7. No move goes out while a machine's button is known to be down.
+8. The cell never runs while a carton is in doubt, and no crash or restart clears a doubt that was shown.
 
 ## Other rules
 - A stop takes effect when the worker reads it. A move that was already on the wire is followed by the stop.
@@ -38,10 +36,12 @@ SPEC.md is a brief. These are the readings that the owner should confirm.
   that's disconnected while idle doesn't: its work waits.
 - A machine that keeps answering `busy` is waited for without limit, except in a shutdown.
 - A machine that skips more than `--retries` moves in a row stops the cell.
-- A sensor counts only for the cartons of its own machine's unconfirmed move, at either end of that
+- A sensor can locate only the cartons of its own machine's unconfirmed move, at either end of that
   move. The operator may locate or write off any carton in the cell, once all three machines have halted.
 - An announced carton joins the account, even in a stopped cell, as soon as no other may be at the gate.
   If one should still be resting there, the operator is told.
+- A contradiction in a stopped cell needs no new halt, and one that's repeated before it's settled isn't
+  shown again. One that puts a carton at the gate keeps the next out of the account until it's settled.
 - A carton can't be located at a spot that has no room for it, and a write-off can't be undone.
 - If a move is confirmed after its carton was found unmoved, that carton is uncertain again and the cell
   stops, even if the move has been retried since. It stays uncertain until it's located, written off or

@@ -56,6 +56,16 @@ After `--timeout` of silence the worker asks about the move. If that's ignored i
 again, and after `--retries` tries it stops the cell. Only `skipped` leads to a retry, under a new
 number. `failed` stops the cell. While it's stopped, the cartons of each unconfirmed move are uncertain.
 
+A machine contradicts the account of a carton in the cell in either of two ways:
+- Its sensor, halted or not, reports the carton at a place within its reach that's neither where the
+  account has it nor the target of its move under way. The conveyor reaches the gate and the pick spot,
+  the robot the pick spot and the cell's bays, and the wrapper those bays and `out`.
+- It answers `skipped` after the carton was found at that move's target.
+
+That stops a running cell, and the carton is uncertain until the operator locates it or writes it off,
+even if the rest of its load is wrapped meanwhile. `status` shows `at bay 1, but robot has it at pick`.
+A report beyond a sensor's reach, or about a carton that has left, is only shown.
+
 ## The log
 After a header, each line is a CRC-32 and a batch of entries in JSON (`Entry`, in src/ledger.stet). The
 worker replays it at startup. It drops a damaged last line, as a crash can leave, and says so. It refuses

@@ -39,6 +39,17 @@ pub fn Layout.capacity(self, place: Place) -> Int {
   }
 }
 
+// Whether this machine's sensors can see this place.
+pub fn Layout.is_in_reach(self, machine: Machine, place: Place) -> Bool {
+  match place {
+    :gate => machine is :conveyor
+    :pick => machine is :conveyor | :robot
+    :bay(bay) => bay <= @bays and machine is :robot | :wrapper
+    :out => machine is :wrapper
+    :written_off => false
+  }
+}
+
 pub type Job =
   | deliver(carton: Positive)
   | stack(carton: Positive, bay: Positive)

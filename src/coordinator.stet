@@ -1,7 +1,7 @@
 // Decides what the worker does about each event. It uses no ports: the worker passes it every event
 // that has arrived, and then calls `advance` and carries out the result.
 import ./cell { Layout, Machine, Move, Place, Positive }
-import ./ledger { Entry, Ledger, Refusal, Witness }
+import ./ledger { Carton, Entry, Ledger, Objection, Refusal, Witness, is_doubted }
 import ./messages { Control, Order, Report, Subject }
 import ./planner
 import ./status
@@ -110,6 +110,9 @@ spec fn has_grounds(entry: Entry, event: Event, cell: Coordinator) -> Bool {
     :restarted => event is :order(:start)
     :pressed(machine) => event == :report(machine, :estop)
     :released(machine) => event == :report(machine, :released)
+    :contradicted(number, objection) => any carton in cell.ledger.cartons {
+      carton.number == number and contradicts(event, carton, objection, cell)
+    }
     :stopped(_) => true
     :opened(_) | :arrived(_) | :sent(_) => false
   }
@@ -120,13 +123,43 @@ spec fn is_own_report(event: Event, report: Report, move: Int, ledger: Ledger) -
   ledger.unanswered.get(move) is some(job) and event == :report(job.machine(), report)
 }
 
+// Whether the event raises this objection to the account of this carton, in the words of README.md.
+spec fn contradicts(event: Event, carton: Carton, objection: Objection, cell: Coordinator) -> Bool {
+  Objection { machine, place } = objection
+  :report(from, report) = event else return false
+  from == machine and match report {
+    :found(number, at) => number == carton.number
+      and at == place
+      and reaches(machine, place, cell.ledger.layout.bays)
+      and place != carton.place
+      and not (carton.move is some(move) and move.job.target() == place)
+    :skipped(number) => number <= cell.last_released
+      and cell.ledger.unanswered.get(number) is some(job)
+      and job.machine() == machine
+      and job.source() == place
+      and job is :deliver(moved) | :stack(moved, _)
+      and moved == carton.number
+      and carton.seems_moved_by(number)
+    else => false
+  }
+}
+
+spec fn reaches(machine: Machine, place: Place, bays: Int) -> Bool {
+  is_bay = place is :bay(bay) and bay <= bays
+  match machine {
+    :conveyor => place is :gate | :pick
+    :robot => place is :pick or is_bay
+    :wrapper => is_bay or place is :out
+  }
+}
+
 spec fn names(subject: Subject, number: Int, ledger: Ledger) -> Bool {
   match subject {
     :carton(named) => named == number
     :load(bay) => any carton in ledger.cartons {
       carton.number == number
         and carton.place == :bay(bay)
-        and (carton.move is not none or carton.is_disputed)
+        and (carton.move is not none or is_doubted(carton))
     }
   }
 }
@@ -187,7 +220,18 @@ pub fn Coordinator.handle(edit self, event: Event, now: MonotonicTime) {
   // Only the operator restarts it, and never while a carton is uncertain.
   claim if old @ledger.stop is not none and @ledger.stop is none {
     event is :order(:start)
-      and every carton in old @ledger.cartons { carton.move is none and not carton.is_disputed }
+      and every carton in old @ledger.cartons { carton.move is none and not is_doubted(carton) }
+  }
+
+  // A machine that contradicts the account stops the cell, and its objection is kept.
+  claim every carton in old @ledger.cartons {
+    every objection: Objection {
+      if contradicts(event, carton, objection, old self) {
+        @ledger.stop is not none and any kept in @ledger.cartons {
+          kept.number == carton.number and kept.objections.has(objection)
+        }
+      }
+    }
   }
 
   // The confirmation of a move that went out is logged, even while the cell is stopped.
@@ -452,10 +496,16 @@ fn Coordinator.record_own(edit self, entry: Entry) {
 
 // Even a stopped cell counts the carton, so that the operator can see it and write it off.
 fn Coordinator.admit_waiting_carton(edit self) {
-  if @waiting_carton is some(carton) and @ledger.has_room(:gate) {
+  if @waiting_carton is some(carton) and @is_gate_clear() {
     @record_own(:arrived(carton))
     @waiting_carton = none
   }
+}
+
+// If a machine has a carton at the gate, the operator may need the room to locate it there.
+fn Coordinator.is_gate_clear(self) -> Bool {
+  @ledger.has_room(:gate)
+    and not @ledger.cartons.any(carton => carton.objections.any(each => each.place is :gate))
 }
 
 fn Coordinator.plan(edit self) {
@@ -573,6 +623,7 @@ fn Coordinator.hear_skipped(edit self, machine: Machine, number: Positive) {
   proved require number <= @last_released
 
   @point_out_if_overtaken(machine, number, "skipped")
+  @doubt_if_found_moved(machine, number)
   was_current = @ledger.is_running() and @awaited_move(machine) == number
   @record_own(:skipped(number))
   if not was_current { return }
@@ -580,6 +631,26 @@ fn Coordinator.hear_skipped(edit self, machine: Machine, number: Positive) {
   @tell("{machine} never began move {number}")
   @links[Int(machine)].skips += 1
   if @links[Int(machine)].skips > @patience.retries { @record_own(:stopped(:skipping(machine))) }
+}
+
+// A carton that was found at a wrap's target has left the cell.
+fn Coordinator.doubt_if_found_moved(edit self, machine: Machine, number: Positive) {
+  job = @ledger.unanswered[number]
+  if job is :deliver(carton) | :stack(carton, _)
+      and @ledger.cartons.any(each => each.number == carton and each.seems_moved_by(number)) {
+    @doubt(carton, Objection { machine, place: job.source() })
+  }
+}
+
+// A machine may repeat its objection until the operator settles it, and it's logged only once.
+fn Coordinator.doubt(edit self, carton: Positive, objection: Objection) {
+  if @ledger.cartons.any(each => each.number == carton and each.objections.has(objection)) {
+    return
+  }
+
+  if @ledger.is_running() { @record_own(:stopped(:contradiction(objection.machine))) }
+  @record_own(:contradicted(carton, objection))
+  @tell("carton {carton} is in doubt: {status.describe_objection(objection)}")
 }
 
 fn Coordinator.hear_stopped(edit self, machine: Machine, number: Int) {
@@ -594,12 +665,15 @@ fn Coordinator.hear_stopped(edit self, machine: Machine, number: Int) {
 }
 
 fn Coordinator.hear_sensor(edit self, machine: Machine, number: Positive, place: Place) {
-  is_known = match @ledger.cartons.first_where(carton => carton.number == number) {
-    some(carton) => carton.place == place and not carton.is_uncertain()
-    none => place is :out
+  match @ledger.cartons.first_where(carton => carton.number == number) {
+    some(carton)
+      if @ledger.layout.is_in_reach(machine, place) and not carton.is_expected_at(place) =>
+        return @doubt(number, Objection { machine, place })
+    some(carton) => if carton.place == place and not carton.is_uncertain() { return }
+    none => if place is :out { return }
   }
 
-  if not is_known { @locate(number, place, :sensor(machine)) }
+  @locate(number, place, :sensor(machine))
 }
 
 fn Coordinator.obey(edit self, order: Order) {

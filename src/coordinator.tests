@@ -572,6 +572,48 @@ test "a start is accepted just when each machine has released its button since i
   }
 }
 
+test "each objection is logged and shown once, and no sensor settles it" {
+  var bench = all_moving()
+  expect bench.play(["robot > found carton 3 at bay 1"]).last_items(2) == [
+    "carton 3 is in doubt: robot has it at bay 1",
+    "stopped (robot contradicts the account); waiting for conveyor, robot, wrapper to halt",
+  ]
+  _ = bench.play(["wrapper > found carton 3 at out"])
+  _ = bench.confirm_stop(8)
+
+  logged = bench.log.size
+  expect bench.play(["robot > found carton 3 at bay 1", "robot > found carton 3 at bay 2"]) == [
+    "refused: robot's sensor found carton 3 at bay 2: only the operator can settle a contradiction",
+  ]
+  expect bench.log.size == logged
+  expect bench.play(["status"]).has(
+    "  between pick and bay 2 (move 6), but robot has it at bay 1 and wrapper has it at out: 3"
+  )
+}
+
+test "a contradiction cancels a move that's being logged, and is shown once it's logged itself" {
+  var bench = delivering()
+  bench.put("conveyor > done 1")
+  expect bench.advance()
+
+  bench.put("conveyor > found carton 1 at gate")
+  bench.handle(:saved)
+  expect bench.advance()
+  expect bench.lines == ["conveyor < stop 1", "robot < stop 1", "wrapper < stop 1"]
+
+  bench.handle(:saved)
+  expect bench.play([]).has("carton 1 is in doubt: conveyor has it at gate")
+}
+
+test "the next carton stays out of the account while a machine has another at the gate" {
+  var bench = delivering()
+  _ = bench.play(["conveyor > done 1", "conveyor > found carton 1 at gate"])
+  _ = bench.play(["conveyor > waiting carton 2"])
+  _ = bench.confirm_stop(1)
+  expect bench.play(["found carton 1 at gate", "start"]).has("conveyor < move 2 deliver carton 1")
+  expect bench.play(["conveyor > done 2"]).has("conveyor < move 3 deliver carton 2")
+}
+
 // Has someone say something of carton 1, true or not, to both the coordinator and the model.
 fn Bench.say_anything(edit self, edit model: Story, edit rng: random.Rng) {
   place = story.places[rng.below(story.places.size)]

@@ -3,6 +3,7 @@
 import json { Json }
 import ./cell { Job, Layout, Machine, Move, Place, Positive }
 
+// Older logs have to replay as they did, so a new rule takes a new kind of entry.
 pub type Entry =
   | opened(Layout)  // The worker has started, with these sizes.
   | arrived(carton: Positive)
@@ -15,6 +16,7 @@ pub type Entry =
   | restarted
   | pressed(Machine)  // Its emergency stop button is down.
   | released(Machine)
+  | contradicted(carton: Positive, objection: Objection)
 
 pub Entry is Json
 
@@ -28,8 +30,12 @@ pub type Cause =
   | skipping(Machine)
   | fault(Machine)
   | dispute  // A machine confirmed a move whose carton had been found unmoved.
+  | contradiction(Machine)
 
 pub type Witness = operator | sensor(Machine)
+
+// A machine's word that a carton is at this place, and not where the account has it.
+pub data Objection { machine: Machine, place: Place }
 
 pub table Refusal | message: Str {
   too_small       | "the cartons that are in the cell don't fit those sizes"
@@ -46,6 +52,7 @@ pub table Refusal | message: Str {
   out_of_sight    | "a sensor only counts for the two ends of its own machine's unconfirmed move"
   uncertain       | "some cartons have an uncertain location"
   button_down     | "a machine's button is down"
+  needs_operator  | "only the operator can settle a contradiction"
 }
 
 pub data Carton {
@@ -54,6 +61,15 @@ pub data Carton {
   move: Move? = none,            // the unconfirmed move that may have taken it from there
   missed_moves: List<Int> = [],  // those that it was found not to have made
   is_disputed: Bool = false,     // whether one of those has been confirmed after all
+  overtaken: List<Overtaken> = [],
+  objections: List<Objection> = [],  // since the operator last located it
+}
+
+// A move that had no answer when its carton was located.
+pub data Overtaken {
+  move: Move,
+  // whether the carton was found at its target, and not at its source since
+  seems_made: Bool = false,
 }
 
 // A carton on the move takes up room at both ends, since it may turn out to be at either.
@@ -68,9 +84,19 @@ fn Carton.destination(self) -> Place {
   }
 }
 
+pub fn Carton.is_expected_at(self, place: Place) -> Bool {
+  place == @place or (@move is some(move) and place == move.job.target())
+}
+
 pub fn Carton.rests_at(self, place: Place) -> Bool { @place == place and @move is none }
 
-pub fn Carton.is_uncertain(self) -> Bool { @move is not none or @is_disputed }
+pub fn Carton.is_uncertain(self) -> Bool { @move is not none or @is_disputed or @is_contradicted() }
+
+pub fn Carton.is_contradicted(self) -> Bool { not @objections.is_empty() }
+
+pub fn Carton.seems_moved_by(self, number: Int) -> Bool {
+  @overtaken.any(each => each.move.number == number and each.seems_made)
+}
 
 fn Carton.is_in_move(self, number: Int) -> Bool { @move is some(move) and move.number == number }
 
@@ -95,8 +121,11 @@ pub type Ledger {
     @cartons.count(carton => carton.occupies(place)) <= @layout.capacity(place)
   }
 
-  // The cell never runs while a button is down.
+  // The cell never runs while a button is down, or a carton is in doubt.
   claim if @stop is none { @buttons_down.is_empty() }
+  claim every carton in @cartons {
+    if is_doubted(carton) { @stop is not none }
+  }
 
   // A new move's number can't be that of one that's waiting for its answer.
   claim every number, _ in @unanswered { number <= @last_move }
@@ -123,6 +152,8 @@ pub proof fn no_spot_overflows(ledger: Ledger, bay: Positive) {
   prove ledger.cartons.count(carton => carton.occupies(:bay(bay)))
     <= ledger.layout.capacity(:bay(bay))
 }
+
+pub spec fn is_doubted(carton: Carton) -> Bool { carton.is_disputed or carton.objections.size > 0 }
 
 // Whether the job would pick up this carton.
 spec fn carries(job: Job, carton: Carton) -> Bool {
@@ -157,22 +188,24 @@ spec fn concerns(entry: Entry, carton: Carton) -> Bool {
     :sent(move) => carries(move.job, carton)
     :done(number) => confirms(entry, carton) or carton.missed_moves.has(number)
     :skipped(number) => carton.move is some(move) and move.number == number
-    :located(number, _, _) => number == carton.number
+    :located(number, _, _) | :contradicted(number, _) => number == carton.number
     :opened(_) | :arrived(_) | :stopped(_) | :halted(_) | :restarted => false
     :pressed(_) | :released(_) => false
   }
 }
 
-// Whether the entry confirms that this carton's load was wrapped.
+// Whether the entry confirms that this carton's load was wrapped, and no machine has it elsewhere.
 spec fn wraps(entry: Entry, carton: Carton) -> Bool {
   entry is :done(number)
     and carton.move is some(move)
     and move.number == number
     and move.job is :wrap(_)
+    and carton.objections.is_empty()
 }
 
 // Who may say that this carton is at this place, in the words of NOTES.md.
 spec fn may_witness(witness: Witness, carton: Carton, place: Place, halted: [Machine]) -> Bool {
+  if witness is not :operator and not carton.objections.is_empty() { return false }
   match witness {
     :operator => halted.has(:conveyor) and halted.has(:robot) and halted.has(:wrapper)
     :sensor(machine) => halted.has(machine) and carton.move is some(move) and match move.job {
@@ -253,11 +286,20 @@ pub fn Ledger.apply(edit self, entry: Entry) {
   }
 
   // Once a move is confirmed, its cartons are at its target, which for a wrapped load is outside.
+  // But one that a machine has contradicted doesn't leave with its load.
   claim if succeeds and entry is :done(number) {
     every carton in old @cartons {
       if carton.move is some(move) and move.number == number {
         every now in @cartons {
-          if now.number == carton.number { now.place == move.job.target() and now.move is none }
+          if now.number == carton.number {
+            now.move is none
+              and now.place
+                == if move.job is :wrap(_) and not wraps(entry, carton) {
+                  carton.place
+                } else {
+                  move.job.target()
+                }
+          }
         }
       }
     }
@@ -278,7 +320,7 @@ pub fn Ledger.apply(edit self, entry: Entry) {
   claim if old @stop is not none and @stop is none {
     entry is :restarted
       and (every machine: Machine { (old @halted).has(machine) })
-      and every carton in old @cartons { carton.move is none and not carton.is_disputed }
+      and every carton in old @cartons { carton.move is none and not is_doubted(carton) }
   }
 
   // A carton stays on the move until that move is answered, or the carton is located.
@@ -340,7 +382,8 @@ pub fn Ledger.apply(edit self, entry: Entry) {
   claim @layout == if succeeds and entry is :opened(layout) { layout } else { old @layout }
 
   // A finding needs a stopped cell. It's accepted from the operator once every machine has halted,
-  // and from a halted machine's sensor at either end of that machine's unconfirmed move.
+  // and from a halted machine's sensor at either end of that machine's unconfirmed move, unless the
+  // carton has been contradicted.
   claim if succeeds and entry is :located(number, place, witness) {
     old @stop is not none and any carton in old @cartons {
       carton.number == number and may_witness(witness, carton, place, old @halted)
@@ -362,7 +405,7 @@ pub fn Ledger.apply(edit self, entry: Entry) {
       every now in @cartons { now.number != number }
     } else {
       any now in @cartons {
-        now.number == number and now.place == place and now.move is none and not now.is_disputed
+        now.number == number and now.place == place and now.move is none and not is_doubted(now)
       }
     }
   }
@@ -411,6 +454,20 @@ pub fn Ledger.apply(edit self, entry: Entry) {
     }
   }
 
+  // A contradiction is kept with its carton, until the operator locates that or writes it off.
+  claim if succeeds and entry is :contradicted(number, objection) {
+    any now in @cartons { now.number == number and now.objections.has(objection) }
+  }
+
+  claim every carton in old @cartons {
+    if not carton.objections.is_empty()
+        and not (succeeds and locates(entry, carton) and entry is :located(_, _, :operator)) {
+      any now in @cartons {
+        now.number == carton.number and carton.objections.is_prefix_of(now.objections)
+      }
+    }
+  }
+
   // A button is down from its press until its own release, whatever comes between.
   claim every machine: Machine {
     @buttons_down.has(machine)
@@ -436,6 +493,7 @@ pub fn Ledger.apply(edit self, entry: Entry) {
       @buttons_down.add(machine)
     }
     :released(machine) => @buttons_down.swap_remove(machine)
+    :contradicted(carton, objection) => @contradict(carton, objection)
   }
 
   @history = proof_only(@history + [entry])
@@ -504,7 +562,8 @@ fn Ledger.finish(edit self, number: Positive) {
 // Confirming a retry settles no doubt about an earlier move, since the machine may have made both.
 fn Carton.after_done(self, number: Int) -> Carton {
   if @move is some(move) and move.number == number {
-    Carton { ..self, place: move.job.target(), move: none }
+    stays_behind = @is_contradicted() and move.job.target().is_outside()
+    Carton { ..self, place: if stays_behind { @place } else { move.job.target() }, move: none }
   } else if @missed_moves.has(number) {
     Carton { ..self, is_disputed: true }
   } else {
@@ -537,6 +596,7 @@ fn Ledger.locate(edit self, number: Positive, place: Place, witness: Witness) {
     :sensor(machine) => {
       if not @cartons[at].can_be_sensed(machine, place) { fail Refusal.out_of_sight }
       if not @halted.has(machine) { fail Refusal.not_halted }
+      if @cartons[at].is_contradicted() { fail Refusal.needs_operator }
     }
   }
 
@@ -550,16 +610,30 @@ fn Ledger.locate(edit self, number: Positive, place: Place, witness: Witness) {
 }
 
 fn Carton.found_at(self, place: Place) -> Carton {
-  if place != @place { return Carton { number: @number, place } }
+  var overtaken = @overtaken.map(each => each.after_finding(place))
+  if @move is some(move) { overtaken.push(Overtaken { move }.after_finding(place)) }
+  if place != @place { return Carton { number: @number, place, overtaken } }
+
   var missed_moves = copy @missed_moves
   if @move is some(move) { missed_moves.push(move.number) }
-  Carton { number: @number, place, missed_moves }
+  Carton { number: @number, place, missed_moves, overtaken }
+}
+
+fn Overtaken.after_finding(self, place: Place) -> Overtaken {
+  seems_made = place == @move.job.target() or (@seems_made and place != @move.job.source())
+  Overtaken { move: @move, seems_made }
 }
 
 fn Carton.can_be_sensed(self, machine: Machine, place: Place) -> Bool {
   @move is some(move)
     and move.job.machine() == machine
     and (place == move.job.source() or place == move.job.target())
+}
+
+fn Ledger.contradict(edit self, number: Positive, objection: Objection) {
+  if @is_running() { fail Refusal.cell_running }
+  at = @cartons.find_where(carton => carton.number == number) else fail Refusal.no_such_carton
+  @cartons[at].objections.push(objection)
 }
 
 fn Ledger.restart(edit self) {

@@ -1,6 +1,6 @@
 // Describes the cell to its operator.
 import ./cell { Machine, Place }
-import ./ledger { Carton, Cause, Ledger, Witness }
+import ./ledger { Carton, Cause, Ledger, Objection, Witness }
 
 // Says whether the cell is running, and if it isn't, what the restart is waiting for.
 pub fn headline(ledger: Ledger) -> Text {
@@ -58,13 +58,20 @@ pub fn finding(carton: Int, place: Place, witness: Witness) -> Text {
 }
 
 fn whereabouts(carton: Carton) -> Text {
-  if carton.move is some(move) {
+  account: Text = if carton.move is some(move) {
     "between {carton.place} and {move.job.target()} (move {move.number})"
   } else if carton.is_disputed {
     "found at {carton.place}, but confirmed as moved"
   } else {
     "at {carton.place}"
   }
+
+  if not carton.is_contradicted() { return account }
+  "{account}, but {carton.objections.map(describe_objection).join(" and ")}"
+}
+
+pub fn describe_objection(objection: Objection) -> Text {
+  "{objection.machine} has it at {objection.place}"
 }
 
 pub fn numbers(cartons: [Carton]) -> Text { cartons.map(carton => "{carton.number}").join(" ") }
@@ -79,5 +86,6 @@ fn describe_cause(cause: Cause) -> Text {
     :skipping(machine) => "{machine} keeps skipping its move"
     :fault(machine) => "{machine} failed a move"
     :dispute => "a late confirmation contradicts a finding"
+    :contradiction(machine) => "{machine} contradicts the account"
   }
 }

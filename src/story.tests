@@ -5,8 +5,11 @@ import ./cell { Machine }
 
 pub const places: List<Text> = ["gate", "pick", "bay 1", "bay 2", "bay 3", "out"]
 
-const reach: List<List<Text>> =
-  [["gate", "pick"], ["pick", "bay 1", "bay 2"], ["bay 1", "bay 2", "out"]]
+const reach: List<List<Text>> = [
+  ["gate", "pick"],
+  ["pick", "bay 1", "bay 2"],
+  ["bay 1", "bay 2", "out"],
+]
 
 pub data Attempt {
   machine: Machine,
@@ -86,7 +89,10 @@ fn Story.contradict(edit self) {
 pub fn Story.hear_done(edit self, number: Int) {
   if replace(edit @attempts[number - 1].is_answered, true) { return }
   attempt = @attempts[number - 1]
-  if @under_way is some(current) and @attempts[current - 1].machine == attempt.machine { @skips = 0 }
+  if @under_way is some(current) and @attempts[current - 1].machine == attempt.machine {
+    @skips = 0
+  }
+
   if @under_way == number {
     @under_way = none
     if attempt.to != "out" or not @is_contradicted { @place = attempt.to }
