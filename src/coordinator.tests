@@ -619,7 +619,7 @@ fn Bench.say_anything(edit self, edit model: Story, edit rng: random.Rng) {
   place = story.places[rng.below(story.places.size)]
   number = max(model.attempts.size - rng.below(2) * rng.below(4), 1)  // Most are about the latest.
   mover = model.attempts[number - 1].machine
-  match rng.below(12) {
+  match rng.below(14) {
     0 => {
       machine = Machine.all[rng.below(3)]
       @put("{machine} > found carton 1 at {place}")
@@ -640,6 +640,13 @@ fn Bench.say_anything(edit self, edit model: Story, edit rng: random.Rng) {
     10 => {
       @put("{mover} > done {number}")
       model.hear_done(number)
+    }
+    11 => if rng.below(2) == 0 {
+      @put("{mover} > busy {number}")
+      model.hear_busy(number)
+    } else {
+      @put("{mover} > failed {number}")
+      model.hear_failed(number)
     }
     else => {
       @put("{mover} > skipped {number}")

@@ -16,6 +16,7 @@ pub data Attempt {
   from: Text,
   to: Text,
   is_answered: Bool = false,
+  was_begun: Bool = false,
   was_found_unmoved: Bool = false,
   was_found_moved: Bool = false,
 }
@@ -102,9 +103,19 @@ pub fn Story.hear_done(edit self, number: Int) {
   }
 }
 
+pub fn Story.hear_busy(edit self, number: Int) { @attempts[number - 1].was_begun = true }
+
+pub fn Story.hear_failed(edit self, number: Int) {
+  @attempts[number - 1].was_begun = true
+  if @under_way == number { @is_running = false }
+}
+
 pub fn Story.hear_skipped(edit self, number: Int) {
-  if replace(edit @attempts[number - 1].is_answered, true) { return }
+  if @attempts[number - 1].is_answered { return }
   if @attempts[number - 1].was_found_moved { @contradict() }
+  if @attempts[number - 1].was_begun { return @hear_failed(number) }
+
+  @attempts[number - 1].is_answered = true
   if @under_way == number {
     @under_way = none
     @skips += 1
