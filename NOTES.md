@@ -8,7 +8,7 @@ SPEC.md is a brief. These are the readings that the owner should confirm.
 - **Should a disk that hangs stop the cell?** Here, no move goes out and `estop` still reaches the
   machines, but the screen shows nothing and the worker doesn't exit until the disk answers.
 - **When is a retry safe?** Here, only once the machine has said that it never began the move and
-  never will, even if it said `busy` or `failed` before. Silence alone never leads to a retry.
+  never will. Silence alone never leads to a retry.
 - **May a carton be located while its machine could still be moving?** Here, no: a report counts only
   after the machine has confirmed the stop. So a machine that stays offline holds up the restart.
 - **Who restarts the cell?** Here, only the operator, even after an orderly shutdown.
@@ -24,6 +24,7 @@ SPEC.md is a brief. These are the readings that the owner should confirm.
 6. No carton is forgotten: each is in the cell, wrapped or written off, even after a power cut.
 7. No move goes out while a machine's button is known to be down.
 8. The cell never runs while a carton is in doubt, and no crash or restart clears a doubt that was shown.
+9. A move that its machine said it had begun or failed is never retried until its cartons are located.
 
 ## Other rules
 - A stop takes effect when the worker reads it. A move that was already on the wire is followed by the stop.

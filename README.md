@@ -55,6 +55,7 @@ that machine says `released`, even across a reconnection or a crash. A typed `es
 After `--timeout` of silence the worker asks about the move. If that's ignored it reconnects and asks
 again, and after `--retries` tries it stops the cell. Only `skipped` leads to a retry, under a new
 number. `failed` stops the cell. While it's stopped, the cartons of each unconfirmed move are uncertain.
+A `skipped` that follows that move's `busy` or `failed` counts as `failed`, even in a later run.
 
 A machine contradicts the account of a carton in the cell in either of two ways:
 - Its sensor, halted or not, reports the carton at a place within its reach that's neither where the

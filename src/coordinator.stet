@@ -96,11 +96,13 @@ spec fn is_open(ledger: Ledger, move: Move) -> Bool {
 }
 
 // Whether this event is reason enough for this entry. A retry's safety rests on the case of
-// `skipped`: either the move's own machine has said so, or the move never went out.
+// `skipped`: either the move never went out, or its own machine says so and hasn't said otherwise.
 spec fn has_grounds(entry: Entry, event: Event, cell: Coordinator) -> Bool {
   match entry {
-    :skipped(number) =>
-      number > cell.last_released or is_own_report(event, :skipped(number), number, cell.ledger)
+    :skipped(number) => number > cell.last_released
+      or (is_own_report(event, :skipped(number), number, cell.ledger)
+        and not cell.ledger.begun.has(number))
+    :begun(number) => says_begun(event, number, cell)
     :done(number) =>
       number <= cell.last_released and is_own_report(event, :done(number), number, cell.ledger)
     :halted(machine) => event == :report(machine, :stopped(cell.last_released))
@@ -121,6 +123,12 @@ spec fn has_grounds(entry: Entry, event: Event, cell: Coordinator) -> Bool {
 // Whether the event is this report, from the machine that the move was for.
 spec fn is_own_report(event: Event, report: Report, move: Int, ledger: Ledger) -> Bool {
   ledger.unanswered.get(move) is some(job) and event == :report(job.machine(), report)
+}
+
+spec fn says_begun(event: Event, move: Positive, cell: Coordinator) -> Bool {
+  move <= cell.last_released
+    and (is_own_report(event, :busy(move), move, cell.ledger)
+      or is_own_report(event, :failed(move), move, cell.ledger))
 }
 
 // Whether the event raises this objection to the account of this carton, in the words of README.md.
@@ -240,6 +248,11 @@ pub fn Coordinator.handle(edit self, event: Event, now: MonotonicTime) {
       and (old @ledger.unanswered).get(number) is some(job)
       and job.machine() == machine {
     @unsaved.has(:done(number))
+  }
+
+  // If a machine says that it has begun or failed its move, the ledger remembers that.
+  claim every move: Positive {
+    if says_begun(event, move, old self) { @ledger.begun.has(move) }
   }
 
   // Only the conveyor announces a carton.
@@ -563,11 +576,9 @@ fn Coordinator.hear(edit self, machine: Machine, report: Report) {
   match report {
     :waiting(carton) => if machine is :conveyor { @hear_of_carton(carton) }
     :done(number) => if @awaits(machine, number) { @hear_done(machine, number) }
-    :busy(number) => if @awaited_move(machine) == number { @reset_silence(machine) }
+    :busy(number) => if @awaits(machine, number) { @hear_busy(machine, number) }
     :skipped(number) => if @awaits(machine, number) { @hear_skipped(machine, number) }
-    :failed(number) => if @awaited_move(machine) == number and @ledger.is_running() {
-      @record_own(:stopped(:fault(machine)))
-    }
+    :failed(number) => if @awaits(machine, number) { @hear_failed(machine, number) }
     :stopped(number) => @hear_stopped(machine, number)
     :estop => @hear_estop(machine)
     :released => if @ledger.buttons_down.has(machine) { @record_own(:released(machine)) }
@@ -618,12 +629,33 @@ fn Coordinator.point_out_if_overtaken(edit self, machine: Machine, number: Posit
   @tell("{machine} reports move {number} ({job}) as {outcome}, after it was accounted for")
 }
 
-// The cartons haven't moved and never will by that move, so the planner is free to retry the job.
+fn Coordinator.hear_busy(edit self, machine: Machine, number: Positive) {
+  @note_begun(number)
+  if @awaited_move(machine) == number { @reset_silence(machine) }
+}
+
+fn Coordinator.hear_failed(edit self, machine: Machine, number: Positive) {
+  @note_begun(number)
+  if @awaited_move(machine) == number and @ledger.is_running() {
+    @record_own(:stopped(:fault(machine)))
+  }
+}
+
+fn Coordinator.note_begun(edit self, number: Positive) {
+  if not @ledger.begun.has(number) { @record_own(:begun(number)) }
+}
+
 fn Coordinator.hear_skipped(edit self, machine: Machine, number: Positive) {
   proved require number <= @last_released
 
   @point_out_if_overtaken(machine, number, "skipped")
   @doubt_if_found_moved(machine, number)
+  if @ledger.begun.has(number) {
+    @tell("{machine} reports move {number} as skipped after busy or failed, so it counts as failed")
+    return @hear_failed(machine, number)
+  }
+
+  // The cartons haven't moved and never will by that move, so the planner is free to retry the job.
   was_current = @ledger.is_running() and @awaited_move(machine) == number
   @record_own(:skipped(number))
   if not was_current { return }

@@ -614,6 +614,30 @@ test "the next carton stays out of the account while a machine has another at th
   expect bench.play(["conveyor > done 2"]).has("conveyor < move 3 deliver carton 2")
 }
 
+test "a machine that keeps saying it's busy is logged once" {
+  var bench = delivering()
+  logged = bench.log.size
+  for _ in 0..3 { expect bench.play(["conveyor > busy 1"]) == [] }
+  expect bench.log[logged..] == [:begun(1)]
+}
+
+test "a move that an older log shows as failed can't be skipped" {
+  var bench = delivering()
+  bench.log.push(:stopped(:fault(:conveyor)))
+  _ = bench.crash()
+  expect bench.play(["conveyor > skipped 1", "start"]) == [
+    "conveyor reports move 1 as skipped after busy or failed, so it counts as failed",
+    "can't start: some cartons have an uncertain location",
+  ]
+}
+
+test "an older log in which a failed move was skipped opens with the same account" {
+  var bench = delivering()
+  bench.log += [:stopped(:fault(:conveyor)), :skipped(1)]
+  _ = bench.crash()
+  expect bench.play(["start"]) == ["conveyor < move 2 deliver carton 1", "running"]
+}
+
 // Has someone say something of carton 1, true or not, to both the coordinator and the model.
 fn Bench.say_anything(edit self, edit model: Story, edit rng: random.Rng) {
   place = story.places[rng.below(story.places.size)]

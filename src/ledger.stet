@@ -17,6 +17,7 @@ pub type Entry =
   | pressed(Machine)  // Its emergency stop button is down.
   | released(Machine)
   | contradicted(carton: Positive, objection: Objection)
+  | begun(move: Positive)  // Its machine has said that it's busy with it, or has failed it.
 
 pub Entry is Json
 
@@ -109,6 +110,7 @@ pub type Ledger {
   pub readonly last_carton: Int = 0,
   pub readonly last_move: Int = 0,
   pub readonly unanswered: Map<Int, Job> = Map(),  // by move number
+  pub readonly begun: Set<Int> = Set(),  // those of them that may have moved their cartons
   pub readonly arrived: Int = 0,
   pub readonly wrapped: Int = 0,
   pub readonly written_off: Int = 0,
@@ -190,7 +192,7 @@ spec fn concerns(entry: Entry, carton: Carton) -> Bool {
     :skipped(number) => carton.move is some(move) and move.number == number
     :located(number, _, _) | :contradicted(number, _) => number == carton.number
     :opened(_) | :arrived(_) | :stopped(_) | :halted(_) | :restarted => false
-    :pressed(_) | :released(_) => false
+    :pressed(_) | :released(_) | :begun(_) => false
   }
 }
 
@@ -311,6 +313,10 @@ pub fn Ledger.apply(edit self, entry: Entry) {
     @unanswered.get(number) == job
       or (entry is :done(answered) | :skipped(answered) and answered == number)
   }
+
+  // A move that was begun is remembered as such until it's answered.
+  claim if succeeds and entry is :begun(number) { @begun.has(number) }
+  claim every number in old @begun { @begun.has(number) or not @unanswered.has(number) }
 
   // A stop always takes effect, and so does the confirmation of a move that has had no answer.
   claim if entry is :stopped(_) { succeeds and @stop is not none }
@@ -481,7 +487,11 @@ pub fn Ledger.apply(edit self, entry: Entry) {
     :sent(move) => @send(move)
     :done(number) => @finish(number)
     :skipped(number) => @skip(number)
-    :stopped(cause) => @halt(cause)
+    :stopped(cause) => {
+      // An older log has no other record that the move failed.
+      if cause is :fault(machine) and @open_move(machine) is some(move) { @begun.add(move.number) }
+      @halt(cause)
+    }
     :halted(machine) => {
       if @is_running() { fail Refusal.cell_running }
       @halted.push_unique(machine)
@@ -494,6 +504,10 @@ pub fn Ledger.apply(edit self, entry: Entry) {
     }
     :released(machine) => @buttons_down.swap_remove(machine)
     :contradicted(carton, objection) => @contradict(carton, objection)
+    :begun(number) => {
+      if not @unanswered.has(number) { fail Refusal.no_such_move }
+      @begun.add(number)
+    }
   }
 
   @history = proof_only(@history + [entry])
@@ -554,6 +568,7 @@ fn Ledger.finish(edit self, number: Positive) {
   @wrapped += @cartons.size - staying.size
   @cartons = staying
   @unanswered.swap_remove(number)
+  @begun.swap_remove(number)
 
   // Going on could move a carton twice, if the machine is right and the witness was wrong.
   if @is_running() and @cartons.any(carton => carton.is_disputed) { @halt(:dispute) }
@@ -579,6 +594,7 @@ fn Ledger.skip(edit self, number: Positive) {
   })
 
   @unanswered.swap_remove(number)
+  @begun.swap_remove(number)
 }
 
 fn Ledger.halt(edit self, cause: Cause) {
