@@ -1,5 +1,7 @@
 // These tests run the real main, and check what stops the cell and what keeps it stopped.
-import server/scenarios { HostProcess, listen_at, power_loss, start_command, wait, write }
+import server/scenarios {
+  HostProcess, listen_at, power_loss, set_disk_fault, start_command, wait, write,
+}
 import ./main
 
 const names: List<Text> = ["conveyor", "robot", "wrapper"]
@@ -214,5 +216,36 @@ test "a move that's only skipped is retried" with scenarios {
     _ = stacking()
     _ = say("wrapper", each("", "busy 2\nfailed 2\n"))
     expect say("robot", "skipped 2\n") == "move 3 stack carton 1 in bay 1\n"
+  })
+}
+
+test "a hung disk keeps an emergency stop from neither the machines nor the screen" with scenarios {
+  hang = each(scenarios.DiskFault.stalled("moves"), :slow(1m))  // the write, or the sync
+  with_cell(() => {
+    worker = running_worker("--load-size 4 --timeout 1s")
+    set_disk_fault(hang)
+    expect order(worker, "estop") == ""
+    expect all_say("stopped 0\n") == ["stop 0\n", "stop 0\n", "stop 0\n"]
+    wait(1s)
+    expect worker.stdout().ends_with("running\nthe log isn't answering; the cell is stopped\n")
+    set_disk_fault(:ok)
+  })
+}
+
+test "a stop that comes once the disk has hung is sent and shown at once" with scenarios {
+  hang = each(scenarios.DiskFault.stalled("moves"), :slow(1m))  // the write, or the sync
+  with_cell(() => {
+    worker = running_worker("--load-size 4 --timeout 1s")
+    set_disk_fault(hang)
+    _ = say("conveyor", "waiting carton 1\n")
+    wait(1s)
+    _ = all_say("pong\n")
+
+    shown = order(worker, "estop")
+    expect all_say("") == ["stop 0\n", "stop 0\n", "stop 0\n"]
+    expect shown == "the log isn't answering; the cell is stopped\n"
+    expect worker.stdout()
+      .ends_with("running\nthe log isn't answering; the cell is running\n{shown}")
+    set_disk_fault(:ok)
   })
 }
