@@ -699,3 +699,52 @@ test "whoever says what of a carton, it's doubted and moved just as the rules sa
     }
   }
 }
+
+type DiskStep = estop | restart | status | second | timeout | answer
+
+test "however long the disk takes, the screen tells of a long wait once, and of each later stop" (
+  steps: List<DiskStep>,
+) {
+  var bench = running(), waited: Duration? = none, last_shown = "running"
+  for step in steps {
+    was_overdue = waited is some(time) and time >= 10s
+    pause = match step {
+      :second => 1s
+      :timeout => 10s
+      else => 0s
+    }
+
+    bench.now += pause
+    waited = waited.map(time => time + pause)
+    match step {
+      :estop | :status => bench.put(step.name)
+      :restart => {
+        for machine in Machine.all { bench.put("{machine} > stopped 0") }
+        bench.put("start")
+      }
+      :answer => if waited.take() is not none { bench.handle(:saved) }
+      :second | :timeout => {}
+    }
+
+    actions = bench.cell.advance(bench.now)
+    state = if bench.cell.ledger.is_running() { "running" } else { "stopped" }
+    for line in actions.notices {
+      if line.starts_with("the log") or line.starts_with("stopped") or line == "running" {
+        last_shown = line
+      }
+    }
+
+    expect bench.cell.next_deadline() > bench.now
+    match waited {
+      some(time) if time < 10s =>
+        expect actions.notices == [] and bench.cell.next_deadline() <= bench.now + (10s - time)
+      some(_) if was_overdue and step is not :estop => expect actions.notices == []
+      some(_) => expect actions.notices == ["the log isn't answering; the cell is {state}"]
+      none => if actions.batch.is_empty() {
+        expect last_shown.starts_with(state)
+      } else {
+        waited = 0s
+      }
+    }
+  }
+}

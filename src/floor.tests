@@ -14,7 +14,16 @@ import ./plant { Plant }
 const total_cartons = 6
 const move_time = 1s
 
-shared port Floor = Plant { receive, finish, feed, finding, is_moving, cartons_at, moves_count }
+shared port Floor = Plant {
+  receive,
+  finish,
+  feed,
+  finding,
+  is_moving,
+  cartons_at,
+  moves_count,
+  stops_count,
+}
 
 with Floor = Plant {}
 
@@ -141,6 +150,26 @@ test "a move that a slow disk held up doesn't go out after an emergency stop" wi
     moves = Floor.moves_count()
     worker.type_text("estop\n")
     expect consistently(30s, () => Floor.moves_count() == moves)
+
+    set_disk_fault(:ok)
+    finish_shift(worker)
+  })
+}
+
+test "whenever the disk hangs, an emergency stop halts the machines and is shown" with scenarios {
+  hang = each(scenarios.DiskFault.stalled("moves"), :slow(20s))
+  (hang_after, stop_after) = (700ms * each(0..4), each(0s, 1500ms, 5s))
+  on_the_floor(() => {
+    worker = running_worker()
+    wait(hang_after)
+    set_disk_fault(hang)
+    wait(stop_after)
+    stops = Floor.stops_count()
+    worker.type_text("estop\n")
+    wait(10ms)
+    expect Floor.stops_count() == stops + 3
+    wait(3s)
+    expect worker.stdout().ends_with("the log isn't answering; the cell is stopped\n")
 
     set_disk_fault(:ok)
     finish_shift(worker)

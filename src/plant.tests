@@ -21,6 +21,7 @@ pub data Plant {
   places: Map<Int, Text> = Map(),  // gate, pick, bay N, out or floor, by carton
   devices: [Device; 3] = [Device {}, Device {}, Device {}],
   moves_heard: Set<Int> = Set(),
+  stops_heard: Int = 0,
   most_at_once: Int = 0,
 }
 
@@ -40,6 +41,8 @@ pub fn Plant.feed(edit self, total: Int) -> List<Text> {
 }
 
 pub fn Plant.moves_count(self) -> Int { @moves_heard.size }
+
+pub fn Plant.stops_count(self) -> Int { @stops_heard }
 
 pub fn Plant.is_moving(self, machine: Machine) -> Bool { @devices[Int(machine)].task is not none }
 
@@ -67,6 +70,7 @@ pub fn Plant.receive(edit self, machine: Machine, line: Str, luck: Int) -> List<
       ["{device.outcomes.get(number) else unheard} {number}"]
     }
     "stop" => {
+      @stops_heard += 1
       var replies = @jam(machine, luck)
       replies.push("stopped {@devices[Int(machine)].highest}")
       for carton in replace(edit @devices[Int(machine)].unreported, []) {
