@@ -5,8 +5,6 @@ SPEC.md is a brief. These are the readings that the owner should confirm.
 - **Is the emergency stop also wired to the machines' power?** This program assumes so. It stops
   giving orders and tells each machine to halt, but a message over TCP is no safety circuit.
 - **Should closing the terminal be an emergency stop?** Here it usually is, as it sends two signals.
-- **Should a disk that hangs stop the cell?** Here, no move goes out and `estop` still reaches the
-  machines, but the screen shows nothing and the worker doesn't exit until the disk answers.
 - **When is a retry safe?** Here, only once the machine has said that it never began the move and
   never will. Silence alone never leads to a retry.
 - **May a carton be located while its machine could still be moving?** Here, no: a report counts only
@@ -57,5 +55,7 @@ SPEC.md is a brief. These are the readings that the owner should confirm.
 - The sizes may change between runs, if the cartons in the cell still fit.
 - A machine that has heard of a later move than the log has keeps the cell from starting. So to begin a
   new log, empty the cell and reset the machines.
-- Notices are shown only once the log has what they report. If nobody reads them, the cell goes on, and
-  those beyond a long backlog are dropped and counted.
+- Notices are shown only once the log has what they report, except the one that it isn't answering. If
+  nobody reads them, the cell goes on, and those beyond a long backlog are dropped and counted.
+- While the disk hangs, a stop still reaches the machines, and the worker doesn't exit. A `start` that's
+  accepted meanwhile takes effect when the disk answers, and the headline is then shown again.

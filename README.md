@@ -73,6 +73,10 @@ worker replays it at startup. It drops a damaged last line, as a crash can leave
 a log with any other damage, and leaves it as it is. The log is never trimmed: two million cartons took
 840 MB, and 4 s to replay.
 
+Once a write has waited for `--timeout`, the worker says `the log isn't answering`, and whether the cell
+is stopped. It says so again at once at each later stop. The wait alone doesn't stop the cell, but moves
+and all other notices wait for the log.
+
 ## What's proved
 Of the ledger, which is the worker's account of the cell, for any entries at all:
 - No spot is over its size, counting the cartons that may be arriving and those that may not have left.

@@ -17,13 +17,17 @@ pub type Event =
   | interrupted  // by a signal
 
 pub data Patience {
-  timeout: Duration,  // how long a machine may be silent
+  timeout: Duration,  // how long a machine or the disk may be silent
   retries: Size,      // how often a move is followed up before the cell stops
   grace: Duration,    // how long a shutdown waits for the moves under way
 }
 
 // A shutdown lets the moves under way finish, and then has the machines halt. Each has a deadline.
 type Phase = working | draining(until: MonotonicTime) | halting(until: MonotonicTime) | finished
+
+// Notices wait for the log. So once a write is overdue, the operator is told whether the cell has
+// stopped, and is told again at each later stop.
+type LogWarning = not_needed | due(at: MonotonicTime) | shown
 
 pub data Actions {
   hang_ups: List<Machine> = [],
@@ -64,6 +68,7 @@ pub type Coordinator {
   held_notices: List<Text> = [],
 
   controls: List<(Machine, Control)> = [],  // These don't wait for the log.
+  log_warning: LogWarning = :not_needed,
   shown_headline: Text = "",
 
   logged: ProofOnly<List<Entry>>,  // the log that was replayed, and then each batch so far
@@ -289,9 +294,13 @@ pub fn Coordinator.handle(edit self, event: Event, now: MonotonicTime) {
     }
     :order(order) => @obey(order)
     :notice(text) => @tell(text)
-    :saved => @is_saving = false
+    :saved => {
+      @is_saving = false
+      @log_warning = :not_needed
+    }
     :log_failed => {
       @has_lost_log = true
+      @log_warning = :not_needed
       @record_own(:stopped(:log_failure))
       @shut_down()
     }
@@ -345,6 +354,8 @@ pub fn Coordinator.advance(edit self, now: MonotonicTime) -> Actions {
   if @is_all_saved() {
     actions.moves = @release_moves()
     actions.notices = @release_notices()
+  } else if @log_warning is :due(at) and now >= at {
+    actions.notices = [@warn_of_log()]
   }
 
   prove every move in actions.moves { is_open(@ledger, move) }
@@ -356,6 +367,7 @@ pub fn Coordinator.advance(edit self, now: MonotonicTime) -> Actions {
     actions.batch = replace(edit @unsaved, [])
     @logged = proof_only(@logged + actions.batch)
     @is_saving = not actions.batch.is_empty()
+    if @is_saving { @log_warning = :due(now + @patience.timeout) }
   }
 
   actions.controls = replace(edit @controls, [])
@@ -403,6 +415,7 @@ fn Coordinator.is_at_rest(self, machine: Machine) -> Bool {
 pub fn Coordinator.next_deadline(self) -> MonotonicTime {
   var deadlines = Machine.all.filter_map(machine => @deadline_of(machine))
   if @phase is :draining(until) | :halting(until) { deadlines.push(until) }
+  if @log_warning is :due(at) { deadlines.push(at) }
   deadlines.min() else MonotonicTime.distant_future()
 }
 
@@ -476,6 +489,13 @@ fn Coordinator.release_notices(edit self) -> List<Text> {
   replace(edit @held_notices, [])
 }
 
+// This leaves out the reason for a stop, which a crash could still erase.
+fn Coordinator.warn_of_log(edit self) -> Text {
+  @log_warning = :shown
+  @shown_headline = ""  // It's shown again when the log answers, even if it hasn't changed.
+  "the log isn't answering; the cell is {if @ledger.is_running() { "running" } else { "stopped" }}"
+}
+
 fn Coordinator.tell(edit self, take notice: Text) { @held_notices.push(notice) }
 
 spec fn answers_no_held_move(entry: Entry, last_released: Int) -> Bool {
@@ -491,6 +511,7 @@ fn Coordinator.record(edit self, entry: Entry) {
   @unsaved.push(entry)
 
   if entry is :stopped(_) or (was_running and not @ledger.is_running()) {
+    if @log_warning is :shown { @log_warning = :due(@now) }
     for move in replace(edit @held_moves, []) { @cancel(move) }
     for machine in Machine.all {
       @reset_silence(machine)
@@ -712,10 +733,16 @@ fn Coordinator.obey(edit self, order: Order) {
   match order {
     :estop => @record_own(:stopped(:emergency))
     :start => @start()
-    :status => @held_notices += status.report(@ledger)
+    :status => @tell_status()
     :locate(subject, place) => @locate_subject(subject, place)
     :quit => @shut_down()
   }
+}
+
+fn Coordinator.tell_status(edit self) {
+  // The report may be out of date once the log answers, and mustn't be the screen's last word then.
+  if status.headline(@ledger) != @shown_headline { @shown_headline = "" }
+  @held_notices += status.report(@ledger)
 }
 
 fn Coordinator.start(edit self) {

@@ -700,6 +700,37 @@ test "whoever says what of a carton, it's doubted and moved just as the rules sa
   }
 }
 
+test "a status that the disk held up isn't the last word on a cell that has stopped since" {
+  var bench = running()
+  stopped = bench.play(["estop"]).last()
+  for machine in Machine.all { bench.put("{machine} > stopped 0") }
+  shown = bench.play(["start", "status", "estop"])
+  expect shown.has("running") and shown.last() == stopped
+}
+
+test "a long wait for the disk doesn't stop the cell" {
+  var bench = running()
+  bench.put("conveyor > waiting carton 1")
+  expect bench.advance()
+  expect bench.wait(10s) == ["the log isn't answering; the cell is running"]
+  for _ in 0..5 { expect bench.wait(10s) == [] }
+
+  bench.handle(:saved)
+  expect bench.play([]) == ["conveyor < move 1 deliver carton 1", "running"]
+}
+
+test "any kind of stop is shown at once during a long wait for the disk" {
+  var bench = delivering()
+  bench.put("conveyor > busy 1")
+  expect bench.advance()
+  _ = bench.wait(10s)
+
+  stop = each("robot > estop", "conveyor > failed 1", "robot > found carton 1 at bay 1")
+  expect bench.play([stop, stop]).filter(line => not line.contains("<"))
+    == ["the log isn't answering; the cell is stopped"]
+  expect bench.play([stop]) == []
+}
+
 type DiskStep = estop | restart | status | second | timeout | answer
 
 test "however long the disk takes, the screen tells of a long wait once, and of each later stop" (

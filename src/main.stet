@@ -20,7 +20,7 @@ data Options {
   pick_size: Positive,      // how many cartons the pick spot holds
   bays: Positive,           // how many pallets stand between the robot and the wrapper
   load_size: Positive,      // how many cartons make a full load
-  timeout: Timeout = 10s,   // how long a machine may be silent
+  timeout: Timeout = 10s,   // how long a machine or the disk may be silent
   retries: Size = 3,        // how often to follow a move up before stopping the cell
   grace: Timeout = 2m,      // how long a shutdown waits for the moves under way
 }
@@ -46,7 +46,7 @@ fn run(options: Options, signals: sockets.SignalQueue) -> u8 {
     wrapper: options.wrapper,
   }
 
-  var opened = journal.open(options.log.path(), layout) catch e {
+  opened = journal.open(options.log.path(), layout) catch e {
     return report(log_failed, "can't use the log: {e}")
   }
 
@@ -59,7 +59,7 @@ fn run(options: Options, signals: sockets.SignalQueue) -> u8 {
     return report(wrong_options, refusal.message)
   }
 
-  ledger = worker.run(edit opened.0, cell, addresses, signals) catch e {
+  ledger = worker.run(take opened.0, cell, addresses, signals) catch e {
     return report(log_failed, "stopped the cell, as the log can't be written: {e}")
   }
 

@@ -1,6 +1,7 @@
 // The worker's tasks. One owns the coordinator and never waits for anything but its inbox. The
 // others wait for the machines, the operator, the disk and signals, so none of those can delay a
 // stop.
+import cores
 import io
 import queue
 import settings
@@ -23,19 +24,29 @@ fn batches(take request: queue.Request<List<Entry>>) -> queue.Response<List<Entr
   Batches.handle(request)
 }
 
+// Holds the log between writes, since the closure that makes one can't change what it captures.
+locked type LogShelf { log: Journal? }
+
+locked port Shelf = LogShelf { take_out, put_back }
+
+fn LogShelf.take_out(edit self) -> Journal { @log.take() else panic("one write is made at a time") }
+
+fn LogShelf.put_back(edit self, take log: Journal) { @log = log }
+
 // Runs the cell until it has shut down, and returns its ledger. Fails if the log couldn't be
 // written, once the machines have been told to halt.
 pub fn run(
-  edit log: Journal,
+  take log: Journal,
   cell: Coordinator,
   addresses: Addresses,
   signals: sockets.SignalQueue,
 ) -> Ledger {
   with Inbox = inbox.new(),
       Batches = queue.Queue<List<Entry>>.new(1),
+      Shelf = LogShelf { log },
       Screen = queue.Queue<Text>.new(console.backlog) {
     (failure, ledger) = tasks.all(
-      () => write_batches(edit log),
+      write_batches,
       () => tasks.cancel_when(
         () => coordinate_and_finish(cell, addresses, signals),
         console.print_notices,
@@ -68,7 +79,7 @@ fn listen(addresses: Addresses, signals: sockets.SignalQueue) {
   )
 }
 
-fn write_batches(edit log: Journal) -> io.Error? {
+fn write_batches() -> io.Error? {
   // A batch is reported as saved only once it has been appended, and nothing follows a failure.
   claim before inbox.post_event(event) {
     if event is :saved {
@@ -79,7 +90,7 @@ fn write_batches(edit log: Journal) -> io.Error? {
   claim before Journal.append(_, _, _) { Journal.append never failed }
 
   while queue.pop(batches) is :ok(batch) {
-    log.append(Clock.now(), batch) catch e {
+    append_without_blocking(Clock.now(), batch) catch e {
       inbox.post_event(:log_failed)
       return e
     }
@@ -88,6 +99,21 @@ fn write_batches(edit log: Journal) -> io.Error? {
   }
 
   none
+}
+
+// A plain write that hung would hold up every task, and so an emergency stop.
+fn append_without_blocking(at: Moment, batch: List<Entry>) {
+  cores.without_blocking(() => {
+    var log = Shelf.take_out()
+    log.append(at, batch) catch e {
+      Shelf.put_back(log)  // It keeps other workers out while this one halts the machines.
+      fail e
+    }
+
+    Shelf.put_back(log)
+  }) catch cores.Interrupted(_) {
+    panic("nothing cancels the task that writes the log")
+  }
 }
 
 fn coordinate(take cell: Coordinator) -> Ledger {
