@@ -563,19 +563,45 @@ fn Ledger.send(edit self, move: Move) {
 fn Ledger.finish(edit self, number: Positive) {
   if not @unanswered.has(number) { fail Refusal.no_such_move }
 
-  var staying = @cartons.map(carton => carton.after_done(number))
-  staying.retain(carton => not carton.place.is_outside())
-  @wrapped += @cartons.size - staying.size
-  @cartons = staying
+  // Going on could move a carton twice, if the machine is right and the witness was wrong.
+  if @is_running() and @cartons.any(carton => carton.has_missed(number)) { @halt(:dispute) }
+
+  @wrapped += confirm_move(edit @cartons, number)
   @unanswered.swap_remove(number)
   @begun.swap_remove(number)
+}
 
-  // Going on could move a carton twice, if the machine is right and the witness was wrong.
-  if @is_running() and @cartons.any(carton => carton.is_disputed) { @halt(:dispute) }
+// Returns how many of the cartons have left the cell by this move.
+fn confirm_move(edit cartons: List<Carton>, number: Int) -> Int {
+  claim every place: Place {
+    cartons.count(carton => carton.occupies(place))
+      <= (old cartons).count(carton => carton.occupies(place))
+  }
+
+  // A `map` would copy every carton, which slows the replay of a long log.
+  spec confirmed = cartons.map(carton => carton.after_done(number))
+  for at, edit carton in cartons {
+    invariant every done in 0..at { identical(cartons[done], confirmed[done]) }
+
+    if carton.is_in_move(number) or carton.has_missed(number) { carton = carton.after_done(number) }
+  }
+
+  prove identical(cartons, confirmed)
+  size_before = cartons.size
+  cartons.retain(carton => not carton.place.is_outside())
+  size_before - cartons.size
+}
+
+fn Carton.has_missed(self, number: Int) -> Bool {
+  @missed_moves.has(number) and not @is_in_move(number)
 }
 
 // Confirming a retry settles no doubt about an earlier move, since the machine may have made both.
-fn Carton.after_done(self, number: Int) -> Carton {
+fn Carton.after_done(take self, number: Int) -> Carton {
+  claim every place: Place {
+    if result.occupies(place) and not result.place.is_outside() { @occupies(place) }
+  }
+
   if @move is some(move) and move.number == number {
     stays_behind = @is_contradicted() and move.job.target().is_outside()
     Carton { ..self, place: if stays_behind { @place } else { move.job.target() }, move: none }
