@@ -20,6 +20,7 @@ data Device {
 pub data Plant {
   places: Map<Int, Text> = Map(),  // gate, pick, bay N, out or floor, by carton
   devices: [Device; 3] = [Device {}, Device {}, Device {}],
+  is_button_down: [Bool; 3] = [false; 3],
   moves_heard: Set<Int> = Set(),
   stops_heard: Int = 0,
   most_at_once: Int = 0,
@@ -126,6 +127,10 @@ pub fn Plant.jam(edit self, machine: Machine, luck: Int) -> List<Text> {
   @devices[Int(machine)].outcomes[task.number] = "failed"
   if luck % 2 == 0 { @devices[Int(machine)].unreported = task.cartons }
   ["failed {task.number}"]
+}
+
+pub fn Plant.button_report(self, machine: Machine) -> Text {
+  if @is_button_down[Int(machine)] { "estop" } else { "released" }
 }
 
 pub fn Plant.reboot(edit self, machine: Machine, luck: Int) {

@@ -24,8 +24,9 @@ type Shift {
   wires: [Wire; 3] = [Wire {}, Wire {}, Wire {}],
   log: List<Entry> = [],
   saving: List<Entry> = [],
-  announced: Int = 0,      // the highest carton that the worker has heard of on this connection
+  announced: Int = 0,  // the highest carton that the worker has heard of on this connection
   is_frozen: Bool = true,  // from an emergency stop until the operator next types start
+  heard_down: Set<Machine> = Set(),  // the buttons that this run has last heard to be down
 }
 
 fn replay(log: [Entry]) -> Ledger {
@@ -42,6 +43,9 @@ fn Shift.new() -> Shift {
 fn Shift.handle(edit self, event: Event) {
   if event is :report(:conveyor, :waiting(carton)) { @announced = max(@announced, carton) }
   if event is :disconnected(:conveyor) { @announced = 0 }
+  if event is :report(machine, :estop) { @heard_down.add(machine) }
+  if event is :report(machine, :released) { @heard_down.swap_remove(machine) }
+  if not @heard_down.is_empty() { @is_frozen = true }
   @cell.handle(event, @now)
 }
 
@@ -85,10 +89,11 @@ fn first_of(edit lines: List<Text>) -> Text? {
 }
 
 // What happens on a good day, and what goes wrong on a bad one.
-type Progress = connect | machine_reads | worker_reads | finish | feed | save | operate
+type Progress = connect | machine_reads | worker_reads | finish | feed | save | operate | release
 
 type Mishap =
   | estop
+  | press
   | jam
   | lose_command
   | lose_report
@@ -102,7 +107,10 @@ type Mishap =
 fn Shift.progress(edit self, step: Progress, machine: Machine, luck: Int) {
   edit wire = @wires[Int(machine)]
   match step {
-    :connect => if not replace(edit wire.is_up, true) { @handle(:connected(machine)) }
+    :connect => if not replace(edit wire.is_up, true) {
+      @handle(:connected(machine))
+      @reply(machine, [@plant.button_report(machine)])
+    }
     :machine_reads => if first_of(edit wire.to_machine) is some(line) {
       @reply(machine, @plant.receive(machine, line, luck))
     }
@@ -118,7 +126,13 @@ fn Shift.progress(edit self, step: Progress, machine: Machine, luck: Int) {
       @handle(:saved)
     }
     :operate => @operate(luck)
+    :release => if wire.to_worker.is_empty() { @set_button(machine, false) }
   }
+}
+
+fn Shift.set_button(edit self, machine: Machine, is_down: Bool) {
+  @plant.is_button_down[Int(machine)] = is_down
+  @reply(machine, [@plant.button_report(machine)])
 }
 
 // An honest but impatient operator, who doesn't wait for the machines to halt.
@@ -131,6 +145,7 @@ fn Shift.operate(edit self, luck: Int) {
 
   @order("start")
   if @cell.ledger.is_running() {
+    expect @heard_down.is_empty()
     @is_frozen = false
     @expect_true_account()
   }
@@ -151,6 +166,7 @@ fn Shift.suffer(edit self, mishap: Mishap, machine: Machine, luck: Int) {
       @order("estop")
       @is_frozen = true
     }
+    :press => @set_button(machine, true)
     :jam => @reply(machine, @plant.jam(machine, luck))
     :lose_command => _ = first_of(edit wire.to_machine)
     :lose_report => _ = first_of(edit wire.to_worker)
