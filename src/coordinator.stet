@@ -118,7 +118,10 @@ spec fn has_grounds(entry: Entry, event: Event, cell: Coordinator) -> Bool {
     :pressed(machine) => event == :report(machine, :estop)
     :released(machine) => event == :report(machine, :released)
     :contradicted(number, objection) => any carton in cell.ledger.cartons {
-      carton.number == number and contradicts(event, carton, objection, cell)
+      carton.number == number
+        and event is :report(machine, report)
+        and machine == objection.machine
+        and contradiction(machine, report, carton, cell) == objection.place
     }
     :stopped(_) => true
     :opened(_) | :arrived(_) | :sent(_) => false
@@ -136,25 +139,41 @@ spec fn says_begun(event: Event, move: Positive, cell: Coordinator) -> Bool {
       or is_own_report(event, :failed(move), move, cell.ledger))
 }
 
-// Whether the event raises this objection to the account of this carton, in the words of README.md.
-spec fn contradicts(event: Event, carton: Carton, objection: Objection, cell: Coordinator) -> Bool {
-  Objection { machine, place } = objection
-  :report(from, report) = event else return false
-  from == machine and match report {
-    :found(number, at) => number == carton.number
-      and at == place
-      and reaches(machine, place, cell.ledger.layout.bays)
-      and place != carton.place
-      and not (carton.move is some(move) and move.job.target() == place)
-    :skipped(number) => number <= cell.last_released
-      and cell.ledger.unanswered.get(number) is some(job)
-      and job.machine() == machine
-      and job.source() == place
-      and job is :deliver(moved) | :stack(moved, _)
-      and moved == carton.number
-      and carton.seems_moved_by(number)
-    else => false
+// Returns where the report has this carton, if that contradicts the account in README.md's words.
+spec fn contradiction(
+  machine: Machine,
+  report: Report,
+  carton: Carton,
+  cell: Coordinator,
+) -> Place? {
+  match report {
+    :found(number, place)
+      if number == carton.number
+        and reaches(machine, place, cell.ledger.layout.bays)
+        and place != carton.place
+        and not (carton.move is some(move) and move.job.target() == place) => place
+    :skipped(number)
+      if number <= cell.last_released
+        and cell.ledger.unanswered.get(number) is some(job)
+        and job.machine() == machine
+        and job is :deliver(moved) | :stack(moved, _)
+        and moved == carton.number
+        and carton.seems_moved_by(number) => job.source()
+    else => none
   }
+}
+
+// Whether this ledger has each objection that the report raises to the cell's account.
+spec fn is_heeded(machine: Machine, report: Report, cell: Coordinator, ledger: Ledger) -> Bool {
+  every carton in cell.ledger.cartons {
+    if contradiction(machine, report, carton, cell) is some(place) {
+      has_objection(ledger, carton.number, Objection { machine, place })
+    }
+  }
+}
+
+spec fn has_objection(ledger: Ledger, number: Int, objection: Objection) -> Bool {
+  any carton in ledger.cartons { carton.number == number and carton.objections.has(objection) }
 }
 
 spec fn reaches(machine: Machine, place: Place, bays: Int) -> Bool {
@@ -236,16 +255,8 @@ pub fn Coordinator.handle(edit self, event: Event, now: MonotonicTime) {
       and every carton in old @ledger.cartons { carton.move is none and not is_doubted(carton) }
   }
 
-  // A machine that contradicts the account stops the cell, and its objection is kept.
-  claim every carton in old @ledger.cartons {
-    every objection: Objection {
-      if contradicts(event, carton, objection, old self) {
-        @ledger.stop is not none and any kept in @ledger.cartons {
-          kept.number == carton.number and kept.objections.has(objection)
-        }
-      }
-    }
-  }
+  // A report that contradicts the account puts its carton in doubt, so the cell is stopped.
+  claim if event is :report(machine, report) { is_heeded(machine, report, old self, @ledger) }
 
   // The confirmation of a move that went out is logged, even while the cell is stopped.
   claim if event is :report(machine, :done(number))
@@ -502,9 +513,32 @@ spec fn answers_no_held_move(entry: Entry, last_released: Int) -> Bool {
   if entry is :done(number) | :skipped(number) { number <= last_released } else { true }
 }
 
+// Whether a stopped cell has stayed so, or one that has just stopped has told its machines to halt.
+// This holds of several steps together if it holds of each.
+spec fn upholds_stop(before: Coordinator, after: Coordinator) -> Bool {
+  after.last_released == before.last_released
+    and before.controls.is_prefix_of(after.controls)
+    and (before.ledger.stop is none or after.ledger.stop is not none)
+    and every machine: Machine {
+      is_connected = after.links[Int(machine)].is_connected
+      is_connected == before.links[Int(machine)].is_connected
+        and if is_connected and before.ledger.stop is none and after.ledger.stop is not none {
+          after.controls.has((machine, :stop(after.last_released)))
+        }
+    }
+}
+
 // Applies the entry and has it logged, or fails with the ledger's refusal.
 fn Coordinator.record(edit self, entry: Entry) {
   proved require answers_no_held_move(entry, @last_released)
+  claim if entry is not :restarted { upholds_stop(old self, self) }
+  claim if entry is not :pressed(_) | :released(_) {
+    identical(@ledger.buttons_down, old @ledger.buttons_down)
+  }
+
+  claim every number in old @ledger.begun {
+    if entry is :stopped(_) and number <= @last_released { @ledger.begun.has(number) }
+  }
 
   was_running = @ledger.is_running()
   @ledger.apply(entry)
@@ -594,6 +628,21 @@ fn Coordinator.prompt(edit self, machine: Machine) {
 }
 
 fn Coordinator.hear(edit self, machine: Machine, report: Report) {
+  claim upholds_stop(old self, self)
+  claim is_heeded(machine, report, old self, @ledger)
+  claim if report is :busy(move) | :failed(move) and (old self).awaits(machine, move) {
+    @ledger.begun.has(move)
+  }
+
+  claim every each: Machine {
+    @ledger.buttons_down.has(each)
+      == if each == machine and report is :estop | :released {
+        report is :estop
+      } else {
+        (old @ledger.buttons_down).has(each)
+      }
+  }
+
   match report {
     :waiting(carton) => if machine is :conveyor { @hear_of_carton(carton) }
     :done(number) => if @awaits(machine, number) { @hear_done(machine, number) }
@@ -657,23 +706,32 @@ fn Coordinator.hear_busy(edit self, machine: Machine, number: Positive) {
 
 fn Coordinator.hear_failed(edit self, machine: Machine, number: Positive) {
   @note_begun(number)
+  @stop_at_fault(machine, number)
+}
+
+fn Coordinator.stop_at_fault(edit self, machine: Machine, number: Positive) {
   if @awaited_move(machine) == number and @ledger.is_running() {
     @record_own(:stopped(:fault(machine)))
   }
 }
 
 fn Coordinator.note_begun(edit self, number: Positive) {
+  claim @ledger.begun.has(number)
+
   if not @ledger.begun.has(number) { @record_own(:begun(number)) }
 }
 
 fn Coordinator.hear_skipped(edit self, machine: Machine, number: Positive) {
   proved require number <= @last_released
+  claim is_heeded(machine, :skipped(number), old self, @ledger)
+  claim upholds_stop(old self, self) and identical(@ledger.buttons_down, old @ledger.buttons_down)
 
+  was_begun = @ledger.begun.has(number)
   @point_out_if_overtaken(machine, number, "skipped")
   @doubt_if_found_moved(machine, number)
-  if @ledger.begun.has(number) {
+  if was_begun {
     @tell("{machine} reports move {number} as skipped after busy or failed, so it counts as failed")
-    return @hear_failed(machine, number)
+    return @stop_at_fault(machine, number)
   }
 
   // The cartons haven't moved and never will by that move, so the planner is free to retry the job.
@@ -688,6 +746,8 @@ fn Coordinator.hear_skipped(edit self, machine: Machine, number: Positive) {
 
 // A carton that was found at a wrap's target has left the cell.
 fn Coordinator.doubt_if_found_moved(edit self, machine: Machine, number: Positive) {
+  claim is_heeded(machine, :skipped(number), old self, @ledger)
+
   job = @ledger.unanswered[number]
   if job is :deliver(carton) | :stack(carton, _)
       and @ledger.cartons.any(each => each.number == carton and each.seems_moved_by(number)) {
@@ -697,6 +757,9 @@ fn Coordinator.doubt_if_found_moved(edit self, machine: Machine, number: Positiv
 
 // A machine may repeat its objection until the operator settles it, and it's logged only once.
 fn Coordinator.doubt(edit self, carton: Positive, objection: Objection) {
+  claim has_objection(@ledger, carton, objection)
+  claim upholds_stop(old self, self) and identical(@ledger.buttons_down, old @ledger.buttons_down)
+
   if @ledger.cartons.any(each => each.number == carton and each.objections.has(objection)) {
     return
   }
@@ -718,6 +781,8 @@ fn Coordinator.hear_stopped(edit self, machine: Machine, number: Int) {
 }
 
 fn Coordinator.hear_sensor(edit self, machine: Machine, number: Positive, place: Place) {
+  claim is_heeded(machine, :found(number, place), old self, @ledger)
+
   match @ledger.cartons.first_where(carton => carton.number == number) {
     some(carton)
       if @ledger.layout.is_in_reach(machine, place) and not carton.is_expected_at(place) =>

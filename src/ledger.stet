@@ -316,7 +316,9 @@ pub fn Ledger.apply(edit self, entry: Entry) {
 
   // A move that was begun is remembered as such until it's answered.
   claim if succeeds and entry is :begun(number) { @begun.has(number) }
-  claim every number in old @begun { @begun.has(number) or not @unanswered.has(number) }
+  claim every number in old @begun {
+    @begun.has(number) or (entry is :done(answered) | :skipped(answered) and answered == number)
+  }
 
   // A stop always takes effect, and so does the confirmation of a move that has had no answer.
   claim if entry is :stopped(_) { succeeds and @stop is not none }
@@ -475,6 +477,7 @@ pub fn Ledger.apply(edit self, entry: Entry) {
   }
 
   // A button is down from its press until its own release, whatever comes between.
+  claim if entry is not :pressed(_) | :released(_) { identical(@buttons_down, old @buttons_down) }
   claim every machine: Machine {
     @buttons_down.has(machine)
       == ((succeeds and entry == :pressed(machine))
