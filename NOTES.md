@@ -1,17 +1,12 @@
 # Notes
 
 ## Open questions
-SPEC.md is a brief. These are the readings that the owner should confirm.
-- **Is the emergency stop also wired to the machines' power?** This program assumes so. It stops
-  giving orders and tells each machine to halt, but a message over TCP is no safety circuit.
-- **Should closing the terminal be an emergency stop?** Here it usually is, as it sends two signals.
-- **When is a retry safe?** Here, only once the machine has said that it never began the move and
-  never will. Silence alone never leads to a retry.
-- **May a carton be located while its machine could still be moving?** Here, no: a report counts only
-  after the machine has confirmed the stop. So a machine that stays offline holds up the restart.
-- **Who restarts the cell?** Here, only the operator, even after an orderly shutdown.
-- **Does a confirmed wrap settle a doubt about a carton in that load?** Here, yes: the carton counts as
-  wrapped. The cell has still stopped, and the operator has been told of the confirmation that raised it.
+- **Does a `skipped` that counts as `failed` still contradict a finding at the move's target?** Here, yes,
+  each time that it's said, since a needless stop is the lesser harm.
+- **Which findings does a `skipped` contradict?** Here, one at the move's target that was accepted,
+  unless the carton has since been found at the move's source. A report that was refused doesn't count.
+- **What if `busy` or `failed` comes after that move's `skipped`?** Here it's ignored, as a `done` is. The
+  `skipped` has closed the move, and its retry has usually gone out.
 
 ## Rules that must always hold
 1. Nothing is sent to a handoff spot that is full, or that a move under way may fill.
@@ -25,6 +20,8 @@ SPEC.md is a brief. These are the readings that the owner should confirm.
 9. A move that its machine said it had begun or failed is never retried until its cartons are located.
 
 ## Other rules
+- A move is retried only once its machine has said that it never began it, or its cartons are located.
+  Silence alone never leads to a retry.
 - A stop takes effect when the worker reads it. A move that was already on the wire is followed by the stop.
 - An emergency stop during another is logged, and every machine has to confirm it anew. But a machine's
   `estop` that comes within `--timeout` of its last is then taken for the same press, unless it said
@@ -48,6 +45,8 @@ SPEC.md is a brief. These are the readings that the owner should confirm.
   stands and the operator is told.
 - A log is replayed under today's rules. So one in which an earlier version ran on past such a
   confirmation is refused, and a new log has to be begun.
+- A log that ran on past a pressed button, a contradiction or a begun move's `skipped` opens with the
+  account that it had.
 - A machine that reconnects during a stop has to confirm it again before the cell can start.
 - A `start` that's refused isn't remembered.
 - The robot finishes one load before it begins another. A part load is never wrapped, and is topped up,

@@ -77,20 +77,38 @@ Once a write has waited for `--timeout`, the worker says `the log isn't answerin
 is stopped. It says so again at once at each later stop. The wait alone doesn't stop the cell, but moves
 and all other notices wait for the log.
 
+## Limits
+| Limit | What the operator can do |
+|-|-|
+| A message over TCP is no safety circuit | Have the emergency stop wired to the machines' power too, and use that before reaching in |
+| A finding waits for the halt: a sensor's for its own machine, and the operator's for all three. So while a machine is offline and hasn't halted, the operator can't locate any carton | Get that machine connected, wait until it has confirmed the stop, and type the finding again |
+| Only the operator starts the cell, even after a release or an orderly shutdown | Type `start` once the screen says "ready to start" |
+| No order stands in for a machine's `released` | Release the button, and if that isn't heard, have the machine reconnect |
+| Closing the terminal may be an emergency stop, and leave cartons uncertain | Type `quit`, and wait for the worker to exit. Otherwise locate them in the next run |
+| A confirmed wrap settles the doubt from a late `done`, and the carton counts as wrapped | When a move is reported "after it was accounted for", look for its carton before `start`, and take it out if it was left behind |
+| The cell runs on while an idle machine is offline, and can't hear that machine's button | On seeing that a machine "is disconnected", type `estop` if anyone may need that button |
+| A damaged last line of the log is dropped even if it was once whole, and so are the last two if the newline between them is lost. That can undo a finding, a write-off, a press or a doubt | When the worker says that it dropped a line, compare `status` with the floor before `start`, and type what's missing |
+| Two cartons that have changed places between full spots can't both be located | Swap them back by hand, or first locate one at a third place that has room |
+| After one wrongly high carton number, all lower ones are refused | Write that carton off, and have the conveyor number on from above it. Or empty the cell, reset the machines and begin a new log |
+
 ## What's proved
 Of the ledger, which is the worker's account of the cell, for any entries at all:
 - No spot is over its size, counting the cartons that may be arriving and those that may not have left.
 - A move is accepted only under a new number, for a machine that has no other, and for cartons that are
   at rest at its source. They stay in that move until it's answered or they're located, and once it's
-  confirmed they're at its target. Only a full load is wrapped.
+  confirmed they're at its target, except a contradicted carton in a wrap. Only a full load is wrapped.
 - A carton at rest stays where it is until it's moved or located, and none is listed twice. Those that
   arrived equal those in the cell, wrapped and written off, and each that leaves is counted as what it is.
 - A finding is accepted only in a stopped cell: from the operator once every machine has halted, or from
-  a halted machine's sensor at either end of its own unconfirmed move. It puts that carton there, and
-  changes no other. The ledger refuses such a finding only if other cartons leave no room there.
+  a halted machine's sensor at either end of its own unconfirmed move, if the carton isn't contradicted.
+  It puts that carton there, and changes no other. The ledger refuses such a finding only if other
+  cartons leave no room there.
 - If a carton is found unmoved and that move is then confirmed, the cell stops and the carton is
   uncertain until it's located, written off or confirmed as wrapped. That leaves out a carton that was
   found elsewhere, or left the cell, before the confirmation came.
+- The cell is never running while a button is down or a carton is in doubt. A button stays down until
+  its own release, and a contradicted carton stays in the cell and in doubt until the operator locates it
+  or writes it off. A move that was begun is remembered as such until it's answered.
 
 Of the coordinator, which decides what to send, for any events in any order:
 - An emergency stop or a failed log always stops the cell. No move is given out while it's stopped or
@@ -98,12 +116,16 @@ Of the coordinator, which decides what to send, for any events in any order:
 - When an emergency stop or any other message stops a running cell, a `stop` is given out for every
   connected machine, without waiting for the disk.
 - Only the operator's `start` ends a stop, and never while a carton is uncertain.
+- A machine's button counts as down from its `estop` until its own `released`, and at no other time.
+- A sensor's report puts a carton in doubt just when it contradicts the account as described above. A
+  `skipped` does so just when the ledger has the carton as found moved by that move.
 - Each move that's given out is one that the ledger accepted and still has open, and was in a batch that
   has been saved. Its number is above all that went out before and all in the replayed log, so it's given
   out only once.
-- A move is recorded as skipped only if its own machine said so or it never went out, so silence alone
-  never leads to a retry. A confirmation, a halt or a finding is recorded only on the word of the machine
-  or the operator that it's credited to.
+- A `busy` or `failed` marks its machine's unanswered move as begun. A move is recorded as skipped only if
+  it never went out, or its own machine said so and it isn't marked, so silence alone never leads to a
+  retry. A confirmation, a halt or a finding is recorded only on the word of the machine or the operator
+  that it's credited to.
 - The first answer to a move that went out, if it's `done`, is queued for the log, however late it is.
 - Every entry that the ledger accepts is queued, and the next batch takes the whole queue. So each gets
   into a batch once and in order, as long as the disk answers. The coordinator doesn't finish with one
@@ -127,6 +149,10 @@ Only tested:
 - That the machines are told to halt after a timeout, in a shutdown, and at a second emergency stop.
 - That each carton that's announced gets into the ledger, and that a machine which has heard of later
   moves than the log keeps the cell from starting.
+- That buttons, doubts and begun moves get from the log into the next run, and that older logs open with
+  the same account. What a crash catches before it's logged is lost, and hasn't been shown.
+- Which findings make a carton count as found moved, and that a begun move's `skipped` stops the cell.
+- That a hung disk holds up no stop, and what the screen says meanwhile.
 - The wording and parsing of messages, which connection a line goes down, the timeouts, the limit on
   retries, the stop at a failed move, and the rest of a shutdown.
 - The ledger's match with the real cartons, which needs machines that keep to the messages above and an
@@ -134,4 +160,5 @@ Only tested:
 
 src/shift.tests plays whole shifts against a model of the physical cell, with lost and late messages,
 jams, reboots and crashes. src/floor.tests runs the real `main` against that model with disk faults and
-power cuts, and test/ runs the built program, with a machine that floods it too.
+power cuts. src/story.tests is a model of the rules for one carton, of which anyone may say anything, and
+the coordinator is compared with it. test/ runs the built program, with a machine that floods it too.

@@ -20,7 +20,8 @@ All are fixed, and the commits have their causes.
 | `--log` is a link to a file that doesn't exist yet | Create the log | Made an empty file, and refused it from then on |
 
 ### For the owner to decide
-Each of these was tried, and is left as it was. NOTES.md has the present rules.
+Each of these was tried. The owner has since had 1, 2, 4 and 7 mended, though a report about a carton
+that has left is still only shown. The others stay, as README.md's limits.
 1. **`start` runs the cell while a machine's button is down,** if that machine said `estop` only once.
    The alternative is a new message for the release, which every machine would have to send.
 2. **A contradiction doesn't always hold up the restart.** The robot said `done`, and then its sensor
