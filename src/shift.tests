@@ -26,7 +26,7 @@ type Shift {
   saving: List<Entry> = [],
   announced: Int = 0,  // the highest carton that the worker has heard of on this connection
   is_frozen: Bool = true,  // from an emergency stop until the operator next types start
-  heard_down: Set<Machine> = Set(),  // the buttons that this run has last heard to be down
+  heard_down: Set<Machine> = Set(),  // the buttons that the worker knows to be down
 }
 
 fn replay(log: [Entry]) -> Ledger {
@@ -184,6 +184,14 @@ fn Shift.suffer(edit self, mishap: Mishap, machine: Machine, luck: Int) {
       for each in Machine.all { @cut(each) }
       batch = replace(edit @saving, [])
       if luck % 2 == 0 { @log += batch }
+
+      // The next run can only know of the presses and releases that reached the log.
+      @heard_down = Set()
+      for entry in @log {
+        if entry is :pressed(each) { @heard_down.add(each) }
+        if entry is :released(each) { @heard_down.swap_remove(each) }
+      }
+
       @cell = Coordinator.new(replay(@log), layout, patience, @now)
       @is_frozen = true
     }
