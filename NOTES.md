@@ -1,12 +1,14 @@
 # Notes
 
 ## Open questions
-- **Does a `skipped` that counts as `failed` still contradict a finding at the move's target?** Here, yes,
-  each time that it's said, since a needless stop is the lesser harm.
-- **Which findings does a `skipped` contradict?** Here, one at the move's target that was accepted,
-  unless the carton has since been found at the move's source. A report that was refused doesn't count.
-- **What if `busy` or `failed` comes after that move's `skipped`?** Here it's ignored, as a `done` is. The
-  `skipped` has closed the move, and its retry has usually gone out.
+- **When "may" a bay have another lot's carton?** Here, when the account has one there or on its way
+  there, a machine has contradicted the account and put it there, or a move there was confirmed after it
+  was found unmoved. But a carton that's itself in doubt can always be found where the account has it.
+  Otherwise two doubts could each block the finding that settles the other.
+- **What does `lots` show while `--load-size` is below a lot's L?** Here, L as it was given, since it holds
+  again in a run with a larger `--load-size`.
+- **Does a waiting `newlot` take effect if its carton joins during a shutdown?** Here, yes. Otherwise the
+  next product's first carton would be in the wrong lot for good.
 
 ## Rules that must always hold
 1. Nothing is sent to a handoff spot that is full, or that a move under way may fill.
@@ -18,6 +20,10 @@
 7. No move goes out while a machine's button is known to be down.
 8. The cell never runs while a carton is in doubt, and no crash or restart clears a doubt that was shown.
 9. A move that its machine said it had begun or failed is never retried until its cartons are located.
+10. No pallet ever holds cartons of two lots, or more than its lot's load, however the moves under way end.
+11. Nothing is stacked on a pallet that may be being wrapped, and none is wrapped while a carton may be
+    arriving on it.
+12. Each lot's cartons are all counted, and the lots add up to the cell's totals, even after a power cut.
 
 ## Other rules
 - A move is retried only once its machine has said that it never began it, or its cartons are located.
@@ -38,19 +44,30 @@
   If one should still be resting there, the operator is told.
 - A contradiction in a stopped cell needs no new halt, and one that's repeated before it's settled isn't
   shown again. One that puts a carton at the gate keeps the next out of the account until it's settled.
-- A carton can't be located at a spot that has no room for it, and a write-off can't be undone.
+- A carton can't be located at a spot that has no room for it, or at a bay that has or may have another
+  lot's carton. A bay has room for no more than the carton's lot's load. A write-off can't be undone.
 - If a move is confirmed after its carton was found unmoved, that carton is uncertain again and the cell
   stops, even if the move has been retried since. It stays uncertain until it's located, written off or
   confirmed as wrapped. If by then the carton was found elsewhere or has left the cell, the account
   stands and the operator is told.
+- A `skipped` contradicts an accepted finding at the move's target, unless the carton has since been found
+  at the move's source. A report that was refused doesn't count. One that counts as `failed` contradicts
+  it too, each time that it's said.
+- A `busy`, `failed` or `done` that comes after that move's `skipped` is ignored.
 - A log is replayed under today's rules. So one in which an earlier version ran on past such a
   confirmation is refused, and a new log has to be begun.
 - A log that ran on past a pressed button, a contradiction or a begun move's `skipped` opens with the
-  account that it had.
+  account that it had. One from before there were lots opens with all its cartons in lot 1.
 - A machine that reconnects during a stop has to confirm it again before the cell can start.
 - A `start` that's refused isn't remembered.
-- The robot finishes one load before it begins another. A part load is never wrapped, and is topped up,
-  even in a later run.
+- A carton belongs for good to the lot that's open when it joins the account. One that's announced but
+  still kept out of the account hasn't joined. Only `newlot` ends a lot, and never one that's had no carton.
+- The robot tops up the oldest load of its carton's lot that has room and isn't being wrapped, even in a
+  later run. Otherwise it uses the lowest empty bay, or waits.
+- A part load is wrapped once its lot has ended and has no carton that may be at the gate or the pick spot.
+  It's wrapped earlier only if the idle robot has no bay, and no load is ready or being wrapped.
+- A finished lot's line is shown unasked only by the run in which it finished. So a crash just then can
+  lose it, and `lots` still has it.
 - The sizes may change between runs, if the cartons in the cell still fit.
 - A machine that has heard of a later move than the log has keeps the cell from starting. So to begin a
   new log, empty the cell and reset the machines.
