@@ -48,7 +48,8 @@ pub fn Notifier.new() -> Notifier { Notifier {} }
 pub fn Notifier.show(edit self, notices: [Text]) {
   for notice in notices {
     gap = if @dropped > 0 { "({@dropped} lines weren't shown)\n" } else { "" }
-    @dropped = if queue.try_put(screen, "{gap}{notice}\n") { 0 } else { @dropped + 1 }
+    is_queued = queue.try_put(screen, "{gap}{notice}\n")
+    @dropped = if is_queued { 0 } else { @dropped + notice.count("\n") + 1 }
   }
 }
 

@@ -13,6 +13,15 @@ test "notices that don't fit are counted, and the gap is shown once" {
   expect queue.drain(screen) == ["f\n"]
 }
 
+test "a notice of several lines is shown whole, or else each line is counted" {
+  var notifier = Notifier.new()
+  notifier.show(["a\nb", "c\nd"])
+  expect queue.drain(screen) == ["a\nb\n"]
+
+  notifier.show(["e"])
+  expect queue.drain(screen) == ["(2 lines weren't shown)\ne\n"]
+}
+
 test "however the notices are grouped, the backlog holds only as many as its limit" (
   rounds: List<u8>,
 ) with Screen = queue.Queue<Text>.new(100) {

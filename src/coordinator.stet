@@ -799,6 +799,7 @@ fn Coordinator.obey(edit self, order: Order) {
     :estop => @record_own(:stopped(:emergency))
     :start => @start()
     :status => @tell_status()
+    :lots => @tell(status.lots_report(@ledger.lots))
     :locate(subject, place) => @locate_subject(subject, place)
     :quit => @shut_down()
   }

@@ -779,3 +779,10 @@ test "however long the disk takes, the screen tells of a long wait once, and of 
     }
   }
 }
+
+test "a lot counts its cartons, however they leave" {
+  var bench = all_uncertain()
+  _ = bench.play(["found carton 1 at out", "wrapper > done 7", "writeoff carton 3"])
+  expect bench.play(["lots"])
+    == ["lot 1 (open): 4 arrived: 1 in the cell, 2 wrapped, 1 written off"]
+}

@@ -2,6 +2,7 @@
 // that would break a rule. So the running worker and a replay of its log always agree.
 import json { Json }
 import ./cell { Job, Layout, Machine, Move, Place, Positive }
+import ./lots { Lots }
 
 // Older logs have to replay as they did, so a new rule takes a new kind of entry.
 pub type Entry =
@@ -58,6 +59,7 @@ pub table Refusal | message: Str {
 
 pub data Carton {
   number: Positive,
+  lot: Positive,
   place: Place,                  // where it was last known to be
   move: Move? = none,            // the unconfirmed move that may have taken it from there
   missed_moves: List<Int> = [],  // those that it was found not to have made
@@ -114,6 +116,7 @@ pub type Ledger {
   pub readonly arrived: Int = 0,
   pub readonly wrapped: Int = 0,
   pub readonly written_off: Int = 0,
+  pub readonly lots: Lots = Lots.new(),
 
   // Every entry that it has accepted, in order.
   pub readonly history: ProofOnly<List<Entry>> = proof_only([]),
@@ -533,7 +536,8 @@ fn Ledger.admit(edit self, number: Positive) {
   if number <= @last_carton { fail Refusal.old_carton }
   if not @has_room(:gate) { fail Refusal.no_room }
 
-  @cartons.push(Carton { number, place: :gate })
+  lot = @lots.admit()
+  @cartons.push(Carton { number, lot, place: :gate })
   @last_carton = number
   @arrived += 1
 }
@@ -569,13 +573,13 @@ fn Ledger.finish(edit self, number: Positive) {
   // Going on could move a carton twice, if the machine is right and the witness was wrong.
   if @is_running() and @cartons.any(carton => carton.has_missed(number)) { @halt(:dispute) }
 
-  @wrapped += confirm_move(edit @cartons, number)
+  @wrapped += confirm_move(edit @cartons, edit @lots, number)
   @unanswered.swap_remove(number)
   @begun.swap_remove(number)
 }
 
 // Returns how many of the cartons have left the cell by this move.
-fn confirm_move(edit cartons: List<Carton>, number: Int) -> Int {
+fn confirm_move(edit cartons: List<Carton>, edit lots: Lots, number: Int) -> Int {
   claim every place: Place {
     cartons.count(carton => carton.occupies(place))
       <= (old cartons).count(carton => carton.occupies(place))
@@ -590,6 +594,10 @@ fn confirm_move(edit cartons: List<Carton>, number: Int) -> Int {
   }
 
   prove identical(cartons, confirmed)
+  for carton in cartons {
+    if carton.place.is_outside() { lots.count_leaving(carton.lot, :out) }
+  }
+
   size_before = cartons.size
   cartons.retain(carton => not carton.place.is_outside())
   size_before - cartons.size
@@ -646,7 +654,8 @@ fn Ledger.locate(edit self, number: Positive, place: Place, witness: Witness) {
   }
 
   if place.is_outside() {
-    _ = @cartons.remove(at)
+    carton = @cartons.remove(at)
+    @lots.count_leaving(carton.lot, place)
     if place is :out { @wrapped += 1 } else { @written_off += 1 }
   } else {
     if not @cartons[at].occupies(place) and not @has_room(place) { fail Refusal.no_room }
@@ -657,11 +666,13 @@ fn Ledger.locate(edit self, number: Positive, place: Place, witness: Witness) {
 fn Carton.found_at(self, place: Place) -> Carton {
   var overtaken = @overtaken.map(each => each.after_finding(place))
   if @move is some(move) { overtaken.push(Overtaken { move }.after_finding(place)) }
-  if place != @place { return Carton { number: @number, place, overtaken } }
+  if place != @place {
+    return Carton { number: @number, lot: @lot, place, overtaken }
+  }
 
   var missed_moves = copy @missed_moves
   if @move is some(move) { missed_moves.push(move.number) }
-  Carton { number: @number, place, missed_moves, overtaken }
+  Carton { number: @number, lot: @lot, place, missed_moves, overtaken }
 }
 
 fn Overtaken.after_finding(self, place: Place) -> Overtaken {

@@ -37,7 +37,7 @@ test "cartons go from the gate to a wrapped load" {
   for carton in 1..=2 { ledger.bring_to_bay(carton, 1) }
   ledger.bring_to_bay(3, 2)
   ledger.perform(:wrap(1))
-  expect ledger.cartons == [Carton { number: 3, place: :bay(2) }]
+  expect ledger.cartons == [Carton { number: 3, lot: 1, place: :bay(2) }]
   expect ledger.arrived == 3 and ledger.wrapped == 2
 }
 

@@ -46,12 +46,12 @@ pub fn parse_report(line: Str) -> Report? {
 }
 
 // From the operator to the worker. Writing off is locating at `:written_off`.
-pub type Order = start | estop | status | quit | locate(Subject, Place)
+pub type Order = start | estop | status | lots | quit | locate(Subject, Place)
 
 // A load is the uncertain cartons that were last known to be in that bay.
 pub type Subject = carton(Positive) | load(bay: Positive)
 
-pub const orders_help = "the orders are start, estop, status, quit, found WHAT at PLACE and writeoff WHAT. WHAT is carton N or load BAY, and PLACE is gate, pick, bay N or out"
+pub const orders_help = "the orders are start, estop, status, lots, quit, found WHAT at PLACE and writeoff WHAT. WHAT is carton N or load BAY, and PLACE is gate, pick, bay N or out"
 
 pub fn parse_order(line: Str) -> Order? {
   lowered = line.lower_ascii()
@@ -60,6 +60,7 @@ pub fn parse_order(line: Str) -> Order? {
     ["estop", ..] => :estop  // Nothing that's typed after it should keep the cell running.
     ["start"] => :start
     ["status"] => :status
+    ["lots"] => :lots
     ["quit"] => :quit
     ["found", kind, number, "at", ..] =>
       :locate(try parse_subject(kind, number), try parse_place(words[4..]))

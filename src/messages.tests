@@ -30,6 +30,7 @@ test "the operator's orders" {
   expect parse_order(each("estop", " ESTOP ", "estop now")) == :estop
   expect parse_order("start") == :start
   expect parse_order("status") == :status
+  expect parse_order("lots") == :lots
   expect parse_order("quit") == :quit
   expect parse_order("found carton 5 at gate") == :locate(:carton(5), :gate)
   expect parse_order("found load 2 at out") == :locate(:load(2), :out)

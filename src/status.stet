@@ -1,6 +1,7 @@
 // Describes the cell to its operator.
-import ./cell { Machine, Place }
+import ./cell { Machine, Place, Positive }
 import ./ledger { Carton, Cause, Ledger, Objection, Witness }
+import ./lots { Lots }
 
 // Says whether the cell is running, and if it isn't, what the restart is waiting for.
 pub fn headline(ledger: Ledger) -> Text {
@@ -40,8 +41,21 @@ pub fn report(ledger: Ledger) -> List<Text> {
 }
 
 pub fn totals(ledger: Ledger) -> Text {
-  gone = "{ledger.wrapped} wrapped, {ledger.written_off} written off"
-  "{ledger.arrived} arrived: {ledger.cartons.size} in the cell, {gone}"
+  counts(ledger.arrived, ledger.cartons.size, ledger.wrapped, ledger.written_off)
+}
+
+fn counts(arrived: Int, in_cell: Int, wrapped: Int, written_off: Int) -> Text {
+  "{arrived} arrived: {in_cell} in the cell, {wrapped} wrapped, {written_off} written off"
+}
+
+// This is a single notice, since a long log may have more lots than the screen's backlog holds.
+pub fn lots_report(lots: Lots) -> Text {
+  List.filled_by(lots.all.size, at => lot_line(lots, at + 1)).join("\n")
+}
+
+fn lot_line(lots: Lots, number: Positive) -> Text {
+  lot = lots.get(number)
+  "lot {number} (open): {counts(lot.arrived, lot.in_cell(), lot.wrapped, lot.written_off)}"
 }
 
 pub fn finding(carton: Int, place: Place, witness: Witness) -> Text {
