@@ -124,7 +124,7 @@ spec fn has_grounds(entry: Entry, event: Event, cell: Coordinator) -> Bool {
         and contradiction(machine, report, carton, cell) == objection.place
     }
     :stopped(_) => true
-    :opened(_) | :arrived(_) | :sent(_) => false
+    :opened(_) | :arrived(_) | :sent(_) | :new_lot(_) => false
   }
 }
 

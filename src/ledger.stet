@@ -2,7 +2,7 @@
 // that would break a rule. So the running worker and a replay of its log always agree.
 import json { Json }
 import ./cell { Job, Layout, Machine, Move, Place, Positive }
-import ./lots { Lots }
+import ./lots { LotChange, Lots }
 
 // Older logs have to replay as they did, so a new rule takes a new kind of entry.
 pub type Entry =
@@ -19,6 +19,7 @@ pub type Entry =
   | released(Machine)
   | contradicted(carton: Positive, objection: Objection)
   | begun(move: Positive)  // Its machine has said that it's busy with it, or has failed it.
+  | new_lot(LotChange)
 
 pub Entry is Json
 
@@ -55,6 +56,8 @@ pub table Refusal | message: Str {
   uncertain       | "some cartons have an uncertain location"
   button_down     | "a machine's button is down"
   needs_operator  | "only the operator can settle a contradiction"
+  carton_passed   | "a later carton has already arrived"
+  wrong_load      | "the load has to be from 1 to --load-size"
 }
 
 pub data Carton {
@@ -195,7 +198,7 @@ spec fn concerns(entry: Entry, carton: Carton) -> Bool {
     :skipped(number) => carton.move is some(move) and move.number == number
     :located(number, _, _) | :contradicted(number, _) => number == carton.number
     :opened(_) | :arrived(_) | :stopped(_) | :halted(_) | :restarted => false
-    :pressed(_) | :released(_) | :begun(_) => false
+    :pressed(_) | :released(_) | :begun(_) | :new_lot(_) => false
   }
 }
 
@@ -514,6 +517,7 @@ pub fn Ledger.apply(edit self, entry: Entry) {
       if not @unanswered.has(number) { fail Refusal.no_such_move }
       @begun.add(number)
     }
+    :new_lot(change) => @change_lot(change)
   }
 
   @history = proof_only(@history + [entry])
@@ -536,10 +540,19 @@ fn Ledger.admit(edit self, number: Positive) {
   if number <= @last_carton { fail Refusal.old_carton }
   if not @has_room(:gate) { fail Refusal.no_room }
 
-  lot = @lots.admit()
+  lot = @lots.admit(number)
   @cartons.push(Carton { number, lot, place: :gate })
   @last_carton = number
   @arrived += 1
+}
+
+fn Ledger.change_lot(edit self, change: LotChange) {
+  if change.after_carton is some(carton) and carton < @last_carton { fail Refusal.carton_passed }
+  if change.load_size is some(size) and not (1 <= size <= @layout.load_size) {
+    fail Refusal.wrong_load
+  }
+
+  @lots.change(change, @last_carton)
 }
 
 fn Ledger.send(edit self, move: Move) {

@@ -250,3 +250,56 @@ test "the sizes can change between runs, if every carton still fits" {
   ledger.apply(:opened(Layout { ..small, load_size: 3 }))
   expect ledger.layout.load_size == 3 and ledger.stop == :startup
 }
+
+fn Ledger.new_lot(edit self, after_carton: Positive? = none, load_size: Int? = none) {
+  @apply(:new_lot(LotChange { after_carton, load_size }))
+}
+
+fn Ledger.lot_numbers(self) -> List<Int> { @cartons.map(carton => Int(carton.lot)) }
+
+test "a carton belongs to the lot that was open when it arrived" {
+  var ledger = running()
+  ledger.apply(:arrived(1))
+  ledger.new_lot(each(none, Positive.of(1)))
+  ledger.perform(:deliver(1))
+  ledger.apply(:arrived(2))
+  expect ledger.lot_numbers() == [1, 2]
+}
+
+test "a lot that has had no carton keeps its number, and takes the latest load size" {
+  var ledger = running()
+  ledger.new_lot(load_size: 1)
+  expect ledger.lots.all.map(lot => lot.load_size) == [1]
+
+  ledger.new_lot()
+  expect ledger.lots.all.map(lot => lot.load_size) == [none]
+}
+
+test "a waiting change is made just after its carton, or just before a higher one" {
+  (second, lots, open) = each((2, [1, 1], 1), (3, [1, 1], 2), (4, [1, 2], 2))
+  var ledger = running()
+  ledger.new_lot(after_carton: 3)
+  for carton in [1, second] { ledger.bring_to_pick(carton) }
+  expect ledger.lot_numbers() == lots and ledger.lots.open_number() == open
+}
+
+test "a waiting change leaves no empty lot behind if the first carton is a higher one" {
+  var ledger = running()
+  ledger.new_lot(after_carton: 3, load_size: 1)
+  ledger.apply(:arrived(4))
+  expect ledger.lot_numbers() == [1] and ledger.lots.get(1).load_size == 1
+  expect ledger.lots.waiting is none
+}
+
+test "only an accepted change replaces one that's waiting" {
+  var ledger = running()
+  ledger.bring_to_pick(5)
+  ledger.new_lot(after_carton: 6)
+  expect ledger.new_lot(after_carton: 4) fails :carton_passed
+  expect ledger.new_lot(load_size: each(0, 3)) fails :wrong_load
+  expect ledger.lots.waiting == LotChange { after_carton: 6 }
+
+  ledger.new_lot()
+  ledger.bring_to_pick(6)
+  expect ledger.lot_numbers() == [1, 2] and ledger.lots.open_number() == 2
+}

@@ -1,11 +1,25 @@
 // The lots, and what has become of their cartons. They are numbered from 1, and the last is open.
+import json { Json }
 import ./cell { Place, Positive }
 
-pub data Lot { arrived: Int = 0, wrapped: Int = 0, written_off: Int = 0 }
+// What the operator asks for with `newlot`.
+pub data LotChange { after_carton: Positive? = none, load_size: Int? = none }
+
+pub LotChange is Json
+
+pub data Lot {
+  load_size: Int? = none,  // as the operator gave it
+  arrived: Int = 0,
+  wrapped: Int = 0,
+  written_off: Int = 0,
+}
 
 pub fn Lot.in_cell(self) -> Int { @arrived - @wrapped - @written_off }
 
-pub type Lots { pub readonly all: List<Lot> = [Lot {}] }
+pub type Lots {
+  pub readonly all: List<Lot> = [Lot {}],
+  pub readonly waiting: LotChange? = none,  // for its carton to join the account
+}
   claim not @all.is_empty()
 
 pub fn Lots.new() -> Lots { Lots {} }
@@ -14,11 +28,42 @@ pub fn Lots.open_number(self) -> Positive { @all.size }
 
 pub fn Lots.get(self, number: Positive) -> Lot { @all[number - 1] }
 
+pub fn Lots.has_ended(self, number: Positive) -> Bool { number < @open_number() }
+
+pub fn Lots.is_finished(self, number: Positive) -> Bool {
+  @has_ended(number) and @get(number).in_cell() == 0
+}
+
+// Makes the change now, unless its carton is still to come.
+pub fn Lots.change(edit self, change: LotChange, last_carton: Int) {
+  if change.after_carton is some(carton) and carton > last_carton {
+    @waiting = change
+  } else {
+    @open_next(change)
+  }
+}
+
 // Counts a carton that's joining the account, and returns the number of its lot.
-pub fn Lots.admit(edit self) -> Positive {
+pub fn Lots.admit(edit self, carton: Positive) -> Positive {
+  if @waiting is some(change) and change.after_carton is some(last) and last < carton {
+    @open_next(change)
+  }
+
   number = @open_number()
   @all[number - 1].arrived += 1
+  if @waiting is some(change) and change.after_carton == carton { @open_next(change) }
   number
+}
+
+fn Lots.open_next(edit self, change: LotChange) {
+  open = @open_number()
+  if @get(open).arrived == 0 {
+    @all[open - 1].load_size = change.load_size
+  } else {
+    @all.push(Lot { load_size: change.load_size })
+  }
+
+  @waiting = none
 }
 
 // Counts a carton of this lot that has left the cell for this place.

@@ -55,7 +55,15 @@ pub fn lots_report(lots: Lots) -> Text {
 
 fn lot_line(lots: Lots, number: Positive) -> Text {
   lot = lots.get(number)
-  "lot {number} (open): {counts(lot.arrived, lot.in_cell(), lot.wrapped, lot.written_off)}"
+  load: Text = if lot.load_size is some(size) { ", loads of {size}" } else { "" }
+  cartons = counts(lot.arrived, lot.in_cell(), lot.wrapped, lot.written_off)
+  "lot {number} ({lot_state(lots, number)}{load}): {cartons}"
+}
+
+fn lot_state(lots: Lots, number: Positive) -> Text {
+  if lots.is_finished(number) { return "finished" }
+  if lots.has_ended(number) { return "ended" }
+  if lots.waiting?.after_carton is some(carton) { "ends after carton {carton}" } else { "open" }
 }
 
 pub fn finding(carton: Int, place: Place, witness: Witness) -> Text {
