@@ -3,8 +3,8 @@
 ## Open questions
 - **When "may" a bay have another lot's carton?** Here, when the account has one there or on its way
   there, a machine has contradicted the account and put it there, or a move there was confirmed after it
-  was found unmoved. But a carton that's itself in doubt can always be found where the account has it.
-  Otherwise two doubts could each block the finding that settles the other.
+  was found unmoved. But a carton that's itself in doubt can always be found where the account has it
+  or is taking it. Otherwise two doubts could each block the finding that settles the other.
 - **What does `lots` show while `--load-size` is below a lot's L?** Here, L as it was given, since it holds
   again in a run with a larger `--load-size`.
 - **Does a waiting `newlot` take effect if its carton joins during a shutdown?** Here, yes. Otherwise the

@@ -58,6 +58,7 @@ pub table Refusal | message: Str {
   needs_operator  | "only the operator can settle a contradiction"
   carton_passed   | "a later carton has already arrived"
   wrong_load      | "the load has to be from 1 to --load-size"
+  other_lot       | "that bay has, or may have, a carton of another lot"
 }
 
 pub data Carton {
@@ -94,9 +95,20 @@ pub fn Carton.is_expected_at(self, place: Place) -> Bool {
   place == @place or (@move is some(move) and place == move.job.target())
 }
 
+// This goes beyond the account, to wherever a machine's word puts a carton that's in doubt.
+fn Carton.may_be_at(self, place: Place) -> Bool {
+  @occupies(place)
+    or @objections.any(each => each.place == place)
+    or (@is_disputed and @overtaken.any(each => {
+      @missed_moves.has(each.move.number) and each.move.job.target() == place
+    }))
+}
+
 pub fn Carton.rests_at(self, place: Place) -> Bool { @place == place and @move is none }
 
-pub fn Carton.is_uncertain(self) -> Bool { @move is not none or @is_disputed or @is_contradicted() }
+pub fn Carton.is_uncertain(self) -> Bool { @move is not none or @is_in_doubt() }
+
+fn Carton.is_in_doubt(self) -> Bool { @is_disputed or @is_contradicted() }
 
 pub fn Carton.is_contradicted(self) -> Bool { not @objections.is_empty() }
 
@@ -245,8 +257,35 @@ pub fn Ledger.has_room(self, place: Place) -> Bool {
   @cartons.count(carton => carton.occupies(place)) < @layout.capacity(place)
 }
 
+// Returns how many of this lot's cartons make a full load.
+fn Ledger.load_size(self, lot: Positive) -> Int {
+  if @lots.get(lot).load_size is some(size) {
+    min(size, @layout.load_size)
+  } else {
+    @layout.load_size
+  }
+}
+
+fn Ledger.has_room_for(self, lot: Positive, place: Place) -> Bool {
+  capacity = @layout.capacity(place)
+  limit = if place is :bay(_) { min(capacity, @load_size(lot)) } else { capacity }
+  @cartons.count(carton => carton.occupies(place)) < limit
+}
+
+// Lots may mix anywhere but on a pallet.
+fn Ledger.would_mix_lots(self, lot: Positive, place: Place) -> Bool {
+  place is :bay(_) and @cartons.any(carton => carton.lot != lot and carton.may_be_at(place))
+}
+
+// Returns why a carton of this lot can't be sent to this place, or none if it can.
+pub fn Ledger.obstacle(self, lot: Positive, place: Place) -> Refusal? {
+  if @would_mix_lots(lot, place) { return :other_lot }
+  if @has_room_for(lot, place) { none } else { :no_room }
+}
+
 pub fn Ledger.has_full_load(self, bay: Positive) -> Bool {
-  @cartons.count(carton => carton.rests_at(:bay(bay))) == @layout.load_size
+  first = @cartons.first_where(carton => carton.rests_at(:bay(bay))) else return false
+  @cartons.count(carton => carton.rests_at(:bay(bay))) == @load_size(first.lot)
 }
 
 // Returns the move that this machine has cartons in, if there is one.
@@ -565,7 +604,7 @@ fn Ledger.send(edit self, move: Move) {
     :deliver(number) | :stack(number, _) => {
       at = @cartons.find_where(carton => carton.number == number and carton.rests_at(job.source()))
         else fail Refusal.not_ready
-      if not @has_room(job.target()) { fail Refusal.no_room }
+      if @obstacle(@cartons[at].lot, job.target()) is some(refusal) { fail refusal }
       @cartons[at].move = move
     }
     :wrap(bay) => {
@@ -671,8 +710,16 @@ fn Ledger.locate(edit self, number: Positive, place: Place, witness: Witness) {
     @lots.count_leaving(carton.lot, place)
     if place is :out { @wrapped += 1 } else { @written_off += 1 }
   } else {
-    if not @cartons[at].occupies(place) and not @has_room(place) { fail Refusal.no_room }
-    @cartons[at] = @cartons[at].found_at(place)
+    carton = @cartons[at]
+    is_expected = carton.occupies(place)
+
+    // Without the exception, two doubts could each block the finding that settles the other.
+    if @would_mix_lots(carton.lot, place) and not (is_expected and carton.is_in_doubt()) {
+      fail Refusal.other_lot
+    }
+
+    if not is_expected and not @has_room_for(carton.lot, place) { fail Refusal.no_room }
+    @cartons[at] = carton.found_at(place)
   }
 }
 

@@ -303,3 +303,79 @@ test "only an accepted change replaces one that's waiting" {
   ledger.bring_to_pick(6)
   expect ledger.lot_numbers() == [1, 2] and ledger.lots.open_number() == 2
 }
+
+// Carton 1, of lot 1, is in bay 1. Carton 2, of lot 2, is at the pick spot.
+fn two_lots() -> Ledger {
+  var ledger = running()
+  ledger.bring_to_bay(1, 1)
+  ledger.new_lot()
+  ledger.bring_to_pick(2)
+  ledger
+}
+
+fn Ledger.stop_all(edit self) {
+  @apply(:stopped(:emergency))
+  @halt_all()
+}
+
+fn Ledger.find(edit self, carton: Positive, place: Place) {
+  @apply(:located(carton, place, :operator))
+}
+
+test "a carton is neither stacked nor found in a bay that has another lot's" {
+  var ledger = two_lots()
+  expect ledger.begin(:stack(2, 1)) fails :other_lot
+
+  ledger.stop_all()
+  expect ledger.find(2, :bay(1)) fails :other_lot
+  ledger.find(1, :pick)
+  ledger.find(2, :bay(1))
+}
+
+type Rumor = under_way | seen_by_sensor | confirmed_late
+
+test "a carton isn't found in a bay that may have another lot's, until that one is located" {
+  var ledger = two_lots()
+  rumor = each(Rumor.all)
+  if rumor is not :seen_by_sensor { _ = ledger.begin(:stack(2, 2)) }
+  ledger.stop_all()
+  match rumor {
+    :under_way => {}
+    :seen_by_sensor => ledger.apply(:contradicted(2, Objection { machine: :robot, place: :bay(2) }))
+    :confirmed_late => {
+      ledger.find(2, :pick)
+      ledger.apply(:done(4))
+    }
+  }
+
+  expect ledger.find(1, :bay(2)) fails :other_lot
+  ledger.find(2, :pick)
+  ledger.find(1, :bay(2))
+}
+
+test "two cartons that a sensor has in each other's bays can still be found where they were" {
+  var ledger = two_lots()
+  ledger.perform(:stack(2, 2))
+  ledger.stop_all()
+  for carton in 1..=2 {
+    ledger.apply(:contradicted(carton, Objection { machine: :robot, place: :bay(3 - carton) }))
+  }
+
+  for carton in each([1, 2], [2, 1]) { ledger.find(carton, :bay(carton)) }
+  expect ledger.uncertain_numbers() == []
+}
+
+test "a bay holds no more of a lot than its load, or than a later run's load size" {
+  (given, load_size) = each((1, 2), (2, 1))
+  var ledger = running()
+  ledger.new_lot(load_size: given)
+  ledger.bring_to_bay(1, 1)
+  ledger.bring_to_pick(2)
+  ledger.apply(:opened(Layout { ..small, load_size }))
+  ledger.halt_all()
+  expect ledger.find(2, :bay(1)) fails :no_room
+
+  ledger.apply(:restarted)
+  expect ledger.begin(:stack(2, 1)) fails :no_room
+  ledger.perform(:wrap(1))
+}

@@ -12,7 +12,7 @@ pub fn next_job(ledger: Ledger, machine: Machine) -> Job? {
     }
     :robot => {
       carton = try ledger.cartons.first_where(each => each.rests_at(:pick))
-      :stack(carton.number, try bay_to_fill(ledger))
+      :stack(carton.number, try bay_to_fill(ledger, carton.lot))
     }
     :wrapper => :wrap(try bays_in_use(ledger).first_where(bay => ledger.has_full_load(bay)))
   }
@@ -29,13 +29,13 @@ fn bays_in_use(ledger: Ledger) -> List<Positive> {
 }
 
 // The robot finishes a load before it begins another.
-fn bay_to_fill(ledger: Ledger) -> Positive? {
+fn bay_to_fill(ledger: Ledger, lot: Positive) -> Positive? {
   for bay in bays_in_use(ledger) {
-    if ledger.has_room(:bay(bay)) { return bay }
+    if ledger.obstacle(lot, :bay(bay)) is none { return bay }
   }
 
   for bay in 1..=ledger.layout.bays {
-    if ledger.has_room(:bay(bay)) { return bay }
+    if ledger.obstacle(lot, :bay(bay)) is none { return bay }
   }
 
   none

@@ -1,17 +1,25 @@
 import ./cell { Layout, Move }
+import ./lots { LotChange }
 
 // Returns a running cell that has two bays for loads of two, after these jobs.
 fn after(jobs: [Job]) -> Ledger {
   var ledger = Ledger.new(Layout { pick_size: 1, bays: 2, load_size: 2 })
   for machine in Machine.all { ledger.apply(:halted(machine)) }
   ledger.apply(:restarted)
-  for at, job in jobs {
-    if job is :deliver(carton) { ledger.apply(:arrived(carton)) }
-    ledger.apply(:sent(Move { number: at + 1, job }))
-    ledger.apply(:done(at + 1))
-  }
-
+  perform(edit ledger, jobs)
   ledger
+}
+
+fn begin(edit ledger: Ledger, job: Job) {
+  if job is :deliver(carton) { ledger.apply(:arrived(carton)) }
+  ledger.apply(:sent(Move { number: ledger.last_move + 1, job }))
+}
+
+fn perform(edit ledger: Ledger, jobs: [Job]) {
+  for job in jobs {
+    begin(edit ledger, job)
+    ledger.apply(:done(ledger.last_move))
+  }
 }
 
 fn stacked_in(bays: [Positive]) -> List<Job> {
@@ -45,4 +53,13 @@ test "the robot waits when every bay is full, and the oldest load is wrapped fir
   ledger = after(stacked_in([2, 2, 1, 1]) + [:deliver(5)])
   expect next_job(ledger, :robot) is none
   expect next_job(ledger, :wrapper) == :wrap(2)
+}
+
+test "a new lot takes the lowest empty bay, or waits if there's none" {
+  (bays, expected): (List<Positive>, Job?) =
+    each(([1], :stack(9, 2)), ([2], :stack(9, 1)), ([1, 2], none))
+  var ledger = after(stacked_in(bays))
+  ledger.apply(:new_lot(LotChange {}))
+  perform(edit ledger, [:deliver(9)])
+  expect next_job(ledger, :robot) == expected
 }
