@@ -59,6 +59,7 @@ pub table Refusal | message: Str {
   carton_passed   | "a later carton has already arrived"
   wrong_load      | "the load has to be from 1 to --load-size"
   other_lot       | "that bay has, or may have, a carton of another lot"
+  being_wrapped   | "that bay's load may be being wrapped"
 }
 
 pub data Carton {
@@ -242,6 +243,38 @@ spec fn is_full_of_others(ledger: Ledger, place: Place, carton: Int) -> Bool {
       >= ledger.layout.capacity(place)
 }
 
+spec fn full_load(ledger: Ledger, lot: Int) -> Int {
+  size = ledger.layout.load_size
+  min(ledger.lots.all.get(lot - 1)?.load_size else size, size)
+}
+
+spec fn is_ready(ledger: Ledger, bay: Positive) -> Bool {
+  any carton in ledger.cartons {
+    carton.place == :bay(bay)
+      and (ledger.cartons.count(each => each.place == :bay(bay) and each.move is none)
+          == full_load(ledger, carton.lot)
+        or (carton.lot < ledger.lots.all.size and every each in ledger.cartons {
+          if each.lot == carton.lot { each.place is not :gate | :pick }
+        }))
+  }
+}
+
+// Whether the robot is idle, and a carton at the pick spot has no bay to go to.
+spec fn lacks_a_bay(ledger: Ledger) -> Bool {
+  (every carton in ledger.cartons { carton.move?.job is not some(:stack(_, _)) })
+    and any next in ledger.cartons {
+      next.place is :pick and every bay: Positive {
+        bay > ledger.layout.bays or is_taken(ledger, next.lot, :bay(bay))
+      }
+    }
+}
+
+// Whether this bay may have another lot's carton, or has a full load of this lot's.
+spec fn is_taken(ledger: Ledger, lot: Int, place: Place) -> Bool {
+  (any other in ledger.cartons { other.lot != lot and other.may_be_at(place) })
+    or ledger.cartons.count(other => other.occupies(place)) >= full_load(ledger, lot)
+}
+
 pub fn Ledger.new(layout: Layout) -> Ledger { Ledger { layout } }
 
 pub fn Ledger.is_running(self) -> Bool { @stop is none }
@@ -280,12 +313,39 @@ fn Ledger.would_mix_lots(self, lot: Positive, place: Place) -> Bool {
 // Returns why a carton of this lot can't be sent to this place, or none if it can.
 pub fn Ledger.obstacle(self, lot: Positive, place: Place) -> Refusal? {
   if @would_mix_lots(lot, place) { return :other_lot }
-  if @has_room_for(lot, place) { none } else { :no_room }
+  if not @has_room_for(lot, place) { return :no_room }
+  if place is :bay(bay) and @cartons.any(carton => carton.move?.job == :wrap(bay)) {
+    return :being_wrapped
+  }
+
+  none
 }
 
-pub fn Ledger.has_full_load(self, bay: Positive) -> Bool {
+// Whether this bay has a full load, or a part load that its lot has nothing left to add to.
+pub fn Ledger.has_ready_load(self, bay: Positive) -> Bool {
   first = @cartons.first_where(carton => carton.rests_at(:bay(bay))) else return false
-  @cartons.count(carton => carton.rests_at(:bay(bay))) == @load_size(first.lot)
+  lot = first.lot
+  @cartons.count(carton => carton.rests_at(:bay(bay))) == @load_size(lot)
+    or (@lots.has_ended(lot)
+      and not @cartons.any(carton => carton.lot == lot and carton.place is :gate | :pick))
+}
+
+// Whether the robot is idle, and no bay can take the oldest carton at the pick spot.
+pub fn Ledger.is_robot_stuck(self) -> Bool {
+  if @open_move(:robot) is not none { return false }
+  next = @cartons.first_where(carton => carton.rests_at(:pick)) else return false
+  for bay in 1..=@layout.bays {
+    if @obstacle(next.lot, :bay(bay)) is none { return false }
+  }
+
+  true
+}
+
+fn Ledger.can_wrap(self, bay: Positive) -> Bool {
+  place = Place.bay(bay)
+  @cartons.any(carton => carton.rests_at(place))
+    and @cartons.all(carton => carton.rests_at(place) or not carton.occupies(place))
+    and (@has_ready_load(bay) or @is_robot_stuck())
 }
 
 // Returns the move that this machine has cartons in, if there is one.
@@ -425,10 +485,9 @@ pub fn Ledger.apply(edit self, entry: Entry) {
     @written_off == old @written_off + if entry is :located(_, :written_off, _) { 1 } else { 0 }
   }
 
-  // Only a full load is wrapped.
+  // A load is wrapped only if it's full, its lot has no more for it, or the robot has no bay.
   claim if succeeds and entry is :sent(move) and move.job is :wrap(bay) {
-    (old @cartons).count(carton => carton.place == :bay(bay) and carton.move is none)
-      == @layout.load_size
+    is_ready(old self, bay) or lacks_a_bay(old self)
   }
 
   // The sizes are those that the worker was last started with.
@@ -608,7 +667,7 @@ fn Ledger.send(edit self, move: Move) {
       @cartons[at].move = move
     }
     :wrap(bay) => {
-      if not @has_full_load(bay) { fail Refusal.not_ready }
+      if not @can_wrap(bay) { fail Refusal.not_ready }
       @cartons = @cartons.map(carton => {
         if carton.rests_at(:bay(bay)) { Carton { ..carton, move } } else { carton }
       })

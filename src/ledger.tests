@@ -379,3 +379,22 @@ test "a bay holds no more of a lot than its load, or than a later run's load siz
   expect ledger.begin(:stack(2, 1)) fails :no_room
   ledger.perform(:wrap(1))
 }
+
+test "a part load is wrapped once its lot has ended, and has no carton still to stack" {
+  var ledger = running()
+  ledger.new_lot(after_carton: 2)
+  ledger.bring_to_bay(1, 1)
+  expect ledger.begin(:wrap(1)) fails :not_ready
+
+  ledger.apply(:arrived(2))
+  for job in [Job.deliver(2), :stack(2, 2)] {
+    expect ledger.begin(:wrap(1)) fails :not_ready
+    number = ledger.begin(job)
+    expect ledger.begin(:wrap(1)) fails :not_ready
+    ledger.apply(:done(number))
+  }
+
+  for bay in 1..=2 { ledger.perform(:wrap(bay)) }
+  expect ledger.lots.is_finished(1) and ledger.lots.get(1).wrapped == 2
+  expect ledger.begin(:wrap(1)) fails :not_ready
+}

@@ -14,8 +14,15 @@ pub fn next_job(ledger: Ledger, machine: Machine) -> Job? {
       carton = try ledger.cartons.first_where(each => each.rests_at(:pick))
       :stack(carton.number, try bay_to_fill(ledger, carton.lot))
     }
-    :wrapper => :wrap(try bays_in_use(ledger).first_where(bay => ledger.has_full_load(bay)))
+    :wrapper => :wrap(try bay_to_wrap(ledger))
   }
+}
+
+// A load that isn't ready is wrapped only when nothing else would ever free a bay for the robot.
+fn bay_to_wrap(ledger: Ledger) -> Positive? {
+  bays = bays_in_use(ledger)
+  if bays.first_where(bay => ledger.has_ready_load(bay)) is some(bay) { return bay }
+  if ledger.is_robot_stuck() { bays.first() } else { none }
 }
 
 // Returns the bays that have cartons, starting with the one that has the oldest.
