@@ -2,6 +2,7 @@
 // that has arrived, and then calls `advance` and carries out the result.
 import ./cell { Layout, Machine, Move, Place, Positive }
 import ./ledger { Carton, Entry, Ledger, Objection, Refusal, Witness, is_doubted }
+import ./lots { LotChange }
 import ./messages { Control, Order, Report, Subject }
 import ./planner
 import ./status
@@ -115,6 +116,7 @@ spec fn has_grounds(entry: Entry, event: Event, cell: Coordinator) -> Bool {
     :located(carton, place, :operator) =>
       event is :order(:locate(subject, at)) and at == place and names(subject, carton, cell.ledger)
     :restarted => event is :order(:start)
+    :new_lot(change) => event == :order(:new_lot(change)) and cell.phase is :working
     :pressed(machine) => event == :report(machine, :estop)
     :released(machine) => event == :report(machine, :released)
     :contradicted(number, objection) => any carton in cell.ledger.cartons {
@@ -124,7 +126,7 @@ spec fn has_grounds(entry: Entry, event: Event, cell: Coordinator) -> Bool {
         and contradiction(machine, report, carton, cell) == objection.place
     }
     :stopped(_) => true
-    :opened(_) | :arrived(_) | :sent(_) | :new_lot(_) => false
+    :opened(_) | :arrived(_) | :sent(_) => false
   }
 }
 
@@ -801,6 +803,7 @@ fn Coordinator.obey(edit self, order: Order) {
     :status => @tell_status()
     :lots => @tell(status.lots_report(@ledger.lots))
     :locate(subject, place) => @locate_subject(subject, place)
+    :new_lot(change) => @change_lot(change)
     :quit => @shut_down()
   }
 }
@@ -823,6 +826,13 @@ fn Coordinator.start(edit self) {
   }
 
   @record(:restarted) catch refusal { @tell("can't start: {refusal.message}") }
+}
+
+fn Coordinator.change_lot(edit self, change: LotChange) {
+  if @phase is not :working { return @tell("refused: newlot: the worker is shutting down") }
+  was_open = @ledger.lots.open_number()
+  @record(:new_lot(change)) catch refusal { return @tell("refused: newlot: {refusal.message}") }
+  @tell(status.lot_change(@ledger.lots, was_open, change))
 }
 
 fn Coordinator.locate_subject(edit self, subject: Subject, place: Place) {

@@ -786,3 +786,50 @@ test "a lot counts its cartons, however they leave" {
   expect bench.play(["lots"])
     == ["lot 1 (open): 4 arrived: 1 in the cell, 2 wrapped, 1 written off"]
 }
+
+test "a change of lot is shown, and its wrap goes out, only once it's logged" {
+  var bench = delivering()
+  _ = bench.play(["conveyor > done 1"])
+  _ = bench.play(["robot > done 2"])
+  bench.put("newlot load 1")
+  expect bench.advance() and not bench.advance() and bench.lines == []
+
+  bench.handle(:saved)
+  expect bench.play([]) == [
+    "wrapper < move 3 wrap bay 1",
+    "accepted: lot 1 has ended, and lot 2 is open with loads of 1",
+  ]
+}
+
+test "a change of lot is accepted in a stopped cell, and doesn't start it" {
+  var bench = running()
+  _ = bench.play(["estop"])
+  _ = bench.confirm_stop(0)
+  expect bench.play(["newlot", "newlot after carton 4"]) == [
+    "accepted: lot 1 has had no carton, and stays open",
+    "accepted: lot 1 ends after carton 4, and the next opens",
+  ]
+  expect not bench.cell.ledger.is_running()
+}
+
+test "a shutdown refuses a change of lot, and ends none itself" {
+  var bench = delivering()
+  _ = bench.play(["quit"])
+  logged = bench.log.size
+  expect bench.play(["newlot"]) == ["refused: newlot: the worker is shutting down"]
+  expect bench.log.size == logged
+
+  _ = bench.play(["conveyor > done 1"])
+  _ = bench.crash()
+  expect bench.play(["lots"])[0].starts_with("lot 1 (open): 1 arrived")
+}
+
+test "a carton that's kept out of the account doesn't end its lot until it joins" {
+  var bench = delivering()
+  _ = bench.play(["newlot after carton 2", "conveyor > waiting carton 2"])
+  expect bench.play(["lots"])[0].starts_with("lot 1 (ends after carton 2): 1 arrived")
+
+  if each(false, true) { _ = bench.play(["quit"]) }
+  _ = bench.play(["conveyor > done 1"])
+  expect bench.play(["lots"])[0].starts_with("lot 1 (ended): 2 arrived")
+}

@@ -11,7 +11,7 @@ import ./status
 import ./worker { Addresses }
 
 // Coordinates a conveyor, a stacking robot and a pallet wrapper. The operator's orders are read
-// from standard input: start, estop, status, lots, found, writeoff and quit.
+// from standard input: start, estop, status, found, writeoff, newlot, lots and quit.
 data Options {
   log: cli.File,            // the log of moves, which is created if it's missing
   conveyor: settings.Peer,  // where the conveyor listens

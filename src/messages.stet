@@ -1,5 +1,6 @@
 // The lines that go between the worker, the machines and the operator. README.md explains them.
 import ./cell { Move, Place, Positive }
+import ./lots { LotChange }
 
 // From the worker to a machine. Only a move sets anything in motion, so it has a type of its own.
 pub fn move_line(move: Move) -> Text { "move {move.number} {move.job}\n" }
@@ -46,12 +47,12 @@ pub fn parse_report(line: Str) -> Report? {
 }
 
 // From the operator to the worker. Writing off is locating at `:written_off`.
-pub type Order = start | estop | status | lots | quit | locate(Subject, Place)
+pub type Order = start | estop | status | lots | quit | locate(Subject, Place) | new_lot(LotChange)
 
 // A load is the uncertain cartons that were last known to be in that bay.
 pub type Subject = carton(Positive) | load(bay: Positive)
 
-pub const orders_help = "the orders are start, estop, status, lots, quit, found WHAT at PLACE and writeoff WHAT. WHAT is carton N or load BAY, and PLACE is gate, pick, bay N or out"
+pub const orders_help = "the orders are start, estop, status, lots, quit, found WHAT at PLACE, writeoff WHAT and newlot [after carton N] [load L]. WHAT is carton N or load BAY, and PLACE is gate, pick, bay N or out. N is 1 or more, and L is from 1 to --load-size"
 
 pub fn parse_order(line: Str) -> Order? {
   lowered = line.lower_ascii()
@@ -65,6 +66,17 @@ pub fn parse_order(line: Str) -> Order? {
     ["found", kind, number, "at", ..] =>
       :locate(try parse_subject(kind, number), try parse_place(words[4..]))
     ["writeoff", kind, number] => :locate(try parse_subject(kind, number), :written_off)
+    ["newlot", "after", "carton", carton, ..] =>
+      parse_new_lot(try parse_positive(carton), words[4..])
+    ["newlot", ..] => parse_new_lot(none, words[1..])
+    else => none
+  }
+}
+
+fn parse_new_lot(after_carton: Positive?, rest: [Str]) -> Order? {
+  match rest {
+    [] => :new_lot(LotChange { after_carton })
+    ["load", size] => :new_lot(LotChange { after_carton, load_size: try size.parse_digits(10) })
     else => none
   }
 }

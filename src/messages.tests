@@ -38,6 +38,17 @@ test "the operator's orders" {
   expect parse_order(each("start now", "writeoff 5", "found pallet 2 at out")) is none
 }
 
+test "a change of lot may have a carton, a load or both, in that order" {
+  expect parse_order("newlot") == :new_lot(LotChange {})
+  expect parse_order("newlot after carton 9") == :new_lot(LotChange { after_carton: 9 })
+  expect parse_order("newlot load 0") == :new_lot(LotChange { load_size: 0 })
+  expect parse_order("NewLot after carton 9 load 2")
+    == :new_lot(LotChange { after_carton: 9, load_size: 2 })
+
+  wrong = each("2", "after 9", "after carton 0", "load", "load -1", "load 2 after carton 9")
+  expect parse_order("newlot {wrong}") is none
+}
+
 test "a place reads back as it's shown" (place: Place) {
   expected: Order? = if place is :written_off { none } else { :locate(:carton(1), place) }
   expect parse_order("found carton 1 at {place}") == expected

@@ -1,7 +1,7 @@
 // Describes the cell to its operator.
 import ./cell { Machine, Place, Positive }
 import ./ledger { Carton, Cause, Ledger, Objection, Witness }
-import ./lots { Lots }
+import ./lots { LotChange, Lots }
 
 // Says whether the cell is running, and if it isn't, what the restart is waiting for.
 pub fn headline(ledger: Ledger) -> Text {
@@ -64,6 +64,18 @@ fn lot_state(lots: Lots, number: Positive) -> Text {
   if lots.is_finished(number) { return "finished" }
   if lots.has_ended(number) { return "ended" }
   if lots.waiting?.after_carton is some(carton) { "ends after carton {carton}" } else { "open" }
+}
+
+// Says what came of a change that has just been accepted.
+pub fn lot_change(lots: Lots, was_open: Positive, change: LotChange) -> Text {
+  load: Text = if change.load_size is some(size) { " with loads of {size}" } else { "" }
+  if lots.waiting?.after_carton is some(carton) {
+    "accepted: lot {was_open} ends after carton {carton}, and the next opens{load}"
+  } else if lots.has_ended(was_open) {
+    "accepted: lot {was_open} has ended, and lot {lots.open_number()} is open{load}"
+  } else {
+    "accepted: lot {was_open} has had no carton, and stays open{load}"
+  }
 }
 
 pub fn finding(carton: Int, place: Place, witness: Witness) -> Text {
