@@ -2,7 +2,7 @@
 // that has arrived, and then calls `advance` and carries out the result.
 import ./cell { Layout, Machine, Move, Place, Positive }
 import ./ledger { Carton, Entry, Ledger, Objection, Refusal, Witness, is_doubted }
-import ./lots { LotChange }
+import ./lots { LotChange, LotWatch }
 import ./messages { Control, Order, Report, Subject }
 import ./planner
 import ./status
@@ -71,6 +71,7 @@ pub type Coordinator {
   controls: List<(Machine, Control)> = [],  // These don't wait for the log.
   log_warning: LogWarning = :not_needed,
   shown_headline: Text = "",
+  lot_watch: LotWatch,
 
   logged: ProofOnly<List<Entry>>,  // the log that was replayed, and then each batch so far
 }
@@ -218,6 +219,7 @@ pub fn Coordinator.new(
   ledger.apply(:opened(layout))
   Coordinator {
     last_released: ledger.last_move,
+    lot_watch: LotWatch.new(ledger.lots),
     ledger,
     patience,
     now,
@@ -496,6 +498,9 @@ fn Coordinator.release_moves(edit self) -> List<Move> {
 }
 
 fn Coordinator.release_notices(edit self) -> List<Text> {
+  finished = @lot_watch.newly_finished(@ledger.lots)
+  @held_notices += finished.map(number => status.lot_line(@ledger.lots, number))
+
   headline = status.headline(@ledger)
   if headline != @shown_headline { @tell(headline) }
   @shown_headline = headline

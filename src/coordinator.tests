@@ -833,3 +833,34 @@ test "a carton that's kept out of the account doesn't end its lot until it joins
   _ = bench.play(["conveyor > done 1"])
   expect bench.play(["lots"])[0].starts_with("lot 1 (ended): 2 arrived")
 }
+
+test "a lot's line is shown once when it finishes, whatever finishes it" {
+  var bench = delivering()
+  _ = bench.play(["estop"])
+  _ = bench.confirm_stop(1)
+  (first, last): (Str, Str) = each(
+    ("newlot", "found carton 1 at out"),
+    ("found carton 1 at out", "newlot"),
+    ("found carton 1 at out\nnewlot after carton 2", "conveyor > waiting carton 3"),
+  )
+  line = "lot 1 (finished): 1 arrived: 0 in the cell, 1 wrapped, 0 written off"
+  expect not bench.play(first.lines()).has(line)
+  expect bench.play([last]).count(shown => shown == line) == 1
+  expect not (bench.play(["newlot", "status"]) + bench.crash()).has(line)
+}
+
+test "lots that finish while the disk hangs are each shown when it answers" {
+  var bench = running()
+  _ = bench.play(["estop"])
+  _ = bench.confirm_stop(0)
+  for carton in 1..=3 {
+    bench.put("conveyor > waiting carton {carton}")
+    _ = bench.advance()
+    for line in ["newlot", "writeoff carton {carton}"] { bench.put(line) }
+  }
+
+  expect bench.lines == []
+  bench.handle(:saved)
+  expect bench.play([]).filter_map(line => line.strip_prefix("lot ")?.first_bytes(12))
+    == ["1 (finished)", "2 (finished)", "3 (finished)"]
+}

@@ -70,3 +70,22 @@ fn Lots.open_next(edit self, change: LotChange) {
 pub fn Lots.count_leaving(edit self, number: Positive, place: Place) {
   if place is :out { @all[number - 1].wrapped += 1 } else { @all[number - 1].written_off += 1 }
 }
+
+// Notices each lot as it finishes, without going through all those that finished before.
+pub type LotWatch { seen: Size = 0, unfinished: List<Positive> = [] }
+
+// Leaves out the lots that have already finished.
+pub fn LotWatch.new(lots: Lots) -> LotWatch {
+  var watch = LotWatch {}
+  _ = watch.newly_finished(lots)
+  watch
+}
+
+pub fn LotWatch.newly_finished(edit self, lots: Lots) -> List<Positive> {
+  for at in @seen..lots.all.size { @unfinished.push(at + 1) }
+  @seen = lots.all.size
+
+  finished = @unfinished.filter(number => lots.is_finished(number))
+  @unfinished.retain(number => not lots.is_finished(number))
+  finished
+}

@@ -53,7 +53,7 @@ pub fn lots_report(lots: Lots) -> Text {
   List.filled_by(lots.all.size, at => lot_line(lots, at + 1)).join("\n")
 }
 
-fn lot_line(lots: Lots, number: Positive) -> Text {
+pub fn lot_line(lots: Lots, number: Positive) -> Text {
   lot = lots.get(number)
   load: Text = if lot.load_size is some(size) { ", loads of {size}" } else { "" }
   cartons = counts(lot.arrived, lot.in_cell(), lot.wrapped, lot.written_off)
