@@ -8,30 +8,34 @@ const names: List<Text> = ["conveyor", "robot", "wrapper"]
 const machines = "--conveyor 127.0.0.1:7001 --robot 127.0.0.1:7002 --wrapper 127.0.0.1:7003"
 const usual_options = "--load-size 4 --timeout 10m"
 
-fn with_cell(scene: fn()) { scenarios.run(main.main, autostart: false, scene) }
+pub fn with_cell(scene: fn()) { scenarios.run(main.main, autostart: false, scene) }
 
 // Sends these lines as the machine, and returns what the worker has sent it since the last look.
-fn say(machine: Str, lines: Str) -> Text {
+pub fn say(machine: Str, lines: Str) -> Text {
   write(machine, lines, 20ms).map(reply => reply.body).join("")
 }
 
-fn all_say(lines: Str) -> List<Text> { names.map(machine => say(machine, lines)) }
+pub fn all_say(lines: Str) -> List<Text> { names.map(machine => say(machine, lines)) }
 
-fn confirm_stop(number: Int) { _ = all_say("stopped {number}\n") }
+pub fn confirm_stop(number: Int) { _ = all_say("stopped {number}\n") }
 
 // Types the order, and returns what's shown in answer.
-fn order(worker: HostProcess, line: Str) -> Text {
+pub fn order(worker: HostProcess, line: Str) -> Text {
   shown = worker.stdout().size
   worker.type_text("{line}\n")
   wait(20ms)
   worker.stdout()[shown..]
 }
 
-fn halted_worker(last_move: Int, options: Str = usual_options) -> HostProcess {
+pub fn halted_worker(
+  last_move: Int,
+  options: Str = usual_options,
+  spots: Str = "--pick-size 1 --bays 2",
+) -> HostProcess {
   listen_at("conveyor", 7001)
   listen_at("robot", 7002)
   listen_at("wrapper", 7003)
-  worker = start_command("--log moves {machines} --pick-size 1 --bays 2 {options}")
+  worker = start_command("--log moves {machines} {spots} {options}")
   wait(20ms)
   expect all_say("").all(heard => heard.ends_with("stop {last_move}\n"))
   confirm_stop(last_move)
