@@ -17,7 +17,11 @@ data Device {
   unreported: List<Int> = [],  // cartons for its sensors to look for at the next stop
 }
 
+// A run of one product. The cartons that follow the last run are of one more, which never ends.
+pub data Run { last_carton: Int, load: Int }
+
 pub data Plant {
+  runs: List<Run> = [],
   places: Map<Int, Text> = Map(),  // gate, pick, bay N, out or floor, by carton
   devices: [Device; 3] = [Device {}, Device {}, Device {}],
   is_button_down: [Bool; 3] = [false; 3],
@@ -28,6 +32,18 @@ pub data Plant {
 
 pub fn Plant.cartons_at(self, place: Str) -> List<Int> {
   @places.filter_map((carton, at) => if at == place { carton } else { none })
+}
+
+// Returns the position of this carton's run.
+pub fn Plant.product(self, carton: Int) -> Int { @runs.count(run => run.last_carton < carton) }
+
+pub fn Plant.full_load(self, product: Int) -> Int { @runs.get(product)?.load else load_size }
+
+// Whether every carton of this product has come, and has got past the pick spot.
+fn Plant.has_run_out(self, product: Int) -> Bool {
+  @runs.get(product) is some(run)
+    and @places.size >= run.last_carton
+    and (@cartons_at("gate") + @cartons_at("pick")).all(carton => @product(carton) != product)
 }
 
 // Brings the next carton to the gate if that's free, and returns the conveyor's announcement.
@@ -96,10 +112,18 @@ fn Plant.begin(edit self, machine: Machine, number: Int, job: [Str]) {
 
   expect not @is_moving(machine)
   expect cartons.all(carton => @places.get(carton) == from)  // No carton is moved twice.
-  match machine {  // Nothing goes to a full spot, and only a full load is wrapped.
+  product = @product(cartons[0])
+  match machine {  // Nothing goes to a full spot, and only a full load or a run's last is wrapped.
     :conveyor => expect @cartons_at(to).size < pick_size
-    :robot => expect @cartons_at(to).size < load_size and 1 <= (job[5].to_int() else 0) <= bays
-    :wrapper => expect cartons.size == load_size
+    :robot => {
+      expect @cartons_at(to).size < @full_load(product) and 1 <= (job[5].to_int() else 0) <= bays
+      expect @cartons_at(to).all(carton => @product(carton) == product)
+      expect @devices[Int(Machine.wrapper)].task?.from != to
+    }
+    :wrapper => {
+      expect cartons.size == @full_load(product) or @has_run_out(product)
+      expect @devices[Int(Machine.robot)].task?.to != from
+    }
   }
 
   @devices[Int(machine)].task = Task { number, cartons, from, to }

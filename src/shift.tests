@@ -4,7 +4,7 @@ import ./cell { Layout, Machine }
 import ./coordinator { Coordinator, Event, Patience }
 import ./ledger { Entry, Ledger }
 import ./messages
-import ./plant { Plant }
+import ./plant { Plant, Run }
 
 const layout = Layout { pick_size: plant.pick_size, bays: plant.bays, load_size: plant.load_size }
 const patience = Patience { timeout: 10s, retries: 2, grace: 1m }
@@ -119,7 +119,7 @@ fn Shift.progress(edit self, step: Progress, machine: Machine, luck: Int) {
     }
     :finish => if luck == 0 { @reply(machine, @plant.finish(machine)) }  // Moves outlast messages.
     :feed => if wire.to_worker.is_empty() and machine is :conveyor {
-      @reply(machine, @plant.feed(total_cartons))
+      @reply(machine, @plant.feed(@feed_limit()))
     }
     :save => if not @saving.is_empty() {
       @log += replace(edit @saving, [])
@@ -130,6 +130,26 @@ fn Shift.progress(edit self, step: Progress, machine: Machine, luck: Int) {
   }
 }
 
+// The line holds the next product back until the end of this one's lot has been logged.
+fn Shift.feed_limit(self) -> Int {
+  for run in @plant.runs {
+    if not @log.any(entry => entry is :new_lot(change) and change.after_carton == run.last_carton) {
+      return run.last_carton
+    }
+  }
+
+  total_cartons
+}
+
+// Orders the end of the open lot, if that's needed, whether or not the cell is running.
+fn Shift.order_next_lot(edit self) {
+  lots = @cell.ledger.lots
+  product = lots.open_number() - 1
+  if lots.waiting is none and @plant.runs.get(product) is some(run) {
+    @order("newlot after carton {run.last_carton} load {@plant.full_load(product + 1)}")
+  }
+}
+
 fn Shift.set_button(edit self, machine: Machine, is_down: Bool) {
   @plant.is_button_down[Int(machine)] = is_down
   @reply(machine, [@plant.button_report(machine)])
@@ -137,6 +157,7 @@ fn Shift.set_button(edit self, machine: Machine, is_down: Bool) {
 
 // An honest but impatient operator, who doesn't wait for the machines to halt.
 fn Shift.operate(edit self, luck: Int) {
+  if luck == 0 { @order_next_lot() }
   if @cell.ledger.is_running() { return }
   uncertain = @cell.ledger.uncertain()
   if luck % 2 == 0 and uncertain.first() is some(carton) {
@@ -157,6 +178,14 @@ fn Shift.expect_true_account(self) {
   for carton in ledger.cartons { expect @plant.places[carton.number] == "{carton.place}" }
   expect ledger.wrapped == @plant.cartons_at("out").size
   expect ledger.written_off == @plant.cartons_at("floor").size
+  for product, lot in ledger.lots.all {
+    expect (lot.wrapped, lot.written_off)
+      == (@count_of(product, "out"), @count_of(product, "floor"))
+  }
+}
+
+fn Shift.count_of(self, product: Int, place: Str) -> Int {
+  @plant.cartons_at(place).count(carton => @plant.product(carton) == product)
 }
 
 fn Shift.suffer(edit self, mishap: Mishap, machine: Machine, luck: Int) {
@@ -219,6 +248,7 @@ fn Shift.is_over(self) -> Bool {
     and ledger.arrived == total_cartons
     and ["bay 1", "bay 2"].all(bay => @plant.cartons_at(bay).size < plant.load_size)
     and ledger.cartons.all(carton => carton.place is :bay(_) and not carton.is_uncertain())
+    and ledger.cartons.all(carton => @plant.product(carton.number) == @plant.runs.size)
 }
 
 type Percent = Int where 0 <= it <= 30
@@ -227,7 +257,25 @@ test "whatever goes wrong, no harm is done and every carton is accounted for" (
   seed: u64,
   bad_percent: Percent,
 ) {
+  play_shift([], seed, bad_percent)
+}
+
+test "whatever goes wrong, products are never mixed and each one's last pallet is wrapped" (
+  seed: u64,
+  bad_percent: Percent,
+) {
+  var runs: List<Run> = [], rng = random.new(seed)
+  for carton in 1..total_cartons {
+    load = if runs.is_empty() { plant.load_size } else { 1 + rng.below(plant.load_size) }
+    if rng.below(3) == 0 { runs.push(Run { last_carton: carton, load }) }
+  }
+
+  play_shift(runs, seed, bad_percent)
+}
+
+fn play_shift(runs: [Run], seed: u64, bad_percent: Percent) {
   var shift = Shift.new(), rng = random.new(seed)
+  shift.plant.runs = copy runs
   for _ in 0..3000 { shift.step(edit rng, bad_percent) }
   for _ in 0..30_000 {
     if shift.is_over() { break }
@@ -243,6 +291,7 @@ test "whatever goes wrong, no harm is done and every carton is accounted for" (
   }
 
   expect replay(shift.log).cartons == shift.cell.ledger.cartons
+  expect replay(shift.log).lots.all == shift.cell.ledger.lots.all
 }
 
 test "on a good day, all three machines work at once" {
