@@ -86,14 +86,17 @@ pub type Coordinator {
   claim every move in @held_moves { @links[Int(move.job.machine())].is_connected }
 
   // The held moves are open in the ledger and haven't gone out. Each machine has at most one.
-  claim @last_released <= @ledger.last_move
-  claim every move in @held_moves { is_open(@ledger, move) and move.number > @last_released }
-  claim every j in 0..@held_moves.size {
-    every i in 0..j {
-      @held_moves[i].number < @held_moves[j].number
-        and @held_moves[i].job.machine() != @held_moves[j].job.machine()
+  claim are_fit_to_send(@held_moves, @ledger, @last_released)
+
+spec fn are_fit_to_send(moves: [Move], ledger: Ledger, last_released: Int) -> Bool {
+  last_released <= ledger.last_move
+    and (every move in moves { is_open(ledger, move) and move.number > last_released })
+    and every j in 0..moves.size {
+      every i in 0..j {
+        moves[i].number < moves[j].number and moves[i].job.machine() != moves[j].job.machine()
+      }
     }
-  }
+}
 
 // Whether the ledger accepted this move, has had no answer to it, and still has cartons in it.
 spec fn is_open(ledger: Ledger, move: Move) -> Bool {
@@ -374,8 +377,7 @@ pub fn Coordinator.advance(edit self, now: MonotonicTime) -> Actions {
   }
 
   prove every move in actions.moves { is_open(@ledger, move) }
-  @admit_waiting_carton()
-  if @ledger.is_running() and @phase is :working { @plan() }
+  @take_on_work()
   prove every move in actions.moves { is_open(@ledger, move) }
 
   if not @is_saving {
@@ -567,6 +569,18 @@ fn Coordinator.record_own(edit self, entry: Entry) {
   proved require answers_no_held_move(entry, @last_released)
 
   @record(entry) catch refusal { panic("the ledger refused {entry}: {refusal.message}") }
+}
+
+fn Coordinator.take_on_work(edit self) {
+  claim (@ledger.stop is none) == (old @ledger.stop is none)
+  claim every move: Move {
+    if is_open(old @ledger, move) { is_open(@ledger, move) }
+  }
+
+  claim are_fit_to_send(@held_moves, @ledger, @last_released)
+
+  @admit_waiting_carton()
+  if @ledger.is_running() and @phase is :working { @plan() }
 }
 
 // Even a stopped cell counts the carton, so that the operator can see it and write it off.

@@ -1,5 +1,7 @@
 // What the log says about the cell. A Ledger changes only by applying a log entry, and refuses one
 // that would break a rule. So the running worker and a replay of its log always agree.
+part ledger_lemmas
+
 import json { Json }
 import ./cell { Job, Layout, Machine, Move, Place, Positive }
 import ./lots { LotChange, Lots }
@@ -158,6 +160,65 @@ pub type Ledger {
     every j in 0..i { @cartons[j].number < @cartons[i].number }
   }
 
+  // Each lot's cartons are all counted, and the lots add up to the cell's totals.
+  claim counts_every_carton(@lots, @cartons)
+  claim adds_up(@lots, @arrived, @wrapped, @written_off)
+
+  // No pallet holds two lots, or more than its lot's load, however the moves under way end.
+  claim keeps_lots_apart(@cartons)
+  claim keeps_to_loads(@lots, @cartons)
+
+  // The robot and the wrapper never work on the same pallet.
+  claim keeps_machines_apart(@cartons)
+
+// These are opaque so that they don't slow down the coordinator's proofs, which need none of them.
+spec fn counts_every_carton(lots: Lots, cartons: [Carton]) -> Bool {
+  opaque
+  (every carton in cartons { carton.lot <= lots.all.size }) and every at, lot in lots.all {
+    lot.arrived == cartons.count(carton => carton.lot == at + 1) + lot.wrapped + lot.written_off
+  }
+}
+
+spec fn adds_up(lots: Lots, arrived: Int, wrapped: Int, written_off: Int) -> Bool {
+  opaque
+  arrived == lots.all.sum(lot => lot.arrived)
+    and wrapped == lots.all.sum(lot => lot.wrapped)
+    and written_off == lots.all.sum(lot => lot.written_off)
+}
+
+spec fn keeps_lots_apart(cartons: [Carton]) -> Bool {
+  opaque
+  every bay: Positive {
+    every one in cartons {
+      every other in cartons {
+        if one.occupies(:bay(bay)) and other.occupies(:bay(bay)) { one.lot == other.lot }
+      }
+    }
+  }
+}
+
+spec fn keeps_to_loads(lots: Lots, cartons: [Carton]) -> Bool {
+  opaque
+  every bay: Positive {
+    every carton in cartons {
+      if carton.occupies(:bay(bay)) and lots.all.get(carton.lot - 1)?.load_size is some(size) {
+        cartons.count(each => each.occupies(:bay(bay))) <= size
+      }
+    }
+  }
+}
+
+spec fn keeps_machines_apart(cartons: [Carton]) -> Bool {
+  opaque
+  every one in cartons {
+    every other in cartons {
+      if one.move?.job is some(:wrap(wrapped)) and other.move?.job is some(:stack(_, filled)) {
+        wrapped != filled
+      }
+    }
+  }
+}
+
 // The rule about room, in the spec's words and without the code's helpers.
 pub proof fn no_spot_overflows(ledger: Ledger, bay: Positive) {
   claim ledger.cartons.count(carton => {
@@ -172,6 +233,21 @@ pub proof fn no_spot_overflows(ledger: Ledger, bay: Positive) {
   prove ledger.cartons.count(carton => carton.occupies(:pick)) <= ledger.layout.capacity(:pick)
   prove ledger.cartons.count(carton => carton.occupies(:bay(bay)))
     <= ledger.layout.capacity(:bay(bay))
+}
+
+// The rules about a pallet's lot, in the same way.
+pub proof fn no_pallet_is_mixed(ledger: Ledger, bay: Positive, one: Carton, other: Carton) {
+  require ledger.cartons.has(one), may_end_up_in(one, bay)
+  require ledger.cartons.has(other), may_end_up_in(other, bay)
+  claim one.lot == other.lot
+  claim ledger.cartons.count(carton => may_end_up_in(carton, bay)) <= full_load(ledger, one.lot)
+
+  prove one.occupies(:bay(bay)) and other.occupies(:bay(bay))
+  prove ledger.cartons.count(carton => carton.occupies(:bay(bay))) <= full_load(ledger, one.lot)
+}
+
+spec fn may_end_up_in(carton: Carton, bay: Positive) -> Bool {
+  carton.place == :bay(bay) or (carton.move?.job is some(:stack(_, to)) and to == bay)
 }
 
 pub spec fn is_doubted(carton: Carton) -> Bool { carton.is_disputed or carton.objections.size > 0 }
@@ -237,10 +313,15 @@ spec fn may_witness(witness: Witness, carton: Carton, place: Place, halted: [Mac
   }
 }
 
-spec fn is_full_of_others(ledger: Ledger, place: Place, carton: Int) -> Bool {
+spec fn is_full_of_others(ledger: Ledger, place: Place, carton: Carton) -> Bool {
+  others = ledger.cartons.count(other => other.number != carton.number and other.occupies(place))
   place is not :out | :written_off
-    and ledger.cartons.count(other => other.number != carton and other.occupies(place))
-      >= ledger.layout.capacity(place)
+    and (others >= ledger.layout.capacity(place)
+      or (place is :bay(_) and others >= full_load(ledger, carton.lot)))
+}
+
+spec fn may_have_other_lot(ledger: Ledger, place: Place, lot: Int) -> Bool {
+  place is :bay(_) and any other in ledger.cartons { other.lot != lot and other.may_be_at(place) }
 }
 
 spec fn full_load(ledger: Ledger, lot: Int) -> Int {
@@ -259,6 +340,10 @@ spec fn is_ready(ledger: Ledger, bay: Positive) -> Bool {
   }
 }
 
+spec fn is_wrapper_idle(ledger: Ledger) -> Bool {
+  every carton in ledger.cartons { carton.move?.job is not some(:wrap(_)) }
+}
+
 // Whether the robot is idle, and a carton at the pick spot has no bay to go to.
 spec fn lacks_a_bay(ledger: Ledger) -> Bool {
   (every carton in ledger.cartons { carton.move?.job is not some(:stack(_, _)) })
@@ -271,7 +356,7 @@ spec fn lacks_a_bay(ledger: Ledger) -> Bool {
 
 // Whether this bay may have another lot's carton, or has a full load of this lot's.
 spec fn is_taken(ledger: Ledger, lot: Int, place: Place) -> Bool {
-  (any other in ledger.cartons { other.lot != lot and other.may_be_at(place) })
+  may_have_other_lot(ledger, place, lot)
     or ledger.cartons.count(other => other.occupies(place)) >= full_load(ledger, lot)
 }
 
@@ -332,13 +417,29 @@ pub fn Ledger.has_ready_load(self, bay: Positive) -> Bool {
 
 // Whether the robot is idle, and no bay can take the oldest carton at the pick spot.
 pub fn Ledger.is_robot_stuck(self) -> Bool {
+  claim if result and is_wrapper_idle(self) { lacks_a_bay(self) }
+
   if @open_move(:robot) is not none { return false }
   next = @cartons.first_where(carton => carton.rests_at(:pick)) else return false
-  for bay in 1..=@layout.bays {
-    if @obstacle(next.lot, :bay(bay)) is none { return false }
+  not @has_bay_for(next.lot)
+}
+
+fn Ledger.has_bay_for(self, lot: Positive) -> Bool {
+  claim every bay: Positive {
+    if not result and bay <= @layout.bays and is_wrapper_idle(self) {
+      is_taken(self, lot, :bay(bay))
+    }
   }
 
-  true
+  for at in 0..@layout.bays {
+    invariant every bay: Positive {
+      if bay <= at and is_wrapper_idle(self) { is_taken(self, lot, :bay(bay)) }
+    }
+
+    if @obstacle(lot, :bay(at + 1)) is none { return true }
+  }
+
+  false
 }
 
 fn Ledger.can_wrap(self, bay: Positive) -> Bool {
@@ -473,6 +574,13 @@ pub fn Ledger.apply(edit self, entry: Entry) {
 
   claim @last_carton >= old @last_carton
 
+  // A carton stays in its lot for good.
+  claim every carton in old @cartons {
+    every now in @cartons {
+      if now.number == carton.number { now.lot == carton.lot }
+    }
+  }
+
   // Each carton that leaves is counted as what it is.
   claim if succeeds {
     @wrapped
@@ -502,11 +610,13 @@ pub fn Ledger.apply(edit self, entry: Entry) {
     }
   }
 
-  // Such a finding is refused only for lack of room.
+  // Such a finding is refused only for lack of room, or to keep two lots off one pallet.
   claim if entry is :located(number, place, witness) and old @stop is not none {
     every carton in old @cartons {
       if carton.number == number and may_witness(witness, carton, place, old @halted) {
-        succeeds or (fails Refusal.no_room and is_full_of_others(old self, place, number))
+        succeeds
+          or (fails Refusal.no_room and is_full_of_others(old self, place, carton))
+          or (fails Refusal.other_lot and may_have_other_lot(old self, place, carton.lot))
       }
     }
   }
@@ -684,17 +794,42 @@ fn Ledger.finish(edit self, number: Positive) {
   // Going on could move a carton twice, if the machine is right and the witness was wrong.
   if @is_running() and @cartons.any(carton => carton.has_missed(number)) { @halt(:dispute) }
 
-  @wrapped += confirm_move(edit @cartons, edit @lots, number)
+  spec before = @cartons
+  prove every was in before { not was.place.is_outside() }
+  prove every was in before {
+    was.leaves_by(number) == was.after_done(number).place.is_outside()
+  }
+
+  prove every was in before {
+    if @stop is none { not is_doubted(was) and not was.has_missed(number) }
+  }
+
+  count_wrapped(edit @lots, @cartons, number)
+  @wrapped += confirm_move(edit @cartons, number)
+  prove every now in @cartons {
+    any was in before { identical(now, was.after_done(number)) }
+  }
+
+  prove every now in @cartons {
+    if @stop is none { not is_doubted(now) }
+  }
+
+  proof still_counts_every_carton(old @lots, @lots, before, @cartons, number)
+  proof still_keeps_to_loads(old @lots, @lots, before, @cartons, number)
   @unanswered.swap_remove(number)
   @begun.swap_remove(number)
 }
 
 // Returns how many of the cartons have left the cell by this move.
-fn confirm_move(edit cartons: List<Carton>, edit lots: Lots, number: Int) -> Int {
+fn confirm_move(edit cartons: List<Carton>, number: Int) -> Int {
+  proved require every carton in cartons { not carton.place.is_outside() }
+  claim result == (old cartons).count(carton => carton.leaves_by(number))
   claim every place: Place {
     cartons.count(carton => carton.occupies(place))
       <= (old cartons).count(carton => carton.occupies(place))
   }
+
+  claim every lot: Int { loses_only_wrapped(old cartons, cartons, lot, number) }
 
   // A `map` would copy every carton, which slows the replay of a long log.
   spec confirmed = cartons.map(carton => carton.after_done(number))
@@ -705,13 +840,47 @@ fn confirm_move(edit cartons: List<Carton>, edit lots: Lots, number: Int) -> Int
   }
 
   prove identical(cartons, confirmed)
-  for carton in cartons {
-    if carton.place.is_outside() { lots.count_leaving(carton.lot, :out) }
-  }
-
   size_before = cartons.size
   cartons.retain(carton => not carton.place.is_outside())
   size_before - cartons.size
+}
+
+spec fn loses_only_wrapped(before: [Carton], after: [Carton], lot: Int, number: Int) -> Bool {
+  before.count(carton => carton.lot == lot)
+    == after.count(carton => carton.lot == lot)
+      + before.count(carton => carton.lot == lot and carton.leaves_by(number))
+}
+
+// Counts the cartons that this move takes out of the cell, each in its own lot.
+fn count_wrapped(edit lots: Lots, cartons: [Carton], number: Int) {
+  claim has_counted_wrapped(old lots, lots, cartons, number)
+
+  for at, carton in cartons {
+    invariant has_counted_wrapped(old lots, lots, cartons[..at], number)
+
+    if carton.leaves_by(number) { lots.count_leaving(carton.lot, :out) }
+  }
+}
+
+spec fn has_counted_wrapped(before: Lots, after: Lots, cartons: [Carton], number: Int) -> Bool {
+  after.all.size == before.all.size
+    and after.all.sum(lot => lot.arrived) == before.all.sum(lot => lot.arrived)
+    and after.all.sum(lot => lot.written_off) == before.all.sum(lot => lot.written_off)
+    and after.all.sum(lot => lot.wrapped)
+      == before.all.sum(lot => lot.wrapped) + cartons.count(carton => carton.leaves_by(number))
+    and every at, was in before.all {
+      now = after.all[at]
+      now.load_size == was.load_size
+        and now.arrived == was.arrived
+        and now.written_off == was.written_off
+        and now.wrapped
+          == was.wrapped
+            + cartons.count(carton => carton.lot == at + 1 and carton.leaves_by(number))
+    }
+}
+
+fn Carton.leaves_by(self, number: Int) -> Bool {
+  @move is some(move) and move.number == number and move.job is :wrap(_) and not @is_contradicted()
 }
 
 fn Carton.has_missed(self, number: Int) -> Bool {

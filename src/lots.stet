@@ -21,6 +21,14 @@ pub type Lots {
   pub readonly waiting: LotChange? = none,  // for its carton to join the account
 }
   claim not @all.is_empty()
+  claim every lot in @all { lot.wrapped >= 0 and lot.written_off >= 0 }
+
+  // No lot is dropped, and one that has had a carton keeps the load size that it was given.
+  claim every method {
+    @all.size >= old @all.size and every at, lot in old @all {
+      if lot.arrived > 0 { @all[at].load_size == lot.load_size }
+    }
+  }
 
 pub fn Lots.new() -> Lots { Lots {} }
 
