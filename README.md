@@ -6,7 +6,7 @@ accounted for. It's no substitute for a wired safety circuit.
     gate --conveyor--> pick --robot--> bay 1, bay 2, ... --wrapper--> out
 
 The gate holds one carton, the pick spot holds `--pick-size`, and each of the `--bays` holds a pallet
-for `--load-size`. The wrapper takes a full load away and leaves an empty pallet.
+for `--load-size`. The wrapper takes away a full load, or a lot's last, and leaves an empty pallet.
 
 ## Running it
 Build it with `stet build`. Then play the machines in one terminal, and run the worker in another:
@@ -27,12 +27,39 @@ operator's orders on standard input. Try `start`, and a few seconds later `estop
 | `found carton 6 at pick` | Locates a carton in a stopped cell, at `gate`, `pick`, `bay N` or `out` |
 | `writeoff carton 6` | Says that a carton is no longer in the cell, and wasn't wrapped |
 | `found load 1 at out`, `writeoff load 1` | The same, for all the uncertain cartons that were last in bay 1 |
+| `newlot [after carton N] [load L]` | Ends the open lot and opens the next, now or once carton N has joined the account. L is the new lot's full load |
+| `lots` | Shows each lot's state and counts, oldest first |
 | `quit` | Shuts down, as SIGINT, SIGTERM, SIGHUP and a closed console do |
 
 A shutdown begins no new move, gives those under way `--grace` to finish, and halts the machines. A
 signal during a shutdown is an emergency stop, so closing the terminal's window usually is one too.
 The exit code is 0 if no carton is uncertain, 3 if some are, 1 if the log can't be used or written,
 and 2 for wrong options.
+
+## Changing lots
+A carton belongs to the lot that's open when it joins the account, and a pallet holds only one lot. Say
+that `--load-size` is 60, an order ends with carton 100, and the next product goes 48 to a pallet. Type
+this before carton 101 reaches the gate, and the cell needn't stop:
+
+    > newlot after carton 100 load 48
+    accepted: lot 1 ends after carton 100, and the next opens with loads of 48
+
+The last 40 cartons are wrapped as soon as they're stacked, and carton 101 goes to an empty bay. Lot 1's
+line is shown unasked when it finishes:
+
+    lot 1 (finished): 100 arrived: 0 in the cell, 100 wrapped, 0 written off
+    > lots
+    lot 1 (finished): 100 arrived: 0 in the cell, 100 wrapped, 0 written off
+    lot 2 (open, loads of 48): 7 arrived: 7 in the cell, 0 wrapped, 0 written off
+
+- A lot is `open`, `ends after carton N`, `ended`, or `finished` once it has ended and left the cell. One
+  that has had no carton isn't ended, and just takes the new load size.
+- If carton N never comes, the lot ends before the first higher one. An N below the latest carton's is
+  refused. An accepted `newlot` replaces one that's waiting, and survives a crash once it's been shown.
+- L is from 1 to `--load-size`, which is the default. If a later run's `--load-size` is lower, that holds.
+- `newlot` works in a stopped cell too, and starts nothing. It's refused in a shutdown.
+- If findings leave the idle robot with no bay for its carton, and no load is ready or being wrapped, the
+  load with the oldest carton is wrapped early.
 
 ## The machines' messages
 Each machine listens on TCP, and the worker connects and reconnects. A message is a line of up to
@@ -86,6 +113,7 @@ and all other notices wait for the log.
 | No order stands in for a machine's `released` | Release the button, and if that isn't heard, have the machine reconnect |
 | Closing the terminal may be an emergency stop, and leave cartons uncertain | Type `quit`, and wait for the worker to exit. Otherwise locate them in the next run |
 | A confirmed wrap settles the doubt from a late `done`, and the carton counts as wrapped | When a move is reported "after it was accounted for", look for its carton before `start`, and take it out if it was left behind |
+| A `busy` or `failed` that comes after that move's `skipped` is ignored, and so is a `done`. The retry goes ahead, so a machine that did begin the move could make it twice | If a machine moves after the screen says that it "never began" that move, type `estop`, compare `status` with the floor and locate what's out of place. Have that machine repaired |
 | The cell runs on while an idle machine is offline, and can't hear that machine's button | On seeing that a machine "is disconnected", type `estop` if anyone may need that button |
 | A damaged last line of the log is dropped even if it was once whole, and so are the last two if the newline between them is lost. That can undo a finding, a write-off, a press or a doubt | When the worker says that it dropped a line, compare `status` with the floor before `start`, and type what's missing |
 | Two cartons that have changed places between full spots can't both be located | Swap them back by hand, or first locate one at a third place that has room |
