@@ -124,13 +124,19 @@ Of the ledger, which is the worker's account of the cell, for any entries at all
 - No spot is over its size, counting the cartons that may be arriving and those that may not have left.
 - A move is accepted only under a new number, for a machine that has no other, and for cartons that are
   at rest at its source. They stay in that move until it's answered or they're located, and once it's
-  confirmed they're at its target, except a contradicted carton in a wrap. Only a full load is wrapped.
+  confirmed they're at its target, except a contradicted carton in a wrap.
+- No pallet has cartons of two lots, or more than its lot's load, however the moves under way end. A stack
+  and a wrap are never under way at the same bay.
+- A load is wrapped only if it's full, if its lot has ended and has nothing at the gate or the pick spot,
+  or if the idle robot has no bay for a carton at the pick spot. An empty pallet is never wrapped.
+- A carton never changes lots. Each lot's arrivals equal its cartons in the cell, wrapped and written off,
+  and the lots add up to the cell's totals.
 - A carton at rest stays where it is until it's moved or located, and none is listed twice. Those that
   arrived equal those in the cell, wrapped and written off, and each that leaves is counted as what it is.
 - A finding is accepted only in a stopped cell: from the operator once every machine has halted, or from
   a halted machine's sensor at either end of its own unconfirmed move, if the carton isn't contradicted.
   It puts that carton there, and changes no other. The ledger refuses such a finding only if other
-  cartons leave no room there.
+  cartons leave no room there, or it's a bay that may have another lot's carton.
 - If a carton is found unmoved and that move is then confirmed, the cell stops and the carton is
   uncertain until it's located, written off or confirmed as wrapped. That leaves out a carton that was
   found elsewhere, or left the cell, before the confirmation came.
@@ -153,7 +159,7 @@ Of the coordinator, which decides what to send, for any events in any order:
 - A `busy` or `failed` marks its machine's unanswered move as begun. A move is recorded as skipped only if
   it never went out, or its own machine said so and it isn't marked, so silence alone never leads to a
   retry. A confirmation, a halt or a finding is recorded only on the word of the machine or the operator
-  that it's credited to.
+  that it's credited to. A `newlot` is recorded only as the operator gave it, and never in a shutdown.
 - The first answer to a move that went out, if it's `done`, is queued for the log, however late it is.
 - Every entry that the ledger accepts is queued, and the next batch takes the whole queue. So each gets
   into a batch once and in order, as long as the disk answers. The coordinator doesn't finish with one
@@ -177,8 +183,12 @@ Only tested:
 - That the machines are told to halt after a timeout, in a shutdown, and at a second emergency stop.
 - That each carton that's announced gets into the ledger, and that a machine which has heard of later
   moves than the log keeps the cell from starting.
-- That buttons, doubts and begun moves get from the log into the next run, and that older logs open with
-  the same account. What a crash catches before it's logged is lost, and hasn't been shown.
+- That buttons, doubts, begun moves and lots get from the log into the next run, and that older logs open
+  with the same account. What a crash catches before it's logged is lost, and hasn't been shown.
+- When a `newlot` is refused or takes effect, and so which lot a carton joins and what that lot's load is.
+- Which bay the robot uses, which load is wrapped first, and that none is wrapped early while one is ready.
+- Which bays a carton that's in doubt may be in, and that other lots' findings are refused there.
+- What `lots` shows, and that a lot's line is shown once when it finishes.
 - Which findings make a carton count as found moved, and that a begun move's `skipped` stops the cell.
 - That a hung disk holds up no stop, and what the screen says meanwhile.
 - The wording and parsing of messages, which connection a line goes down, the timeouts, the limit on
@@ -189,4 +199,5 @@ Only tested:
 src/shift.tests plays whole shifts against a model of the physical cell, with lost and late messages,
 jams, reboots and crashes. src/floor.tests runs the real `main` against that model with disk faults and
 power cuts. src/story.tests is a model of the rules for one carton, of which anyone may say anything, and
-the coordinator is compared with it. test/ runs the built program, with a machine that floods it too.
+src/tally.tests is one of the rules for lots. The coordinator is compared with both. test/ runs the built
+program, with a machine that floods it too.
