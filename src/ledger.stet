@@ -432,6 +432,7 @@ fn Ledger.has_bay_for(self, lot: Positive) -> Bool {
   }
 
   for at in 0..@layout.bays {
+    // With no wrap under way, each bay that was passed over is full or may have another lot's.
     invariant every bay: Positive {
       if bay <= at and is_wrapper_idle(self) { is_taken(self, lot, :bay(bay)) }
     }

@@ -16,16 +16,7 @@ proof fn still_counts_every_carton(
   require every lot: Int { loses_only_wrapped(before, after, lot, number) }
   claim counts_every_carton(lots, after)
 
-  prove every at, was in old_lots.all {
-    was.arrived == before.count(carton => carton.lot == at + 1) + was.wrapped + was.written_off
-  }
-
   prove every at, _ in old_lots.all { loses_only_wrapped(before, after, at + 1, number) }
-  prove every at, lot in lots.all {
-    lot.arrived == after.count(carton => carton.lot == at + 1) + lot.wrapped + lot.written_off
-  } by {
-    prove loses_only_wrapped(before, after, at + 1, number)
-  }
 }
 
 proof fn still_keeps_to_loads(
