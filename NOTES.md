@@ -1,14 +1,14 @@
 # Notes
 
 ## Open questions
-- **When "may" a bay have another lot's carton?** Here, when the account has one there or on its way
-  there, a machine has contradicted the account and put it there, or a move there was confirmed after it
-  was found unmoved. But a carton that's itself in doubt can always be found where the account has it
-  or is taking it. Otherwise two doubts could each block the finding that settles the other.
-- **What does `lots` show while `--load-size` is below a lot's L?** Here, L as it was given, since it holds
-  again in a run with a larger `--load-size`.
-- **Does a waiting `newlot` take effect if its carton joins during a shutdown?** Here, yes. Otherwise the
-  next product's first carton would be in the wrong lot for good.
+- **Should a late `newlot` be taken if it would break rule 10?** Here, no, though the ticket's two conditions
+  are met. It's refused if a carton above N shares or may share a pallet with one that stays in the old
+  lot, or if a pallet has or may have more than L of them. So once the robot has been told to put carton
+  101 on carton 100's pallet, the operator has to stop the cell and take it off first.
+- **Does that cover a pallet that may have left?** Here, yes. If some of a load has been counted as wrapped
+  during this stop, an uncertain carton of that load may be on the same pallet. It has to be located first.
+- **Is a late `newlot` that misses one of the two conditions "answered as it is today"?** Here, its refusal
+  begins with the same words, and goes on to say which condition it missed.
 
 ## Rules that must always hold
 1. Nothing is sent to a handoff spot that is full, or that a move under way may fill.
@@ -24,6 +24,8 @@
 11. Nothing is stacked on a pallet that may be being wrapped, and none is wrapped while a carton may be
     arriving on it.
 12. Each lot's cartons are all counted, and the lots add up to the cell's totals, even after a power cut.
+13. Each carton is counted in exactly one lot, and a late `newlot` changes none of the cell's totals.
+14. A late `newlot` that's shown as accepted survives a crash, and one that's refused changes nothing.
 
 ## Other rules
 - A move is retried only once its machine has said that it never began it, or its cartons are located.
@@ -46,6 +48,9 @@
   shown again. One that puts a carton at the gate keeps the next out of the account until it's settled.
 - A carton can't be located at a spot that has no room for it, or at a bay that has or may have another
   lot's carton. A bay has room for no more than the carton's lot's load. A write-off can't be undone.
+- A bay may have a carton when the account has it there or on its way there, a machine has contradicted
+  the account and put it there, or a move there was confirmed after it was found unmoved. But a carton
+  that's itself in doubt can always be found where the account has it or is taking it.
 - If a move is confirmed after its carton was found unmoved, that carton is uncertain again and the cell
   stops, even if the move has been retried since. It stays uncertain until it's located, written off or
   confirmed as wrapped. If by then the carton was found elsewhere or has left the cell, the account
@@ -60,8 +65,13 @@
   account that it had. One from before there were lots opens with all its cartons in lot 1.
 - A machine that reconnects during a stop has to confirm it again before the cell can start.
 - A `start` that's refused isn't remembered.
-- A carton belongs for good to the lot that's open when it joins the account. One that's announced but
-  still kept out of the account hasn't joined. Only `newlot` ends a lot, and never one that's had no carton.
+- A carton belongs to the lot that's open when it joins the account. One that's announced but still kept
+  out of the account hasn't joined. Only `newlot` ends a lot, and never one that's had no carton.
+- A `newlot` is late if its N is below the latest carton's. It needs the open lot to have had a carton
+  numbered N or lower, and every carton above N that has joined to be still in the cell, even if uncertain.
+  Those pass to the new lot at once, and count as having arrived in it. No carton changes lots otherwise.
+- A waiting `newlot` takes effect even if its carton joins during a shutdown.
+- `lots` shows a lot's L as it was given, even while `--load-size` is below it.
 - The robot tops up the oldest load of its carton's lot that has room and isn't being wrapped, even in a
   later run. Otherwise it uses the lowest empty bay, or waits.
 - A part load is wrapped once its lot has ended and has no carton that may be at the gate or the pick spot.
