@@ -169,7 +169,7 @@ test "a wrong change is refused, and an empty lot takes the latest load size" wi
     worker = running_worker()
     expect stack(5, 1) == []
     expect order(worker, "newlot after carton 4")
-      == "refused: newlot: a later carton has already arrived\n"
+      == "refused: newlot: a later carton has already arrived, and the open lot has had none that low\n"
     for load in [5, 0] {
       expect order(worker, "newlot load {load}")
         == "refused: newlot: the load has to be from 1 to --load-size\n"

@@ -895,7 +895,7 @@ fn Bench.do_anything(edit self, edit model: Tally, edit rng: random.Rng) {
     }
     4 | 5 => {
       after: Int? = if rng.below(2) == 0 {
-        max(model.last_carton() + rng.below(5) - 1, 1)
+        max(model.last_carton() + rng.below(8) - 4, 1)
       } else {
         none
       }

@@ -58,7 +58,10 @@ pub table Refusal | message: Str {
   uncertain       | "some cartons have an uncertain location"
   button_down     | "a machine's button is down"
   needs_operator  | "only the operator can settle a contradiction"
-  carton_passed   | "a later carton has already arrived"
+  carton_gone     | "a later carton has already arrived, and has left the cell"
+  before_lot      | "a later carton has already arrived, and the open lot has had none that low"
+  splits_pallet   | "a later carton shares, or may share, a pallet with the lot that would end"
+  overfills       | "a pallet has, or may have, more of the later cartons than that load"
   wrong_load      | "the load has to be from 1 to --load-size"
   other_lot       | "that bay has, or may have, a carton of another lot"
   being_wrapped   | "that bay's load may be being wrapped"
@@ -107,6 +110,13 @@ fn Carton.may_be_at(self, place: Place) -> Bool {
     }))
 }
 
+// Returns every place that it may be at, among others that its earlier moves were for.
+fn Carton.places_named(self) -> List<Place> {
+  var places: List<Place> = [@place, @destination()]
+  places += @objections.map(each => each.place)
+  places + @overtaken.map(each => each.move.job.target())
+}
+
 pub fn Carton.rests_at(self, place: Place) -> Bool { @place == place and @move is none }
 
 pub fn Carton.is_uncertain(self) -> Bool { @move is not none or @is_in_doubt() }
@@ -120,6 +130,11 @@ pub fn Carton.seems_moved_by(self, number: Int) -> Bool {
 }
 
 fn Carton.is_in_move(self, number: Int) -> Bool { @move is some(move) and move.number == number }
+
+// What a late change of lot has to know about the cartons that have left the cell.
+type Departures { highest: Int = 0 }
+
+fn Departures.note(edit self, carton: Carton) { @highest = max(@highest, carton.number) }
 
 pub type Ledger {
   pub readonly layout: Layout,
@@ -135,6 +150,7 @@ pub type Ledger {
   pub readonly wrapped: Int = 0,
   pub readonly written_off: Int = 0,
   pub readonly lots: Lots = Lots.new(),
+  departures: Departures = Departures {},
 
   // Every entry that it has accepted, in order.
   pub readonly history: ProofOnly<List<Entry>> = proof_only([]),
@@ -280,6 +296,10 @@ spec fn confirms(entry: Entry, carton: Carton) -> Bool {
   entry is :done(number) and carton.move is some(move) and move.number == number
 }
 
+spec fn passes_on(entry: Entry, carton: Carton) -> Bool {
+  entry is :new_lot(change) and change.after_carton is some(last) and last < carton.number
+}
+
 spec fn concerns(entry: Entry, carton: Carton) -> Bool {
   match entry {
     :sent(move) => carries(move.job, carton)
@@ -287,7 +307,8 @@ spec fn concerns(entry: Entry, carton: Carton) -> Bool {
     :skipped(number) => carton.move is some(move) and move.number == number
     :located(number, _, _) | :contradicted(number, _) => number == carton.number
     :opened(_) | :arrived(_) | :stopped(_) | :halted(_) | :restarted => false
-    :pressed(_) | :released(_) | :begun(_) | :new_lot(_) => false
+    :pressed(_) | :released(_) | :begun(_) => false
+    :new_lot(_) => passes_on(entry, carton)
   }
 }
 
@@ -575,10 +596,12 @@ pub fn Ledger.apply(edit self, entry: Entry) {
 
   claim @last_carton >= old @last_carton
 
-  // A carton stays in its lot for good.
+  // A carton stays in its lot, unless that's ended after an earlier carton. It's then in the next.
   claim every carton in old @cartons {
     every now in @cartons {
-      if now.number == carton.number { now.lot == carton.lot }
+      if now.number == carton.number {
+        now.lot == carton.lot + if succeeds and passes_on(entry, carton) { 1 } else { 0 }
+      }
     }
   }
 
@@ -756,12 +779,52 @@ fn Ledger.admit(edit self, number: Positive) {
 }
 
 fn Ledger.change_lot(edit self, change: LotChange) {
-  if change.after_carton is some(carton) and carton < @last_carton { fail Refusal.carton_passed }
-  if change.load_size is some(size) and not (1 <= size <= @layout.load_size) {
-    fail Refusal.wrong_load
+  if change.after_carton is some(last) and last < @last_carton {
+    return @change_lot_late(last, change.load_size)
   }
 
+  @check_load_size(change.load_size)
   @lots.change(change, @last_carton)
+}
+
+fn Ledger.check_load_size(self, load_size: Int?) {
+  if load_size is some(size) and not (1 <= size <= @layout.load_size) { fail Refusal.wrong_load }
+}
+
+// Ends the open lot after carton `last`, and passes the later cartons to the next.
+fn Ledger.change_lot_late(edit self, last: Positive, load_size: Int?) {
+  if @departures.highest > last { fail Refusal.carton_gone }
+
+  // All the later cartons are here. So this is whether the open lot began after that one.
+  open = @lots.open_number()
+  later = @cartons.count(carton => carton.number > last)
+  if later == @lots.get(open).arrived
+      or @cartons.any(carton => carton.number > last and carton.lot != open) {
+    fail Refusal.before_lot
+  }
+
+  @check_load_size(load_size)
+  @check_pallets(last, load_size)
+
+  @lots.split(later, load_size)
+  @cartons = @cartons.map(carton => {
+    if carton.number > last { Carton { ..carton, lot: open + 1 } } else { carton }
+  })
+}
+
+// Fails if passing on the cartons after `last` could leave a pallet mixed, or over its load.
+fn Ledger.check_pallets(self, last: Positive, load_size: Int?) {
+  open = @lots.open_number()
+  for place in Set.of(@cartons.flat_map(carton => carton.places_named())) {
+    if place is not :bay(_) { continue }
+    later = @cartons.count(carton => carton.number > last and carton.may_be_at(place))
+    has_earlier = @cartons.any(carton => {
+      carton.number <= last and carton.lot == open and carton.may_be_at(place)
+    })
+
+    if later > 0 and has_earlier { fail Refusal.splits_pallet }
+    if load_size is some(size) and later > size { fail Refusal.overfills }
+  }
 }
 
 fn Ledger.send(edit self, move: Move) {
@@ -805,7 +868,7 @@ fn Ledger.finish(edit self, number: Positive) {
     if @stop is none { not is_doubted(was) and not was.has_missed(number) }
   }
 
-  count_wrapped(edit @lots, @cartons, number)
+  count_wrapped(edit @lots, edit @departures, @cartons, number)
   @wrapped += confirm_move(edit @cartons, number)
   prove every now in @cartons {
     any was in before { identical(now, was.after_done(number)) }
@@ -853,13 +916,16 @@ spec fn loses_only_wrapped(before: [Carton], after: [Carton], lot: Int, number: 
 }
 
 // Counts the cartons that this move takes out of the cell, each in its own lot.
-fn count_wrapped(edit lots: Lots, cartons: [Carton], number: Int) {
+fn count_wrapped(edit lots: Lots, edit departures: Departures, cartons: [Carton], number: Int) {
   claim has_counted_wrapped(old lots, lots, cartons, number)
 
   for at, carton in cartons {
     invariant has_counted_wrapped(old lots, lots, cartons[..at], number)
 
-    if carton.leaves_by(number) { lots.count_leaving(carton.lot, :out) }
+    if carton.leaves_by(number) {
+      lots.count_leaving(carton.lot, :out)
+      departures.note(carton)
+    }
   }
 }
 
@@ -937,6 +1003,7 @@ fn Ledger.locate(edit self, number: Positive, place: Place, witness: Witness) {
   if place.is_outside() {
     carton = @cartons.remove(at)
     @lots.count_leaving(carton.lot, place)
+    @departures.note(carton)
     if place is :out { @wrapped += 1 } else { @written_off += 1 }
   } else {
     carton = @cartons[at]

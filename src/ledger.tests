@@ -295,7 +295,7 @@ test "only an accepted change replaces one that's waiting" {
   var ledger = running()
   ledger.bring_to_pick(5)
   ledger.new_lot(after_carton: 6)
-  expect ledger.new_lot(after_carton: 4) fails :carton_passed
+  expect ledger.new_lot(after_carton: 4) fails :before_lot
   expect ledger.new_lot(load_size: each(0, 3)) fails :wrong_load
   expect ledger.lots.waiting == LotChange { after_carton: 6 }
 
@@ -334,20 +334,24 @@ test "a carton is neither stacked nor found in a bay that has another lot's" {
 
 type Rumor = under_way | seen_by_sensor | confirmed_late
 
-test "a carton isn't found in a bay that may have another lot's, until that one is located" {
-  var ledger = two_lots()
-  rumor = each(Rumor.all)
-  if rumor is not :seen_by_sensor { _ = ledger.begin(:stack(2, 2)) }
-  ledger.stop_all()
+// Leaves a stopped cell in which this carton, from the pick spot, may be in this bay.
+fn Ledger.spread(edit self, rumor: Rumor, carton: Positive, bay: Positive) {
+  if rumor is not :seen_by_sensor { _ = @begin(:stack(carton, bay)) }
+  @stop_all()
   match rumor {
     :under_way => {}
-    :seen_by_sensor => ledger.apply(:contradicted(2, Objection { machine: :robot, place: :bay(2) }))
+    :seen_by_sensor =>
+      @apply(:contradicted(carton, Objection { machine: :robot, place: :bay(bay) }))
     :confirmed_late => {
-      ledger.find(2, :pick)
-      ledger.apply(:done(4))
+      @find(carton, :pick)
+      @apply(:done(@last_move))
     }
   }
+}
 
+test "a carton isn't found in a bay that may have another lot's, until that one is located" {
+  var ledger = two_lots()
+  ledger.spread(each(Rumor.all), 2, 2)
   expect ledger.find(1, :bay(2)) fails :other_lot
   ledger.find(2, :pick)
   ledger.find(1, :bay(2))
@@ -397,4 +401,92 @@ test "a part load is wrapped once its lot has ended, and has no carton still to 
   for bay in 1..=2 { ledger.perform(:wrap(bay)) }
   expect ledger.lots.is_finished(1) and ledger.lots.get(1).wrapped == 2
   expect ledger.begin(:wrap(1)) fails :not_ready
+}
+
+test "a late change passes on the later cartons, and replaces one that's waiting" {
+  var ledger = running()
+  ledger.bring_to_bay(10, 1)
+  for carton in [20, 30] { ledger.bring_to_pick(carton) }
+  ledger.new_lot(after_carton: 40)
+  ledger.new_lot(after_carton: each(10, 19), load_size: 1)
+  expect ledger.lot_numbers() == [1, 2, 2] and ledger.lots.waiting is none
+  expect ledger.lots.all.map(lot => (lot.arrived, lot.load_size)) == [(1, none), (2, 1)]
+}
+
+test "a late change takes nothing from a lot that has ended, and leaves no lot without a carton" {
+  var ledger = running()
+  for carton in 1..=2 { ledger.bring_to_pick(carton) }
+  ledger.new_lot()
+  if each(false, true) { ledger.apply(:arrived(3)) }
+  expect ledger.new_lot(after_carton: 1) fails :before_lot
+}
+
+test "a late change is refused once any later carton has left, in whatever order" {
+  var ledger = running()
+  for carton in 1..=2 { ledger.bring_to_pick(carton) }
+  ledger.apply(:arrived(3))
+  ledger.stop_all()
+  place = each(Place.out, :written_off)
+  for carton in each([1, 2], [2, 1]) { ledger.find(carton, place) }
+  expect ledger.new_lot(after_carton: 1) fails :carton_gone
+
+  ledger.new_lot(after_carton: 2)
+  expect ledger.lots.is_finished(1) and ledger.lot_numbers() == [2]
+}
+
+test "a late change doesn't split a pallet, from the stack that's sent until the wrap is done" {
+  var ledger = running()
+  ledger.bring_to_bay(1, 1)
+  ledger.bring_to_pick(2)
+  stacking = ledger.begin(:stack(2, 1))
+  expect ledger.new_lot(after_carton: 1) fails :splits_pallet
+
+  ledger.apply(:done(stacking))
+  expect ledger.new_lot(after_carton: 1) fails :splits_pallet
+
+  wrapping = ledger.begin(:wrap(1))
+  expect ledger.new_lot(after_carton: 1) fails :splits_pallet
+
+  ledger.apply(:done(wrapping))
+  expect ledger.new_lot(after_carton: 1) fails :carton_gone
+}
+
+test "a late change passes on a whole pallet, even during its wrap, if it fits the new load" {
+  var ledger = running()
+  ledger.bring_to_bay(1, 1)
+  ledger.bring_to_bay(2, 2)
+  ledger.bring_to_pick(3)
+  stacking = ledger.begin(:stack(3, 2))
+  expect ledger.new_lot(after_carton: 1, load_size: 1) fails :overfills
+
+  ledger.apply(:done(stacking))
+  wrapping = ledger.begin(:wrap(2))
+  expect ledger.new_lot(after_carton: 1, load_size: 1) fails :overfills
+
+  ledger.new_lot(after_carton: 1, load_size: 2)
+  ledger.apply(:done(wrapping))
+  expect ledger.lots.all.map(lot => (lot.arrived, lot.wrapped)) == [(1, 0), (2, 2)]
+}
+
+test "a late change waits until a carton that may be on the other lot's pallet is located" {
+  (stacked, doubted) = each((1, 2), (2, 1))
+  var ledger = running()
+  for carton in 1..=2 { ledger.bring_to_pick(carton) }
+  ledger.perform(:stack(stacked, 1))
+  ledger.spread(each(Rumor.all), doubted, 1)
+  expect ledger.new_lot(after_carton: 1) fails :splits_pallet
+
+  ledger.find(doubted, :pick)
+  ledger.new_lot(after_carton: 1)
+}
+
+test "an uncertain carton can change lots, but counts toward the load that it may be in" {
+  var ledger = running()
+  for carton in 1..=2 { ledger.bring_to_bay(carton, carton) }
+  ledger.bring_to_pick(3)
+  ledger.spread(each(Rumor.all), 3, 2)
+  expect ledger.new_lot(after_carton: 1, load_size: 1) fails :overfills
+
+  ledger.new_lot(after_carton: 1, load_size: 2)
+  expect ledger.lot_numbers() == [1, 2, 2] and ledger.uncertain_numbers() == [3]
 }

@@ -51,6 +51,13 @@ pub fn Lots.change(edit self, change: LotChange, last_carton: Int) {
   }
 }
 
+// Ends the open lot, and counts this many of its cartons as having arrived in the next instead.
+pub fn Lots.split(edit self, cartons: Int, load_size: Int?) {
+  @all[@open_number() - 1].arrived -= cartons
+  @all.push(Lot { load_size, arrived: cartons })
+  @waiting = none
+}
+
 // Counts a carton that's joining the account, and returns the number of its lot.
 pub fn Lots.admit(edit self, carton: Positive) -> Positive {
   if @waiting is some(change) and change.after_carton is some(last) and last < carton {

@@ -37,8 +37,27 @@ fn Tally.end_lot(edit self, load: Int?) {
 
 pub fn Tally.new_lot(edit self, after: Int?, load: Int?) {
   carton = after else @last_carton()
-  if carton < @last_carton() or not (1 <= (load else 1) <= @load_size) { return }
+  if not (1 <= (load else 1) <= @load_size) { return }
+  if carton < @last_carton() { return @end_lot_late(carton, load) }
   if carton == @last_carton() { @end_lot(load) } else { @waiting = (carton, load) }
+}
+
+// Tries the change on a copy, and keeps that if its pallets are all as they should be.
+fn Tally.end_lot_late(edit self, after: Int, load: Int?) {
+  if not @parcels.any(parcel => parcel.lot == @loads.size and parcel.number <= after) { return }
+  if @parcels.any(parcel => parcel.number > after and not parcel.is_in_cell()) { return }
+
+  var changed = copy self
+  changed.end_lot(load)
+  for edit parcel in changed.parcels {
+    if parcel.number > after { parcel.lot = @loads.size + 1 }
+  }
+
+  if changed.bay_names().all(bay => changed.is_sound(changed.at(bay))) { self = changed }
+}
+
+fn Tally.is_sound(self, pallet: [Parcel]) -> Bool {
+  pallet.all(parcel => parcel.lot == pallet[0].lot and pallet.size <= @full_load(parcel.lot))
 }
 
 pub fn Tally.arrive(edit self, number: Int) {
