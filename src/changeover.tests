@@ -168,8 +168,7 @@ test "a wrong change is refused, and an empty lot takes the latest load size" wi
   with_cell(() => {
     worker = running_worker()
     expect stack(5, 1) == []
-    expect order(worker, "newlot after carton 4")
-      == "refused: newlot: a later carton has already arrived, and the open lot has had none that low\n"
+    expect order(worker, "newlot after carton 4") == before_lot
     for load in [5, 0] {
       expect order(worker, "newlot load {load}")
         == "refused: newlot: the load has to be from 1 to --load-size\n"
@@ -229,5 +228,175 @@ test "a log from before there were lots opens as lot 1, which can then be ended"
     expect moves() == []
     _ = order(second, "start")
     expect moves() == ["14 wrap bay 1"]
+  })
+}
+
+const second_lot_is_open = "accepted: lot 1 has ended, and lot 2 is open"
+const carton_gone = "refused: newlot: a later carton has already arrived, and has left the cell\n"
+
+const before_lot =
+  "refused: newlot: a later carton has already arrived, and the open lot has had none that low\n"
+
+const four_wrapped = "lot 1 (finished): 4 arrived: 0 in the cell, 4 wrapped, 0 written off"
+
+test "a late change takes a carton that's being delivered, and the old lot is wrapped"
+    with scenarios {
+  with_cell(() => {
+    worker = running_worker()
+    for carton in 1..=2 { expect stack(carton, 2 * carton - 1) == [] }
+    expect tell("conveyor", "waiting carton 3") == ["5 deliver carton 3"]
+    expect order(worker, "newlot after carton 2") == "{second_lot_is_open}; its cartons: 3\n"
+    expect moves() == ["6 wrap bay 1"]
+    expect tell("conveyor", "done 5") == ["7 stack carton 3 in bay 2"]
+    expect lots(worker) == [
+      "lot 1 (ended): 2 arrived: 2 in the cell, 0 wrapped, 0 written off",
+      "lot 2 (open): 1 arrived: 1 in the cell, 0 wrapped, 0 written off",
+    ]
+  })
+}
+
+test "a late change lets the old lot's last stack carry on, and sets the new load" with scenarios {
+  with_cell(() => {
+    worker = running_worker()
+    expect stack(1, 1) == []
+    expect deliver(2, 3) == ["4 stack carton 2 in bay 1"]
+    expect deliver(3, 5) == []
+    expect tell("conveyor", "waiting carton 4") == []
+    expect order(worker, "newlot after carton 2 load 2")
+      == "{second_lot_is_open} with loads of 2; its cartons: 3 4\n"
+    expect moves() == []
+
+    expect tell("robot", "done 4").sorted()
+      == ["6 deliver carton 4", "7 stack carton 3 in bay 2", "8 wrap bay 1"]
+    expect tell("conveyor", "done 6") == []
+    expect tell("robot", "done 7") == ["9 stack carton 4 in bay 2"]
+    expect tell("wrapper", "done 8") == []
+    expect tell("robot", "done 9") == ["10 wrap bay 2"]
+  })
+}
+
+test "a late change can finish the old lot, and take over a pallet that's begun" with scenarios {
+  with_cell(() => {
+    worker = running_worker()
+    for carton in 1..=3 { expect stack(carton, 2 * carton - 1) == [] }
+    expect stack(4, 7) == ["9 wrap bay 1"]
+    expect tell("wrapper", "done 9") == []
+    expect stack(5, 10) == []
+    expect order(worker, "newlot after carton 3") == carton_gone
+    expect order(worker, "newlot after carton 4")
+      == "{second_lot_is_open}; its cartons: 5\n{four_wrapped}\n"
+    expect moves() == []
+
+    expect stack(6, 12) == []
+    expect lots(worker)
+      == [four_wrapped, "lot 2 (open): 2 arrived: 2 in the cell, 0 wrapped, 0 written off"]
+  })
+}
+
+test "a late change may name a carton that never came, and is made only once" with scenarios {
+  with_cell(() => {
+    worker = running_worker()
+    expect stack(10, 1) == []
+    expect tell("conveyor", "waiting carton 20") == ["3 deliver carton 20"]
+    expect order(worker, "newlot after carton 9") == before_lot
+    expect order(worker, "newlot after carton 15 load 5")
+      == "refused: newlot: the load has to be from 1 to --load-size\n"
+    expect order(worker, "newlot after carton 30")
+      == "accepted: lot 1 ends after carton 30, and the next opens\n"
+    expect moves() == []
+
+    expect order(worker, "newlot after carton 15") == "{second_lot_is_open}; its cartons: 20\n"
+    expect moves() == ["4 wrap bay 1"]
+    expect order(worker, "newlot after carton 15") == before_lot
+    expect lots(worker) == [
+      "lot 1 (ended): 1 arrived: 1 in the cell, 0 wrapped, 0 written off",
+      "lot 2 (open): 1 arrived: 1 in the cell, 0 wrapped, 0 written off",
+    ]
+  })
+}
+
+test "a late change works in a stopped cell, and survives a crash" with scenarios {
+  with_cell(() => {
+    first = running_worker()
+    expect stack(1, 1) == []
+    _ = order(first, "estop")
+    confirm_stop(2)
+    expect tell("conveyor", "waiting carton 2") == []
+    _ = order(first, "writeoff carton 2")
+    expect tell("conveyor", "waiting carton 3") == []
+    expect order(first, "newlot after carton 1") == carton_gone
+    expect order(first, "newlot after carton 2") == "{second_lot_is_open}; its cartons: 3\n"
+    expect moves() == []
+
+    power_loss()
+    second = worker_with(2, 2)
+    expect lots(second) == [
+      "lot 1 (ended): 2 arrived: 1 in the cell, 0 wrapped, 1 written off",
+      "lot 2 (open): 1 arrived: 1 in the cell, 0 wrapped, 0 written off",
+    ]
+    _ = order(second, "start")
+    expect moves() == ["3 deliver carton 3", "4 wrap bay 1"]
+  })
+}
+
+test "a late change that would mix a pallet is refused until its carton is taken off"
+    with scenarios {
+  with_cell(() => {
+    worker = running_worker()
+    for carton in 1..=2 { expect stack(carton, 2 * carton - 1) == [] }
+    expect order(worker, "newlot after carton 1")
+      == "refused: newlot: a later carton shares, or may share, a pallet with the lot that would end\n"
+    expect moves() == []
+
+    _ = order(worker, "estop")
+    confirm_stop(4)
+    _ = order(worker, "found carton 2 at pick")
+    expect order(worker, "newlot after carton 1") == "{second_lot_is_open}; its cartons: 2\n"
+    _ = order(worker, "start")
+    expect moves() == ["5 stack carton 2 in bay 2", "6 wrap bay 1"]
+  })
+}
+
+// This was written by a worker that took no late change. It wrapped cartons 1 to 4, and stacked 5.
+const log_without_late_changes: List<Text> = [
+  `palletizer log 1`,
+  `f59fd202 {"at":"2027-01-07T04:23:50.691117Z","entries":[{"opened":{"pick_size":2,"bays":2,"load_size":4}}]}`,
+  `03c7549e {"at":"2027-01-07T04:23:50.791683Z","entries":[{"halted":"conveyor"}]}`,
+  `ca45d8f3 {"at":"2027-01-07T04:23:50.891919Z","entries":[{"halted":"robot"}]}`,
+  `228d4c56 {"at":"2027-01-07T04:23:50.992211Z","entries":[{"halted":"wrapper"}]}`,
+  `d40db10c {"at":"2027-01-07T04:23:51.092492Z","entries":["restarted"]}`,
+  `93cdff0b {"at":"2027-01-07T04:23:51.192682Z","entries":[{"arrived":1},{"sent":{"number":1,"job":{"deliver":1}}}]}`,
+  `7e5756c3 {"at":"2027-01-07T04:23:51.292931Z","entries":[{"done":1},{"sent":{"number":2,"job":{"stack":[1,1]}}}]}`,
+  `3862f0df {"at":"2027-01-07T04:23:51.393231Z","entries":[{"done":2}]}`,
+  `baea5845 {"at":"2027-01-07T04:23:51.493547Z","entries":[{"arrived":2},{"sent":{"number":3,"job":{"deliver":2}}}]}`,
+  `62d79b03 {"at":"2027-01-07T04:23:51.593858Z","entries":[{"done":3},{"sent":{"number":4,"job":{"stack":[2,1]}}}]}`,
+  `e83beac1 {"at":"2027-01-07T04:23:51.694145Z","entries":[{"done":4}]}`,
+  `f8b343f6 {"at":"2027-01-07T04:23:51.794458Z","entries":[{"arrived":3},{"sent":{"number":5,"job":{"deliver":3}}}]}`,
+  `1dd5f37b {"at":"2027-01-07T04:23:51.894694Z","entries":[{"done":5},{"sent":{"number":6,"job":{"stack":[3,1]}}}]}`,
+  `01fb7d6f {"at":"2027-01-07T04:23:51.994993Z","entries":[{"done":6}]}`,
+  `ec1c8d39 {"at":"2027-01-07T04:23:52.095255Z","entries":[{"arrived":4},{"sent":{"number":7,"job":{"deliver":4}}}]}`,
+  `67b53437 {"at":"2027-01-07T04:23:52.195517Z","entries":[{"done":7},{"sent":{"number":8,"job":{"stack":[4,1]}}}]}`,
+  `22c2dd0a {"at":"2027-01-07T04:23:52.295785Z","entries":[{"done":8},{"sent":{"number":9,"job":{"wrap":1}}}]}`,
+  `eb23c89b {"at":"2027-01-07T04:23:52.396015Z","entries":[{"done":9}]}`,
+  `0e32f232 {"at":"2027-01-07T04:23:52.496384Z","entries":[{"arrived":5},{"sent":{"number":10,"job":{"deliver":5}}}]}`,
+  `6201c421 {"at":"2027-01-07T04:23:52.596724Z","entries":[{"done":10},{"sent":{"number":11,"job":{"stack":[5,1]}}}]}`,
+  `98ac4435 {"at":"2027-01-07T04:23:52.696879Z","entries":[{"done":11}]}`,
+  `f4e078ea {"at":"2027-01-07T04:23:52.797279Z","entries":[{"stopped":"shutdown"}]}`,
+  `eb53c106 {"at":"2027-01-07T04:23:52.897380Z","entries":[{"halted":"conveyor"}]}`,
+  `7b0c98e0 {"at":"2027-01-07T04:23:52.997630Z","entries":[{"halted":"robot"}]}`,
+  `adc1a604 {"at":"2027-01-07T04:23:53.097867Z","entries":[{"halted":"wrapper"}]}`,
+]
+
+test "a late change works on the cartons of an earlier program's log" with scenarios {
+  with_cell(() => {
+    scenarios.write_file("moves", "{log_without_late_changes.join("\n")}\n")
+    worker = worker_with(2, 11)
+    expect order(worker, "newlot after carton 3") == carton_gone
+    expect order(worker, "newlot after carton 4 load 1")
+      == "{second_lot_is_open} with loads of 1; its cartons: 5\n{four_wrapped}\n"
+    expect moves() == []
+
+    _ = order(worker, "start")
+    expect moves() == ["12 wrap bay 1"]
   })
 }

@@ -851,7 +851,7 @@ fn Coordinator.change_lot(edit self, change: LotChange) {
   if @phase is not :working { return @tell("refused: newlot: the worker is shutting down") }
   was_open = @ledger.lots.open_number()
   @record(:new_lot(change)) catch refusal { return @tell("refused: newlot: {refusal.message}") }
-  @tell(status.lot_change(@ledger.lots, was_open, change))
+  @tell(status.lot_change(@ledger, was_open, change))
 }
 
 fn Coordinator.locate_subject(edit self, subject: Subject, place: Place) {

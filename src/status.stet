@@ -67,12 +67,15 @@ fn lot_state(lots: Lots, number: Positive) -> Text {
 }
 
 // Says what came of a change that has just been accepted.
-pub fn lot_change(lots: Lots, was_open: Positive, change: LotChange) -> Text {
+pub fn lot_change(ledger: Ledger, was_open: Positive, change: LotChange) -> Text {
+  lots = ledger.lots
   load: Text = if change.load_size is some(size) { " with loads of {size}" } else { "" }
   if lots.waiting?.after_carton is some(carton) {
     "accepted: lot {was_open} ends after carton {carton}, and the next opens{load}"
   } else if lots.has_ended(was_open) {
-    "accepted: lot {was_open} has ended, and lot {lots.open_number()} is open{load}"
+    passed = ledger.cartons.filter(carton => carton.lot == lots.open_number())
+    cartons: Text = if passed.is_empty() { "" } else { "; its cartons: {numbers(passed)}" }
+    "accepted: lot {was_open} has ended, and lot {lots.open_number()} is open{load}{cartons}"
   } else {
     "accepted: lot {was_open} has had no carton, and stays open{load}"
   }
