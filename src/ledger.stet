@@ -132,9 +132,20 @@ pub fn Carton.seems_moved_by(self, number: Int) -> Bool {
 fn Carton.is_in_move(self, number: Int) -> Bool { @move is some(move) and move.number == number }
 
 // What a late change of lot has to know about the cartons that have left the cell.
-type Departures { highest: Int = 0 }
+type Departures {
+  highest: Int = 0,
+  wrapped_from: Set<Place> = Set(),  // the bays that a carton has left as wrapped during this stop
+}
 
-fn Departures.note(edit self, carton: Carton) { @highest = max(@highest, carton.number) }
+fn Departures.note(edit self, carton: Carton, place: Place, is_stopped: Bool) {
+  @highest = max(@highest, carton.number)
+  if is_stopped and place is :out and carton.place is :bay(_) { @wrapped_from.add(carton.place) }
+}
+
+// Whether this carton may be on a pallet whose other cartons have been counted as wrapped.
+fn Departures.may_include(self, carton: Carton) -> Bool {
+  carton.is_uncertain() and @wrapped_from.has(carton.place)
+}
 
 pub type Ledger {
   pub readonly layout: Layout,
@@ -814,6 +825,10 @@ fn Ledger.change_lot_late(edit self, last: Positive, load_size: Int?) {
 
 // Fails if passing on the cartons after `last` could leave a pallet mixed, or over its load.
 fn Ledger.check_pallets(self, last: Positive, load_size: Int?) {
+  if @cartons.any(carton => carton.number > last and @departures.may_include(carton)) {
+    fail Refusal.splits_pallet
+  }
+
   open = @lots.open_number()
   for place in Set.of(@cartons.flat_map(carton => carton.places_named())) {
     if place is not :bay(_) { continue }
@@ -868,7 +883,11 @@ fn Ledger.finish(edit self, number: Positive) {
     if @stop is none { not is_doubted(was) and not was.has_missed(number) }
   }
 
-  count_wrapped(edit @lots, edit @departures, @cartons, number)
+  for carton in @cartons {
+    if carton.leaves_by(number) { @departures.note(carton, :out, @stop is not none) }
+  }
+
+  count_wrapped(edit @lots, @cartons, number)
   @wrapped += confirm_move(edit @cartons, number)
   prove every now in @cartons {
     any was in before { identical(now, was.after_done(number)) }
@@ -916,16 +935,13 @@ spec fn loses_only_wrapped(before: [Carton], after: [Carton], lot: Int, number: 
 }
 
 // Counts the cartons that this move takes out of the cell, each in its own lot.
-fn count_wrapped(edit lots: Lots, edit departures: Departures, cartons: [Carton], number: Int) {
+fn count_wrapped(edit lots: Lots, cartons: [Carton], number: Int) {
   claim has_counted_wrapped(old lots, lots, cartons, number)
 
   for at, carton in cartons {
     invariant has_counted_wrapped(old lots, lots, cartons[..at], number)
 
-    if carton.leaves_by(number) {
-      lots.count_leaving(carton.lot, :out)
-      departures.note(carton)
-    }
+    if carton.leaves_by(number) { lots.count_leaving(carton.lot, :out) }
   }
 }
 
@@ -1003,7 +1019,7 @@ fn Ledger.locate(edit self, number: Positive, place: Place, witness: Witness) {
   if place.is_outside() {
     carton = @cartons.remove(at)
     @lots.count_leaving(carton.lot, place)
-    @departures.note(carton)
+    @departures.note(carton, place, is_stopped: true)
     if place is :out { @wrapped += 1 } else { @written_off += 1 }
   } else {
     carton = @cartons[at]
@@ -1054,4 +1070,5 @@ fn Ledger.restart(edit self) {
   if @cartons.any(carton => carton.is_uncertain()) { fail Refusal.uncertain }
   if not @has_all_halted() { fail Refusal.not_halted }
   @stop = none
+  @departures.wrapped_from.clear()
 }

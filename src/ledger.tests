@@ -490,3 +490,47 @@ test "an uncertain carton can change lots, but counts toward the load that it ma
   ledger.new_lot(after_carton: 1, load_size: 2)
   expect ledger.lot_numbers() == [1, 2, 2] and ledger.uncertain_numbers() == [3]
 }
+
+// Cartons 1 and 2 are being wrapped by move 5 when the cell stops.
+fn stopped_in_wrap() -> Ledger {
+  var ledger = running()
+  for carton in 1..=2 { ledger.bring_to_bay(carton, 1) }
+  _ = ledger.begin(:wrap(1))
+  ledger.stop_all()
+  ledger
+}
+
+test "a late change waits for a carton that may have left on the old lot's pallet" {
+  var ledger = stopped_in_wrap()
+  if each(false, true) {
+    ledger.apply(:located(1, :out, :sensor(:wrapper)))
+  } else {
+    ledger.apply(:contradicted(2, Objection { machine: :robot, place: :pick }))
+    ledger.apply(:done(5))
+  }
+
+  expect ledger.new_lot(after_carton: 1) fails :splits_pallet
+  ledger.find(2, :bay(1))
+  ledger.new_lot(after_carton: 1)
+}
+
+test "a carton that was written off was on no pallet, and holds up no late change" {
+  var ledger = stopped_in_wrap()
+  ledger.find(1, :written_off)
+  ledger.new_lot(after_carton: 1)
+  expect ledger.lot_numbers() == [2]
+}
+
+test "nor does an earlier pallet from the same bay" {
+  var ledger = stopped_in_wrap()
+  is_done_in_stop = each(false, true)
+  if is_done_in_stop { ledger.apply(:done(5)) } else { ledger.apply(:skipped(5)) }
+  ledger.apply(:restarted)
+  if not is_done_in_stop { ledger.perform(:wrap(1)) }
+
+  for carton in 3..=4 { ledger.bring_to_bay(carton, 1) }
+  _ = ledger.begin(:wrap(1))
+  ledger.stop_all()
+  ledger.new_lot(after_carton: 2)
+  expect ledger.lot_numbers() == [2, 2]
+}

@@ -16,6 +16,7 @@ pub data Tally {
   is_running: Bool = true,
   last_move: Int = 0,
   latest_moves: Map<Text, Int> = Map(),  // by machine
+  found_out: List<Parcel> = [],          // in this stop, each as it was before
 }
 
 pub fn Parcel.is_in_cell(self) -> Bool { @place != "out" and @place != "written off" }
@@ -53,7 +54,15 @@ fn Tally.end_lot_late(edit self, after: Int, load: Int?) {
     if parcel.number > after { parcel.lot = @loads.size + 1 }
   }
 
-  if changed.bay_names().all(bay => changed.is_sound(changed.at(bay))) { self = changed }
+  // The rest of a load that was being wrapped may be with those of it that were found outside.
+  is_sound = changed.bay_names().all(bay => {
+    pallet = changed.at(bay)
+    outside = @found_out.filter(parcel => parcel.place == bay)
+    wrapping = pallet.filter(parcel => parcel.to == "out" and parcel.number > after)
+    changed.is_sound(pallet) and (outside.is_empty() or wrapping.is_empty())
+  })
+
+  if is_sound { self = changed }
 }
 
 fn Tally.is_sound(self, pallet: [Parcel]) -> Bool {
@@ -77,11 +86,14 @@ pub fn Tally.find(edit self, at: Int, place: Str) {
     else => others.size < @full_load(parcel.lot) and others.all(other => other.lot == parcel.lot)
   }
 
+  if place == "out" { @found_out.push(parcel) }
   if fits { @parcels[at] = Parcel { ..parcel, place, to: none } }
 }
 
 pub fn Tally.start(edit self) {
-  if @parcels.all(parcel => parcel.to is none) { @is_running = true }
+  if @parcels.any(parcel => parcel.to is not none) { return }
+  @is_running = true
+  @found_out.clear()
 }
 
 fn mover(parcel: Parcel) -> Text? {
