@@ -541,6 +541,7 @@ spec fn upholds_stop(before: Coordinator, after: Coordinator) -> Bool {
 fn Coordinator.record(edit self, entry: Entry) {
   proved require answers_no_held_move(entry, @last_released)
   claim if entry is not :restarted { upholds_stop(old self, self) }
+  claim if succeeds and entry is :sent(_) { @ledger.stop is none }
   claim if entry is not :pressed(_) | :released(_) {
     identical(@ledger.buttons_down, old @ledger.buttons_down)
   }
@@ -567,6 +568,7 @@ fn Coordinator.record(edit self, entry: Entry) {
 // This is for an entry that only a bug could have the ledger refuse.
 fn Coordinator.record_own(edit self, entry: Entry) {
   proved require answers_no_held_move(entry, @last_released)
+  claim if entry is :sent(_) { @ledger.stop is none }
 
   @record(entry) catch refusal { panic("the ledger refused {entry}: {refusal.message}") }
 }
@@ -578,6 +580,9 @@ fn Coordinator.take_on_work(edit self) {
   }
 
   claim are_fit_to_send(@held_moves, @ledger, @last_released)
+  claim before Ledger.apply(_, entry) {
+    entry is :sent(_) or (entry is :arrived(carton) and old @waiting_carton == carton)
+  }
 
   @admit_waiting_carton()
   if @ledger.is_running() and @phase is :working { @plan() }
@@ -604,14 +609,32 @@ fn Coordinator.plan(edit self) {
     if is_open(old @ledger, move) { is_open(@ledger, move) }
   }
 
+  claim are_fit_to_send(@held_moves, @ledger, @last_released)
+  claim before Ledger.apply(_, entry) { entry is :sent(_) }
+
   for machine in Machine.all {
     if not @links[Int(machine)].is_connected { continue }
     job = planner.next_job(@ledger, machine) else continue
-    move = Move { number: @ledger.last_move + 1, job }
-    @record_own(:sent(move))
-    prove is_open(@ledger, move)
-    @held_moves.push(move)
+    @hold(Move { number: @ledger.last_move + 1, job })
   }
+}
+
+// Records the move, which goes out once the log has it.
+fn Coordinator.hold(edit self, move: Move) {
+  proved require @phase is :working and @links[Int(move.job.machine())].is_connected
+  claim @ledger.stop is none
+  claim before Ledger.apply(_, entry) { entry is :sent(_) }
+  claim every other: Move {
+    if is_open(old @ledger, other) { is_open(@ledger, other) }
+  }
+
+  @record_own(:sent(move))
+  prove is_open(@ledger, move) and move.number > @last_released
+  prove every held in @held_moves {
+    held.number < move.number and held.job.machine() != move.job.machine()
+  }
+
+  @held_moves.push(move)
 }
 
 // Cancels this machine's move if it hasn't gone out yet.

@@ -4,7 +4,7 @@ part ledger_lemmas
 
 import json { Json }
 import ./cell { Job, Layout, Machine, Move, Place, Positive }
-import ./lots { LotChange, Lots }
+import ./lots { Lot, LotChange, Lots }
 
 // Older logs have to replay as they did, so a new rule takes a new kind of entry.
 pub type Entry =
@@ -309,6 +309,34 @@ spec fn confirms(entry: Entry, carton: Carton) -> Bool {
 
 spec fn passes_on(entry: Entry, carton: Carton) -> Bool {
   entry is :new_lot(change) and change.after_carton is some(last) and last < carton.number
+}
+
+// Whether the open lot has ended with a carton to its name, and the next has just those after
+// `last`. No lot has gained or lost a carton that was wrapped or written off.
+spec fn is_split(before: Lots, after: Lots, cartons: [Carton], last: Int, load_size: Int?) -> Bool {
+  open = before.all.size
+  after.all.size == open + 1
+    and after.waiting is none
+    and after.all[open - 1].arrived > 0
+    and after.all[open] == Lot { load_size, arrived: cartons.count(carton => carton.number > last) }
+    and (every carton in cartons { (carton.lot == open + 1) == (carton.number > last) })
+    and every at, was in before.all {
+      after.all[at].wrapped == was.wrapped and after.all[at].written_off == was.written_off
+    }
+}
+
+// Whether the cartons after `last` that may end up here have the place to themselves, and fit.
+spec fn can_split(cartons: [Carton], place: Place, last: Int, open: Int, load_size: Int?) -> Bool {
+  every later in cartons {
+    if later.number > last and later.occupies(place) {
+      (every other in cartons {
+        if other.lot == open and other.occupies(place) { other.number > last }
+      })
+        and if load_size is some(size) {
+          cartons.count(carton => carton.number > last and carton.occupies(place)) <= size
+        }
+    }
+  }
 }
 
 spec fn concerns(entry: Entry, carton: Carton) -> Bool {
@@ -616,6 +644,30 @@ pub fn Ledger.apply(edit self, entry: Entry) {
     }
   }
 
+  // A change of lot moves no carton, settles no doubt, and neither stops nor starts the cell.
+  claim if entry is :new_lot(_) {
+    @stop == old @stop and @cartons.size == old @cartons.size and every at, carton in old @cartons {
+      identical(@cartons[at], Carton { ..carton, lot: @cartons[at].lot })
+    }
+  }
+
+  // A late one happens at once, and only if no later carton has left.
+  claim if succeeds and entry is :new_lot(change) and change.after_carton is some(last) {
+    if last < old @last_carton {
+      old @departures.highest <= last
+        and is_split(old @lots, @lots, @cartons, last, change.load_size)
+    }
+  }
+
+  claim @departures.highest >= old @departures.highest
+  claim every carton in old @cartons {
+    if succeeds
+        and (wraps(entry, carton)
+          or (locates(entry, carton) and entry is :located(_, :out | :written_off, _))) {
+      carton.number <= @departures.highest
+    }
+  }
+
   // Each carton that leaves is counted as what it is.
   claim if succeeds {
     @wrapped
@@ -818,28 +870,47 @@ fn Ledger.change_lot_late(edit self, last: Positive, load_size: Int?) {
   @check_pallets(last, load_size)
 
   @lots.split(later, load_size)
-  @cartons = @cartons.map(carton => {
-    if carton.number > last { Carton { ..carton, lot: open + 1 } } else { carton }
-  })
+  @cartons = @cartons.map(carton => carton.after_split(last, open + 1))
+  proof counts_passed_cartons(old @cartons, @cartons, last, open)
+  proof passed_cartons_fit(old @lots, @lots, old @cartons, @cartons, last, load_size)
+}
+
+fn Carton.after_split(self, last: Int, lot: Positive) -> Carton {
+  if @number > last { Carton { ..self, lot } } else { self }
 }
 
 // Fails if passing on the cartons after `last` could leave a pallet mixed, or over its load.
 fn Ledger.check_pallets(self, last: Positive, load_size: Int?) {
+  claim every bay: Positive {
+    if succeeds {
+      can_split(@cartons, :bay(bay), last, @lots.all.size, load_size)
+    }
+  }
+
   if @cartons.any(carton => carton.number > last and @departures.may_include(carton)) {
     fail Refusal.splits_pallet
   }
 
-  open = @lots.open_number()
-  for place in Set.of(@cartons.flat_map(carton => carton.places_named())) {
-    if place is not :bay(_) { continue }
-    later = @cartons.count(carton => carton.number > last and carton.may_be_at(place))
-    has_earlier = @cartons.any(carton => {
-      carton.number <= last and carton.lot == open and carton.may_be_at(place)
-    })
-
-    if later > 0 and has_earlier { fail Refusal.splits_pallet }
-    if load_size is some(size) and later > size { fail Refusal.overfills }
+  places = Set.of(@cartons.flat_map(carton => carton.places_named()))
+  prove every carton in @cartons {
+    places.has(carton.place) and places.has(carton.destination())
   }
+
+  for place in places {
+    if place is :bay(_) { @check_pallet(place, last, load_size) }
+  }
+}
+
+fn Ledger.check_pallet(self, place: Place, last: Positive, load_size: Int?) {
+  claim if succeeds { can_split(@cartons, place, last, @lots.all.size, load_size) }
+
+  later = @cartons.count(carton => carton.number > last and carton.may_be_at(place))
+  has_earlier = @cartons.any(carton => {
+    carton.number <= last and carton.lot == @lots.open_number() and carton.may_be_at(place)
+  })
+
+  if later > 0 and has_earlier { fail Refusal.splits_pallet }
+  if load_size is some(size) and later > size { fail Refusal.overfills }
 }
 
 fn Ledger.send(edit self, move: Move) {

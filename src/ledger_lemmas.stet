@@ -1,4 +1,4 @@
-// Why the ledger's rules about lots still hold once a move has been confirmed.
+// Why the ledger's rules about lots still hold once a move has been confirmed, or a lot is split.
 part of ledger
 
 proof fn still_counts_every_carton(
@@ -36,4 +36,53 @@ proof fn still_keeps_to_loads(
   }
 
   claim keeps_to_loads(lots, after)
+}
+
+proof fn counts_passed_cartons(before: [Carton], after: [Carton], last: Int, open: Positive) {
+  require open < Int.max_value()
+  require identical(after, before.map(carton => carton.after_split(last, open + 1)))
+  require every was in before { was.lot <= open and (was.number <= last or was.lot == open) }
+
+  spec passed = before.count(carton => carton.number > last)
+  claim after.count(carton => carton.lot == open + 1) == passed
+  claim after.count(carton => carton.lot == open) + passed
+    == before.count(carton => carton.lot == open)
+  claim every lot: Int {
+    if lot < open {
+      after.count(carton => carton.lot == lot) == before.count(carton => carton.lot == lot)
+    }
+  }
+}
+
+proof fn passed_cartons_fit(
+  old_lots: Lots,
+  lots: Lots,
+  before: [Carton],
+  after: [Carton],
+  last: Int,
+  load_size: Int?,
+) {
+  spec open = old_lots.all.size
+
+  require keeps_to_loads(old_lots, before), keeps_lots_apart(before)
+  require lots.all.size == open + 1 and lots.all[open].load_size == load_size
+  require every at, was in old_lots.all { lots.all[at].load_size == was.load_size }
+  require identical(after, before.map(carton => carton.after_split(last, open + 1)))
+  require every was in before { was.lot <= open and (was.number <= last or was.lot == open) }
+  require every bay: Positive { can_split(before, :bay(bay), last, open, load_size) }
+
+  claim keeps_to_loads(lots, after)
+
+  prove every bay: Positive {
+    after.count(each => each.occupies(:bay(bay))) == before.count(each => each.occupies(:bay(bay)))
+  }
+
+  prove every bay: Positive {
+    every was in before {
+      if was.number > last and was.occupies(:bay(bay)) {
+        before.count(each => each.occupies(:bay(bay)))
+          == before.count(each => each.number > last and each.occupies(:bay(bay)))
+      }
+    }
+  }
 }

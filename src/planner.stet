@@ -3,6 +3,8 @@ import ./cell { Job, Machine, Positive }
 import ./ledger { Ledger }
 
 pub fn next_job(ledger: Ledger, machine: Machine) -> Job? {
+  claim if result is some(job) { job.machine() == machine }
+
   if ledger.open_move(machine) is not none { return none }
 
   match machine {
