@@ -8,34 +8,55 @@ import time
 import zlib
 
 CARTONS = int(sys.argv[1]) if sys.argv[1:] else 60_000
-LOAD_SIZE = 48
+BAYS, LOAD_SIZE = 40, 48
 
 
-def write_log(log, lot_per_carton):
+def long_run(lot_per_carton):
+    """Yields the jobs, and the entries between them."""
+    for carton in range(1, CARTONS + 1):
+        yield {"arrived": carton}
+        if lot_per_carton:
+            yield {"new_lot": {"after_carton": carton, "load_size": 2}}
+        yield from [{"deliver": carton}, {"stack": [carton, 1]}]
+        if lot_per_carton or carton % LOAD_SIZE == 0:
+            yield {"wrap": 1}
+
+
+def late_run():
+    """Ends each carton's lot once the next has arrived. Then a last lot fills every bay."""
+    yield {"arrived": 1}
+    for carton in range(1, CARTONS + 1):
+        yield from [{"deliver": carton}, {"stack": [carton, 1]}, {"arrived": carton + 1}]
+        yield from [{"new_lot": {"after_carton": carton}}, {"wrap": 1}]
+    for at in range(BAYS * LOAD_SIZE):
+        carton = CARTONS + 1 + at
+        yield from [{"deliver": carton}, {"stack": [carton, 1 + at // LOAD_SIZE]}]
+        yield {"arrived": carton + 1}
+
+
+def write_log(log, run):
     def batch(*entries):
         body = json.dumps({"at": "2027-01-06T06:00:00.000Z", "entries": entries}, separators=",:")
         log.write(f"{zlib.crc32(body.encode()):08x} {body}\n")
 
     log.write("palletizer log 1\n")
-    batch({"opened": {"pick_size": 3, "bays": 2, "load_size": LOAD_SIZE}})
+    batch({"opened": {"pick_size": 3, "bays": BAYS, "load_size": LOAD_SIZE}})
     batch({"halted": "conveyor"}, {"halted": "robot"}, {"halted": "wrapper"}, "restarted")
     number = 0
-    for carton in range(1, CARTONS + 1):
-        batch({"arrived": carton})
-        if lot_per_carton:
-            batch({"new_lot": {"after_carton": carton, "load_size": 2}})
-        jobs = [{"deliver": carton}, {"stack": [carton, 1]}]
-        for job in jobs + [{"wrap": 1}] * (lot_per_carton or carton % LOAD_SIZE == 0):
+    for step in run:
+        if "arrived" in step or "new_lot" in step:
+            batch(step)
+        else:
             number += 1
-            batch({"sent": {"number": number, "job": job}})
+            batch({"sent": {"number": number, "job": step}})
             batch({"done": number})
 
 
-def replay(order, lot_per_carton):
+def replay(order, run):
     """Returns what the worker shows when it opens the log and is given this order."""
     with open("moves", "w") as log:
-        write_log(log, lot_per_carton)
-    arguments = f"--log moves --pick-size 3 --bays 2 --load-size {LOAD_SIZE}"
+        write_log(log, run)
+    arguments = f"--log moves --pick-size 3 --bays {BAYS} --load-size {LOAD_SIZE}"
     for machine in ("conveyor", "robot", "wrapper"):
         arguments += f" --{machine} 127.0.0.1:{os.environ['PORT']}"
     began = time.monotonic()
@@ -45,16 +66,30 @@ def replay(order, lot_per_carton):
     return shown
 
 
-shown = replay("status", lot_per_carton=False)
+shown = replay("status", long_run(lot_per_carton=False))
 left = CARTONS % LOAD_SIZE
 assert f"{CARTONS} arrived: {left} in the cell, {CARTONS - left} wrapped" in shown, shown
 
 # Each lot is shown once, even if there are more than the screen's backlog holds.
-shown = replay("lots", lot_per_carton=True)
+shown = replay("lots", long_run(lot_per_carton=True))
 counts = "{0} arrived: 0 in the cell, {0} wrapped, 0 written off"
 expected = [f"lot {lot} (finished, loads of 2): {counts.format(1)}" for lot in range(2, CARTONS + 1)]
 assert [line for line in shown.splitlines() if line.startswith("lot ")] == [
     f"lot 1 (finished): {counts.format(1)}",
     *expected,
     f"lot {CARTONS + 1} (open, loads of 2): {counts.format(0)}",
+], shown[-1000:]
+
+# A late change passes on all the pallets of a full cell but the first, and never a part of one.
+last = CARTONS + LOAD_SIZE
+shown = replay(f"newlot after carton {last + 1}\nnewlot after carton {last}\nlots", late_run())
+later = range(last + 1, CARTONS + BAYS * LOAD_SIZE + 2)
+inside = "{0} arrived: {0} in the cell, 0 wrapped, 0 written off"
+assert [line for line in shown.splitlines() if line.startswith(("refused", "accepted", "lot "))] == [
+    "refused: newlot: a later carton shares, or may share, a pallet with the lot that would end",
+    f"accepted: lot {CARTONS + 1} has ended, and lot {CARTONS + 2} is open; its cartons: "
+    + " ".join(map(str, later)),
+    *(f"lot {lot} (finished): {counts.format(1)}" for lot in range(1, CARTONS + 1)),
+    f"lot {CARTONS + 1} (ended): {inside.format(LOAD_SIZE)}",
+    f"lot {CARTONS + 2} (open): {inside.format(len(later))}",
 ], shown[-1000:]
