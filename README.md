@@ -27,7 +27,7 @@ operator's orders on standard input. Try `start`, and a few seconds later `estop
 | `found carton 6 at pick` | Locates a carton in a stopped cell, at `gate`, `pick`, `bay N` or `out` |
 | `writeoff carton 6` | Says that a carton is no longer in the cell, and wasn't wrapped |
 | `found load 1 at out`, `writeoff load 1` | The same, for all the uncertain cartons that were last in bay 1 |
-| `newlot [after carton N] [load L]` | Ends the open lot and opens the next, now or once carton N has joined the account. L is the new lot's full load |
+| `newlot [after carton N] [load L]` | Ends the open lot and opens the next, now or after carton N, which may be a few cartons ago. L is the new lot's full load |
 | `lots` | Shows each lot's state and counts, oldest first |
 | `quit` | Shuts down, as SIGINT, SIGTERM, SIGHUP and a closed console do |
 
@@ -54,12 +54,31 @@ line is shown unasked when it finishes:
 
 - A lot is `open`, `ends after carton N`, `ended`, or `finished` once it has ended and left the cell. One
   that has had no carton isn't ended, and just takes the new load size.
-- If carton N never comes, the lot ends before the first higher one. An N below the latest carton's is
-  refused. An accepted `newlot` replaces one that's waiting, and survives a crash once it's been shown.
+- If carton N never comes, the lot ends before the first higher one.
+- An accepted `newlot` replaces one that's waiting, and survives a crash once it's been shown.
 - L is from 1 to `--load-size`, which is the default. If a later run's `--load-size` is lower, that holds.
 - `newlot` works in a stopped cell too, and starts nothing. It's refused in a shutdown.
 - If findings leave the idle robot with no bay for its carton, and no load is ready or being wrapped, the
   load with the oldest carton is wrapped early.
+
+### A late change
+Say that you notice the new product only once cartons 101 and 102 have arrived. Type the same order. It
+takes effect at once, and those cartons count as having arrived in the new lot:
+
+    > newlot after carton 100 load 48
+    accepted: lot 1 has ended, and lot 2 is open with loads of 48; its cartons: 101 102
+    > lots
+    lot 1 (ended): 100 arrived: 40 in the cell, 60 wrapped, 0 written off
+    lot 2 (open, loads of 48): 2 arrived: 2 in the cell, 0 wrapped, 0 written off
+
+The moves under way carry on. A late change is refused, and changes nothing, in these cases:
+
+| Why it's refused | What the operator can do |
+|-|-|
+| The open lot has had no carton numbered N or lower | Check N, and look at `lots` |
+| A carton above N has been wrapped or written off | Name that carton or a later one |
+| A carton above N shares or may share a pallet with the lot that would end, even if it's only on its way there | Type `estop`, take it off, and locate it at `pick` or an empty bay. Locate any other that's uncertain, and type the order again |
+| A pallet has or may have more than L of the cartons above N | Give a larger L, or take some off in the same way |
 
 ## The machines' messages
 Each machine listens on TCP, and the worker connects and reconnects. A message is a line of up to
@@ -129,8 +148,13 @@ Of the ledger, which is the worker's account of the cell, for any entries at all
   and a wrap are never under way at the same bay.
 - A load is wrapped only if it's full, if its lot has ended and has nothing at the gate or the pick spot,
   or if the idle robot has no bay for a carton at the pick spot. An empty pallet is never wrapped.
-- A carton never changes lots. Each lot's arrivals equal its cartons in the cell, wrapped and written off,
-  and the lots add up to the cell's totals.
+- Each lot's arrivals equal its cartons in the cell, wrapped and written off, and the lots add up to the
+  cell's totals.
+- A carton changes lots only by a late `newlot`. That's accepted only if no carton above N has left, and
+  the open lot keeps at least one. It opens a lot with the given load and just the cartons above N, and
+  replaces one that's waiting.
+- No `newlot` changes the cell's totals, a carton's place, move or doubt, or whether the cell is running.
+  An entry that's refused changes nothing.
 - A carton at rest stays where it is until it's moved or located, and none is listed twice. Those that
   arrived equal those in the cell, wrapped and written off, and each that leaves is counted as what it is.
 - A finding is accepted only in a stopped cell: from the operator once every machine has halted, or from
@@ -185,9 +209,11 @@ Only tested:
   moves than the log keeps the cell from starting.
 - That buttons, doubts, begun moves and lots get from the log into the next run, and that older logs open
   with the same account. What a crash catches before it's logged is lost, and hasn't been shown.
-- When a `newlot` is refused or takes effect, and so which lot a carton joins and what that lot's load is.
+- When a `newlot` that isn't late is refused or takes effect, and so which lot a carton joins and what that
+  lot's load is. That a late one is accepted whenever it's allowed.
 - Which bay the robot uses, which load is wrapped first, and that none is wrapped early while one is ready.
-- Which bays a carton that's in doubt may be in, and that other lots' findings are refused there.
+- Which bays a carton that's in doubt may be in, and that other lots' findings are refused there. That a
+  late `newlot` is refused for such a carton, or for one that may have left on the old lot's pallet.
 - What `lots` shows, and that a lot's line is shown once when it finishes.
 - Which findings make a carton count as found moved, and that a begun move's `skipped` stops the cell.
 - That a hung disk holds up no stop, and what the screen says meanwhile.
