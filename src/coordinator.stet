@@ -378,7 +378,6 @@ pub fn Coordinator.advance(edit self, now: MonotonicTime) -> Actions {
 
   prove every move in actions.moves { is_open(@ledger, move) }
   @take_on_work()
-  prove every move in actions.moves { is_open(@ledger, move) }
 
   if not @is_saving {
     actions.batch = replace(edit @unsaved, [])

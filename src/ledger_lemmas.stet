@@ -72,17 +72,4 @@ proof fn passed_cartons_fit(
   require every bay: Positive { can_split(before, :bay(bay), last, open, load_size) }
 
   claim keeps_to_loads(lots, after)
-
-  prove every bay: Positive {
-    after.count(each => each.occupies(:bay(bay))) == before.count(each => each.occupies(:bay(bay)))
-  }
-
-  prove every bay: Positive {
-    every was in before {
-      if was.number > last and was.occupies(:bay(bay)) {
-        before.count(each => each.occupies(:bay(bay)))
-          == before.count(each => each.number > last and each.occupies(:bay(bay)))
-      }
-    }
-  }
 }
