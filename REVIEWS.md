@@ -45,3 +45,68 @@ that has left is still only shown. The others stay, as README.md's limits.
 9. **Some states have no good way out.** While a machine is offline, the operator can't locate any
    carton. Two cartons that have changed places between full spots can't both be located. And after one
    wrongly high carton number, all lower ones are refused until a new log is begun.
+
+## 2027-01-07: a review after lots and late changes
+Read the spec, the code and the claims, and ran the built program against scripted machines: the gaps that
+README.md and NOTES.md name, the largest numbers and lines, new sizes between runs, a shutdown while busy,
+a log of 300,000 cartons, and one that's full, replaced, removed or cut at each byte. Some 300 runs of random
+orders and reports, with 600 kills, gave no panic, no stall, and no other account after a restart. A hung
+disk and a real power cut weren't tried.
+
+Each case has a new log, a pick spot of 2, two bays, loads of 4 and a running cell. Every stop is confirmed.
+
+### Bugs, worst first
+None is fixed yet.
+
+1. **An announced carton is forgotten if the next is announced before it has joined the account.**
+   - Input: the conveyor says `waiting carton 1`, `failed 1` and `waiting carton 2`. Carton 2 is put on the
+     pick spot by hand, and the conveyor says `waiting carton 3`. The operator types `found carton 1 at pick`,
+     `found carton 2 at pick` and `start`.
+   - Right: carton 2 is counted, and can be located or written off (rule 6, and "an announced carton joins
+     the account" in NOTES.md). Nothing is sent to the full pick spot (rule 1).
+   - It did: showed nothing at either announcement, and refused to locate or write off carton 2, as "that
+     carton isn't in the cell". `status` said `2 arrived`, and `start` sent `move 2 deliver carton 3`.
+   - It happens with a clear gate too. If `waiting carton 1` and `waiting carton 2` reach a stopped cell in
+     one packet, carton 1 is lost without a word. Sent apart, both are counted and the operator is told.
+2. **A wrapper's answer that contradicts a finding isn't shown, if only part of its load was located.**
+   - Input: cartons 1 to 4 are stacked, and `move 9 wrap bay 1` goes out. The operator types `estop` and
+     `found carton 1 at out`, or the wrapper's sensor says that. The wrapper then says `skipped 9`.
+   - Right: at least tell the operator. A `skipped` contradicts a finding at the move's target (NOTES.md),
+     and README.md has a report about a carton that has left shown. It is shown after `found load 1 at out`.
+   - It did: said only `ready to start`, with carton 1 wrapped and the others at bay 1. After `start`, carton
+     5 was sent to bay 1. If the wrapper is right, that pallet already has its four.
+   - Likewise after `found carton 1 at bay 1` and then `writeoff carton 1` or `found carton 1 at pick`, nothing
+     is said of `done 9`. NOTES.md says that "the operator is told".
+3. **A late `newlot` passes on a carton that a machine has put on the old lot's pallet, once that's wrapped.**
+   - Input: cartons 1 to 4 are stacked, `move 9 wrap bay 1` goes out, and carton 5 is delivered. The robot says
+     `found carton 5 at bay 1`, and `newlot after carton 4` is rightly refused. The wrapper says `done 9`, and
+     the operator types the order again, in the same stop.
+   - Right: refused until carton 5 is located, since it still "may share a pallet with the lot that would
+     end" (README.md, and rule 10).
+   - It did: accepted it, and showed lot 1 as finished with 4 wrapped. After `found carton 5 at out`, lot 2
+     had 1 wrapped, though its only way out was on lot 1's pallet.
+   - Likewise for a carton on its way there: stack 1 to 3, type `estop` during `move 8 stack carton 4 in
+     bay 1`, and find 1, 2 and 3 at `out`. `newlot after carton 3` is then accepted, with 4 still uncertain.
+4. **The screen says "ready to start" when the cell can't start.**
+   - Input: before the first `start`, the robot halts, reconnects and says `stopped 40`. Type `status`.
+   - Right: say what the start is waiting for. README.md has the operator go by those words.
+   - It did: warned of move 40, but `status` said `ready to start`. `start` was rightly refused.
+
+### For the owner to decide
+Each of these was tried, and is as README.md or NOTES.md has it.
+1. **A corrected finding turns off the stop at a late `done`.** During `move 2 stack carton 1 in bay 1`, the
+   operator typed `estop`, `found carton 1 at bay 1` and then `found carton 1 at pick`. `done 2` was only
+   shown, and `start` had the carton stacked again. Without the first finding it would be in doubt. The
+   alternative is to go by the latest finding.
+2. **`waiting carton 1` is no contradiction.** Carton 1 was wrongly found at `pick`, and the conveyor announced
+   it at the gate again. The screen said "that number has been used", and `start` sent the robot for it. The
+   alternative is to doubt it, as for `found carton 1 at gate`.
+3. **A `busy` or `failed` for a move whose carton was located isn't shown.** A halted robot said `busy 2`, and
+   `start` sent it move 3 for the same carton. The alternative is to tell the operator, or to halt anew.
+4. **A sensor's word is dropped if the cell is running.** The robot said `found carton 1 at bay 1` and then
+   `skipped 2`, and the move was retried. The alternative is to count that `skipped` as `failed`.
+5. **A late `newlot` can split a pallet that has left, in two more ways.** Cartons 1 and 2 of a load were found
+   at `out` and 3 and 4 at bay 1, and the cell was started. The wrap's late `done` put 3 and 4 in doubt, and
+   `newlot after carton 2` was accepted. It's accepted too for a carton that the wrapper has at `out`. The
+   alternative, which would cover bug 3, is to refuse it while any carton above N is in doubt or, in a stopped
+   cell, uncertain.
