@@ -139,88 +139,97 @@ and all other notices wait for the log.
 | After one wrongly high carton number, all lower ones are refused | Write that carton off, and have the conveyor number on from above it. Or empty the cell, reset the machines and begin a new log |
 
 ## What's proved
-Of the ledger, which is the worker's account of the cell, for any entries at all:
-- No spot is over its size, counting the cartons that may be arriving and those that may not have left.
-- A move is accepted only under a new number, for a machine that has no other, and for cartons that are
-  at rest at its source. They stay in that move until it's answered or they're located, and once it's
-  confirmed they're at its target, except a contradicted carton in a wrap.
-- No pallet has cartons of two lots, or more than its lot's load, however the moves under way end. A stack
-  and a wrap are never under way at the same bay.
-- A load is wrapped only if it's full, if its lot has ended and has nothing at the gate or the pick spot,
-  or if the idle robot has no bay for a carton at the pick spot. An empty pallet is never wrapped.
-- Each lot's arrivals equal its cartons in the cell, wrapped and written off, and the lots add up to the
-  cell's totals.
-- A carton changes lots only by a late `newlot`. That's accepted only if no carton above N has left, and
-  the open lot keeps at least one. It opens a lot with the given load and just the cartons above N, and
-  replaces one that's waiting.
-- No `newlot` changes the cell's totals, a carton's place, move or doubt, or whether the cell is running.
-  An entry that's refused changes nothing.
-- A carton at rest stays where it is until it's moved or located, and none is listed twice. Those that
-  arrived equal those in the cell, wrapped and written off, and each that leaves is counted as what it is.
-- A finding is accepted only in a stopped cell: from the operator once every machine has halted, or from
-  a halted machine's sensor at either end of its own unconfirmed move, if the carton isn't contradicted.
-  It puts that carton there, and changes no other. The ledger refuses such a finding only if other
-  cartons leave no room there, or it's a bay that may have another lot's carton.
-- If a carton is found unmoved and that move is then confirmed, the cell stops and the carton is
-  uncertain until it's located, written off or confirmed as wrapped. That leaves out a carton that was
-  found elsewhere, or left the cell, before the confirmation came.
-- The cell is never running while a button is down or a carton is in doubt. A button stays down until
-  its own release, and a contradicted carton stays in the cell and in doubt until the operator locates it
-  or writes it off. A move that was begun is remembered as such until it's answered.
+These rules hold of the worker's account of the cell and of what it decides, whatever it's told and in any
+order. That the account matches the real cartons is only tested, and needs machines that keep to the messages
+above and an operator who reports truly.
 
-Of the coordinator, which decides what to send, for any events in any order:
+A carton has *arrived* once it joins the account. It's *in doubt* after a contradiction, or a late `done` for a
+move that it was found not to have made. In a stopped cell it's *uncertain* if it's in doubt or its move is
+unconfirmed. A *finding* is the operator's or a sensor's word on where it is.
+
+Room and moves:
+- No spot is over its size, counting the cartons that may be arriving and those that may not have left.
+- A move is only for cartons at rest at its source, and for a machine with no other cartons on the move.
+- Cartons stay in their move until it's answered or they're located. Once it's confirmed they're at its
+  target, except that a contradicted carton doesn't leave with its load.
+- A carton at rest stays where it is until it's moved or located.
+- A move is given out only once, after the log has it, and only while it's still unanswered. Its number is
+  above all earlier ones, in this run or in the log.
+- Silence never leads to a retry. A move counts as skipped only if it never went out, or if its own machine
+  says so and hasn't said `busy` or `failed` of it.
+- If a move's first answer is `done`, that's recorded, however late it comes.
+
+Stops:
 - An emergency stop or a failed log always stops the cell. No move is given out while it's stopped or
   shutting down, or to a machine that's disconnected, and none is kept for later.
-- When an emergency stop or any other message stops a running cell, a `stop` is given out for every
-  connected machine, without waiting for the disk.
-- Only the operator's `start` ends a stop, and never while a carton is uncertain.
-- A machine's button counts as down from its `estop` until its own `released`, and at no other time.
-- A sensor's report puts a carton in doubt just when it contradicts the account as described above. A
-  `skipped` does so just when the ledger has the carton as found moved by that move.
-- Each move that's given out is one that the ledger accepted and still has open, and was in a batch that
-  has been saved. Its number is above all that went out before and all in the replayed log, so it's given
-  out only once.
-- A `busy` or `failed` marks its machine's unanswered move as begun. A move is recorded as skipped only if
-  it never went out, or its own machine said so and it isn't marked, so silence alone never leads to a
-  retry. A confirmation, a halt or a finding is recorded only on the word of the machine or the operator
-  that it's credited to. A `newlot` is recorded only as the operator gave it, and never in a shutdown.
-- The first answer to a move that went out, if it's `done`, is queued for the log, however late it is.
-- Every entry that the ledger accepts is queued, and the next batch takes the whole queue. So each gets
-  into a batch once and in order, as long as the disk answers. The coordinator doesn't finish with one
-  unsaved, unless the log has failed.
+- When an order or a report stops a running cell, a `stop` is given out for every connected machine, without
+  waiting for the disk.
+- Only the operator's `start` ends a stop, once every machine has halted and no carton is uncertain.
+- A button counts as down from its machine's `estop` until its `released`, and at no other time. The cell
+  never runs while one is down, or while a carton is in doubt.
 
-Of the tasks around them:
-- Each line that's sent is from the coordinator's latest decision, with no event handled in between, and
-  is addressed to its own machine. Nothing follows a line that was only partly written.
-- A machine's reports are credited to that machine alone. Passing on a report or an order never waits.
-- The log is synced after it's replayed. The task that writes it reports a batch as saved only after a
-  write and a sync, and writes nothing after a failure.
+Findings and doubts:
+- A finding needs a stopped cell. The operator's needs every machine halted. A sensor's needs its own machine
+  halted, and a carton that isn't contradicted, at either end of that machine's unconfirmed move.
+- The account refuses such a finding only for lack of room, or at a bay that may have another lot's carton.
+  Otherwise it puts that carton there, and changes no other.
+- A sensor contradicts the account just as described above. A `skipped` does so just when the account has its
+  carton as found moved by that move. The carton then stays in the cell and in doubt until the operator
+  locates it or writes it off. Neither applies to a carton that has left.
+- If a carton is found unmoved and that move is then confirmed, the cell stops. The carton is in doubt until
+  it's located, written off or confirmed as wrapped. This leaves out a carton that had by then left the cell
+  or been found somewhere else, even by a finding that was later corrected.
+- A confirmation, a halt or a finding is recorded only on the word of the machine or the operator that it's
+  credited to.
 
-Checked as it runs: the ledger has to accept each move that the planner proposes, and each replayed entry.
+Counts and lots:
+- The cartons that arrived equal those in the cell, wrapped and written off. That holds for each lot too, and
+  the lots add up to the totals. None is listed twice, and each that leaves is counted as what it is.
+- No pallet in a bay has cartons of two lots, or more than its lot's load, however the moves under way end.
+  A stack and a wrap are never under way at the same bay.
+- A load is wrapped only if it's full, if its lot has ended and has nothing at the gate or the pick spot,
+  or if the idle robot has no bay for a carton at the pick spot. An empty pallet is never wrapped.
+- A carton changes lots only by a late `newlot`. That's accepted only if no carton above N has left, and
+  the open lot keeps at least one. It opens a lot with the given load and just the cartons above N, and
+  replaces a `newlot` that's waiting.
+- A `newlot` is recorded only as the operator gave it, and never in a shutdown. It changes no total of the
+  cell's and no carton's place, move or doubt, and neither stops nor starts the cell.
+- Whatever the account refuses leaves it unchanged.
 
-Only tested:
-- That the work gets done, and that an allowed `start` or finding gets through the coordinator. One that
-  gave out no move would meet the claims above.
-- That each batch gets from the coordinator to the file and reads back the same, even after a power cut.
-- That a stop which has been read gets to the coordinator before the next move goes out, and that the
-  `stop` for each machine gets onto the wire.
-- That the machines are told to halt after a timeout, in a shutdown, and at a second emergency stop.
-- That each carton that's announced gets into the ledger, and that a machine which has heard of later
-  moves than the log keeps the cell from starting.
-- That buttons, doubts, begun moves and lots get from the log into the next run, and that older logs open
-  with the same account. What a crash catches before it's logged is lost, and hasn't been shown.
+The log and the connections:
+- Each change to the account goes into a batch for the log, once and in order, as long as the disk answers. The
+  worker doesn't finish a shutdown with one unsaved, unless the log has failed.
+- The log is synced after it's replayed. A batch counts as saved only after a write and a sync, and nothing
+  is written after a failure.
+- Each line that's sent comes from the worker's latest decision, and is addressed to the machine that it's
+  for. Nothing follows a line that was only partly written.
+- The reports on one connection are all credited to one machine. Passing on a report or an order never waits.
+
+Checked as it runs: the account has to accept each move that's planned, and each entry that's replayed.
+
+Only tested (the bugs are open, and are in REVIEWS.md under 2027-01-07):
+- That the work gets done, and that an allowed `start`, finding or late `newlot` is accepted. A worker that
+  gave out no move would meet the rules above.
+- That each carton that's announced joins the account. One is lost if the next is announced first (bug 1).
+- Where else a carton in doubt may be, and so whether a finding or a late `newlot` is refused because of it.
+- That a late `newlot` is refused for a carton that may have left on the old lot's pallet. It isn't always
+  (bug 3).
 - When a `newlot` that isn't late is refused or takes effect, and so which lot a carton joins and what that
-  lot's load is. That a late one is accepted whenever it's allowed.
+  lot's load is.
+- Which findings make a carton count as found moved.
 - Which bay the robot uses, which load is wrapped first, and that none is wrapped early while one is ready.
-- Which bays a carton that's in doubt may be in, and that other lots' findings are refused there. That a
-  late `newlot` is refused for such a carton, or for one that may have left on the old lot's pallet.
-- What `lots` shows, and that a lot's line is shown once when it finishes.
-- Which findings make a carton count as found moved, and that a begun move's `skipped` stops the cell.
-- That a hung disk holds up no stop, and what the screen says meanwhile.
-- The wording and parsing of messages, which connection a line goes down, the timeouts, the limit on
-  retries, the stop at a failed move, and the rest of a shutdown.
-- The ledger's match with the real cartons, which needs machines that keep to the messages above and an
-  operator who reports truly.
+- That a stop which has been read takes effect before the next move goes out, even with a hung disk, and that
+  each machine's `stop` gets onto the wire.
+- That the cell stops after silence, too many retries, a failed move or a begun move's `skipped`. That the
+  machines are told to halt after silence, in a shutdown, and again at a second emergency stop.
+- That `quit` or a signal begins a shutdown, and how it ends.
+- That each connection leads to the right machine, and that the worker knows which are connected.
+- That a machine which has heard of later moves than the log keeps the cell from starting.
+- That each batch gets to the file and reads back the same, even after a power cut. So the next run has the
+  buttons, doubts, begun moves and lots, and older logs open with the same account. What a crash catches
+  before it's logged is lost, and hasn't been shown.
+- How messages and orders are read and worded, and all that the screen shows. It misses some answers that go
+  against a finding (bug 2), and can say "ready to start" too soon (bug 4).
 
 src/shift.tests plays whole shifts against a model of the physical cell, with lost and late messages,
 jams, reboots and crashes. src/floor.tests runs the real `main` against that model with disk faults and
