@@ -110,3 +110,90 @@ Each of these was tried, and is as README.md or NOTES.md has it.
    `newlot after carton 2` was accepted. It's accepted too for a carton that the wrapper has at `out`. The
    alternative, which would cover bug 3, is to refuse it while any carton above N is in doubt or, in a stopped
    cell, uncertain.
+
+## 2027-01-07: another review, of links, a slow disk and announced cartons
+Looked where the review above didn't. Ran the built program against scripted machines, with syncs that are
+slow, hang or fail, connections that go dead, a bouncing button, and reports sent together and apart. Also
+tried a suspended worker, closed standard streams, extreme timeouts, a log that's a device or has several
+lines damaged, and replays with loads of up to 2,000. Nothing panicked. A real power cut wasn't tried.
+
+The cases begin as above, and the bugs are numbered on from that review's four, which are still open.
+
+### Bugs, worst first
+None is fixed yet.
+
+5. **Repeating an emergency stop keeps it from a machine whose connection has gone dead.**
+   - Input: `--timeout 1s`. During `move 2 stack carton 1 in bay 1`, the robot's connection goes silent without
+     closing, though it would take a new one. The operator types `estop` every 1.5 s, eight times.
+   - Right: the robot gets `stop 2` no later than after a single `estop`, which takes 2.3 s. Someone who sees
+     a machine still moving will hit the stop again.
+   - It did: kept to the dead connection until 2 s after the last `estop`, so the stop took 12.8 s. It's the
+     same if the wrapper repeats its own `estop` at that pace.
+   - After one `estop` and then `quit`, the worker exited without reconnecting, so the robot was never told.
+6. **An announced carton is forgotten if the conveyor disconnects, or the worker exits, before it has joined.**
+   Unlike bug 1, this needs no later announcement.
+   - Input: the conveyor says `waiting carton 1`, `failed 1` and `waiting carton 2`, and is switched off to clear
+     the jam. Both cartons are put on the pick spot. The operator types `found carton 1 at pick` and `found
+     carton 2 at pick`. The conveyor comes back and says `waiting carton 3`, and the operator types `start`.
+   - Right: carton 2 is counted and located (rule 6), and nothing is sent to the full pick spot (rule 1).
+     That's what happens if the conveyor stays connected.
+   - It did: refused to locate or write off carton 2, said `2 arrived`, and sent `move 2 deliver carton 3`.
+     After `quit` and a new run, carton 2 is unknown too.
+7. **A sensor's report about an announced carton is dropped if it comes in the same packet as the one before.**
+   - Input: the conveyor says `waiting carton 1`, `waiting carton 2` and `failed 1`, and halts. It then sends
+     `found carton 1 at pick` and `found carton 2 at pick` in one packet. The operator types `start`.
+   - Right: carton 2 is in doubt and `start` is refused, as when the two lines are sent apart. It joins "as soon
+     as no other may be at the gate" (NOTES.md), and the second line then contradicts the account.
+   - It did: refused that line with "that carton isn't in the cell", put carton 2 at the gate, and said `ready
+     to start`. `move 2 deliver carton 2` went out, for a carton that was already on the full pick spot (rules 1
+     and 2). It's the same if the lines come apart but carton 2's is first.
+8. **The operator isn't told of two cartons at the gate, if the second was announced during the first's move.**
+   - Input: `move 1 deliver carton 1` is lost, carton 1 is taken from the gate, and the conveyor says `waiting
+     carton 2`. It answers `ask 1` with `skipped 1`, and says `waiting carton 2` again.
+   - Right: "If one should still be resting there, the operator is told" (NOTES.md). In a stopped cell, with
+     `skipped 1` first, the screen does say `conveyor announces carton 2, but carton 1 should be at the gate`.
+   - It did: sent `move 2 deliver carton 1`, and never mentioned carton 2, even in `status`. It's as silent if
+     the cell is stopped between the announcement and `skipped 1`.
+9. **A sensor doesn't contradict the account at the target of a move that hasn't gone out.**
+   - Input: each sync takes 1 s. The conveyor says `done 1`, and 0.1 s later the robot says `found carton 1 at
+     bay 1`. It has been sent no move.
+   - Right: the cell stops and carton 1 is in doubt, as the account has it at the pick spot and no move is under
+     way (README.md).
+   - It did: refused the report with "the cell is running", and then sent `move 2 stack carton 1 in bay 1`.
+10. **The screen's last word stays `running` for as long as a button bounces on a slow disk.**
+    - Input: `--timeout 1s`, and each sync takes 50 ms. The wrapper says `estop` and `released` in turn, 20 ms
+      apart, for 6 s. The operator types `status` meanwhile.
+    - Right: show the stop, which the log had after the first sync, or at least that the log is behind.
+    - It did: halted the machines, but showed nothing at all until the bouncing ended.
+11. **`found carton N at out` isn't shown for a carton that was written off.**
+    - Input: during `move 9 wrap bay 1`, the operator types `estop` and `writeoff load 1`. The wrapper then says
+      `found carton 1 at out`.
+    - Right: show it, as README.md says of a report about a carton that has left. A load that's counted as not
+      wrapped is on its way out. `found carton 1 at bay 1` is shown.
+    - It did: showed nothing. Nor did it for `found carton 77 at out`, a carton that never arrived.
+12. **Notices take memory without limit while the disk hangs.**
+    - Input: a sync hangs, and the wrapper sends 600,000 lines of nonsense, of 1,000 bytes each.
+    - Right: drop and count those beyond the backlog, as for a screen that nobody reads (NOTES.md).
+    - It did: grew from 3 MB to about 790 MB in under 3 s.
+13. **`status` can name a finding that nobody made.**
+    - Input: during `move 2 stack carton 1 in bay 1`, the operator types `estop`, `found carton 1 at pick` and
+      `start`. The robot says `done 2` and then `done 3`. The operator types `status`.
+    - Right: say that it was found at the pick spot, or just that it's in doubt.
+    - It did: said `found at bay 1, but confirmed as moved: 1`. The carton was rightly uncertain.
+
+### For the owner to decide
+6. **A shutdown doesn't wait for the sensors, which speak after `stopped`.** The robot said `done 2`, and after
+   `quit`, `stopped 2` and 50 ms later `found carton 1 at pick`. The worker exited with 0, and the next run
+   started with the carton at bay 1. The alternative is a short wait, or a message that ends the sensors' reports.
+7. **Damage to the log can cost more than README.md's two lines.** With its last 256 bytes zeroed, a write-off,
+   a `newlot` and a doubt were all undone. The worker said that it dropped "the log's last line", and `start` was
+   accepted. With a `newlot`'s whole line deleted, it opened without a word, and the lot was open again. The
+   alternative is to number the lines, and to keep a dropped end in a file and have the operator confirm it.
+8. **README.md's remedy for a dropped line fails if that line sent a move.** The robot had heard of move 2, so it
+   never counted as halted, and each finding was refused. Going by NOTES.md, the machine has to be reset. The
+   alternative is an order that accepts the machine's number, with its cartons uncertain.
+9. **The notice of an emergency stop is dropped like any other.** The screen wasn't read during 60,000 lines of
+   nonsense and the robot's `estop`. Once it had caught up, its last headline was `running`, and the count of
+   dropped lines came only with the next notice. The alternative is to show both as soon as there's room.
+10. **Only the exact word stops the cell.** The operator's `stop`, `e-stop` and `estop!` got the list of orders,
+    and a machine's `ESTOP` was shown as no report. The cell ran on. The alternative is to stop at a near miss.
