@@ -253,3 +253,68 @@ test "a stop that comes once the disk has hung is sent and shown at once" with s
     set_disk_fault(:ok)
   })
 }
+
+// Returns a worker whose move 2 has just gone out. From then on the robot's connection is silent.
+fn with_silent_robot() -> HostProcess {
+  worker = halted_worker(0, "--load-size 4 --timeout 1s", "--pick-size 2 --bays 2")
+  expect order(worker, "start") == "running\n"
+  deliver(1)
+  worker
+}
+
+// Lets about this much time pass, in which the conveyor and the wrapper keep confirming the stop.
+fn let_others_confirm(time: Duration) {
+  until = Clock.monotonic() + time
+  while Clock.monotonic() < until {
+    for machine in ["conveyor", "wrapper"] { _ = say(machine, "stopped 2\n") }
+  }
+}
+
+test "repeated emergency stops don't keep the stop from a machine whose connection is dead"
+    with scenarios {
+  is_typed = each(true, false)
+  with_cell(() => {
+    worker = with_silent_robot()
+    listen_at("new robot", 7002)
+    for press in 1..=8 {
+      if is_typed { worker.type_text("estop\n") } else { _ = say("wrapper", "estop\n") }
+      let_others_confirm(1400ms)
+      if press == 2 { expect say("new robot", "").starts_with("ask 2\nstop 2\n") }
+    }
+  })
+}
+
+test "before it exits, the worker stops a silent machine on a new connection" with scenarios {
+  with_cell(() => {
+    worker = with_silent_robot()
+    listen_at("new robot", 7002)
+    worker.type_text("estop\nquit\n")
+    let_others_confirm(1500ms)
+    expect say("new robot", "") == "ask 2\nstop 2\n"
+    _ = say("new robot", "failed 2\nstopped 2\n")
+    expect worker.wait_for_exit(100ms) == 3
+  })
+}
+
+test "the worker still exits if a silent machine takes no new connection" with scenarios {
+  with_cell(() => {
+    worker = with_silent_robot()
+    worker.type_text("estop\nquit\n")
+    let_others_confirm(500ms)
+    expect worker.wait_for_exit(3500ms) == 3
+  })
+}
+
+test "before it exits, the worker stops an idle machine that has just disconnected" with scenarios {
+  with_cell(() => {
+    worker = running_worker()
+    listen_at("robot", 7002)  // This closes its connection.
+    wait(10ms)
+    worker.type_text("quit\n")
+    for machine in ["conveyor", "wrapper"] { _ = say(machine, "") + say(machine, "stopped 0\n") }
+    wait(300ms)
+    expect say("robot", "") == "stop 0\n"
+    _ = say("robot", "stopped 0\n")
+    expect worker.wait_for_exit(100ms) == 0
+  })
+}
