@@ -1008,3 +1008,73 @@ test "whatever is ordered or found, lots go as the rules say, and all can be fin
 
   expect bench.cell.ledger.cartons.is_empty() and finished.size == model.loads.size - 1
 }
+
+type Meanwhile = second | seconds | type_estop | press | release | confirm | status | fail_move
+
+test "whatever else happens in a stop, a silent machine is hung up on at the same times" (
+  silent: Machine,
+  steps: List<(Machine, Meanwhile)>,
+) {
+  var bench = all_moving(), waited = 0
+  _ = bench.play(["estop"])
+  for (machine, step) in steps + [(silent, :seconds); 3] {
+    lines: List<Text> = match step {
+      :type_estop => ["estop"]
+      :press => ["{machine} > estop"]
+      :release => ["{machine} > released"]
+      :confirm if machine != silent => ["{machine} > stopped 8"]
+      :status => ["status"]
+      :fail_move => [6, 7, 8].map(number => "{machine} > failed {number}")
+      else => []
+    }
+
+    expect not bench.play(lines.map(line => line[..])).has("hang up on {silent}")
+    for _ in 0..(if step is :seconds { 7 } else if step is :second { 1 } else { 0 }) {
+      waited += 1
+      expect bench.wait(1s).has("hang up on {silent}") == (waited >= 20 and waited % 10 == 0)
+    }
+  }
+}
+
+// How a machine behaves once the cell has stopped. Each one takes a new connection.
+type Manner = confirms | is_silent | stays_busy | drops_connection
+
+type Seconds = Int where 0 <= it <= 25
+
+test "a shutdown ends in time, once each machine has confirmed or been told on a new connection" (
+  manners: [Manner; 3],
+  is_moving: Bool,
+  quit_after: Seconds,
+  signal_after: Seconds?,
+) {
+  var bench = if is_moving { all_moving() } else { running() }, is_told = [false; 3]
+  last_move = bench.cell.ledger.last_move
+  var lines = bench.play(["estop"])
+  for second in 0..=quit_after + 30 {
+    for at, machine in Machine.all {
+      has_dropped = manners[at] is :drops_connection and second == quit_after
+      if manners[at] is :confirms { bench.put("{machine} > stopped {last_move}") }
+      if manners[at] is :stays_busy {
+        for number in 6..=8 { bench.put("{machine} > busy {number}") }
+      }
+
+      if has_dropped or lines.has("hang up on {machine}") { bench.put("{machine} disconnects") }
+    }
+
+    if second == quit_after { bench.put("quit") }
+    if signal_after == second - quit_after { bench.handle(:interrupted) }
+    lines = bench.play([])
+    if bench.cell.is_finished() { break }
+
+    for at, machine in Machine.all {
+      if bench.cell.links[at].is_connected { continue }
+      heard = bench.play(["{machine} connects"])
+      if second >= quit_after and heard.has("{machine} < stop {last_move}") { is_told[at] = true }
+    }
+
+    bench.now += 1s
+  }
+
+  expect bench.cell.is_finished()
+  for at, manner in manners { expect manner is :confirms or is_told[at] }
+}
