@@ -26,6 +26,7 @@
 12. Each lot's cartons are all counted, and the lots add up to the cell's totals, even after a power cut.
 13. Each carton is counted in exactly one lot, and a late `newlot` changes none of the cell's totals.
 14. A late `newlot` that's shown as accepted survives a crash, and one that's refused changes nothing.
+15. No further stop delays a stop that's on its way to a machine.
 
 ## Other rules
 - A move is retried only once its machine has said that it never began it, or its cartons are located.

@@ -105,6 +105,10 @@ spec fn is_open(ledger: Ledger, move: Move) -> Bool {
     and any carton in ledger.cartons { carton.move == move }
 }
 
+spec fn is_as_silent(now: Link, was: Link) -> Bool {
+  now.quiet_since == was.quiet_since and now.silences == was.silences
+}
+
 // Whether this event is reason enough for this entry. A retry's safety rests on the case of
 // `skipped`: either the move never went out, or its own machine says so and hasn't said otherwise.
 spec fn has_grounds(entry: Entry, event: Event, cell: Coordinator) -> Bool {
@@ -255,6 +259,15 @@ pub fn Coordinator.handle(edit self, event: Event, now: MonotonicTime) {
 
   // No later event takes that back.
   claim (old @controls).is_prefix_of(@controls)
+
+  // Nothing but its own answer puts off following up a machine that hasn't confirmed the stop.
+  claim every machine: Machine {
+    if old @ledger.stop is not none
+        and not (old @ledger.halted).has(machine)
+        and not (event is :report(from, :stopped(_) | :busy(_)) and from == machine) {
+      is_as_silent(@links[Int(machine)], (old @links)[Int(machine)])
+    }
+  }
 
   // Only the operator restarts it, and never while a carton is uncertain.
   claim if old @ledger.stop is not none and @ledger.stop is none {
@@ -445,11 +458,12 @@ fn Coordinator.deadline_of(self, machine: Machine) -> MonotonicTime? {
 }
 
 fn Coordinator.owes_answer(self, machine: Machine) -> Bool {
-  if @ledger.is_running() {
-    @awaited_move(machine) is not none
-  } else {
-    not @ledger.halted.has(machine) or @must_confirm_again(machine)
-  }
+  if @ledger.is_running() { @awaited_move(machine) is not none } else { @owes_halt(machine) }
+}
+
+// Whether a stop is on its way to this machine, or its confirmation is on its way back.
+fn Coordinator.owes_halt(self, machine: Machine) -> Bool {
+  not @ledger.is_running() and (not @ledger.halted.has(machine) or @must_confirm_again(machine))
 }
 
 fn Coordinator.must_confirm_again(self, machine: Machine) -> Bool {
@@ -550,6 +564,7 @@ fn Coordinator.record(edit self, entry: Entry) {
   }
 
   was_running = @ledger.is_running()
+  already_told = Machine.all.filter(machine => @owes_halt(machine))
   @ledger.apply(entry)
   @unsaved.push(entry)
 
@@ -557,7 +572,8 @@ fn Coordinator.record(edit self, entry: Entry) {
     if @log_warning is :shown { @log_warning = :due(@now) }
     for move in replace(edit @held_moves, []) { @cancel(move) }
     for machine in Machine.all {
-      @reset_silence(machine)
+      // Its connection may be dead, and a further stop mustn't put off making a new one.
+      if not already_told.has(machine) { @reset_silence(machine) }
       @links[Int(machine)].skips = 0
       @prompt(machine)
     }

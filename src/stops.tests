@@ -276,11 +276,14 @@ test "repeated emergency stops don't keep the stop from a machine whose connecti
   with_cell(() => {
     worker = with_silent_robot()
     listen_at("new robot", 7002)
-    for press in 1..=8 {
+    began = Clock.monotonic()
+    for pause in [1500ms, 900ms] {
       if is_typed { worker.type_text("estop\n") } else { _ = say("wrapper", "estop\n") }
-      let_others_confirm(1400ms)
-      if press == 2 { expect say("new robot", "").starts_with("ask 2\nstop 2\n") }
+      let_others_confirm(pause)
     }
+
+    expect say("new robot", "") == "ask 2\nstop 2\n"
+    expect Clock.monotonic() - began < 3s
   })
 }
 
