@@ -40,6 +40,9 @@
 - Silence, a failed move or a failed log stops the whole cell, as an emergency stop does. A machine
   that's disconnected while idle doesn't: its work waits.
 - A machine that keeps answering `busy` is waited for without limit, except in a shutdown.
+- A shutdown gives up on an idle machine that's offline once one more try at connecting has failed. It keeps
+  trying one that may be moving. A further stop doesn't put off the exit, so a machine that had already
+  confirmed may get that stop only on its old connection.
 - A machine that skips more than `--retries` moves in a row stops the cell.
 - A sensor can locate only the cartons of its own machine's unconfirmed move, at either end of that
   move. The operator may locate or write off any carton in the cell, once all three machines have halted.

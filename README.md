@@ -31,7 +31,8 @@ operator's orders on standard input. Try `start`, and a few seconds later `estop
 | `lots` | Shows each lot's state and counts, oldest first |
 | `quit` | Shuts down, as SIGINT, SIGTERM, SIGHUP and a closed console do |
 
-A shutdown begins no new move, gives those under way `--grace` to finish, and halts the machines. A
+A shutdown begins no new move, gives those under way `--grace` to finish, and halts the machines. It waits
+up to three `--timeout`s for that, and tries a new connection to any that hasn't confirmed after one. A
 signal during a shutdown is an emergency stop, so closing the terminal's window usually is one too.
 The exit code is 0 if no carton is uncertain, 3 if some are, 1 if the log can't be used or written,
 and 2 for wrong options.

@@ -10,6 +10,7 @@ import ./status
 pub type Event =
   | connected(Machine)
   | disconnected(Machine)
+  | unreachable(Machine)  // A try at connecting to it has failed.
   | report(Machine, Report)
   | order(Order)
   | notice(Text)  // something for the operator to know
@@ -26,6 +27,9 @@ pub data Patience {
 // A shutdown lets the moves under way finish, and then has the machines halt. Each has a deadline.
 type Phase = working | draining(until: MonotonicTime) | halting(until: MonotonicTime) | finished
 
+// The wait for the halt allows for a silence, a new connection and the answer on that.
+const timeouts_to_halt = 3
+
 // Notices wait for the log. So once a write is overdue, the operator is told whether the cell has
 // stopped, and is told again at each later stop.
 type LogWarning = not_needed | due(at: MonotonicTime) | shown
@@ -40,6 +44,7 @@ pub data Actions {
 
 type Link {
   is_connected: Bool = false,
+  is_unreachable: Bool = false,  // since it last connected, or a shutdown began to halt it
   quiet_since: MonotonicTime,
   silences: Int = 0,  // timeouts since the machine last answered
   skips: Int = 0,     // moves in a row that it never began
@@ -52,7 +57,7 @@ type Link {
 
 pub type Coordinator {
   pub readonly ledger: Ledger,
-  patience: Patience,
+  pub readonly patience: Patience,
   now: MonotonicTime,
   phase: Phase = :working,
   pub readonly has_lost_log: Bool = false,
@@ -308,6 +313,7 @@ pub fn Coordinator.handle(edit self, event: Event, now: MonotonicTime) {
   match event {
     :connected(machine) => {
       @links[Int(machine)].is_connected = true
+      @links[Int(machine)].is_unreachable = false
       @links[Int(machine)].matches_log = false
       @tell("{machine} is connected")
       @note_life(machine)
@@ -319,6 +325,7 @@ pub fn Coordinator.handle(edit self, event: Event, now: MonotonicTime) {
       @tell("{machine} is disconnected")
       if machine is :conveyor { @waiting_carton = none }
     }
+    :unreachable(machine) => @links[Int(machine)].is_unreachable = true
     :report(machine, report) => {
       @hear(machine, report)
       @note_life(machine)
@@ -426,7 +433,8 @@ fn Coordinator.continue_shutdown(edit self) {
       @record_own(:stopped(:shutdown))
     }
 
-    @phase = :halting(@now + @patience.timeout)
+    @phase = :halting(@now + @patience.timeout * timeouts_to_halt)
+    for machine in Machine.all { @links[Int(machine)].is_unreachable = false }
   }
 
   if @phase is :halting(until)
@@ -435,9 +443,10 @@ fn Coordinator.continue_shutdown(edit self) {
   }
 }
 
+// One try at connecting is enough for an idle machine, but not for one that may be moving.
 fn Coordinator.is_at_rest(self, machine: Machine) -> Bool {
   @ledger.halted.has(machine)
-    or (not @links[Int(machine)].is_connected and @ledger.open_move(machine) is none)
+    or (@links[Int(machine)].is_unreachable and @ledger.open_move(machine) is none)
 }
 
 // Returns when `advance` has to be called again, if no event comes first.
@@ -482,8 +491,8 @@ fn Coordinator.reset_silence(edit self, machine: Machine) {
 }
 
 // A silent machine may have made its move, so it's only ever asked. If it ignores that too, its
-// connection may be dead. Returns the machines to hang up on, which are asked again on
-// reconnecting.
+// connection may be dead. A worker that's about to exit has no time to ask first. Returns the
+// machines to hang up on, which are asked again on reconnecting.
 fn Coordinator.follow_up_silences(edit self) -> List<Machine> {
   var hang_ups = List<Machine>()
   for machine in Machine.all {
@@ -495,7 +504,7 @@ fn Coordinator.follow_up_silences(edit self) -> List<Machine> {
     silences = @links[Int(machine)].silences
     if @ledger.is_running() and @owes_answer(machine) and silences > @patience.retries {
       @record_own(:stopped(:silence(machine)))
-    } else if silences == 1 {
+    } else if silences == 1 and not (@phase is :halting(_) and @owes_halt(machine)) {
       if @owes_answer(machine) { @prompt(machine) } else { @controls.push((machine, :ping)) }
     } else {
       hang_ups.push(machine)
@@ -760,7 +769,7 @@ fn Coordinator.point_out_if_overtaken(edit self, machine: Machine, number: Posit
 
 fn Coordinator.hear_busy(edit self, machine: Machine, number: Positive) {
   @note_begun(number)
-  if @awaited_move(machine) == number { @reset_silence(machine) }
+  if @awaited_move(machine) == number and @phase is not :halting(_) { @reset_silence(machine) }
 }
 
 fn Coordinator.hear_failed(edit self, machine: Machine, number: Positive) {

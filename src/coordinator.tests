@@ -346,8 +346,36 @@ test "a shutdown doesn't wait for ever" {
   expect bench.cell.next_deadline() == bench.now + 5s
   expect bench.wait(5s).has("conveyor < stop 1") and not bench.cell.is_finished()
 
-  _ = bench.wait(10s)
+  expect bench.wait(10s).has("hang up on conveyor")
+  _ = bench.wait(19s)
+  expect not bench.cell.is_finished()
+
+  _ = bench.wait(1s)
   expect bench.cell.is_finished() and bench.cell.ledger.uncertain().size == 1
+}
+
+test "a shutdown tries once more to reach an idle machine, and keeps trying one that may be moving" {
+  var bench = delivering()
+  for machine in [Machine.conveyor, :robot] {
+    bench.put("{machine} disconnects")
+    bench.handle(:unreachable(machine))
+  }
+
+  _ = bench.play(["estop", "wrapper > stopped 1", "quit"])
+  (last, first) = each((Machine.robot, Machine.conveyor), (:conveyor, :robot))
+  if last is :conveyor { bench.handle(:unreachable(:conveyor)) }
+  for machine in [first, last] {
+    _ = bench.play([])
+    expect not bench.cell.is_finished()
+    if machine is :robot {
+      bench.handle(:unreachable(:robot))
+    } else {
+      _ = bench.play(["conveyor connects", "conveyor > stopped 1"])
+    }
+  }
+
+  _ = bench.play([])
+  expect bench.cell.is_finished()
 }
 
 test "a second quit doesn't put the shutdown off" {

@@ -12,11 +12,11 @@ const reconnect_delay = 250ms
 const max_line_bytes = 1024
 
 // Keeps connecting to the machine and passing on its reports, until the task is canceled.
-pub fn follow(machine: Machine, address: settings.Peer) {
+pub fn follow(machine: Machine, address: settings.Peer, timeout: Duration) {
   // A connection only speaks for its own machine: never for another, the operator or the disk.
   claim before inbox.post_event(event) {
     match event {
-      :report(from, _) | :disconnected(from) => from == machine
+      :report(from, _) | :disconnected(from) | :unreachable(from) => from == machine
       :notice(_) => true
       else => false
     }
@@ -28,9 +28,11 @@ pub fn follow(machine: Machine, address: settings.Peer) {
       problem = "{machine}: {e}"
       if problem != last_problem { inbox.post_event(:notice(problem)) }
       last_problem = problem
+      inbox.post_event(:unreachable(machine))
     }
 
-    if tasks.sleep(reconnect_delay) is not :woke { return }
+    // However short the timeout, a shutdown has to have time for a new connection.
+    if tasks.sleep(min(reconnect_delay, timeout)) is not :woke { return }
   }
 }
 

@@ -62,18 +62,19 @@ fn coordinate_and_finish(
   addresses: Addresses,
   signals: sockets.SignalQueue,
 ) -> Ledger {
-  ledger = tasks.cancel_when(() => coordinate(cell), () => listen(addresses, signals))
+  timeout = cell.patience.timeout
+  ledger = tasks.cancel_when(() => coordinate(cell), () => listen(addresses, timeout, signals))
   inbox.close()
   queue.close(batches)
   console.finish()
   ledger
 }
 
-fn listen(addresses: Addresses, signals: sockets.SignalQueue) {
+fn listen(addresses: Addresses, timeout: Duration, signals: sockets.SignalQueue) {
   _ = tasks.all(
-    () => links.follow(:conveyor, addresses.conveyor),
-    () => links.follow(:robot, addresses.robot),
-    () => links.follow(:wrapper, addresses.wrapper),
+    () => links.follow(:conveyor, addresses.conveyor, timeout),
+    () => links.follow(:robot, addresses.robot, timeout),
+    () => links.follow(:wrapper, addresses.wrapper, timeout),
     console.read_orders,
     () => while signals.next() is not none { inbox.post_event(:interrupted) },
   )
