@@ -2,33 +2,33 @@
 import server/scenarios { HostProcess, power_loss }
 import ./stops { all_say, confirm_stop, halted_worker, order, say, with_cell }
 
-fn worker_with(bays: Int, last_move: Int) -> HostProcess {
+pub fn worker_with(bays: Int, last_move: Int) -> HostProcess {
   halted_worker(last_move, spots: "--pick-size 2 --bays {bays}")
 }
 
-fn running_worker(bays: Int = 2) -> HostProcess {
+pub fn running_worker(bays: Int = 2) -> HostProcess {
   worker = worker_with(bays, 0)
   expect order(worker, "start") == "running\n"
   worker
 }
 
 // Returns the moves that have gone out since the last look, in order of machine.
-fn moves(heard: Str = "") -> List<Text> {
+pub fn moves(heard: Str = "") -> List<Text> {
   (heard + all_say("").join("")).lines()
     .filter_map(line => line.strip_prefix("move ").map(move => "{move}"))
 }
 
 // Sends the line as the machine, and returns the moves that follow.
-fn tell(machine: Str, line: Str) -> List<Text> { moves(say(machine, "{line}\n")) }
+pub fn tell(machine: Str, line: Str) -> List<Text> { moves(say(machine, "{line}\n")) }
 
 // Has the carton announced and then delivered by this move, and returns the moves that follow.
-fn deliver(carton: Int, move: Int) -> List<Text> {
+pub fn deliver(carton: Int, move: Int) -> List<Text> {
   expect tell("conveyor", "waiting carton {carton}") == ["{move} deliver carton {carton}"]
   tell("conveyor", "done {move}")
 }
 
 // The same, and then has it stacked by the next move.
-fn stack(carton: Int, move: Int, bay: Int = 1) -> List<Text> {
+pub fn stack(carton: Int, move: Int, bay: Int = 1) -> List<Text> {
   expect deliver(carton, move) == ["{move + 1} stack carton {carton} in bay {bay}"]
   tell("robot", "done {move + 1}")
 }

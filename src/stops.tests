@@ -73,7 +73,7 @@ test "the cell doesn't start until every button is released, even after a crash"
   })
 }
 
-const uncertain = "can't start: some cartons have an uncertain location\n"
+pub const uncertain = "can't start: some cartons have an uncertain location\n"
 
 // Has the conveyor deliver the carton, which the robot is then told to stack in bay 1.
 fn deliver(carton: Int) {
