@@ -27,6 +27,7 @@
 13. Each carton is counted in exactly one lot, and a late `newlot` changes none of the cell's totals.
 14. A late `newlot` that's shown as accepted survives a crash, and one that's refused changes nothing.
 15. No further stop delays a stop that's on its way to a machine.
+16. Every carton announced under a new number is counted once, or is still waiting to join.
 
 ## Other rules
 - A move is retried only once its machine has said that it never began it, or its cartons are located.
@@ -46,8 +47,10 @@
 - A machine that skips more than `--retries` moves in a row stops the cell.
 - A sensor can locate only the cartons of its own machine's unconfirmed move, at either end of that
   move. The operator may locate or write off any carton in the cell, once all three machines have halted.
-- An announced carton joins the account, even in a stopped cell, as soon as no other may be at the gate.
-  If one should still be resting there, the operator is told.
+- Announced cartons are remembered across reconnections, shutdowns and crashes. They join the account in
+  order, even in a stopped cell, each as soon as no other may be at the gate. Until then a carton isn't in
+  `status`, and can't be located.
+- Repeating an announcement changes nothing, and a number below one already announced counts as used.
 - A contradiction in a stopped cell needs no new halt, and one that's repeated before it's settled isn't
   shown again. One that puts a carton at the gate keeps the next out of the account until it's settled.
 - A carton can't be located at a spot that has no room for it, or at a bay that has or may have another

@@ -62,7 +62,6 @@ pub type Coordinator {
   phase: Phase = :working,
   pub readonly has_lost_log: Bool = false,
   links: [Link; 3],
-  waiting_carton: Positive? = none,  // announced by the conveyor, and not yet in the ledger
 
   // A stop names this move, and not the ledger's last, whose number a crash could still free.
   last_released: Int,
@@ -138,8 +137,11 @@ spec fn has_grounds(entry: Entry, event: Event, cell: Coordinator) -> Bool {
         and machine == objection.machine
         and contradiction(machine, report, carton, cell) == objection.place
     }
+    :announced(carton) => event == :report(:conveyor, :waiting(carton))
+    :arrived(carton) =>
+      cell.ledger.waiting.first() == carton or event == :report(:conveyor, :waiting(carton))
     :stopped(_) => true
-    :opened(_) | :arrived(_) | :sent(_) => false
+    :opened(_) | :sent(_) => false
   }
 }
 
@@ -189,6 +191,10 @@ spec fn is_heeded(machine: Machine, report: Report, cell: Coordinator, ledger: L
 
 spec fn has_objection(ledger: Ledger, number: Int, objection: Objection) -> Bool {
   any carton in ledger.cartons { carton.number == number and carton.objections.has(objection) }
+}
+
+spec fn may_be_at_gate(carton: Carton) -> Bool {
+  carton.place is :gate or any objection in carton.objections { objection.place == :gate }
 }
 
 spec fn reaches(machine: Machine, place: Place, bays: Int) -> Bool {
@@ -296,10 +302,13 @@ pub fn Coordinator.handle(edit self, event: Event, now: MonotonicTime) {
     if says_begun(event, move, old self) { @ledger.begun.has(move) }
   }
 
-  // Only the conveyor announces a carton.
-  claim if @waiting_carton is some(carton) {
-    old @waiting_carton == carton or event == :report(:conveyor, :waiting(carton))
+  // A carton that's announced under a new number is logged, and waits only while the gate is taken.
+  claim if event is :report(:conveyor, :waiting(carton))
+      and carton > (old @ledger).last_announced() {
+    @unsaved.has(:announced(carton))
   }
+
+  claim @ledger.waiting.is_empty() or any carton in @ledger.cartons { may_be_at_gate(carton) }
 
   // The ledger is told nothing but what this event gives grounds for.
   claim before Ledger.apply(_, entry) { has_grounds(entry, event, old self) }
@@ -323,7 +332,6 @@ pub fn Coordinator.handle(edit self, event: Event, now: MonotonicTime) {
       @withdraw(machine)
       @links[Int(machine)].is_connected = false
       @tell("{machine} is disconnected")
-      if machine is :conveyor { @waiting_carton = none }
     }
     :unreachable(machine) => @links[Int(machine)].is_unreachable = true
     :report(machine, report) => {
@@ -344,6 +352,9 @@ pub fn Coordinator.handle(edit self, event: Event, now: MonotonicTime) {
     }
     :interrupted => if @phase is :working { @shut_down() } else { @obey(:estop) }
   }
+
+  // This can't wait for `advance`, since the next event may be about the carton that joins.
+  @tend_gate()
 }
 
 pub fn Coordinator.advance(edit self, now: MonotonicTime) -> Actions {
@@ -371,7 +382,6 @@ pub fn Coordinator.advance(edit self, now: MonotonicTime) -> Actions {
   claim before Ledger.apply(_, entry) {
     match entry {
       :skipped(number) => number > old @last_released
-      :arrived(carton) => old @waiting_carton == carton
       :sent(_) | :stopped(_) => true
       else => false
     }
@@ -604,20 +614,14 @@ fn Coordinator.take_on_work(edit self) {
   }
 
   claim are_fit_to_send(@held_moves, @ledger, @last_released)
-  claim before Ledger.apply(_, entry) {
-    entry is :sent(_) or (entry is :arrived(carton) and old @waiting_carton == carton)
-  }
+  claim before Ledger.apply(_, entry) { entry is :sent(_) }
 
-  @admit_waiting_carton()
   if @ledger.is_running() and @phase is :working { @plan() }
 }
 
 // Even a stopped cell counts the carton, so that the operator can see it and write it off.
-fn Coordinator.admit_waiting_carton(edit self) {
-  if @waiting_carton is some(carton) and @is_gate_clear() {
-    @record_own(:arrived(carton))
-    @waiting_carton = none
-  }
+fn Coordinator.tend_gate(edit self) {
+  if @ledger.waiting.first() is some(next) and @is_gate_clear() { @record_own(:arrived(next)) }
 }
 
 // If a machine has a carton at the gate, the operator may need the room to locate it there.
@@ -740,14 +744,14 @@ fn Coordinator.hear_estop(edit self, machine: Machine) {
 }
 
 fn Coordinator.hear_of_carton(edit self, carton: Positive) {
-  if carton > @ledger.last_carton {
-    if @waiting_carton != carton
-        and @ledger.cartons.first_where(each => each.rests_at(:gate)) is some(other) {
+  if carton > @ledger.last_announced() {
+    if @ledger.cartons.first_where(each => each.rests_at(:gate)) is some(other) {
       @tell("conveyor announces carton {carton}, but carton {other.number} should be at the gate")
     }
 
-    @waiting_carton = carton
-  } else if not @ledger.cartons.any(each => each.number == carton and each.place is :gate) {
+    @record_own(:announced(carton))
+  } else if not @ledger.is_waiting(carton)
+      and not @ledger.cartons.any(each => each.number == carton and each.place is :gate) {
     @tell("conveyor announces carton {carton}, but that number has been used")
   }
 }

@@ -22,6 +22,7 @@ pub type Entry =
   | contradicted(carton: Positive, objection: Objection)
   | begun(move: Positive)  // Its machine has said that it's busy with it, or has failed it.
   | new_lot(LotChange)
+  | announced(carton: Positive)  // It waits to join the account. Older logs have only `arrived`.
 
 pub Entry is Json
 
@@ -45,6 +46,7 @@ pub data Objection { machine: Machine, place: Place }
 pub table Refusal | message: Str {
   too_small       | "the cartons that are in the cell don't fit those sizes"
   old_carton      | "that carton number has been used"
+  out_of_turn     | "another carton is next to join the account"
   wrong_number    | "the move's number isn't the next one"
   machine_busy    | "the machine has a move under way"
   not_ready       | "there's nothing ready for that move"
@@ -153,7 +155,8 @@ pub type Ledger {
   pub readonly halted: List<Machine> = [],  // those that have confirmed this stop
   pub readonly cartons: List<Carton> = [],  // those in the cell, oldest first
   pub readonly buttons_down: Set<Machine> = Set(),
-  pub readonly last_carton: Int = 0,
+  pub readonly last_carton: Int = 0,          // the latest to join the account
+  pub readonly waiting: List<Positive> = [],  // announced and still to join it, oldest first
   pub readonly last_move: Int = 0,
   pub readonly unanswered: Map<Int, Job> = Map(),  // by move number
   pub readonly begun: Set<Int> = Set(),  // those of them that may have moved their cartons
@@ -187,6 +190,9 @@ pub type Ledger {
     every j in 0..i { @cartons[j].number < @cartons[i].number }
   }
 
+  // The cartons that are waiting have new numbers, so each can join in its turn, and only once.
+  claim are_in_line(@waiting, @last_carton)
+
   // Each lot's cartons are all counted, and the lots add up to the cell's totals.
   claim counts_every_carton(@lots, @cartons)
   claim adds_up(@lots, @arrived, @wrapped, @written_off)
@@ -199,6 +205,13 @@ pub type Ledger {
   claim keeps_machines_apart(@cartons)
 
 // These are opaque so that they don't slow down the coordinator's proofs, which need none of them.
+spec fn are_in_line(waiting: [Positive], last_carton: Int) -> Bool {
+  opaque
+  every i in 0..waiting.size {
+    last_carton < waiting[i] and every j in 0..i { waiting[j] < waiting[i] }
+  }
+}
+
 spec fn counts_every_carton(lots: Lots, cartons: [Carton]) -> Bool {
   opaque
   (every carton in cartons { carton.lot <= lots.all.size }) and every at, lot in lots.all {
@@ -346,7 +359,7 @@ spec fn concerns(entry: Entry, carton: Carton) -> Bool {
     :skipped(number) => carton.move is some(move) and move.number == number
     :located(number, _, _) | :contradicted(number, _) => number == carton.number
     :opened(_) | :arrived(_) | :stopped(_) | :halted(_) | :restarted => false
-    :pressed(_) | :released(_) | :begun(_) => false
+    :pressed(_) | :released(_) | :begun(_) | :announced(_) => false
     :new_lot(_) => passes_on(entry, carton)
   }
 }
@@ -426,6 +439,13 @@ pub fn Ledger.is_running(self) -> Bool { @stop is none }
 
 pub fn Ledger.has_all_halted(self) -> Bool {
   @halted.has(:conveyor) and @halted.has(:robot) and @halted.has(:wrapper)
+}
+
+pub fn Ledger.last_announced(self) -> Int { @waiting.last() else @last_carton }
+
+// This is a binary search, since a faulty conveyor can make the line as long as it likes.
+pub fn Ledger.is_waiting(self, carton: Positive) -> Bool {
+  @waiting.get(@waiting.partition_point(each => each < carton)) == carton
 }
 
 // Returns the cartons that would be uncertain if the cell stopped now, or are because it has.
@@ -635,6 +655,18 @@ pub fn Ledger.apply(edit self, entry: Entry) {
 
   claim @last_carton >= old @last_carton
 
+  // Any new number can be announced. Its carton then waits until it's first in line, and arrives.
+  claim if entry is :announced(number) {
+    succeeds == (number > old @last_carton and every each in old @waiting { each < number })
+  }
+
+  claim match entry {
+    :announced(number) if succeeds => @waiting == old @waiting + [number]
+    :arrived(number) if succeeds and not (old @waiting).is_empty() =>
+      old @waiting == [number] + @waiting
+    else => @waiting == old @waiting
+  }
+
   // A carton stays in its lot, unless that's ended after an earlier carton. It's then in the next.
   claim every carton in old @cartons {
     every now in @cartons {
@@ -813,6 +845,7 @@ pub fn Ledger.apply(edit self, entry: Entry) {
       @begun.add(number)
     }
     :new_lot(change) => @change_lot(change)
+    :announced(carton) => @announce(carton)
   }
 
   @history = proof_only(@history + [entry])
@@ -831,10 +864,17 @@ fn Ledger.open(edit self, layout: Layout) {
   @halt(:startup)
 }
 
+fn Ledger.announce(edit self, number: Positive) {
+  if number <= @last_announced() { fail Refusal.old_carton }
+  @waiting.push(number)
+}
+
 fn Ledger.admit(edit self, number: Positive) {
   if number <= @last_carton { fail Refusal.old_carton }
+  if @waiting.first() is some(next) and next != number { fail Refusal.out_of_turn }
   if not @has_room(:gate) { fail Refusal.no_room }
 
+  if not @waiting.is_empty() { @waiting.remove(0) }
   lot = @lots.admit(number)
   @cartons.push(Carton { number, lot, place: :gate })
   @last_carton = number

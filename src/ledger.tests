@@ -97,6 +97,16 @@ test "the gate holds one carton, and carton numbers only rise" {
   expect ledger.apply(:arrived(each(6, 7))) fails :old_carton
 }
 
+test "announced cartons join in order, and a number below one of them is used" {
+  var ledger = running()
+  for carton in [3, 5] { ledger.apply(:announced(carton)) }
+  expect ledger.apply(:announced(each(2, 3, 4, 5))) fails :old_carton
+  expect ledger.apply(:arrived(each(2, 5, 6))) fails :out_of_turn
+
+  ledger.apply(:arrived(3))
+  expect ledger.waiting == [5] and ledger.arrived == 1
+}
+
 // Cartons 1 and 2 are being wrapped by move 6, carton 3 stacked by move 7, and carton 4 delivered
 // by move 8, when the emergency stop is hit.
 fn stopped_with_three_moves() -> Ledger {

@@ -24,7 +24,7 @@ type Shift {
   wires: [Wire; 3] = [Wire {}, Wire {}, Wire {}],
   log: List<Entry> = [],
   saving: List<Entry> = [],
-  announced: Int = 0,  // the highest carton that the worker has heard of on this connection
+  announced: Int = 0,  // the highest carton that the worker has heard of, or its log has
   is_frozen: Bool = true,  // from an emergency stop until the operator next types start
   heard_down: Set<Machine> = Set(),  // the buttons that the worker knows to be down
 }
@@ -42,7 +42,6 @@ fn Shift.new() -> Shift {
 
 fn Shift.handle(edit self, event: Event) {
   if event is :report(:conveyor, :waiting(carton)) { @announced = max(@announced, carton) }
-  if event is :disconnected(:conveyor) { @announced = 0 }
   if event is :report(machine, :estop) { @heard_down.add(machine) }
   if event is :report(machine, :released) { @heard_down.swap_remove(machine) }
   if not @heard_down.is_empty() { @is_frozen = true }
@@ -214,9 +213,11 @@ fn Shift.suffer(edit self, mishap: Mishap, machine: Machine, luck: Int) {
       batch = replace(edit @saving, [])
       if luck % 2 == 0 { @log += batch }
 
-      // The next run can only know of the presses and releases that reached the log.
+      // The next run can only know of the announcements, presses and releases that reached the log.
+      @announced = 0
       @heard_down = Set()
       for entry in @log {
+        if entry is :announced(carton) { @announced = carton }
         if entry is :pressed(each) { @heard_down.add(each) }
         if entry is :released(each) { @heard_down.swap_remove(each) }
       }
