@@ -51,6 +51,8 @@
   order, even in a stopped cell, each as soon as no other may be at the gate. Until then a carton isn't in
   `status`, and can't be located.
 - Repeating an announcement changes nothing, and a number below one already announced counts as used.
+- A delivery that's still waiting for the log leaves its carton resting at the gate. So a later announcement
+  cancels it, and puts that carton in doubt.
 - A contradiction in a stopped cell needs no new halt, and one that's repeated before it's settled isn't
   shown again. One that puts a carton at the gate keeps the next out of the account until it's settled.
 - A carton can't be located at a spot that has no room for it, or at a bay that has or may have another

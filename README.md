@@ -104,11 +104,13 @@ again, and after `--retries` tries it stops the cell. Only `skipped` leads to a 
 number. `failed` stops the cell. While it's stopped, the cartons of each unconfirmed move are uncertain.
 A `skipped` that follows that move's `busy` or `failed` counts as `failed`, even in a later run.
 
-A machine contradicts the account of a carton in the cell in either of two ways:
+A machine contradicts the account of a carton in the cell in any of three ways:
 - Its sensor, halted or not, reports the carton at a place within its reach that's neither where the
   account has it nor the target of its move under way. The conveyor reaches the gate and the pick spot,
   the robot the pick spot and the cell's bays, and the wrapper those bays and `out`.
 - It answers `skipped` after the carton was found at that move's target.
+- The conveyor has announced a later carton, and the account would have this one resting at the gate. A
+  finding at `gate` stands against the announcements made before it.
 
 That stops a running cell, and the carton is uncertain until the operator locates it or writes it off,
 even if the rest of its load is wrapped meanwhile. `status` shows `at bay 1, but robot has it at pick`.

@@ -131,6 +131,7 @@ spec fn has_grounds(entry: Entry, event: Event, cell: Coordinator) -> Bool {
     :new_lot(change) => event == :order(:new_lot(change)) and cell.phase is :working
     :pressed(machine) => event == :report(machine, :estop)
     :released(machine) => event == :report(machine, :released)
+    :contradicted(_, objection) if objection.place is none => objection.machine is :conveyor
     :contradicted(number, objection) => any carton in cell.ledger.cartons {
       carton.number == number
         and event is :report(machine, report)
@@ -309,6 +310,11 @@ pub fn Coordinator.handle(edit self, event: Event, now: MonotonicTime) {
   }
 
   claim @ledger.waiting.is_empty() or any carton in @ledger.cartons { may_be_at_gate(carton) }
+
+  // A carton is left resting at the gate against a later announcement only if it's in doubt.
+  claim every carton in @ledger.cartons {
+    if @ledger.is_gate_contested and carton.rests_at(:gate) { is_doubted(carton) }
+  }
 
   // The ledger is told nothing but what this event gives grounds for.
   claim before Ledger.apply(_, entry) { has_grounds(entry, event, old self) }
@@ -622,12 +628,18 @@ fn Coordinator.take_on_work(edit self) {
 // Even a stopped cell counts the carton, so that the operator can see it and write it off.
 fn Coordinator.tend_gate(edit self) {
   if @ledger.waiting.first() is some(next) and @is_gate_clear() { @record_own(:arrived(next)) }
+
+  // The gate holds one carton, so the conveyor's word on a later one is its word against this one.
+  if @ledger.is_gate_contested
+      and @ledger.cartons.first_where(each => each.rests_at(:gate)) is some(carton) {
+    @doubt(carton.number, Objection { machine: :conveyor, place: none })
+  }
 }
 
 // If a machine has a carton at the gate, the operator may need the room to locate it there.
 fn Coordinator.is_gate_clear(self) -> Bool {
   @ledger.has_room(:gate)
-    and not @ledger.cartons.any(carton => carton.objections.any(each => each.place is :gate))
+    and not @ledger.cartons.any(carton => carton.objections.any(each => each.place == :gate))
 }
 
 fn Coordinator.plan(edit self) {
@@ -745,6 +757,7 @@ fn Coordinator.hear_estop(edit self, machine: Machine) {
 
 fn Coordinator.hear_of_carton(edit self, carton: Positive) {
   if carton > @ledger.last_announced() {
+    @withdraw(:conveyor)  // A move that hasn't gone out can't be what has cleared the gate.
     if @ledger.cartons.first_where(each => each.rests_at(:gate)) is some(other) {
       @tell("conveyor announces carton {carton}, but carton {other.number} should be at the gate")
     }

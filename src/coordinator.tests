@@ -560,11 +560,26 @@ test "a carton that reaches the gate of a stopped cell is shown, and can be writ
   expect bench.play(["writeoff carton 1", "start"]) == ["operator wrote off carton 1", "running"]
 }
 
-test "a carton that's taken from the gate without a word is pointed out when the next one comes" {
+test "a carton that's taken from the gate without a word is doubted when the next one comes" {
   var bench = Bench.new()
   _ = bench.play(["conveyor connects", "conveyor > waiting carton 1"])
-  expect bench.play(["conveyor > waiting carton 2", "conveyor > waiting carton 2"])
-    == ["conveyor announces carton 2, but carton 1 should be at the gate"]
+  expect bench.play(["conveyor > waiting carton 2", "conveyor > waiting carton 2"]) == [
+    "conveyor announces carton 2, but carton 1 should be at the gate",
+    "carton 1 is in doubt: conveyor has announced a later carton",
+  ]
+  expect bench.play(["status"]).last() == "  at gate, but conveyor has announced a later carton: 1"
+}
+
+test "a delivery that's still being logged when the next carton is announced never goes out" {
+  var bench = running()
+  bench.put("conveyor > waiting carton 1")
+  expect bench.advance()
+
+  bench.put("conveyor > waiting carton 2")
+  bench.handle(:saved)
+  expect not bench.play([]).any(line => line.contains("< move"))
+  expect bench.confirm_stop(0)
+    == ["stopped (conveyor contradicts the account); uncertain cartons: 1"]
 }
 
 type ButtonStep = press | release | reconnect | crash | type_estop | pause

@@ -40,8 +40,9 @@ pub type Cause =
 
 pub type Witness = operator | sensor(Machine)
 
-// A machine's word that a carton is at this place, and not where the account has it.
-pub data Objection { machine: Machine, place: Place }
+// A machine's word that a carton is at this place, and not where the account has it. It names no
+// place if the conveyor has announced a later carton, which only shows that this one left the gate.
+pub data Objection { machine: Machine, place: Place? }
 
 pub table Refusal | message: Str {
   too_small       | "the cartons that are in the cell don't fit those sizes"
@@ -115,7 +116,7 @@ fn Carton.may_be_at(self, place: Place) -> Bool {
 // Returns every place that it may be at, among others that its earlier moves were for.
 fn Carton.places_named(self) -> List<Place> {
   var places: List<Place> = [@place, @destination()]
-  places += @objections.map(each => each.place)
+  places += @objections.filter_map(each => each.place)
   places + @overtaken.map(each => each.move.job.target())
 }
 
@@ -157,6 +158,10 @@ pub type Ledger {
   pub readonly buttons_down: Set<Machine> = Set(),
   pub readonly last_carton: Int = 0,          // the latest to join the account
   pub readonly waiting: List<Positive> = [],  // announced and still to join it, oldest first
+
+  // Whether a later carton has been announced than the one at the gate, which hasn't been found
+  // there since.
+  pub readonly is_gate_contested: Bool = false,
   pub readonly last_move: Int = 0,
   pub readonly unanswered: Map<Int, Job> = Map(),  // by move number
   pub readonly begun: Set<Int> = Set(),  // those of them that may have moved their cartons
@@ -667,6 +672,13 @@ pub fn Ledger.apply(edit self, entry: Entry) {
     else => @waiting == old @waiting
   }
 
+  // Each later announcement counts against the carton at the gate, until that one is found there.
+  claim @is_gate_contested == match entry {
+    :announced(_) | :arrived(_) if succeeds => not @waiting.is_empty()
+    :located(_, :gate, _) if succeeds => false
+    else => old @is_gate_contested
+  }
+
   // A carton stays in its lot, unless that's ended after an earlier carton. It's then in the next.
   claim every carton in old @cartons {
     every now in @cartons {
@@ -867,6 +879,7 @@ fn Ledger.open(edit self, layout: Layout) {
 fn Ledger.announce(edit self, number: Positive) {
   if number <= @last_announced() { fail Refusal.old_carton }
   @waiting.push(number)
+  @is_gate_contested = true
 }
 
 fn Ledger.admit(edit self, number: Positive) {
@@ -875,6 +888,8 @@ fn Ledger.admit(edit self, number: Positive) {
   if not @has_room(:gate) { fail Refusal.no_room }
 
   if not @waiting.is_empty() { @waiting.remove(0) }
+  @is_gate_contested = not @waiting.is_empty()
+
   lot = @lots.admit(number)
   @cartons.push(Carton { number, lot, place: :gate })
   @last_carton = number
@@ -1143,6 +1158,7 @@ fn Ledger.locate(edit self, number: Positive, place: Place, witness: Witness) {
 
     if not is_expected and not @has_room_for(carton.lot, place) { fail Refusal.no_room }
     @cartons[at] = carton.found_at(place)
+    if place is :gate { @is_gate_contested = false }
   }
 }
 

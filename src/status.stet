@@ -108,7 +108,8 @@ fn whereabouts(carton: Carton) -> Text {
 }
 
 pub fn describe_objection(objection: Objection) -> Text {
-  "{objection.machine} has it at {objection.place}"
+  place = objection.place else return "{objection.machine} has announced a later carton"
+  "{objection.machine} has it at {place}"
 }
 
 pub fn numbers(cartons: [Carton]) -> Text { cartons.map(carton => "{carton.number}").join(" ") }
