@@ -58,9 +58,9 @@ pub fn Story.send_next_move(edit self) {
 
 pub fn Story.find(edit self, place: Str) {
   if @is_running or @has_left() or place == "bay 3" { return }
-  for at, edit attempt in @attempts {
+  for edit attempt in @attempts {
     attempt.was_found_unmoved =
-      place == @place and (attempt.was_found_unmoved or @under_way == at + 1)
+      place == attempt.from or (attempt.was_found_unmoved and place == @place)
     if place == attempt.to { attempt.was_found_moved = true }
     if place == attempt.from { attempt.was_found_moved = false }
   }
