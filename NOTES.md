@@ -60,18 +60,19 @@
 - A bay may have a carton when the account has it there or on its way there, a machine has contradicted
   the account and put it there, or a move there was confirmed after it was found unmoved. But a carton
   that's itself in doubt can always be found where the account has it or is taking it.
-- If a move is confirmed after its carton was found unmoved, that carton is uncertain again and the cell
-  stops, even if the move has been retried since. It stays uncertain until it's located, written off or
-  confirmed as wrapped. If by then the carton was found elsewhere or has left the cell, the account
-  stands and the operator is told.
+- If a move is confirmed after its carton was found at its source, that carton is uncertain again and the
+  cell stops, whatever was found before, and even if the move has been retried since. It stays uncertain
+  until it's located, written off or confirmed as wrapped. If a later finding has changed the carton's place
+  to another, or it has left the cell, the account stands and the operator is told.
 - A `skipped` contradicts an accepted finding at the move's target, unless the carton has since been found
   at the move's source. A report that was refused doesn't count. One that counts as `failed` contradicts
   it too, each time that it's said.
 - A `busy`, `failed` or `done` that comes after that move's `skipped` is ignored.
 - A log is replayed under today's rules. So one in which an earlier version ran on past such a
   confirmation is refused, and a new log has to be begun.
-- A log that ran on past a pressed button, a contradiction or a begun move's `skipped` opens with the
-  account that it had. One from before there were lots opens with all its cartons in lot 1.
+- A log that ran on past a pressed button, a contradiction, a begun move's `skipped` or a `done` after a
+  corrected finding opens with the account that it had. One from before there were lots opens with all its
+  cartons in lot 1.
 - A machine that reconnects during a stop has to confirm it again before the cell can start.
 - A `start` that's refused isn't remembered.
 - A carton belongs to the lot that's open when it joins the account. One that's announced but still kept

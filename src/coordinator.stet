@@ -121,7 +121,7 @@ spec fn has_grounds(entry: Entry, event: Event, cell: Coordinator) -> Bool {
       or (is_own_report(event, :skipped(number), number, cell.ledger)
         and not cell.ledger.begun.has(number))
     :begun(number) => says_begun(event, number, cell)
-    :done(number) =>
+    :done(number) | :missed(number) =>
       number <= cell.last_released and is_own_report(event, :done(number), number, cell.ledger)
     :halted(machine) => event == :report(machine, :stopped(cell.last_released))
     :located(carton, place, :sensor(machine)) => event == :report(machine, :found(carton, place))
@@ -192,6 +192,14 @@ spec fn is_heeded(machine: Machine, report: Report, cell: Coordinator, ledger: L
 
 spec fn has_objection(ledger: Ledger, number: Int, objection: Objection) -> Bool {
   any carton in ledger.cartons { carton.number == number and carton.objections.has(objection) }
+}
+
+spec fn disputes_findings(before: Ledger, after: Ledger, move: Int) -> Bool {
+  every carton in before.cartons {
+    if carton.seems_unmoved_by(move) and carton.move?.number != move {
+      any now in after.cartons { now.number == carton.number and now.is_disputed }
+    }
+  }
 }
 
 spec fn may_be_at_gate(carton: Carton) -> Bool {
@@ -290,12 +298,13 @@ pub fn Coordinator.handle(edit self, event: Event, now: MonotonicTime) {
   // A report that contradicts the account puts its carton in doubt, so the cell is stopped.
   claim if event is :report(machine, report) { is_heeded(machine, report, old self, @ledger) }
 
-  // The confirmation of a move that went out is logged, even while the cell is stopped.
+  // The confirmation of a move that went out is logged, even while the cell is stopped. It puts
+  // each carton in doubt that was last found not to have made it.
   claim if event is :report(machine, :done(number))
       and number <= old @last_released
       and (old @ledger.unanswered).get(number) is some(job)
       and job.machine() == machine {
-    @unsaved.has(:done(number))
+    @unsaved.has(:done(number)) and disputes_findings(old @ledger, @ledger, number)
   }
 
   // If a machine says that it has begun or failed its move, the ledger remembers that.
@@ -774,6 +783,9 @@ fn Coordinator.hear_done(edit self, machine: Machine, number: Positive) {
 
   @point_out_if_overtaken(machine, number, "done")
   @links[Int(machine)].skips = 0
+
+  // By itself, a `done` overlooks a finding that corrected another, as older logs need it to.
+  if @ledger.cartons.any(carton => carton.seems_unmoved_by(number)) { @record_own(:missed(number)) }
   @record_own(:done(number))
 }
 

@@ -683,6 +683,29 @@ test "an older log in which a failed move was skipped opens with the same accoun
   expect bench.play(["start"]) == ["conveyor < move 2 deliver carton 1", "running"]
 }
 
+test "an older log that ran on past a corrected finding opens with the same account" {
+  var bench = delivering()
+  _ = bench.play(["estop"])
+  _ = bench.confirm_stop(1)
+  _ = bench.play(["found carton 1 at pick", "found carton 1 at gate"])
+  bench.log += [:done(1), :restarted]
+  _ = bench.crash()
+  expect bench.play(["start"]) == ["conveyor < move 2 deliver carton 1", "running"]
+}
+
+test "a corrected finding counts against each carton of a load, even in a later run" {
+  var bench = all_uncertain()
+  _ = bench.play(["writeoff carton 3", "writeoff carton 4"])
+  for place in ["pick", "bay 1"] {
+    _ = bench.play(["found carton 1 at {place}", "found carton 2 at {place}"])
+  }
+
+  _ = bench.crash()
+  _ = bench.play(["start", "wrapper > done 7"])
+  expect bench.confirm_stop(8)
+    == ["stopped (a late confirmation contradicts a finding); uncertain cartons: 1 2"]
+}
+
 // Has someone say something of carton 1, true or not, to both the coordinator and the model.
 fn Bench.say_anything(edit self, edit model: Story, edit rng: random.Rng) {
   place = story.places[rng.below(story.places.size)]

@@ -23,6 +23,7 @@ pub type Entry =
   | begun(move: Positive)  // Its machine has said that it's busy with it, or has failed it.
   | new_lot(LotChange)
   | announced(carton: Positive)  // It waits to join the account. Older logs have only `arrived`.
+  | missed(move: Positive)  // The latest findings, even corrected ones, count against its `done`.
 
 pub Entry is Json
 
@@ -86,6 +87,8 @@ pub data Overtaken {
   move: Move,
   // whether the carton was found at its target, and not at its source since
   seems_made: Bool = false,
+  // whether it was found at its source, and no finding has put it in another place since
+  seems_missed: Bool = false,
 }
 
 // A carton on the move takes up room at both ends, since it may turn out to be at either.
@@ -130,6 +133,10 @@ pub fn Carton.is_contradicted(self) -> Bool { not @objections.is_empty() }
 
 pub fn Carton.seems_moved_by(self, number: Int) -> Bool {
   @overtaken.any(each => each.move.number == number and each.seems_made)
+}
+
+pub fn Carton.seems_unmoved_by(self, number: Int) -> Bool {
+  @overtaken.any(each => each.move.number == number and each.seems_missed)
 }
 
 fn Carton.is_in_move(self, number: Int) -> Bool { @move is some(move) and move.number == number }
@@ -362,6 +369,7 @@ spec fn concerns(entry: Entry, carton: Carton) -> Bool {
     :sent(move) => carries(move.job, carton)
     :done(number) => confirms(entry, carton) or carton.missed_moves.has(number)
     :skipped(number) => carton.move is some(move) and move.number == number
+    :missed(number) => carton.seems_unmoved_by(number)
     :located(number, _, _) | :contradicted(number, _) => number == carton.number
     :opened(_) | :arrived(_) | :stopped(_) | :halted(_) | :restarted => false
     :pressed(_) | :released(_) | :begun(_) | :announced(_) => false
@@ -790,6 +798,25 @@ pub fn Ledger.apply(edit self, entry: Entry) {
     }
   }
 
+  // So does one that's found back at the source of a move, wherever it was found before.
+  claim if succeeds and entry is :located(number, place, _) {
+    every carton in old @cartons {
+      every each in carton.overtaken {
+        if carton.number == number and each.move.job.source() == place {
+          any now in @cartons {
+            now.number == number and now.seems_unmoved_by(each.move.number)
+          }
+        }
+      }
+    }
+  }
+
+  claim if succeeds and entry is :missed(number) {
+    @cartons.size == old @cartons.size and every at, carton in old @cartons {
+      if carton.seems_unmoved_by(number) { @cartons[at].missed_moves.has(number) }
+    }
+  }
+
   // If that move is then confirmed, the carton is in doubt and the cell is stopped.
   claim if succeeds and entry is :done(number) {
     every carton in old @cartons {
@@ -858,6 +885,7 @@ pub fn Ledger.apply(edit self, entry: Entry) {
     }
     :new_lot(change) => @change_lot(change)
     :announced(carton) => @announce(carton)
+    :missed(number) => @cartons = @cartons.map(carton => carton.after_missed(number))
   }
 
   @history = proof_only(@history + [entry])
@@ -1112,6 +1140,11 @@ fn Carton.after_done(take self, number: Int) -> Carton {
   }
 }
 
+fn Carton.after_missed(self, number: Int) -> Carton {
+  if not @seems_unmoved_by(number) { return self }
+  Carton { ..self, missed_moves: @missed_moves + [number] }
+}
+
 fn Ledger.skip(edit self, number: Positive) {
   if not @unanswered.has(number) { fail Refusal.no_such_move }
 
@@ -1163,8 +1196,11 @@ fn Ledger.locate(edit self, number: Positive, place: Place, witness: Witness) {
 }
 
 fn Carton.found_at(self, place: Place) -> Carton {
-  var overtaken = @overtaken.map(each => each.after_finding(place))
-  if @move is some(move) { overtaken.push(Overtaken { move }.after_finding(place)) }
+  var overtaken = @overtaken.map(each => each.after_finding(place, @place))
+  if @move is some(move) {
+    overtaken.push(Overtaken { move }.after_finding(place, @place))
+  }
+
   if place != @place {
     return Carton { number: @number, lot: @lot, place, overtaken }
   }
@@ -1174,9 +1210,10 @@ fn Carton.found_at(self, place: Place) -> Carton {
   Carton { number: @number, lot: @lot, place, missed_moves, overtaken }
 }
 
-fn Overtaken.after_finding(self, place: Place) -> Overtaken {
+fn Overtaken.after_finding(self, place: Place, last_known: Place) -> Overtaken {
   seems_made = place == @move.job.target() or (@seems_made and place != @move.job.source())
-  Overtaken { move: @move, seems_made }
+  seems_missed = place == @move.job.source() or (@seems_missed and place == last_known)
+  Overtaken { move: @move, seems_made, seems_missed }
 }
 
 fn Carton.can_be_sensed(self, machine: Machine, place: Place) -> Bool {
