@@ -400,3 +400,45 @@ test "a late change works on the cartons of an earlier program's log" with scena
     expect moves() == ["12 wrap bay 1"]
   })
 }
+
+const locate_first = "refused: newlot: a later carton is uncertain, and must be located first\n"
+
+// Returns a worker whose move 9 is wrapping cartons 1 to 4.
+fn wrapping_full_load() -> HostProcess {
+  worker = running_worker()
+  for carton in 1..=3 { expect stack(carton, 2 * carton - 1) == [] }
+  expect stack(4, 7) == ["9 wrap bay 1"]
+  worker
+}
+
+test "a late change waits for a carton that a sensor had on a pallet that has left" with scenarios {
+  with_cell(() => {
+    worker = wrapping_full_load()
+    expect deliver(5, 10) == ["11 stack carton 5 in bay 2"]
+    expect tell("robot", "found carton 5 at bay 1") == []
+    expect tell("wrapper", "done 9") == []
+    confirm_stop(11)
+    expect order(worker, "newlot after carton 4") == locate_first
+
+    _ = order(worker, "found carton 5 at pick")
+    expect order(worker, "newlot after carton 4")
+      == "{second_lot_is_open}; its cartons: 5\n{four_wrapped}\n"
+  })
+}
+
+test "a late change waits for the part of a load that a late confirmation has put in doubt"
+    with scenarios {
+  with_cell(() => {
+    worker = wrapping_full_load()
+    _ = order(worker, "estop")
+    confirm_stop(9)
+    _ = order(worker, "found carton 1 at out\nfound carton 2 at out\nfound load 1 at bay 1\nstart")
+    expect tell("wrapper", "done 9") == []
+    confirm_stop(9)
+    expect order(worker, "newlot after carton 2") == locate_first
+
+    _ = order(worker, "found load 1 at bay 1")
+    expect order(worker, "newlot after carton 2")
+      .starts_with("{second_lot_is_open}; its cartons: 3 4\n")
+  })
+}
