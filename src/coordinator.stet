@@ -1,7 +1,9 @@
 // Decides what the worker does about each event. It uses no ports: the worker passes it every event
 // that has arrived, and then calls `advance` and carries out the result.
 import ./cell { Layout, Machine, Move, Place, Positive }
-import ./ledger { Carton, Entry, Ledger, Objection, Refusal, Witness, is_doubted }
+import ./ledger {
+  Carton, Entry, Ledger, Objection, Refusal, Witness, is_doubted, would_pass_on_uncertain,
+}
 import ./lots { LotChange, LotWatch }
 import ./messages { Control, Order, Report, Subject }
 import ./planner
@@ -128,7 +130,9 @@ spec fn has_grounds(entry: Entry, event: Event, cell: Coordinator) -> Bool {
     :located(carton, place, :operator) =>
       event is :order(:locate(subject, at)) and at == place and names(subject, carton, cell.ledger)
     :restarted => event is :order(:start)
-    :new_lot(change) => event == :order(:new_lot(change)) and cell.phase is :working
+    :new_lot(change) => event == :order(:new_lot(change))
+      and cell.phase is :working
+      and not would_pass_on_uncertain(cell.ledger, change)
     :pressed(machine) => event == :report(machine, :estop)
     :released(machine) => event == :report(machine, :released)
     :contradicted(_, objection) if objection.place is none => objection.machine is :conveyor

@@ -304,6 +304,14 @@ spec fn may_end_up_in(carton: Carton, bay: Positive) -> Bool {
 
 pub spec fn is_doubted(carton: Carton) -> Bool { carton.is_disputed or carton.objections.size > 0 }
 
+// Whether the change is for an uncertain carton too. A move makes one so only in a stopped cell.
+pub spec fn would_pass_on_uncertain(ledger: Ledger, change: LotChange) -> Bool {
+  any carton in ledger.cartons {
+    passes_on(:new_lot(change), carton)
+      and (is_doubted(carton) or (ledger.stop is not none and carton.move is not none))
+  }
+}
+
 // Whether the job would pick up this carton.
 spec fn carries(job: Job, carton: Carton) -> Bool {
   match job {

@@ -16,7 +16,6 @@ pub data Tally {
   is_running: Bool = true,
   last_move: Int = 0,
   latest_moves: Map<Text, Int> = Map(),  // by machine
-  found_out: List<Parcel> = [],          // in this stop, each as it was before
 }
 
 pub fn Parcel.is_in_cell(self) -> Bool { @place != "out" and @place != "written off" }
@@ -47,6 +46,9 @@ pub fn Tally.new_lot(edit self, after: Int?, load: Int?) {
 fn Tally.end_lot_late(edit self, after: Int, load: Int?) {
   if not @parcels.any(parcel => parcel.lot == @loads.size and parcel.number <= after) { return }
   if @parcels.any(parcel => parcel.number > after and not parcel.is_in_cell()) { return }
+  if not @is_running and @parcels.any(parcel => parcel.number > after and parcel.to is not none) {
+    return
+  }
 
   var changed = copy self
   changed.end_lot(load)
@@ -54,15 +56,7 @@ fn Tally.end_lot_late(edit self, after: Int, load: Int?) {
     if parcel.number > after { parcel.lot = @loads.size + 1 }
   }
 
-  // The rest of a load that was being wrapped may be with those of it that were found outside.
-  is_sound = changed.bay_names().all(bay => {
-    pallet = changed.at(bay)
-    outside = @found_out.filter(parcel => parcel.place == bay)
-    wrapping = pallet.filter(parcel => parcel.to == "out" and parcel.number > after)
-    changed.is_sound(pallet) and (outside.is_empty() or wrapping.is_empty())
-  })
-
-  if is_sound { self = changed }
+  if changed.bay_names().all(bay => changed.is_sound(changed.at(bay))) { self = changed }
 }
 
 fn Tally.is_sound(self, pallet: [Parcel]) -> Bool {
@@ -86,14 +80,12 @@ pub fn Tally.find(edit self, at: Int, place: Str) {
     else => others.size < @full_load(parcel.lot) and others.all(other => other.lot == parcel.lot)
   }
 
-  if place == "out" { @found_out.push(parcel) }
   if fits { @parcels[at] = Parcel { ..parcel, place, to: none } }
 }
 
 pub fn Tally.start(edit self) {
   if @parcels.any(parcel => parcel.to is not none) { return }
   @is_running = true
-  @found_out.clear()
 }
 
 fn mover(parcel: Parcel) -> Text? {
