@@ -1,14 +1,12 @@
 # Notes
 
 ## Open questions
-- **Should a late `newlot` be taken if it would break rule 10?** Here, no, though the ticket's two conditions
-  are met. It's refused if a carton above N shares or may share a pallet with one that stays in the old
-  lot, or if a pallet has or may have more than L of them. So once the robot has been told to put carton
-  101 on carton 100's pallet, the operator has to stop the cell and take it off first.
-- **Does that cover a pallet that may have left?** Here, yes. If some of a load has been counted as wrapped
-  during this stop, an uncertain carton of that load may be on the same pallet. It has to be located first.
-- **Is a late `newlot` that misses one of the two conditions "answered as it is today"?** Here, its refusal
-  begins with the same words, and goes on to say which condition it missed.
+- **Is a repeat of an announcement "used" if a higher number has been announced since?** Here, not while its
+  carton is waiting to join or is at the gate: it changes nothing, and isn't shown. Once the carton has left
+  the gate, it's used.
+- **Does a finding that only agrees with a confirmed retry count as "the latest finding"?** Here, no, as before.
+  Say that a carton is found at `pick`, the retry is confirmed, and it's found at that bay. The first move's
+  late `done` still puts it in doubt, since the robot says that it made both.
 
 ## Rules that must always hold
 1. Nothing is sent to a handoff spot that is full, or that a move under way may fill.
@@ -28,6 +26,7 @@
 14. A late `newlot` that's shown as accepted survives a crash, and one that's refused changes nothing.
 15. No further stop delays a stop that's on its way to a machine.
 16. Every carton announced under a new number is counted once, or is still waiting to join.
+17. No late `newlot` passes on an uncertain carton.
 
 ## Other rules
 - A move is retried only once its machine has said that it never began it, or its cartons are located.
@@ -70,16 +69,21 @@
 - A `busy`, `failed` or `done` that comes after that move's `skipped` is ignored.
 - A log is replayed under today's rules. So one in which an earlier version ran on past such a
   confirmation is refused, and a new log has to be begun.
-- A log that ran on past a pressed button, a contradiction, a begun move's `skipped` or a `done` after a
-  corrected finding opens with the account that it had. One from before there were lots opens with all its
-  cartons in lot 1.
+- A log that ran on past a pressed button, a contradiction, a begun move's `skipped`, a `done` after a
+  corrected finding or a late `newlot` of uncertain cartons opens with the account that it had. One from
+  before there were lots opens with all its cartons in lot 1.
 - A machine that reconnects during a stop has to confirm it again before the cell can start.
 - A `start` that's refused isn't remembered.
 - A carton belongs to the lot that's open when it joins the account. One that's announced but still kept
   out of the account hasn't joined. Only `newlot` ends a lot, and never one that's had no carton.
 - A `newlot` is late if its N is below the latest carton's. It needs the open lot to have had a carton
-  numbered N or lower, and every carton above N that has joined to be still in the cell, even if uncertain.
+  numbered N or lower, and every carton above N that has joined to be still in the cell.
   Those pass to the new lot at once, and count as having arrived in it. No carton changes lots otherwise.
+- One that misses either condition is refused with "a later carton has already arrived", and then which it
+  missed. That, or a wrong L, is the reason given even if a carton above N is also uncertain.
+- A late `newlot` is also refused while any carton above N is uncertain, which a move under way in a running
+  cell doesn't make it. And it's refused if it would break rule 10: if a carton above N shares or may share a
+  pallet with one that stays in the old lot, or a pallet has or may have more than L of them.
 - A waiting `newlot` takes effect even if its carton joins during a shutdown.
 - `lots` shows a lot's L as it was given, even while `--load-size` is below it.
 - The robot tops up the oldest load of its carton's lot that has room and isn't being wrapped, even in a

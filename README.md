@@ -78,6 +78,7 @@ The moves under way carry on. A late change is refused, and changes nothing, in 
 |-|-|
 | The open lot has had no carton numbered N or lower | Check N, and look at `lots` |
 | A carton above N has been wrapped or written off | Name that carton or a later one |
+| A carton above N is uncertain. A move under way in a running cell doesn't count | Locate it, and type the order again |
 | A carton above N shares or may share a pallet with the lot that would end, even if it's only on its way there | Type `estop`, take it off, and locate it at `pick` or an empty bay. Locate any other that's uncertain, and type the order again |
 | A pallet has or may have more than L of the cartons above N | Give a larger L, or take some off in the same way |
 

@@ -930,7 +930,13 @@ fn Coordinator.start(edit self) {
 fn Coordinator.change_lot(edit self, change: LotChange) {
   if @phase is not :working { return @tell("refused: newlot: the worker is shutting down") }
   was_open = @ledger.lots.open_number()
-  @record(:new_lot(change)) catch refusal { return @tell("refused: newlot: {refusal.message}") }
+  {
+    @ledger.check_certainty(change)
+    @record(:new_lot(change))
+  } catch refusal {
+    return @tell("refused: newlot: {refusal.message}")
+  }
+
   @tell(status.lot_change(@ledger, was_open, change))
 }
 

@@ -64,6 +64,7 @@ pub table Refusal | message: Str {
   needs_operator  | "only the operator can settle a contradiction"
   carton_gone     | "a later carton has already arrived, and has left the cell"
   before_lot      | "a later carton has already arrived, and the open lot has had none that low"
+  locate_first    | "a later carton is uncertain, and must be located first"
   splits_pallet   | "a later carton shares, or may share, a pallet with the lot that would end"
   overfills       | "a pallet has, or may have, more of the later cartons than that load"
   wrong_load      | "the load has to be from 1 to --load-size"
@@ -141,22 +142,6 @@ pub fn Carton.seems_unmoved_by(self, number: Int) -> Bool {
 
 fn Carton.is_in_move(self, number: Int) -> Bool { @move is some(move) and move.number == number }
 
-// What a late change of lot has to know about the cartons that have left the cell.
-type Departures {
-  highest: Int = 0,
-  wrapped_from: Set<Place> = Set(),  // the bays that a carton has left as wrapped during this stop
-}
-
-fn Departures.note(edit self, carton: Carton, place: Place, is_stopped: Bool) {
-  @highest = max(@highest, carton.number)
-  if is_stopped and place is :out and carton.place is :bay(_) { @wrapped_from.add(carton.place) }
-}
-
-// Whether this carton may be on a pallet whose other cartons have been counted as wrapped.
-fn Departures.may_include(self, carton: Carton) -> Bool {
-  carton.is_uncertain() and @wrapped_from.has(carton.place)
-}
-
 pub type Ledger {
   pub readonly layout: Layout,
   pub readonly stop: Cause? = :startup,     // none while the cell is running
@@ -176,7 +161,7 @@ pub type Ledger {
   pub readonly wrapped: Int = 0,
   pub readonly written_off: Int = 0,
   pub readonly lots: Lots = Lots.new(),
-  departures: Departures = Departures {},
+  highest_gone: Int = 0,  // of the cartons that have left the cell
 
   // Every entry that it has accepted, in order.
   pub readonly history: ProofOnly<List<Entry>> = proof_only([]),
@@ -714,17 +699,16 @@ pub fn Ledger.apply(edit self, entry: Entry) {
   // A late one happens at once, and only if no later carton has left.
   claim if succeeds and entry is :new_lot(change) and change.after_carton is some(last) {
     if last < old @last_carton {
-      old @departures.highest <= last
-        and is_split(old @lots, @lots, @cartons, last, change.load_size)
+      old @highest_gone <= last and is_split(old @lots, @lots, @cartons, last, change.load_size)
     }
   }
 
-  claim @departures.highest >= old @departures.highest
+  claim @highest_gone >= old @highest_gone
   claim every carton in old @cartons {
     if succeeds
         and (wraps(entry, carton)
           or (locates(entry, carton) and entry is :located(_, :out | :written_off, _))) {
-      carton.number <= @departures.highest
+      carton.number <= @highest_gone
     }
   }
 
@@ -945,9 +929,22 @@ fn Ledger.check_load_size(self, load_size: Int?) {
   if load_size is some(size) and not (1 <= size <= @layout.load_size) { fail Refusal.wrong_load }
 }
 
-// Ends the open lot after carton `last`, and passes the later cartons to the next.
-fn Ledger.change_lot_late(edit self, last: Positive, load_size: Int?) {
-  if @departures.highest > last { fail Refusal.carton_gone }
+// Fails if the change would pass on an uncertain carton, which may be on any pallet, even one that
+// has left. Older logs have such changes, so this is for a new order, and `apply` leaves it out.
+pub fn Ledger.check_certainty(self, change: LotChange) {
+  claim fails == would_pass_on_uncertain(self, change)
+
+  last = change.after_carton else return
+  if @is_running() or not @cartons.any(carton => carton.number > last and carton.is_uncertain()) {
+    return
+  }
+
+  @check_late_change(last, change.load_size)  // Locating the carton wouldn't help with these.
+  fail Refusal.locate_first
+}
+
+fn Ledger.check_late_change(self, last: Positive, load_size: Int?) {
+  if @highest_gone > last { fail Refusal.carton_gone }
 
   // All the later cartons are here. So this is whether the open lot began after that one.
   open = @lots.open_number()
@@ -958,9 +955,15 @@ fn Ledger.change_lot_late(edit self, last: Positive, load_size: Int?) {
   }
 
   @check_load_size(load_size)
+}
+
+// Ends the open lot after carton `last`, and passes the later cartons to the next.
+fn Ledger.change_lot_late(edit self, last: Positive, load_size: Int?) {
+  @check_late_change(last, load_size)
   @check_pallets(last, load_size)
 
-  @lots.split(later, load_size)
+  open = @lots.open_number()
+  @lots.split(@cartons.count(carton => carton.number > last), load_size)
   @cartons = @cartons.map(carton => carton.after_split(last, open + 1))
   proof counts_passed_cartons(old @cartons, @cartons, last, open)
   proof passed_cartons_fit(old @lots, @lots, old @cartons, @cartons, last, load_size)
@@ -976,10 +979,6 @@ fn Ledger.check_pallets(self, last: Positive, load_size: Int?) {
     if succeeds {
       can_split(@cartons, :bay(bay), last, @lots.all.size, load_size)
     }
-  }
-
-  if @cartons.any(carton => carton.number > last and @departures.may_include(carton)) {
-    fail Refusal.splits_pallet
   }
 
   places = Set.of(@cartons.flat_map(carton => carton.places_named()))
@@ -1046,7 +1045,7 @@ fn Ledger.finish(edit self, number: Positive) {
   }
 
   for carton in @cartons {
-    if carton.leaves_by(number) { @departures.note(carton, :out, @stop is not none) }
+    if carton.leaves_by(number) { @highest_gone = max(@highest_gone, carton.number) }
   }
 
   count_wrapped(edit @lots, @cartons, number)
@@ -1186,7 +1185,7 @@ fn Ledger.locate(edit self, number: Positive, place: Place, witness: Witness) {
   if place.is_outside() {
     carton = @cartons.remove(at)
     @lots.count_leaving(carton.lot, place)
-    @departures.note(carton, place, is_stopped: true)
+    @highest_gone = max(@highest_gone, number)
     if place is :out { @wrapped += 1 } else { @written_off += 1 }
   } else {
     carton = @cartons[at]
@@ -1242,5 +1241,4 @@ fn Ledger.restart(edit self) {
   if @cartons.any(carton => carton.is_uncertain()) { fail Refusal.uncertain }
   if not @has_all_halted() { fail Refusal.not_halted }
   @stop = none
-  @departures.wrapped_from.clear()
 }

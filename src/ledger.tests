@@ -262,7 +262,9 @@ test "the sizes can change between runs, if every carton still fits" {
 }
 
 fn Ledger.new_lot(edit self, after_carton: Positive? = none, load_size: Int? = none) {
-  @apply(:new_lot(LotChange { after_carton, load_size }))
+  change = LotChange { after_carton, load_size }
+  @check_certainty(change)
+  @apply(:new_lot(change))
 }
 
 fn Ledger.lot_numbers(self) -> List<Int> { @cartons.map(carton => Int(carton.lot)) }
@@ -478,27 +480,45 @@ test "a late change passes on a whole pallet, even during its wrap, if it fits t
   expect ledger.lots.all.map(lot => (lot.arrived, lot.wrapped)) == [(1, 0), (2, 2)]
 }
 
+fn Ledger.refusal_after(edit self, carton: Positive) -> Refusal? {
+  @new_lot(after_carton: carton) catch refusal { return refusal }
+  none
+}
+
 test "a late change waits until a carton that may be on the other lot's pallet is located" {
-  (stacked, doubted) = each((1, 2), (2, 1))
+  (stacked, doubted, reason) = each((1, 2, Refusal.locate_first), (2, 1, :splits_pallet))
   var ledger = running()
   for carton in 1..=2 { ledger.bring_to_pick(carton) }
   ledger.perform(:stack(stacked, 1))
   ledger.spread(each(Rumor.all), doubted, 1)
-  expect ledger.new_lot(after_carton: 1) fails :splits_pallet
+  expect ledger.refusal_after(1) == reason
 
   ledger.find(doubted, :pick)
   ledger.new_lot(after_carton: 1)
 }
 
-test "an uncertain carton can change lots, but counts toward the load that it may be in" {
+test "only an older log can have an uncertain carton change lots, within the load it may be in" {
   var ledger = running()
   for carton in 1..=2 { ledger.bring_to_bay(carton, carton) }
   ledger.bring_to_pick(3)
   ledger.spread(each(Rumor.all), 3, 2)
-  expect ledger.new_lot(after_carton: 1, load_size: 1) fails :overfills
+  expect ledger.new_lot(after_carton: 1, load_size: each(1, 2)) fails :locate_first
+  expect ledger.apply(:new_lot(LotChange { after_carton: 1, load_size: 1 })) fails :overfills
 
-  ledger.new_lot(after_carton: 1, load_size: 2)
+  ledger.apply(:new_lot(LotChange { after_carton: 1, load_size: 2 }))
   expect ledger.lot_numbers() == [1, 2, 2] and ledger.uncertain_numbers() == [3]
+}
+
+test "the operator isn't sent to locate a carton for a change that would still be refused" {
+  var ledger = running()
+  for carton in 2..=3 { ledger.bring_to_bay(carton, 1) }
+  ledger.bring_to_pick(4)
+  ledger.spread(each(Rumor.all), 4, 2)
+  expect ledger.new_lot(after_carton: 1) fails :before_lot
+  expect ledger.new_lot(after_carton: 3, load_size: 3) fails :wrong_load
+
+  ledger.find(3, :written_off)
+  expect ledger.new_lot(after_carton: 2) fails :carton_gone
 }
 
 // Cartons 1 and 2 are being wrapped by move 5 when the cell stops.
@@ -519,7 +539,7 @@ test "a late change waits for a carton that may have left on the old lot's palle
     ledger.apply(:done(5))
   }
 
-  expect ledger.new_lot(after_carton: 1) fails :splits_pallet
+  expect ledger.new_lot(after_carton: 1) fails :locate_first
   ledger.find(2, :bay(1))
   ledger.new_lot(after_carton: 1)
 }
@@ -527,6 +547,7 @@ test "a late change waits for a carton that may have left on the old lot's palle
 test "a carton that was written off was on no pallet, and holds up no late change" {
   var ledger = stopped_in_wrap()
   ledger.find(1, :written_off)
+  ledger.find(2, :bay(1))
   ledger.new_lot(after_carton: 1)
   expect ledger.lot_numbers() == [2]
 }
@@ -541,6 +562,7 @@ test "nor does an earlier pallet from the same bay" {
   for carton in 3..=4 { ledger.bring_to_bay(carton, 1) }
   _ = ledger.begin(:wrap(1))
   ledger.stop_all()
+  for carton in 3..=4 { ledger.find(carton, :bay(1)) }
   ledger.new_lot(after_carton: 2)
   expect ledger.lot_numbers() == [2, 2]
 }
