@@ -1,6 +1,6 @@
 // These tests run the real main, and have the conveyor announce cartons that can't join at once.
 import server/scenarios { HostProcess, listen_at, power_loss, wait }
-import ./changeover { moves, running_worker, tell, worker_with }
+import ./changeover { moves, running_worker, stack, tell, worker_with }
 import ./stops { confirm_stop, order, say, uncertain, with_cell }
 
 // Returns a halted worker whose move 1 has failed to deliver carton 1. Carton 2 has been announced.
@@ -125,5 +125,22 @@ test "a carton joins in time for a report that shares a packet with the one that
     worker = jammed()
     _ = say("conveyor", "found carton 1 at pick\nfound carton 2 at pick\n")
     expect order(worker, "status").contains("  at gate, but conveyor has it at pick: 2\n")
+  })
+}
+
+test "the status ends with a used number, until the conveyor announces a new one" with scenarios {
+  with_cell(() => {
+    worker = running_worker()
+    for carton in 1..=2 { expect stack(carton, 2 * carton - 1) == [] }
+    expect tell("conveyor", "waiting carton 1") == []
+    expect order(worker, "status").lines() == [
+      "running",
+      "  2 arrived: 2 in the cell, 0 wrapped, 0 written off",
+      "  at bay 1: 1 2",
+      "  conveyor announces carton 1, but that number has been used",
+    ]
+
+    expect tell("conveyor", "waiting carton 3") == ["5 deliver carton 3"]
+    expect not order(worker, "status").contains("has been used")
   })
 }
