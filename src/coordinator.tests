@@ -1177,6 +1177,7 @@ fn Bench.disturb_gate(edit self, edit model: Lineup, edit rng: random.Rng) {
         if which == 1 {
           _ = @play([])
           _ = @crash()
+          model.used = none
         }
       }
     }
@@ -1207,5 +1208,9 @@ test "whatever is announced, each new carton joins in its turn, and is doubted a
     expect ledger.cartons.map(carton => Int(carton.number)) == model.in_cell()
     expect ledger.cartons.first_where(carton => carton.place is :gate)?.number == model.at_gate
     expect ledger.uncertain().size == if model.is_moving or model.is_in_doubt { 1 } else { 0 }
+
+    last_line = bench.play(["status"]).last() else panic("no status")
+    expect last_line.strip_prefix("  conveyor announces carton ").map(rest => "{rest}")
+      == model.used.map(carton => "{carton}, but that number has been used")
   }
 }

@@ -6,6 +6,7 @@ pub data Lineup {
   retries: Int,
   announced: List<Int> = [],  // each number that was new
   joined: Int = 0,            // how many of those are in the account
+  used: Int? = none,  // this run's latest announcement, if it was of a used number
   at_pick: List<Int> = [],
   at_gate: Int? = none,
   excused: List<Int> = [],  // the announcements before that carton was found there
@@ -25,6 +26,7 @@ pub fn Lineup.in_cell(self) -> List<Int> {
 
 pub fn Lineup.announce(edit self, carton: Int) {
   if carton > @highest() { @announced.push(carton) }
+  @used = if @at_gate == carton or @announced[@joined..].has(carton) { none } else { carton }
 }
 
 pub fn Lineup.hear_done(edit self) {
