@@ -100,6 +100,20 @@ A machine says `estop` when its button goes down, and `released` when it comes u
 said again on a new connection if it still holds. After a machine's `estop`, `start` is refused until
 that machine says `released`, even across a reconnection or a crash. A typed `estop` needs no release.
 
+An announced carton is logged, and joins the account in its turn, as soon as no other may be at the gate. A
+used number is ignored, and doesn't stop the cell. But that carton isn't delivered, so the line stalls. Until
+the conveyor's next announcement or the next run, `status` ends with the reason:
+
+    > status
+    running
+      2 arrived: 2 in the cell, 0 wrapped, 0 written off
+      at bay 1: 1 2
+      conveyor announces carton 1, but that number has been used
+
+If the conveyor's counter has begun again, set it above the highest number that it has ever announced, and have
+it announce the carton at the gate anew. That's the number of the log's last `announced` entry, or in an older
+log its last `arrived`. Or empty the cell, reset the machines and begin a new log.
+
 After `--timeout` of silence the worker asks about the move. If that's ignored it reconnects and asks
 again, and after `--retries` tries it stops the cell. Only `skipped` leads to a retry, under a new
 number. `failed` stops the cell. While it's stopped, the cartons of each unconfirmed move are uncertain.

@@ -64,6 +64,7 @@ pub type Coordinator {
   phase: Phase = :working,
   pub readonly has_lost_log: Bool = false,
   links: [Link; 3],
+  used_number: Positive? = none,  // the conveyor's latest announcement, if it was of one
 
   // A stop names this move, and not the ledger's last, whose number a crash could still free.
   last_released: Int,
@@ -769,6 +770,7 @@ fn Coordinator.hear_estop(edit self, machine: Machine) {
 }
 
 fn Coordinator.hear_of_carton(edit self, carton: Positive) {
+  @used_number = none
   if carton > @ledger.last_announced() {
     @withdraw(:conveyor)  // A move that hasn't gone out can't be what has cleared the gate.
     if @ledger.cartons.first_where(each => each.rests_at(:gate)) is some(other) {
@@ -778,7 +780,8 @@ fn Coordinator.hear_of_carton(edit self, carton: Positive) {
     @record_own(:announced(carton))
   } else if not @ledger.is_waiting(carton)
       and not @ledger.cartons.any(each => each.number == carton and each.place is :gate) {
-    @tell("conveyor announces carton {carton}, but that number has been used")
+    @used_number = carton
+    @tell(status.used_number(carton))
   }
 }
 
@@ -911,6 +914,7 @@ fn Coordinator.tell_status(edit self) {
   // The report may be out of date once the log answers, and mustn't be the screen's last word then.
   if status.headline(@ledger) != @shown_headline { @shown_headline = "" }
   @held_notices += status.report(@ledger)
+  if @used_number is some(carton) { @tell("  {status.used_number(carton)}") }
 }
 
 fn Coordinator.start(edit self) {

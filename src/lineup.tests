@@ -6,7 +6,7 @@ pub data Lineup {
   retries: Int,
   announced: List<Int> = [],  // each number that was new
   joined: Int = 0,            // how many of those are in the account
-  used: Int? = none,  // this run's latest announcement, if it was of a used number
+  used: Int? = none,          // this run's latest announcement, if it was of a used number
   at_pick: List<Int> = [],
   at_gate: Int? = none,
   excused: List<Int> = [],  // the announcements before that carton was found there

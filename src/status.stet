@@ -40,6 +40,10 @@ pub fn report(ledger: Ledger) -> List<Text> {
   lines
 }
 
+pub fn used_number(carton: Positive) -> Text {
+  "conveyor announces carton {carton}, but that number has been used"
+}
+
 pub fn totals(ledger: Ledger) -> Text {
   counts(ledger.arrived, ledger.cartons.size, ledger.wrapped, ledger.written_off)
 }
