@@ -1,8 +1,11 @@
 // Decides what the worker does about each event. It uses no ports: the worker passes it every event
 // that has arrived, and then calls `advance` and carries out the result.
+part coordinator_lemmas
+
 import ./cell { Layout, Machine, Move, Place, Positive }
 import ./ledger {
-  Carton, Entry, Ledger, Objection, Refusal, Witness, is_doubted, would_pass_on_uncertain,
+  Carton, Entry, Ledger, Objection, Refusal, Witness, is_doubted, keeps_doubts,
+  would_pass_on_uncertain,
 }
 import ./lots { LotChange, LotWatch }
 import ./messages { Control, Order, Report, Subject }
@@ -112,8 +115,78 @@ spec fn is_open(ledger: Ledger, move: Move) -> Bool {
     and any carton in ledger.cartons { carton.move == move }
 }
 
-spec fn is_as_silent(now: Link, was: Link) -> Bool {
-  now.quiet_since == was.quiet_since and now.silences == was.silences
+// An emergency stop always stops the cell, whoever hits it. So does a failed log, which also shuts
+// the worker down.
+spec fn stops_when_told(event: Event, after: Coordinator) -> Bool {
+  match event {
+    :order(:estop) | :report(_, :estop) => after.ledger.stop is not none
+    :log_failed => after.ledger.stop is not none and after.phase is not :working
+    else => true
+  }
+}
+
+// A machine's button is down from its `estop` until its own `released`.
+spec fn tracks_buttons(event: Event, before: Coordinator, after: Coordinator) -> Bool {
+  every machine: Machine {
+    after.ledger.buttons_down.has(machine)
+      == (event == :report(machine, :estop)
+        or (before.ledger.buttons_down.has(machine) and event != :report(machine, :released)))
+  }
+}
+
+// The event that stops a running cell has every connected machine told to halt, and no later event
+// takes that back. Nothing but its own answer puts off following up one that hasn't confirmed.
+spec fn halts_machines(event: Event, before: Coordinator, after: Coordinator) -> Bool {
+  before.controls.is_prefix_of(after.controls) and every machine: Machine {
+    has_stopped = before.ledger.stop is none and after.ledger.stop is not none
+    (if has_stopped and after.links[Int(machine)].is_connected {
+      after.controls.has((machine, :stop(after.last_released)))
+    })
+      and (keeps_follow_up(before, after, machine)
+        or (event is :report(from, :stopped(_) | :busy(_)) and from == machine))
+  }
+}
+
+// Only the operator restarts the cell, and never while a carton is uncertain.
+spec fn restarts_by_order(event: Event, before: Coordinator, after: Coordinator) -> Bool {
+  if before.ledger.stop is not none and after.ledger.stop is none {
+    event is :order(:start)
+      and every carton in before.ledger.cartons { carton.move is none and not is_doubted(carton) }
+  }
+}
+
+// A report that contradicts the account puts its carton in doubt, so the cell is stopped. So does
+// the confirmation of a move that a carton was last found not to have made.
+spec fn heeds_report(event: Event, before: Coordinator, after: Coordinator) -> Bool {
+  if event is :report(machine, report) {
+    is_heeded(machine, report, before, after.ledger)
+      and if report is :done(move) and says_done(event, move, before) {
+        disputes_findings(before.ledger, after.ledger, move)
+      }
+  }
+}
+
+// Even a stopped cell logs the confirmation of a move that went out, and a carton that's announced
+// under a new number. If a machine says that it has begun or failed its move, that's remembered.
+spec fn logs_report(event: Event, before: Coordinator, after: Coordinator) -> Bool {
+  match event {
+    :report(_, :done(move)) if says_done(event, move, before) => after.unsaved.has(:done(move))
+    :report(:conveyor, :waiting(carton)) if carton > before.ledger.last_announced() =>
+      after.unsaved.has(:announced(carton))
+    :report(_, :busy(move) | :failed(move)) if says_begun(event, move, before) =>
+      after.ledger.begun.has(move)
+    else => true
+  }
+}
+
+// Whether a machine that hadn't confirmed the stop is still to be followed up at the same times.
+spec fn keeps_follow_up(before: Coordinator, after: Coordinator, machine: Machine) -> Bool {
+  if before.ledger.stop is not none and not before.ledger.halted.has(machine) {
+    after.ledger.stop is not none
+      and not after.ledger.halted.has(machine)
+      and after.links[Int(machine)].quiet_since == before.links[Int(machine)].quiet_since
+      and after.links[Int(machine)].silences == before.links[Int(machine)].silences
+  }
 }
 
 // Whether this event is reason enough for this entry. A retry's safety rests on the case of
@@ -124,8 +197,7 @@ spec fn has_grounds(entry: Entry, event: Event, cell: Coordinator) -> Bool {
       or (is_own_report(event, :skipped(number), number, cell.ledger)
         and not cell.ledger.begun.has(number))
     :begun(number) => says_begun(event, number, cell)
-    :done(number) | :missed(number) =>
-      number <= cell.last_released and is_own_report(event, :done(number), number, cell.ledger)
+    :done(number) | :missed(number) => says_done(event, number, cell)
     :halted(machine) => event == :report(machine, :stopped(cell.last_released))
     :located(carton, place, :sensor(machine)) => event == :report(machine, :found(carton, place))
     :located(carton, place, :operator) =>
@@ -136,24 +208,35 @@ spec fn has_grounds(entry: Entry, event: Event, cell: Coordinator) -> Bool {
       and not would_pass_on_uncertain(cell.ledger, change)
     :pressed(machine) => event == :report(machine, :estop)
     :released(machine) => event == :report(machine, :released)
-    :contradicted(_, objection) if objection.place is none => objection.machine is :conveyor
     :contradicted(number, objection) => any carton in cell.ledger.cartons {
       carton.number == number
         and event is :report(machine, report)
         and machine == objection.machine
+        and objection.place is not none
         and contradiction(machine, report, carton, cell) == objection.place
     }
     :announced(carton) => event == :report(:conveyor, :waiting(carton))
-    :arrived(carton) =>
-      cell.ledger.waiting.first() == carton or event == :report(:conveyor, :waiting(carton))
     :stopped(_) => true
-    :opened(_) | :sent(_) => false
+    :opened(_) | :arrived(_) | :sent(_) => false
+  }
+}
+
+// Whether this entry follows from the announcements that the ledger has, whatever the event.
+spec fn follows_at_gate(entry: Entry, ledger: Ledger) -> Bool {
+  match entry {
+    :arrived(carton) => ledger.waiting.first() == carton
+    :contradicted(_, objection) => objection.machine is :conveyor and objection.place is none
+    else => false
   }
 }
 
 // Whether the event is this report, from the machine that the move was for.
 spec fn is_own_report(event: Event, report: Report, move: Int, ledger: Ledger) -> Bool {
   ledger.unanswered.get(move) is some(job) and event == :report(job.machine(), report)
+}
+
+spec fn says_done(event: Event, move: Positive, cell: Coordinator) -> Bool {
+  move <= cell.last_released and is_own_report(event, :done(move), move, cell.ledger)
 }
 
 spec fn says_begun(event: Event, move: Positive, cell: Coordinator) -> Bool {
@@ -205,6 +288,16 @@ spec fn disputes_findings(before: Ledger, after: Ledger, move: Int) -> Bool {
       any now in after.cartons { now.number == carton.number and now.is_disputed }
     }
   }
+}
+
+// Whether a carton waits to join only while another may be at the gate, and one that rests there
+// against a later announcement is contradicted.
+spec fn is_gate_tended(ledger: Ledger) -> Bool {
+  opaque
+  (ledger.waiting.is_empty() or any carton in ledger.cartons { may_be_at_gate(carton) })
+    and if ledger.is_gate_contested and any carton in ledger.cartons { carton.rests_at(:gate) } {
+      any carton in ledger.cartons { carton.place is :gate and carton.objections.size > 0 }
+    }
 }
 
 spec fn may_be_at_gate(carton: Carton) -> Bool {
@@ -262,76 +355,16 @@ pub fn Coordinator.new(
 }
 
 pub fn Coordinator.handle(edit self, event: Event, now: MonotonicTime) {
-  // An emergency stop always stops the cell, whoever hits it.
-  claim if event is :order(:estop) | :report(_, :estop) { @ledger.stop is not none }
+  claim stops_when_told(event, self) and tracks_buttons(event, old self, self)
+  claim halts_machines(event, old self, self) and restarts_by_order(event, old self, self)
+  claim heeds_report(event, old self, self) and logs_report(event, old self, self)
+  claim is_gate_tended(@ledger)
 
-  // So does a failed log, which also shuts the worker down.
-  claim if event is :log_failed { @ledger.stop is not none and @phase is not :working }
-
-  // A machine's button is down from its `estop` until its own `released`.
-  claim every machine: Machine {
-    @ledger.buttons_down.has(machine)
-      == (event == :report(machine, :estop)
-        or ((old @ledger.buttons_down).has(machine) and event != :report(machine, :released)))
+  // The ledger is told nothing but what this event, or an announcement, gives grounds for.
+  claim before Ledger.apply(ledger, entry) {
+    has_grounds(entry, event, old self) or follows_at_gate(entry, ledger)
   }
 
-  // The event that stops a running cell has every connected machine told to halt.
-  claim if old @ledger.stop is none and @ledger.stop is not none {
-    every machine: Machine {
-      if @links[Int(machine)].is_connected { @controls.has((machine, :stop(@last_released))) }
-    }
-  }
-
-  // No later event takes that back.
-  claim (old @controls).is_prefix_of(@controls)
-
-  // Nothing but its own answer puts off following up a machine that hasn't confirmed the stop.
-  claim every machine: Machine {
-    if old @ledger.stop is not none
-        and not (old @ledger.halted).has(machine)
-        and not (event is :report(from, :stopped(_) | :busy(_)) and from == machine) {
-      is_as_silent(@links[Int(machine)], (old @links)[Int(machine)])
-    }
-  }
-
-  // Only the operator restarts it, and never while a carton is uncertain.
-  claim if old @ledger.stop is not none and @ledger.stop is none {
-    event is :order(:start)
-      and every carton in old @ledger.cartons { carton.move is none and not is_doubted(carton) }
-  }
-
-  // A report that contradicts the account puts its carton in doubt, so the cell is stopped.
-  claim if event is :report(machine, report) { is_heeded(machine, report, old self, @ledger) }
-
-  // The confirmation of a move that went out is logged, even while the cell is stopped. It puts
-  // each carton in doubt that was last found not to have made it.
-  claim if event is :report(machine, :done(number))
-      and number <= old @last_released
-      and (old @ledger.unanswered).get(number) is some(job)
-      and job.machine() == machine {
-    @unsaved.has(:done(number)) and disputes_findings(old @ledger, @ledger, number)
-  }
-
-  // If a machine says that it has begun or failed its move, the ledger remembers that.
-  claim every move: Positive {
-    if says_begun(event, move, old self) { @ledger.begun.has(move) }
-  }
-
-  // A carton that's announced under a new number is logged, and waits only while the gate is taken.
-  claim if event is :report(:conveyor, :waiting(carton))
-      and carton > (old @ledger).last_announced() {
-    @unsaved.has(:announced(carton))
-  }
-
-  claim @ledger.waiting.is_empty() or any carton in @ledger.cartons { may_be_at_gate(carton) }
-
-  // A carton is left resting at the gate against a later announcement only if it's in doubt.
-  claim every carton in @ledger.cartons {
-    if @ledger.is_gate_contested and carton.rests_at(:gate) { is_doubted(carton) }
-  }
-
-  // The ledger is told nothing but what this event gives grounds for.
-  claim before Ledger.apply(_, entry) { has_grounds(entry, event, old self) }
   claim @last_released == old @last_released
 
   // No event drops an entry from the queue, and only `:saved` ends the wait for the disk.
@@ -339,6 +372,24 @@ pub fn Coordinator.handle(edit self, event: Event, now: MonotonicTime) {
   claim @is_saving == (old @is_saving and event is not :saved)
 
   @now = now
+  @respond(event)
+  spec responded = self
+
+  // This can't wait for `advance`, since the next event may be about the carton that joins.
+  @tend_gate()
+  proof response_stands(event, old self, responded, self)
+}
+
+fn Coordinator.respond(edit self, event: Event) {
+  claim stops_when_told(event, self)
+  claim tracks_buttons(event, old self, self)
+  claim halts_machines(event, old self, self)
+  claim restarts_by_order(event, old self, self)
+  claim heeds_report(event, old self, self)
+  claim logs_report(event, old self, self)
+  claim before Ledger.apply(_, entry) { has_grounds(entry, event, old self) }
+  claim @last_released == old @last_released and (old @unsaved).is_prefix_of(@unsaved)
+
   match event {
     :connected(machine) => {
       @links[Int(machine)].is_connected = true
@@ -372,9 +423,6 @@ pub fn Coordinator.handle(edit self, event: Event, now: MonotonicTime) {
     }
     :interrupted => if @phase is :working { @shut_down() } else { @obey(:estop) }
   }
-
-  // This can't wait for `advance`, since the next event may be about the carton that joins.
-  @tend_gate()
 }
 
 pub fn Coordinator.advance(edit self, now: MonotonicTime) -> Actions {
@@ -450,6 +498,9 @@ pub fn Coordinator.is_finished(self) -> Bool {
 fn Coordinator.is_all_saved(self) -> Bool { @unsaved.is_empty() and not @is_saving }
 
 fn Coordinator.shut_down(edit self) {
+  claim @phase is not :working and (@ledger.stop is none) == (old @ledger.stop is none)
+  claim identical(@ledger.buttons_down, old @ledger.buttons_down)
+
   if @phase is not :working { return }
   for move in replace(edit @held_moves, []) { @cancel(move) }
   @phase = :draining(@now + @patience.grace)
@@ -592,14 +643,33 @@ spec fn upholds_stop(before: Coordinator, after: Coordinator) -> Bool {
 // Applies the entry and has it logged, or fails with the ledger's refusal.
 fn Coordinator.record(edit self, entry: Entry) {
   proved require answers_no_held_move(entry, @last_released)
-  claim if entry is not :restarted { upholds_stop(old self, self) }
+  claim if entry is not :restarted or fails { upholds_stop(old self, self) }
+  claim if entry is :stopped(_) { @ledger.stop is not none }
+  claim every machine: Machine {
+    keeps_follow_up(old self, self, machine) or entry == :halted(machine)
+  }
+
   claim if succeeds and entry is :sent(_) { @ledger.stop is none }
   claim if entry is not :pressed(_) | :released(_) {
     identical(@ledger.buttons_down, old @ledger.buttons_down)
   }
 
+  claim if entry is :arrived(_) | :stopped(_) | :contradicted(_, _) {
+    keeps_doubts(old @ledger.cartons, @ledger.cartons)
+  }
+
+  claim if succeeds and entry is :done(number) {
+    every carton in old @ledger.cartons {
+      if carton.missed_moves.has(number) and carton.move?.number != number {
+        any now in @ledger.cartons { now.number == carton.number and now.is_disputed }
+      }
+    }
+  }
+
   claim every number in old @ledger.begun {
-    if entry is :stopped(_) and number <= @last_released { @ledger.begun.has(number) }
+    if entry is not :done(_) | :skipped(_) and number <= @last_released {
+      @ledger.begun.has(number)
+    }
   }
 
   was_running = @ledger.is_running()
@@ -609,7 +679,13 @@ fn Coordinator.record(edit self, entry: Entry) {
 
   if entry is :stopped(_) or (was_running and not @ledger.is_running()) {
     if @log_warning is :shown { @log_warning = :due(@now) }
-    for move in replace(edit @held_moves, []) { @cancel(move) }
+    spec applied = @ledger.cartons
+    for move in replace(edit @held_moves, []) {
+      invariant keeps_doubts(applied, @ledger.cartons)
+
+      @cancel(move)
+    }
+
     for machine in Machine.all {
       // Its connection may be dead, and a further stop mustn't put off making a new one.
       if not already_told.has(machine) { @reset_silence(machine) }
@@ -623,6 +699,7 @@ fn Coordinator.record(edit self, entry: Entry) {
 fn Coordinator.record_own(edit self, entry: Entry) {
   proved require answers_no_held_move(entry, @last_released)
   claim if entry is :sent(_) { @ledger.stop is none }
+  claim if entry is :stopped(_) { @ledger.stop is not none }
 
   @record(entry) catch refusal { panic("the ledger refused {entry}: {refusal.message}") }
 }
@@ -641,12 +718,31 @@ fn Coordinator.take_on_work(edit self) {
 
 // Even a stopped cell counts the carton, so that the operator can see it and write it off.
 fn Coordinator.tend_gate(edit self) {
-  if @ledger.waiting.first() is some(next) and @is_gate_clear() { @record_own(:arrived(next)) }
+  claim is_gate_tended(@ledger)
+  claim leaves_the_rest(old self, self)
+  claim before Ledger.apply(ledger, entry) {
+    match entry {
+      :skipped(number) => number > old @last_released
+      :stopped(_) => true
+      else => follows_at_gate(entry, ledger)
+    }
+  }
+
+  if @ledger.waiting.first() is some(next) and @is_gate_clear() {
+    @record_own(:arrived(next))
+    prove @ledger.cartons.last() is some(last) and may_be_at_gate(last)
+  }
+
+  prove leaves_the_rest(old self, self)
+  prove @ledger.waiting.is_empty() or any carton in @ledger.cartons { may_be_at_gate(carton) }
 
   // The gate holds one carton, so the conveyor's word on a later one is its word against this one.
   if @ledger.is_gate_contested
       and @ledger.cartons.first_where(each => each.rests_at(:gate)) is some(carton) {
+    spec number = carton.number
     @doubt(carton.number, Objection { machine: :conveyor, place: none })
+    prove any now in @ledger.cartons { now.number == number and now.place is :gate }
+    prove any now in @ledger.cartons { now.place is :gate and now.objections.size > 0 }
   }
 }
 
@@ -700,6 +796,7 @@ fn Coordinator.withdraw(edit self, machine: Machine) {
 
 fn Coordinator.cancel(edit self, move: Move) {
   proved require every held in @held_moves { held.number != move.number }
+  claim keeps_doubts(old @ledger.cartons, @ledger.cartons)
 
   entry = Entry.skipped(move.number)
   @ledger.apply(entry) catch _ { panic("nothing answers a move before it has gone out") }
@@ -727,7 +824,20 @@ fn Coordinator.prompt(edit self, machine: Machine) {
 
 fn Coordinator.hear(edit self, machine: Machine, report: Report) {
   claim upholds_stop(old self, self)
+  claim every each: Machine {
+    keeps_follow_up(old self, self, each) or (each == machine and report is :stopped(_) | :busy(_))
+  }
+
   claim is_heeded(machine, report, old self, @ledger)
+  claim if report is :estop { @ledger.stop is not none }
+  claim if report is :done(move) and (old self).awaits(machine, move) {
+    @unsaved.has(:done(move)) and disputes_findings(old @ledger, @ledger, move)
+  }
+
+  claim if machine is :conveyor and report is :waiting(carton) {
+    carton <= (old @ledger).last_announced() or @unsaved.has(:announced(carton))
+  }
+
   claim if report is :busy(move) | :failed(move) and (old self).awaits(machine, move) {
     @ledger.begun.has(move)
   }
@@ -770,6 +880,9 @@ fn Coordinator.hear_estop(edit self, machine: Machine) {
 }
 
 fn Coordinator.hear_of_carton(edit self, carton: Positive) {
+  claim if carton > (old @ledger).last_announced() { @unsaved.has(:announced(carton)) }
+  claim upholds_stop(old self, self) and identical(@ledger.buttons_down, old @ledger.buttons_down)
+
   @used_number = none
   if carton > @ledger.last_announced() {
     @withdraw(:conveyor)  // A move that hasn't gone out can't be what has cleared the gate.
@@ -787,12 +900,23 @@ fn Coordinator.hear_of_carton(edit self, carton: Positive) {
 
 fn Coordinator.hear_done(edit self, machine: Machine, number: Positive) {
   proved require number <= @last_released
+  claim @unsaved.has(:done(number))
+  claim disputes_findings(old @ledger, @ledger, number)
+  claim upholds_stop(old self, self) and identical(@ledger.buttons_down, old @ledger.buttons_down)
 
   @point_out_if_overtaken(machine, number, "done")
   @links[Int(machine)].skips = 0
 
   // By itself, a `done` overlooks a finding that corrected another, as older logs need it to.
   if @ledger.cartons.any(carton => carton.seems_unmoved_by(number)) { @record_own(:missed(number)) }
+  prove every carton in old @ledger.cartons {
+    if carton.seems_unmoved_by(number) {
+      any now in @ledger.cartons {
+        now.number == carton.number and now.move == carton.move and now.missed_moves.has(number)
+      }
+    }
+  }
+
   @record_own(:done(number))
 }
 
@@ -862,7 +986,7 @@ fn Coordinator.doubt_if_found_moved(edit self, machine: Machine, number: Positiv
 // A machine may repeat its objection until the operator settles it, and it's logged only once.
 fn Coordinator.doubt(edit self, carton: Positive, objection: Objection) {
   claim has_objection(@ledger, carton, objection)
-  claim upholds_stop(old self, self) and identical(@ledger.buttons_down, old @ledger.buttons_down)
+  claim leaves_the_rest(old self, self)
 
   if @ledger.cartons.any(each => each.number == carton and each.objections.has(objection)) {
     return
@@ -899,6 +1023,13 @@ fn Coordinator.hear_sensor(edit self, machine: Machine, number: Positive, place:
 }
 
 fn Coordinator.obey(edit self, order: Order) {
+  claim if order is :estop { @ledger.stop is not none }
+  claim identical(@ledger.buttons_down, old @ledger.buttons_down)
+  claim if order is not :start or old @ledger.stop is none { upholds_stop(old self, self) }
+  claim (old @controls).is_prefix_of(@controls)
+  claim restarts_by_order(:order(order), old self, self)
+  claim every machine: Machine { keeps_follow_up(old self, self, machine) }
+
   match order {
     :estop => @record_own(:stopped(:emergency))
     :start => @start()
@@ -918,6 +1049,8 @@ fn Coordinator.tell_status(edit self) {
 }
 
 fn Coordinator.start(edit self) {
+  claim restarts_by_order(:order(:start), old self, self)
+
   if @phase is not :working { return @tell("can't start: the worker is shutting down") }
   if status.buttons_down(@ledger) is some(buttons) { return @tell("can't start: {buttons}") }
   if Machine.all.first_where(machine => not @links[Int(machine)].is_connected) is some(machine) {

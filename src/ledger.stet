@@ -289,6 +289,16 @@ spec fn may_end_up_in(carton: Carton, bay: Positive) -> Bool {
 
 pub spec fn is_doubted(carton: Carton) -> Bool { carton.is_disputed or carton.objections.size > 0 }
 
+// Whether each carton is still in its place, with the doubts that it had.
+pub spec fn keeps_doubts(before: [Carton], after: [Carton]) -> Bool {
+  before.size <= after.size and every at, was in before {
+    after[at].number == was.number
+      and after[at].place == was.place
+      and after[at].is_disputed == was.is_disputed
+      and was.objections.is_prefix_of(after[at].objections)
+  }
+}
+
 // Whether the change is for an uncertain carton too. A move makes one so only in a stopped cell.
 pub spec fn would_pass_on_uncertain(ledger: Ledger, change: LotChange) -> Bool {
   any carton in ledger.cartons {
@@ -319,6 +329,12 @@ spec fn locates(entry: Entry, carton: Carton) -> Bool {
 
 spec fn is_found_elsewhere(entry: Entry, carton: Carton) -> Bool {
   entry is :located(number, place, _) and number == carton.number and place != carton.place
+}
+
+spec fn keeps_overtaken(was: Carton, now: Carton) -> Bool {
+  now.overtaken.size >= was.overtaken.size
+    and (every at, each in was.overtaken { now.overtaken[at].move == each.move })
+    and (was.move is none or now.overtaken.last()?.move == was.move)
 }
 
 spec fn confirms(entry: Entry, carton: Carton) -> Bool {
@@ -538,6 +554,10 @@ fn Ledger.can_wrap(self, bay: Positive) -> Bool {
 
 // Returns the move that this machine has cartons in, if there is one.
 pub fn Ledger.open_move(self, machine: Machine) -> Move? {
+  claim every carton in @cartons {
+    if result is none and carton.move is some(move) { move.job.machine() != machine }
+  }
+
   for carton in @cartons {
     if carton.move is some(move) and move.job.machine() == machine { return move }
   }
@@ -788,6 +808,8 @@ pub fn Ledger.apply(edit self, entry: Entry) {
         every missed in carton.missed_moves { now.missed_moves.has(missed) }
       }
     }
+  } by {
+    cases entry
   }
 
   // So does one that's found back at the source of a move, wherever it was found before.
@@ -803,9 +825,25 @@ pub fn Ledger.apply(edit self, entry: Entry) {
     }
   }
 
+  // A carton keeps each move that a finding has overtaken, and only a finding changes their record.
+  claim every carton in old @cartons {
+    every now in @cartons {
+      if now.number == carton.number {
+        if succeeds and locates(entry, carton) {
+          keeps_overtaken(carton, now)
+        } else {
+          identical(now.overtaken, carton.overtaken)
+        }
+      }
+    }
+  } by {
+    cases entry
+  }
+
   claim if succeeds and entry is :missed(number) {
     @cartons.size == old @cartons.size and every at, carton in old @cartons {
-      if carton.seems_unmoved_by(number) { @cartons[at].missed_moves.has(number) }
+      identical(@cartons[at], Carton { ..carton, missed_moves: @cartons[at].missed_moves })
+        and if carton.seems_unmoved_by(number) { @cartons[at].missed_moves.has(number) }
     }
   }
 
@@ -840,12 +878,34 @@ pub fn Ledger.apply(edit self, entry: Entry) {
     }
   }
 
+  claim if entry is :arrived(_) | :skipped(_) | :stopped(_) | :contradicted(_, _) {
+    keeps_doubts(old @cartons, @cartons)
+  }
+
   // A button is down from its press until its own release, whatever comes between.
   claim if entry is not :pressed(_) | :released(_) { identical(@buttons_down, old @buttons_down) }
   claim every machine: Machine {
     @buttons_down.has(machine)
       == ((succeeds and entry == :pressed(machine))
         or ((old @buttons_down).has(machine) and entry != :released(machine)))
+  }
+
+  // There's too much code below for the prover to look inside it all unasked.
+  proof {
+    unfold Ledger.skip
+    unfold Ledger.contradict
+    unfold Carton.after_missed
+    unfold Ledger.finish
+    unfold confirm_move
+    unfold Carton.after_done
+    unfold Ledger.send
+    unfold Ledger.locate
+    unfold Carton.found_at
+    unfold Ledger.change_lot
+    unfold Ledger.change_lot_late
+    unfold Ledger.check_late_change
+    unfold Ledger.open
+    unfold Ledger.admit
   }
 
   match entry {
@@ -944,6 +1004,12 @@ pub fn Ledger.check_certainty(self, change: LotChange) {
 }
 
 fn Ledger.check_late_change(self, last: Positive, load_size: Int?) {
+  claim every carton in @cartons {
+    if succeeds {
+      carton.lot <= @lots.all.size and (carton.number <= last or carton.lot == @lots.all.size)
+    }
+  }
+
   if @highest_gone > last { fail Refusal.carton_gone }
 
   // All the later cartons are here. So this is whether the open lot began after that one.
@@ -1074,6 +1140,13 @@ fn confirm_move(edit cartons: List<Carton>, number: Int) -> Int {
   }
 
   claim every lot: Int { loses_only_wrapped(old cartons, cartons, lot, number) }
+  claim every now in cartons {
+    any was in old cartons { identical(now, was.after_done(number)) }
+  }
+
+  claim every was in old cartons {
+    was.leaves_by(number) or any now in cartons { identical(now, was.after_done(number)) }
+  }
 
   // A `map` would copy every carton, which slows the replay of a long log.
   spec confirmed = cartons.map(carton => carton.after_done(number))
