@@ -87,6 +87,20 @@ test "a carton at the gate is in doubt once the next is announced" with scenario
   })
 }
 
+test "that doubt survives a crash, and so does a finding that settles it" with scenarios {
+  with_cell(() => {
+    _ = two_at_gate(is_one_packet: true)
+    power_loss()
+    second = worker_with(2, 0)
+    expect order(second, "start") == uncertain
+    _ = order(second, "found carton 1 at gate")
+
+    power_loss()
+    _ = order(worker_with(2, 0), "start")
+    expect moves() == ["1 deliver carton 1"]
+  })
+}
+
 test "a finding at the gate stands against the announcements before it" with scenarios {
   with_cell(() => {
     worker = two_at_gate(is_one_packet: true)

@@ -321,3 +321,17 @@ test "before it exits, the worker stops an idle machine that has just disconnect
     expect worker.wait_for_exit(100ms) == 0
   })
 }
+
+test "a shutdown has time for a new connection, however short the timeout" with scenarios {
+  with_cell(() => {
+    listen_at("robot", 7002)
+    worker =
+      start_command("--log moves {machines} --pick-size 1 --bays 1 --load-size 1 --timeout 70ms")
+    wait(20ms)
+    expect say("robot", "").starts_with("stop 0\n")  // It may have been repeated by now.
+    listen_at("new robot", 7002)
+    worker.type_text("quit\n")
+    expect worker.wait_for_exit(1s) == 0
+    expect worker.stdout().contains("shutting down\nrobot is disconnected\nrobot is connected\n")
+  })
+}

@@ -77,3 +77,11 @@ with running_cell("unread") as (worker, (conveyor, robot, wrapper)):
         with open(status) as lines:
             peak_kb = next(int(line.split()[1]) for line in lines if line.startswith("VmHWM"))
         assert peak_kb < 300_000, f"{peak_kb} kB"
+
+# A very long line of announced cartons holds up no stop, even while they're repeated.
+with running_cell("announced") as (worker, (conveyor, robot, wrapper)):
+    conveyor.sendall(b"".join(b"waiting carton %d\n" % carton for carton in range(1, 500_001)))
+    expect_line(robot, b"stop 0\n")
+    flood(conveyor, b"waiting carton 499999\n")
+    worker.stdin.write(b"estop\n")
+    expect_line(robot, b"stop 0\n")

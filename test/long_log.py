@@ -14,7 +14,7 @@ BAYS, LOAD_SIZE = 40, 48
 def long_run(lot_per_carton):
     """Yields the jobs, and the entries between them."""
     for carton in range(1, CARTONS + 1):
-        yield {"arrived": carton}
+        yield from [{"announced": carton}, {"arrived": carton}]
         if lot_per_carton:
             yield {"new_lot": {"after_carton": carton, "load_size": 2}}
         yield from [{"deliver": carton}, {"stack": [carton, 1]}]
@@ -44,7 +44,7 @@ def write_log(log, run):
     batch({"halted": "conveyor"}, {"halted": "robot"}, {"halted": "wrapper"}, "restarted")
     number = 0
     for step in run:
-        if "arrived" in step or "new_lot" in step:
+        if step.keys() & {"announced", "arrived", "new_lot"}:
             batch(step)
         else:
             number += 1
