@@ -154,6 +154,7 @@ and all other notices wait for the log.
 | The cell runs on while an idle machine is offline, and can't hear that machine's button | On seeing that a machine "is disconnected", type `estop` if anyone may need that button |
 | A damaged last line of the log is dropped even if it was once whole, and so are the last two if the newline between them is lost. That can undo a finding, a write-off, a press or a doubt | When the worker says that it dropped a line, compare `status` with the floor before `start`, and type what's missing |
 | Two cartons that have changed places between full spots can't both be located | Swap them back by hand, or first locate one at a third place that has room |
+| A carton that's still waiting to join isn't in `status`, and a finding about it is refused, even a sensor's | Locate the carton that may be at the gate first. Once the next has joined, check that it's at the gate, and locate it if it isn't |
 | After one wrongly high carton number, all lower ones are refused | Write that carton off, and have the conveyor number on from above it. Or empty the cell, reset the machines and begin a new log |
 
 ## What's proved
@@ -182,9 +183,18 @@ Stops:
   shutting down, or to a machine that's disconnected, and none is kept for later.
 - When an order or a report stops a running cell, a `stop` is given out for every connected machine, without
   waiting for the disk.
+- Until a machine has confirmed a stop, no order or report but its own `busy` or `stopped` puts off the time at
+  which the worker follows it up. So no further stop does.
 - Only the operator's `start` ends a stop, once every machine has halted and no carton is uncertain.
 - A button counts as down from its machine's `estop` until its `released`, and at no other time. The cell
   never runs while one is down, or while a carton is in doubt.
+
+Announced cartons:
+- Each carton that the conveyor announces under a new number goes into the log, and no other is recorded as
+  announced. It then waits until it joins the account, once and in its turn.
+- After each report or order, a carton is left waiting only if another may be at the gate.
+- If a carton is then resting at the gate, and a later one was announced and it hasn't been found there since,
+  it's contradicted.
 
 Findings and doubts:
 - A finding needs a stopped cell. The operator's needs every machine halted. A sensor's needs its own machine
@@ -195,8 +205,8 @@ Findings and doubts:
   carton as found moved by that move. The carton then stays in the cell and in doubt until the operator
   locates it or writes it off. Neither applies to a carton that has left.
 - If a carton is found unmoved and that move is then confirmed, the cell stops. The carton is in doubt until
-  it's located, written off or confirmed as wrapped. This leaves out a carton that had by then left the cell
-  or been found somewhere else, even by a finding that was later corrected.
+  it's located, written off or confirmed as wrapped. That holds if its latest finding was at the move's source,
+  whatever was found before. It leaves out a carton that has left the cell, or was last found somewhere else.
 - A confirmation, a halt or a finding is recorded only on the word of the machine or the operator that it's
   credited to.
 
@@ -207,9 +217,9 @@ Counts and lots:
   A stack and a wrap are never under way at the same bay.
 - A load is wrapped only if it's full, if its lot has ended and has nothing at the gate or the pick spot,
   or if the idle robot has no bay for a carton at the pick spot. An empty pallet is never wrapped.
-- A carton changes lots only by a late `newlot`. That's accepted only if no carton above N has left, and
-  the open lot keeps at least one. It opens a lot with the given load and just the cartons above N, and
-  replaces a `newlot` that's waiting.
+- A carton changes lots only by a late `newlot`. That's accepted only if no carton above N has left or is
+  uncertain, and the open lot keeps at least one. It opens a lot with the given load and just the cartons above
+  N, and replaces a `newlot` that's waiting.
 - A `newlot` is recorded only as the operator gave it, and never in a shutdown. It changes no total of the
   cell's and no carton's place, move or doubt, and neither stops nor starts the cell.
 - Whatever the account refuses leaves it unchanged.
@@ -228,10 +238,9 @@ Checked as it runs: the account has to accept each move that's planned, and each
 Only tested (the bugs are open, and are in REVIEWS.md under 2027-01-07):
 - That the work gets done, and that an allowed `start`, finding or late `newlot` is accepted. A worker that
   gave out no move would meet the rules above.
-- That each carton that's announced joins the account. One is lost if the next is announced first (bug 1).
+- That an announcement puts a carton in doubt in no other case, and which numbers are shown as used. A sensor's
+  report about a carton that's still waiting to join is refused (part of bug 7).
 - Where else a carton in doubt may be, and so whether a finding or a late `newlot` is refused because of it.
-- That a late `newlot` is refused for a carton that may have left on the old lot's pallet. It isn't always
-  (bug 3).
 - When a `newlot` that isn't late is refused or takes effect, and so which lot a carton joins and what that
   lot's load is.
 - Which findings make a carton count as found moved.
@@ -240,17 +249,19 @@ Only tested (the bugs are open, and are in REVIEWS.md under 2027-01-07):
   each machine's `stop` gets onto the wire.
 - That the cell stops after silence, too many retries, a failed move or a begun move's `skipped`. That the
   machines are told to halt after silence, in a shutdown, and again at a second emergency stop.
-- That `quit` or a signal begins a shutdown, and how it ends.
+- That following up a silent machine leads to a new connection, and that the stop is sent there.
+- That `quit` or a signal begins a shutdown, and how it ends, with a new connection to each machine that hasn't
+  confirmed.
 - That each connection leads to the right machine, and that the worker knows which are connected.
 - That a machine which has heard of later moves than the log keeps the cell from starting.
 - That each batch gets to the file and reads back the same, even after a power cut. So the next run has the
-  buttons, doubts, begun moves and lots, and older logs open with the same account. What a crash catches
-  before it's logged is lost, and hasn't been shown.
+  buttons, doubts, begun moves, announced cartons and lots, and older logs open with the same account. What a
+  crash catches before it's logged is lost, and hasn't been shown.
 - How messages and orders are read and worded, and all that the screen shows. It misses some answers that go
   against a finding (bug 2), and can say "ready to start" too soon (bug 4).
 
 src/shift.tests plays whole shifts against a model of the physical cell, with lost and late messages,
 jams, reboots and crashes. src/floor.tests runs the real `main` against that model with disk faults and
-power cuts. src/story.tests is a model of the rules for one carton, of which anyone may say anything, and
-src/tally.tests is one of the rules for lots. The coordinator is compared with both. test/ runs the built
-program, with a machine that floods it too.
+power cuts. src/story.tests is a model of the rules for one carton, of which anyone may say anything,
+src/tally.tests is one of the rules for lots, and src/lineup.tests one of those for the gate. The coordinator is
+compared with all three. test/ runs the built program, with a machine that floods it or goes silent too.

@@ -56,7 +56,7 @@ disk and a real power cut weren't tried.
 Each case has a new log, a pick spot of 2, two bays, loads of 4 and a running cell. Every stop is confirmed.
 
 ### Bugs, worst first
-None is fixed yet.
+Bugs 1 and 3 have since been fixed, and the owner has had matters 1 and 5 mended. The rest are open.
 
 1. **An announced carton is forgotten if the next is announced before it has joined the account.**
    - Input: the conveyor says `waiting carton 1`, `failed 1` and `waiting carton 2`. Carton 2 is put on the
@@ -117,10 +117,10 @@ slow, hang or fail, connections that go dead, a bouncing button, and reports sen
 tried a suspended worker, closed standard streams, extreme timeouts, a log that's a device or has several
 lines damaged, and replays with loads of up to 2,000. Nothing panicked. A real power cut wasn't tried.
 
-The cases begin as above, and the bugs are numbered on from that review's four, which are still open.
+The cases begin as above, and the bugs are numbered on from that review's four.
 
 ### Bugs, worst first
-None is fixed yet.
+Bugs 5, 6 and 8 have since been fixed, and so has 7 unless carton 2's line is first. The rest are open.
 
 5. **Repeating an emergency stop keeps it from a machine whose connection has gone dead.**
    - Input: `--timeout 1s`. During `move 2 stack carton 1 in bay 1`, the robot's connection goes silent without
