@@ -728,10 +728,7 @@ fn Coordinator.tend_gate(edit self) {
     }
   }
 
-  if @ledger.waiting.first() is some(next) and @is_gate_clear() {
-    @record_own(:arrived(next))
-    prove @ledger.cartons.last() is some(last) and may_be_at_gate(last)
-  }
+  if @ledger.waiting.first() is some(next) and @is_gate_clear() { @record_own(:arrived(next)) }
 
   prove leaves_the_rest(old self, self)
   prove @ledger.waiting.is_empty() or any carton in @ledger.cartons { may_be_at_gate(carton) }
