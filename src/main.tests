@@ -1,54 +1,22 @@
-// These tests run the real main on a simulated machine, and play the machines line by line.
+// These tests run the real main, and check how it deals with its options, its log, its connections
+// and its console. The rules of the cell have their own such tests in scenes/.
 import server/scenarios {
-  HostProcess, close, listen_at, power_loss, run_command, set_disk_fault, start_command, wait,
-  write,
+  close, listen_at, power_loss, run_command, set_disk_fault, start_command, wait,
+}
+import ./scenes/rig {
+  Setup, confirm_stop, delivering_worker, halted_worker, listen, say, uncertain, with_cell,
 }
 
-const machines = "--conveyor 127.0.0.1:7001 --robot 127.0.0.1:7002 --wrapper 127.0.0.1:7003"
-const arguments = "--log moves {machines} --pick-size 2 --bays 2 --load-size 1"
-
-fn with_cell(scene: fn()) { scenarios.run(main, autostart: false, scene) }
-
-// Sends these lines as the machine, and returns what the worker sends it within a second.
-fn say(machine: Str, lines: Str) -> Text {
-  write(machine, lines, 1s).map(reply => reply.body).join("")
-}
-
-fn listen() {
-  listen_at("conveyor", 7001)
-  listen_at("robot", 7002)
-  listen_at("wrapper", 7003)
-}
-
-// Starts the worker, and has each machine connect and confirm the stop.
-fn connected_worker() -> HostProcess {
-  listen()
-  process = start_command(arguments)
-  for machine in ["conveyor", "robot", "wrapper"] {
-    expect say(machine, "") == "stop 0\n"
-    expect say(machine, "stopped 0\n") == ""
-  }
-
-  process
-}
-
-fn running_worker() -> HostProcess {
-  process = connected_worker()
-  process.type_text("start\n")
-  expect say("conveyor", "waiting carton 1\n") == "move 1 deliver carton 1\n"
-  process
-}
-
-fn confirm_stop(number: Int) {
-  for machine in ["conveyor", "robot", "wrapper"] { _ = say(machine, "stopped {number}\n") }
-}
+// Each carton is a load, and the timeout is the default.
+const setup = Setup { load_size: 1, options: "" }
+const arguments: Text = setup.arguments()
 
 test "a carton goes through the cell, and the worker shuts down" with scenarios {
   with_cell(() => {
-    process = running_worker()
-    expect say("conveyor", "done 1\n") == ""
+    process = delivering_worker(setup)
+    expect say("conveyor", "done 1\n", 1s) == ""
     expect say("robot", "") == "move 2 stack carton 1 in bay 1\n"
-    expect say("robot", "done 2\n") == ""
+    expect say("robot", "done 2\n", 1s) == ""
     expect say("wrapper", "") == "move 3 wrap bay 1\n"
 
     match each(0..4) {
@@ -69,7 +37,7 @@ test "a carton goes through the cell, and the worker shuts down" with scenarios 
 
 test "wrong options are refused" with scenarios {
   with_cell(() => {
-    expect run_command("--log moves {machines}").exit_code == 2
+    expect run_command("--log moves {rig.addresses}").exit_code == 2
     expect run_command("{arguments} --timeout 0s").exit_code == 2
     expect run_command("--help").stdout.contains("--pick-size")
   })
@@ -77,21 +45,21 @@ test "wrong options are refused" with scenarios {
 
 test "a slow disk doesn't delay an emergency stop" with scenarios {
   with_cell(() => {
-    process = running_worker()
+    process = delivering_worker(setup)
     set_disk_fault(:slow(5s))
-    expect say("conveyor", "done 1\n") == ""  // The robot's move is now being logged.
+    expect say("conveyor", "done 1\n", 1s) == ""  // The robot's move is now being logged.
 
     process.type_text("estop\n")
     expect say("robot", "") == "stop 1\n"
     confirm_stop(1)
     wait(12s)  // Both of the syncs end in this time.
-    expect say("robot", "") == "ping\n"
+    expect say("robot", "", 1s) == "ping\n"
   })
 }
 
 test "a carton that's left uncertain is reported, and the next run asks about it" with scenarios {
   with_cell(() => {
-    first = running_worker()
+    first = delivering_worker(setup)
     first.type_text("estop\nquit\n")
     confirm_stop(1)
     expect first.wait_for_exit(1s) == 3
@@ -104,14 +72,14 @@ test "a carton that's left uncertain is reported, and the next run asks about it
     confirm_stop(1)
     second.type_text("start\n")
     wait(1s)
-    expect second.stdout().ends_with("can't start: some cartons have an uncertain location\n")
+    expect second.stdout().ends_with(uncertain)
   })
 }
 
 test "a move and its retry that are both confirmed leave a doubt, even after a power cut"
     with scenarios {
   with_cell(() => {
-    first = running_worker()
+    first = delivering_worker(setup)
     first.type_text("estop\n")
     confirm_stop(1)
     first.type_text("found carton 1 at gate\nstart\n")
@@ -124,15 +92,15 @@ test "a move and its retry that are both confirmed leave a doubt, even after a p
     second = start_command(arguments)
     confirm_stop(2)
     second.type_text("status\nstart\n")
-    expect say("robot", "") == ""
+    expect say("robot", "", 1s) == ""
     expect second.stdout().contains("  found at pick, but confirmed as moved: 1\n")
-    expect second.stdout().ends_with("can't start: some cartons have an uncertain location\n")
+    expect second.stdout().ends_with(uncertain)
   })
 }
 
 test "sizes that the cartons in the cell don't fit are refused" with scenarios {
   with_cell(() => {
-    _ = running_worker()
+    _ = delivering_worker(setup)
     expect say("conveyor", "done 1\nwaiting carton 2\n") == "move 2 deliver carton 2\n"
     power_loss()
 
@@ -144,9 +112,9 @@ test "sizes that the cartons in the cell don't fit are refused" with scenarios {
 
 test "a line that makes no sense is shown, and the cell goes on" with scenarios {
   with_cell(() => {
-    process = running_worker()
+    process = delivering_worker(setup)
     process.type_text("halt\n")
-    expect say("conveyor", "\u{1b}[2J\r\ndone 1\r\n") == ""
+    expect say("conveyor", "\u{1b}[2J\r\ndone 1\r\n", 1s) == ""
     expect say("robot", "") == "move 2 stack carton 1 in bay 1\n"
     expect process.stdout().contains("the orders are start, estop")
     expect process.stdout().contains(`conveyor sent a line that isn't a report: "\u001b[2J"`)
@@ -155,28 +123,30 @@ test "a line that makes no sense is shown, and the cell goes on" with scenarios 
 
 test "a connection that has gone silent is replaced" with scenarios {
   with_cell(() => {
-    _ = running_worker()
+    _ = delivering_worker(setup)
     listen_at("new conveyor", 7001)
     wait(21s)
-    expect say("new conveyor", "") == "ask 1\n"
+    expect say("new conveyor", "", 1s) == "ask 1\n"
     expect say("new conveyor", "skipped 1\n") == "move 2 deliver carton 1\n"
   })
 }
 
 test "a report that's cut off before its newline is ignored" with scenarios {
   with_cell(() => {
-    _ = running_worker()
-    expect say("conveyor", each("done 1", "skipped 1")) == ""  // It may have been about move 12.
+    _ = delivering_worker(setup)
+
+    // It may have been about move 12.
+    expect say("conveyor", each("done 1", "skipped 1"), 1s) == ""
     close("conveyor")
     listen_at("conveyor", 7001)
-    expect say("conveyor", "") == "ask 1\n"
-    expect say("robot", "") == ""
+    expect say("conveyor", "", 1s) == "ask 1\n"
+    expect say("robot", "", 1s) == ""
   })
 }
 
 test "the worker shuts down if nobody can see its console" with scenarios {
   with_cell(() => {
-    process = connected_worker()
+    process = halted_worker(0, setup)
     process.close_output()
     process.type_text("status\n")
     expect process.wait_for_exit(1s) == 0
@@ -185,7 +155,7 @@ test "the worker shuts down if nobody can see its console" with scenarios {
 
 test "a second worker is kept away from the log and the machines" with scenarios {
   with_cell(() => {
-    _ = running_worker()
+    _ = delivering_worker(setup)
     second = run_command(arguments)
     expect second.exit_code == 1
     expect second.stderr == "palletizer: can't use the log: another worker is using it\n"

@@ -1,36 +1,8 @@
 // These tests run the real main, and change from one lot to the next.
-import server/scenarios { HostProcess, power_loss }
-import ./stops { all_say, confirm_stop, halted_worker, order, say, with_cell }
-
-pub fn worker_with(bays: Int, last_move: Int) -> HostProcess {
-  halted_worker(last_move, spots: "--pick-size 2 --bays {bays}")
-}
-
-pub fn running_worker(bays: Int = 2) -> HostProcess {
-  worker = worker_with(bays, 0)
-  expect order(worker, "start") == "running\n"
-  worker
-}
-
-// Returns the moves that have gone out since the last look, in order of machine.
-pub fn moves(heard: Str = "") -> List<Text> {
-  (heard + all_say("").join("")).lines()
-    .filter_map(line => line.strip_prefix("move ").map(move => "{move}"))
-}
-
-// Sends the line as the machine, and returns the moves that follow.
-pub fn tell(machine: Str, line: Str) -> List<Text> { moves(say(machine, "{line}\n")) }
-
-// Has the carton announced and then delivered by this move, and returns the moves that follow.
-pub fn deliver(carton: Int, move: Int) -> List<Text> {
-  expect tell("conveyor", "waiting carton {carton}") == ["{move} deliver carton {carton}"]
-  tell("conveyor", "done {move}")
-}
-
-// The same, and then has it stacked by the next move.
-pub fn stack(carton: Int, move: Int, bay: Int = 1) -> List<Text> {
-  expect deliver(carton, move) == ["{move + 1} stack carton {carton} in bay {bay}"]
-  tell("robot", "done {move + 1}")
+import server/scenarios { HostProcess }
+import ./rig {
+  Setup, confirm_stop, deliver, halted_worker, moves, order, running_worker, stack, tell, with_cell,
+  worker_after_crash,
 }
 
 fn lots(worker: HostProcess) -> List<Text> { order(worker, "lots").lines().map(line => "{line}") }
@@ -60,7 +32,7 @@ test "a lot's last pallet is wrapped while the next lot is stacked" with scenari
 
 test "with one bay, the next lot waits for it and then has its own load size" with scenarios {
   with_cell(() => {
-    worker = running_worker(bays: 1)
+    worker = running_worker(Setup { bays: 1 })
     _ = order(worker, "newlot after carton 9\nnewlot after carton 2 load 2")
     expect lots(worker)
       == ["lot 1 (ends after carton 2): 0 arrived: 0 in the cell, 0 wrapped, 0 written off"]
@@ -79,8 +51,7 @@ test "a waiting change survives a crash, and is made before a higher carton" wit
     _ = order(running_worker(), "newlot after carton 3")
     expect stack(1, 1) == []
 
-    power_loss()
-    worker = worker_with(2, 2)
+    worker = worker_after_crash(2)
     expect order(worker, "start") == "running\n" and moves() == []
     expect tell("conveyor", "waiting carton 5") == ["3 deliver carton 5", "4 wrap bay 1"]
     expect tell("conveyor", "done 3") == ["5 stack carton 5 in bay 2"]
@@ -144,7 +115,7 @@ test "a part load whose wrap failed is located like any other, and never mixed" 
 
 test "a load is wrapped early if findings leave the robot with no bay" with scenarios {
   with_cell(() => {
-    worker = running_worker(bays: 1)
+    worker = running_worker(Setup { bays: 1 })
     expect deliver(1, 1) == ["2 stack carton 1 in bay 1"]
     _ = order(worker, "newlot")
     expect deliver(2, 3) == []
@@ -219,12 +190,11 @@ const earlier_log: List<Text> = [
 test "a log from before there were lots opens as lot 1, which can then be ended" with scenarios {
   with_cell(() => {
     scenarios.write_file("moves", "{earlier_log.join("\n")}\n")
-    first = worker_with(2, 13)
+    first = halted_worker(13)
     expect lots(first) == ["lot 1 (open): 6 arrived: 2 in the cell, 4 wrapped, 0 written off"]
     expect order(first, "newlot") == "accepted: lot 1 has ended, and lot 2 is open\n"
 
-    power_loss()
-    second = worker_with(2, 13)
+    second = worker_after_crash(13)
     expect moves() == []
     _ = order(second, "start")
     expect moves() == ["14 wrap bay 1"]
@@ -328,8 +298,7 @@ test "a late change works in a stopped cell, and survives a crash" with scenario
     expect order(first, "newlot after carton 2") == "{second_lot_is_open}; its cartons: 3\n"
     expect moves() == []
 
-    power_loss()
-    second = worker_with(2, 2)
+    second = worker_after_crash(2)
     expect lots(second) == [
       "lot 1 (ended): 2 arrived: 1 in the cell, 0 wrapped, 1 written off",
       "lot 2 (open): 1 arrived: 1 in the cell, 0 wrapped, 0 written off",
@@ -390,7 +359,7 @@ const log_without_late_changes: List<Text> = [
 test "a late change works on the cartons of an earlier program's log" with scenarios {
   with_cell(() => {
     scenarios.write_file("moves", "{log_without_late_changes.join("\n")}\n")
-    worker = worker_with(2, 11)
+    worker = halted_worker(11)
     expect order(worker, "newlot after carton 3") == carton_gone
     expect order(worker, "newlot after carton 4 load 1")
       == "{second_lot_is_open} with loads of 1; its cartons: 5\n{four_wrapped}\n"

@@ -1,61 +1,16 @@
 // These tests run the real main, and check what stops the cell and what keeps it stopped.
-import server/scenarios {
-  HostProcess, listen_at, power_loss, set_disk_fault, start_command, wait, write,
-}
-import ./main
-
-const names: List<Text> = ["conveyor", "robot", "wrapper"]
-const machines = "--conveyor 127.0.0.1:7001 --robot 127.0.0.1:7002 --wrapper 127.0.0.1:7003"
-const usual_options = "--load-size 4 --timeout 10m"
-
-pub fn with_cell(scene: fn()) { scenarios.run(main.main, autostart: false, scene) }
-
-// Sends these lines as the machine, and returns what the worker has sent it since the last look.
-pub fn say(machine: Str, lines: Str) -> Text {
-  write(machine, lines, 20ms).map(reply => reply.body).join("")
+import server/scenarios { HostProcess, listen_at, set_disk_fault, start_command, wait }
+import ./rig {
+  Setup, all_say, confirm_stop, deliver, halted_worker, order, running_worker, say, stacking_worker,
+  uncertain, with_cell, worker_after_crash,
 }
 
-pub fn all_say(lines: Str) -> List<Text> { names.map(machine => say(machine, lines)) }
-
-pub fn confirm_stop(number: Int) { _ = all_say("stopped {number}\n") }
-
-// Types the order, and returns what's shown in answer.
-pub fn order(worker: HostProcess, line: Str) -> Text {
-  shown = worker.stdout().size
-  worker.type_text("{line}\n")
-  wait(20ms)
-  worker.stdout()[shown..]
-}
-
-pub fn halted_worker(
-  last_move: Int,
-  options: Str = usual_options,
-  spots: Str = "--pick-size 1 --bays 2",
-) -> HostProcess {
-  listen_at("conveyor", 7001)
-  listen_at("robot", 7002)
-  listen_at("wrapper", 7003)
-  worker = start_command("--log moves {machines} {spots} {options}")
-  wait(20ms)
-  expect all_say("").all(heard => heard.ends_with("stop {last_move}\n"))
-  confirm_stop(last_move)
-  worker
-}
-
-fn running_worker(options: Str = usual_options) -> HostProcess {
-  worker = halted_worker(0, options)
-  expect order(worker, "start") == "running\n"
-  worker
-}
-
-fn worker_after_crash(last_move: Int) -> HostProcess {
-  power_loss()
-  halted_worker(last_move)
-}
+// A single carton fills the pick spot.
+const narrow = Setup { pick_size: 1 }
 
 test "the cell doesn't start until every button is released, even after a crash" with scenarios {
   with_cell(() => {
-    first = running_worker()
+    first = running_worker(narrow)
     shown_before = first.stdout().size
     for machine in ["robot", "wrapper"] { _ = say(machine, "estop\n") }
     _ = say("conveyor", "waiting carton 1\n")
@@ -63,7 +18,7 @@ test "the cell doesn't start until every button is released, even after a crash"
     expect order(first, "start") == "can't start: buttons down: robot, wrapper\n"
     for machine in ["conveyor", "robot"] { expect say(machine, "released\n") == "" }
 
-    second = worker_after_crash(0)
+    second = worker_after_crash(0, narrow)
     expect order(second, "start") == "can't start: buttons down: wrapper\n"
     expect not (first.stdout()[shown_before..] + second.stdout()).contains("ready to start")
 
@@ -73,33 +28,16 @@ test "the cell doesn't start until every button is released, even after a crash"
   })
 }
 
-pub const uncertain = "can't start: some cartons have an uncertain location\n"
-
-// Has the conveyor deliver the carton, which the robot is then told to stack in bay 1.
-fn deliver(carton: Int) {
-  move = 2 * carton - 1
-  expect say("conveyor", "waiting carton {carton}\n") == "move {move} deliver carton {carton}\n"
-  _ = say("conveyor", "done {move}\n")
-  expect say("robot", "") == "move {move + 1} stack carton {carton} in bay 1\n"
-}
-
-// Returns a worker whose move 2 is stacking carton 1.
-fn stacking(options: Str = usual_options) -> HostProcess {
-  worker = running_worker(options)
-  deliver(1)
-  worker
-}
-
 test "a sensor that contradicts a confirmation stops the cell, even across a crash" with scenarios {
   with_cell(() => {
-    first = stacking()
+    first = stacking_worker(narrow)
     expect say("robot", "done 2\nfound carton 1 at pick\n") == "stop 2\n"
     expect all_say("stopped 2\n") == ["stop 2\n", "", "stop 2\n"]
     expect first.stdout().ends_with("uncertain cartons: 1\n")
     _ = say("conveyor", "waiting carton 2\n")
     expect order(first, "start") == uncertain
 
-    second = worker_after_crash(2)
+    second = worker_after_crash(2, narrow)
     expect order(second, "start") == uncertain
     expect order(second, "status").contains("  at bay 1, but robot has it at pick: 1\n")
     _ = order(second, "found carton 1 at pick\nstart")
@@ -109,7 +47,7 @@ test "a sensor that contradicts a confirmation stops the cell, even across a cra
 
 test "a sensor can contradict the operator, but not a move that's under way" with scenarios {
   with_cell(() => {
-    worker = stacking()
+    worker = stacking_worker(narrow)
     for (machine, place) in [("conveyor", "pick"), ("robot", "bay 1"), ("wrapper", "gate")] {
       expect say(machine, "found carton 1 at {place}\n") == ""
     }
@@ -128,23 +66,23 @@ test "a sensor can contradict the operator, but not a move that's under way" wit
 
 test "a move that's skipped after its carton was found moved stops the cell" with scenarios {
   with_cell(() => {
-    worker = stacking()
+    worker = stacking_worker(narrow)
     _ = order(worker, "estop")
     confirm_stop(2)
     expect order(worker, "found carton 1 at bay 1\nstart").ends_with("running\n")
     expect say("robot", "skipped 2\n") == "stop 2\n"
     confirm_stop(2)
     expect worker.stdout().ends_with("uncertain cartons: 1\n")
-    expect order(worker_after_crash(2), "start") == uncertain
+    expect order(worker_after_crash(2, narrow), "start") == uncertain
   })
 }
 
 test "a carton that a sensor saw elsewhere stays uncertain when its load is wrapped"
     with scenarios {
   with_cell(() => {
-    worker = stacking("--load-size 2")
+    worker = stacking_worker(Setup { ..narrow, load_size: 2, options: "" })
     _ = say("robot", "done 2\n")
-    deliver(2)
+    expect deliver(2, 3) == ["4 stack carton 2 in bay 1"]
     _ = say("robot", "done 4\n")
     expect say("wrapper", "") == "move 5 wrap bay 1\n"
 
@@ -182,7 +120,7 @@ const earlier_log: List<Text> = [
 test "a log that ran on past a contradiction opens with the same account" with scenarios {
   with_cell(() => {
     scenarios.write_file("moves", "{earlier_log.join("\n")}\n")
-    worker = halted_worker(4)
+    worker = halted_worker(4, narrow)
     expect order(worker, "status\nstart").lines() == [
       "stopped (just started); ready to start",
       "  2 arrived: 2 in the cell, 0 wrapped, 0 written off",
@@ -194,7 +132,7 @@ test "a log that ran on past a contradiction opens with the same account" with s
 
 test "a move that's skipped after it was begun counts as failed" with scenarios {
   with_cell(() => {
-    worker = stacking()
+    worker = stacking_worker(narrow)
     expect say("robot", "busy 2\nskipped 2\n") == "ask 2\nstop 2\n"
     expect all_say("stopped 2\n") == ["stop 2\n", "", "stop 2\n"]
     expect worker.stdout().ends_with("stopped (robot failed a move); uncertain cartons: 1\n")
@@ -204,9 +142,9 @@ test "a move that's skipped after it was begun counts as failed" with scenarios 
 test "a move that was begun or failed can't be skipped after a crash either" with scenarios {
   answer = each("busy", "failed")
   with_cell(() => {
-    _ = stacking()
+    _ = stacking_worker(narrow)
     _ = say("robot", "{answer} 2\n")
-    worker = worker_after_crash(2)
+    worker = worker_after_crash(2, narrow)
     _ = say("robot", "skipped 2\n")
     expect order(worker, "start") == uncertain
 
@@ -217,7 +155,7 @@ test "a move that was begun or failed can't be skipped after a crash either" wit
 
 test "a move that's only skipped is retried" with scenarios {
   with_cell(() => {
-    _ = stacking()
+    _ = stacking_worker(narrow)
     _ = say("wrapper", each("", "busy 2\nfailed 2\n"))
     expect say("robot", "skipped 2\n") == "move 3 stack carton 1 in bay 1\n"
   })
@@ -226,7 +164,7 @@ test "a move that's only skipped is retried" with scenarios {
 test "a hung disk keeps an emergency stop from neither the machines nor the screen" with scenarios {
   hang = each(scenarios.DiskFault.stalled("moves"), :slow(1m))  // the write, or the sync
   with_cell(() => {
-    worker = running_worker("--load-size 4 --timeout 1s")
+    worker = running_worker(Setup { ..narrow, options: "--timeout 1s" })
     set_disk_fault(hang)
     expect order(worker, "estop") == ""
     expect all_say("stopped 0\n") == ["stop 0\n", "stop 0\n", "stop 0\n"]
@@ -239,7 +177,7 @@ test "a hung disk keeps an emergency stop from neither the machines nor the scre
 test "a stop that comes once the disk has hung is sent and shown at once" with scenarios {
   hang = each(scenarios.DiskFault.stalled("moves"), :slow(1m))  // the write, or the sync
   with_cell(() => {
-    worker = running_worker("--load-size 4 --timeout 1s")
+    worker = running_worker(Setup { ..narrow, options: "--timeout 1s" })
     set_disk_fault(hang)
     _ = say("conveyor", "waiting carton 1\n")
     wait(1s)
@@ -255,12 +193,7 @@ test "a stop that comes once the disk has hung is sent and shown at once" with s
 }
 
 // Returns a worker whose move 2 has just gone out. From then on the robot's connection is silent.
-fn with_silent_robot() -> HostProcess {
-  worker = halted_worker(0, "--load-size 4 --timeout 1s", "--pick-size 2 --bays 2")
-  expect order(worker, "start") == "running\n"
-  deliver(1)
-  worker
-}
+fn with_silent_robot() -> HostProcess { stacking_worker(Setup { options: "--timeout 1s" }) }
 
 // Lets about this much time pass, in which the conveyor and the wrapper keep confirming the stop.
 fn let_others_confirm(time: Duration) {
@@ -310,7 +243,7 @@ test "the worker still exits if a silent machine takes no new connection" with s
 
 test "before it exits, the worker stops an idle machine that has just disconnected" with scenarios {
   with_cell(() => {
-    worker = running_worker()
+    worker = running_worker(narrow)
     listen_at("robot", 7002)  // This closes its connection.
     wait(10ms)
     worker.type_text("quit\n")
@@ -325,8 +258,8 @@ test "before it exits, the worker stops an idle machine that has just disconnect
 test "a shutdown has time for a new connection, however short the timeout" with scenarios {
   with_cell(() => {
     listen_at("robot", 7002)
-    worker =
-      start_command("--log moves {machines} --pick-size 1 --bays 1 --load-size 1 --timeout 70ms")
+    hasty = Setup { pick_size: 1, bays: 1, load_size: 1, options: "--timeout 70ms" }
+    worker = start_command(hasty.arguments())
     wait(20ms)
     expect say("robot", "").starts_with("stop 0\n")  // It may have been repeated by now.
     listen_at("new robot", 7002)

@@ -1,12 +1,13 @@
 // These tests run the real main, and have the conveyor announce cartons that can't join at once.
 import server/scenarios { HostProcess, listen_at, power_loss, wait }
-import ./changeover { moves, running_worker, stack, tell, worker_with }
-import ./stops { confirm_stop, order, say, uncertain, with_cell }
+import ./rig {
+  confirm_stop, delivering_worker, halted_worker, moves, order, running_worker, say, stack, tell,
+  uncertain, with_cell, worker_after_crash,
+}
 
 // Returns a halted worker whose move 1 has failed to deliver carton 1. Carton 2 has been announced.
 fn jammed() -> HostProcess {
-  worker = running_worker()
-  expect tell("conveyor", "waiting carton 1") == ["1 deliver carton 1"]
+  worker = delivering_worker()
   expect tell("conveyor", "failed 1\nwaiting carton 2") == []
   confirm_stop(1)
   worker
@@ -48,7 +49,7 @@ fn worker_after(interruption: Break, take worker: HostProcess) -> HostProcess {
     }
   }
 
-  worker_with(2, 1)
+  halted_worker(1)
 }
 
 test "a carton that's announced only once is remembered until it can join" with scenarios {
@@ -90,13 +91,11 @@ test "a carton at the gate is in doubt once the next is announced" with scenario
 test "that doubt survives a crash, and so does a finding that settles it" with scenarios {
   with_cell(() => {
     _ = two_at_gate(is_one_packet: true)
-    power_loss()
-    second = worker_with(2, 0)
+    second = worker_after_crash(0)
     expect order(second, "start") == uncertain
     _ = order(second, "found carton 1 at gate")
 
-    power_loss()
-    _ = order(worker_with(2, 0), "start")
+    _ = order(worker_after_crash(0), "start")
     expect moves() == ["1 deliver carton 1"]
   })
 }
@@ -114,8 +113,7 @@ test "a finding at the gate stands against the announcements before it" with sce
 
 test "one carton may be announced during a delivery" with scenarios {
   with_cell(() => {
-    _ = running_worker()
-    expect tell("conveyor", "waiting carton 1") == ["1 deliver carton 1"]
+    _ = delivering_worker()
     expect tell("conveyor", "waiting carton 2\nwaiting carton 2\ndone 1")
       == ["2 deliver carton 2", "3 stack carton 1 in bay 1"]
   })
@@ -124,8 +122,7 @@ test "one carton may be announced during a delivery" with scenarios {
 test "the cell stops if a delivery's end would leave an earlier carton at the gate" with scenarios {
   (lines, doubted) = each(("waiting carton 3\ndone 1", 2), ("skipped 1", 1))
   with_cell(() => {
-    worker = running_worker()
-    expect tell("conveyor", "waiting carton 1") == ["1 deliver carton 1"]
+    worker = delivering_worker()
     expect tell("conveyor", "waiting carton 2\n{lines}") == []
     confirm_stop(1)
     expect worker.stdout()

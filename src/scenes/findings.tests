@@ -1,12 +1,12 @@
 // These tests run the real main, and have a move confirmed after its carton was located.
-import server/scenarios { HostProcess, power_loss }
-import ./changeover { deliver, moves, running_worker, tell, worker_with }
-import ./stops { confirm_stop, order, uncertain, with_cell }
+import server/scenarios { HostProcess }
+import ./rig {
+  confirm_stop, moves, order, stacking_worker, tell, uncertain, with_cell, worker_after_crash,
+}
 
 // Returns a worker that was stopped during move 2, and then had carton 1 found at each place.
 fn found_at(places: [Str]) -> HostProcess {
-  worker = running_worker()
-  expect deliver(1, 1) == ["2 stack carton 1 in bay 1"]
+  worker = stacking_worker()
   _ = order(worker, "estop")
   confirm_stop(2)
   for place in places { _ = order(worker, "found carton 1 at {place}") }
@@ -20,8 +20,7 @@ test "a late confirmation puts a carton in doubt if its latest finding was at th
     expect tell("robot", "done 2") == []
     expect first.stdout().ends_with("uncertain cartons: 1\n") and order(first, "start") == uncertain
 
-    power_loss()
-    second = worker_with(2, 2)
+    second = worker_after_crash(2)
     expect order(second, "start") == uncertain
     expect order(second, "found carton 1 at bay 1\nstart").ends_with("running\n") and moves() == []
   })

@@ -7,9 +7,10 @@ import tasks
 import server/scenarios {
   HostProcess, becomes_true, consistently, power_loss, set_disk_fault, start_command, wait,
 }
-import ./cell { Machine }
-import ./main
-import ./plant { Plant }
+import ../cell { Machine }
+import ../main
+import ../plant { Plant }
+import ./rig { Setup }
 
 const total_cartons = 6
 const move_time = 1s
@@ -78,9 +79,14 @@ fn on_the_floor(scene: fn()) {
 }
 
 fn start_worker() -> HostProcess {
-  machines = "--conveyor 127.0.0.1:7001 --robot 127.0.0.1:7002 --wrapper 127.0.0.1:7003"
-  sizes = "--pick-size {plant.pick_size} --bays {plant.bays} --load-size {plant.load_size}"
-  start_command("--log moves {machines} {sizes} --timeout 3s")
+  setup = Setup {
+    pick_size: plant.pick_size,
+    bays: plant.bays,
+    load_size: plant.load_size,
+    options: "--timeout 3s",
+  }
+
+  start_command(setup.arguments())
 }
 
 fn headline(worker: HostProcess) -> Text {
@@ -102,7 +108,8 @@ fn attend(worker: HostProcess) -> Bool {
   shown == "running"
 }
 
-fn running_worker() -> HostProcess {
+// Starts a worker, and attends it until the cell is running.
+fn attended_worker() -> HostProcess {
   worker = start_worker()
   expect becomes_true(20s, () => attend(worker))
   worker
@@ -130,7 +137,7 @@ fn finish_shift(worker: HostProcess) {
 test "an emergency stop at any moment freezes the cell, and the shift can go on" with scenarios {
   tenths = 3 * each(0..27)
   on_the_floor(() => {
-    worker = running_worker()
+    worker = attended_worker()
     wait(100ms * tenths)
     worker.type_text("estop\n")
     wait(10ms)
@@ -143,7 +150,7 @@ test "an emergency stop at any moment freezes the cell, and the shift can go on"
 
 test "a move that a slow disk held up doesn't go out after an emergency stop" with scenarios {
   on_the_floor(() => {
-    worker = running_worker()
+    worker = attended_worker()
     expect becomes_true(20s, () => Floor.is_moving(:robot))
     set_disk_fault(:slow(5s))
     wait(1s)
@@ -160,7 +167,7 @@ test "whenever the disk hangs, an emergency stop halts the machines and is shown
   hang = each(scenarios.DiskFault.stalled("moves"), :slow(20s))
   (hang_after, stop_after) = (700ms * each(0..4), each(0s, 1500ms, 5s))
   on_the_floor(() => {
-    worker = running_worker()
+    worker = attended_worker()
     wait(hang_after)
     set_disk_fault(hang)
     wait(stop_after)
@@ -179,32 +186,32 @@ test "whenever the disk hangs, an emergency stop halts the machines and is shown
 test "a disk that fails halts the cell, and the next run picks up the pieces" with scenarios {
   fault = each(scenarios.DiskFault.full, :error)
   on_the_floor(() => {
-    worker = running_worker()
+    worker = attended_worker()
     wait(3s)
     set_disk_fault(fault, checks_next_run: false)
     expect worker.wait_for_exit(10s) == 1 and worker.stderr().contains("the log can't be written")
     expect not Machine.all.any(machine => Floor.is_moving(machine))
 
     set_disk_fault(:ok)
-    finish_shift(running_worker())
+    finish_shift(attended_worker())
   })
 }
 
 test "whatever fails, no harm is done and no carton is forgotten" with scenarios {
   set_time_limit(120s)
   on_the_floor(() => {
-    worker = running_worker()
+    worker = attended_worker()
     simulate(() => wait(6s))
 
     power_loss()
     expect worker.wait_for_exit(1s) is not none
-    finish_shift(running_worker())
+    finish_shift(attended_worker())
   })
 }
 
 test "a carton isn't left waiting when the idle conveyor's connection goes silent" with scenarios {
   on_the_floor(() => {
-    worker = running_worker()
+    worker = attended_worker()
     simulate(replay: "stalled(port_7001_reply, 1)", () => wait(15s))
     finish_shift(worker)
   })
@@ -212,13 +219,13 @@ test "a carton isn't left waiting when the idle conveyor's connection goes silen
 
 test "write-offs may leave a part load in each bay" with scenarios {
   on_the_floor(() => {
-    worker = running_worker()
+    worker = attended_worker()
     faults = "slow(port_7002_request, 5), cut_short(port_7003_request, 3), outage(port_7003, 1)"
     simulate(replay: faults, () => wait(6s))
 
     power_loss()
     expect worker.wait_for_exit(1s) is not none
-    finish_shift(running_worker())
+    finish_shift(attended_worker())
     expect Floor.cartons_at("bay 1") == [5] and Floor.cartons_at("bay 2") == [4]
   })
 }
