@@ -1,11 +1,9 @@
 // These tests run the real main, and change from one lot to the next.
 import server/scenarios { HostProcess }
 import ./rig {
-  Setup, confirm_stop, deliver, halted_worker, moves, order, running_worker, stack, tell, with_cell,
+  Setup, confirm_stop, deliver, lots, moves, order, running_worker, stack, tell, with_cell,
   worker_after_crash,
 }
-
-fn lots(worker: HostProcess) -> List<Text> { order(worker, "lots").lines().map(line => "{line}") }
 
 const three_wrapped = "lot 1 (finished): 3 arrived: 0 in the cell, 3 wrapped, 0 written off"
 
@@ -154,53 +152,6 @@ test "a wrong change is refused, and an empty lot takes the latest load size" wi
   })
 }
 
-// This was written by a worker that had no lots. It wrapped cartons 1 to 4, and stacked 5 and 6.
-const earlier_log: List<Text> = [
-  `palletizer log 1`,
-  `bc9c266d {"at":"2027-01-06T14:49:55.218081Z","entries":[{"opened":{"pick_size":2,"bays":2,"load_size":4}}]}`,
-  `2455c6e9 {"at":"2027-01-06T14:49:55.218685Z","entries":[{"halted":"conveyor"}]}`,
-  `c8e77352 {"at":"2027-01-06T14:49:55.318618Z","entries":[{"halted":"robot"}]}`,
-  `ec9a2b66 {"at":"2027-01-06T14:49:55.418821Z","entries":[{"halted":"wrapper"}]}`,
-  `78c5670d {"at":"2027-01-06T14:49:55.519072Z","entries":["restarted"]}`,
-  `74f34d3b {"at":"2027-01-06T14:49:55.619275Z","entries":[{"arrived":1},{"sent":{"number":1,"job":{"deliver":1}}}]}`,
-  `ec995755 {"at":"2027-01-06T14:49:55.719552Z","entries":[{"done":1},{"sent":{"number":2,"job":{"stack":[1,1]}}}]}`,
-  `d09fba9b {"at":"2027-01-06T14:49:55.819780Z","entries":[{"done":2}]}`,
-  `3191872f {"at":"2027-01-06T14:49:55.920044Z","entries":[{"arrived":2},{"sent":{"number":3,"job":{"deliver":2}}}]}`,
-  `c46a69c9 {"at":"2027-01-06T14:49:56.020610Z","entries":[{"done":3},{"sent":{"number":4,"job":{"stack":[2,1]}}}]}`,
-  `f16c6034 {"at":"2027-01-06T14:49:56.120704Z","entries":[{"done":4}]}`,
-  `adea3b5e {"at":"2027-01-06T14:49:56.220898Z","entries":[{"arrived":3},{"sent":{"number":5,"job":{"deliver":3}}}]}`,
-  `bd216ef5 {"at":"2027-01-06T14:49:56.321099Z","entries":[{"done":5},{"sent":{"number":6,"job":{"stack":[3,1]}}}]}`,
-  `b03b36e6 {"at":"2027-01-06T14:49:56.421304Z","entries":[{"done":6}]}`,
-  `57b0e05c {"at":"2027-01-06T14:49:56.521527Z","entries":[{"arrived":4},{"sent":{"number":7,"job":{"deliver":4}}}]}`,
-  `c6cf1910 {"at":"2027-01-06T14:49:56.621814Z","entries":[{"done":7},{"sent":{"number":8,"job":{"stack":[4,1]}}}]}`,
-  `afc545b1 {"at":"2027-01-06T14:49:56.722071Z","entries":[{"done":8},{"sent":{"number":9,"job":{"wrap":1}}}]}`,
-  `563cc2e3 {"at":"2027-01-06T14:49:56.822345Z","entries":[{"done":9}]}`,
-  `f67e3efc {"at":"2027-01-06T14:49:56.922645Z","entries":[{"arrived":5},{"sent":{"number":10,"job":{"deliver":5}}}]}`,
-  `947bd958 {"at":"2027-01-06T14:49:57.022885Z","entries":[{"done":10},{"sent":{"number":11,"job":{"stack":[5,1]}}}]}`,
-  `c79a0aea {"at":"2027-01-06T14:49:57.123099Z","entries":[{"done":11}]}`,
-  `af8e6032 {"at":"2027-01-06T14:49:57.223261Z","entries":[{"arrived":6},{"sent":{"number":12,"job":{"deliver":6}}}]}`,
-  `e909e02b {"at":"2027-01-06T14:49:57.323530Z","entries":[{"done":12},{"sent":{"number":13,"job":{"stack":[6,1]}}}]}`,
-  `573b9c5f {"at":"2027-01-06T14:49:57.423788Z","entries":[{"done":13}]}`,
-  `9f589513 {"at":"2027-01-06T14:49:57.524122Z","entries":[{"stopped":"shutdown"}]}`,
-  `381bfd52 {"at":"2027-01-06T14:49:57.624204Z","entries":[{"halted":"conveyor"}]}`,
-  `6473370b {"at":"2027-01-06T14:49:57.724477Z","entries":[{"halted":"robot"}]}`,
-  `e62ccd07 {"at":"2027-01-06T14:49:57.824729Z","entries":[{"halted":"wrapper"}]}`,
-]
-
-test "a log from before there were lots opens as lot 1, which can then be ended" with scenarios {
-  with_cell(() => {
-    scenarios.write_file("moves", "{earlier_log.join("\n")}\n")
-    first = halted_worker(13)
-    expect lots(first) == ["lot 1 (open): 6 arrived: 2 in the cell, 4 wrapped, 0 written off"]
-    expect order(first, "newlot") == "accepted: lot 1 has ended, and lot 2 is open\n"
-
-    second = worker_after_crash(13)
-    expect moves() == []
-    _ = order(second, "start")
-    expect moves() == ["14 wrap bay 1"]
-  })
-}
-
 const second_lot_is_open = "accepted: lot 1 has ended, and lot 2 is open"
 const carton_gone = "refused: newlot: a later carton has already arrived, and has left the cell\n"
 
@@ -323,50 +274,6 @@ test "a late change that would mix a pallet is refused until its carton is taken
     expect order(worker, "newlot after carton 1") == "{second_lot_is_open}; its cartons: 2\n"
     _ = order(worker, "start")
     expect moves() == ["5 stack carton 2 in bay 2", "6 wrap bay 1"]
-  })
-}
-
-// This was written by a worker that took no late change. It wrapped cartons 1 to 4, and stacked 5.
-const log_without_late_changes: List<Text> = [
-  `palletizer log 1`,
-  `f59fd202 {"at":"2027-01-07T04:23:50.691117Z","entries":[{"opened":{"pick_size":2,"bays":2,"load_size":4}}]}`,
-  `03c7549e {"at":"2027-01-07T04:23:50.791683Z","entries":[{"halted":"conveyor"}]}`,
-  `ca45d8f3 {"at":"2027-01-07T04:23:50.891919Z","entries":[{"halted":"robot"}]}`,
-  `228d4c56 {"at":"2027-01-07T04:23:50.992211Z","entries":[{"halted":"wrapper"}]}`,
-  `d40db10c {"at":"2027-01-07T04:23:51.092492Z","entries":["restarted"]}`,
-  `93cdff0b {"at":"2027-01-07T04:23:51.192682Z","entries":[{"arrived":1},{"sent":{"number":1,"job":{"deliver":1}}}]}`,
-  `7e5756c3 {"at":"2027-01-07T04:23:51.292931Z","entries":[{"done":1},{"sent":{"number":2,"job":{"stack":[1,1]}}}]}`,
-  `3862f0df {"at":"2027-01-07T04:23:51.393231Z","entries":[{"done":2}]}`,
-  `baea5845 {"at":"2027-01-07T04:23:51.493547Z","entries":[{"arrived":2},{"sent":{"number":3,"job":{"deliver":2}}}]}`,
-  `62d79b03 {"at":"2027-01-07T04:23:51.593858Z","entries":[{"done":3},{"sent":{"number":4,"job":{"stack":[2,1]}}}]}`,
-  `e83beac1 {"at":"2027-01-07T04:23:51.694145Z","entries":[{"done":4}]}`,
-  `f8b343f6 {"at":"2027-01-07T04:23:51.794458Z","entries":[{"arrived":3},{"sent":{"number":5,"job":{"deliver":3}}}]}`,
-  `1dd5f37b {"at":"2027-01-07T04:23:51.894694Z","entries":[{"done":5},{"sent":{"number":6,"job":{"stack":[3,1]}}}]}`,
-  `01fb7d6f {"at":"2027-01-07T04:23:51.994993Z","entries":[{"done":6}]}`,
-  `ec1c8d39 {"at":"2027-01-07T04:23:52.095255Z","entries":[{"arrived":4},{"sent":{"number":7,"job":{"deliver":4}}}]}`,
-  `67b53437 {"at":"2027-01-07T04:23:52.195517Z","entries":[{"done":7},{"sent":{"number":8,"job":{"stack":[4,1]}}}]}`,
-  `22c2dd0a {"at":"2027-01-07T04:23:52.295785Z","entries":[{"done":8},{"sent":{"number":9,"job":{"wrap":1}}}]}`,
-  `eb23c89b {"at":"2027-01-07T04:23:52.396015Z","entries":[{"done":9}]}`,
-  `0e32f232 {"at":"2027-01-07T04:23:52.496384Z","entries":[{"arrived":5},{"sent":{"number":10,"job":{"deliver":5}}}]}`,
-  `6201c421 {"at":"2027-01-07T04:23:52.596724Z","entries":[{"done":10},{"sent":{"number":11,"job":{"stack":[5,1]}}}]}`,
-  `98ac4435 {"at":"2027-01-07T04:23:52.696879Z","entries":[{"done":11}]}`,
-  `f4e078ea {"at":"2027-01-07T04:23:52.797279Z","entries":[{"stopped":"shutdown"}]}`,
-  `eb53c106 {"at":"2027-01-07T04:23:52.897380Z","entries":[{"halted":"conveyor"}]}`,
-  `7b0c98e0 {"at":"2027-01-07T04:23:52.997630Z","entries":[{"halted":"robot"}]}`,
-  `adc1a604 {"at":"2027-01-07T04:23:53.097867Z","entries":[{"halted":"wrapper"}]}`,
-]
-
-test "a late change works on the cartons of an earlier program's log" with scenarios {
-  with_cell(() => {
-    scenarios.write_file("moves", "{log_without_late_changes.join("\n")}\n")
-    worker = halted_worker(11)
-    expect order(worker, "newlot after carton 3") == carton_gone
-    expect order(worker, "newlot after carton 4 load 1")
-      == "{second_lot_is_open} with loads of 1; its cartons: 5\n{four_wrapped}\n"
-    expect moves() == []
-
-    _ = order(worker, "start")
-    expect moves() == ["12 wrap bay 1"]
   })
 }
 

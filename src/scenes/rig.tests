@@ -16,6 +16,9 @@ pub data Setup {
   options: Str = "--timeout 10m",
 }
 
+// A single carton fills this pick spot.
+pub const narrow = Setup { pick_size: 1 }
+
 pub fn Setup.arguments(self) -> Text {
   sizes = "--pick-size {@pick_size} --bays {@bays} --load-size {@load_size}"
   "--log moves {addresses} {sizes} {@options}".trim()
@@ -104,4 +107,21 @@ pub fn stacking_worker(setup: Setup = Setup {}) -> HostProcess {
   _ = say("conveyor", "done 1\n")
   expect all_say("") == ["", "move 2 stack carton 1 in bay 1\n", ""]
   worker
+}
+
+pub fn lots(worker: HostProcess) -> List<Text> {
+  order(worker, "lots").lines().map(line => "{line}")
+}
+
+// Returns a worker whose move 2 has just gone out. From then on the robot's connection is silent.
+pub fn worker_with_silent_robot() -> HostProcess {
+  stacking_worker(Setup { options: "--timeout 1s" })
+}
+
+// Lets about this much time pass, in which the conveyor and the wrapper keep confirming the stop.
+pub fn let_others_confirm(time: Duration) {
+  until = Clock.monotonic() + time
+  while Clock.monotonic() < until {
+    for machine in ["conveyor", "wrapper"] { _ = say(machine, "stopped 2\n") }
+  }
 }
