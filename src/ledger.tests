@@ -1,89 +1,112 @@
-const small = Layout { pick_size: 2, bays: 2, load_size: 2 }
+// These helpers bring a ledger to the state that a test needs, here and in other modules' tests.
+pub const small = Layout { pick_size: 2, bays: 2, load_size: 2 }
 
-fn running() -> Ledger {
-  var ledger = Ledger.new(small)
-  ledger.halt_all()
+pub fn running(layout: Layout = small) -> Ledger {
+  var ledger = Ledger.new(layout)
+  halt_all(edit ledger)
   ledger.apply(:restarted)
   ledger
 }
 
-fn Ledger.halt_all(edit self) {
-  for machine in Machine.all { @apply(:halted(machine)) }
+pub fn halt_all(edit ledger: Ledger) {
+  for machine in Machine.all { ledger.apply(:halted(machine)) }
+}
+
+pub fn stop_all(edit ledger: Ledger) {
+  ledger.apply(:stopped(:emergency))
+  halt_all(edit ledger)
 }
 
 // Sends the job as the next move, and returns that move's number.
-fn Ledger.begin(edit self, job: Job) -> Positive {
-  @apply(:sent(Move { number: @last_move + 1, job }))
-  @last_move
+pub fn begin(edit ledger: Ledger, job: Job) -> Positive {
+  ledger.apply(:sent(Move { number: ledger.last_move + 1, job }))
+  ledger.last_move
 }
 
-fn Ledger.perform(edit self, job: Job) {
-  number = @begin(job)
-  @apply(:done(number))
+pub fn perform(edit ledger: Ledger, job: Job) {
+  number = begin(edit ledger, job)
+  ledger.apply(:done(number))
 }
 
-fn Ledger.bring_to_pick(edit self, carton: Positive) {
-  @apply(:arrived(carton))
-  @perform(:deliver(carton))
+pub fn bring_to_pick(edit ledger: Ledger, carton: Positive) {
+  ledger.apply(:arrived(carton))
+  perform(edit ledger, :deliver(carton))
 }
 
-fn Ledger.bring_to_bay(edit self, carton: Positive, bay: Positive) {
-  @bring_to_pick(carton)
-  @perform(:stack(carton, bay))
+pub fn bring_to_bay(edit ledger: Ledger, carton: Positive, bay: Positive) {
+  bring_to_pick(edit ledger, carton)
+  perform(edit ledger, :stack(carton, bay))
+}
+
+pub fn find(edit ledger: Ledger, carton: Positive, place: Place) {
+  ledger.apply(:located(carton, place, :operator))
+}
+
+// Stops the cell, finds each carton at its place, and restarts.
+pub fn rearrange(edit ledger: Ledger, findings: [(Positive, Place)]) {
+  stop_all(edit ledger)
+  for (carton, place) in findings { find(edit ledger, carton, place) }
+  ledger.apply(:restarted)
+}
+
+pub fn new_lot(edit ledger: Ledger, after_carton: Positive? = none, load_size: Int? = none) {
+  change = LotChange { after_carton, load_size }
+  ledger.check_certainty(change)
+  ledger.apply(:new_lot(change))
 }
 
 test "cartons go from the gate to a wrapped load" {
   var ledger = running()
-  for carton in 1..=2 { ledger.bring_to_bay(carton, 1) }
-  ledger.bring_to_bay(3, 2)
-  ledger.perform(:wrap(1))
+  for carton in 1..=2 { bring_to_bay(edit ledger, carton, 1) }
+  bring_to_bay(edit ledger, 3, 2)
+  perform(edit ledger, :wrap(1))
   expect ledger.cartons == [Carton { number: 3, lot: 1, place: :bay(2) }]
   expect ledger.arrived == 3 and ledger.wrapped == 2
 }
 
 test "the pick spot stays full until the robot confirms that it took a carton" {
   var ledger = running()
-  for carton in 1..=2 { ledger.bring_to_pick(carton) }
+  for carton in 1..=2 { bring_to_pick(edit ledger, carton) }
   ledger.apply(:arrived(3))
-  stacking = ledger.begin(:stack(1, 1))
-  expect ledger.begin(:deliver(3)) fails :no_room
+  stacking = begin(edit ledger, :stack(1, 1))
+  expect begin(edit ledger, :deliver(3)) fails :no_room
 
   ledger.apply(:done(stacking))
-  ledger.perform(:deliver(3))
+  perform(edit ledger, :deliver(3))
 }
 
 test "nothing is stacked on a full load, or in a bay that isn't there" {
   var ledger = running()
-  for carton in 1..=2 { ledger.bring_to_bay(carton, 1) }
-  ledger.bring_to_pick(3)
-  expect ledger.begin(:stack(3, each(1, 3))) fails :no_room
+  for carton in 1..=2 { bring_to_bay(edit ledger, carton, 1) }
+  bring_to_pick(edit ledger, 3)
+  expect begin(edit ledger, :stack(3, each(1, 3))) fails :no_room
 
-  _ = ledger.begin(:wrap(1))
-  expect ledger.begin(:stack(3, 1)) fails :no_room
+  _ = begin(edit ledger, :wrap(1))
+  expect begin(edit ledger, :stack(3, 1)) fails :no_room
 }
 
 test "a load isn't wrapped until its last carton is confirmed" {
   var ledger = running()
-  ledger.bring_to_bay(1, 1)
-  ledger.bring_to_pick(2)
-  _ = ledger.begin(:stack(2, 1))
-  expect ledger.begin(:wrap(1)) fails :not_ready
+  bring_to_bay(edit ledger, 1, 1)
+  bring_to_pick(edit ledger, 2)
+  _ = begin(edit ledger, :stack(2, 1))
+  expect begin(edit ledger, :wrap(1)) fails :not_ready
 }
 
 test "a job is sent again only after its move was skipped" {
   var ledger = running()
-  ledger.bring_to_pick(1)
-  first = ledger.begin(:stack(1, 1))
-  expect ledger.begin(:stack(1, 1)) fails :machine_busy
+  bring_to_pick(edit ledger, 1)
+  first = begin(edit ledger, :stack(1, 1))
+  expect begin(edit ledger, :stack(1, 1)) fails :machine_busy
 
   ledger.apply(:skipped(first))
-  ledger.perform(:stack(1, 1))
-  expect ledger.begin(:stack(1, 2)) fails :not_ready
+  perform(edit ledger, :stack(1, 1))
+  expect begin(edit ledger, :stack(1, 2)) fails :not_ready
 }
 
 test "a move is answered once, and its number isn't used again" {
   var ledger = running()
-  ledger.bring_to_pick(1)
+  bring_to_pick(edit ledger, 1)
   expect ledger.apply(each(Entry.done(1), :skipped(1), :done(2))) fails :no_such_move
   expect ledger.apply(:sent(Move { number: 1, job: :stack(1, 1) })) fails :wrong_number
 }
@@ -93,7 +116,7 @@ test "the gate holds one carton, and carton numbers only rise" {
   ledger.apply(:arrived(7))
   expect ledger.apply(:arrived(8)) fails :no_room
 
-  ledger.perform(:deliver(7))
+  perform(edit ledger, :deliver(7))
   expect ledger.apply(:arrived(each(6, 7))) fails :old_carton
 }
 
@@ -111,10 +134,10 @@ test "announced cartons join in order, and a number below one of them is used" {
 // by move 8, when the emergency stop is hit.
 fn stopped_with_three_moves() -> Ledger {
   var ledger = running()
-  for carton in 1..=2 { ledger.bring_to_bay(carton, 1) }
-  ledger.bring_to_pick(3)
+  for carton in 1..=2 { bring_to_bay(edit ledger, carton, 1) }
+  bring_to_pick(edit ledger, 3)
   ledger.apply(:arrived(4))
-  for job in [Job.wrap(1), :stack(3, 2), :deliver(4)] { _ = ledger.begin(job) }
+  for job in [Job.wrap(1), :stack(3, 2), :deliver(4)] { _ = begin(edit ledger, job) }
   ledger.apply(:stopped(:emergency))
   ledger
 }
@@ -128,12 +151,12 @@ test "after a stop no move is sent, and late confirmations still count" {
   ledger.apply(:done(8))
   ledger.apply(:skipped(7))
   expect ledger.uncertain_numbers() == [1, 2]
-  expect ledger.begin(:stack(4, 2)) fails :cell_stopped
+  expect begin(edit ledger, :stack(4, 2)) fails :cell_stopped
 }
 
 test "the cell restarts only once every carton is located or written off" {
   var ledger = stopped_with_three_moves()
-  ledger.halt_all()
+  halt_all(edit ledger)
   findings: List<Entry> = [
     :located(1, :out, :sensor(:wrapper)),
     :located(2, :written_off, :operator),
@@ -147,7 +170,7 @@ test "the cell restarts only once every carton is located or written off" {
 
   ledger.apply(:restarted)
   expect ledger.wrapped == 1 and ledger.written_off == 1 and ledger.cartons.size == 2
-  ledger.perform(:deliver(4))
+  perform(edit ledger, :deliver(4))
 }
 
 test "nothing is located, and nothing restarts, while a machine may still be moving" {
@@ -162,7 +185,7 @@ test "nothing is located, and nothing restarts, while a machine may still be mov
 
 test "a sensor only speaks for its own machine's move" {
   var ledger = stopped_with_three_moves()
-  ledger.halt_all()
+  halt_all(edit ledger)
   expect ledger.apply(:located(3, :pick, :sensor(:conveyor))) fails :out_of_sight
   expect ledger.apply(
     :located(3, each(Place.bay(1), :written_off), :sensor(:robot))
@@ -171,7 +194,7 @@ test "a sensor only speaks for its own machine's move" {
 
 test "the operator may put a carton anywhere that has room" {
   var ledger = stopped_with_three_moves()
-  ledger.halt_all()
+  halt_all(edit ledger)
   expect ledger.apply(:located(4, each(Place.bay(1), :bay(3)), :operator)) fails :no_room
   expect ledger.apply(:located(5, :pick, :operator)) fails :no_such_carton
   ledger.apply(:located(4, :bay(2), :operator))
@@ -180,7 +203,7 @@ test "the operator may put a carton anywhere that has room" {
 // The same cell, once every carton has been found where its move began, except carton 4.
 fn all_located() -> Ledger {
   var ledger = stopped_with_three_moves()
-  ledger.halt_all()
+  halt_all(edit ledger)
   for (carton, place) in [(1, Place.bay(1)), (2, :bay(1)), (3, :pick), (4, :pick)] {
     ledger.apply(:located(carton, place, :operator))
   }
@@ -224,14 +247,14 @@ test "a carton that's found unmoved a second time is still doubted at a late con
 fn retrying() -> Ledger {
   var ledger = all_located()
   ledger.apply(:restarted)
-  _ = ledger.begin(:stack(3, 2))
+  _ = begin(edit ledger, :stack(3, 2))
   ledger
 }
 
 test "a carton that has missed two moves is doubted if either is confirmed" {
   var ledger = retrying()
   ledger.apply(:stopped(:emergency))
-  ledger.halt_all()
+  halt_all(edit ledger)
   ledger.apply(:located(3, :pick, :operator))
   ledger.apply(:done(each(7, 9)))
   expect ledger.uncertain_numbers() == [3]
@@ -242,7 +265,7 @@ test "if a move and its retry are both confirmed, in either order, the carton is
   for number in each([7, 9], [9, 7]) { ledger.apply(:done(number)) }
   expect ledger.stop == :dispute and ledger.uncertain_numbers() == [3]
 
-  ledger.halt_all()
+  halt_all(edit ledger)
   expect ledger.apply(:restarted) fails :uncertain
   ledger.apply(:located(3, :bay(2), :operator))
   ledger.apply(:restarted)
@@ -261,43 +284,37 @@ test "the sizes can change between runs, if every carton still fits" {
   expect ledger.layout.load_size == 3 and ledger.stop == :startup
 }
 
-fn Ledger.new_lot(edit self, after_carton: Positive? = none, load_size: Int? = none) {
-  change = LotChange { after_carton, load_size }
-  @check_certainty(change)
-  @apply(:new_lot(change))
-}
-
 fn Ledger.lot_numbers(self) -> List<Int> { @cartons.map(carton => Int(carton.lot)) }
 
 test "a carton belongs to the lot that was open when it arrived" {
   var ledger = running()
   ledger.apply(:arrived(1))
-  ledger.new_lot(each(none, Positive.of(1)))
-  ledger.perform(:deliver(1))
+  new_lot(edit ledger, each(none, Positive.of(1)))
+  perform(edit ledger, :deliver(1))
   ledger.apply(:arrived(2))
   expect ledger.lot_numbers() == [1, 2]
 }
 
 test "a lot that has had no carton keeps its number, and takes the latest load size" {
   var ledger = running()
-  ledger.new_lot(load_size: 1)
+  new_lot(edit ledger, load_size: 1)
   expect ledger.lots.all.map(lot => lot.load_size) == [1]
 
-  ledger.new_lot()
+  new_lot(edit ledger)
   expect ledger.lots.all.map(lot => lot.load_size) == [none]
 }
 
 test "a waiting change is made just after its carton, or just before a higher one" {
   (second, lots, open) = each((2, [1, 1], 1), (3, [1, 1], 2), (4, [1, 2], 2))
   var ledger = running()
-  ledger.new_lot(after_carton: 3)
-  for carton in [1, second] { ledger.bring_to_pick(carton) }
+  new_lot(edit ledger, after_carton: 3)
+  for carton in [1, second] { bring_to_pick(edit ledger, carton) }
   expect ledger.lot_numbers() == lots and ledger.lots.open_number() == open
 }
 
 test "a waiting change leaves no empty lot behind if the first carton is a higher one" {
   var ledger = running()
-  ledger.new_lot(after_carton: 3, load_size: 1)
+  new_lot(edit ledger, after_carton: 3, load_size: 1)
   ledger.apply(:arrived(4))
   expect ledger.lot_numbers() == [1] and ledger.lots.get(1).load_size == 1
   expect ledger.lots.waiting is none
@@ -305,204 +322,195 @@ test "a waiting change leaves no empty lot behind if the first carton is a highe
 
 test "only an accepted change replaces one that's waiting" {
   var ledger = running()
-  ledger.bring_to_pick(5)
-  ledger.new_lot(after_carton: 6)
-  expect ledger.new_lot(after_carton: 4) fails :before_lot
-  expect ledger.new_lot(load_size: each(0, 3)) fails :wrong_load
+  bring_to_pick(edit ledger, 5)
+  new_lot(edit ledger, after_carton: 6)
+  expect new_lot(edit ledger, after_carton: 4) fails :before_lot
+  expect new_lot(edit ledger, load_size: each(0, 3)) fails :wrong_load
   expect ledger.lots.waiting == LotChange { after_carton: 6 }
 
-  ledger.new_lot()
-  ledger.bring_to_pick(6)
+  new_lot(edit ledger)
+  bring_to_pick(edit ledger, 6)
   expect ledger.lot_numbers() == [1, 2] and ledger.lots.open_number() == 2
 }
 
 // Carton 1, of lot 1, is in bay 1. Carton 2, of lot 2, is at the pick spot.
 fn two_lots() -> Ledger {
   var ledger = running()
-  ledger.bring_to_bay(1, 1)
-  ledger.new_lot()
-  ledger.bring_to_pick(2)
+  bring_to_bay(edit ledger, 1, 1)
+  new_lot(edit ledger)
+  bring_to_pick(edit ledger, 2)
   ledger
-}
-
-fn Ledger.stop_all(edit self) {
-  @apply(:stopped(:emergency))
-  @halt_all()
-}
-
-fn Ledger.find(edit self, carton: Positive, place: Place) {
-  @apply(:located(carton, place, :operator))
 }
 
 test "a carton is neither stacked nor found in a bay that has another lot's" {
   var ledger = two_lots()
-  expect ledger.begin(:stack(2, 1)) fails :other_lot
+  expect begin(edit ledger, :stack(2, 1)) fails :other_lot
 
-  ledger.stop_all()
-  expect ledger.find(2, :bay(1)) fails :other_lot
-  ledger.find(1, :pick)
-  ledger.find(2, :bay(1))
+  stop_all(edit ledger)
+  expect find(edit ledger, 2, :bay(1)) fails :other_lot
+  find(edit ledger, 1, :pick)
+  find(edit ledger, 2, :bay(1))
 }
 
 type Rumor = under_way | seen_by_sensor | confirmed_late
 
 // Leaves a stopped cell in which this carton, from the pick spot, may be in this bay.
-fn Ledger.spread(edit self, rumor: Rumor, carton: Positive, bay: Positive) {
-  if rumor is not :seen_by_sensor { _ = @begin(:stack(carton, bay)) }
-  @stop_all()
+fn spread(edit ledger: Ledger, rumor: Rumor, carton: Positive, bay: Positive) {
+  if rumor is not :seen_by_sensor { _ = begin(edit ledger, :stack(carton, bay)) }
+  stop_all(edit ledger)
   match rumor {
     :under_way => {}
     :seen_by_sensor =>
-      @apply(:contradicted(carton, Objection { machine: :robot, place: :bay(bay) }))
+      ledger.apply(:contradicted(carton, Objection { machine: :robot, place: :bay(bay) }))
     :confirmed_late => {
-      @find(carton, :pick)
-      @apply(:done(@last_move))
+      find(edit ledger, carton, :pick)
+      ledger.apply(:done(ledger.last_move))
     }
   }
 }
 
 test "a carton isn't found in a bay that may have another lot's, until that one is located" {
   var ledger = two_lots()
-  ledger.spread(each(Rumor.all), 2, 2)
-  expect ledger.find(1, :bay(2)) fails :other_lot
-  ledger.find(2, :pick)
-  ledger.find(1, :bay(2))
+  spread(edit ledger, each(Rumor.all), 2, 2)
+  expect find(edit ledger, 1, :bay(2)) fails :other_lot
+  find(edit ledger, 2, :pick)
+  find(edit ledger, 1, :bay(2))
 }
 
 test "two cartons that a sensor has in each other's bays can still be found where they were" {
   var ledger = two_lots()
-  ledger.perform(:stack(2, 2))
-  ledger.stop_all()
+  perform(edit ledger, :stack(2, 2))
+  stop_all(edit ledger)
   for carton in 1..=2 {
     ledger.apply(:contradicted(carton, Objection { machine: :robot, place: :bay(3 - carton) }))
   }
 
-  for carton in each([1, 2], [2, 1]) { ledger.find(carton, :bay(carton)) }
+  for carton in each([1, 2], [2, 1]) { find(edit ledger, carton, :bay(carton)) }
   expect ledger.uncertain_numbers() == []
 }
 
 test "a bay holds no more of a lot than its load, or than a later run's load size" {
   (given, load_size) = each((1, 2), (2, 1))
   var ledger = running()
-  ledger.new_lot(load_size: given)
-  ledger.bring_to_bay(1, 1)
-  ledger.bring_to_pick(2)
+  new_lot(edit ledger, load_size: given)
+  bring_to_bay(edit ledger, 1, 1)
+  bring_to_pick(edit ledger, 2)
   ledger.apply(:opened(Layout { ..small, load_size }))
-  ledger.halt_all()
-  expect ledger.find(2, :bay(1)) fails :no_room
+  halt_all(edit ledger)
+  expect find(edit ledger, 2, :bay(1)) fails :no_room
 
   ledger.apply(:restarted)
-  expect ledger.begin(:stack(2, 1)) fails :no_room
-  ledger.perform(:wrap(1))
+  expect begin(edit ledger, :stack(2, 1)) fails :no_room
+  perform(edit ledger, :wrap(1))
 }
 
 test "a part load is wrapped once its lot has ended, and has no carton still to stack" {
   var ledger = running()
-  ledger.new_lot(after_carton: 2)
-  ledger.bring_to_bay(1, 1)
-  expect ledger.begin(:wrap(1)) fails :not_ready
+  new_lot(edit ledger, after_carton: 2)
+  bring_to_bay(edit ledger, 1, 1)
+  expect begin(edit ledger, :wrap(1)) fails :not_ready
 
   ledger.apply(:arrived(2))
   for job in [Job.deliver(2), :stack(2, 2)] {
-    expect ledger.begin(:wrap(1)) fails :not_ready
-    number = ledger.begin(job)
-    expect ledger.begin(:wrap(1)) fails :not_ready
+    expect begin(edit ledger, :wrap(1)) fails :not_ready
+    number = begin(edit ledger, job)
+    expect begin(edit ledger, :wrap(1)) fails :not_ready
     ledger.apply(:done(number))
   }
 
-  for bay in 1..=2 { ledger.perform(:wrap(bay)) }
+  for bay in 1..=2 { perform(edit ledger, :wrap(bay)) }
   expect ledger.lots.is_finished(1) and ledger.lots.get(1).wrapped == 2
-  expect ledger.begin(:wrap(1)) fails :not_ready
+  expect begin(edit ledger, :wrap(1)) fails :not_ready
 }
 
 test "a late change passes on the later cartons, and replaces one that's waiting" {
   var ledger = running()
-  ledger.bring_to_bay(10, 1)
-  for carton in [20, 30] { ledger.bring_to_pick(carton) }
-  ledger.new_lot(after_carton: 40)
-  ledger.new_lot(after_carton: each(10, 19), load_size: 1)
+  bring_to_bay(edit ledger, 10, 1)
+  for carton in [20, 30] { bring_to_pick(edit ledger, carton) }
+  new_lot(edit ledger, after_carton: 40)
+  new_lot(edit ledger, after_carton: each(10, 19), load_size: 1)
   expect ledger.lot_numbers() == [1, 2, 2] and ledger.lots.waiting is none
   expect ledger.lots.all.map(lot => (lot.arrived, lot.load_size)) == [(1, none), (2, 1)]
 }
 
 test "a late change takes nothing from a lot that has ended, and leaves no lot without a carton" {
   var ledger = running()
-  for carton in 1..=2 { ledger.bring_to_pick(carton) }
-  ledger.new_lot()
+  for carton in 1..=2 { bring_to_pick(edit ledger, carton) }
+  new_lot(edit ledger)
   if each(false, true) { ledger.apply(:arrived(3)) }
-  expect ledger.new_lot(after_carton: 1) fails :before_lot
+  expect new_lot(edit ledger, after_carton: 1) fails :before_lot
 }
 
 test "a late change is refused once any later carton has left, in whatever order" {
   var ledger = running()
-  for carton in 1..=2 { ledger.bring_to_pick(carton) }
+  for carton in 1..=2 { bring_to_pick(edit ledger, carton) }
   ledger.apply(:arrived(3))
-  ledger.stop_all()
+  stop_all(edit ledger)
   place = each(Place.out, :written_off)
-  for carton in each([1, 2], [2, 1]) { ledger.find(carton, place) }
-  expect ledger.new_lot(after_carton: 1) fails :carton_gone
+  for carton in each([1, 2], [2, 1]) { find(edit ledger, carton, place) }
+  expect new_lot(edit ledger, after_carton: 1) fails :carton_gone
 
-  ledger.new_lot(after_carton: 2)
+  new_lot(edit ledger, after_carton: 2)
   expect ledger.lots.is_finished(1) and ledger.lot_numbers() == [2]
 }
 
 test "a late change doesn't split a pallet, from the stack that's sent until the wrap is done" {
   var ledger = running()
-  ledger.bring_to_bay(1, 1)
-  ledger.bring_to_pick(2)
-  stacking = ledger.begin(:stack(2, 1))
-  expect ledger.new_lot(after_carton: 1) fails :splits_pallet
+  bring_to_bay(edit ledger, 1, 1)
+  bring_to_pick(edit ledger, 2)
+  stacking = begin(edit ledger, :stack(2, 1))
+  expect new_lot(edit ledger, after_carton: 1) fails :splits_pallet
 
   ledger.apply(:done(stacking))
-  expect ledger.new_lot(after_carton: 1) fails :splits_pallet
+  expect new_lot(edit ledger, after_carton: 1) fails :splits_pallet
 
-  wrapping = ledger.begin(:wrap(1))
-  expect ledger.new_lot(after_carton: 1) fails :splits_pallet
+  wrapping = begin(edit ledger, :wrap(1))
+  expect new_lot(edit ledger, after_carton: 1) fails :splits_pallet
 
   ledger.apply(:done(wrapping))
-  expect ledger.new_lot(after_carton: 1) fails :carton_gone
+  expect new_lot(edit ledger, after_carton: 1) fails :carton_gone
 }
 
 test "a late change passes on a whole pallet, even during its wrap, if it fits the new load" {
   var ledger = running()
-  ledger.bring_to_bay(1, 1)
-  ledger.bring_to_bay(2, 2)
-  ledger.bring_to_pick(3)
-  stacking = ledger.begin(:stack(3, 2))
-  expect ledger.new_lot(after_carton: 1, load_size: 1) fails :overfills
+  bring_to_bay(edit ledger, 1, 1)
+  bring_to_bay(edit ledger, 2, 2)
+  bring_to_pick(edit ledger, 3)
+  stacking = begin(edit ledger, :stack(3, 2))
+  expect new_lot(edit ledger, after_carton: 1, load_size: 1) fails :overfills
 
   ledger.apply(:done(stacking))
-  wrapping = ledger.begin(:wrap(2))
-  expect ledger.new_lot(after_carton: 1, load_size: 1) fails :overfills
+  wrapping = begin(edit ledger, :wrap(2))
+  expect new_lot(edit ledger, after_carton: 1, load_size: 1) fails :overfills
 
-  ledger.new_lot(after_carton: 1, load_size: 2)
+  new_lot(edit ledger, after_carton: 1, load_size: 2)
   ledger.apply(:done(wrapping))
   expect ledger.lots.all.map(lot => (lot.arrived, lot.wrapped)) == [(1, 0), (2, 2)]
 }
 
-fn Ledger.refusal_after(edit self, carton: Positive) -> Refusal? {
-  @new_lot(after_carton: carton) catch refusal { return refusal }
+fn refusal_after(edit ledger: Ledger, carton: Positive) -> Refusal? {
+  new_lot(edit ledger, after_carton: carton) catch refusal { return refusal }
   none
 }
 
 test "a late change waits until a carton that may be on the other lot's pallet is located" {
   (stacked, doubted, reason) = each((1, 2, Refusal.locate_first), (2, 1, :splits_pallet))
   var ledger = running()
-  for carton in 1..=2 { ledger.bring_to_pick(carton) }
-  ledger.perform(:stack(stacked, 1))
-  ledger.spread(each(Rumor.all), doubted, 1)
-  expect ledger.refusal_after(1) == reason
+  for carton in 1..=2 { bring_to_pick(edit ledger, carton) }
+  perform(edit ledger, :stack(stacked, 1))
+  spread(edit ledger, each(Rumor.all), doubted, 1)
+  expect refusal_after(edit ledger, 1) == reason
 
-  ledger.find(doubted, :pick)
-  ledger.new_lot(after_carton: 1)
+  find(edit ledger, doubted, :pick)
+  new_lot(edit ledger, after_carton: 1)
 }
 
 test "only an older log can have an uncertain carton change lots, within the load it may be in" {
   var ledger = running()
-  for carton in 1..=2 { ledger.bring_to_bay(carton, carton) }
-  ledger.bring_to_pick(3)
-  ledger.spread(each(Rumor.all), 3, 2)
-  expect ledger.new_lot(after_carton: 1, load_size: each(1, 2)) fails :locate_first
+  for carton in 1..=2 { bring_to_bay(edit ledger, carton, carton) }
+  bring_to_pick(edit ledger, 3)
+  spread(edit ledger, each(Rumor.all), 3, 2)
+  expect new_lot(edit ledger, after_carton: 1, load_size: each(1, 2)) fails :locate_first
   expect ledger.apply(:new_lot(LotChange { after_carton: 1, load_size: 1 })) fails :overfills
 
   ledger.apply(:new_lot(LotChange { after_carton: 1, load_size: 2 }))
@@ -511,22 +519,22 @@ test "only an older log can have an uncertain carton change lots, within the loa
 
 test "the operator isn't sent to locate a carton for a change that would still be refused" {
   var ledger = running()
-  for carton in 2..=3 { ledger.bring_to_bay(carton, 1) }
-  ledger.bring_to_pick(4)
-  ledger.spread(each(Rumor.all), 4, 2)
-  expect ledger.new_lot(after_carton: 1) fails :before_lot
-  expect ledger.new_lot(after_carton: 3, load_size: 3) fails :wrong_load
+  for carton in 2..=3 { bring_to_bay(edit ledger, carton, 1) }
+  bring_to_pick(edit ledger, 4)
+  spread(edit ledger, each(Rumor.all), 4, 2)
+  expect new_lot(edit ledger, after_carton: 1) fails :before_lot
+  expect new_lot(edit ledger, after_carton: 3, load_size: 3) fails :wrong_load
 
-  ledger.find(3, :written_off)
-  expect ledger.new_lot(after_carton: 2) fails :carton_gone
+  find(edit ledger, 3, :written_off)
+  expect new_lot(edit ledger, after_carton: 2) fails :carton_gone
 }
 
 // Cartons 1 and 2 are being wrapped by move 5 when the cell stops.
 fn stopped_in_wrap() -> Ledger {
   var ledger = running()
-  for carton in 1..=2 { ledger.bring_to_bay(carton, 1) }
-  _ = ledger.begin(:wrap(1))
-  ledger.stop_all()
+  for carton in 1..=2 { bring_to_bay(edit ledger, carton, 1) }
+  _ = begin(edit ledger, :wrap(1))
+  stop_all(edit ledger)
   ledger
 }
 
@@ -539,16 +547,16 @@ test "a late change waits for a carton that may have left on the old lot's palle
     ledger.apply(:done(5))
   }
 
-  expect ledger.new_lot(after_carton: 1) fails :locate_first
-  ledger.find(2, :bay(1))
-  ledger.new_lot(after_carton: 1)
+  expect new_lot(edit ledger, after_carton: 1) fails :locate_first
+  find(edit ledger, 2, :bay(1))
+  new_lot(edit ledger, after_carton: 1)
 }
 
 test "a carton that was written off was on no pallet, and holds up no late change" {
   var ledger = stopped_in_wrap()
-  ledger.find(1, :written_off)
-  ledger.find(2, :bay(1))
-  ledger.new_lot(after_carton: 1)
+  find(edit ledger, 1, :written_off)
+  find(edit ledger, 2, :bay(1))
+  new_lot(edit ledger, after_carton: 1)
   expect ledger.lot_numbers() == [2]
 }
 
@@ -557,12 +565,12 @@ test "nor does an earlier pallet from the same bay" {
   is_done_in_stop = each(false, true)
   if is_done_in_stop { ledger.apply(:done(5)) } else { ledger.apply(:skipped(5)) }
   ledger.apply(:restarted)
-  if not is_done_in_stop { ledger.perform(:wrap(1)) }
+  if not is_done_in_stop { perform(edit ledger, :wrap(1)) }
 
-  for carton in 3..=4 { ledger.bring_to_bay(carton, 1) }
-  _ = ledger.begin(:wrap(1))
-  ledger.stop_all()
-  for carton in 3..=4 { ledger.find(carton, :bay(1)) }
-  ledger.new_lot(after_carton: 2)
+  for carton in 3..=4 { bring_to_bay(edit ledger, carton, 1) }
+  _ = begin(edit ledger, :wrap(1))
+  stop_all(edit ledger)
+  for carton in 3..=4 { find(edit ledger, carton, :bay(1)) }
+  new_lot(edit ledger, after_carton: 2)
   expect ledger.lot_numbers() == [2, 2]
 }
