@@ -1,16 +1,14 @@
 #!/usr/bin/env python3
 """Shuts the built program down while the robot's connection is open but silent."""
-import os
 import socket
 import subprocess
 
+from command import listen, worker_command
+
 socket.setdefaulttimeout(30)
 
-arguments = "--log moves --pick-size 2 --bays 2 --load-size 4 --timeout 1s"
-listeners = [socket.create_server(("127.0.0.1", 0)) for _ in range(3)]
-for name, listener in zip(("conveyor", "robot", "wrapper"), listeners):
-    arguments += f" --{name} 127.0.0.1:{listener.getsockname()[1]}"
-worker = subprocess.Popen([os.environ["PROGRAM"], *arguments.split()],
+listeners, ports = listen()
+worker = subprocess.Popen(worker_command(ports, timeout="1s"),
                           stdin=subprocess.PIPE, stdout=subprocess.DEVNULL)
 try:
     silent = listeners[1].accept()[0]

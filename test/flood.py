@@ -7,6 +7,8 @@ import subprocess
 import threading
 import time
 
+from command import listen, worker_command
+
 PATIENCE = 30  # Seconds. A flood goes on until its case is over, so a starved worker never answers.
 
 
@@ -20,11 +22,8 @@ def expect_line(machine, line):
 @contextlib.contextmanager
 def running_cell(log):
     """Yields a worker whose output nobody reads any more, and the connections to its machines."""
-    arguments = f"--log {log} --pick-size 2 --bays 2 --load-size 2 --timeout 10m"
-    listeners = [socket.create_server(("127.0.0.1", 0)) for _ in range(3)]
-    for name, listener in zip(("conveyor", "robot", "wrapper"), listeners):
-        arguments += f" --{name} 127.0.0.1:{listener.getsockname()[1]}"
-    worker = subprocess.Popen([os.environ["PROGRAM"], *arguments.split()],
+    listeners, ports = listen()
+    worker = subprocess.Popen(worker_command(ports, log, load_size=2, timeout="10m"),
                               stdin=subprocess.PIPE, stdout=subprocess.PIPE, bufsize=0)
     try:
         machines = [listener.accept()[0] for listener in listeners]

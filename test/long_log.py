@@ -7,6 +7,8 @@ import sys
 import time
 import zlib
 
+from command import worker_command
+
 CARTONS = int(sys.argv[1]) if sys.argv[1:] else 60_000
 BAYS, LOAD_SIZE = 40, 48
 
@@ -56,11 +58,9 @@ def replay(order, run):
     """Returns what the worker shows when it opens the log and is given this order."""
     with open("moves", "w") as log:
         write_log(log, run)
-    arguments = f"--log moves --pick-size 3 --bays {BAYS} --load-size {LOAD_SIZE}"
-    for machine in ("conveyor", "robot", "wrapper"):
-        arguments += f" --{machine} 127.0.0.1:{os.environ['PORT']}"
+    command = worker_command([os.environ["PORT"]] * 3, pick_size=3, bays=BAYS, load_size=LOAD_SIZE)
     began = time.monotonic()
-    shown = subprocess.run([os.environ["PROGRAM"], *arguments.split()], input=f"{order}\n",
+    shown = subprocess.run(command, input=f"{order}\n",
                            text=True, stdout=subprocess.PIPE, check=True, timeout=120).stdout
     print(f"replayed {os.path.getsize('moves') >> 20} MB in {time.monotonic() - began:.1f} s")
     return shown

@@ -10,6 +10,7 @@ import time
 
 sys.dont_write_bytecode = True
 sys.path.insert(0, str(pathlib.Path(__file__).resolve().parent.parent / "demo"))
+from command import worker_command
 from machines import Floor
 
 PORT = int(os.environ["PORT"])
@@ -26,12 +27,9 @@ async def until(what, condition):
 
 class Worker:
     def __init__(self, floor):
-        arguments = f"--log moves --pick-size {PICK_SIZE} --bays {BAYS} --load-size {LOAD_SIZE}"
-        for offset, machine in enumerate(floor.machines):
-            arguments += f" --{machine.name} 127.0.0.1:{PORT + offset}"
+        command = worker_command(range(PORT, PORT + 3), "moves", PICK_SIZE, BAYS, LOAD_SIZE)
         self.process = subprocess.Popen(
-            [os.environ["PROGRAM"], *arguments.split()],
-            stdin=subprocess.PIPE, stdout=subprocess.PIPE, bufsize=0)
+            command, stdin=subprocess.PIPE, stdout=subprocess.PIPE, bufsize=0)
         os.set_blocking(self.process.stdout.fileno(), False)
         self.floor, self.shown, self.answered = floor, "", 0
         workers.append(self.process)
