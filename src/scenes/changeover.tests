@@ -1,8 +1,8 @@
 // These tests run the real main, and change from one lot to the next.
 import server/scenarios { HostProcess }
 import ./rig {
-  Setup, confirm_stop, deliver, lots, moves, order, running_worker, stack, tell, with_cell,
-  worker_after_crash,
+  Setup, confirm_stop, deliver, delivering_worker, lots, moves, order, running_worker, stack, tell,
+  with_cell, worker_after_crash,
 }
 
 const three_wrapped = "lot 1 (finished): 3 arrived: 0 in the cell, 3 wrapped, 0 written off"
@@ -316,5 +316,29 @@ test "a late change waits for the part of a load that a late confirmation has pu
     _ = order(worker, "found load 1 at bay 1")
     expect order(worker, "newlot after carton 2")
       .starts_with("{second_lot_is_open}; its cartons: 3 4\n")
+  })
+}
+
+test "a waiting change survives a crash with the cartons that are announced behind a jam"
+    with scenarios {
+  with_cell(() => {
+    first = delivering_worker()
+    expect tell("conveyor", "failed 1\nwaiting carton 2\nwaiting carton 3") == []
+    confirm_stop(1)
+    shown_before = first.stdout()
+    expect tell("conveyor", "waiting carton 2") == [] and first.stdout() == shown_before
+    expect order(first, "newlot after carton 2 load 3")
+      == "accepted: lot 1 ends after carton 2, and the next opens with loads of 3\n"
+
+    second = worker_after_crash(1)
+    expect order(second, "found carton 1 at pick").ends_with("uncertain cartons: 2\n")
+    expect order(second, "newlot after carton 1") == before_lot
+    _ = order(second, "writeoff carton 2")
+    expect lots(second) == [
+      "lot 1 (ended): 2 arrived: 1 in the cell, 0 wrapped, 1 written off",
+      "lot 2 (open, loads of 3): 1 arrived: 1 in the cell, 0 wrapped, 0 written off",
+    ]
+    _ = order(second, "start")
+    expect moves() == ["2 deliver carton 3", "3 stack carton 1 in bay 1"]
   })
 }

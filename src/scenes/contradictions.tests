@@ -103,3 +103,20 @@ test "a late confirmation is only shown if the latest finding was at the target"
     expect order(worker, "start") == "running\n" and moves() == []
   })
 }
+
+test "a finding that only agrees with a confirmed retry doesn't excuse the first move's confirmation"
+    with scenarios {
+  with_cell(() => {
+    worker = found_at(["pick"])
+    _ = order(worker, "start")
+    expect moves() == ["3 stack carton 1 in bay 1"] and tell("robot", "done 3") == []
+    _ = order(worker, "estop")
+    confirm_stop(3)
+    _ = order(worker, "found carton 1 at bay 1")
+
+    expect tell("robot", "done 2") == []
+    expect worker.stdout().ends_with("uncertain cartons: 1\n")
+      and order(worker, "start") == uncertain
+    expect order(worker, "found carton 1 at bay 1\nstart").ends_with("running\n") and moves() == []
+  })
+}

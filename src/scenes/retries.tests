@@ -1,7 +1,8 @@
 // These tests run the real main, and check which skipped moves are tried again.
 import server/scenarios
 import ./rig {
-  all_say, narrow, order, say, stacking_worker, uncertain, with_cell, worker_after_crash,
+  Setup, all_say, confirm_stop, delivering_worker, moves, narrow, order, say, stacking_worker, tell,
+  uncertain, with_cell, worker_after_crash,
 }
 
 test "a move that's only skipped is retried" with scenarios {
@@ -32,5 +33,17 @@ test "a move that was begun or failed can't be skipped after a crash either" wit
 
     _ = order(worker, "found carton 1 at pick\nstart")
     expect say("robot", "") == "move 3 stack carton 1 in bay 1\n"
+  })
+}
+
+test "with no retries, the first skipped move stops the cell" with scenarios {
+  with_cell(() => {
+    worker = delivering_worker(Setup { options: "--timeout 10m --retries 0" })
+    expect tell("conveyor", "skipped 1") == []
+    confirm_stop(1)
+    expect worker.stdout().ends_with("stopped (conveyor keeps skipping its move); ready to start\n")
+
+    _ = order(worker, "start")
+    expect moves() == ["2 deliver carton 1"]
   })
 }

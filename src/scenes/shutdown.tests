@@ -1,7 +1,8 @@
 // These tests run the real main, and shut it down while a machine is moving, silent or offline.
 import server/scenarios { listen_at, start_command, wait }
 import ./rig {
-  Setup, let_others_confirm, narrow, running_worker, say, with_cell, worker_with_silent_robot,
+  Setup, all_say, let_others_confirm, narrow, running_worker, say, stacking_worker, with_cell,
+  worker_with_silent_robot,
 }
 
 test "before it exits, the worker stops a silent machine on a new connection" with scenarios {
@@ -50,5 +51,20 @@ test "a shutdown has time for a new connection, however short the timeout" with 
     worker.type_text("quit\n")
     expect worker.wait_for_exit(1s) == 0
     expect worker.stdout().contains("shutting down\nrobot is disconnected\nrobot is connected\n")
+  })
+}
+
+test "a hangup begins a shutdown, and a second one is an emergency stop" with scenarios {
+  with_cell(() => {
+    worker = stacking_worker()
+    worker.signal(:hup)
+    wait(1s)
+    expect worker.stdout().ends_with("running\nshutting down\n") and all_say("") == ["", "", ""]
+
+    worker.signal(:hup)
+    wait(20ms)
+    expect all_say("stopped 2\n") == ["stop 2\n", "ask 2\nstop 2\n", "stop 2\n"]
+    expect worker.wait_for_exit(1s) == 3
+    expect worker.stderr() == "palletizer: left uncertain cartons: 1\n"
   })
 }

@@ -1,8 +1,8 @@
 // These tests run the real main, and check that an emergency stop gets through and lasts.
 import server/scenarios { listen_at, set_disk_fault, wait }
 import ./rig {
-  Setup, all_say, confirm_stop, let_others_confirm, narrow, order, running_worker, say, with_cell,
-  worker_with_silent_robot, worker_after_crash,
+  Setup, all_say, confirm_stop, let_others_confirm, narrow, order, running_worker, say,
+  stacking_worker, with_cell, worker_with_silent_robot, worker_after_crash,
 }
 
 test "the cell doesn't start until every button is released, even after a crash" with scenarios {
@@ -70,5 +70,16 @@ test "repeated emergency stops don't keep the stop from a machine whose connecti
 
     expect say("new robot", "") == "ask 2\nstop 2\n"
     expect Clock.monotonic() - began < 3s
+  })
+}
+
+test "a running cell refuses a start, ignores a blank line, and stops at an estop with a BOM"
+    with scenarios {
+  with_cell(() => {
+    worker = stacking_worker()
+    expect order(worker, "start") == "can't start: the cell is running\n"
+    expect order(worker, "   ") == ""
+    expect order(worker, "\u{feff}estop").starts_with("stopped (emergency stop)")
+    expect all_say("") == ["stop 2\n", "ask 2\nstop 2\n", "stop 2\n"]
   })
 }
