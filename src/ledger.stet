@@ -1,6 +1,6 @@
 // What the log says about the cell. A Ledger changes only by applying a log entry, and refuses one
 // that would break a rule. So the running worker and a replay of its log always agree.
-part ledger_lemmas
+part ledger/carton, ledger/lemmas
 
 import json { Json }
 import ./cell { Job, Layout, Machine, Move, Place, Positive }
@@ -41,10 +41,6 @@ pub type Cause =
 
 pub type Witness = operator | sensor(Machine)
 
-// A machine's word that a carton is at this place, and not where the account has it. It names no
-// place if the conveyor has announced a later carton, which only shows that this one left the gate.
-pub data Objection { machine: Machine, place: Place? }
-
 pub table Refusal | message: Str {
   too_small       | "the cartons that are in the cell don't fit those sizes"
   old_carton      | "that carton number has been used"
@@ -71,76 +67,6 @@ pub table Refusal | message: Str {
   other_lot       | "that bay has, or may have, a carton of another lot"
   being_wrapped   | "that bay's load may be being wrapped"
 }
-
-pub data Carton {
-  number: Positive,
-  lot: Positive,
-  place: Place,                  // where it was last known to be
-  move: Move? = none,            // the unconfirmed move that may have taken it from there
-  missed_moves: List<Int> = [],  // those that it was found not to have made
-  is_disputed: Bool = false,     // whether one of those has been confirmed after all
-  overtaken: List<Overtaken> = [],
-  objections: List<Objection> = [],  // since the operator last located it
-}
-
-// A move that had no answer when its carton was located.
-pub data Overtaken {
-  move: Move,
-  // whether the carton was found at its target, and not at its source since
-  seems_made: Bool = false,
-  // whether it was found at its source, and no finding has put it in another place since
-  seems_missed: Bool = false,
-}
-
-// A carton on the move takes up room at both ends, since it may turn out to be at either.
-pub fn Carton.occupies(self, place: Place) -> Bool { place == @place or place == @destination() }
-
-// Returns the place in the cell that the carton is going to, or else the one that it's at.
-fn Carton.destination(self) -> Place {
-  if @move is some(move) and not move.job.target().is_outside() {
-    move.job.target()
-  } else {
-    @place
-  }
-}
-
-pub fn Carton.is_expected_at(self, place: Place) -> Bool {
-  place == @place or (@move is some(move) and place == move.job.target())
-}
-
-// This goes beyond the account, to wherever a machine's word puts a carton that's in doubt.
-fn Carton.may_be_at(self, place: Place) -> Bool {
-  @occupies(place)
-    or @objections.any(each => each.place == place)
-    or (@is_disputed and @overtaken.any(each => {
-      @missed_moves.has(each.move.number) and each.move.job.target() == place
-    }))
-}
-
-// Returns every place that it may be at, among others that its earlier moves were for.
-fn Carton.places_named(self) -> List<Place> {
-  var places: List<Place> = [@place, @destination()]
-  places += @objections.filter_map(each => each.place)
-  places + @overtaken.map(each => each.move.job.target())
-}
-
-pub fn Carton.rests_at(self, place: Place) -> Bool { @place == place and @move is none }
-
-pub fn Carton.is_uncertain(self) -> Bool { @move is not none or @is_in_doubt() }
-
-fn Carton.is_in_doubt(self) -> Bool { @is_disputed or @is_contradicted() }
-
-pub fn Carton.is_contradicted(self) -> Bool { not @objections.is_empty() }
-
-pub fn Carton.seems_moved_by(self, number: Int) -> Bool {
-  @overtaken.any(each => each.move.number == number and each.seems_made)
-}
-
-pub fn Carton.seems_unmoved_by(self, number: Int) -> Bool {
-  @overtaken.any(each => each.move.number == number and each.seems_missed)
-}
-
-fn Carton.is_in_move(self, number: Int) -> Bool { @move is some(move) and move.number == number }
 
 pub type Ledger {
   pub readonly layout: Layout,
@@ -1035,10 +961,6 @@ fn Ledger.change_lot_late(edit self, last: Positive, load_size: Int?) {
   proof passed_cartons_fit(old @lots, @lots, old @cartons, @cartons, last, load_size)
 }
 
-fn Carton.after_split(self, last: Int, lot: Positive) -> Carton {
-  if @number > last { Carton { ..self, lot } } else { self }
-}
-
 // Fails if passing on the cartons after `last` could leave a pallet mixed, or over its load.
 fn Ledger.check_pallets(self, last: Positive, load_size: Int?) {
   claim every bay: Positive {
@@ -1196,35 +1118,6 @@ spec fn has_counted_wrapped(before: Lots, after: Lots, cartons: [Carton], number
     }
 }
 
-fn Carton.leaves_by(self, number: Int) -> Bool {
-  @move is some(move) and move.number == number and move.job is :wrap(_) and not @is_contradicted()
-}
-
-fn Carton.has_missed(self, number: Int) -> Bool {
-  @missed_moves.has(number) and not @is_in_move(number)
-}
-
-// Confirming a retry settles no doubt about an earlier move, since the machine may have made both.
-fn Carton.after_done(take self, number: Int) -> Carton {
-  claim every place: Place {
-    if result.occupies(place) and not result.place.is_outside() { @occupies(place) }
-  }
-
-  if @move is some(move) and move.number == number {
-    stays_behind = @is_contradicted() and move.job.target().is_outside()
-    Carton { ..self, place: if stays_behind { @place } else { move.job.target() }, move: none }
-  } else if @missed_moves.has(number) {
-    Carton { ..self, is_disputed: true }
-  } else {
-    self
-  }
-}
-
-fn Carton.after_missed(self, number: Int) -> Carton {
-  if not @seems_unmoved_by(number) { return self }
-  Carton { ..self, missed_moves: @missed_moves + [number] }
-}
-
 fn Ledger.skip(edit self, number: Positive) {
   if not @unanswered.has(number) { fail Refusal.no_such_move }
 
@@ -1273,33 +1166,6 @@ fn Ledger.locate(edit self, number: Positive, place: Place, witness: Witness) {
     @cartons[at] = carton.found_at(place)
     if place is :gate { @is_gate_contested = false }
   }
-}
-
-fn Carton.found_at(self, place: Place) -> Carton {
-  var overtaken = @overtaken.map(each => each.after_finding(place, @place))
-  if @move is some(move) {
-    overtaken.push(Overtaken { move }.after_finding(place, @place))
-  }
-
-  if place != @place {
-    return Carton { number: @number, lot: @lot, place, overtaken }
-  }
-
-  var missed_moves = copy @missed_moves
-  if @move is some(move) { missed_moves.push(move.number) }
-  Carton { number: @number, lot: @lot, place, missed_moves, overtaken }
-}
-
-fn Overtaken.after_finding(self, place: Place, last_known: Place) -> Overtaken {
-  seems_made = place == @move.job.target() or (@seems_made and place != @move.job.source())
-  seems_missed = place == @move.job.source() or (@seems_missed and place == last_known)
-  Overtaken { move: @move, seems_made, seems_missed }
-}
-
-fn Carton.can_be_sensed(self, machine: Machine, place: Place) -> Bool {
-  @move is some(move)
-    and move.job.machine() == machine
-    and (place == move.job.source() or place == move.job.target())
 }
 
 fn Ledger.contradict(edit self, number: Positive, objection: Objection) {

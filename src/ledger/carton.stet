@@ -1,0 +1,136 @@
+// What the account has on one carton, and how a finding or a confirmation changes that.
+part of ledger
+
+pub data Carton {
+  number: Positive,
+  lot: Positive,
+  place: Place,                  // where it was last known to be
+  move: Move? = none,            // the unconfirmed move that may have taken it from there
+  missed_moves: List<Int> = [],  // those that it was found not to have made
+  is_disputed: Bool = false,     // whether one of those has been confirmed after all
+  overtaken: List<Overtaken> = [],
+  objections: List<Objection> = [],  // since the operator last located it
+}
+
+// A move that had no answer when its carton was located.
+pub data Overtaken {
+  move: Move,
+  // whether the carton was found at its target, and not at its source since
+  seems_made: Bool = false,
+  // whether it was found at its source, and no finding has put it in another place since
+  seems_missed: Bool = false,
+}
+
+// A machine's word that a carton is at this place, and not where the account has it. It names no
+// place if the conveyor has announced a later carton, which only shows that this one left the gate.
+pub data Objection { machine: Machine, place: Place? }
+
+pub fn Carton.rests_at(self, place: Place) -> Bool { @place == place and @move is none }
+
+// A carton on the move takes up room at both ends, since it may turn out to be at either.
+pub fn Carton.occupies(self, place: Place) -> Bool { place == @place or place == @destination() }
+
+// Returns the place in the cell that the carton is going to, or else the one that it's at.
+fn Carton.destination(self) -> Place {
+  if @move is some(move) and not move.job.target().is_outside() {
+    move.job.target()
+  } else {
+    @place
+  }
+}
+
+pub fn Carton.is_expected_at(self, place: Place) -> Bool {
+  place == @place or (@move is some(move) and place == move.job.target())
+}
+
+// This goes beyond the account, to wherever a machine's word puts a carton that's in doubt.
+fn Carton.may_be_at(self, place: Place) -> Bool {
+  @occupies(place)
+    or @objections.any(each => each.place == place)
+    or (@is_disputed and @overtaken.any(each => {
+      @missed_moves.has(each.move.number) and each.move.job.target() == place
+    }))
+}
+
+// Returns every place that it may be at, among others that its earlier moves were for.
+fn Carton.places_named(self) -> List<Place> {
+  var places: List<Place> = [@place, @destination()]
+  places += @objections.filter_map(each => each.place)
+  places + @overtaken.map(each => each.move.job.target())
+}
+
+fn Carton.can_be_sensed(self, machine: Machine, place: Place) -> Bool {
+  @move is some(move)
+    and move.job.machine() == machine
+    and (place == move.job.source() or place == move.job.target())
+}
+
+pub fn Carton.is_uncertain(self) -> Bool { @move is not none or @is_in_doubt() }
+
+fn Carton.is_in_doubt(self) -> Bool { @is_disputed or @is_contradicted() }
+
+pub fn Carton.is_contradicted(self) -> Bool { not @objections.is_empty() }
+
+fn Carton.is_in_move(self, number: Int) -> Bool { @move is some(move) and move.number == number }
+
+fn Carton.leaves_by(self, number: Int) -> Bool {
+  @move is some(move) and move.number == number and move.job is :wrap(_) and not @is_contradicted()
+}
+
+pub fn Carton.seems_moved_by(self, number: Int) -> Bool {
+  @overtaken.any(each => each.move.number == number and each.seems_made)
+}
+
+pub fn Carton.seems_unmoved_by(self, number: Int) -> Bool {
+  @overtaken.any(each => each.move.number == number and each.seems_missed)
+}
+
+fn Carton.has_missed(self, number: Int) -> Bool {
+  @missed_moves.has(number) and not @is_in_move(number)
+}
+
+// Confirming a retry settles no doubt about an earlier move, since the machine may have made both.
+fn Carton.after_done(take self, number: Int) -> Carton {
+  claim every place: Place {
+    if result.occupies(place) and not result.place.is_outside() { @occupies(place) }
+  }
+
+  if @move is some(move) and move.number == number {
+    stays_behind = @is_contradicted() and move.job.target().is_outside()
+    Carton { ..self, place: if stays_behind { @place } else { move.job.target() }, move: none }
+  } else if @missed_moves.has(number) {
+    Carton { ..self, is_disputed: true }
+  } else {
+    self
+  }
+}
+
+fn Carton.after_missed(self, number: Int) -> Carton {
+  if not @seems_unmoved_by(number) { return self }
+  Carton { ..self, missed_moves: @missed_moves + [number] }
+}
+
+fn Carton.after_split(self, last: Int, lot: Positive) -> Carton {
+  if @number > last { Carton { ..self, lot } } else { self }
+}
+
+fn Carton.found_at(self, place: Place) -> Carton {
+  var overtaken = @overtaken.map(each => each.after_finding(place, @place))
+  if @move is some(move) {
+    overtaken.push(Overtaken { move }.after_finding(place, @place))
+  }
+
+  if place != @place {
+    return Carton { number: @number, lot: @lot, place, overtaken }
+  }
+
+  var missed_moves = copy @missed_moves
+  if @move is some(move) { missed_moves.push(move.number) }
+  Carton { number: @number, lot: @lot, place, missed_moves, overtaken }
+}
+
+fn Overtaken.after_finding(self, place: Place, last_known: Place) -> Overtaken {
+  seems_made = place == @move.job.target() or (@seems_made and place != @move.job.source())
+  seems_missed = place == @move.job.source() or (@seems_missed and place == last_known)
+  Overtaken { move: @move, seems_made, seems_missed }
+}
