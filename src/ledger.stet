@@ -1,6 +1,7 @@
 // What the log says about the cell. A Ledger changes only by applying a log entry, and refuses one
 // that would break a rule. So the running worker and a replay of its log always agree.
-part ledger/carton, ledger/lemmas
+part ledger/carton, ledger/room, ledger/moves, ledger/gate, ledger/stops, ledger/lot_changes
+part ledger/lemmas
 
 import json { Json }
 import ./cell { Job, Layout, Machine, Move, Place, Positive }
@@ -385,111 +386,8 @@ pub fn Ledger.new(layout: Layout) -> Ledger { Ledger { layout } }
 
 pub fn Ledger.is_running(self) -> Bool { @stop is none }
 
-pub fn Ledger.has_all_halted(self) -> Bool {
-  @halted.has(:conveyor) and @halted.has(:robot) and @halted.has(:wrapper)
-}
-
-pub fn Ledger.last_announced(self) -> Int { @waiting.last() else @last_carton }
-
-// This is a binary search, since a faulty conveyor can make the line as long as it likes.
-pub fn Ledger.is_waiting(self, carton: Positive) -> Bool {
-  @waiting.get(@waiting.partition_point(each => each < carton)) == carton
-}
-
 // Returns the cartons that would be uncertain if the cell stopped now, or are because it has.
 pub fn Ledger.uncertain(self) -> List<Carton> { @cartons.filter(carton => carton.is_uncertain()) }
-
-pub fn Ledger.has_room(self, place: Place) -> Bool {
-  @cartons.count(carton => carton.occupies(place)) < @layout.capacity(place)
-}
-
-// Returns how many of this lot's cartons make a full load.
-fn Ledger.load_size(self, lot: Positive) -> Int {
-  if @lots.get(lot).load_size is some(size) {
-    min(size, @layout.load_size)
-  } else {
-    @layout.load_size
-  }
-}
-
-fn Ledger.has_room_for(self, lot: Positive, place: Place) -> Bool {
-  capacity = @layout.capacity(place)
-  limit = if place is :bay(_) { min(capacity, @load_size(lot)) } else { capacity }
-  @cartons.count(carton => carton.occupies(place)) < limit
-}
-
-// Lots may mix anywhere but on a pallet.
-fn Ledger.would_mix_lots(self, lot: Positive, place: Place) -> Bool {
-  place is :bay(_) and @cartons.any(carton => carton.lot != lot and carton.may_be_at(place))
-}
-
-// Returns why a carton of this lot can't be sent to this place, or none if it can.
-pub fn Ledger.obstacle(self, lot: Positive, place: Place) -> Refusal? {
-  if @would_mix_lots(lot, place) { return :other_lot }
-  if not @has_room_for(lot, place) { return :no_room }
-  if place is :bay(bay) and @cartons.any(carton => carton.move?.job == :wrap(bay)) {
-    return :being_wrapped
-  }
-
-  none
-}
-
-// Whether this bay has a full load, or a part load that its lot has nothing left to add to.
-pub fn Ledger.has_ready_load(self, bay: Positive) -> Bool {
-  first = @cartons.first_where(carton => carton.rests_at(:bay(bay))) else return false
-  lot = first.lot
-  @cartons.count(carton => carton.rests_at(:bay(bay))) == @load_size(lot)
-    or (@lots.has_ended(lot)
-      and not @cartons.any(carton => carton.lot == lot and carton.place is :gate | :pick))
-}
-
-// Whether the robot is idle, and no bay can take the oldest carton at the pick spot.
-pub fn Ledger.is_robot_stuck(self) -> Bool {
-  claim if result and is_wrapper_idle(self) { lacks_a_bay(self) }
-
-  if @open_move(:robot) is not none { return false }
-  next = @cartons.first_where(carton => carton.rests_at(:pick)) else return false
-  not @has_bay_for(next.lot)
-}
-
-fn Ledger.has_bay_for(self, lot: Positive) -> Bool {
-  claim every bay: Positive {
-    if not result and bay <= @layout.bays and is_wrapper_idle(self) {
-      is_taken(self, lot, :bay(bay))
-    }
-  }
-
-  for at in 0..@layout.bays {
-    // With no wrap under way, each bay that was passed over is full or may have another lot's.
-    invariant every bay: Positive {
-      if bay <= at and is_wrapper_idle(self) { is_taken(self, lot, :bay(bay)) }
-    }
-
-    if @obstacle(lot, :bay(at + 1)) is none { return true }
-  }
-
-  false
-}
-
-fn Ledger.can_wrap(self, bay: Positive) -> Bool {
-  place = Place.bay(bay)
-  @cartons.any(carton => carton.rests_at(place))
-    and @cartons.all(carton => carton.rests_at(place) or not carton.occupies(place))
-    and (@has_ready_load(bay) or @is_robot_stuck())
-}
-
-// Returns the move that this machine has cartons in, if there is one.
-pub fn Ledger.open_move(self, machine: Machine) -> Move? {
-  claim every carton in @cartons {
-    if result is none and carton.move is some(move) { move.job.machine() != machine }
-  }
-
-  for carton in @cartons {
-    if carton.move is some(move) and move.job.machine() == machine { return move }
-  }
-
-  none
-}
 
 pub fn Ledger.apply(edit self, entry: Entry) {
   // An entry is either refused, with no effect, or accepted and remembered.
@@ -867,317 +765,4 @@ pub fn Ledger.apply(edit self, entry: Entry) {
   }
 
   @history = proof_only(@history + [entry])
-}
-
-fn Ledger.open(edit self, layout: Layout) {
-  for carton in @cartons {
-    for place in [carton.place, carton.destination()] {
-      if @cartons.count(each => each.occupies(place)) > layout.capacity(place) {
-        fail Refusal.too_small
-      }
-    }
-  }
-
-  @layout = layout
-  @halt(:startup)
-}
-
-fn Ledger.announce(edit self, number: Positive) {
-  if number <= @last_announced() { fail Refusal.old_carton }
-  @waiting.push(number)
-  @is_gate_contested = true
-}
-
-fn Ledger.admit(edit self, number: Positive) {
-  if number <= @last_carton { fail Refusal.old_carton }
-  if @waiting.first() is some(next) and next != number { fail Refusal.out_of_turn }
-  if not @has_room(:gate) { fail Refusal.no_room }
-
-  if not @waiting.is_empty() { @waiting.remove(0) }
-  @is_gate_contested = not @waiting.is_empty()
-
-  lot = @lots.admit(number)
-  @cartons.push(Carton { number, lot, place: :gate })
-  @last_carton = number
-  @arrived += 1
-}
-
-fn Ledger.change_lot(edit self, change: LotChange) {
-  if change.after_carton is some(last) and last < @last_carton {
-    return @change_lot_late(last, change.load_size)
-  }
-
-  @check_load_size(change.load_size)
-  @lots.change(change, @last_carton)
-}
-
-fn Ledger.check_load_size(self, load_size: Int?) {
-  if load_size is some(size) and not (1 <= size <= @layout.load_size) { fail Refusal.wrong_load }
-}
-
-// Fails if the change would pass on an uncertain carton, which may be on any pallet, even one that
-// has left. Older logs have such changes, so this is for a new order, and `apply` leaves it out.
-pub fn Ledger.check_certainty(self, change: LotChange) {
-  claim fails == would_pass_on_uncertain(self, change)
-
-  last = change.after_carton else return
-  if @is_running() or not @cartons.any(carton => carton.number > last and carton.is_uncertain()) {
-    return
-  }
-
-  @check_late_change(last, change.load_size)  // Locating the carton wouldn't help with these.
-  fail Refusal.locate_first
-}
-
-fn Ledger.check_late_change(self, last: Positive, load_size: Int?) {
-  claim every carton in @cartons {
-    if succeeds {
-      carton.lot <= @lots.all.size and (carton.number <= last or carton.lot == @lots.all.size)
-    }
-  }
-
-  if @highest_gone > last { fail Refusal.carton_gone }
-
-  // All the later cartons are here. So this is whether the open lot began after that one.
-  open = @lots.open_number()
-  later = @cartons.count(carton => carton.number > last)
-  if later == @lots.get(open).arrived
-      or @cartons.any(carton => carton.number > last and carton.lot != open) {
-    fail Refusal.before_lot
-  }
-
-  @check_load_size(load_size)
-}
-
-// Ends the open lot after carton `last`, and passes the later cartons to the next.
-fn Ledger.change_lot_late(edit self, last: Positive, load_size: Int?) {
-  @check_late_change(last, load_size)
-  @check_pallets(last, load_size)
-
-  open = @lots.open_number()
-  @lots.split(@cartons.count(carton => carton.number > last), load_size)
-  @cartons = @cartons.map(carton => carton.after_split(last, open + 1))
-  proof counts_passed_cartons(old @cartons, @cartons, last, open)
-  proof passed_cartons_fit(old @lots, @lots, old @cartons, @cartons, last, load_size)
-}
-
-// Fails if passing on the cartons after `last` could leave a pallet mixed, or over its load.
-fn Ledger.check_pallets(self, last: Positive, load_size: Int?) {
-  claim every bay: Positive {
-    if succeeds {
-      can_split(@cartons, :bay(bay), last, @lots.all.size, load_size)
-    }
-  }
-
-  places = Set.of(@cartons.flat_map(carton => carton.places_named()))
-  prove every carton in @cartons {
-    places.has(carton.place) and places.has(carton.destination())
-  }
-
-  for place in places {
-    if place is :bay(_) { @check_pallet(place, last, load_size) }
-  }
-}
-
-fn Ledger.check_pallet(self, place: Place, last: Positive, load_size: Int?) {
-  claim if succeeds { can_split(@cartons, place, last, @lots.all.size, load_size) }
-
-  later = @cartons.count(carton => carton.number > last and carton.may_be_at(place))
-  has_earlier = @cartons.any(carton => {
-    carton.number <= last and carton.lot == @lots.open_number() and carton.may_be_at(place)
-  })
-
-  if later > 0 and has_earlier { fail Refusal.splits_pallet }
-  if load_size is some(size) and later > size { fail Refusal.overfills }
-}
-
-fn Ledger.send(edit self, move: Move) {
-  job = move.job
-  if not @is_running() { fail Refusal.cell_stopped }
-  if move.number - 1 != @last_move { fail Refusal.wrong_number }
-  if @open_move(job.machine()) is not none { fail Refusal.machine_busy }
-
-  match job {
-    :deliver(number) | :stack(number, _) => {
-      at = @cartons.find_where(carton => carton.number == number and carton.rests_at(job.source()))
-        else fail Refusal.not_ready
-      if @obstacle(@cartons[at].lot, job.target()) is some(refusal) { fail refusal }
-      @cartons[at].move = move
-    }
-    :wrap(bay) => {
-      if not @can_wrap(bay) { fail Refusal.not_ready }
-      @cartons = @cartons.map(carton => {
-        if carton.rests_at(:bay(bay)) { Carton { ..carton, move } } else { carton }
-      })
-    }
-  }
-
-  @last_move = move.number
-  @unanswered[move.number] = job
-}
-
-fn Ledger.finish(edit self, number: Positive) {
-  if not @unanswered.has(number) { fail Refusal.no_such_move }
-
-  // Going on could move a carton twice, if the machine is right and the witness was wrong.
-  if @is_running() and @cartons.any(carton => carton.has_missed(number)) { @halt(:dispute) }
-
-  spec before = @cartons
-  prove every was in before { not was.place.is_outside() }
-  prove every was in before {
-    was.leaves_by(number) == was.after_done(number).place.is_outside()
-  }
-
-  prove every was in before {
-    if @stop is none { not is_doubted(was) and not was.has_missed(number) }
-  }
-
-  for carton in @cartons {
-    if carton.leaves_by(number) { @highest_gone = max(@highest_gone, carton.number) }
-  }
-
-  count_wrapped(edit @lots, @cartons, number)
-  @wrapped += confirm_move(edit @cartons, number)
-  prove every now in @cartons {
-    any was in before { identical(now, was.after_done(number)) }
-  }
-
-  prove every now in @cartons {
-    if @stop is none { not is_doubted(now) }
-  }
-
-  proof still_counts_every_carton(old @lots, @lots, before, @cartons, number)
-  proof still_keeps_to_loads(old @lots, @lots, before, @cartons, number)
-  @unanswered.swap_remove(number)
-  @begun.swap_remove(number)
-}
-
-// Returns how many of the cartons have left the cell by this move.
-fn confirm_move(edit cartons: List<Carton>, number: Int) -> Int {
-  proved require every carton in cartons { not carton.place.is_outside() }
-  claim result == (old cartons).count(carton => carton.leaves_by(number))
-  claim every place: Place {
-    cartons.count(carton => carton.occupies(place))
-      <= (old cartons).count(carton => carton.occupies(place))
-  }
-
-  claim every lot: Int { loses_only_wrapped(old cartons, cartons, lot, number) }
-  claim every now in cartons {
-    any was in old cartons { identical(now, was.after_done(number)) }
-  }
-
-  claim every was in old cartons {
-    was.leaves_by(number) or any now in cartons { identical(now, was.after_done(number)) }
-  }
-
-  // A `map` would copy every carton, which slows the replay of a long log.
-  spec confirmed = cartons.map(carton => carton.after_done(number))
-  for at, edit carton in cartons {
-    invariant every done in 0..at { identical(cartons[done], confirmed[done]) }
-
-    if carton.is_in_move(number) or carton.has_missed(number) { carton = carton.after_done(number) }
-  }
-
-  prove identical(cartons, confirmed)
-  size_before = cartons.size
-  cartons.retain(carton => not carton.place.is_outside())
-  size_before - cartons.size
-}
-
-spec fn loses_only_wrapped(before: [Carton], after: [Carton], lot: Int, number: Int) -> Bool {
-  before.count(carton => carton.lot == lot)
-    == after.count(carton => carton.lot == lot)
-      + before.count(carton => carton.lot == lot and carton.leaves_by(number))
-}
-
-// Counts the cartons that this move takes out of the cell, each in its own lot.
-fn count_wrapped(edit lots: Lots, cartons: [Carton], number: Int) {
-  claim has_counted_wrapped(old lots, lots, cartons, number)
-
-  for at, carton in cartons {
-    invariant has_counted_wrapped(old lots, lots, cartons[..at], number)
-
-    if carton.leaves_by(number) { lots.count_leaving(carton.lot, :out) }
-  }
-}
-
-spec fn has_counted_wrapped(before: Lots, after: Lots, cartons: [Carton], number: Int) -> Bool {
-  after.all.size == before.all.size
-    and after.all.sum(lot => lot.arrived) == before.all.sum(lot => lot.arrived)
-    and after.all.sum(lot => lot.written_off) == before.all.sum(lot => lot.written_off)
-    and after.all.sum(lot => lot.wrapped)
-      == before.all.sum(lot => lot.wrapped) + cartons.count(carton => carton.leaves_by(number))
-    and every at, was in before.all {
-      now = after.all[at]
-      now.load_size == was.load_size
-        and now.arrived == was.arrived
-        and now.written_off == was.written_off
-        and now.wrapped
-          == was.wrapped
-            + cartons.count(carton => carton.lot == at + 1 and carton.leaves_by(number))
-    }
-}
-
-fn Ledger.skip(edit self, number: Positive) {
-  if not @unanswered.has(number) { fail Refusal.no_such_move }
-
-  @cartons = @cartons.map(carton => {
-    if carton.is_in_move(number) { Carton { ..carton, move: none } } else { carton }
-  })
-
-  @unanswered.swap_remove(number)
-  @begun.swap_remove(number)
-}
-
-fn Ledger.halt(edit self, cause: Cause) {
-  @stop = cause
-  @halted = []
-}
-
-fn Ledger.locate(edit self, number: Positive, place: Place, witness: Witness) {
-  if @is_running() { fail Refusal.cell_running }
-  at = @cartons.find_where(carton => carton.number == number) else fail Refusal.no_such_carton
-
-  // What is seen while a machine may still be moving is out of date at once.
-  match witness {
-    :operator => if not @has_all_halted() { fail Refusal.not_halted }
-    :sensor(machine) => {
-      if not @cartons[at].can_be_sensed(machine, place) { fail Refusal.out_of_sight }
-      if not @halted.has(machine) { fail Refusal.not_halted }
-      if @cartons[at].is_contradicted() { fail Refusal.needs_operator }
-    }
-  }
-
-  if place.is_outside() {
-    carton = @cartons.remove(at)
-    @lots.count_leaving(carton.lot, place)
-    @highest_gone = max(@highest_gone, number)
-    if place is :out { @wrapped += 1 } else { @written_off += 1 }
-  } else {
-    carton = @cartons[at]
-    is_expected = carton.occupies(place)
-
-    // Without the exception, two doubts could each block the finding that settles the other.
-    if @would_mix_lots(carton.lot, place) and not (is_expected and carton.is_in_doubt()) {
-      fail Refusal.other_lot
-    }
-
-    if not is_expected and not @has_room_for(carton.lot, place) { fail Refusal.no_room }
-    @cartons[at] = carton.found_at(place)
-    if place is :gate { @is_gate_contested = false }
-  }
-}
-
-fn Ledger.contradict(edit self, number: Positive, objection: Objection) {
-  if @is_running() { fail Refusal.cell_running }
-  at = @cartons.find_where(carton => carton.number == number) else fail Refusal.no_such_carton
-  @cartons[at].objections.push(objection)
-}
-
-fn Ledger.restart(edit self) {
-  if @is_running() { fail Refusal.cell_running }
-  if not @buttons_down.is_empty() { fail Refusal.button_down }
-  if @cartons.any(carton => carton.is_uncertain()) { fail Refusal.uncertain }
-  if not @has_all_halted() { fail Refusal.not_halted }
-  @stop = none
 }

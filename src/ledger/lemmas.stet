@@ -1,6 +1,29 @@
 // Why the ledger's rules about lots still hold once a move has been confirmed, or a lot is split.
 part of ledger
 
+spec fn loses_only_wrapped(before: [Carton], after: [Carton], lot: Int, number: Int) -> Bool {
+  before.count(carton => carton.lot == lot)
+    == after.count(carton => carton.lot == lot)
+      + before.count(carton => carton.lot == lot and carton.leaves_by(number))
+}
+
+spec fn has_counted_wrapped(before: Lots, after: Lots, cartons: [Carton], number: Int) -> Bool {
+  after.all.size == before.all.size
+    and after.all.sum(lot => lot.arrived) == before.all.sum(lot => lot.arrived)
+    and after.all.sum(lot => lot.written_off) == before.all.sum(lot => lot.written_off)
+    and after.all.sum(lot => lot.wrapped)
+      == before.all.sum(lot => lot.wrapped) + cartons.count(carton => carton.leaves_by(number))
+    and every at, was in before.all {
+      now = after.all[at]
+      now.load_size == was.load_size
+        and now.arrived == was.arrived
+        and now.written_off == was.written_off
+        and now.wrapped
+          == was.wrapped
+            + cartons.count(carton => carton.lot == at + 1 and carton.leaves_by(number))
+    }
+}
+
 proof fn still_counts_every_carton(
   old_lots: Lots,
   lots: Lots,

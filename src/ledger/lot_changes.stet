@@ -1,0 +1,91 @@
+// The operator's `newlot`, which is late if it names a carton before the latest.
+part of ledger
+
+fn Ledger.change_lot(edit self, change: LotChange) {
+  if change.after_carton is some(last) and last < @last_carton {
+    return @change_lot_late(last, change.load_size)
+  }
+
+  @check_load_size(change.load_size)
+  @lots.change(change, @last_carton)
+}
+
+fn Ledger.check_load_size(self, load_size: Int?) {
+  if load_size is some(size) and not (1 <= size <= @layout.load_size) { fail Refusal.wrong_load }
+}
+
+// Fails if the change would pass on an uncertain carton, which may be on any pallet, even one that
+// has left. Older logs have such changes, so this is for a new order, and `apply` leaves it out.
+pub fn Ledger.check_certainty(self, change: LotChange) {
+  claim fails == would_pass_on_uncertain(self, change)
+
+  last = change.after_carton else return
+  if @is_running() or not @cartons.any(carton => carton.number > last and carton.is_uncertain()) {
+    return
+  }
+
+  @check_late_change(last, change.load_size)  // Locating the carton wouldn't help with these.
+  fail Refusal.locate_first
+}
+
+fn Ledger.check_late_change(self, last: Positive, load_size: Int?) {
+  claim every carton in @cartons {
+    if succeeds {
+      carton.lot <= @lots.all.size and (carton.number <= last or carton.lot == @lots.all.size)
+    }
+  }
+
+  if @highest_gone > last { fail Refusal.carton_gone }
+
+  // All the later cartons are here. So this is whether the open lot began after that one.
+  open = @lots.open_number()
+  later = @cartons.count(carton => carton.number > last)
+  if later == @lots.get(open).arrived
+      or @cartons.any(carton => carton.number > last and carton.lot != open) {
+    fail Refusal.before_lot
+  }
+
+  @check_load_size(load_size)
+}
+
+// Ends the open lot after carton `last`, and passes the later cartons to the next.
+fn Ledger.change_lot_late(edit self, last: Positive, load_size: Int?) {
+  @check_late_change(last, load_size)
+  @check_pallets(last, load_size)
+
+  open = @lots.open_number()
+  @lots.split(@cartons.count(carton => carton.number > last), load_size)
+  @cartons = @cartons.map(carton => carton.after_split(last, open + 1))
+  proof counts_passed_cartons(old @cartons, @cartons, last, open)
+  proof passed_cartons_fit(old @lots, @lots, old @cartons, @cartons, last, load_size)
+}
+
+// Fails if passing on the cartons after `last` could leave a pallet mixed, or over its load.
+fn Ledger.check_pallets(self, last: Positive, load_size: Int?) {
+  claim every bay: Positive {
+    if succeeds {
+      can_split(@cartons, :bay(bay), last, @lots.all.size, load_size)
+    }
+  }
+
+  places = Set.of(@cartons.flat_map(carton => carton.places_named()))
+  prove every carton in @cartons {
+    places.has(carton.place) and places.has(carton.destination())
+  }
+
+  for place in places {
+    if place is :bay(_) { @check_pallet(place, last, load_size) }
+  }
+}
+
+fn Ledger.check_pallet(self, place: Place, last: Positive, load_size: Int?) {
+  claim if succeeds { can_split(@cartons, place, last, @lots.all.size, load_size) }
+
+  later = @cartons.count(carton => carton.number > last and carton.may_be_at(place))
+  has_earlier = @cartons.any(carton => {
+    carton.number <= last and carton.lot == @lots.open_number() and carton.may_be_at(place)
+  })
+
+  if later > 0 and has_earlier { fail Refusal.splits_pallet }
+  if load_size is some(size) and later > size { fail Refusal.overfills }
+}
