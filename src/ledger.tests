@@ -377,6 +377,19 @@ test "a carton isn't found in a bay that may have another lot's, until that one 
   find(edit ledger, 1, :bay(2))
 }
 
+test "a carton in doubt may be at the target of a corrected miss only once that's counted" {
+  var ledger = two_lots()
+  first = begin(edit ledger, :stack(2, 2))
+  rearrange(edit ledger, [(2, :gate), (2, :pick), (1, :gate)])
+  spread(edit ledger, :confirmed_late, 2, 1)
+  if each(false, true) {
+    ledger.apply(:missed(first))
+    expect find(edit ledger, 1, :bay(2)) fails :other_lot
+  } else {
+    find(edit ledger, 1, :bay(2))
+  }
+}
+
 test "two cartons that a sensor has in each other's bays can still be found where they were" {
   var ledger = two_lots()
   perform(edit ledger, :stack(2, 2))
@@ -515,6 +528,19 @@ test "only an older log can have an uncertain carton change lots, within the loa
 
   ledger.apply(:new_lot(LotChange { after_carton: 1, load_size: 2 }))
   expect ledger.lot_numbers() == [1, 2, 2] and ledger.uncertain_numbers() == [3]
+}
+
+test "of two pallets that a late change would harm, the first that a carton names gives the reason" {
+  var ledger = running(Layout { ..small, pick_size: 5 })
+  for carton in 1..=5 { bring_to_pick(edit ledger, carton) }
+  was_bound_for_bay_1 = each(false, true)
+  if was_bound_for_bay_1 { _ = begin(edit ledger, :stack(1, 1)) }
+  rearrange(edit ledger, [(1, :pick), (2, :bay(2)), (3, :bay(2)), (4, :bay(1)), (5, :bay(1))])
+  if was_bound_for_bay_1 {
+    expect new_lot(edit ledger, after_carton: 2, load_size: 1) fails :overfills
+  } else {
+    expect new_lot(edit ledger, after_carton: 2, load_size: 1) fails :splits_pallet
+  }
 }
 
 test "the operator isn't sent to locate a carton for a change that would still be refused" {
