@@ -4,7 +4,7 @@ part coordinator_lemmas
 
 import ./cell { Layout, Machine, Move, Place, Positive }
 import ./ledger {
-  Carton, Entry, Ledger, Objection, Refusal, Witness, is_doubted, keeps_doubts,
+  Carton, Entry, Ledger, Objection, Refusal, Witness, has_counted_miss, is_doubted, keeps_doubts,
   would_pass_on_uncertain,
 }
 import ./lots { LotChange, LotWatch }
@@ -660,7 +660,7 @@ fn Coordinator.record(edit self, entry: Entry) {
 
   claim if succeeds and entry is :done(number) {
     every carton in old @ledger.cartons {
-      if carton.missed_moves.has(number) and carton.move?.number != number {
+      if has_counted_miss(carton, number) and carton.move?.number != number {
         any now in @ledger.cartons { now.number == carton.number and now.is_disputed }
       }
     }
@@ -904,12 +904,12 @@ fn Coordinator.hear_done(edit self, machine: Machine, number: Positive) {
   @point_out_if_overtaken(machine, number, "done")
   @links[Int(machine)].skips = 0
 
-  // By itself, a `done` overlooks a finding that corrected another, as older logs need it to.
+  // Any miss puts its carton in doubt, but a `done` by itself has to replay as in older logs.
   if @ledger.cartons.any(carton => carton.seems_unmoved_by(number)) { @record_own(:missed(number)) }
   prove every carton in old @ledger.cartons {
     if carton.seems_unmoved_by(number) {
       any now in @ledger.cartons {
-        now.number == carton.number and now.move == carton.move and now.missed_moves.has(number)
+        now.number == carton.number and now.move == carton.move and has_counted_miss(now, number)
       }
     }
   }

@@ -24,7 +24,7 @@ pub type Entry =
   | begun(move: Positive)  // Its machine has said that it's busy with it, or has failed it.
   | new_lot(LotChange)
   | announced(carton: Positive)  // It waits to join the account. Older logs have only `arrived`.
-  | missed(move: Positive)  // The latest findings, even corrected ones, count against its `done`.
+  | missed(move: Positive)  // This comes before a `done` that a finding goes against. See `Miss`.
 
 pub Entry is Json
 

@@ -210,7 +210,7 @@ pub fn Ledger.apply(edit self, entry: Entry) {
   claim if succeeds and entry is :located(number, place, _) {
     every carton in old @cartons {
       if carton.number == number and carton.place == place and carton.move is some(move) {
-        any now in @cartons { now.number == number and now.missed_moves.has(move.number) }
+        any now in @cartons { now.number == number and has_counted_miss(now, move.number) }
       }
     }
   }
@@ -218,7 +218,9 @@ pub fn Ledger.apply(edit self, entry: Entry) {
   claim every carton in old @cartons {
     every now in @cartons {
       if now.number == carton.number and not is_found_elsewhere(entry, carton) {
-        every missed in carton.missed_moves { now.missed_moves.has(missed) }
+        every each in carton.overtaken {
+          if each.miss == :counted { has_counted_miss(now, each.move.number) }
+        }
       }
     }
   } by {
@@ -238,14 +240,15 @@ pub fn Ledger.apply(edit self, entry: Entry) {
     }
   }
 
-  // A carton keeps each move that a finding has overtaken, and only a finding changes their record.
+  // A carton keeps each move that a finding has overtaken. Only a finding changes their record,
+  // except that `missed` counts the misses of its move.
   claim every carton in old @cartons {
     every now in @cartons {
       if now.number == carton.number {
         if succeeds and locates(entry, carton) {
           keeps_overtaken(carton, now)
         } else {
-          identical(now.overtaken, carton.overtaken)
+          entry is :missed(_) or identical(now.overtaken, carton.overtaken)
         }
       }
     }
@@ -253,10 +256,10 @@ pub fn Ledger.apply(edit self, entry: Entry) {
     cases entry
   }
 
-  claim if succeeds and entry is :missed(number) {
+  claim if entry is :missed(number) {
     @cartons.size == old @cartons.size and every at, carton in old @cartons {
-      identical(@cartons[at], Carton { ..carton, missed_moves: @cartons[at].missed_moves })
-        and if carton.seems_unmoved_by(number) { @cartons[at].missed_moves.has(number) }
+      counts_misses(carton, @cartons[at], number)
+        and if carton.seems_unmoved_by(number) { has_counted_miss(@cartons[at], number) }
     }
   }
 
@@ -265,7 +268,7 @@ pub fn Ledger.apply(edit self, entry: Entry) {
   // If a move that it missed is confirmed, a carton is in doubt and the cell is stopped.
   claim if succeeds and entry is :done(number) {
     every carton in old @cartons {
-      if carton.missed_moves.has(number) and carton.move?.number != number {
+      if has_counted_miss(carton, number) and carton.move?.number != number {
         @stop is not none
           and any now in @cartons { now.number == carton.number and now.is_disputed }
       }

@@ -4,22 +4,26 @@ part of ledger
 pub data Carton {
   number: Positive,
   lot: Positive,
-  place: Place,                  // where it was last known to be
-  move: Move? = none,            // the unconfirmed move that may have taken it from there
-  missed_moves: List<Int> = [],  // those that it was found not to have made
-  is_disputed: Bool = false,     // whether one of those has been confirmed after all
+  place: Place,        // where it was last known to be
+  move: Move? = none,  // the unconfirmed move that may have taken it from there
   overtaken: List<Overtaken> = [],
+  is_disputed: Bool = false,         // whether a move that it missed has been confirmed after all
   objections: List<Objection> = [],  // since the operator last located it
 }
 
-// A move that had no answer when its carton was located.
+// A move that had no answer when its carton was located, and what the findings say of it.
 pub data Overtaken {
   move: Move,
   // whether the carton was found at its target, and not at its source since
   seems_made: Bool = false,
   // whether it was found at its source, and no finding has put it in another place since
-  seems_missed: Bool = false,
+  miss: Miss? = none,
 }
+
+// A `done` raises a doubt only over a miss that's counted. Older logs are the only reason for the
+// difference: their workers overlooked a miss that came from a later finding than the first, and
+// ran on. Today's logs a `missed` entry before each such `done`, which counts the miss.
+pub type Miss = counted | uncounted
 
 // A machine's word that a carton is at this place, and not where the account has it. It names no
 // place if the conveyor has announced a later carton, which only shows that this one left the gate.
@@ -43,13 +47,13 @@ pub fn Carton.is_expected_at(self, place: Place) -> Bool {
   place == @place or (@move is some(move) and place == move.job.target())
 }
 
-// This goes beyond the account, to wherever a machine's word puts a carton that's in doubt.
+// This goes beyond the account, to wherever a machine's word puts a carton that's in doubt. A
+// disputed carton may be at the target of any of its counted misses.
 fn Carton.may_be_at(self, place: Place) -> Bool {
   @occupies(place)
     or @objections.any(each => each.place == place)
-    or (@is_disputed and @overtaken.any(each => {
-      @missed_moves.has(each.move.number) and each.move.job.target() == place
-    }))
+    or (@is_disputed
+      and @overtaken.any(each => { each.miss == :counted and each.move.job.target() == place }))
 }
 
 // Returns every place that it may be at, among others that its earlier moves were for.
@@ -82,11 +86,13 @@ pub fn Carton.seems_moved_by(self, number: Int) -> Bool {
 }
 
 pub fn Carton.seems_unmoved_by(self, number: Int) -> Bool {
-  @overtaken.any(each => each.move.number == number and each.seems_missed)
+  @overtaken.any(each => each.move.number == number and each.miss is not none)
 }
 
-fn Carton.has_missed(self, number: Int) -> Bool {
-  @missed_moves.has(number) and not @is_in_move(number)
+// Whether a `done` for this move would put the carton in doubt.
+fn Carton.is_disputed_by(self, number: Int) -> Bool {
+  @overtaken.any(each => each.move.number == number and each.miss == :counted)
+    and not @is_in_move(number)
 }
 
 // Confirming a retry settles no doubt about an earlier move, since the machine may have made both.
@@ -98,7 +104,7 @@ fn Carton.after_done(take self, number: Int) -> Carton {
   if @move is some(move) and move.number == number {
     stays_behind = @is_contradicted() and move.job.target().is_outside()
     Carton { ..self, place: if stays_behind { @place } else { move.job.target() }, move: none }
-  } else if @missed_moves.has(number) {
+  } else if @is_disputed_by(number) {
     Carton { ..self, is_disputed: true }
   } else {
     self
@@ -106,8 +112,7 @@ fn Carton.after_done(take self, number: Int) -> Carton {
 }
 
 fn Carton.after_missed(self, number: Int) -> Carton {
-  if not @seems_unmoved_by(number) { return self }
-  Carton { ..self, missed_moves: @missed_moves + [number] }
+  Carton { ..self, overtaken: @overtaken.map(each => each.after_missed(number)) }
 }
 
 fn Carton.after_split(self, last: Int, lot: Positive) -> Carton {
@@ -117,20 +122,29 @@ fn Carton.after_split(self, last: Int, lot: Positive) -> Carton {
 fn Carton.found_at(self, place: Place) -> Carton {
   var overtaken = @overtaken.map(each => each.after_finding(place, @place))
   if @move is some(move) {
-    overtaken.push(Overtaken { move }.after_finding(place, @place))
+    // This is the first finding since that move, so a miss counts at once.
+    overtaken.push(Overtaken { move, miss: :counted }.after_finding(place, @place))
   }
 
-  if place != @place {
-    return Carton { number: @number, lot: @lot, place, overtaken }
-  }
-
-  var missed_moves = copy @missed_moves
-  if @move is some(move) { missed_moves.push(move.number) }
-  Carton { number: @number, lot: @lot, place, missed_moves, overtaken }
+  Carton { number: @number, lot: @lot, place, overtaken }
 }
 
 fn Overtaken.after_finding(self, place: Place, last_known: Place) -> Overtaken {
-  seems_made = place == @move.job.target() or (@seems_made and place != @move.job.source())
-  seems_missed = place == @move.job.source() or (@seems_missed and place == last_known)
-  Overtaken { move: @move, seems_made, seems_missed }
+  is_at_source = place == @move.job.source()
+  seems_made = place == @move.job.target() or (@seems_made and not is_at_source)
+  miss: Miss? = match @miss {
+    some(earlier) if place == last_known => earlier
+    _ if is_at_source => :uncounted
+    else => none
+  }
+
+  Overtaken { move: @move, seems_made, miss }
+}
+
+fn Overtaken.after_missed(self, number: Int) -> Overtaken {
+  if @move.number == number and @miss is not none {
+    Overtaken { ..self, miss: :counted }
+  } else {
+    self
+  }
 }

@@ -43,7 +43,7 @@ fn Ledger.finish(edit self, number: Positive) {
   if not @unanswered.has(number) { fail Refusal.no_such_move }
 
   // Going on could move a carton twice, if the machine is right and the witness was wrong.
-  if @is_running() and @cartons.any(carton => carton.has_missed(number)) { @halt(:dispute) }
+  if @is_running() and @cartons.any(carton => carton.is_disputed_by(number)) { @halt(:dispute) }
 
   spec before = @cartons
   prove every was in before { not was.place.is_outside() }
@@ -52,7 +52,7 @@ fn Ledger.finish(edit self, number: Positive) {
   }
 
   prove every was in before {
-    if @stop is none { not is_doubted(was) and not was.has_missed(number) }
+    if @stop is none { not is_doubted(was) and not was.is_disputed_by(number) }
   }
 
   for carton in @cartons {
@@ -98,7 +98,9 @@ fn confirm_move(edit cartons: List<Carton>, number: Int) -> Int {
   for at, edit carton in cartons {
     invariant every done in 0..at { identical(cartons[done], confirmed[done]) }
 
-    if carton.is_in_move(number) or carton.has_missed(number) { carton = carton.after_done(number) }
+    if carton.is_in_move(number) or carton.is_disputed_by(number) {
+      carton = carton.after_done(number)
+    }
   }
 
   prove identical(cartons, confirmed)

@@ -6,7 +6,7 @@ part of ledger
 spec fn concerns(entry: Entry, carton: Carton) -> Bool {
   match entry {
     :sent(move) => carries(move.job, carton)
-    :done(number) => confirms(entry, carton) or carton.missed_moves.has(number)
+    :done(number) => confirms(entry, carton) or has_counted_miss(carton, number)
     :skipped(number) => carton.move is some(move) and move.number == number
     :missed(number) => carton.seems_unmoved_by(number)
     :located(number, _, _) | :contradicted(number, _) => number == carton.number
@@ -115,6 +115,20 @@ spec fn may_have_other_lot(ledger: Ledger, place: Place, lot: Int) -> Bool {
 
 spec fn is_found_elsewhere(entry: Entry, carton: Carton) -> Bool {
   entry is :located(number, place, _) and number == carton.number and place != carton.place
+}
+
+pub spec fn has_counted_miss(carton: Carton, move: Int) -> Bool {
+  any each in carton.overtaken { each.move.number == move and each.miss == :counted }
+}
+
+// Whether each miss of this move is now counted, and nothing else has changed.
+spec fn counts_misses(was: Carton, now: Carton, move: Int) -> Bool {
+  identical(now, Carton { ..was, overtaken: now.overtaken })
+    and now.overtaken.size == was.overtaken.size
+    and every at, each in was.overtaken {
+      is_missed = each.move.number == move and each.miss is not none
+      now.overtaken[at] == if is_missed { Overtaken { ..each, miss: :counted } } else { each }
+    }
 }
 
 spec fn keeps_overtaken(was: Carton, now: Carton) -> Bool {
