@@ -5,7 +5,6 @@ part coordinator_lemmas
 import ./cell { Layout, Machine, Move, Place, Positive }
 import ./ledger {
   Carton, Entry, Ledger, Objection, Refusal, Witness, has_counted_miss, is_doubted, keeps_doubts,
-  would_pass_on_uncertain,
 }
 import ./lots { LotChange, LotWatch }
 import ./messages { Control, Order, Report, Subject }
@@ -203,9 +202,7 @@ spec fn has_grounds(entry: Entry, event: Event, cell: Coordinator) -> Bool {
     :located(carton, place, :operator) =>
       event is :order(:locate(subject, at)) and at == place and names(subject, carton, cell.ledger)
     :restarted => event is :order(:start)
-    :new_lot(change) => event == :order(:new_lot(change))
-      and cell.phase is :working
-      and not would_pass_on_uncertain(cell.ledger, change)
+    :new_lot(change) => event == :order(:new_lot(change)) and cell.phase is :working
     :pressed(machine) => event == :report(machine, :estop)
     :released(machine) => event == :report(machine, :released)
     :contradicted(number, objection) => any carton in cell.ledger.cartons {
@@ -364,6 +361,9 @@ pub fn Coordinator.handle(edit self, event: Event, now: MonotonicTime) {
   claim before Ledger.apply(ledger, entry) {
     has_grounds(entry, event, old self) or follows_at_gate(entry, ledger)
   }
+
+  // It holds each entry to today's rules, so no change of lot passes on an uncertain carton.
+  claim before Ledger.apply(_, _, origin) { origin is :fresh }
 
   claim @last_released == old @last_released
 
@@ -1064,13 +1064,7 @@ fn Coordinator.start(edit self) {
 fn Coordinator.change_lot(edit self, change: LotChange) {
   if @phase is not :working { return @tell("refused: newlot: the worker is shutting down") }
   was_open = @ledger.lots.open_number()
-  {
-    @ledger.check_certainty(change)
-    @record(:new_lot(change))
-  } catch refusal {
-    return @tell("refused: newlot: {refusal.message}")
-  }
-
+  @record(:new_lot(change)) catch refusal { return @tell("refused: newlot: {refusal.message}") }
   @tell(status.lot_change(@ledger, was_open, change))
 }
 

@@ -69,7 +69,7 @@ fn Bench.confirm_stop(edit self, number: Int) -> List<Text> {
 // Kills the worker and runs it again, and has every machine connect and confirm the stop.
 fn Bench.crash(edit self, sizes: Layout? = none) -> List<Text> {
   var ledger = Ledger.new(layout)
-  for entry in @log { ledger.apply(entry) }
+  for entry in @log { ledger.apply(entry, :replayed) }
   @cell = Coordinator.new(ledger, sizes else @cell.ledger.layout, patience, @now)
   @play(["conveyor connects", "robot connects", "wrapper connects"])
     + @confirm_stop(@cell.ledger.last_move)

@@ -73,7 +73,9 @@ fn replay(file: io.File, edit ledger: Ledger) -> Size {
 
     batch = json.decode<Batch>(body) catch _ { fail Unusable.damaged(lines.number) }
     for entry in batch.entries {
-      ledger.apply(entry) catch refusal { fail Unusable.impossible(lines.number, refusal) }
+      ledger.apply(entry, :replayed) catch refusal {
+        fail Unusable.impossible(lines.number, refusal)
+      }
     }
 
     end = lines.at

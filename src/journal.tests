@@ -1,5 +1,6 @@
 import system { FakeDisk }
 import ./cell { Move }
+import ./lots { LotChange }
 
 with Fs, Disk, FileInfo, FileControl = FakeDisk.new()
 
@@ -77,6 +78,12 @@ test "a whole line that isn't a batch is never taken for a torn one" {
 test "a log that breaks the rules is refused" {
   append([start, [:done(1)]])
   expect reopened() fails Unusable.impossible(3, :no_such_move)
+}
+
+test "a log in which an uncertain carton changed lots still opens" {
+  second: List<Entry> = [:done(1), :arrived(8), :sent(Move { number: 2, job: :deliver(8) })]
+  append([start, delivery, second, [:stopped(:emergency), :new_lot(LotChange { after_carton: 7 })]])
+  expect reopened().uncertain().map(carton => (carton.number, carton.lot)) == [(8, 2)]
 }
 
 test "some other file is never taken for a torn log" {

@@ -1,5 +1,6 @@
 // What the log says about the cell. A Ledger changes only by applying a log entry, and refuses one
-// that would break a rule. So the running worker and a replay of its log always agree.
+// that would break a rule. So the running worker and a replay of its log always agree. A replay
+// accepts a little more, for the sake of older logs, as `Origin` says.
 part ledger/apply, ledger/rules, ledger/lemmas
 part ledger/carton, ledger/gate, ledger/room, ledger/moves, ledger/stops, ledger/lot_changes
 
@@ -7,7 +8,8 @@ import json { Json }
 import ./cell { Job, Layout, Machine, Move, Place, Positive }
 import ./lots { Lot, LotChange, Lots }
 
-// Older logs have to replay as they did, so a new rule takes a new kind of entry.
+// Older logs have to replay as they did, so a new rule takes a new kind of entry, or is only
+// for fresh ones.
 pub type Entry =
   | opened(Layout)  // The worker has started, with these sizes.
   | arrived(carton: Positive)
@@ -27,6 +29,11 @@ pub type Entry =
   | missed(move: Positive)  // This comes before a `done` that a finding goes against. See `Miss`.
 
 pub Entry is Json
+
+// Whether an entry is being made now, or was read from the log. The only difference is that a fresh
+// change of lot can't pass on an uncertain carton. Older logs have such changes, written just as
+// today's are.
+pub type Origin = fresh | replayed
 
 // Why the cell stopped.
 pub type Cause =

@@ -50,9 +50,7 @@ pub fn rearrange(edit ledger: Ledger, findings: [(Positive, Place)]) {
 }
 
 pub fn new_lot(edit ledger: Ledger, after_carton: Positive? = none, load_size: Int? = none) {
-  change = LotChange { after_carton, load_size }
-  ledger.check_certainty(change)
-  ledger.apply(:new_lot(change))
+  ledger.apply(:new_lot(LotChange { after_carton, load_size }))
 }
 
 test "cartons go from the gate to a wrapped load" {
@@ -524,9 +522,12 @@ test "only an older log can have an uncertain carton change lots, within the loa
   bring_to_pick(edit ledger, 3)
   spread(edit ledger, each(Rumor.all), 3, 2)
   expect new_lot(edit ledger, after_carton: 1, load_size: each(1, 2)) fails :locate_first
-  expect ledger.apply(:new_lot(LotChange { after_carton: 1, load_size: 1 })) fails :overfills
+  expect ledger.apply(
+    :new_lot(LotChange { after_carton: 1, load_size: 1 }),
+    :replayed,
+  ) fails :overfills
 
-  ledger.apply(:new_lot(LotChange { after_carton: 1, load_size: 2 }))
+  ledger.apply(:new_lot(LotChange { after_carton: 1, load_size: 2 }), :replayed)
   expect ledger.lot_numbers() == [1, 2, 2] and ledger.uncertain_numbers() == [3]
 }
 
@@ -578,25 +579,31 @@ test "a late change waits for a carton that may have left on the old lot's palle
   new_lot(edit ledger, after_carton: 1)
 }
 
-test "a carton that was written off was on no pallet, and holds up no late change" {
+test "a late change may pass on the rest of a pallet whose earlier carton was written off" {
   var ledger = stopped_in_wrap()
   find(edit ledger, 1, :written_off)
+  expect new_lot(edit ledger, after_carton: 1) fails :locate_first
+
   find(edit ledger, 2, :bay(1))
   new_lot(edit ledger, after_carton: 1)
   expect ledger.lot_numbers() == [2]
 }
 
-test "nor does an earlier pallet from the same bay" {
+test "a late change waits until the last of a pallet's later cartons is located" {
   var ledger = stopped_in_wrap()
   is_done_in_stop = each(false, true)
-  if is_done_in_stop { ledger.apply(:done(5)) } else { ledger.apply(:skipped(5)) }
+  ledger.apply(if is_done_in_stop { :done(5) } else { :skipped(5) })
   ledger.apply(:restarted)
   if not is_done_in_stop { perform(edit ledger, :wrap(1)) }
 
   for carton in 3..=4 { bring_to_bay(edit ledger, carton, 1) }
   _ = begin(edit ledger, :wrap(1))
   stop_all(edit ledger)
-  for carton in 3..=4 { find(edit ledger, carton, :bay(1)) }
+  for carton in 3..=4 {
+    expect new_lot(edit ledger, after_carton: 2) fails :locate_first
+    find(edit ledger, carton, :bay(1))
+  }
+
   new_lot(edit ledger, after_carton: 2)
   expect ledger.lot_numbers() == [2, 2]
 }

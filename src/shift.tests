@@ -31,7 +31,7 @@ type Shift {
 
 fn replay(log: [Entry]) -> Ledger {
   var ledger = Ledger.new(layout)
-  for entry in log { ledger.apply(entry) }
+  for entry in log { ledger.apply(entry, :replayed) }
   ledger
 }
 

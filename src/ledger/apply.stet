@@ -2,7 +2,7 @@
 // in rules.stet.
 part of ledger
 
-pub fn Ledger.apply(edit self, entry: Entry) {
+pub fn Ledger.apply(edit self, entry: Entry, origin: Origin = :fresh) {
   // --- Any entry ---
 
   // An entry is either refused, with no effect, or accepted and remembered.
@@ -319,6 +319,15 @@ pub fn Ledger.apply(edit self, entry: Entry) {
     }
   }
 
+  // A fresh one passes on no uncertain carton, and nothing else is refused for that reason.
+  claim if origin is :fresh
+      and entry is :new_lot(change)
+      and would_pass_on_uncertain(old self, change) {
+    fails
+  } else {
+    never (fails Refusal.locate_first)
+  }
+
   // A late one happens at once, and only if no later carton has left.
   claim if succeeds and entry is :new_lot(change) and change.after_carton is some(last) {
     if last < old @last_carton {
@@ -360,7 +369,7 @@ pub fn Ledger.apply(edit self, entry: Entry) {
     unfold Carton.found_at
     unfold Ledger.change_lot
     unfold Ledger.change_lot_late
-    unfold Ledger.check_late_change
+    unfold Ledger.check_later_cartons
     unfold Ledger.open
     unfold Ledger.admit
   }
@@ -392,7 +401,7 @@ pub fn Ledger.apply(edit self, entry: Entry) {
       if not @unanswered.has(number) { fail Refusal.no_such_move }
       @begun.add(number)
     }
-    :new_lot(change) => @change_lot(change)
+    :new_lot(change) => @change_lot(change, origin)
     :announced(carton) => @announce(carton)
     :missed(number) => @cartons = @cartons.map(carton => carton.after_missed(number))
   }

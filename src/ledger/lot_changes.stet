@@ -1,34 +1,32 @@
 // The operator's `newlot`, which is late if it names a carton before the latest.
 part of ledger
 
-fn Ledger.change_lot(edit self, change: LotChange) {
+fn Ledger.change_lot(edit self, change: LotChange, origin: Origin) {
   if change.after_carton is some(last) and last < @last_carton {
-    return @change_lot_late(last, change.load_size)
+    return @change_lot_late(last, change.load_size, origin)
   }
 
   @check_load_size(change.load_size)
   @lots.change(change, @last_carton)
 }
 
-fn Ledger.check_load_size(self, load_size: Int?) {
-  if load_size is some(size) and not (1 <= size <= @layout.load_size) { fail Refusal.wrong_load }
+// Ends the open lot after carton `last`, and passes the later cartons to the next.
+fn Ledger.change_lot_late(edit self, last: Positive, load_size: Int?, origin: Origin) {
+  // The order matters: the operator isn't sent to locate a carton if one of the first two fails.
+  @check_later_cartons(last)
+  @check_load_size(load_size)
+  if origin is :fresh and @has_uncertain_after(last) { fail Refusal.locate_first }
+  @check_pallets(last, load_size)
+
+  open = @lots.open_number()
+  @lots.split(@cartons.count(carton => carton.number > last), load_size)
+  @cartons = @cartons.map(carton => carton.after_split(last, open + 1))
+  proof counts_passed_cartons(old @cartons, @cartons, last, open)
+  proof passed_cartons_fit(old @lots, @lots, old @cartons, @cartons, last, load_size)
 }
 
-// Fails if the change would pass on an uncertain carton, which may be on any pallet, even one that
-// has left. Older logs have such changes, so this is for a new order, and `apply` leaves it out.
-pub fn Ledger.check_certainty(self, change: LotChange) {
-  claim fails == would_pass_on_uncertain(self, change)
-
-  last = change.after_carton else return
-  if @is_running() or not @cartons.any(carton => carton.number > last and carton.is_uncertain()) {
-    return
-  }
-
-  @check_late_change(last, change.load_size)  // Locating the carton wouldn't help with these.
-  fail Refusal.locate_first
-}
-
-fn Ledger.check_late_change(self, last: Positive, load_size: Int?) {
+// Fails if a carton after `last` has left, or the open lot has had none up to `last`.
+fn Ledger.check_later_cartons(self, last: Positive) {
   claim every carton in @cartons {
     if succeeds {
       carton.lot <= @lots.all.size and (carton.number <= last or carton.lot == @lots.all.size)
@@ -44,20 +42,15 @@ fn Ledger.check_late_change(self, last: Positive, load_size: Int?) {
       or @cartons.any(carton => carton.number > last and carton.lot != open) {
     fail Refusal.before_lot
   }
-
-  @check_load_size(load_size)
 }
 
-// Ends the open lot after carton `last`, and passes the later cartons to the next.
-fn Ledger.change_lot_late(edit self, last: Positive, load_size: Int?) {
-  @check_late_change(last, load_size)
-  @check_pallets(last, load_size)
+fn Ledger.check_load_size(self, load_size: Int?) {
+  if load_size is some(size) and not (1 <= size <= @layout.load_size) { fail Refusal.wrong_load }
+}
 
-  open = @lots.open_number()
-  @lots.split(@cartons.count(carton => carton.number > last), load_size)
-  @cartons = @cartons.map(carton => carton.after_split(last, open + 1))
-  proof counts_passed_cartons(old @cartons, @cartons, last, open)
-  proof passed_cartons_fit(old @lots, @lots, old @cartons, @cartons, last, load_size)
+// An uncertain carton may be on any pallet, even one that has left.
+fn Ledger.has_uncertain_after(self, last: Positive) -> Bool {
+  not @is_running() and @cartons.any(carton => carton.number > last and carton.is_uncertain())
 }
 
 // Fails if passing on the cartons after `last` could leave a pallet mixed, or over its load.
@@ -68,6 +61,8 @@ fn Ledger.check_pallets(self, last: Positive, load_size: Int?) {
     }
   }
 
+  // A fresh change can harm only a pallet that a later carton occupies. But the first to fail gives
+  // the reason, and the other places that the cartons name decide which that is.
   places = Set.of(@cartons.flat_map(carton => carton.places_named()))
   prove every carton in @cartons {
     places.has(carton.place) and places.has(carton.destination())

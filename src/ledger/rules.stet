@@ -158,7 +158,7 @@ spec fn passes_on(entry: Entry, carton: Carton) -> Bool {
 }
 
 // Whether the change is for an uncertain carton too. A move makes one so only in a stopped cell.
-pub spec fn would_pass_on_uncertain(ledger: Ledger, change: LotChange) -> Bool {
+spec fn would_pass_on_uncertain(ledger: Ledger, change: LotChange) -> Bool {
   any carton in ledger.cartons {
     passes_on(:new_lot(change), carton)
       and (is_doubted(carton) or (ledger.stop is not none and carton.move is not none))
