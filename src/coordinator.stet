@@ -205,16 +205,15 @@ spec fn has_grounds(entry: Entry, event: Event, cell: Coordinator) -> Bool {
     :new_lot(change) => event == :order(:new_lot(change)) and cell.phase is :working
     :pressed(machine) => event == :report(machine, :estop)
     :released(machine) => event == :report(machine, :released)
-    :contradicted(number, objection) => any carton in cell.ledger.cartons {
+    :contradicted(number, :has_it_at(machine, place)) => any carton in cell.ledger.cartons {
       carton.number == number
-        and event is :report(machine, report)
-        and machine == objection.machine
-        and objection.place is not none
-        and contradiction(machine, report, carton, cell) == objection.place
+        and event is :report(from, report)
+        and from == machine
+        and contradiction(machine, report, carton, cell) == place
     }
     :announced(carton) => event == :report(:conveyor, :waiting(carton))
     :stopped(_) => true
-    :opened(_) | :arrived(_) | :sent(_) => false
+    :opened(_) | :arrived(_) | :sent(_) | :contradicted(_, :later_carton(_)) => false
   }
 }
 
@@ -222,7 +221,7 @@ spec fn has_grounds(entry: Entry, event: Event, cell: Coordinator) -> Bool {
 spec fn follows_at_gate(entry: Entry, ledger: Ledger) -> Bool {
   match entry {
     :arrived(carton) => ledger.waiting.first() == carton
-    :contradicted(_, objection) => objection.machine is :conveyor and objection.place is none
+    :contradicted(_, :later_carton(:conveyor)) => true
     else => false
   }
 }
@@ -270,7 +269,7 @@ spec fn contradiction(
 spec fn is_heeded(machine: Machine, report: Report, cell: Coordinator, ledger: Ledger) -> Bool {
   every carton in cell.ledger.cartons {
     if contradiction(machine, report, carton, cell) is some(place) {
-      has_objection(ledger, carton.number, Objection { machine, place })
+      has_objection(ledger, carton.number, :has_it_at(machine, place))
     }
   }
 }
@@ -298,7 +297,7 @@ spec fn is_gate_tended(ledger: Ledger) -> Bool {
 }
 
 spec fn may_be_at_gate(carton: Carton) -> Bool {
-  carton.place is :gate or any objection in carton.objections { objection.place == :gate }
+  carton.place is :gate or any objection in carton.objections { objection is :has_it_at(_, :gate) }
 }
 
 spec fn reaches(machine: Machine, place: Place, bays: Int) -> Bool {
@@ -737,7 +736,7 @@ fn Coordinator.tend_gate(edit self) {
   if @ledger.is_gate_contested
       and @ledger.cartons.first_where(each => each.rests_at(:gate)) is some(carton) {
     spec number = carton.number
-    @doubt(carton.number, Objection { machine: :conveyor, place: none })
+    @doubt(carton.number, :later_carton(:conveyor))
     prove any now in @ledger.cartons { now.number == number and now.place is :gate }
     prove any now in @ledger.cartons { now.place is :gate and now.objections.size > 0 }
   }
@@ -746,7 +745,7 @@ fn Coordinator.tend_gate(edit self) {
 // If a machine has a carton at the gate, the operator may need the room to locate it there.
 fn Coordinator.is_gate_clear(self) -> Bool {
   @ledger.has_room(:gate)
-    and not @ledger.cartons.any(carton => carton.objections.any(each => each.place == :gate))
+    and not @ledger.cartons.any(carton => carton.objections.any(each => each.place() == :gate))
 }
 
 fn Coordinator.plan(edit self) {
@@ -976,7 +975,7 @@ fn Coordinator.doubt_if_found_moved(edit self, machine: Machine, number: Positiv
   job = @ledger.unanswered[number]
   if job is :deliver(carton) | :stack(carton, _)
       and @ledger.cartons.any(each => each.number == carton and each.seems_moved_by(number)) {
-    @doubt(carton, Objection { machine, place: job.source() })
+    @doubt(carton, :has_it_at(machine, job.source()))
   }
 }
 
@@ -989,7 +988,7 @@ fn Coordinator.doubt(edit self, carton: Positive, objection: Objection) {
     return
   }
 
-  if @ledger.is_running() { @record_own(:stopped(:contradiction(objection.machine))) }
+  if @ledger.is_running() { @record_own(:stopped(:contradiction(objection.machine()))) }
   @record_own(:contradicted(carton, objection))
   @tell("carton {carton} is in doubt: {status.describe_objection(objection)}")
 }
@@ -1011,7 +1010,7 @@ fn Coordinator.hear_sensor(edit self, machine: Machine, number: Positive, place:
   match @ledger.cartons.first_where(carton => carton.number == number) {
     some(carton)
       if @ledger.layout.is_in_reach(machine, place) and not carton.is_expected_at(place) =>
-        return @doubt(number, Objection { machine, place })
+        return @doubt(number, :has_it_at(machine, place))
     some(carton) => if carton.place == place and not carton.is_uncertain() { return }
     none => if place is :out { return }
   }

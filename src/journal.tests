@@ -1,5 +1,6 @@
 import system { FakeDisk }
 import ./cell { Move }
+import ./ledger { Objection }
 import ./lots { LotChange }
 
 with Fs, Disk, FileInfo, FileControl = FakeDisk.new()
@@ -44,6 +45,16 @@ test "a line is a checksum and JSON" {
   append([start, delivery])
   expect io.read_text("log").lines()[2]
     == `ec578ff6 {"at":"1970-01-01T00:00:00.000Z","entries":[{"arrived":7},{"sent":{"number":1,"job":{"deliver":7}}}]}`
+}
+
+test "each kind of objection is written as it always was, and reads back" {
+  (objection, saved): (Objection, Str) = each(
+    (:has_it_at(:robot, :bay(2)), `{"machine":"robot","place":{"bay":2}}`),
+    (:later_carton(:conveyor), `{"machine":"conveyor"}`),
+  )
+  append([start, [:arrived(7), :stopped(:emergency), :contradicted(7, objection)]])
+  expect io.read_text("log").contains("\{\"contradicted\":[7,{saved}]}")
+  expect reopened().cartons[0].objections == [objection]
 }
 
 test "a last line that's cut off anywhere is dropped, and the log goes on" {

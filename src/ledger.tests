@@ -358,8 +358,7 @@ fn spread(edit ledger: Ledger, rumor: Rumor, carton: Positive, bay: Positive) {
   stop_all(edit ledger)
   match rumor {
     :under_way => {}
-    :seen_by_sensor =>
-      ledger.apply(:contradicted(carton, Objection { machine: :robot, place: :bay(bay) }))
+    :seen_by_sensor => ledger.apply(:contradicted(carton, :has_it_at(:robot, :bay(bay))))
     :confirmed_late => {
       find(edit ledger, carton, :pick)
       ledger.apply(:done(ledger.last_move))
@@ -393,7 +392,7 @@ test "two cartons that a sensor has in each other's bays can still be found wher
   perform(edit ledger, :stack(2, 2))
   stop_all(edit ledger)
   for carton in 1..=2 {
-    ledger.apply(:contradicted(carton, Objection { machine: :robot, place: :bay(3 - carton) }))
+    ledger.apply(:contradicted(carton, :has_it_at(:robot, :bay(3 - carton))))
   }
 
   for carton in each([1, 2], [2, 1]) { find(edit ledger, carton, :bay(carton)) }
@@ -570,7 +569,7 @@ test "a late change waits for a carton that may have left on the old lot's palle
   if each(false, true) {
     ledger.apply(:located(1, :out, :sensor(:wrapper)))
   } else {
-    ledger.apply(:contradicted(2, Objection { machine: :robot, place: :pick }))
+    ledger.apply(:contradicted(2, :has_it_at(:robot, :pick)))
     ledger.apply(:done(5))
   }
 

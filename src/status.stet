@@ -112,8 +112,10 @@ fn whereabouts(carton: Carton) -> Text {
 }
 
 pub fn describe_objection(objection: Objection) -> Text {
-  place = objection.place else return "{objection.machine} has announced a later carton"
-  "{objection.machine} has it at {place}"
+  match objection {
+    :has_it_at(machine, place) => "{machine} has it at {place}"
+    :later_carton(machine) => "{machine} has announced a later carton"
+  }
 }
 
 pub fn numbers(cartons: [Carton]) -> Text { cartons.map(carton => "{carton.number}").join(" ") }

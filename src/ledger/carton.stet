@@ -25,9 +25,34 @@ pub data Overtaken {
 // ran on. Today's logs a `missed` entry before each such `done`, which counts the miss.
 pub type Miss = counted | uncounted
 
-// A machine's word that a carton is at this place, and not where the account has it. It names no
-// place if the conveyor has announced a later carton, which only shows that this one left the gate.
-pub data Objection { machine: Machine, place: Place? }
+// A machine's word that a carton isn't where the account has it.
+pub type Objection =
+  | has_it_at(Machine, Place)
+  | later_carton(Machine)  // It has announced one, which only shows that this one left the gate.
+
+pub fn Objection.machine(self) -> Machine {
+  match self {
+    :has_it_at(machine, _) | :later_carton(machine) => machine
+  }
+}
+
+pub fn Objection.place(self) -> Place? {
+  if self is :has_it_at(_, place) { place } else { none }
+}
+
+// The log has both kinds in this one shape.
+pub data LoggedObjection { machine: Machine, place: Place? }
+
+pub Objection is StandIn {
+  is_lossless = true
+
+  fn stand_in(self) -> LoggedObjection { LoggedObjection { machine: @machine(), place: @place() } }
+
+  fn from_stand_in(take logged: LoggedObjection) -> Objection? {
+    place = logged.place else return :later_carton(logged.machine)
+    :has_it_at(logged.machine, place)
+  }
+}
 
 pub fn Carton.rests_at(self, place: Place) -> Bool { @place == place and @move is none }
 
@@ -51,7 +76,7 @@ pub fn Carton.is_expected_at(self, place: Place) -> Bool {
 // disputed carton may be at the target of any of its counted misses.
 fn Carton.may_be_at(self, place: Place) -> Bool {
   @occupies(place)
-    or @objections.any(each => each.place == place)
+    or @objections.any(each => each.place() == place)
     or (@is_disputed
       and @overtaken.any(each => { each.miss == :counted and each.move.job.target() == place }))
 }
@@ -59,7 +84,7 @@ fn Carton.may_be_at(self, place: Place) -> Bool {
 // Returns every place that it may be at, among others that its earlier moves were for.
 fn Carton.places_named(self) -> List<Place> {
   var places: List<Place> = [@place, @destination()]
-  places += @objections.filter_map(each => each.place)
+  places += @objections.filter_map(each => each.place())
   places + @overtaken.map(each => each.move.job.target())
 }
 
