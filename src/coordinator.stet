@@ -727,25 +727,18 @@ fn Coordinator.tend_gate(edit self) {
     }
   }
 
-  if @ledger.waiting.first() is some(next) and @is_gate_clear() { @record_own(:arrived(next)) }
+  if @ledger.waiting.first() is some(next) and @ledger.is_gate_clear() {
+    @record_own(:arrived(next))
+  }
 
   prove leaves_the_rest(old self, self)
   prove @ledger.waiting.is_empty() or any carton in @ledger.cartons { may_be_at_gate(carton) }
 
-  // The gate holds one carton, so the conveyor's word on a later one is its word against this one.
-  if @ledger.is_gate_contested
-      and @ledger.cartons.first_where(each => each.rests_at(:gate)) is some(carton) {
-    spec number = carton.number
-    @doubt(carton.number, :later_carton(:conveyor))
-    prove any now in @ledger.cartons { now.number == number and now.place is :gate }
+  if @ledger.contested_carton() is some(carton) {
+    @doubt(carton, :later_carton(:conveyor))
+    prove any now in @ledger.cartons { now.number == carton and now.place is :gate }
     prove any now in @ledger.cartons { now.place is :gate and now.objections.size > 0 }
   }
-}
-
-// If a machine has a carton at the gate, the operator may need the room to locate it there.
-fn Coordinator.is_gate_clear(self) -> Bool {
-  @ledger.has_room(:gate)
-    and not @ledger.cartons.any(carton => carton.objections.any(each => each.place() == :gate))
 }
 
 fn Coordinator.plan(edit self) {
@@ -882,15 +875,13 @@ fn Coordinator.hear_of_carton(edit self, carton: Positive) {
   @used_number = none
   if carton > @ledger.last_announced() {
     @withdraw(:conveyor)  // A move that hasn't gone out can't be what has cleared the gate.
-    if @ledger.cartons.first_where(each => each.rests_at(:gate)) is some(other) {
-      @tell("conveyor announces carton {carton}, but carton {other.number} should be at the gate")
-    }
-
     @record_own(:announced(carton))
-  } else if not @ledger.is_waiting(carton)
-      and not @ledger.cartons.any(each => each.number == carton and each.place is :gate) {
+
+    // Each such announcement is shown, though `tend_gate` raises the doubt only once.
+    if @ledger.contested_carton() is some(other) { @tell(status.gate_taken(carton, other)) }
+  } else if not @ledger.is_awaiting_delivery(carton) {
     @used_number = carton
-    @tell(status.used_number(carton))
+    @tell(status.number_used(carton))
   }
 }
 
@@ -1040,8 +1031,7 @@ fn Coordinator.obey(edit self, order: Order) {
 fn Coordinator.tell_status(edit self) {
   // The report may be out of date once the log answers, and mustn't be the screen's last word then.
   if status.headline(@ledger) != @shown_headline { @shown_headline = "" }
-  @held_notices += status.report(@ledger)
-  if @used_number is some(carton) { @tell("  {status.used_number(carton)}") }
+  @held_notices += status.report(@ledger, @used_number)
 }
 
 fn Coordinator.start(edit self) {

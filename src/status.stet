@@ -31,16 +31,22 @@ pub fn buttons_down(ledger: Ledger) -> Text? {
 fn names(machines: [Machine]) -> Text { machines.map(machine => machine.name).join(", ") }
 
 // Returns the headline, the totals and a line for each group of cartons that have the same story.
-pub fn report(ledger: Ledger) -> List<Text> {
+// If the conveyor's latest announcement was of a used number, a last line says so.
+pub fn report(ledger: Ledger, used_number: Positive?) -> List<Text> {
   var lines: List<Text> = [headline(ledger), "  {totals(ledger)}"]
   for story, cartons in ledger.cartons.group_by(carton => whereabouts(carton)) {
     lines.push("  {story}: {numbers(cartons)}")
   }
 
+  if used_number is some(carton) { lines.push("  {number_used(carton)}") }
   lines
 }
 
-pub fn used_number(carton: Positive) -> Text {
+pub fn gate_taken(announced: Positive, resting: Positive) -> Text {
+  "conveyor announces carton {announced}, but carton {resting} should be at the gate"
+}
+
+pub fn number_used(carton: Positive) -> Text {
   "conveyor announces carton {carton}, but that number has been used"
 }
 

@@ -20,12 +20,14 @@ test "the status follows a stop through to the restart" {
 
   ledger.apply(:stopped(:emergency))
   for machine in Machine.all { ledger.apply(:halted(machine)) }
-  expect report(ledger) == [
+  expect report(ledger, none) == [
     "stopped (emergency stop); uncertain cartons: 2",
     "  2 arrived: 2 in the cell, 0 wrapped, 0 written off",
     "  at pick: 1",
     "  between gate and pick (move 2): 2",
   ]
+  expect report(ledger, used_number: 1)
+    == report(ledger, none) + ["  conveyor announces carton 1, but that number has been used"]
 }
 
 test "each lot has a line with its state, its counts and any load size that was given" {
