@@ -220,7 +220,7 @@ spec fn has_grounds(entry: Entry, event: Event, cell: Coordinator) -> Bool {
 // Whether this entry follows from the announcements that the ledger has, whatever the event.
 spec fn follows_at_gate(entry: Entry, ledger: Ledger) -> Bool {
   match entry {
-    :arrived(carton) => ledger.waiting.first() == carton
+    :arrived(carton) => ledger.waiting_cartons.first() == carton
     :contradicted(_, :later_carton(:conveyor)) => true
     else => false
   }
@@ -290,7 +290,7 @@ spec fn disputes_findings(before: Ledger, after: Ledger, move: Int) -> Bool {
 // against a later announcement is contradicted.
 spec fn is_gate_tended(ledger: Ledger) -> Bool {
   opaque
-  (ledger.waiting.is_empty() or any carton in ledger.cartons { may_be_at_gate(carton) })
+  (ledger.waiting_cartons.is_empty() or any carton in ledger.cartons { may_be_at_gate(carton) })
     and if ledger.is_gate_contested and any carton in ledger.cartons { carton.rests_at(:gate) } {
       any carton in ledger.cartons { carton.place is :gate and carton.objections.size > 0 }
     }
@@ -727,12 +727,13 @@ fn Coordinator.tend_gate(edit self) {
     }
   }
 
-  if @ledger.waiting.first() is some(next) and @ledger.is_gate_clear() {
+  if @ledger.waiting_cartons.first() is some(next) and @ledger.is_gate_clear() {
     @record_own(:arrived(next))
   }
 
   prove leaves_the_rest(old self, self)
-  prove @ledger.waiting.is_empty() or any carton in @ledger.cartons { may_be_at_gate(carton) }
+  prove @ledger.waiting_cartons.is_empty()
+    or any carton in @ledger.cartons { may_be_at_gate(carton) }
 
   if @ledger.contested_carton() is some(carton) {
     @doubt(carton, :later_carton(:conveyor))

@@ -82,8 +82,10 @@ pub type Ledger {
   pub readonly halted: List<Machine> = [],  // those that have confirmed this stop
   pub readonly cartons: List<Carton> = [],  // those in the cell, oldest first
   pub readonly buttons_down: Set<Machine> = Set(),
-  pub readonly last_carton: Int = 0,          // the latest to join the account
-  pub readonly waiting: List<Positive> = [],  // announced and still to join it, oldest first
+  pub readonly last_carton: Int = 0,  // the latest to join the account
+
+  // Those that have been announced and are still to join it, oldest first.
+  pub readonly waiting_cartons: List<Positive> = [],
 
   // Whether a later carton has been announced than the one at the gate, which hasn't been found
   // there since.
@@ -122,7 +124,7 @@ pub type Ledger {
   }
 
   // The cartons that are waiting have new numbers, so each can join in its turn, and only once.
-  claim are_in_line(@waiting, @last_carton)
+  claim are_in_line(@waiting_cartons, @last_carton)
 
   // Each lot's cartons are all counted, and the lots add up to the cell's totals.
   claim counts_every_carton(@lots, @cartons)

@@ -125,7 +125,7 @@ test "announced cartons join in order, and a number below one of them is used" {
   expect ledger.apply(:arrived(each(2, 5, 6))) fails :out_of_turn
 
   ledger.apply(:arrived(3))
-  expect ledger.waiting == [5] and ledger.arrived == 1
+  expect ledger.waiting_cartons == [5] and ledger.arrived == 1
 }
 
 // Cartons 1 and 2 are being wrapped by move 6, carton 3 stacked by move 7, and carton 4 delivered
@@ -315,7 +315,7 @@ test "a waiting change leaves no empty lot behind if the first carton is a highe
   new_lot(edit ledger, after_carton: 3, load_size: 1)
   ledger.apply(:arrived(4))
   expect ledger.lot_numbers() == [1] and ledger.lots.get(1).load_size == 1
-  expect ledger.lots.waiting is none
+  expect ledger.lots.pending_change is none
 }
 
 test "only an accepted change replaces one that's waiting" {
@@ -324,7 +324,7 @@ test "only an accepted change replaces one that's waiting" {
   new_lot(edit ledger, after_carton: 6)
   expect new_lot(edit ledger, after_carton: 4) fails :before_lot
   expect new_lot(edit ledger, load_size: each(0, 3)) fails :wrong_load
-  expect ledger.lots.waiting == LotChange { after_carton: 6 }
+  expect ledger.lots.pending_change == LotChange { after_carton: 6 }
 
   new_lot(edit ledger)
   bring_to_pick(edit ledger, 6)
@@ -439,7 +439,7 @@ test "a late change passes on the later cartons, and replaces one that's waiting
   for carton in [20, 30] { bring_to_pick(edit ledger, carton) }
   new_lot(edit ledger, after_carton: 40)
   new_lot(edit ledger, after_carton: each(10, 19), load_size: 1)
-  expect ledger.lot_numbers() == [1, 2, 2] and ledger.lots.waiting is none
+  expect ledger.lot_numbers() == [1, 2, 2] and ledger.lots.pending_change is none
   expect ledger.lots.all.map(lot => (lot.arrived, lot.load_size)) == [(1, none), (2, 1)]
 }
 

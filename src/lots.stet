@@ -18,7 +18,7 @@ pub fn Lot.in_cell(self) -> Int { @arrived - @wrapped - @written_off }
 
 pub type Lots {
   pub readonly all: List<Lot> = [Lot {}],
-  pub readonly waiting: LotChange? = none,  // for its carton to join the account
+  pub readonly pending_change: LotChange? = none,  // until its carton joins the account
 }
   claim not @all.is_empty()
   claim every lot in @all { lot.wrapped >= 0 and lot.written_off >= 0 }
@@ -45,7 +45,7 @@ pub fn Lots.is_finished(self, number: Positive) -> Bool {
 // Makes the change now, unless its carton is still to come.
 pub fn Lots.change(edit self, change: LotChange, last_carton: Int) {
   if change.after_carton is some(carton) and carton > last_carton {
-    @waiting = change
+    @pending_change = change
   } else {
     @open_next(change)
   }
@@ -55,18 +55,18 @@ pub fn Lots.change(edit self, change: LotChange, last_carton: Int) {
 pub fn Lots.split(edit self, cartons: Int, load_size: Int?) {
   @all[@open_number() - 1].arrived -= cartons
   @all.push(Lot { load_size, arrived: cartons })
-  @waiting = none
+  @pending_change = none
 }
 
 // Counts a carton that's joining the account, and returns the number of its lot.
 pub fn Lots.admit(edit self, carton: Positive) -> Positive {
-  if @waiting is some(change) and change.after_carton is some(last) and last < carton {
+  if @pending_change is some(change) and change.after_carton is some(last) and last < carton {
     @open_next(change)
   }
 
   number = @open_number()
   @all[number - 1].arrived += 1
-  if @waiting is some(change) and change.after_carton == carton { @open_next(change) }
+  if @pending_change is some(change) and change.after_carton == carton { @open_next(change) }
   number
 }
 
@@ -78,7 +78,7 @@ fn Lots.open_next(edit self, change: LotChange) {
     @all.push(Lot { load_size: change.load_size })
   }
 
-  @waiting = none
+  @pending_change = none
 }
 
 // Counts a carton of this lot that has left the cell for this place.

@@ -144,7 +144,7 @@ fn Shift.feed_limit(self) -> Int {
 fn Shift.order_next_lot(edit self) {
   lots = @cell.ledger.lots
   product = lots.open_number() - 1
-  if lots.waiting is none and @plant.runs.get(product) is some(run) {
+  if lots.pending_change is none and @plant.runs.get(product) is some(run) {
     @order("newlot after carton {run.last_carton} load {@plant.full_load(product + 1)}")
   }
 }

@@ -73,14 +73,18 @@ pub fn lot_line(lots: Lots, number: Positive) -> Text {
 fn lot_state(lots: Lots, number: Positive) -> Text {
   if lots.is_finished(number) { return "finished" }
   if lots.has_ended(number) { return "ended" }
-  if lots.waiting?.after_carton is some(carton) { "ends after carton {carton}" } else { "open" }
+  if lots.pending_change?.after_carton is some(carton) {
+    "ends after carton {carton}"
+  } else {
+    "open"
+  }
 }
 
 // Says what came of a change that has just been accepted.
 pub fn lot_change(ledger: Ledger, was_open: Positive, change: LotChange) -> Text {
   lots = ledger.lots
   load: Text = if change.load_size is some(size) { " with loads of {size}" } else { "" }
-  if lots.waiting?.after_carton is some(carton) {
+  if lots.pending_change?.after_carton is some(carton) {
     "accepted: lot {was_open} ends after carton {carton}, and the next opens{load}"
   } else if lots.has_ended(was_open) {
     passed = ledger.cartons.filter(carton => carton.lot == lots.open_number())

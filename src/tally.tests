@@ -12,7 +12,7 @@ pub data Tally {
   load_size: Int,
   parcels: List<Parcel> = [],
   loads: List<Int?> = [none],  // as they were given, starting with lot 1's
-  waiting: (Int, Int?)? = none,
+  pending_change: (Int, Int?)? = none,
   is_running: Bool = true,
   last_move: Int = 0,
   latest_moves: Map<Text, Int> = Map(),  // by machine
@@ -32,14 +32,14 @@ fn Tally.full_load(self, lot: Int) -> Int { min(@loads[lot - 1] else @load_size,
 fn Tally.end_lot(edit self, load: Int?) {
   if not @parcels.any(parcel => parcel.lot == @loads.size) { _ = @loads.pop() }
   @loads.push(load)
-  @waiting = none
+  @pending_change = none
 }
 
 pub fn Tally.new_lot(edit self, after: Int?, load: Int?) {
   carton = after else @last_carton()
   if not (1 <= (load else 1) <= @load_size) { return }
   if carton < @last_carton() { return @end_lot_late(carton, load) }
-  if carton == @last_carton() { @end_lot(load) } else { @waiting = (carton, load) }
+  if carton == @last_carton() { @end_lot(load) } else { @pending_change = (carton, load) }
 }
 
 // Tries the change on a copy, and keeps that if its pallets are all as they should be.
@@ -64,9 +64,9 @@ fn Tally.is_sound(self, pallet: [Parcel]) -> Bool {
 }
 
 pub fn Tally.arrive(edit self, number: Int) {
-  if @waiting is some((after, load)) and number > after { @end_lot(load) }
+  if @pending_change is some((after, load)) and number > after { @end_lot(load) }
   @parcels.push(Parcel { number, lot: @loads.size, place: "gate" })
-  if @waiting is some((after, load)) and number == after { @end_lot(load) }
+  if @pending_change is some((after, load)) and number == after { @end_lot(load) }
 }
 
 pub fn Tally.find(edit self, at: Int, place: Str) {
@@ -177,7 +177,10 @@ fn Tally.line(self, lot: Int) -> Text {
     "finished"
   }
 
-  if lot == @loads.size and @waiting is some((after, _)) { state = "ends after carton {after}" }
+  if lot == @loads.size and @pending_change is some((after, _)) {
+    state = "ends after carton {after}"
+  }
+
   if @loads[lot - 1] is some(load) { state += ", loads of {load}" }
   "lot {lot} ({state}): {all.size} arrived: {inside} in the cell, {wrapped} wrapped, {lost} written off"
 }

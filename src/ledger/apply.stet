@@ -32,14 +32,14 @@ pub fn Ledger.apply(edit self, entry: Entry, origin: Origin = :fresh) {
 
   // Any new number can be announced. Its carton then waits until it's first in line, and arrives.
   claim if entry is :announced(number) {
-    succeeds == (number > old @last_carton and every each in old @waiting { each < number })
+    succeeds == (number > old @last_carton and every each in old @waiting_cartons { each < number })
   }
 
   claim match entry {
-    :announced(number) if succeeds => @waiting == old @waiting + [number]
-    :arrived(number) if succeeds and not (old @waiting).is_empty() =>
-      old @waiting == [number] + @waiting
-    else => @waiting == old @waiting
+    :announced(number) if succeeds => @waiting_cartons == old @waiting_cartons + [number]
+    :arrived(number) if succeeds and not (old @waiting_cartons).is_empty() =>
+      old @waiting_cartons == [number] + @waiting_cartons
+    else => @waiting_cartons == old @waiting_cartons
   }
 
   // A carton enters the cell only by arriving at the gate, under a number that's never been used.
@@ -57,7 +57,7 @@ pub fn Ledger.apply(edit self, entry: Entry, origin: Origin = :fresh) {
 
   // Each later announcement counts against the carton at the gate, until that one is found there.
   claim @is_gate_contested == match entry {
-    :announced(_) | :arrived(_) if succeeds => not @waiting.is_empty()
+    :announced(_) | :arrived(_) if succeeds => not @waiting_cartons.is_empty()
     :located(_, :gate, _) if succeeds => false
     else => old @is_gate_contested
   }

@@ -1,7 +1,7 @@
 // The cartons that the conveyor announces, and how they join the account.
 part of ledger
 
-pub fn Ledger.last_announced(self) -> Int { @waiting.last() else @last_carton }
+pub fn Ledger.last_announced(self) -> Int { @waiting_cartons.last() else @last_carton }
 
 // If a machine has a carton at the gate, the operator may need the room to locate it there.
 pub fn Ledger.is_gate_clear(self) -> Bool {
@@ -23,22 +23,22 @@ pub fn Ledger.is_awaiting_delivery(self, number: Positive) -> Bool {
 
 // This is a binary search, since a faulty conveyor can make the line as long as it likes.
 fn Ledger.is_waiting(self, carton: Positive) -> Bool {
-  @waiting.get(@waiting.partition_point(each => each < carton)) == carton
+  @waiting_cartons.get(@waiting_cartons.partition_point(each => each < carton)) == carton
 }
 
 fn Ledger.announce(edit self, number: Positive) {
   if number <= @last_announced() { fail Refusal.old_carton }
-  @waiting.push(number)
+  @waiting_cartons.push(number)
   @is_gate_contested = true
 }
 
 fn Ledger.admit(edit self, number: Positive) {
   if number <= @last_carton { fail Refusal.old_carton }
-  if @waiting.first() is some(next) and next != number { fail Refusal.out_of_turn }
+  if @waiting_cartons.first() is some(next) and next != number { fail Refusal.out_of_turn }
   if not @has_room(:gate) { fail Refusal.no_room }
 
-  if not @waiting.is_empty() { @waiting.remove(0) }
-  @is_gate_contested = not @waiting.is_empty()
+  if not @waiting_cartons.is_empty() { @waiting_cartons.remove(0) }
+  @is_gate_contested = not @waiting_cartons.is_empty()
 
   lot = @lots.admit(number)
   @cartons.push(Carton { number, lot, place: :gate })

@@ -170,7 +170,7 @@ spec fn would_pass_on_uncertain(ledger: Ledger, change: LotChange) -> Bool {
 spec fn is_split(before: Lots, after: Lots, cartons: [Carton], last: Int, load_size: Int?) -> Bool {
   open = before.all.size
   after.all.size == open + 1
-    and after.waiting is none
+    and after.pending_change is none
     and after.all[open - 1].arrived > 0
     and after.all[open] == Lot { load_size, arrived: cartons.count(carton => carton.number > last) }
     and (every carton in cartons { (carton.lot == open + 1) == (carton.number > last) })
