@@ -138,7 +138,7 @@ spec fn tracks_buttons(event: Event, before: Coordinator, after: Coordinator) ->
 spec fn halts_machines(event: Event, before: Coordinator, after: Coordinator) -> Bool {
   before.controls.is_prefix_of(after.controls) and every machine: Machine {
     has_stopped = before.ledger.stop is none and after.ledger.stop is not none
-    (if has_stopped and after.links[Int(machine)].is_connected {
+    (if has_stopped and after.link(machine).is_connected {
       after.controls.has((machine, :stop(after.last_released)))
     })
       and (keeps_follow_up(before, after, machine)
@@ -183,8 +183,8 @@ spec fn keeps_follow_up(before: Coordinator, after: Coordinator, machine: Machin
   if before.ledger.stop is not none and not before.ledger.halted.has(machine) {
     after.ledger.stop is not none
       and not after.ledger.halted.has(machine)
-      and after.links[Int(machine)].quiet_since == before.links[Int(machine)].quiet_since
-      and after.links[Int(machine)].silences == before.links[Int(machine)].silences
+      and after.link(machine).quiet_since == before.link(machine).quiet_since
+      and after.link(machine).silences == before.link(machine).silences
   }
 }
 
@@ -391,19 +391,19 @@ fn Coordinator.respond(edit self, event: Event) {
 
   match event {
     :connected(machine) => {
-      @links[Int(machine)].is_connected = true
-      @links[Int(machine)].is_unreachable = false
-      @links[Int(machine)].matches_log = false
+      @link(machine).is_connected = true
+      @link(machine).is_unreachable = false
+      @link(machine).matches_log = false
       @tell("{machine} is connected")
       @note_life(machine)
       @prompt(machine)
     }
     :disconnected(machine) => {
       @withdraw(machine)
-      @links[Int(machine)].is_connected = false
+      @link(machine).is_connected = false
       @tell("{machine} is disconnected")
     }
-    :unreachable(machine) => @links[Int(machine)].is_unreachable = true
+    :unreachable(machine) => @link(machine).is_unreachable = true
     :report(machine, report) => {
       @hear(machine, report)
       @note_life(machine)
@@ -442,7 +442,7 @@ pub fn Coordinator.advance(edit self, now: MonotonicTime) -> Actions {
 
   // It's for a machine that's connected, in a worker that isn't shutting down.
   claim every move in result.moves {
-    old @phase is :working and (old @links)[Int(move.job.machine())].is_connected
+    old @phase is :working and (old self).link(move.job.machine()).is_connected
   }
 
   // Time alone settles nothing: it may stop the cell, but only cancels a move that never went out.
@@ -514,7 +514,7 @@ fn Coordinator.continue_shutdown(edit self) {
     }
 
     @phase = :halting(@now + @patience.timeout * timeouts_to_halt)
-    for machine in Machine.all { @links[Int(machine)].is_unreachable = false }
+    for machine in Machine.all { @link(machine).is_unreachable = false }
   }
 
   if @phase is :halting(until)
@@ -526,7 +526,7 @@ fn Coordinator.continue_shutdown(edit self) {
 // One try at connecting is enough for an idle machine, but not for one that may be moving.
 fn Coordinator.is_at_rest(self, machine: Machine) -> Bool {
   @ledger.halted.has(machine)
-    or (@links[Int(machine)].is_unreachable and @ledger.open_move(machine) is none)
+    or (@link(machine).is_unreachable and @ledger.open_move(machine) is none)
 }
 
 // Returns when `advance` has to be called again, if no event comes first.
@@ -537,8 +537,10 @@ pub fn Coordinator.next_deadline(self) -> MonotonicTime {
   deadlines.min() else MonotonicTime.distant_future()
 }
 
+fn Coordinator.link(self, machine: Machine) -> edit Link { @links[Int(machine)] }
+
 fn Coordinator.deadline_of(self, machine: Machine) -> MonotonicTime? {
-  link = @links[Int(machine)]
+  link = @link(machine)
   if link.is_connected or @owes_answer(machine) {
     link.quiet_since + @patience.timeout
   } else {
@@ -556,7 +558,7 @@ fn Coordinator.owes_halt(self, machine: Machine) -> Bool {
 }
 
 fn Coordinator.must_confirm_again(self, machine: Machine) -> Bool {
-  link = @links[Int(machine)]
+  link = @link(machine)
   @ledger.halted.has(machine) and link.is_connected and not link.matches_log
 }
 
@@ -566,8 +568,8 @@ fn Coordinator.note_life(edit self, machine: Machine) {
 }
 
 fn Coordinator.reset_silence(edit self, machine: Machine) {
-  @links[Int(machine)].quiet_since = @now
-  @links[Int(machine)].silences = 0
+  @link(machine).quiet_since = @now
+  @link(machine).silences = 0
 }
 
 // A silent machine may have made its move, so it's only ever asked. If it ignores that too, its
@@ -579,9 +581,9 @@ fn Coordinator.follow_up_silences(edit self) -> List<Machine> {
     deadline = @deadline_of(machine) else continue
     if @now < deadline { continue }
 
-    @links[Int(machine)].quiet_since = @now
-    @links[Int(machine)].silences += 1
-    silences = @links[Int(machine)].silences
+    @link(machine).quiet_since = @now
+    @link(machine).silences += 1
+    silences = @link(machine).silences
     if @ledger.is_running() and @owes_answer(machine) and silences > @patience.retries {
       @record_own(:stopped(:silence(machine)))
     } else if silences == 1 and not (@phase is :halting(_) and @owes_halt(machine)) {
@@ -631,8 +633,8 @@ spec fn upholds_stop(before: Coordinator, after: Coordinator) -> Bool {
     and before.controls.is_prefix_of(after.controls)
     and (before.ledger.stop is none or after.ledger.stop is not none)
     and every machine: Machine {
-      is_connected = after.links[Int(machine)].is_connected
-      is_connected == before.links[Int(machine)].is_connected
+      is_connected = after.link(machine).is_connected
+      is_connected == before.link(machine).is_connected
         and if is_connected and before.ledger.stop is none and after.ledger.stop is not none {
           after.controls.has((machine, :stop(after.last_released)))
         }
@@ -688,7 +690,7 @@ fn Coordinator.record(edit self, entry: Entry) {
     for machine in Machine.all {
       // Its connection may be dead, and a further stop mustn't put off making a new one.
       if not already_told.has(machine) { @reset_silence(machine) }
-      @links[Int(machine)].skips = 0
+      @link(machine).skips = 0
       @prompt(machine)
     }
   }
@@ -753,7 +755,7 @@ fn Coordinator.plan(edit self) {
   claim before Ledger.apply(_, entry) { entry is :sent(_) }
 
   for machine in Machine.all {
-    if not @links[Int(machine)].is_connected { continue }
+    if not @link(machine).is_connected { continue }
     job = planner.next_job(@ledger, machine) else continue
     @hold(Move { number: @ledger.last_move + 1, job })
   }
@@ -761,7 +763,7 @@ fn Coordinator.plan(edit self) {
 
 // Records the move, which goes out once the log has it.
 fn Coordinator.hold(edit self, move: Move) {
-  proved require @phase is :working and @links[Int(move.job.machine())].is_connected
+  proved require @phase is :working and @link(move.job.machine()).is_connected
   claim @ledger.stop is none
   claim before Ledger.apply(_, entry) { entry is :sent(_) }
   claim every other: Move {
@@ -807,7 +809,7 @@ fn Coordinator.awaited_move(self, machine: Machine) -> Positive? {
 
 // Asks the machine for everything that the worker is waiting to hear from it.
 fn Coordinator.prompt(edit self, machine: Machine) {
-  if not @links[Int(machine)].is_connected { return }
+  if not @link(machine).is_connected { return }
   if @awaited_move(machine) is some(number) { @controls.push((machine, :ask(number))) }
   if not @ledger.is_running() { @controls.push((machine, :stop(@last_released))) }
 }
@@ -858,8 +860,8 @@ fn Coordinator.hear(edit self, machine: Machine, report: Report) {
 // A machine may repeat this for as long as its button is down, which is all one press.
 fn Coordinator.hear_estop(edit self, machine: Machine) {
   is_down = @ledger.buttons_down.has(machine)
-  is_recent = @links[Int(machine)].last_estop is some(last) and @now < last + @patience.timeout
-  @links[Int(machine)].last_estop = @now
+  is_recent = @link(machine).last_estop is some(last) and @now < last + @patience.timeout
+  @link(machine).last_estop = @now
   if @ledger.stop == :emergency {
     if is_down and is_recent { return }
     @tell("{machine} reports another emergency stop")
@@ -893,7 +895,7 @@ fn Coordinator.hear_done(edit self, machine: Machine, number: Positive) {
   claim upholds_stop(old self, self) and identical(@ledger.buttons_down, old @ledger.buttons_down)
 
   @point_out_if_overtaken(machine, number, "done")
-  @links[Int(machine)].skips = 0
+  @link(machine).skips = 0
 
   // Any miss puts its carton in doubt, but a `done` by itself has to replay as in older logs.
   if @ledger.cartons.any(carton => carton.seems_unmoved_by(number)) { @record_own(:missed(number)) }
@@ -956,8 +958,8 @@ fn Coordinator.hear_skipped(edit self, machine: Machine, number: Positive) {
   if not was_current { return }
 
   @tell("{machine} never began move {number}")
-  @links[Int(machine)].skips += 1
-  if @links[Int(machine)].skips > @patience.retries { @record_own(:stopped(:skipping(machine))) }
+  @link(machine).skips += 1
+  if @link(machine).skips > @patience.retries { @record_own(:stopped(:skipping(machine))) }
 }
 
 // A carton that was found at a wrap's target has left the cell.
@@ -989,9 +991,9 @@ fn Coordinator.hear_stopped(edit self, machine: Machine, number: Int) {
   if number > @last_released {
     // It would ignore the next moves, and the log may have lost cartons too.
     @tell("{machine} has heard of move {number}, which this log never sent")
-    @links[Int(machine)].matches_log = false
+    @link(machine).matches_log = false
   } else if number == @last_released and not @ledger.is_running() {
-    @links[Int(machine)].matches_log = true
+    @link(machine).matches_log = true
     if not @ledger.halted.has(machine) { @record_own(:halted(machine)) }
   }
 }
@@ -1040,7 +1042,7 @@ fn Coordinator.start(edit self) {
 
   if @phase is not :working { return @tell("can't start: the worker is shutting down") }
   if status.buttons_down(@ledger) is some(buttons) { return @tell("can't start: {buttons}") }
-  if Machine.all.first_where(machine => not @links[Int(machine)].is_connected) is some(machine) {
+  if Machine.all.first_where(machine => not @link(machine).is_connected) is some(machine) {
     return @tell("can't start: {machine} isn't connected")
   }
 

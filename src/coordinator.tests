@@ -1134,7 +1134,7 @@ test "a shutdown ends in time, once each machine has confirmed or been told on a
     if bench.cell.is_finished() { break }
 
     for at, machine in Machine.all {
-      if bench.cell.links[at].is_connected { continue }
+      if bench.cell.link(machine).is_connected { continue }
       heard = bench.play(["{machine} connects"])
       if second >= quit_after and heard.has("{machine} < stop {last_move}") { is_told[at] = true }
     }
