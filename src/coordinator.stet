@@ -501,7 +501,8 @@ fn Coordinator.shut_down(edit self) {
   claim identical(@ledger.buttons_down, old @ledger.buttons_down)
 
   if @phase is not :working { return }
-  for move in replace(edit @held_moves, []) { @cancel(move) }
+  held_moves = replace(edit @held_moves, [])
+  @cancel_all(held_moves)
   @phase = :draining(@now + @patience.grace)
   @tell("shutting down")
 }
@@ -641,7 +642,8 @@ spec fn upholds_stop(before: Coordinator, after: Coordinator) -> Bool {
     }
 }
 
-// Applies the entry and has it logged, or fails with the ledger's refusal.
+// Applies the entry and has it logged, or fails with the ledger's refusal. Every stop comes through
+// here, even one that the ledger makes by itself at a late `done`.
 fn Coordinator.record(edit self, entry: Entry) {
   proved require answers_no_held_move(entry, @last_released)
   claim if entry is not :restarted or fails { upholds_stop(old self, self) }
@@ -679,21 +681,24 @@ fn Coordinator.record(edit self, entry: Entry) {
   @unsaved.push(entry)
 
   if entry is :stopped(_) or (was_running and not @ledger.is_running()) {
-    if @log_warning is :shown { @log_warning = :due(@now) }
-    spec applied = @ledger.cartons
-    for move in replace(edit @held_moves, []) {
-      invariant keeps_doubts(applied, @ledger.cartons)
-
-      @cancel(move)
-    }
-
-    for machine in Machine.all {
-      // Its connection may be dead, and a further stop mustn't put off making a new one.
-      if not already_told.has(machine) { @reset_silence(machine) }
-      @link(machine).skips = 0
-      @prompt(machine)
-    }
+    // A stopped cell holds no moves, so they're taken out before anything else can see it.
+    held_moves = replace(edit @held_moves, [])
+    @freeze(held_moves, already_told)
   }
+}
+
+// Does all that a stop sets off. These moves were being held, and these machines had still to
+// confirm an earlier stop.
+fn Coordinator.freeze(edit self, held_moves: [Move], already_told: [Machine]) {
+  @cancel_all(held_moves)
+  for machine in Machine.all {
+    // Its connection may be dead, and a further stop mustn't put off making a new one.
+    if not already_told.has(machine) { @reset_silence(machine) }
+    @link(machine).skips = 0
+    @prompt(machine)
+  }
+
+  if @log_warning is :shown { @log_warning = :due(@now) }
 }
 
 // This is for an entry that only a bug could have the ledger refuse.
@@ -786,6 +791,17 @@ fn Coordinator.withdraw(edit self, machine: Machine) {
   @cancel(move)
 }
 
+fn Coordinator.cancel_all(edit self, moves: [Move]) {
+  for move in moves {
+    invariant keeps_doubts(old @ledger.cartons, @ledger.cartons)
+
+    @cancel(move)
+  }
+}
+
+// Logs a move that never went out as skipped. This doesn't go through `record`, which takes answers
+// only to moves that have gone out, and itself comes here at a stop. A skip can't stop the cell, so
+// there's nothing else for it to set off.
 fn Coordinator.cancel(edit self, move: Move) {
   proved require every held in @held_moves { held.number != move.number }
   claim keeps_doubts(old @ledger.cartons, @ledger.cartons)
