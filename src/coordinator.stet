@@ -1,6 +1,8 @@
 // Decides what the worker does about each event. It uses no ports: the worker passes it every event
 // that has arrived, and then calls `advance` and carries out the result.
 part coordinator/rules, coordinator/lemmas
+part coordinator/log_queue, coordinator/moves, coordinator/notices, coordinator/silences
+part coordinator/shutdown
 
 import ./cell { Layout, Machine, Move, Place, Positive }
 import ./ledger {
@@ -28,35 +30,12 @@ pub data Patience {
   grace: Duration,    // how long a shutdown waits for the moves under way
 }
 
-// A shutdown lets the moves under way finish, and then has the machines halt. Each has a deadline.
-type Phase = working | draining(until: MonotonicTime) | halting(until: MonotonicTime) | finished
-
-// The wait for the halt allows for a silence, a new connection and the answer on that.
-const timeouts_to_halt = 3
-
-// Notices wait for the log. So once a write is overdue, the operator is told whether the cell has
-// stopped, and is told again at each later stop.
-type LogWarning = not_needed | due(at: MonotonicTime) | shown
-
 pub data Actions {
   hang_ups: List<Machine> = [],
   controls: List<(Machine, Control)> = [],
   moves: List<Move> = [],
   batch: List<Entry> = [],  // to be added to the log, and answered by `:saved`
   notices: List<Text> = [],
-}
-
-type Link {
-  is_connected: Bool = false,
-  is_unreachable: Bool = false,  // since it last connected, or a shutdown began to halt it
-  quiet_since: MonotonicTime,
-  silences: Int = 0,  // timeouts since the machine last answered
-  skips: Int = 0,     // moves in a row that it never began
-  last_estop: MonotonicTime? = none,
-
-  // Whether it has confirmed a stop on this connection, with the log's move number. While it was
-  // away, it may have been swapped or driven by hand.
-  matches_log: Bool = false,
 }
 
 pub type Coordinator {
@@ -264,185 +243,12 @@ pub fn Coordinator.advance(edit self, now: MonotonicTime) -> Actions {
   actions
 }
 
-pub fn Coordinator.is_finished(self) -> Bool {
-  // The worker doesn't leave with an entry unsaved, unless the log has failed.
-  claim if result and not @has_lost_log { @logged == @ledger.history and not @is_saving }
-
-  @phase is :finished and (@is_all_saved() or @has_lost_log)
-}
-
-fn Coordinator.is_all_saved(self) -> Bool { @unsaved.is_empty() and not @is_saving }
-
-fn Coordinator.shut_down(edit self) {
-  claim @phase is not :working and (@ledger.stop is none) == (old @ledger.stop is none)
-  claim identical(@ledger.buttons_down, old @ledger.buttons_down)
-
-  if @phase is not :working { return }
-  held_moves = replace(edit @held_moves, [])
-  @cancel_all(held_moves)
-  @phase = :draining(@now + @patience.grace)
-  @tell("shutting down")
-}
-
-fn Coordinator.continue_shutdown(edit self) {
-  if @phase is :draining(until) {
-    if @ledger.is_running() {
-      if @now < until and not @ledger.uncertain().is_empty() { return }
-      @record_own(:stopped(:shutdown))
-    }
-
-    @phase = :halting(@now + @patience.timeout * timeouts_to_halt)
-    for machine in Machine.all { @link(machine).is_unreachable = false }
-  }
-
-  if @phase is :halting(until)
-      and (@now >= until or Machine.all.all(machine => @is_at_rest(machine))) {
-    @phase = :finished
-  }
-}
-
-// One try at connecting is enough for an idle machine, but not for one that may be moving.
-fn Coordinator.is_at_rest(self, machine: Machine) -> Bool {
-  @ledger.halted.has(machine)
-    or (@link(machine).is_unreachable and @ledger.open_move(machine) is none)
-}
-
 // Returns when `advance` has to be called again, if no event comes first.
 pub fn Coordinator.next_deadline(self) -> MonotonicTime {
   var deadlines = Machine.all.filter_map(machine => @deadline_of(machine))
   if @phase is :draining(until) | :halting(until) { deadlines.push(until) }
   if @log_warning is :due(at) { deadlines.push(at) }
   deadlines.min() else MonotonicTime.distant_future()
-}
-
-fn Coordinator.link(self, machine: Machine) -> edit Link { @links[Int(machine)] }
-
-fn Coordinator.deadline_of(self, machine: Machine) -> MonotonicTime? {
-  link = @link(machine)
-  if link.is_connected or @owes_answer(machine) {
-    link.quiet_since + @patience.timeout
-  } else {
-    none
-  }
-}
-
-fn Coordinator.owes_answer(self, machine: Machine) -> Bool {
-  if @ledger.is_running() { @awaited_move(machine) is not none } else { @owes_halt(machine) }
-}
-
-// Whether a stop is on its way to this machine, or its confirmation is on its way back.
-fn Coordinator.owes_halt(self, machine: Machine) -> Bool {
-  not @ledger.is_running() and (not @ledger.halted.has(machine) or @must_confirm_again(machine))
-}
-
-fn Coordinator.must_confirm_again(self, machine: Machine) -> Bool {
-  link = @link(machine)
-  @ledger.halted.has(machine) and link.is_connected and not link.matches_log
-}
-
-// Any sign of life will do from an idle machine, but one that owes an answer has to give it.
-fn Coordinator.note_life(edit self, machine: Machine) {
-  if not @owes_answer(machine) { @reset_silence(machine) }
-}
-
-fn Coordinator.reset_silence(edit self, machine: Machine) {
-  @link(machine).quiet_since = @now
-  @link(machine).silences = 0
-}
-
-// A silent machine may have made its move, so it's only ever asked. If it ignores that too, its
-// connection may be dead. A worker that's about to exit has no time to ask first. Returns the
-// machines to hang up on, which are asked again on reconnecting.
-fn Coordinator.follow_up_silences(edit self) -> List<Machine> {
-  var hang_ups = List<Machine>()
-  for machine in Machine.all {
-    deadline = @deadline_of(machine) else continue
-    if @now < deadline { continue }
-
-    @link(machine).quiet_since = @now
-    @link(machine).silences += 1
-    silences = @link(machine).silences
-    if @ledger.is_running() and @owes_answer(machine) and silences > @patience.retries {
-      @record_own(:stopped(:silence(machine)))
-    } else if silences == 1 and not (@phase is :halting(_) and @owes_halt(machine)) {
-      if @owes_answer(machine) { @prompt(machine) } else { @controls.push((machine, :ping)) }
-    } else {
-      hang_ups.push(machine)
-    }
-  }
-
-  hang_ups
-}
-
-fn Coordinator.release_moves(edit self) -> List<Move> {
-  moves = replace(edit @held_moves, [])
-  if moves.last() is some(move) { @last_released = move.number }
-  for move in moves { @reset_silence(move.job.machine()) }
-  moves
-}
-
-fn Coordinator.release_notices(edit self) -> List<Text> {
-  finished = @lot_watch.newly_finished(@ledger.lots)
-  @held_notices += finished.map(number => status.lot_line(@ledger.lots, number))
-
-  headline = status.headline(@ledger)
-  if headline != @shown_headline { @tell(headline) }
-  @shown_headline = headline
-  replace(edit @held_notices, [])
-}
-
-// This leaves out the reason for a stop, which a crash could still erase.
-fn Coordinator.warn_of_log(edit self) -> Text {
-  @log_warning = :shown
-  @shown_headline = ""  // It's shown again when the log answers, even if it hasn't changed.
-  "the log isn't answering; the cell is {if @ledger.is_running() { "running" } else { "stopped" }}"
-}
-
-fn Coordinator.tell(edit self, take notice: Text) { @held_notices.push(notice) }
-
-// Applies the entry and has it logged, or fails with the ledger's refusal. Every stop comes through
-// here, even one that the ledger makes by itself at a late `done`.
-fn Coordinator.record(edit self, entry: Entry) {
-  proved require answers_no_held_move(entry, @last_released)
-  claim if entry is not :restarted or fails { upholds_stop(old self, self) }
-  claim if entry is :stopped(_) { @ledger.stop is not none }
-  claim every machine: Machine {
-    keeps_follow_up(old self, self, machine) or entry == :halted(machine)
-  }
-
-  claim if succeeds and entry is :sent(_) { @ledger.stop is none }
-  claim if entry is not :pressed(_) | :released(_) {
-    identical(@ledger.buttons_down, old @ledger.buttons_down)
-  }
-
-  claim if entry is :arrived(_) | :stopped(_) | :contradicted(_, _) {
-    keeps_doubts(old @ledger.cartons, @ledger.cartons)
-  }
-
-  claim if succeeds and entry is :done(number) {
-    every carton in old @ledger.cartons {
-      if has_counted_miss(carton, number) and carton.move?.number != number {
-        any now in @ledger.cartons { now.number == carton.number and now.is_disputed }
-      }
-    }
-  }
-
-  claim every number in old @ledger.begun {
-    if entry is not :done(_) | :skipped(_) and number <= @last_released {
-      @ledger.begun.has(number)
-    }
-  }
-
-  was_running = @ledger.is_running()
-  already_told = Machine.all.filter(machine => @owes_halt(machine))
-  @ledger.apply(entry)
-  @unsaved.push(entry)
-
-  if entry is :stopped(_) or (was_running and not @ledger.is_running()) {
-    // A stopped cell holds no moves, so they're taken out before anything else can see it.
-    held_moves = replace(edit @held_moves, [])
-    @freeze(held_moves, already_told)
-  }
 }
 
 // Does all that a stop sets off. These moves were being held, and these machines had still to
@@ -457,27 +263,6 @@ fn Coordinator.freeze(edit self, held_moves: [Move], already_told: [Machine]) {
   }
 
   if @log_warning is :shown { @log_warning = :due(@now) }
-}
-
-// This is for an entry that only a bug could have the ledger refuse.
-fn Coordinator.record_own(edit self, entry: Entry) {
-  proved require answers_no_held_move(entry, @last_released)
-  claim if entry is :sent(_) { @ledger.stop is none }
-  claim if entry is :stopped(_) { @ledger.stop is not none }
-
-  @record(entry) catch refusal { panic("the ledger refused {entry}: {refusal.message}") }
-}
-
-fn Coordinator.take_on_work(edit self) {
-  claim (@ledger.stop is none) == (old @ledger.stop is none)
-  claim every move: Move {
-    if is_open(old @ledger, move) { is_open(@ledger, move) }
-  }
-
-  claim are_fit_to_send(@held_moves, @ledger, @last_released)
-  claim before Ledger.apply(_, entry) { entry is :sent(_) }
-
-  if @ledger.is_running() and @phase is :working { @plan() }
 }
 
 // Even a stopped cell counts the carton, so that the operator can see it and write it off.
@@ -505,87 +290,6 @@ fn Coordinator.tend_gate(edit self) {
     prove any now in @ledger.cartons { now.number == carton and now.place is :gate }
     prove any now in @ledger.cartons { now.place is :gate and now.objections.size > 0 }
   }
-}
-
-fn Coordinator.plan(edit self) {
-  proved require @phase is :working
-  claim if old @ledger.stop is none { @ledger.stop is none }
-  claim every move: Move {
-    if is_open(old @ledger, move) { is_open(@ledger, move) }
-  }
-
-  claim are_fit_to_send(@held_moves, @ledger, @last_released)
-  claim before Ledger.apply(_, entry) { entry is :sent(_) }
-
-  for machine in Machine.all {
-    if not @link(machine).is_connected { continue }
-    job = planner.next_job(@ledger, machine) else continue
-    @hold(Move { number: @ledger.last_move + 1, job })
-  }
-}
-
-// Records the move, which goes out once the log has it.
-fn Coordinator.hold(edit self, move: Move) {
-  proved require @phase is :working and @link(move.job.machine()).is_connected
-  claim @ledger.stop is none
-  claim before Ledger.apply(_, entry) { entry is :sent(_) }
-  claim every other: Move {
-    if is_open(old @ledger, other) { is_open(@ledger, other) }
-  }
-
-  @record_own(:sent(move))
-  prove is_open(@ledger, move) and move.number > @last_released
-  prove every held in @held_moves {
-    held.number < move.number and held.job.machine() != move.job.machine()
-  }
-
-  @held_moves.push(move)
-}
-
-// Cancels this machine's move if it hasn't gone out yet.
-fn Coordinator.withdraw(edit self, machine: Machine) {
-  at = @held_moves.find_where(move => move.job.machine() == machine) else return
-  move = @held_moves.remove(at)
-  @cancel(move)
-}
-
-fn Coordinator.cancel_all(edit self, moves: [Move]) {
-  for move in moves {
-    invariant keeps_doubts(old @ledger.cartons, @ledger.cartons)
-
-    @cancel(move)
-  }
-}
-
-// Logs a move that never went out as skipped. This doesn't go through `record`, which takes answers
-// only to moves that have gone out, and itself comes here at a stop. A skip can't stop the cell, so
-// there's nothing else for it to set off.
-fn Coordinator.cancel(edit self, move: Move) {
-  proved require every held in @held_moves { held.number != move.number }
-  claim keeps_doubts(old @ledger.cartons, @ledger.cartons)
-
-  entry = Entry.skipped(move.number)
-  @ledger.apply(entry) catch _ { panic("nothing answers a move before it has gone out") }
-  @unsaved.push(entry)
-}
-
-// Whether this move has gone out to this machine, which hasn't yet said what came of it.
-fn Coordinator.awaits(self, machine: Machine, number: Int) -> Bool {
-  number <= @last_released
-    and @ledger.unanswered.get(number) is some(job)
-    and job.machine() == machine
-}
-
-fn Coordinator.awaited_move(self, machine: Machine) -> Positive? {
-  move = try @ledger.open_move(machine)
-  if @awaits(machine, move.number) { move.number } else { none }
-}
-
-// Asks the machine for everything that the worker is waiting to hear from it.
-fn Coordinator.prompt(edit self, machine: Machine) {
-  if not @link(machine).is_connected { return }
-  if @awaited_move(machine) is some(number) { @controls.push((machine, :ask(number))) }
-  if not @ledger.is_running() { @controls.push((machine, :stop(@last_released))) }
 }
 
 fn Coordinator.hear(edit self, machine: Machine, report: Report) {
@@ -803,12 +507,6 @@ fn Coordinator.obey(edit self, order: Order) {
     :new_lot(change) => @change_lot(change)
     :quit => @shut_down()
   }
-}
-
-fn Coordinator.tell_status(edit self) {
-  // The report may be out of date once the log answers, and mustn't be the screen's last word then.
-  if status.headline(@ledger) != @shown_headline { @shown_headline = "" }
-  @held_notices += status.report(@ledger, @used_number)
 }
 
 fn Coordinator.start(edit self) {
