@@ -1,13 +1,13 @@
-import random
-import ./lineup { Lineup }
-import ./story { Story }
-import ./tally { Tally }
-
-const layout = Layout { pick_size: 2, bays: 2, load_size: 2 }
-const patience = Patience { timeout: 10s, retries: 2, grace: 15s }
+pub const layout = Layout { pick_size: 2, bays: 2, load_size: 2 }
+pub const patience = Patience { timeout: 10s, retries: 2, grace: 15s }
 
 // A coordinator with a quick disk. `lines` has what it has sent and shown since the last look.
-type Bench { cell: Coordinator, now: MonotonicTime, log: List<Entry> = [], lines: List<Text> = [] }
+pub data Bench {
+  cell: Coordinator,
+  now: MonotonicTime,
+  log: List<Entry> = [],
+  lines: List<Text> = [],
+}
 
 fn Bench.new(sizes: Layout = layout) -> Bench {
   now = Clock.monotonic()
@@ -31,7 +31,7 @@ fn Bench.advance(edit self) -> Bool {
 }
 
 // Takes a line such as "robot > done 3", "robot connects" or an operator's order.
-fn Bench.put(edit self, line: Str) {
+pub fn Bench.put(edit self, line: Str) {
   (name, rest) = line.cut(' ')
   machine = Machine.from_name(name)
     else return @handle(:order(messages.parse_order(line) else panic("not an order: {line}")))
@@ -44,7 +44,7 @@ fn Bench.put(edit self, line: Str) {
 }
 
 // Takes the lines all at once, and returns everything that follows from them.
-fn Bench.play(edit self, lines: [Str]) -> List<Text> {
+pub fn Bench.play(edit self, lines: [Str]) -> List<Text> {
   for line in lines { @put(line) }
   while @advance() { @handle(:saved) }
   replace(edit @lines, [])
@@ -61,13 +61,13 @@ fn Bench.wait(edit self, time: Duration) -> List<Text> {
   lines.filter(line => not line.ends_with(" < ping"))
 }
 
-fn Bench.confirm_stop(edit self, number: Int) -> List<Text> {
+pub fn Bench.confirm_stop(edit self, number: Int) -> List<Text> {
   for machine in Machine.all { @put("{machine} > stopped {number}") }
   @play([])
 }
 
 // Kills the worker and runs it again, and has every machine connect and confirm the stop.
-fn Bench.crash(edit self, sizes: Layout? = none) -> List<Text> {
+pub fn Bench.crash(edit self, sizes: Layout? = none) -> List<Text> {
   var ledger = Ledger.new(layout)
   for entry in @log { ledger.apply(entry, :replayed) }
   @cell = Coordinator.new(ledger, sizes else @cell.ledger.layout, patience, @now)
@@ -75,7 +75,7 @@ fn Bench.crash(edit self, sizes: Layout? = none) -> List<Text> {
     + @confirm_stop(@cell.ledger.last_move)
 }
 
-fn running(sizes: Layout = layout) -> Bench {
+pub fn running(sizes: Layout = layout) -> Bench {
   var bench = Bench.new(sizes)
   _ = bench.play(["conveyor connects", "robot connects", "wrapper connects"])
   _ = bench.confirm_stop(0)
@@ -706,68 +706,6 @@ test "a corrected finding counts against each carton of a load, even in a later 
     == ["stopped (a late confirmation contradicts a finding); uncertain cartons: 1 2"]
 }
 
-// Has someone say something of carton 1, true or not, to both the coordinator and the model.
-fn Bench.say_anything(edit self, edit model: Story, edit rng: random.Rng) {
-  place = story.places[rng.below(story.places.size)]
-  number = max(model.attempts.size - rng.below(2) * rng.below(4), 1)  // Most are about the latest.
-  mover = model.attempts[number - 1].machine
-  match rng.below(14) {
-    0 => {
-      machine = Machine.all[rng.below(3)]
-      @put("{machine} > found carton 1 at {place}")
-      model.sense(machine, place)
-    }
-    1..=3 => {
-      @put("found carton 1 at {place}")
-      model.find(place)
-    }
-    4..=7 => {
-      @put("start")
-      model.start()
-    }
-    8 | 9 => {
-      if rng.below(2) == 0 { @put("estop") } else { _ = @crash() }
-      model.is_running = false
-    }
-    10 => {
-      @put("{mover} > done {number}")
-      model.hear_done(number)
-    }
-    11 => if rng.below(2) == 0 {
-      @put("{mover} > busy {number}")
-      model.hear_busy(number)
-    } else {
-      @put("{mover} > failed {number}")
-      model.hear_failed(number)
-    }
-    else => {
-      @put("{mover} > skipped {number}")
-      model.hear_skipped(number)
-    }
-  }
-}
-
-test "whoever says what of a carton, it's doubted and moved just as the rules say" (seed: u64) {
-  var rng = random.new(seed)
-  for _ in 0..20 {
-    var bench = running(Layout { ..layout, load_size: 1 })
-    var model = Story { retries: patience.retries }
-    bench.put("conveyor > waiting carton 1")
-    for _ in 0..40 {
-      model.send_next_move()
-      _ = bench.play([])
-      _ = bench.confirm_stop(model.attempts.size)
-
-      ledger = bench.cell.ledger
-      expect ledger.is_running() == model.is_running
-      expect ledger.last_move == model.attempts.size
-      expect ledger.uncertain().is_empty() != model.is_uncertain()
-      expect "{ledger.cartons.first()?.place else :out}" == model.place
-      bench.say_anything(edit model, edit rng)
-    }
-  }
-}
-
 test "a status that the disk held up isn't the last word on a cell that has stopped since" {
   var bench = running()
   stopped = bench.play(["estop"]).last()
@@ -973,109 +911,6 @@ test "lots that finish while the disk hangs are each shown when it answers" {
     == ["1 (finished)", "2 (finished)", "3 (finished)"]
 }
 
-fn Bench.confirm_move(edit self, edit model: Tally, machine: Machine) {
-  if not model.is_running or not model.is_busy(machine.name) { return }
-  @put("{machine} > done {model.latest_moves[machine.name]}")
-  model.confirm(machine.name)
-}
-
-fn Bench.find_parcel(edit self, edit model: Tally, at: Int, place: Str) {
-  carton = model.parcels[at].number
-  @put(
-    if place == "written off" {
-      "writeoff carton {carton}"
-    } else {
-      "found carton {carton} at {place}"
-    }
-  )
-  model.find(at, place)
-}
-
-// Has something happen to both the coordinator and the model.
-fn Bench.do_anything(edit self, edit model: Tally, edit rng: random.Rng) {
-  inside = List.filled_by(model.parcels.size, at => at).filter(at => model.parcels[at].is_in_cell())
-  match rng.below(20) {
-    0..=3 => if model.at("gate").is_empty() {
-      carton = model.last_carton() + 1 + rng.below(4) / 3
-      @put("conveyor > waiting carton {carton}")
-      model.arrive(carton)
-    }
-    4 | 5 => {
-      after: Int? = if rng.below(2) == 0 {
-        max(model.last_carton() + rng.below(8) - 4, 1)
-      } else {
-        none
-      }
-
-      load: Int? = if rng.below(2) == 0 { rng.below(5) } else { none }
-      when = after.map(carton => " after carton {carton}") else ""
-      @put("newlot{when}{load.map(size => " load {size}") else ""}")
-      model.new_lot(after, load)
-    }
-    6 => {
-      load_size = 1 + rng.below(4)
-      if rng.below(2) == 0 and model.bay_names().all(bay => model.at(bay).size <= load_size) {
-        @lines = @crash(Layout { ..@cell.ledger.layout, load_size })
-        model.load_size = load_size
-      } else {
-        @put("estop")
-      }
-
-      model.is_running = false
-    }
-    _ if model.is_running => @confirm_move(edit model, Machine.all[rng.below(3)])
-    7..=15 => if rng.choice(inside) is some(at) {
-      var places = model.bay_names() + ["gate", "pick", "gate", "pick"]
-      if rng.below(4) == 0 { places += ["out", "written off"] }
-      @find_parcel(edit model, at, places[rng.below(places.size)])
-    }
-    else => @settle_and_start(edit model)
-  }
-}
-
-// Finds each carton that was on the move where that move began.
-fn Bench.settle_and_start(edit self, edit model: Tally) {
-  if model.is_running { return }
-  for at, parcel in copy model.parcels {
-    if parcel.to is not none { @find_parcel(edit model, at, parcel.place) }
-  }
-
-  @put("start")
-  model.start()
-}
-
-// Compares what has just been sent and shown with the model, and has any stop confirmed.
-fn Bench.expect_as(edit self, edit model: Tally, edit finished: List<Text>) {
-  shown = @play([])
-  expect shown.filter(line => line.contains("< move")) == model.send_moves()
-  _ = @confirm_stop(model.last_move)
-
-  lines = model.lines()
-  expect @play(["lots"]) == [lines.join("\n")]
-  finished += shown.filter(line => line.starts_with("lot "))
-  expect finished.sorted() == lines.filter(line => line.contains("finished")).sorted()
-}
-
-test "whatever is ordered or found, lots go as the rules say, and all can be finished" (seed: u64) {
-  var rng = random.new(seed), finished = List<Text>()
-  sizes = Layout { pick_size: tally.pick_size, bays: 1 + rng.below(3), load_size: 3 }
-  var bench = running(sizes), model = Tally { bays: sizes.bays, load_size: sizes.load_size }
-  for _ in 0..300 {
-    bench.do_anything(edit model, edit rng)
-    bench.expect_as(edit model, edit finished)
-  }
-
-  bench.put("newlot")
-  model.new_lot(none, none)
-  bench.settle_and_start(edit model)
-  for step in 0..60 {
-    bench.expect_as(edit model, edit finished)
-    bench.confirm_move(edit model, Machine.all[step % 3])
-  }
-
-  expect bench.cell.ledger.cartons.is_empty() and finished.size == model.loads.size - 1
-}
-
 type Meanwhile = second | seconds | type_estop | press | release | confirm | status | fail_move
 
 test "whatever else happens in a stop, a silent machine is hung up on at the same times" (
@@ -1144,73 +979,4 @@ test "a shutdown ends in time, once each machine has confirmed or been told on a
 
   expect bench.cell.is_finished()
   for at, manner in manners { expect manner is :confirms or is_told[at] }
-}
-
-// Has something happen at the gate, to both the coordinator and the model.
-fn Bench.disturb_gate(edit self, edit model: Lineup, edit rng: random.Rng) {
-  match rng.below(16) {
-    0..=3 => {
-      carton = max(model.highest() + rng.below(6) - 3, 1)
-      @put("conveyor > waiting carton {carton}")
-      model.announce(carton)
-    }
-    4..=7 => if model.is_moving {
-      answer = ["done", "done", "skipped", "failed"][rng.below(4)]
-      @put("conveyor > {answer} {model.last_move}")
-      match answer {
-        "done" => model.hear_done()
-        "skipped" => model.hear_skipped()
-        else => model.hear_failed()
-      }
-    }
-    8..=11 => if rng.choice(model.announced.last_items(4)) is some(any_carton) {
-      carton = if rng.below(2) == 0 { model.at_gate else any_carton } else { any_carton }
-      place = ["gate", "pick", "out"][rng.below(3)]
-      @put("found carton {carton} at {place}")
-      model.find(carton, place)
-    }
-    12 => match rng.below(3) {
-      0 => for line in ["conveyor disconnects", "conveyor connects"] { @put(line) }
-      which => {
-        @put("estop")
-        model.is_running = false
-        if which == 1 {
-          _ = @play([])
-          _ = @crash()
-          model.used = none
-        }
-      }
-    }
-    else => {
-      @put("robot connects")
-      @put("robot > stopped {model.last_move}")
-      @put("start")
-      model.start()
-    }
-  }
-
-  model.look_at_gate()
-  @put("robot disconnects")
-  for machine in Machine.all { @put("{machine} > stopped {model.last_move}") }
-}
-
-test "whatever is announced, each new carton joins in its turn, and is doubted as the rules say" (
-  seed: u64,
-) {
-  var rng = random.new(seed), model = Lineup { retries: patience.retries }
-  var bench = running(Layout { ..layout, pick_size: 1000 })
-  for _ in 0..200 {
-    for _ in 0..=rng.below(3) { bench.disturb_gate(edit model, edit rng) }
-    expect bench.play([]).filter(line => line.contains("< move")) == model.send_moves()
-
-    ledger = bench.cell.ledger
-    expect ledger.is_running() == model.is_running and ledger.arrived == model.joined
-    expect ledger.cartons.map(carton => Int(carton.number)) == model.in_cell()
-    expect ledger.cartons.first_where(carton => carton.place is :gate)?.number == model.at_gate
-    expect ledger.uncertain().size == if model.is_moving or model.is_in_doubt { 1 } else { 0 }
-
-    last_line = bench.play(["status"]).last() else panic("no status")
-    expect last_line.strip_prefix("  conveyor announces carton ").map(rest => "{rest}")
-      == model.used.map(carton => "{carton}, but that number has been used")
-  }
 }

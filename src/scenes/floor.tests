@@ -9,7 +9,7 @@ import server/scenarios {
 }
 import ../cell { Machine }
 import ../main
-import ../plant { Plant }
+import ../models/plant { Plant }
 import ./rig { Setup }
 
 const total_cartons = 6

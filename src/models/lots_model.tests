@@ -7,7 +7,7 @@ pub const pick_size = 2
 // A carton, which is remembered after it has left. While it's on the move, `to` is its target.
 pub data Parcel { number: Int, lot: Int, place: Text, to: Text? = none }
 
-pub data Tally {
+pub data LotsModel {
   bays: Int,
   load_size: Int,
   parcels: List<Parcel> = [],
@@ -20,22 +20,22 @@ pub data Tally {
 
 pub fn Parcel.is_in_cell(self) -> Bool { @place != "out" and @place != "written off" }
 
-pub fn Tally.last_carton(self) -> Int { @parcels.last()?.number else 0 }
+pub fn LotsModel.last_carton(self) -> Int { @parcels.last()?.number else 0 }
 
 // Returns the cartons that are at this place, or may be.
-pub fn Tally.at(self, place: Str) -> List<Parcel> {
+pub fn LotsModel.at(self, place: Str) -> List<Parcel> {
   @parcels.filter(parcel => parcel.place == place or parcel.to == place)
 }
 
-fn Tally.full_load(self, lot: Int) -> Int { min(@loads[lot - 1] else @load_size, @load_size) }
+fn LotsModel.full_load(self, lot: Int) -> Int { min(@loads[lot - 1] else @load_size, @load_size) }
 
-fn Tally.end_lot(edit self, load: Int?) {
+fn LotsModel.end_lot(edit self, load: Int?) {
   if not @parcels.any(parcel => parcel.lot == @loads.size) { _ = @loads.pop() }
   @loads.push(load)
   @pending_change = none
 }
 
-pub fn Tally.new_lot(edit self, after: Int?, load: Int?) {
+pub fn LotsModel.new_lot(edit self, after: Int?, load: Int?) {
   carton = after else @last_carton()
   if not (1 <= (load else 1) <= @load_size) { return }
   if carton < @last_carton() { return @end_lot_late(carton, load) }
@@ -43,7 +43,7 @@ pub fn Tally.new_lot(edit self, after: Int?, load: Int?) {
 }
 
 // Tries the change on a copy, and keeps that if its pallets are all as they should be.
-fn Tally.end_lot_late(edit self, after: Int, load: Int?) {
+fn LotsModel.end_lot_late(edit self, after: Int, load: Int?) {
   if not @parcels.any(parcel => parcel.lot == @loads.size and parcel.number <= after) { return }
   if @parcels.any(parcel => parcel.number > after and not parcel.is_in_cell()) { return }
   if not @is_running and @parcels.any(parcel => parcel.number > after and parcel.to is not none) {
@@ -59,17 +59,17 @@ fn Tally.end_lot_late(edit self, after: Int, load: Int?) {
   if changed.bay_names().all(bay => changed.is_sound(changed.at(bay))) { self = changed }
 }
 
-fn Tally.is_sound(self, pallet: [Parcel]) -> Bool {
+fn LotsModel.is_sound(self, pallet: [Parcel]) -> Bool {
   pallet.all(parcel => parcel.lot == pallet[0].lot and pallet.size <= @full_load(parcel.lot))
 }
 
-pub fn Tally.arrive(edit self, number: Int) {
+pub fn LotsModel.arrive(edit self, number: Int) {
   if @pending_change is some((after, load)) and number > after { @end_lot(load) }
   @parcels.push(Parcel { number, lot: @loads.size, place: "gate" })
   if @pending_change is some((after, load)) and number == after { @end_lot(load) }
 }
 
-pub fn Tally.find(edit self, at: Int, place: Str) {
+pub fn LotsModel.find(edit self, at: Int, place: Str) {
   parcel = @parcels[at]
   if @is_running or not parcel.is_in_cell() { return }
   others = @at(place).filter(other => other.number != parcel.number)
@@ -83,7 +83,7 @@ pub fn Tally.find(edit self, at: Int, place: Str) {
   if fits { @parcels[at] = Parcel { ..parcel, place, to: none } }
 }
 
-pub fn Tally.start(edit self) {
+pub fn LotsModel.start(edit self) {
   if @parcels.any(parcel => parcel.to is not none) { return }
   @is_running = true
 }
@@ -96,22 +96,24 @@ fn mover(parcel: Parcel) -> Text? {
   }
 }
 
-pub fn Tally.is_busy(self, machine: Str) -> Bool { @parcels.any(each => mover(each) == machine) }
+pub fn LotsModel.is_busy(self, machine: Str) -> Bool {
+  @parcels.any(each => mover(each) == machine)
+}
 
-pub fn Tally.confirm(edit self, machine: Str) {
+pub fn LotsModel.confirm(edit self, machine: Str) {
   for edit parcel in @parcels {
     if mover(parcel) == machine and parcel.to.take() is some(to) { parcel.place = to }
   }
 }
 
-pub fn Tally.bay_names(self) -> List<Text> { List.filled_by(@bays, at => "bay {at + 1}") }
+pub fn LotsModel.bay_names(self) -> List<Text> { List.filled_by(@bays, at => "bay {at + 1}") }
 
 // Returns the bays that have a load, starting with the one that has the oldest carton.
-fn Tally.loaded_bays(self) -> List<Text> {
+fn LotsModel.loaded_bays(self) -> List<Text> {
   @bay_names().filter(bay => not @at(bay).is_empty()).sorted_by(bay => @at(bay)[0].number)
 }
 
-fn Tally.bay_for(self, lot: Int) -> Text? {
+fn LotsModel.bay_for(self, lot: Int) -> Text? {
   for bay in @loaded_bays() {
     load = @at(bay)
     if load[0].lot == lot and load.size < @full_load(lot) and load[0].to is none { return bay }
@@ -120,14 +122,14 @@ fn Tally.bay_for(self, lot: Int) -> Text? {
   @bay_names().filter(bay => @at(bay).is_empty()).first()
 }
 
-fn Tally.is_ready(self, bay: Str) -> Bool {
+fn LotsModel.is_ready(self, bay: Str) -> Bool {
   load = @at(bay)
   lot = load[0].lot
   is_last = lot < @loads.size and (@at("gate") + @at("pick")).all(other => other.lot != lot)
   load.all(parcel => parcel.to is none) and (load.size == @full_load(lot) or is_last)
 }
 
-fn Tally.send(edit self, machine: Str, job: Str, parcels: [Parcel], to: Str) -> Text {
+fn LotsModel.send(edit self, machine: Str, job: Str, parcels: [Parcel], to: Str) -> Text {
   for edit parcel in @parcels {
     if parcels.any(each => each.number == parcel.number) { parcel.to = "{to}" }
   }
@@ -137,7 +139,7 @@ fn Tally.send(edit self, machine: Str, job: Str, parcels: [Parcel], to: Str) -> 
   "{machine} < move {@last_move} {job}"
 }
 
-pub fn Tally.send_moves(edit self) -> List<Text> {
+pub fn LotsModel.send_moves(edit self) -> List<Text> {
   var moves = List<Text>(), has_no_bay = false
   if not @is_running { return moves }
 
@@ -162,9 +164,9 @@ pub fn Tally.send_moves(edit self) -> List<Text> {
   moves
 }
 
-pub fn Tally.lines(self) -> List<Text> { List.filled_by(@loads.size, at => @line(at + 1)) }
+pub fn LotsModel.lines(self) -> List<Text> { List.filled_by(@loads.size, at => @line(at + 1)) }
 
-fn Tally.line(self, lot: Int) -> Text {
+fn LotsModel.line(self, lot: Int) -> Text {
   all = @parcels.filter(parcel => parcel.lot == lot)
   inside = all.count(parcel => parcel.is_in_cell())
   wrapped = all.count(parcel => parcel.place == "out")

@@ -1,6 +1,6 @@
 // A model of the physical cell, written from README.md's account of the messages. It shares no code
 // with the worker, and fails the test at any move that would do harm.
-import ./cell { Machine }
+import ../cell { Machine }
 
 pub const pick_size = 2
 pub const bays = 2

@@ -2,7 +2,7 @@
 // It's written from the rules in README.md and NOTES.md, and shares no code with the worker. The
 // pick spot always has room, the robot takes nothing from it, and every stop is confirmed at once.
 
-pub data Lineup {
+pub data GateModel {
   retries: Int,
   announced: List<Int> = [],  // each number that was new
   joined: Int = 0,            // how many of those are in the account
@@ -18,37 +18,37 @@ pub data Lineup {
   skips: Int = 0,
 }
 
-pub fn Lineup.highest(self) -> Int { @announced.max() else 0 }
+pub fn GateModel.highest(self) -> Int { @announced.max() else 0 }
 
-pub fn Lineup.in_cell(self) -> List<Int> {
+pub fn GateModel.in_cell(self) -> List<Int> {
   (if @at_gate is some(carton) { @at_pick + [carton] } else { @at_pick }).sorted()
 }
 
-pub fn Lineup.announce(edit self, carton: Int) {
+pub fn GateModel.announce(edit self, carton: Int) {
   if carton > @highest() { @announced.push(carton) }
   @used = if @at_gate == carton or @announced[@joined..].has(carton) { none } else { carton }
 }
 
-pub fn Lineup.hear_done(edit self) {
+pub fn GateModel.hear_done(edit self) {
   @at_pick.push(@at_gate.take() else panic("nothing is being delivered"))
   @is_moving = false
   @skips = 0
 }
 
-pub fn Lineup.hear_skipped(edit self) {
+pub fn GateModel.hear_skipped(edit self) {
   if @has_failed { return }
   @is_moving = false
   @skips += 1
   if @skips > @retries { @is_running = false }
 }
 
-pub fn Lineup.hear_failed(edit self) {
+pub fn GateModel.hear_failed(edit self) {
   @has_failed = true
   @is_running = false
 }
 
 // The place is "gate", "pick" or "out".
-pub fn Lineup.find(edit self, carton: Int, place: Str) {
+pub fn GateModel.find(edit self, carton: Int, place: Str) {
   if @is_running or not @in_cell().has(carton) { return }
   if place == "gate" and @at_gate is some(other) and other != carton { return }
 
@@ -66,14 +66,14 @@ pub fn Lineup.find(edit self, carton: Int, place: Str) {
   }
 }
 
-pub fn Lineup.start(edit self) {
+pub fn GateModel.start(edit self) {
   if @is_running or @is_moving or @is_in_doubt { return }
   @is_running = true
   @skips = 0
 }
 
 // This follows each report and order.
-pub fn Lineup.look_at_gate(edit self) {
+pub fn GateModel.look_at_gate(edit self) {
   if @at_gate is none and @announced.get(@joined) is some(next) {
     @at_gate = next
     @joined += 1
@@ -88,7 +88,7 @@ pub fn Lineup.look_at_gate(edit self) {
   }
 }
 
-pub fn Lineup.send_moves(edit self) -> List<Text> {
+pub fn GateModel.send_moves(edit self) -> List<Text> {
   carton = @at_gate else return []
   if not @is_running or @is_moving { return [] }
   @is_moving = true

@@ -1,9 +1,9 @@
 // Runs the coordinator against the physical model through shifts in which everything goes wrong.
 import random
-import ./cell { Layout, Machine }
-import ./coordinator { Coordinator, Event, Patience }
-import ./ledger { Entry, Ledger }
-import ./messages
+import ../cell { Layout, Machine }
+import ../coordinator { Coordinator, Event, Patience }
+import ../ledger { Entry, Ledger }
+import ../messages
 import ./plant { Plant, Run }
 
 const layout = Layout { pick_size: plant.pick_size, bays: plant.bays, load_size: plant.load_size }

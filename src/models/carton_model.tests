@@ -1,7 +1,7 @@
 // A plain model of what's known of a single carton, in a cell with two bays and loads of one. It's
 // written from the rules in README.md and NOTES.md, and shares no code with the worker. Anyone may
 // say anything here, but every stop is confirmed at once.
-import ./cell { Machine }
+import ../cell { Machine }
 
 pub const places: List<Text> = ["gate", "pick", "bay 1", "bay 2", "bay 3", "out"]
 
@@ -21,7 +21,7 @@ pub data Attempt {
   was_found_moved: Bool = false,
 }
 
-pub data Story {
+pub data CartonModel {
   retries: Int,
   place: Text = "gate",
   attempts: List<Attempt> = [],  // Move 1 is the first.
@@ -32,19 +32,19 @@ pub data Story {
   is_contradicted: Bool = false,
 }
 
-pub fn Story.has_left(self) -> Bool { @place == "out" }
+pub fn CartonModel.has_left(self) -> Bool { @place == "out" }
 
-pub fn Story.is_uncertain(self) -> Bool {
+pub fn CartonModel.is_uncertain(self) -> Bool {
   not @has_left() and (@under_way is not none or @has_late_done or @is_contradicted)
 }
 
-pub fn Story.start(edit self) {
+pub fn CartonModel.start(edit self) {
   if @is_running or @is_uncertain() { return }
   @is_running = true
   @skips = 0
 }
 
-pub fn Story.send_next_move(edit self) {
+pub fn CartonModel.send_next_move(edit self) {
   if not @is_running or @has_left() or @under_way is not none { return }
   (machine, to): (Machine, Text) = match @place {
     "gate" => (:conveyor, "pick")
@@ -56,7 +56,7 @@ pub fn Story.send_next_move(edit self) {
   @under_way = @attempts.size
 }
 
-pub fn Story.find(edit self, place: Str) {
+pub fn CartonModel.find(edit self, place: Str) {
   if @is_running or @has_left() or place == "bay 3" { return }
   for edit attempt in @attempts {
     attempt.was_found_unmoved =
@@ -71,7 +71,7 @@ pub fn Story.find(edit self, place: Str) {
   @is_contradicted = false
 }
 
-pub fn Story.sense(edit self, machine: Machine, place: Str) {
+pub fn CartonModel.sense(edit self, machine: Machine, place: Str) {
   attempt = @under_way.map(number => copy @attempts[number - 1])
   if not reach[Int(machine)].has(place) { return }
   if place != @place and attempt?.to != place {
@@ -81,13 +81,13 @@ pub fn Story.sense(edit self, machine: Machine, place: Str) {
   }
 }
 
-fn Story.contradict(edit self) {
+fn CartonModel.contradict(edit self) {
   if @has_left() { return }
   @is_contradicted = true
   @is_running = false
 }
 
-pub fn Story.hear_done(edit self, number: Int) {
+pub fn CartonModel.hear_done(edit self, number: Int) {
   if replace(edit @attempts[number - 1].is_answered, true) { return }
   attempt = @attempts[number - 1]
   if @under_way is some(current) and @attempts[current - 1].machine == attempt.machine {
@@ -103,14 +103,14 @@ pub fn Story.hear_done(edit self, number: Int) {
   }
 }
 
-pub fn Story.hear_busy(edit self, number: Int) { @attempts[number - 1].was_begun = true }
+pub fn CartonModel.hear_busy(edit self, number: Int) { @attempts[number - 1].was_begun = true }
 
-pub fn Story.hear_failed(edit self, number: Int) {
+pub fn CartonModel.hear_failed(edit self, number: Int) {
   @attempts[number - 1].was_begun = true
   if @under_way == number { @is_running = false }
 }
 
-pub fn Story.hear_skipped(edit self, number: Int) {
+pub fn CartonModel.hear_skipped(edit self, number: Int) {
   if @attempts[number - 1].is_answered { return }
   if @attempts[number - 1].was_found_moved { @contradict() }
   if @attempts[number - 1].was_begun { return @hear_failed(number) }
