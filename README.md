@@ -1,23 +1,68 @@
 # Palletizer cell coordinator
-A worker that keeps a conveyor, a stacking robot and a pallet wrapper running at once. It logs each
-move before it sends it, freezes at an emergency stop, and won't restart until every carton is
-accounted for. It's no substitute for a wired safety circuit.
+This program runs the end of a packing line, where a conveyor delivers cartons, a robot stacks them on
+pallets, and a wrapper winds film around each full load. It keeps all three machines working at once, and
+logs each move before it sends it. At an emergency stop it freezes the cell, and it won't restart until every
+carton is accounted for. It's no substitute for a wired safety circuit.
 
     gate --conveyor--> pick --robot--> bay 1, bay 2, ... --wrapper--> out
 
 The gate holds one carton, the pick spot holds `--pick-size`, and each of the `--bays` holds a pallet
 for `--load-size`. The wrapper takes away a full load, or a lot's last, and leaves an empty pallet.
 
-## Running it
-Build it with `stet build`. Then play the machines in one terminal, and run the worker in another:
+The program is called the *worker* here, and its record of where each carton is, the *account*. When the cell
+stops, a carton is *uncertain* if its move hasn't been confirmed, or if a machine has put it *in doubt* by going
+against the account. A *finding* is the operator's or a sensor's word on where a carton is.
+
+## From an emergency stop to a running cell
+Build the worker with `stet build`. Then play the machines in one terminal, and run the worker in another:
 
     python3 demo/machines.py
 
     tmp/main --log moves.log --pick-size 3 --bays 2 --load-size 4 \
       --conveyor 127.0.0.1:7001 --robot 127.0.0.1:7002 --wrapper 127.0.0.1:7003
 
-`--help` has the options for timeouts and retries. The cell always begins stopped, and takes the
-operator's orders on standard input. Try `start`, and a few seconds later `estop` and `status`.
+The cell always begins stopped, and takes the operator's orders on standard input. They're marked with `>`
+here, which you don't type. Type `start`, and `estop` between two and three seconds later:
+
+    conveyor is connected
+    robot is connected
+    wrapper is connected
+    stopped (just started); ready to start
+    > start
+    running
+    > estop
+    robot's sensor found carton 2 at bay 1
+    stopped (emergency stop); uncertain cartons: 3
+
+The stop caught the robot with carton 2, and the conveyor with carton 3. The robot's sensor has located its own
+carton, but the conveyor has no sensor. So the cell won't start yet, and `status` shows where to look:
+
+    > start
+    can't start: some cartons have an uncertain location
+    > status
+    stopped (emergency stop); uncertain cartons: 3
+      3 arrived: 3 in the cell, 0 wrapped, 0 written off
+      at bay 1: 1 2
+      between gate and pick (move 4): 3
+
+On a real line you would now go and look. In the demo, a carton always ends up where it was going:
+
+    > found carton 3 at pick
+    operator found carton 3 at pick
+    stopped (emergency stop); ready to start
+    > start
+    running
+
+Type `quit` when you've seen enough. Some things may differ between runs:
+- The machines connect in any order, and a line may say that the worker is waiting for them to halt.
+- Each of the demo's moves takes a second, so a later `estop` catches other cartons, under other move numbers.
+  Find each one at the second of the places that `status` has it between. For the cartons of a wrap, that's
+  `found load 1 at out`, with the number of their bay.
+- The worker carries on from its log. To begin again, delete moves.log and restart demo/machines.py, which
+  also exits by itself after ten minutes.
+
+## The operator's orders
+`--help` has the options for timeouts and retries.
 
 | Order | What it does |
 |-|-|
@@ -112,7 +157,7 @@ the conveyor's next announcement or the next run, `status` ends with the reason:
 
 If the conveyor's counter has begun again, set it above the highest number that it has ever announced, and have
 it announce the carton at the gate anew. That's the number of the log's last `announced` entry, or in an older
-log its last `arrived`. Or empty the cell, reset the machines and begin a new log.
+log its last `arrived`. Or begin a new log.
 
 After `--timeout` of silence the worker asks about the move. If that's ignored it reconnects and asks
 again, and after `--retries` tries it stops the cell. Only `skipped` leads to a retry, under a new
@@ -121,147 +166,129 @@ A `skipped` that follows that move's `busy` or `failed` counts as `failed`, even
 
 A machine contradicts the account of a carton in the cell in any of three ways:
 - Its sensor, halted or not, reports the carton at a place within its reach that's neither where the
-  account has it nor the target of its move under way. The conveyor reaches the gate and the pick spot,
-  the robot the pick spot and the cell's bays, and the wrapper those bays and `out`.
+  account has it nor the target of its move, even one that's still waiting for the log. The conveyor reaches
+  the gate and the pick spot, the robot the pick spot and the cell's bays, and the wrapper those bays and `out`.
 - It answers `skipped` after the carton was found at that move's target.
 - The conveyor has announced a later carton, and the account would have this one resting at the gate. A
   finding at `gate` stands against the announcements made before it.
 
 That stops a running cell, and the carton is uncertain until the operator locates it or writes it off,
 even if the rest of its load is wrapped meanwhile. `status` shows `at bay 1, but robot has it at pick`.
-A report beyond a sensor's reach, or about a carton that has left, is only shown.
+A report beyond a sensor's reach, or about a carton that has left, changes nothing. It's shown as refused,
+unless it agrees with the account or puts a carton that isn't in the cell at `out`.
 
 ## The log
 After a header, each line is a CRC-32 and a batch of entries in JSON (`Entry`, in src/ledger.stet). The
 worker replays it at startup. It drops a damaged last line, as a crash can leave, and says so. It refuses
-a log with any other damage, and leaves it as it is. The log is never trimmed: two million cartons took
-840 MB, and 4 s to replay.
+a log with a damaged line before that, and leaves it as it is. The log is never trimmed: two million cartons
+took 984 MB, and 4 s to replay.
+
+A machine that has heard of a later move than the log has keeps the cell from starting. So to begin a new log,
+empty the cell and reset the machines.
 
 Once a write has waited for `--timeout`, the worker says `the log isn't answering`, and whether the cell
 is stopped. It says so again at once at each later stop. The wait alone doesn't stop the cell, but moves
-and all other notices wait for the log.
+and all other notices wait until the log has caught up. If nobody reads the screen, the cell goes on, and notices
+beyond a long backlog are dropped and counted.
 
 ## Limits
+### Stopping and restarting
 | Limit | What the operator can do |
 |-|-|
 | A message over TCP is no safety circuit | Have the emergency stop wired to the machines' power too, and use that before reaching in |
-| A finding waits for the halt: a sensor's for its own machine, and the operator's for all three. So while a machine is offline and hasn't halted, the operator can't locate any carton | Get that machine connected, wait until it has confirmed the stop, and type the finding again |
-| Only the operator starts the cell, even after a release or an orderly shutdown | Type `start` once the screen says "ready to start" |
-| No order stands in for a machine's `released` | Release the button, and if that isn't heard, have the machine reconnect |
-| Closing the terminal may be an emergency stop, and leave cartons uncertain | Type `quit`, and wait for the worker to exit. Otherwise locate them in the next run |
-| A confirmed wrap settles the doubt from a late `done`, and the carton counts as wrapped | When a move is reported "after it was accounted for", look for its carton before `start`, and take it out if it was left behind |
-| A `busy` or `failed` that comes after that move's `skipped` is ignored, and so is a `done`. The retry goes ahead, so a machine that did begin the move could make it twice | If a machine moves after the screen says that it "never began" that move, type `estop`, compare `status` with the floor and locate what's out of place. Have that machine repaired |
+| Only the word `estop` stops the cell. A typed `stop`, `e-stop` or `estop!` gets the list of orders, and a machine's `ESTOP` is shown as no report | Type `estop` and see that the screen says `stopped`. Have each machine send it in lower case |
 | The cell runs on while an idle machine is offline, and can't hear that machine's button | On seeing that a machine "is disconnected", type `estop` if anyone may need that button |
-| A damaged last line of the log is dropped even if it was once whole, and so are the last two if the newline between them is lost. That can undo a finding, a write-off, a press or a doubt | When the worker says that it dropped a line, compare `status` with the floor before `start`, and type what's missing |
+| No order stands in for a machine's `released` | Release the button, and if that isn't heard, have the machine reconnect |
+| Only the operator starts the cell, even after a release or an orderly shutdown. The screen can say "ready to start" while a machine that had halted is offline, or has come back and not confirmed the stop | Type `start`. If it's refused, see to that machine and type it again |
+| Closing the terminal may be an emergency stop, and leave cartons uncertain | Type `quit`, and wait for the worker to exit. Otherwise locate them in the next run |
+| A shutdown doesn't wait for what the sensors say after `stopped`, so it can miss a contradiction | Compare `status` with the floor before the next run's `start` |
+
+### Locating cartons
+| Limit | What the operator can do |
+|-|-|
+| A finding waits for the halt: a sensor's for its own machine, and the operator's for all three. So while a machine is offline and hasn't halted, the operator can't locate any carton | Get that machine connected, wait until it has confirmed the stop, and type the finding again |
 | Two cartons that have changed places between full spots can't both be located | Swap them back by hand, or first locate one at a third place that has room |
 | A carton that's still waiting to join isn't in `status`, and a finding about it is refused, even a sensor's | Locate the carton that may be at the gate first. Once the next has joined, check that it's at the gate, and locate it if it isn't |
-| After one wrongly high carton number, all lower ones are refused | Write that carton off, and have the conveyor number on from above it. Or empty the cell, reset the machines and begin a new log |
+| After one wrongly high carton number, all lower ones are refused | Write that carton off, and have the conveyor number on from above it. Or begin a new log |
+| For a carton that's "found at" a place "but confirmed as moved", `status` names the account's place, where nobody may have found it | Look at both ends of its move, and locate it |
 
-## What's proved
-These rules hold of the worker's account of the cell and of what it decides, whatever it's told and in any
-order. That the account matches the real cartons is only tested, and needs machines that keep to the messages
-above and an operator who reports truly.
+### What a machine says that doesn't stop the cell
+| Limit | What the operator can do |
+|-|-|
+| In a running cell, a sensor's report at the target of a carton's move is refused and forgotten, even if that move is still waiting for the log. The move still goes out, or is retried after a `skipped` | On seeing a sensor's finding refused, check that carton. If it's out of place, type `estop` and locate it |
+| If a carton was wrongly found past the gate and the conveyor announces it again, that's only shown as a used number | Type `estop`, and locate it at `gate` |
+| A `busy` or `failed` that comes after that move's `skipped` is ignored, and so is a `done`. The retry goes ahead, so a machine that did begin the move could make it twice | If a machine moves after the screen says that it "never began" that move, type `estop`, compare `status` with the floor and locate what's out of place. Have that machine repaired |
+| A `busy` or `failed` for a move whose cartons have been located isn't shown | See that the machines are at rest before typing `start` |
+| If only part of a load has been located, nothing is shown when the wrapper's `done` or `skipped` goes against that finding | Locate the whole load at once, or compare its bay with `status` before `start` |
+| A sensor's report at `out` isn't shown for a carton that was written off, or that never arrived | Take a carton out of the cell when you write it off |
+| A confirmed wrap settles the doubt from a late `done`, and the carton counts as wrapped | When a move is reported "after it was accounted for", look for its carton before `start`, and take it out if it was left behind |
 
-A carton has *arrived* once it joins the account. It's *in doubt* after a contradiction, or a late `done` for a
-move that it was found not to have made. In a stopped cell it's *uncertain* if it's in doubt or its move is
-unconfirmed. A *finding* is the operator's or a sensor's word on where it is.
+### The screen and the log
+| Limit | What the operator can do |
+|-|-|
+| While a button bounces on a slow disk, the machines are halted but nothing is shown, so the screen's last word stays `running` | Go by the machines until the screen catches up, and have the button repaired |
+| If the screen isn't read for long enough, even the notice of an emergency stop is dropped. The count of dropped lines comes only with the next notice | Type `status` once the screen has caught up |
+| While the disk hangs, notices take memory without limit, so a machine that floods the worker can use it up | Disconnect that machine, and see to the disk |
+| A damaged end of the log is dropped as its last line, even if it was once several whole ones. A line that was deleted whole may not be noticed. Either can undo a finding, a write-off, a press, a doubt or a `newlot` | Never edit the log. When the worker says that it dropped a line, compare `status` and `lots` with the floor before `start`, and type what's missing |
+| If a dropped line sent a move, a machine that has heard of it never counts as halted, so the operator's findings are refused | Reset each machine that the screen says "has heard of" a later move. Then locate that move's cartons |
 
-Room and moves:
-- No spot is over its size, counting the cartons that may be arriving and those that may not have left.
-- A move is only for cartons at rest at its source, and for a machine with no other cartons on the move.
-- Cartons stay in their move until it's answered or they're located. Once it's confirmed they're at its
-  target, except that a contradicted carton doesn't leave with its load.
-- A carton at rest stays where it is until it's moved or located.
-- A move is given out only once, after the log has it, and only while it's still unanswered. Its number is
-  above all earlier ones, in this run or in the log.
-- Silence never leads to a retry. A move counts as skipped only if it never went out, or if its own machine
-  says so and hasn't said `busy` or `failed` of it.
-- If a move's first answer is `done`, that's recorded, however late it comes.
+## What's proved, and what's only tested
+The spec's four promises are proved of the worker's account and its decisions, whatever it's told and in any order:
+- **Nothing is sent to a full spot.** That counts cartons that may be arriving, or may not have left.
+- **A retry doesn't move a carton twice.** Each move is given out only once. Its cartons can't be sent again until
+  it's confirmed, they're located, or its machine says that it never began it. Silence is never enough.
+- **After an emergency stop, no new move is given out** until the operator types `start`. A move's `done` is
+  still recorded however late it comes, unless that move was already reported as skipped.
+- **The cell doesn't restart while any carton is uncertain.**
 
-Stops:
-- An emergency stop or a failed log always stops the cell. No move is given out while it's stopped or
-  shutting down, or to a machine that's disconnected, and none is kept for later.
-- When an order or a report stops a running cell, a `stop` is given out for every connected machine, without
-  waiting for the disk.
-- Until a machine has confirmed a stop, no order or report but its own `busy` or `stopped` puts off the time at
-  which the worker follows it up. So no further stop does.
-- Only the operator's `start` ends a stop, once every machine has halted and no carton is uncertain.
-- A button counts as down from its machine's `estop` until its `released`, and at no other time. The cell
-  never runs while one is down, or while a carton is in doubt.
+That the account matches the real cartons is only tested, and needs machines that keep to the messages above and an
+operator who reports truly. It's also only tested that the work gets done, that a stop reaches the machines, that
+silence is timed out, that a shutdown is orderly, and that the log survives a power cut.
 
-Announced cartons:
-- Each carton that the conveyor announces under a new number goes into the log, and no other is recorded as
-  announced. It then waits until it joins the account, once and in its turn.
-- After each report or order, a carton is left waiting only if another may be at the gate.
-- If a carton is then resting at the gate, and a later one was announced and it hasn't been found there since,
-  it's contradicted.
+### Also proved
+`stet prove --list-claims` has the exact words of these rules.
+- A move is given out only once the log has it, to a machine that's connected and has no other cartons on the move,
+  and never in a shutdown. A move that's still waiting for the log at a stop is dropped.
+- A carton changes its place in the account only when its move is confirmed or it's located. A confirmation, a halt
+  or a finding is recorded only on the word of the machine or the operator that it's credited to.
+- A failed log stops the cell too. When an order or a report stops it, a `stop` is given out for every connected
+  machine without waiting for the disk. No further stop puts off following up a machine that hasn't confirmed.
+- The cell restarts only once every machine has halted. It never runs while a button is down, or while a carton
+  is in doubt.
+- Each carton that's announced under a new number is recorded, and joins the account once and in its turn. It's
+  left waiting only while another may be at the gate.
+- A finding needs a stopped cell, and its machines halted. It puts that carton there, and changes no other.
+- Each of the three contradictions above puts a carton in doubt, and only the operator can settle that. If a move is
+  confirmed when its carton's latest finding was at the source, the carton is in doubt until it's located, written
+  off or confirmed as wrapped.
+- The cartons that arrived equal those in the cell, wrapped and written off, for the cell and for each lot.
+- No pallet in a bay has cartons of two lots, or more than its lot's load, however the moves under way end. The
+  robot and the wrapper never have moves at the same bay.
+- A load is wrapped only if it's full, if its lot has ended and has nothing at the gate or the pick spot, or if the
+  idle robot has no bay for a carton.
+- A carton changes lots only by a late `newlot`, which is refused if a carton above N has left or is uncertain. No
+  `newlot` moves a carton, settles a doubt, or stops or starts the cell.
+- Each change to the account is queued for the log, once and in order, and counts as saved only after a write and a
+  sync. Whatever the account refuses leaves it unchanged.
+- Each line that's sent comes from the worker's latest decision, and nothing follows a partly written one.
 
-Findings and doubts:
-- A finding needs a stopped cell. The operator's needs every machine halted. A sensor's needs its own machine
-  halted, and a carton that isn't contradicted, at either end of that machine's unconfirmed move.
-- The account refuses such a finding only for lack of room, or at a bay that may have another lot's carton.
-  Otherwise it puts that carton there, and changes no other.
-- A sensor contradicts the account just as described above. A `skipped` does so just when the account has its
-  carton as found moved by that move. The carton then stays in the cell and in doubt until the operator
-  locates it or writes it off. Neither applies to a carton that has left.
-- If a carton is found unmoved and that move is then confirmed, the cell stops. The carton is in doubt until
-  it's located, written off or confirmed as wrapped. That holds if its latest finding was at the move's source,
-  whatever was found before. It leaves out a carton that has left the cell, or was last found somewhere else.
-- A confirmation, a halt or a finding is recorded only on the word of the machine or the operator that it's
-  credited to.
+The account also checks each move that's planned, and each entry that's replayed, as the worker runs.
 
-Counts and lots:
-- The cartons that arrived equal those in the cell, wrapped and written off. That holds for each lot too, and
-  the lots add up to the totals. None is listed twice, and each that leaves is counted as what it is.
-- No pallet in a bay has cartons of two lots, or more than its lot's load, however the moves under way end.
-  A stack and a wrap are never under way at the same bay.
-- A load is wrapped only if it's full, if its lot has ended and has nothing at the gate or the pick spot,
-  or if the idle robot has no bay for a carton at the pick spot. An empty pallet is never wrapped.
-- A carton changes lots only by a late `newlot`. That's accepted only if no carton above N has left or is
-  uncertain, and the open lot keeps at least one. It opens a lot with the given load and just the cartons above
-  N, and replaces a `newlot` that's waiting.
-- A `newlot` is recorded only as the operator gave it, and never in a shutdown. It changes no total of the
-  cell's and no carton's place, move or doubt, and neither stops nor starts the cell.
-- Whatever the account refuses leaves it unchanged.
-
-The log and the connections:
-- Each change to the account goes into a batch for the log, once and in order, as long as the disk answers. The
-  worker doesn't finish a shutdown with one unsaved, unless the log has failed.
-- The log is synced after it's replayed. A batch counts as saved only after a write and a sync, and nothing
-  is written after a failure.
-- Each line that's sent comes from the worker's latest decision, and is addressed to the machine that it's
-  for. Nothing follows a line that was only partly written.
-- The reports on one connection are all credited to one machine. Passing on a report or an order never waits.
-
-Checked as it runs: the account has to accept each move that's planned, and each entry that's replayed.
-
-Only tested (the bugs are open, and are in REVIEWS.md under 2027-01-07):
-- That the work gets done, and that an allowed `start`, finding or late `newlot` is accepted. A worker that
-  gave out no move would meet the rules above.
-- That an announcement puts a carton in doubt in no other case, and which numbers are shown as used. A sensor's
-  report about a carton that's still waiting to join is refused (part of bug 7).
-- Where else a carton in doubt may be, and so whether a finding or a late `newlot` is refused because of it.
-- When a `newlot` that isn't late is refused or takes effect, and so which lot a carton joins and what that
-  lot's load is.
-- Which findings make a carton count as found moved.
-- Which bay the robot uses, which load is wrapped first, and that none is wrapped early while one is ready.
-- That a stop which has been read takes effect before the next move goes out, even with a hung disk, and that
-  each machine's `stop` gets onto the wire.
-- That the cell stops after silence, too many retries, a failed move or a begun move's `skipped`. That the
-  machines are told to halt after silence, in a shutdown, and again at a second emergency stop.
-- That following up a silent machine leads to a new connection, and that the stop is sent there.
-- That `quit` or a signal begins a shutdown, and how it ends, with a new connection to each machine that hasn't
-  confirmed.
-- That each connection leads to the right machine, and that the worker knows which are connected.
-- That a machine which has heard of later moves than the log keeps the cell from starting.
-- That each batch gets to the file and reads back the same, even after a power cut. So the next run has the
-  buttons, doubts, begun moves, announced cartons and lots, and older logs open with the same account. What a
+### Also only tested
+- An allowed `start` or late `newlot` is accepted. A worker that gave out no move would meet the rules above.
+- A stop that has been read takes effect before the next move goes out, even with a hung disk. A silent machine gets
+  a new connection, and is sent the stop there.
+- The cell stops after silence, too many retries or a failed move. A machine that has heard of later moves than the
+  log keeps it from starting.
+- Each connection leads to the right machine, and messages and orders are read and worded as shown here.
+- The worker picks the right bay and the right load, and a `newlot` that isn't late takes effect at the right
+  carton.
+- It works out where else a carton in doubt may be, and which findings show a move as made. An announcement puts a
+  carton in doubt only as described above.
+- The next run has the same account, with its buttons, doubts and lots, and older logs open as they did. What a
   crash catches before it's logged is lost, and hasn't been shown.
-- How messages and orders are read and worded, and all that the screen shows. It misses some answers that go
-  against a finding (bug 2), and can say "ready to start" too soon (bug 4).
 
-src/shift.tests plays whole shifts against a model of the physical cell, with lost and late messages,
-jams, reboots and crashes. src/floor.tests runs the real `main` against that model with disk faults and
-power cuts. src/story.tests is a model of the rules for one carton, of which anyone may say anything,
-src/tally.tests is one of the rules for lots, and src/lineup.tests one of those for the gate. The coordinator is
-compared with all three. test/ runs the built program, with a machine that floods it or goes silent too.
+The tests in src/scenes/ run the real `main`, with disk faults and power cuts too. Those in src/models/ play whole
+shifts against a model of the physical cell, with lost and late messages, jams, reboots and crashes. They also
+compare the worker's decisions with plain models of one carton, of lots and of the gate. The scripts in test/ run
+the built program. To check it all, run `stet prove --thorough` and `stet test --thorough --scripts`.
