@@ -5,6 +5,7 @@ part of coordinator
 // here, even one that the ledger makes by itself at a late `done`.
 fn Coordinator.record(edit self, entry: Entry) {
   proved require answers_no_held_move(entry, @last_released)
+  claim if succeeds { @unsaved.has(entry) }
   claim if entry is not :restarted or fails { upholds_stop(old self, self) }
   claim if entry is :stopped(_) { @ledger.stop is not none }
   claim every machine: Machine {

@@ -63,8 +63,11 @@ fn Coordinator.withdraw(edit self, machine: Machine) {
 }
 
 fn Coordinator.cancel_all(edit self, moves: [Move]) {
+  proved require @held_moves.is_empty()
+  claim only_cancels(old @ledger, @ledger, moves)
+
   for move in moves {
-    invariant keeps_doubts(old @ledger.cartons, @ledger.cartons)
+    invariant only_cancels(old @ledger, @ledger, moves)
 
     @cancel(move)
   }

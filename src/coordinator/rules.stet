@@ -24,6 +24,18 @@ spec fn answers_no_held_move(entry: Entry, last_released: Int) -> Bool {
   if entry is :done(number) | :skipped(number) { number <= last_released } else { true }
 }
 
+// Whether the stop, the buttons and the doubts are as they were, and so is what's known of any
+// other move having been begun.
+spec fn only_cancels(before: Ledger, after: Ledger, moves: [Move]) -> Bool {
+  after.stop == before.stop
+    and after.halted == before.halted
+    and identical(after.buttons_down, before.buttons_down)
+    and keeps_doubts(before.cartons, after.cartons)
+    and every number in before.begun {
+      after.begun.has(number) or any move in moves { move.number == number }
+    }
+}
+
 // --- Stops ---
 
 // An emergency stop always stops the cell, whoever hits it. So does a failed log, which also shuts

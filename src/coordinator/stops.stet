@@ -5,6 +5,18 @@ part of coordinator
 // Does all that a stop sets off. These moves were being held, and these machines had still to
 // confirm an earlier stop.
 fn Coordinator.freeze(edit self, held_moves: [Move], already_told: [Machine]) {
+  proved require @ledger.stop is not none
+  claim only_cancels(old @ledger, @ledger, held_moves) and upholds_stop(old self, self)
+  claim (old @unsaved).is_prefix_of(@unsaved)
+  claim every machine: Machine {
+    if @link(machine).is_connected { @controls.has((machine, :stop(@last_released))) }
+  }
+
+  claim every machine in already_told {
+    @link(machine).quiet_since == (old self).link(machine).quiet_since
+      and @link(machine).silences == (old self).link(machine).silences
+  }
+
   @cancel_all(held_moves)
   for machine in Machine.all {
     // Its connection may be dead, and a further stop mustn't put off making a new one.

@@ -319,13 +319,9 @@ pub fn Ledger.apply(edit self, entry: Entry, origin: Origin = :fresh) {
     }
   }
 
-  // A fresh one passes on no uncertain carton, and nothing else is refused for that reason.
-  claim if origin is :fresh
-      and entry is :new_lot(change)
-      and would_pass_on_uncertain(old self, change) {
-    fails
-  } else {
-    never (fails Refusal.locate_first)
+  // A fresh one passes on no uncertain carton.
+  claim if succeeds and origin is :fresh and entry is :new_lot(change) {
+    not would_pass_on_uncertain(old self, change)
   }
 
   // A late one happens at once, and only if no later carton has left.

@@ -2,6 +2,13 @@
 part of ledger
 
 fn Ledger.change_lot(edit self, change: LotChange, origin: Origin) {
+  // An uncertain carton holds up a fresh change, and no other is refused for that reason.
+  claim if origin is :fresh and would_pass_on_uncertain(old self, change) {
+    fails
+  } else {
+    never (fails Refusal.locate_first)
+  }
+
   if change.after_carton is some(last) and last < @last_carton {
     return @change_lot_late(last, change.load_size, origin)
   }
