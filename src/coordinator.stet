@@ -113,13 +113,11 @@ pub fn Coordinator.handle(edit self, event: Event, now: MonotonicTime) {
   claim heeds_report(event, old self, self) and logs_report(event, old self, self)
   claim is_gate_tended(@ledger)
 
-  // The ledger is told nothing but what this event, or an announcement, gives grounds for.
-  claim before Ledger.apply(ledger, entry) {
-    has_grounds(entry, event, old self) or follows_at_gate(entry, ledger)
+  // The ledger is told nothing but what this event, or an announcement, gives grounds for. Each
+  // entry is held to today's rules, so no change of lot passes on an uncertain carton.
+  claim before Ledger.apply(ledger, entry, origin) {
+    origin is :fresh and (has_grounds(entry, event, old self) or follows_at_gate(entry, ledger))
   }
-
-  // It holds each entry to today's rules, so no change of lot passes on an uncertain carton.
-  claim before Ledger.apply(_, _, origin) { origin is :fresh }
 
   claim @last_released == old @last_released
 
@@ -143,7 +141,10 @@ fn Coordinator.respond(edit self, event: Event) {
   claim restarts_by_order(event, old self, self)
   claim heeds_report(event, old self, self)
   claim logs_report(event, old self, self)
-  claim before Ledger.apply(_, entry) { has_grounds(entry, event, old self) }
+  claim before Ledger.apply(_, entry, origin) {
+    origin is :fresh and has_grounds(entry, event, old self)
+  }
+
   claim @last_released == old @last_released and (old @unsaved).is_prefix_of(@unsaved)
 
   match event {

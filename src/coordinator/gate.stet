@@ -22,8 +22,8 @@ fn Coordinator.hear_of_carton(edit self, carton: Positive) {
 fn Coordinator.tend_gate(edit self) {
   claim is_gate_tended(@ledger)
   claim leaves_the_rest(old self, self)
-  claim before Ledger.apply(ledger, entry) {
-    match entry {
+  claim before Ledger.apply(ledger, entry, origin) {
+    origin is :fresh and match entry {
       :skipped(number) => number > old @last_released
       :stopped(_) => true
       else => follows_at_gate(entry, ledger)
