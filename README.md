@@ -21,8 +21,8 @@ Build the worker with `stet build`. Then play the machines in one terminal, and 
     tmp/main --log moves.log --pick-size 3 --bays 2 --load-size 4 \
       --conveyor 127.0.0.1:7001 --robot 127.0.0.1:7002 --wrapper 127.0.0.1:7003
 
-The cell always begins stopped, and takes the operator's orders on standard input. They're marked with `>`
-here, which you don't type. Type `start`, and `estop` between two and three seconds later:
+The cell always begins stopped, and takes the operator's orders on standard input. They're marked here
+with a `>`, which you don't type. Type `start`, and `estop` between two and three seconds later:
 
     conveyor is connected
     robot is connected
@@ -257,10 +257,11 @@ silence is timed out, that a shutdown is orderly, and that the log survives a po
   is in doubt.
 - Each carton that's announced under a new number is recorded, and joins the account once and in its turn. It's
   left waiting only while another may be at the gate.
-- A finding needs a stopped cell, and its machines halted. It puts that carton there, and changes no other.
-- Each of the three contradictions above puts a carton in doubt, and only the operator can settle that. If a move is
-  confirmed when its carton's latest finding was at the source, the carton is in doubt until it's located, written
-  off or confirmed as wrapped.
+- A finding needs a stopped cell. The operator's needs every machine halted, and a sensor's needs its own. It puts
+  that carton there, and changes no other.
+- Each of the three contradictions above puts a carton that's in the cell in doubt, and only the operator can settle
+  that. If such a carton's latest finding was at the source of a move that's then confirmed, it's in doubt until
+  it's located, written off or confirmed as wrapped.
 - The cartons that arrived equal those in the cell, wrapped and written off, for the cell and for each lot.
 - No pallet in a bay has cartons of two lots, or more than its lot's load, however the moves under way end. The
   robot and the wrapper never have moves at the same bay.

@@ -1,5 +1,5 @@
-// These tests run the real main, and check how it deals with its options, its log, its connections
-// and its console. The rules of the cell have their own such tests in scenes/.
+// These tests run the real main, and check how it deals with its options, its log, its console and
+// a restart. There are more such tests in scenes/, by subject.
 import server/scenarios {
   close, listen_at, power_loss, run_command, set_disk_fault, start_command, wait,
 }

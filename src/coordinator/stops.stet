@@ -1,5 +1,4 @@
-// What a stop sets off, the machines' buttons and their word that they have halted, and the
-// restart.
+// What a stop sets off, the machines' buttons and halts, and the restart.
 part of coordinator
 
 // Does all that a stop sets off. These moves were being held, and these machines had still to

@@ -22,7 +22,7 @@ pub data Overtaken {
 
 // A `done` raises a doubt only over a miss that's counted. Older logs are the only reason for the
 // difference: their workers overlooked a miss that came from a later finding than the first, and
-// ran on. Today's logs a `missed` entry before each such `done`, which counts the miss.
+// ran on. Today's worker counts such a miss by logging `missed` before the `done`.
 pub type Miss = counted | uncounted
 
 // A machine's word that a carton isn't where the account has it.
@@ -78,7 +78,7 @@ fn Carton.may_be_at(self, place: Place) -> Bool {
   @occupies(place)
     or @objections.any(each => each.place() == place)
     or (@is_disputed
-      and @overtaken.any(each => { each.miss == :counted and each.move.job.target() == place }))
+      and @overtaken.any(each => each.miss == :counted and each.move.job.target() == place))
 }
 
 // Returns every place that it may be at, among others that its earlier moves were for.
